@@ -1,0 +1,87 @@
+// The forms in which a developer describes a field.
+import editing { Draft }
+import icons { Icon }
+import widgets/dialog
+import widgets/toasts
+import ../../share/definition { Definition, Kind, Side }
+import ../../src/catalog
+import ./layout { Labeled }
+
+pub view AddField(side: Side) {
+  var is_open = false
+
+  <button class="primary" on.click={@is_open = true}><Icon name={icons.plus}/>"Add a field"</button>
+  if @is_open {
+    <NewFieldDialog side={side} on.close={@is_open = false}/>
+  }
+}
+
+view NewFieldDialog(side: Side, on.close) {
+  var draft = Draft<Definition>.blank()
+
+  <dialog.AlertDialog aria-label="Add a field" class="roomy" on.close={on.close()}>
+    <h2>"Add a field of the {side.name} system"</h2>
+    <form
+      edits={edit @draft}
+      key={side}
+      on.submit={
+        _ = await Server.catalog.add(side, form)
+        toasts.show("The field was added.", kind: :success)
+        await on.close()
+      }
+    >
+      <DefinitionInputs side={side} draft={edit @draft}/>
+      <footer>
+        <button type="button" on.click={on.close()}>"Cancel"</button>
+        <button class="primary">"Add"</button>
+      </footer>
+    </form>
+  </dialog.AlertDialog>
+}
+
+view DefinitionInputs(side: Side, edit draft: Draft<Definition>) {
+  <Labeled label="Name" value={edit @draft.name} required autofocus autocomplete="off"/>
+  <div class="pair">
+    <label>
+      "Type"
+      <select value={edit @draft.kind}>
+        for kind in Kind.all { <option value={kind.name}>{kind.label}</option> }
+      </select>
+    </label>
+    if @draft.kind.value()?.fixed_length is none {
+      <Labeled
+        label="Length in characters"
+        value={edit @draft.length}
+        inputmode="numeric"
+        placeholder="No limit"
+      />
+    }
+  </div>
+  <div class="pair">
+    <label>
+      <input type="checkbox" checked={edit @draft.is_repeating}/>"Can hold several values"
+    </label>
+    <label>
+      <input type="checkbox" checked={edit @draft.is_required}/>
+      if side is :old { "Never blank" } else { "Required" }
+    </label>
+  </div>
+  <div><label>"What it's for" <textarea value={edit @draft.description}></textarea></label></div>
+  if side is :old {
+    <div>
+      <label>
+        "Example"
+        <textarea
+          value={edit @draft.example}
+          placeholder="From a real record, with a line for each value"
+        ></textarea>
+      </label>
+    </div>
+  } else {
+    <Labeled
+      label="Default value"
+      value={edit @draft.default_value}
+      placeholder="Used when no old field fills it"
+    />
+  }
+}

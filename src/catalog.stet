@@ -1,0 +1,41 @@
+// The lists of the old and the new system's fields.
+import calls
+import server/backend { Tx, User }
+import ../share/definition { Definition, Side }
+import ./access
+import ./state { State }
+
+pub data Field { key id: Text, side: Side, definition: Definition }
+
+fn Field.new(id: Str, saved: state.Field) -> Field {
+  Field { id, side: saved.side, definition: saved.definition }
+}
+
+export query list(_user: User, db: State, side: Side) -> List<Field> {
+  db.fields.all().map(row => Field(row.key(), row.value())).filter(field => field.side == side)
+}
+
+// Returns the new field's id.
+export mutation add(edit db: State, edit tx: Tx, side: Side, definition: Definition) -> Text {
+  access.permit(tx, :propose)
+  id = tx.new_id()
+  db.fields.insert(id, state.Field { side, definition: checked(db, id, side, definition) })
+  id
+}
+
+// Returns the definition as it should be saved under `id`, or says what's wrong with it.
+fn checked(db: State, id: Str, side: Side, typed: Definition) -> Definition {
+  definition = typed.tidied(side)
+  namesake = db.fields.find(it => it.name, state.name_key(side, definition.name))
+  if namesake is some((other_id, other)) and other_id != id {
+    message = "The {side.name} system already has a field called “{other.definition.name}”."
+    fail calls.invalid(message, field: "name")
+  }
+
+  if definition.longest() is some(longest) and definition.default_value.char_count() > longest {
+    message = "The default value has to fit in {longest.with_noun("character", "characters")}."
+    fail calls.invalid(message, field: "default_value")
+  }
+
+  definition
+}
