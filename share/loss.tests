@@ -1,0 +1,70 @@
+import ./definition { Length }
+
+fn text(length: Length?, name: Str = "Title") -> Definition { Definition { name, length } }
+
+fn several(length: Length?) -> Definition { Definition { ..text(length), is_repeating: true } }
+
+fn typed(kind: Kind) -> Definition { Definition { name: "Field", kind } }
+
+test "a field that's left behind is dropped" { expect losses(text(10), none, []) == [:dropped] }
+
+test "a value is shortened only if the new field has less room" {
+  expect losses(text(80), text(each(80, 81)), []).is_empty()
+  expect losses(text(80), text(none), []).is_empty()
+  expect losses(text(80), text(79), []) == [:shortened(Shortfall { needed: 80, room: 79 })]
+  expect losses(text(none), text(500), []) == [:shortened(Shortfall { needed: none, room: 500 })]
+}
+
+test "a date needs ten characters of text" {
+  expect losses(typed(:date), text(10), []).is_empty()
+  expect losses(typed(:date), text(9), []) == [:shortened(Shortfall { needed: 10, room: 9 })]
+}
+
+test "several makers are squeezed into one slot, but not into a list" {
+  expect losses(several(80), text(none), []) == [:squeezed]
+  expect losses(several(80), several(80), []).is_empty()
+  expect losses(text(80), several(80), []).is_empty()
+}
+
+test "fields that share one value have to fit end to end, with a separator between each two" {
+  others = [text(30, "City"), text(20, "Province")]
+  mixed = Loss.mixed(["City", "Province"])
+  expect losses(text(50), text(104), others) == [mixed]
+
+  shortened = Loss.shortened(Shortfall { needed: 104, room: 103, is_shared: true })
+  expect losses(text(50), text(103), others) == [shortened, mixed]
+}
+
+test "fields that share a list are mixed, and each has its full length" {
+  expect losses(text(50), several(50), [text(none, "City")]) == [:mixed(["City"])]
+}
+
+test "a neighbour that's unlimited or enormous crowds a field out" {
+  neighbour = if each(true, false) { text(none) } else { text(Int.max_value()) }
+  expect losses(text(5), text(900), [neighbour])[0]
+    == :shortened(Shortfall { needed: none, room: 900, is_shared: true })
+}
+
+test "these are all the changes of type that lose nothing" {
+  from = each(Kind.all)
+  safe = Kind.all.filter(to => losses(typed(from), typed(to), []).is_empty())
+  expect safe.map(to => Text(to.name)).join(" ") == match from {
+    :text => "text bilingual"
+    :bilingual => "bilingual"
+    :term => "text bilingual term"
+    :whole_number => "text bilingual whole_number decimal"
+    :decimal => "text bilingual decimal"
+    :date => "text bilingual date date_time"
+    :date_time => "text bilingual date_time"
+    :yes_no => "text bilingual yes_no"
+  }
+}
+
+test "one mapping can lose in several ways" {
+  target = Definition { name: "Material", kind: :term, length: 40 }
+  expect losses(several(60), target, []) == [
+    :converted(Conversion { from: :text, to: :term }),
+    :squeezed,
+    :shortened(Shortfall { needed: 60, room: 40 }),
+  ]
+}
