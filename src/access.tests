@@ -2,6 +2,7 @@ import server/access_test { Customer }
 import server/scenarios { anonymous }
 import server/two_worlds
 import ./account { signed_in }
+import ./helpers { add_text, map_to }
 import ./main { play }
 import ./people { invited }
 
@@ -32,7 +33,8 @@ const all_but_signing_in = """
   /_calls/sign_out
   """
 
-const all_but_reading = "{all_but_signing_in} /_calls/account/* /_calls/catalog/list"
+const all_but_reading =
+  "{all_but_signing_in} /_calls/account/* /_calls/catalog/list /_calls/worksheet/*"
 
 // This is called for each of two teams, on one server.
 fn set_up_users(name: Str) -> Customer {
@@ -40,6 +42,7 @@ fn set_up_users(name: Str) -> Customer {
   (curator, _) = invited("curator-{name}", :curator)
   (reader, _) = invited("reader-{name}", :reader)
   (leaver, leaver_id) = invited("left-{name}", :curator)
+  _ = map_to(developer, add_text(developer, :old, name, 120), add_text(developer, :new, name, 80))
   admin = signed_in("admin")
   admin.send(Server.people.set_disabled(leaver_id, true))
 
@@ -51,7 +54,7 @@ fn set_up_users(name: Str) -> Customer {
       (leaver, all_but_signing_in),
       (reader, all_but_reading),
       (curator, all_but_reading),
-      (developer, "{all_but_reading} /_calls/catalog/*"),
+      (developer, "{all_but_reading} /_calls/catalog/* /_calls/mappings/*"),
     ],
   }
 }

@@ -9,14 +9,14 @@ import ./roles { Role }
 // Returns someone whom the admin has invited, and their account's id.
 pub fn invited(name: Str, role: Role = :reader) -> (TestClient, Text) {
   (admin, since) = (signed_in("admin"), checkpoint())
-  admin.send(Server.people.invite(name, "{name}@example.com", role))
+  admin.send(Server.people.invite(name, "{name.lower_ascii()}@example.com", role))
   anonymous().send(Server.reset.set_password(mailed_code(name, since), "a-password"))
   (signed_in(name), id_of(admin, name))
 }
 
 fn id_of(admin: TestClient, name: Str) -> Text {
   everyone = admin.send(Server.people.list())
-  copy (everyone.first_where(it => it.email == "{name}@example.com") else panic("not listed")).id
+  copy (everyone.first_where(it => it.name == name) else panic("not listed")).id
 }
 
 test "an admin invites another admin, demotes them, and disables them" with scenarios, test_tabs {
@@ -61,7 +61,7 @@ test "only an admin can invite or disable someone" with scenarios {
 test "an admin can disable another, even the first, but not themselves" with scenarios {
   play(() => {
     ((ann, ann_id), first) = (invited("ann", :admin), signed_in("admin"))
-    ann.send(Server.people.set_disabled(id_of(ann, "admin"), true))
+    ann.send(Server.people.set_disabled(id_of(ann, "Admin"), true))
     expect first.send(Server.people.list()) fails e and e.kind is :signed_out
     expect ann.send(Server.people.set_disabled(ann_id, true)) fails e and e.kind is :forbidden
   })

@@ -4,7 +4,7 @@ import unicode
 import server/members
 import server/saved_state
 import server/store
-import ../share/definition { Definition, Side }
+import ../share/definition { Definition, Note, Side }
 import ./roles { Role }
 
 pub type UserName = Text
@@ -24,12 +24,25 @@ pub FieldIndexes is store.Indexes<Text, Field> {
 // No two fields of one system have the same name, whatever its case.
 pub fn name_key(side: Side, name: Str) -> (Text, Text) { (side.name, unicode.name_key(name)) }
 
+// With no `new_id`, the old field is left behind. `author_id` is who last changed the mapping.
+pub data Mapping { old_id: Text, new_id: Text?, note: Note, author_id: Text, revision: Int = 1 }
+
+pub data MappingIndexes { source: store.Index<Text>, target: store.Index<Text> }
+
+pub MappingIndexes is store.Indexes<Text, Mapping> {
+  fn add_keys(edit self, _id: Text, mapping: Mapping) {
+    @source.add(mapping.old_id)
+    if mapping.new_id is some(new_id) { @target.add(new_id) }
+  }
+}
+
 pub type State {
   // By user id. Show these to others, and not email addresses.
   pub names: store.Table<Text, UserName> = store.Table(),
 
   // By id, which is the order that they were listed in.
   pub fields: store.Table<Text, Field, store.InMemory, FieldIndexes> = store.Table(),
+  pub mappings: store.Table<Text, Mapping, store.InMemory, MappingIndexes> = store.Table(),
 }
 
 pub State is store.Tables
@@ -53,7 +66,7 @@ pub State is saved_state.Stored {
   // This runs after every change, whichever mutation made it. If a rule is broken, nothing is
   // saved. The roles are named here and not asked of access.stet, so that a slip there is caught.
   fn rules(before: State, after: State, edit tx: saved_state.Tx) {
-    State { names, fields } = after
+    State { names, fields, mappings } = after
     is_admin = tx.role == Role.admin.rank()
     is_developer = tx.role == Role.developer.rank() or is_admin
 
@@ -61,7 +74,64 @@ pub State is saved_state.Stored {
     tx.guard_rule("only an admin can set someone else's name", only_own_name or is_admin)
 
     only_developers = fields.all_changes(before.fields, (_, _, _) => is_developer)
-    kept_only_developers = tx.keeps_rule("only a developer changes a field", only_developers)
+      and mappings.all_changes(before.mappings, (_, _, _) => is_developer)
+    kept_only_developers =
+      tx.keeps_rule("only a developer changes a field or a mapping", only_developers)
     proved require kept_only_developers
   }
+
+  // These are true of all the rows, and a release tests them on the rows that it starts with.
+  fn invariants(before: State, after: State, edit checks: saved_state.Checks) {
+    State { fields, mappings, .. } = after
+
+    has_sources =
+      mappings.all_new_values(before.mappings, it => it.old_id, id => after.has_field(:old, id))
+    has_targets = mappings.all_new_values(
+      before.mappings,
+      it => it.new_id,
+      target => {
+        if target is some(id) { after.has_field(:new, id) } else { true }
+      },
+    )
+    ends_stay = fields.all_changes(before.fields, (id, _, _) => {
+      (after.has_field(:old, id) or mappings.count_by(it => it.source, id) == 0)
+        and (after.has_field(:new, id) or mappings.count_by(it => it.target, id) == 0)
+    })
+
+    checks.guard_rule(
+      "a mapping goes from an old field to a new one",
+      has_sources and has_targets and ends_stay,
+    )
+
+    are_consistent = mappings.all_changes(before.mappings, (_, _, saved) => {
+      if saved is some(mapping) { after.has_consistent_mappings(mapping.old_id) } else { true }
+    })
+
+    checks.guard_rule("no field is mapped twice to one place, or also left behind", are_consistent)
+  }
+}
+
+fn State.has_consistent_mappings(self, old_id: Str) -> Bool {
+  targets = @mappings.all_with_key(it => it.source, old_id).map(row => row.value().new_id)
+  Set.of(targets).size == targets.size and (targets.size <= 1 or not targets.has(none))
+}
+
+// ## Finding rows
+
+pub fn State.has_field(self, side: Side, id: Str) -> Bool { @fields.get(id)?.side == side }
+
+// This and `mapping` are for an id that came from the State, and not from a caller.
+pub fn State.field(self, id: Str) -> Field { @fields.get(id) else panic("no such field") }
+
+pub fn State.mapping(self, id: Str) -> Mapping { @mappings.get(id) else panic("no such mapping") }
+
+pub fn State.field_name(self, id: Str) -> Text { @field(id).definition.name }
+
+pub fn State.field_ids(self, side: Side) -> List<Text> {
+  @fields.all().keys().filter(id => @has_field(side, id))
+}
+
+// The ids of an old field's mappings, oldest first.
+pub fn State.mappings_from(self, old_id: Str) -> List<Text> {
+  @mappings.all_with_key(it => it.source, old_id).keys()
 }

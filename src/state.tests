@@ -3,9 +3,17 @@
 
 fn field(side: Side, name: Str) -> Field { Field { side, definition: Definition { name } } }
 
+fn mapping(old_id: Str, new_id: Text?) -> Mapping {
+  Mapping { old_id, new_id, note: "", author_id: "ann" }
+}
+
+// Maker feeds Artist, and Shelf has no mapping.
 fn starting_state() -> State {
   var start = State {}
   start.fields.insert("maker", field(:old, "Maker"))
+  start.fields.insert("shelf", field(:old, "Shelf"))
+  start.fields.insert("artist", field(:new, "Artist"))
+  start.mappings.insert("first", mapping("maker", "artist"))
   start
 }
 
@@ -23,8 +31,22 @@ test "only an admin can set someone else's name" (role: Role) {
   expect is_allowed(role, db => db.names.put("bo", "Bo")) == (role is :admin)
 }
 
-test "only a developer changes a field" (role: Role) {
+test "only a developer changes a field or a mapping" (role: Role) {
   is_developer = role is :developer | :admin
   expect is_allowed(role, db => db.fields.put("title", field(:old, "Title"))) == is_developer
-  expect is_allowed(role, db => db.fields.remove("maker")) == is_developer
+  expect is_allowed(role, db => db.fields.remove("shelf")) == is_developer
+  expect is_allowed(role, db => db.mappings.put("second", mapping("shelf", none))) == is_developer
+  expect is_allowed(role, db => db.mappings.remove("first")) == is_developer
+}
+
+test "a mapping goes from an old field to a new one" {
+  expect is_allowed(:developer, db => db.mappings.put("second", mapping("shelf", "artist")))
+  wrong = each(mapping("shelf", "maker"), mapping("artist", "artist"), mapping("shelf", "gone"))
+  expect not is_allowed(:developer, db => db.mappings.put("second", wrong))
+  expect not is_allowed(:developer, db => db.fields.remove(each("maker", "artist")))
+}
+
+test "no field is mapped twice to one place, or also left behind" {
+  expect not is_allowed(:developer, db => db.mappings.put("second", mapping("maker", "artist")))
+  expect not is_allowed(:developer, db => db.mappings.put("second", mapping("maker", none)))
 }

@@ -1,0 +1,46 @@
+// What most scenes start from.
+import server/scenarios { TestClient }
+import ../share/definition { Definition, Length, Side }
+import ../share/status { Status }
+import ./catalog
+import ./mappings { Proposal }
+import ./people { invited }
+import ./worksheet { OldField }
+
+pub fn developer(name: Str = "Dev") -> TestClient { invited(name, :developer).0 }
+pub fn curator(name: Str = "Cora") -> TestClient { invited(name, :curator).0 }
+
+// Lists a text field, and returns its id.
+pub fn add_text(
+  dev: TestClient,
+  side: Side,
+  name: Str,
+  length: Length?,
+  is_repeating: Bool = false,
+) -> Text {
+  dev.send(Server.catalog.add(side, Definition { name, length, is_repeating }))
+}
+
+pub fn map_to(dev: TestClient, old_id: Str, new_id: Str) -> Text {
+  dev.send(Server.mappings.propose(old_id, Proposal { new_id }))
+}
+
+pub fn leave_behind(dev: TestClient, old_id: Str) -> Text {
+  dev.send(Server.mappings.propose(old_id, Proposal { new_id: none, note: "Nobody uses it." }))
+}
+
+pub fn row_of(someone: TestClient, old_id: Str) -> OldField {
+  rows = someone.send(Server.worksheet.old_fields())
+  copy (rows.first_where(row => row.id == old_id) else panic("it isn't listed"))
+}
+
+pub fn status_of(someone: TestClient, old_id: Str) -> Status { row_of(someone, old_id).status }
+
+// The brief's example. Makers holds several values of 120 characters, and Artist one of 80.
+pub data Makers { old_id: Text, new_id: Text, mapping_id: Text }
+
+pub fn squeeze_makers(dev: TestClient) -> Makers {
+  old_id = add_text(dev, :old, "Makers", 120, is_repeating: true)
+  new_id = add_text(dev, :new, "Artist", 80)
+  Makers { old_id, new_id, mapping_id: map_to(dev, old_id, new_id) }
+}
