@@ -36,3 +36,45 @@ fieldset[name=code] { display: contents }
 dialog.roomy { width: 36rem }
 .short-form { max-width: 26rem }
 .pair { display: grid; grid-template-columns: repeat(auto-fit, minmax(12rem, 1fr)); gap: .75rem 1rem; align-items: start }
+
+/* Each status has a color, which its badge, its card and its line on the map share. */
+.is-unmapped { --ink: var(--muted-foreground); --mark: var(--input); --tint: var(--secondary) }
+.is-awaiting { --ink: var(--warning); --mark: var(--warning-mark); --tint: var(--warning-soft) }
+.is-lossless { --ink: var(--success); --mark: var(--success-mark); --tint: var(--success-soft) }
+.standing { color: var(--ink); background: var(--tint); font-family: var(--font-sans) }
+
+/* Tables of fields */
+.row-link { font-weight: 600 }
+.shape { display: block; color: var(--muted-foreground); font-weight: 400 }
+td .badge + .badge { margin-inline-start: .25rem }
+
+/* One field */
+.eyebrow { font-size: .75rem; letter-spacing: .06em; text-transform: uppercase }
+.prose, q { white-space: pre-line; overflow-wrap: anywhere }
+h1 { overflow-wrap: anywhere }
+.facts { display: flex; flex-wrap: wrap; gap: .75rem 3rem }
+.facts > div { display: block; max-width: 36rem }
+.facts dt { color: var(--muted-foreground); font-size: .8rem }
+.facts dd { margin: 0 }
+
+/* A mapping */
+.mapping { display: grid; gap: .9rem; border-inline-start: 4px solid var(--mark) }
+.mapping > header { display: grid; grid-template-columns: minmax(0, 17rem) auto minmax(0, 17rem) 1fr; align-items: center; gap: .5rem 1rem }
+.mapping > header > svg { color: var(--muted-foreground) }
+.mapping > header > .badge { place-self: start end }
+.field-label { display: grid; align-content: start; align-self: stretch; color: inherit; text-decoration: none; overflow-wrap: anywhere }
+.field-label small { color: var(--muted-foreground); font-size: .7rem; letter-spacing: .06em; text-transform: uppercase }
+.field-label strong { font: 600 1.15rem var(--font-heading) }
+.field-label span { color: var(--muted-foreground); font-size: .85rem }
+a.field-label:hover strong { text-decoration: underline }
+.nowhere strong { color: var(--muted-foreground); font-style: italic; font-weight: 400 }
+.proposal q { margin-inline-start: .5rem }
+.losses { display: grid; gap: .5rem; margin: 0; padding: 0; list-style: none }
+.losses:empty { display: none }
+.losses > li { display: grid; grid-template-columns: auto 1fr auto; align-items: start; gap: .25rem .75rem; margin: 0; padding: .7rem .9rem; border-radius: var(--radius); background: var(--warning-soft) }
+.losses > li > svg { margin-top: .2rem; color: var(--warning) }
+
+@media (max-width: 48rem) {
+  .mapping > header { grid-template-columns: 1fr auto 1fr }
+  .mapping > header > .badge { grid-area: 1 / 1 / auto / -1; justify-self: start }
+}

@@ -2,8 +2,10 @@
 // signed-in user. Each mutation starts with `permit`, and doesn't test the role itself.
 import calls
 import server/backend { Tx }
+import ../share/definition { Side }
 import ./roles
 import ./roles { Role }
+import ./state { Field, State }
 
 // To `propose` is to change fields and mappings, and to `decide` is to accept a loss or send a
 // mapping back.
@@ -27,4 +29,13 @@ table refusal(action: Action) -> Str {
 
 pub fn permit(tx: Tx, action: Action) {
   if not may(roles.with_rank(tx.role), action) { fail calls.forbidden(refusal(action)) }
+}
+
+// Finds the field that a caller has named.
+pub fn field(db: State, side: Side, id: Str) -> Field {
+  if not db.has_field(side, id) {
+    fail calls.not_found("That {side.name} field has been removed.")
+  }
+
+  db.field(id)
 }

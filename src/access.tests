@@ -33,8 +33,7 @@ const all_but_signing_in = """
   /_calls/sign_out
   """
 
-const all_but_reading =
-  "{all_but_signing_in} /_calls/account/* /_calls/catalog/list /_calls/worksheet/*"
+const all_but_reading = "{all_but_signing_in} /_calls/account/* /_calls/catalog/list /_calls/mappings/foresee /_calls/worksheet/*"
 
 // This is called for each of two teams, on one server.
 fn set_up_users(name: Str) -> Customer {

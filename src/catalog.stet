@@ -3,16 +3,12 @@ import calls
 import server/backend { Tx, User }
 import ../share/definition { Definition, Side }
 import ./access
+import ./shown
+import ./shown { Field }
 import ./state { State }
 
-pub data Field { key id: Text, side: Side, definition: Definition }
-
-fn Field.new(id: Str, saved: state.Field) -> Field {
-  Field { id, side: saved.side, definition: saved.definition }
-}
-
 export query list(_user: User, db: State, side: Side) -> List<Field> {
-  db.fields.all().map(row => Field(row.key(), row.value())).filter(field => field.side == side)
+  db.field_ids(side).map(id => shown.field(db, id))
 }
 
 // Returns the new field's id.

@@ -17,7 +17,7 @@ test "a developer lists a field, and a curator sees it but can't add one" with t
     tab.click("Add")
 
     wait(15s)
-    expect watching.texts(css("tbody td")) == ["Maker", "Text, up to 80, several values"]
+    expect watching.texts(css("tbody :is(a, small)")) == ["Maker", "Text, up to 80, several values"]
     expect not watching.is_visible("Add a field")
     expect curator.send(Server.catalog.add(:old, Definition { name: "Title" })) fails e
       and e.message == "Only a developer can change fields and mappings."

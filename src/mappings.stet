@@ -1,8 +1,10 @@
 // A developer's proposals for where each old field goes.
 import calls
-import server/backend { Tx }
+import server/backend { Tx, User }
 import ../share/definition { Note }
+import ../share/loss { Loss }
 import ./access
+import ./standing
 import ./state { Mapping, State }
 
 // With no `new_id`, the old field is left behind, and `note` has to say why.
@@ -18,19 +20,26 @@ export mutation propose(edit db: State, edit tx: Tx, old_id: Text, proposal: Pro
   id
 }
 
+// What a mapping between these two would lose.
+export query foresee(_user: User, db: State, old_id: Text, new_id: Text) -> List<Loss> {
+  _ = access.field(db, :old, old_id)
+  _ = access.field(db, :new, new_id)
+  standing.losses_of(db, old_id, new_id)
+}
+
 // Says what's wrong with saving this proposal under `id`, if anything is.
 fn check(db: State, id: Str, old_id: Str, proposal: Proposal) {
-  if not db.has_field(:old, old_id) { fail calls.not_found("That old field has been removed.") }
+  _ = access.field(db, :old, old_id)
 
   other_targets = db.mappings_from(old_id)
     .filter(other => other != id)
     .map(other => copy db.mapping(other).new_id)
   if other_targets.has(none) {
-    fail calls.invalid("This field is to be left behind. Change or remove that proposal first.")
+    fail calls.invalid("This field is to be left behind. Remove that proposal first.")
   }
 
   if proposal.new_id is some(new_id) {
-    if not db.has_field(:new, new_id) { fail calls.not_found("That new field has been removed.") }
+    _ = access.field(db, :new, new_id)
     if other_targets.has(proposal.new_id) { fail calls.invalid("It already feeds that field.") }
   } else if not other_targets.is_empty() {
     fail calls.invalid("This field feeds a new one, so it can't be left behind too.")

@@ -7,10 +7,10 @@ import ../share/status
 import ../share/status { Status }
 import ./state { Mapping, State }
 
-pub fn losses_of(db: State, mapping: Mapping) -> List<Loss> {
-  source = db.field(mapping.old_id).definition
-  new_id = mapping.new_id else return loss.losses(source, none, [])
-  loss.losses(source, db.field(new_id).definition, other_sources(db, new_id, mapping.old_id))
+pub fn losses_of(db: State, old_id: Str, target_id: Text?) -> List<Loss> {
+  source = db.field(old_id).definition
+  new_id = target_id else return loss.losses(source, none, [])
+  loss.losses(source, db.field(new_id).definition, other_sources(db, new_id, old_id))
 }
 
 fn other_sources(db: State, new_id: Str, old_id: Str) -> List<Definition> {
@@ -22,7 +22,8 @@ fn other_sources(db: State, new_id: Str, old_id: Str) -> List<Definition> {
 }
 
 pub fn mapping_status(db: State, id: Str) -> Status {
-  if losses_of(db, db.mapping(id)).is_empty() { :lossless } else { :awaiting }
+  mapping = db.mapping(id)
+  if losses_of(db, mapping.old_id, mapping.new_id).is_empty() { :lossless } else { :awaiting }
 }
 
 pub fn field_status(db: State, old_id: Str) -> Status {

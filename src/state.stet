@@ -135,3 +135,7 @@ pub fn State.field_ids(self, side: Side) -> List<Text> {
 pub fn State.mappings_from(self, old_id: Str) -> List<Text> {
   @mappings.all_with_key(it => it.source, old_id).keys()
 }
+
+pub fn State.mappings_into(self, new_id: Str) -> List<Text> {
+  @mappings.all_with_key(it => it.target, new_id).keys()
+}

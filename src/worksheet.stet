@@ -1,8 +1,11 @@
-// The queries for the worksheet's tables.
+// The queries for the worksheet's tables, and for each field's own screen.
 import server/backend { User }
 import ../share/definition { Definition }
 import ../share/loss { Loss }
 import ../share/status { Status }
+import ./access
+import ./shown
+import ./shown { Field, Mapping }
 import ./standing
 import ./state { State }
 
@@ -25,7 +28,28 @@ fn old_field(db: State, id: Str) -> OldField {
     id,
     definition: db.field(id).definition,
     homes: mappings.filter_map(mapping => mapping.new_id.map(new_id => db.field_name(new_id))),
-    losses: mappings.flat_map(mapping => standing.losses_of(db, mapping)),
+    losses: mappings.flat_map(mapping => standing.losses_of(db, id, mapping.new_id)),
     status: standing.field_status(db, id),
+  }
+}
+
+pub data OldDetail { field: Field, status: Status, mappings: List<Mapping> }
+
+export query old_detail(_user: User, db: State, id: Text) -> OldDetail {
+  _ = access.field(db, :old, id)
+  OldDetail {
+    field: shown.field(db, id),
+    status: standing.field_status(db, id),
+    mappings: db.mappings_from(id).map(mapping_id => shown.mapping(db, mapping_id)),
+  }
+}
+
+pub data NewDetail { field: Field, mappings: List<Mapping> }
+
+export query new_detail(_user: User, db: State, id: Text) -> NewDetail {
+  _ = access.field(db, :new, id)
+  NewDetail {
+    field: shown.field(db, id),
+    mappings: db.mappings_into(id).map(mapping_id => shown.mapping(db, mapping_id)),
   }
 }

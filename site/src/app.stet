@@ -2,8 +2,10 @@
 import calls { CallError }
 import site
 import ./account_screen
-import ./fields_screens
+import ./field_screen
 import ./layout { Entrance }
+import ./new_fields_screen
+import ./old_fields_screen
 import ./people_screen
 import ./reset_screens
 import ./sign_in { SignInForm }

@@ -1,0 +1,69 @@
+// One field, with the mappings that it's part of.
+import ../../src/account
+import ../../src/shown { Field }
+import ../../src/worksheet
+import ./layout { Shell }
+import ./mapping_card { MappingCard }
+import ./mapping_forms { ProposeButtons }
+import ./parts { StatusBadge }
+
+view OldFieldScreen(id: Text) at "/old/{id}" in Shell {
+  live me = await Server.account.me()
+  live detail = await Server.worksheet.old_detail(id)
+
+  <FieldHeading field={@detail.field}><StatusBadge status={@detail.status}/></FieldHeading>
+  <section class="stack">
+    <h2>"Where it goes"</h2>
+    if @detail.mappings.is_empty() {
+      <p class="alert danger">
+        "This field has no home yet, so everything in it would be dropped."
+      </p>
+    }
+    for mapping in @detail.mappings { <MappingCard mapping={mapping}/> }
+    if @me.may_propose and @detail.mappings.all(mapping => mapping.target is not none) {
+      <ProposeButtons source={@detail.field} has_home={not @detail.mappings.is_empty()}/>
+    }
+  </section>
+}
+
+view NewFieldScreen(id: Text) at "/new/{id}" in Shell {
+  live detail = await Server.worksheet.new_detail(id)
+
+  <FieldHeading field={@detail.field}></FieldHeading>
+  <section class="stack">
+    <h2>"What feeds it"</h2>
+    if @detail.mappings.is_empty() { <p class="empty">"No old field feeds this one."</p> }
+    for mapping in @detail.mappings { <MappingCard mapping={mapping}/> }
+  </section>
+}
+
+// `children` is a badge, which goes beside the name.
+view FieldHeading(field: Field, children: view()) {
+  live definition = field.definition
+
+  <title>{@definition.name}</title>
+  <header>
+    <hgroup>
+      <p class="eyebrow">"A field of the {field.side.name} system"</p>
+      <div class="row"><h1>{@definition.name}</h1>children()</div>
+      if not @definition.description.is_blank() { <p class="prose">{@definition.description}</p> }
+    </hgroup>
+  </header>
+  <dl class="facts">
+    <div><dt>"Holds"</dt><dd>{@definition.shape()}</dd></div>
+    <div>
+      <dt>
+        if field.side is :old { "Never blank" } else { "Required" }
+      </dt>
+      <dd>
+        if @definition.is_required { "Yes" } else { "No" }
+      </dd>
+    </div>
+    if not @definition.example.is_blank() {
+      <div><dt>"Example"</dt><dd class="prose">{@definition.example}</dd></div>
+    }
+    if not @definition.default_value.is_blank() {
+      <div><dt>"Default value"</dt><dd>{@definition.default_value}</dd></div>
+    }
+  </dl>
+}

@@ -1,0 +1,116 @@
+// The forms in which a developer proposes a mapping.
+import editing { Draft }
+import icons { Icon }
+import text_search
+import widgets/combobox { Option }
+import widgets/dialog
+import ../../share/loss_words
+import ../../src/catalog
+import ../../src/mappings { Proposal }
+import ../../src/shown { Field }
+import ./parts { LossText }
+
+type Intent = map | leave_behind
+
+// A field that has a home can be given another, but can't be left behind.
+pub view ProposeButtons(source: Field, has_home: Bool) {
+  var intent: Intent? = none
+
+  <div class="row">
+    <button class.primary={not has_home} on.click={@intent = :map}>
+      <Icon name={icons.plus}/>
+      if has_home { "Add another home" } else { "Choose a home" }
+    </button>
+    if not has_home {
+      <button on.click={@intent = :leave_behind}>"Leave it behind"</button>
+    }
+  </div>
+  if @intent is some(intent) {
+    <ProposeDialog source={source} intent={intent} on.close={@intent = none}/>
+  }
+}
+
+view ProposeDialog(source: Field, intent: Intent, on.close) {
+  var draft = Draft<Proposal>.blank()
+
+  <dialog.AlertDialog aria-label="Propose a mapping" class="roomy" on.close={on.close()}>
+    <h2>
+      match intent {
+        :map => "A home for “{source.definition.name}”"
+        :leave_behind => "Leave “{source.definition.name}” behind"
+      }
+    </h2>
+    <form
+      edits={edit @draft}
+      key={source.id}
+      on.submit={
+        _ = await Server.mappings.propose(source.id, form)
+        await on.close()
+      }
+    >
+      <ProposalInputs source={source} intent={intent} draft={edit @draft}/>
+      <footer>
+        <button type="button" on.click={on.close()}>"Cancel"</button>
+        <button class="primary">"Propose"</button>
+      </footer>
+    </form>
+  </dialog.AlertDialog>
+}
+
+view ProposalInputs(source: Field, intent: Intent, edit draft: Draft<Proposal>) {
+  if intent is :map {
+    <TargetPicker new_id={edit @draft.new_id}/>
+    if @draft.new_id.value() is some(new_id) { <Forecast old_id={source.id} new_id={new_id}/> }
+  }
+  <div>
+    <label>
+      if intent is :map { "Note for the curators" } else { "Why it isn't needed" }
+      <textarea value={edit @draft.note}></textarea>
+    </label>
+  </div>
+}
+
+const most_options = 100
+
+view TargetPicker(edit new_id: Draft<Text?>) {
+  var words = ""
+  live targets = Server.catalog.list(:new)
+  live options = @targets.map(listed => matching(listed, @words))
+
+  <div>
+    <label>
+      "New field"
+      <combobox.SelectField
+        value={edit @new_id}
+        options={@options}
+        on.search={@words = value}
+        placeholder="Type to search"
+        required
+      />
+    </label>
+  </div>
+}
+
+// The shortest names come first, so that an exact match is never among those that are left out.
+fn matching(targets: [Field], words: Str) -> List<Option> {
+  var options = targets.map(option).filter(it => text_search.contains(it.label, words))
+  if not words.is_empty() { options.sort_by(it => it.label.size) }
+  options.truncate(most_options)
+  options
+}
+
+fn option(field: Field) -> Option { Option { value: field.id, label: field.definition.name } }
+
+// What would be flagged, before it's proposed.
+view Forecast(old_id: Text, new_id: Text) {
+  live foreseen = Server.mappings.foresee(old_id, new_id)
+
+  <div class="forecast" role="status">
+    if @foreseen is some(losses) {
+      if losses.is_empty() { <p class="success">"Nothing would be lost."</p> }
+      <ul class="losses">
+        for loss in losses key loss_words.title(loss) { <li><LossText loss={loss}/></li> }
+      </ul>
+    }
+  </div>
+}

@@ -1,0 +1,36 @@
+// Small pieces that several screens draw.
+import icons { Icon }
+import ../../share/loss { Loss }
+import ../../share/loss_words
+import ../../share/status { Status }
+import ../../src/shown { Field }
+
+pub view StatusBadge(status: Status) {
+  <span class="badge standing is-{status.name}">{status.label}</span>
+}
+
+pub view LossIcon(loss: Loss) {
+  match loss {
+    :dropped => <Icon name={icons.package_x}/>
+    :converted(_) => <Icon name={icons.refresh_cw}/>
+    :squeezed => <Icon name={icons.fold_vertical}/>
+    :shortened(_) => <Icon name={icons.scissors}/>
+    :mixed(_) => <Icon name={icons.merge}/>
+  }
+}
+
+pub view LossText(loss: Loss) {
+  <LossIcon loss={loss}/>
+  <p><strong>"{loss_words.title(loss)}. "</strong>{loss_words.explanation(loss)}</p>
+}
+
+// A field's name and shape, which link to its screen.
+pub view FieldLabel(field: Field) {
+  <a class="field-label" href="/{field.side.name}/{field.id}">
+    <small>
+      if field.side is :old { "Old" } else { "New" }
+    </small>
+    <strong>{field.definition.name}</strong>
+    <span>{field.definition.shape()}</span>
+  </a>
+}
