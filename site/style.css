@@ -9,7 +9,7 @@
 }
 
 h1 { font-size: 1.9rem; font-weight: 600 }
-h2 { font-size: 1.2rem; font-weight: 600 }
+h2 { font: 600 1.3rem var(--font-heading) }
 
 /* The frame */
 .brand { font-family: var(--font-heading); line-height: 1.15; white-space: normal }
@@ -59,6 +59,9 @@ h1 { overflow-wrap: anywhere }
 
 /* A mapping */
 .mapping { display: grid; gap: .9rem; border-inline-start: 4px solid var(--mark) }
+.mapping > * { margin: 0 }
+.mapping > footer { display: flex; flex-wrap: wrap; justify-content: end; gap: .5rem }
+.mapping > footer:empty { display: none }
 .mapping > header { display: grid; grid-template-columns: minmax(0, 17rem) auto minmax(0, 17rem) 1fr; align-items: center; gap: .5rem 1rem }
 .mapping > header > svg { color: var(--muted-foreground) }
 .mapping > header > .badge { place-self: start end }

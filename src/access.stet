@@ -5,7 +5,7 @@ import server/backend { Tx }
 import ../share/definition { Side }
 import ./roles
 import ./roles { Role }
-import ./state { Field, State }
+import ./state { Field, Mapping, State }
 
 // To `propose` is to change fields and mappings, and to `decide` is to accept a loss or send a
 // mapping back.
@@ -31,11 +31,16 @@ pub fn permit(tx: Tx, action: Action) {
   if not may(roles.with_rank(tx.role), action) { fail calls.forbidden(refusal(action)) }
 }
 
-// Finds the field that a caller has named.
+// ## Finding the rows that a caller has named
+
 pub fn field(db: State, side: Side, id: Str) -> Field {
   if not db.has_field(side, id) {
     fail calls.not_found("That {side.name} field has been removed.")
   }
 
   db.field(id)
+}
+
+pub fn mapping(db: State, id: Str) -> Mapping {
+  db.mappings.get(id) else fail calls.not_found("That mapping has been removed.")
 }

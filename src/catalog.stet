@@ -1,10 +1,10 @@
 // The lists of the old and the new system's fields.
-import calls
+import calls { Edit, Seen }
 import server/backend { Tx, User }
 import ../share/definition { Definition, Side }
 import ./access
 import ./shown
-import ./shown { Field }
+import ./shown { Field, Removal }
 import ./state { State }
 
 export query list(_user: User, db: State, side: Side) -> List<Field> {
@@ -17,6 +17,34 @@ export mutation add(edit db: State, edit tx: Tx, side: Side, definition: Definit
   id = tx.new_id()
   db.fields.insert(id, state.Field { side, definition: checked(db, id, side, definition) })
   id
+}
+
+export mutation update(
+  edit db: State,
+  edit tx: Tx,
+  side: Side,
+  id: Text,
+  change: Edit<Definition>,
+) -> Definition {
+  access.permit(tx, :propose)
+  saved = access.field(db, side, id)
+  definition = checked(db, id, side, change.over(saved.definition))
+  if definition != saved.definition {
+    db.fields.put(id, state.Field { ..saved, definition, revision: saved.revision + 1 })
+  }
+
+  definition
+}
+
+// Its mappings go with it.
+export mutation remove(edit db: State, edit tx: Tx, seen: Seen<Removal>) {
+  access.permit(tx, :propose)
+  Field { id, side, .. } = seen.value.field
+  _ = access.field(db, side, id)
+  removal = shown.removal(db, id)
+  seen.check_unchanged(removal)
+  for mapping_id in removal.mapping_ids { db.mappings.remove(mapping_id) }
+  db.fields.remove(id)
 }
 
 // Returns the definition as it should be saved under `id`, or says what's wrong with it.

@@ -1,7 +1,9 @@
 import test_tabs { css, wait }
 import server/scenarios
+import ./helpers { add_text, developer, edit_field, map_to, squeeze_makers, status_of }
 import ./main { play }
 import ./people { invited }
+import ./worksheet
 
 with scenarios
 
@@ -53,5 +55,59 @@ test "a date keeps no length that was typed before its type was chosen" {
     (dev, _) = invited("dev", :developer)
     _ = dev.send(Server.catalog.add(:old, Definition { name: "Made", kind: :date, length: 4 }))
     expect dev.send(Server.catalog.list(:old))[0].definition.length is none
+  })
+}
+
+test "making room in the new field settles the old one" with test_tabs {
+  play(() => {
+    dev = developer()
+    makers = squeeze_makers(dev)
+    tab = dev.open_tab("/new/{makers.new_id}")
+    tab.click("Edit field")
+    tab.type("Length in characters", "")
+    tab.click("Can hold several values")
+    tab.click("Save")
+    expect tab.is_visible("No loss") and status_of(dev, makers.old_id) is :lossless
+  })
+}
+
+test "an edit doesn't undo another developer's that was saved meanwhile" with test_tabs {
+  play(() => {
+    (dev, dana) = (developer(), developer("Dana"))
+    artist = squeeze_makers(dev).new_id
+    tab = dev.open_tab("/new/{artist}")
+    tab.click("Edit field")
+    tab.type("Name", "Creator")
+    edit_field(dana, :new, artist, field => { field.length = 200 })
+    tab.click("Save")
+    expect dana.send(Server.catalog.list(:new))[0].definition.name == "Artist"
+    tab.click("Save")
+    expect dana.send(Server.catalog.list(:new))[0].definition
+      == Definition { name: "Creator", length: 200 }
+  })
+}
+
+test "removing a new field leaves its sources with no home" with test_tabs {
+  play(() => {
+    dev = developer()
+    makers = squeeze_makers(dev)
+    tab = dev.open_tab("/new/{makers.new_id}")
+    tab.click("Remove field")
+    expect tab.has_text(css("dialog"), "Its 1 mapping will go too")
+    tab.click("Remove")
+    expect tab.address() == "/new" and tab.is_visible("No fields have been listed yet.")
+    expect status_of(dev, makers.old_id) is :unmapped
+    tab.visit("/new/{makers.new_id}")
+    expect tab.is_visible("That new field has been removed.")
+  })
+}
+
+test "a field isn't removed if it has gained a mapping since it was shown" {
+  play(() => {
+    dev = developer()
+    artist = squeeze_makers(dev).new_id
+    seen = Seen.of(dev.send(Server.worksheet.new_detail(artist)).removal)
+    _ = map_to(developer("Dana"), add_text(dev, :old, "School", 40), artist)
+    expect dev.send(Server.catalog.remove(seen)) fails e and e.code == "changed_elsewhere"
   })
 }

@@ -1,10 +1,12 @@
 // What most scenes start from.
+import calls { Edit }
 import server/scenarios { TestClient }
 import ../share/definition { Definition, Length, Side }
 import ../share/status { Status }
 import ./catalog
 import ./mappings { Proposal }
 import ./people { invited }
+import ./shown { Field, Mapping }
 import ./worksheet { OldField }
 
 pub fn developer(name: Str = "Dev") -> TestClient { invited(name, :developer).0 }
@@ -35,6 +37,19 @@ pub fn row_of(someone: TestClient, old_id: Str) -> OldField {
 }
 
 pub fn status_of(someone: TestClient, old_id: Str) -> Status { row_of(someone, old_id).status }
+
+// An old field's first mapping.
+pub fn mapping_of(someone: TestClient, old_id: Str) -> Mapping {
+  copy someone.send(Server.worksheet.old_detail(old_id)).mappings[0]
+}
+
+pub fn edit_field(dev: TestClient, side: Side, id: Str, change: fn(edit Definition)) {
+  listed = dev.send(Server.catalog.list(side))
+  saved = (listed.first_where(field => field.id == id) else panic("it isn't listed")).definition
+  var changed = copy saved
+  change(edit changed)
+  _ = dev.send(Server.catalog.update(side, id, Edit.of(saved, changed)))
+}
 
 // The brief's example. Makers holds several values of 120 characters, and Artist one of 80.
 pub data Makers { old_id: Text, new_id: Text, mapping_id: Text }

@@ -1,9 +1,10 @@
 // A developer's proposals for where each old field goes.
-import calls
+import calls { Edit, Seen }
 import server/backend { Tx, User }
 import ../share/definition { Note }
 import ../share/loss { Loss }
 import ./access
+import ./shown
 import ./standing
 import ./state { Mapping, State }
 
@@ -18,6 +19,25 @@ export mutation propose(edit db: State, edit tx: Tx, old_id: Text, proposal: Pro
   Proposal { new_id, note } = proposal
   db.mappings.insert(id, Mapping { old_id, new_id, note, author_id: tx.user_id })
   id
+}
+
+export mutation revise(edit db: State, edit tx: Tx, id: Text, change: Edit<Proposal>) -> Proposal {
+  access.permit(tx, :propose)
+  saved = access.mapping(db, id)
+  previous = Proposal { new_id: saved.new_id, note: saved.note }
+  proposal = change.over(previous)
+  if proposal == previous { return proposal }
+
+  check(db, id, saved.old_id, proposal)
+  Proposal { new_id, note } = proposal
+  revision = saved.revision + 1
+  db.mappings.put(id, Mapping { ..saved, new_id, note, author_id: tx.user_id, revision })
+  proposal
+}
+
+export mutation remove(edit db: State, edit tx: Tx, seen: Seen<shown.Mapping>) {
+  access.permit(tx, :propose)
+  db.mappings.remove(shown.unchanged_id(db, seen))
 }
 
 // What a mapping between these two would lose.

@@ -1,4 +1,5 @@
 import tasks
+import test_tabs { css }
 import server/scenarios
 import ../share/loss { Shortfall }
 import ./helpers {
@@ -78,5 +79,24 @@ test "if one developer maps a field while another leaves it behind, just one suc
         tasks.map_index(2, i => devs[i].post_call(Server.mappings.propose(shelf, proposals[i])))
       expect replies.count(reply => reply.status() == 200) == 1
     })
+  })
+}
+
+test "a developer moves a mapping to a better home, and then removes it" with test_tabs {
+  play(() => {
+    makers = squeeze_makers(developer())
+    dana = developer("Dana")
+    _ = add_text(dana, :new, "Agents", 120, is_repeating: true)
+    tab = dana.open_tab("/old/{makers.old_id}")
+    tab.click("Change Makers → Artist")
+    expect tab.value("New field") == "Artist"
+    tab.type("New field", "ag")
+    tab.click(css("[role=option]", text: "Agents"))
+    tab.click("Save")
+    expect tab.is_visible("Proposed by Dana") and status_of(dana, makers.old_id) is :lossless
+
+    tab.click("Remove Makers → Agents")
+    tab.click(css("dialog button", text: "Remove"))
+    expect tab.is_visible("No home yet")
   })
 }

@@ -1,25 +1,36 @@
 // Fields and mappings as the page is sent them.
+import calls { Seen }
 import ../share/definition { Definition, Note, Side }
 import ../share/loss { Loss }
 import ../share/status { Status }
+import ./access
 import ./account
 import ./standing
 import ./state { State }
 
-pub data Field { key id: Text, side: Side, definition: Definition }
+pub data Field { key id: Text, side: Side, definition: Definition, revision: Int }
 
 pub fn field(db: State, id: Str) -> Field {
   saved = db.field(id)
-  Field { id, side: saved.side, definition: saved.definition }
+  Field { id, side: saved.side, definition: saved.definition, revision: saved.revision }
+}
+
+// What would go if a field were removed.
+pub data Removal { field: Field, mapping_ids: List<Text> }
+
+pub fn removal(db: State, id: Str) -> Removal {
+  Removal { field: field(db, id), mapping_ids: db.mappings_from(id) + db.mappings_into(id) }
 }
 
 // It has no `target` if the source is left behind.
 pub data Mapping {
   key id: Text,
+  title: Text,
   source: Field,
   target: Field?,
   note: Note,
   author: Text,
+  revision: Int,
   losses: List<Loss>,
   status: Status,
 }
@@ -28,11 +39,21 @@ pub fn mapping(db: State, id: Str) -> Mapping {
   saved = db.mapping(id)
   Mapping {
     id,
+    title: db.mapping_title(id),
     source: field(db, saved.old_id),
     target: saved.new_id.map(new_id => field(db, new_id)),
     note: saved.note,
     author: account.name_of(db, saved.author_id),
+    revision: saved.revision,
     losses: standing.losses_of(db, saved.old_id, saved.new_id),
     status: standing.mapping_status(db, id),
   }
+}
+
+// Returns the mapping's id, or refuses if anything that was shown of it has changed since.
+pub fn unchanged_id(db: State, seen: Seen<Mapping>) -> Text {
+  id = seen.value.id
+  _ = access.mapping(db, id)
+  seen.check_unchanged(mapping(db, id))
+  id
 }

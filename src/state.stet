@@ -78,6 +78,25 @@ pub State is saved_state.Stored {
     kept_only_developers =
       tx.keeps_rule("only a developer changes a field or a mapping", only_developers)
     proved require kept_only_developers
+
+    are_counted = fields.all_changes(before.fields, (_, was, now) => {
+      if was is some(earlier) and now is some(later) {
+        later.revision > earlier.revision
+      } else {
+        true
+      }
+    })
+      and mappings.all_changes(before.mappings, (_, was, now) => {
+        if was is some(earlier) and now is some(later) {
+          later.revision > earlier.revision
+        } else {
+          true
+        }
+      })
+
+    kept_are_counted =
+      tx.keeps_rule("each edit of a field or a mapping makes a new revision", are_counted)
+    proved require kept_are_counted
   }
 
   // These are true of all the rows, and a release tests them on the rows that it starts with.
@@ -126,6 +145,12 @@ pub fn State.field(self, id: Str) -> Field { @fields.get(id) else panic("no such
 pub fn State.mapping(self, id: Str) -> Mapping { @mappings.get(id) else panic("no such mapping") }
 
 pub fn State.field_name(self, id: Str) -> Text { @field(id).definition.name }
+
+// As in "Makers → Artist".
+pub fn State.mapping_title(self, id: Str) -> Text {
+  Mapping { old_id, new_id, .. } = @mapping(id)
+  "{@field_name(old_id)} → {new_id.map(it => @field_name(it)) else "(left behind)"}"
+}
 
 pub fn State.field_ids(self, side: Side) -> List<Text> {
   @fields.all().keys().filter(id => @has_field(side, id))

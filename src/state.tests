@@ -50,3 +50,11 @@ test "no field is mapped twice to one place, or also left behind" {
   expect not is_allowed(:developer, db => db.mappings.put("second", mapping("maker", "artist")))
   expect not is_allowed(:developer, db => db.mappings.put("second", mapping("maker", none)))
 }
+
+test "each edit of a field or a mapping makes a new revision" {
+  revision = each(0, 1, 2)
+  renamed = Field { ..field(:old, "Makers"), revision }
+  expect is_allowed(:developer, db => db.fields.put("maker", renamed)) == (revision == 2)
+  dropped = Mapping { ..mapping("maker", none), revision }
+  expect is_allowed(:developer, db => db.mappings.put("first", dropped)) == (revision == 2)
+}

@@ -5,7 +5,7 @@ import ../share/loss { Loss }
 import ../share/status { Status }
 import ./access
 import ./shown
-import ./shown { Field, Mapping }
+import ./shown { Field, Mapping, Removal }
 import ./standing
 import ./state { State }
 
@@ -33,7 +33,7 @@ fn old_field(db: State, id: Str) -> OldField {
   }
 }
 
-pub data OldDetail { field: Field, status: Status, mappings: List<Mapping> }
+pub data OldDetail { field: Field, status: Status, mappings: List<Mapping>, removal: Removal }
 
 export query old_detail(_user: User, db: State, id: Text) -> OldDetail {
   _ = access.field(db, :old, id)
@@ -41,15 +41,17 @@ export query old_detail(_user: User, db: State, id: Text) -> OldDetail {
     field: shown.field(db, id),
     status: standing.field_status(db, id),
     mappings: db.mappings_from(id).map(mapping_id => shown.mapping(db, mapping_id)),
+    removal: shown.removal(db, id),
   }
 }
 
-pub data NewDetail { field: Field, mappings: List<Mapping> }
+pub data NewDetail { field: Field, mappings: List<Mapping>, removal: Removal }
 
 export query new_detail(_user: User, db: State, id: Text) -> NewDetail {
   _ = access.field(db, :new, id)
   NewDetail {
     field: shown.field(db, id),
     mappings: db.mappings_into(id).map(mapping_id => shown.mapping(db, mapping_id)),
+    removal: shown.removal(db, id),
   }
 }

@@ -1,10 +1,13 @@
 // The forms in which a developer describes a field.
+import calls
 import editing { Draft }
 import icons { Icon }
+import router
 import widgets/dialog
 import widgets/toasts
 import ../../share/definition { Definition, Kind, Side }
 import ../../src/catalog
+import ../../src/shown { Field, Removal }
 import ./layout { Labeled }
 
 pub view AddField(side: Side) {
@@ -34,6 +37,59 @@ view NewFieldDialog(side: Side, on.close) {
       <footer>
         <button type="button" on.click={on.close()}>"Cancel"</button>
         <button class="primary">"Add"</button>
+      </footer>
+    </form>
+  </dialog.AlertDialog>
+}
+
+pub view FieldButtons(removal: Removal) {
+  live decision = calls.deciding_on(removal)
+  var is_editing = false
+
+  action remove() {
+    skip if running
+
+    side = removal.field.side
+    count = removal.mapping_ids.size
+    question = "Remove “{removal.field.definition.name}” from the list?"
+    detail = if count == 0 {
+      ""
+    } else {
+      "Its {count.with_noun("mapping", "mappings")} will go too, with what the curators have decided."
+    }
+
+    if await dialog.confirm(question, detail, accept: "Remove", is_destructive: true) {
+      await Server.catalog.remove(@decision.seen)
+      router.replace(if side is :old { "/" } else { "/new" })
+    }
+  }
+
+  <div class="row">
+    <button on.click={@is_editing = true}><Icon name={icons.pencil}/>"Edit field"</button>
+    <button class="ghost" on.click={remove()}>"Remove field"</button>
+  </div>
+  if @is_editing {
+    <EditFieldDialog field={removal.field} on.close={@is_editing = false}/>
+  }
+}
+
+view EditFieldDialog(field: Field, on.close) {
+  var draft = Draft.of(field.definition)
+
+  <dialog.AlertDialog aria-label="Edit this field" class="roomy" on.close={on.close()}>
+    <h2>"Edit “{field.definition.name}”"</h2>
+    <form
+      edits={edit @draft}
+      key={field.id}
+      on.submit={
+        await Server.catalog.update(field.side, field.id, form)
+        await on.close()
+      }
+    >
+      <DefinitionInputs side={field.side} draft={edit @draft}/>
+      <footer>
+        <button type="button" on.click={on.close()}>"Cancel"</button>
+        <button class="primary">"Save"</button>
       </footer>
     </form>
   </dialog.AlertDialog>

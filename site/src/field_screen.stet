@@ -1,7 +1,8 @@
 // One field, with the mappings that it's part of.
-import ../../src/account
-import ../../src/shown { Field }
+import ../../src/account { Me }
+import ../../src/shown { Removal }
 import ../../src/worksheet
+import ./field_forms { FieldButtons }
 import ./layout { Shell }
 import ./mapping_card { MappingCard }
 import ./mapping_forms { ProposeButtons }
@@ -11,7 +12,9 @@ view OldFieldScreen(id: Text) at "/old/{id}" in Shell {
   live me = await Server.account.me()
   live detail = await Server.worksheet.old_detail(id)
 
-  <FieldHeading field={@detail.field}><StatusBadge status={@detail.status}/></FieldHeading>
+  <FieldHeading removal={@detail.removal} me={@me}>
+    <StatusBadge status={@detail.status}/>
+  </FieldHeading>
   <section class="stack">
     <h2>"Where it goes"</h2>
     if @detail.mappings.is_empty() {
@@ -19,7 +22,7 @@ view OldFieldScreen(id: Text) at "/old/{id}" in Shell {
         "This field has no home yet, so everything in it would be dropped."
       </p>
     }
-    for mapping in @detail.mappings { <MappingCard mapping={mapping}/> }
+    for mapping in @detail.mappings { <MappingCard mapping={mapping} me={@me}/> }
     if @me.may_propose and @detail.mappings.all(mapping => mapping.target is not none) {
       <ProposeButtons source={@detail.field} has_home={not @detail.mappings.is_empty()}/>
     }
@@ -27,33 +30,36 @@ view OldFieldScreen(id: Text) at "/old/{id}" in Shell {
 }
 
 view NewFieldScreen(id: Text) at "/new/{id}" in Shell {
+  live me = await Server.account.me()
   live detail = await Server.worksheet.new_detail(id)
 
-  <FieldHeading field={@detail.field}></FieldHeading>
+  <FieldHeading removal={@detail.removal} me={@me}></FieldHeading>
   <section class="stack">
     <h2>"What feeds it"</h2>
     if @detail.mappings.is_empty() { <p class="empty">"No old field feeds this one."</p> }
-    for mapping in @detail.mappings { <MappingCard mapping={mapping}/> }
+    for mapping in @detail.mappings { <MappingCard mapping={mapping} me={@me}/> }
   </section>
 }
 
 // `children` is a badge, which goes beside the name.
-view FieldHeading(field: Field, children: view()) {
-  live definition = field.definition
+view FieldHeading(removal: Removal, me: Me, children: view()) {
+  live side = removal.field.side
+  live definition = removal.field.definition
 
   <title>{@definition.name}</title>
   <header>
     <hgroup>
-      <p class="eyebrow">"A field of the {field.side.name} system"</p>
+      <p class="eyebrow">"A field of the {@side.name} system"</p>
       <div class="row"><h1>{@definition.name}</h1>children()</div>
       if not @definition.description.is_blank() { <p class="prose">{@definition.description}</p> }
     </hgroup>
+    if me.may_propose { <FieldButtons removal={removal}/> }
   </header>
   <dl class="facts">
     <div><dt>"Holds"</dt><dd>{@definition.shape()}</dd></div>
     <div>
       <dt>
-        if field.side is :old { "Never blank" } else { "Required" }
+        if @side is :old { "Never blank" } else { "Required" }
       </dt>
       <dd>
         if @definition.is_required { "Yes" } else { "No" }

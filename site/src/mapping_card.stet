@@ -1,10 +1,12 @@
 // One mapping, with its losses and what each person can do about them.
 import icons { Icon }
 import ../../share/loss_words
+import ../../src/account { Me }
 import ../../src/shown { Mapping }
+import ./mapping_forms { MappingButtons }
 import ./parts { FieldLabel, LossText, StatusBadge }
 
-pub view MappingCard(mapping: Mapping) {
+pub view MappingCard(mapping: Mapping, me: Me) {
   <article class="card mapping is-{mapping.status.name}">
     <header>
       <FieldLabel field={mapping.source}/>
@@ -23,5 +25,8 @@ pub view MappingCard(mapping: Mapping) {
     <ul class="losses">
       for loss in mapping.losses key loss_words.title(loss) { <li><LossText loss={loss}/></li> }
     </ul>
+    <footer>
+      if me.may_propose { <MappingButtons mapping={mapping}/> }
+    </footer>
   </article>
 }

@@ -1,4 +1,5 @@
-// The forms in which a developer proposes a mapping.
+// The forms in which a developer proposes a mapping or changes one.
+import calls
 import editing { Draft }
 import icons { Icon }
 import text_search
@@ -7,7 +8,7 @@ import widgets/dialog
 import ../../share/loss_words
 import ../../src/catalog
 import ../../src/mappings { Proposal }
-import ../../src/shown { Field }
+import ../../src/shown { Field, Mapping }
 import ./parts { LossText }
 
 type Intent = map | leave_behind
@@ -57,9 +58,70 @@ view ProposeDialog(source: Field, intent: Intent, on.close) {
   </dialog.AlertDialog>
 }
 
-view ProposalInputs(source: Field, intent: Intent, edit draft: Draft<Proposal>) {
+pub view MappingButtons(mapping: Mapping) {
+  live decision = calls.deciding_on(mapping)
+  var is_editing = false
+
+  action remove() {
+    skip if running
+
+    detail = "What the curators have decided about it will go too."
+    if await dialog.confirm(
+      "Remove {mapping.title}?",
+      detail,
+      accept: "Remove",
+      is_destructive: true,
+    ) {
+      await Server.mappings.remove(@decision.seen)
+    }
+  }
+
+  <button class="ghost small" aria-label="Remove {mapping.title}" on.click={remove()}>
+    "Remove"
+  </button>
+  <button class="small" aria-label="Change {mapping.title}" on.click={@is_editing = true}>
+    "Change"
+  </button>
+  if @is_editing {
+    <ReviseDialog mapping={mapping} on.close={@is_editing = false}/>
+  }
+}
+
+view ReviseDialog(mapping: Mapping, on.close) {
+  var draft = Draft.of(Proposal { new_id: mapping.target?.id, note: mapping.note })
+
+  <dialog.AlertDialog aria-label="Change this mapping" class="roomy" on.close={on.close()}>
+    <h2>"Change {mapping.title}"</h2>
+    <form
+      edits={edit @draft}
+      key={mapping.id}
+      on.submit={
+        await Server.mappings.revise(mapping.id, form)
+        await on.close()
+      }
+    >
+      <ProposalInputs
+        source={mapping.source}
+        intent={if mapping.target is none { :leave_behind } else { :map }}
+        saved={mapping.target}
+        draft={edit @draft}
+      />
+      <footer>
+        <button type="button" on.click={on.close()}>"Cancel"</button>
+        <button class="primary">"Save"</button>
+      </footer>
+    </form>
+  </dialog.AlertDialog>
+}
+
+view ProposalInputs(
+  source: Field,
+  intent: Intent,
+  saved: Field? = none,
+  edit draft: Draft<Proposal>,
+) {
   if intent is :map {
-    <TargetPicker new_id={edit @draft.new_id}/>
+    <TargetPicker saved={saved} new_id={edit @draft.new_id}/>
     if @draft.new_id.value() is some(new_id) { <Forecast old_id={source.id} new_id={new_id}/> }
   }
   <div>
@@ -72,7 +134,7 @@ view ProposalInputs(source: Field, intent: Intent, edit draft: Draft<Proposal>) 
 
 const most_options = 100
 
-view TargetPicker(edit new_id: Draft<Text?>) {
+view TargetPicker(saved: Field?, edit new_id: Draft<Text?>) {
   var words = ""
   live targets = Server.catalog.list(:new)
   live options = @targets.map(listed => matching(listed, @words))
@@ -83,6 +145,7 @@ view TargetPicker(edit new_id: Draft<Text?>) {
       <combobox.SelectField
         value={edit @new_id}
         options={@options}
+        saved={saved.map(field => option(field))}
         on.search={@words = value}
         placeholder="Type to search"
         required
