@@ -10,6 +10,15 @@ pub type Loss =
   | shortened(Shortfall)
   | mixed(List<Text>)  // It has the names of the other old fields that feed the same new one.
 
+// A mapping has at most one loss with each tag. Acceptances are saved under it.
+pub table Loss.tag(self) -> Str {
+  :dropped      => "dropped"
+  :converted(_) => "converted"
+  :squeezed     => "squeezed"
+  :shortened(_) => "shortened"
+  :mixed(_)     => "mixed"
+}
+
 pub data Conversion { from: Kind, to: Kind }
 
 // `needed` is none if there's no limit to it. With `is_shared`, it counts the other old fields too.

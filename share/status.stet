@@ -3,6 +3,7 @@
 pub table Status | label: Str        | is_settled: Bool {
   unmapped       | "No home yet"     | false
   awaiting       | "Needs a curator" | false
+  accepted       | "Loss accepted"   | true
   lossless       | "No loss"         | true
 }
 

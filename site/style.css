@@ -40,6 +40,7 @@ dialog.roomy { width: 36rem }
 /* Each status has a color, which its badge, its card and its line on the map share. */
 .is-unmapped { --ink: var(--muted-foreground); --mark: var(--input); --tint: var(--secondary) }
 .is-awaiting { --ink: var(--warning); --mark: var(--warning-mark); --tint: var(--warning-soft) }
+.is-accepted { --ink: var(--primary-text); --mark: var(--chart-1); --tint: var(--selected) }
 .is-lossless { --ink: var(--success); --mark: var(--success-mark); --tint: var(--success-soft) }
 .standing { color: var(--ink); background: var(--tint); font-family: var(--font-sans) }
 
@@ -76,6 +77,14 @@ a.field-label:hover strong { text-decoration: underline }
 .losses:empty { display: none }
 .losses > li { display: grid; grid-template-columns: auto 1fr auto; align-items: start; gap: .25rem .75rem; margin: 0; padding: .7rem .9rem; border-radius: var(--radius); background: var(--warning-soft) }
 .losses > li > svg { margin-top: .2rem; color: var(--warning) }
+.losses > li.accepted { background: var(--muted) }
+.losses > li.accepted > svg { color: var(--muted-foreground) }
+.losses .signed { grid-column: 2 / -1 }
+.losses .signed > span { color: var(--primary-text) }
+.accept { border: 1px solid var(--warning-mark); background: var(--card) }
+.signed > span { font-weight: 600 }
+.signed > small { margin-inline-start: .5rem; color: var(--muted-foreground) }
+.signed > q { display: block }
 
 @media (max-width: 48rem) {
   .mapping > header { grid-template-columns: 1fr auto 1fr }

@@ -52,7 +52,7 @@ fn set_up_users(name: Str) -> Customer {
     refused: [
       (leaver, all_but_signing_in),
       (reader, all_but_reading),
-      (curator, all_but_reading),
+      (curator, "{all_but_reading} /_calls/reviews/*"),
       (developer, "{all_but_reading} /_calls/catalog/* /_calls/mappings/*"),
     ],
   }

@@ -3,6 +3,7 @@ import calls { Edit, Seen }
 import server/backend { Tx, User }
 import ../share/definition { Definition, Side }
 import ./access
+import ./reviews
 import ./shown
 import ./shown { Field, Removal }
 import ./state { State }
@@ -31,6 +32,7 @@ export mutation update(
   definition = checked(db, id, side, change.over(saved.definition))
   if definition != saved.definition {
     db.fields.put(id, state.Field { ..saved, definition, revision: saved.revision + 1 })
+    reviews.cancel_lapsed(edit db)
   }
 
   definition
@@ -43,8 +45,9 @@ export mutation remove(edit db: State, edit tx: Tx, seen: Seen<Removal>) {
   _ = access.field(db, side, id)
   removal = shown.removal(db, id)
   seen.check_unchanged(removal)
-  for mapping_id in removal.mapping_ids { db.mappings.remove(mapping_id) }
+  for mapping_id in removal.mapping_ids { reviews.discard_mapping(edit db, mapping_id) }
   db.fields.remove(id)
+  reviews.cancel_lapsed(edit db)
 }
 
 // Returns the definition as it should be saved under `id`, or says what's wrong with it.

@@ -1,11 +1,12 @@
 // What most scenes start from.
-import calls { Edit }
+import calls { Edit, Seen }
 import server/scenarios { TestClient }
 import ../share/definition { Definition, Length, Side }
 import ../share/status { Status }
 import ./catalog
 import ./mappings { Proposal }
 import ./people { invited }
+import ./reviews
 import ./shown { Field, Mapping }
 import ./worksheet { OldField }
 
@@ -41,6 +42,13 @@ pub fn status_of(someone: TestClient, old_id: Str) -> Status { row_of(someone, o
 // An old field's first mapping.
 pub fn mapping_of(someone: TestClient, old_id: Str) -> Mapping {
   copy someone.send(Server.worksheet.old_detail(old_id)).mappings[0]
+}
+
+// Accepts every loss of an old field's first mapping.
+pub fn accept_all(cora: TestClient, old_id: Str) {
+  for finding in mapping_of(cora, old_id).findings {
+    cora.send(Server.reviews.accept(Seen.of(mapping_of(cora, old_id)), finding.loss, ""))
+  }
 }
 
 pub fn edit_field(dev: TestClient, side: Side, id: Str, change: fn(edit Definition)) {

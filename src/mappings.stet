@@ -4,6 +4,7 @@ import server/backend { Tx, User }
 import ../share/definition { Note }
 import ../share/loss { Loss }
 import ./access
+import ./reviews
 import ./shown
 import ./standing
 import ./state { Mapping, State }
@@ -18,6 +19,7 @@ export mutation propose(edit db: State, edit tx: Tx, old_id: Text, proposal: Pro
   check(db, id, old_id, proposal)
   Proposal { new_id, note } = proposal
   db.mappings.insert(id, Mapping { old_id, new_id, note, author_id: tx.user_id })
+  reviews.cancel_lapsed(edit db)
   id
 }
 
@@ -32,19 +34,22 @@ export mutation revise(edit db: State, edit tx: Tx, id: Text, change: Edit<Propo
   Proposal { new_id, note } = proposal
   revision = saved.revision + 1
   db.mappings.put(id, Mapping { ..saved, new_id, note, author_id: tx.user_id, revision })
+  reviews.cancel_lapsed(edit db)
   proposal
 }
 
 export mutation remove(edit db: State, edit tx: Tx, seen: Seen<shown.Mapping>) {
   access.permit(tx, :propose)
-  db.mappings.remove(shown.unchanged_id(db, seen))
+  id = shown.unchanged_id(db, seen)
+  reviews.discard_mapping(edit db, id)
+  reviews.cancel_lapsed(edit db)
 }
 
 // What a mapping between these two would lose.
 export query foresee(_user: User, db: State, old_id: Text, new_id: Text) -> List<Loss> {
   _ = access.field(db, :old, old_id)
   _ = access.field(db, :new, new_id)
-  standing.losses_of(db, old_id, new_id)
+  standing.losses_between(db, old_id, new_id)
 }
 
 // Says what's wrong with saving this proposal under `id`, if anything is.

@@ -7,6 +7,7 @@ import ./catalog
 import ./mappings
 import ./people
 import ./reset
+import ./reviews
 import ./state { database }
 import ./worksheet
 
@@ -24,6 +25,7 @@ pub fn add(edit router: backend.Router) {
   mappings.add_routes(edit router)
   people.add_routes(edit router)
   reset.add_routes(edit router)
+  reviews.add_routes(edit router)
   worksheet.add_routes(edit router)
   backend.add_sign_out(edit router, database)
   router.background(() => account_mail.send_codes(database))

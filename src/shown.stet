@@ -22,6 +22,19 @@ pub fn removal(db: State, id: Str) -> Removal {
   Removal { field: field(db, id), mapping_ids: db.mappings_from(id) + db.mappings_into(id) }
 }
 
+pub data Remark { author: Text, at: Moment, words: Note }
+
+fn remark(db: State, saved: state.Remark) -> Remark {
+  Remark { author: account.name_of(db, saved.author_id), at: saved.at, words: saved.words }
+}
+
+pub data Finding { loss: Loss, acceptance: Remark? }
+
+fn finding(db: State, mapping_id: Str, loss: Loss) -> Finding {
+  acceptance = standing.acceptance_of(db, mapping_id, loss)
+  Finding { loss, acceptance: acceptance.map(it => remark(db, it.remark)) }
+}
+
 // It has no `target` if the source is left behind.
 pub data Mapping {
   key id: Text,
@@ -31,7 +44,7 @@ pub data Mapping {
   note: Note,
   author: Text,
   revision: Int,
-  losses: List<Loss>,
+  findings: List<Finding>,
   status: Status,
 }
 
@@ -45,7 +58,7 @@ pub fn mapping(db: State, id: Str) -> Mapping {
     note: saved.note,
     author: account.name_of(db, saved.author_id),
     revision: saved.revision,
-    losses: standing.losses_of(db, saved.old_id, saved.new_id),
+    findings: standing.losses_of(db, id).map(loss => finding(db, id, loss)),
     status: standing.mapping_status(db, id),
   }
 }

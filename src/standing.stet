@@ -5,9 +5,15 @@ import ../share/loss
 import ../share/loss { Loss }
 import ../share/status
 import ../share/status { Status }
-import ./state { Mapping, State }
+import ./state { Acceptance, State }
 
-pub fn losses_of(db: State, old_id: Str, target_id: Text?) -> List<Loss> {
+pub fn losses_of(db: State, mapping_id: Str) -> List<Loss> {
+  mapping = db.mapping(mapping_id)
+  losses_between(db, mapping.old_id, mapping.new_id)
+}
+
+// This doesn't need the mapping to have been proposed yet.
+pub fn losses_between(db: State, old_id: Str, target_id: Text?) -> List<Loss> {
   source = db.field(old_id).definition
   new_id = target_id else return loss.losses(source, none, [])
   loss.losses(source, db.field(new_id).definition, other_sources(db, new_id, old_id))
@@ -21,11 +27,46 @@ fn other_sources(db: State, new_id: Str, old_id: Str) -> List<Definition> {
     .map(other => copy db.field(other.old_id).definition)
 }
 
+// A curator accepted this very loss, and neither the mapping nor its fields have changed since.
+spec fn is_accepted(db: State, mapping_id: Str, flagged: Loss) -> Bool {
+  db.acceptances.row((mapping_id, flagged.tag())) is some(accepted)
+    and accepted.loss == flagged
+    and db.mappings.row(mapping_id) is some(mapping)
+    and mapping.revision == accepted.basis.mapping
+    and db.fields.row(mapping.old_id)?.revision == accepted.basis.source
+    and if mapping.new_id is some(new_id) {
+      db.fields.row(new_id) is some(target) and accepted.basis.target == target.revision
+    } else {
+      accepted.basis.target is none
+    }
+}
+
+pub fn acceptance_of(db: State, mapping_id: Str, flagged: Loss) -> Acceptance? {
+  claim (result is not none) == is_accepted(db, mapping_id, flagged)
+
+  saved = try db.acceptances.get((mapping_id, flagged.tag()))
+  if saved.loss == flagged and db.basis(mapping_id) == saved.basis { saved } else { none }
+}
+
+pub fn still_counts(db: State, mapping_id: Str, accepted: Loss) -> Bool {
+  acceptance_of(db, mapping_id, accepted) is not none and losses_of(db, mapping_id).has(accepted)
+}
+
+spec fn is_cleared(db: State, mapping_id: Str) -> Bool {
+  every flagged in losses_of(db, mapping_id) { is_accepted(db, mapping_id, flagged) }
+}
+
 pub fn mapping_status(db: State, id: Str) -> Status {
-  mapping = db.mapping(id)
-  if losses_of(db, mapping.old_id, mapping.new_id).is_empty() { :lossless } else { :awaiting }
+  claim result.is_settled == is_cleared(db, id)
+
+  flagged = losses_of(db, id)
+  if flagged.is_empty() { return :lossless }
+  if flagged.all(it => acceptance_of(db, id, it) is not none) { :accepted } else { :awaiting }
 }
 
 pub fn field_status(db: State, old_id: Str) -> Status {
+  spec ids = db.mappings_from(old_id)
+  claim result.is_settled == (ids.size > 0 and every id in ids { is_cleared(db, id) })
+
   status.overall(db.mappings_from(old_id).map(id => mapping_status(db, id)))
 }

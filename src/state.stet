@@ -5,6 +5,7 @@ import server/members
 import server/saved_state
 import server/store
 import ../share/definition { Definition, Note, Side }
+import ../share/loss { Loss }
 import ./roles { Role }
 
 pub type UserName = Text
@@ -36,6 +37,19 @@ pub MappingIndexes is store.Indexes<Text, Mapping> {
   }
 }
 
+// Something that a person said, and when.
+pub data Remark { author_id: Text, at: Moment, words: Note }
+
+pub fn Remark.new(tx: saved_state.Tx, words: Note) -> Remark {
+  Remark { author_id: tx.user_id, at: tx.now, words }
+}
+
+// The revisions of a mapping and of its two fields. An acceptance only counts while they're the
+// ones that it was given for, so any edit cancels it, even by code that forgets to.
+pub data Basis { mapping: Int, source: Int, target: Int? }
+
+pub data Acceptance { loss: Loss, basis: Basis, remark: Remark }
+
 pub type State {
   // By user id. Show these to others, and not email addresses.
   pub names: store.Table<Text, UserName> = store.Table(),
@@ -43,6 +57,9 @@ pub type State {
   // By id, which is the order that they were listed in.
   pub fields: store.Table<Text, Field, store.InMemory, FieldIndexes> = store.Table(),
   pub mappings: store.Table<Text, Mapping, store.InMemory, MappingIndexes> = store.Table(),
+
+  // By the mapping's id and the loss's tag.
+  pub acceptances: store.Table<(Text, Text), Acceptance> = store.Table(),
 }
 
 pub State is store.Tables
@@ -66,9 +83,10 @@ pub State is saved_state.Stored {
   // This runs after every change, whichever mutation made it. If a rule is broken, nothing is
   // saved. The roles are named here and not asked of access.stet, so that a slip there is caught.
   fn rules(before: State, after: State, edit tx: saved_state.Tx) {
-    State { names, fields, mappings } = after
+    State { names, fields, mappings, acceptances } = after
     is_admin = tx.role == Role.admin.rank()
     is_developer = tx.role == Role.developer.rank() or is_admin
+    is_curator = tx.role == Role.curator.rank()
 
     only_own_name = names.all_changes(before.names, (member_id, _, _) => member_id == tx.user_id)
     tx.guard_rule("only an admin can set someone else's name", only_own_name or is_admin)
@@ -97,6 +115,26 @@ pub State is saved_state.Stored {
     kept_are_counted =
       tx.keeps_rule("each edit of a field or a mapping makes a new revision", are_counted)
     proved require kept_are_counted
+
+    only_curators = acceptances.all_changes(before.acceptances, (_, _, now) => {
+      if now is some(accepted) {
+        is_curator and accepted.remark.author_id == tx.user_id
+      } else {
+        true
+      }
+    })
+
+    kept_only_curators =
+      tx.keeps_rule("only a curator accepts a loss, and in their own name", only_curators)
+    proved require kept_only_curators
+
+    not_in_advance = acceptances.all_changes(before.acceptances, (key, _, now) => {
+      if now is some(accepted) { after.basis(key.0) == accepted.basis } else { true }
+    })
+
+    kept_not_in_advance =
+      tx.keeps_rule("a loss is accepted for the mapping and fields as they are", not_in_advance)
+    proved require kept_not_in_advance
   }
 
   // These are true of all the rows, and a release tests them on the rows that it starts with.
@@ -150,6 +188,14 @@ pub fn State.field_name(self, id: Str) -> Text { @field(id).definition.name }
 pub fn State.mapping_title(self, id: Str) -> Text {
   Mapping { old_id, new_id, .. } = @mapping(id)
   "{@field_name(old_id)} → {new_id.map(it => @field_name(it)) else "(left behind)"}"
+}
+
+pub fn State.basis(self, mapping_id: Str) -> Basis? {
+  mapping = try @mappings.get(mapping_id)
+  source = try @fields.get(mapping.old_id)
+  var basis = Basis { mapping: mapping.revision, source: source.revision, target: none }
+  if mapping.new_id is some(new_id) { basis.target = (try @fields.get(new_id)).revision }
+  basis
 }
 
 pub fn State.field_ids(self, side: Side) -> List<Text> {

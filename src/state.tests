@@ -58,3 +58,23 @@ test "each edit of a field or a mapping makes a new revision" {
   dropped = Mapping { ..mapping("maker", none), revision }
   expect is_allowed(:developer, db => db.mappings.put("first", dropped)) == (revision == 2)
 }
+
+fn accept(
+  edit db: State,
+  author_id: Str,
+  basis: Basis = Basis { mapping: 1, source: 1, target: 1 },
+) {
+  remark = Remark { author_id, at: Moment.epoch(), words: "" }
+  db.acceptances.put(("first", "squeezed"), Acceptance { loss: :squeezed, basis, remark })
+}
+
+test "only a curator accepts a loss, and in their own name" (role: Role) {
+  expect is_allowed(role, db => accept(edit db, "ann")) == (role is :curator)
+  expect not is_allowed(role, db => accept(edit db, "bo"))
+}
+
+test "a loss is accepted for the mapping and fields as they are" {
+  basis = Basis { mapping: each(1, 2), source: each(1, 2), target: some(each(1, 2)) }
+  expect is_allowed(:curator, db => accept(edit db, "ann", basis))
+    == (basis == Basis { mapping: 1, source: 1, target: 1 })
+}

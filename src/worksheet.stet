@@ -23,12 +23,13 @@ export query old_fields(_user: User, db: State) -> List<OldField> {
 }
 
 fn old_field(db: State, id: Str) -> OldField {
-  mappings = db.mappings_from(id).map(mapping_id => db.mapping(mapping_id))
+  mapping_ids = db.mappings_from(id)
+  new_ids = mapping_ids.filter_map(mapping_id => copy db.mapping(mapping_id).new_id)
   OldField {
     id,
     definition: db.field(id).definition,
-    homes: mappings.filter_map(mapping => mapping.new_id.map(new_id => db.field_name(new_id))),
-    losses: mappings.flat_map(mapping => standing.losses_of(db, id, mapping.new_id)),
+    homes: new_ids.map(new_id => db.field_name(new_id)),
+    losses: mapping_ids.flat_map(mapping_id => standing.losses_of(db, mapping_id)),
     status: standing.field_status(db, id),
   }
 }

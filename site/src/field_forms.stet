@@ -7,8 +7,9 @@ import widgets/dialog
 import widgets/toasts
 import ../../share/definition { Definition, Kind, Side }
 import ../../src/catalog
-import ../../src/shown { Field, Removal }
+import ../../src/shown { Field, Mapping, Removal }
 import ./layout { Labeled }
+import ./parts { CancelWarning }
 
 pub view AddField(side: Side) {
   var is_open = false
@@ -42,7 +43,7 @@ view NewFieldDialog(side: Side, on.close) {
   </dialog.AlertDialog>
 }
 
-pub view FieldButtons(removal: Removal) {
+pub view FieldButtons(removal: Removal, mappings: List<Mapping>) {
   live decision = calls.deciding_on(removal)
   var is_editing = false
 
@@ -69,11 +70,11 @@ pub view FieldButtons(removal: Removal) {
     <button class="ghost" on.click={remove()}>"Remove field"</button>
   </div>
   if @is_editing {
-    <EditFieldDialog field={removal.field} on.close={@is_editing = false}/>
+    <EditFieldDialog field={removal.field} mappings={mappings} on.close={@is_editing = false}/>
   }
 }
 
-view EditFieldDialog(field: Field, on.close) {
+view EditFieldDialog(field: Field, mappings: List<Mapping>, on.close) {
   var draft = Draft.of(field.definition)
 
   <dialog.AlertDialog aria-label="Edit this field" class="roomy" on.close={on.close()}>
@@ -87,6 +88,7 @@ view EditFieldDialog(field: Field, on.close) {
       }
     >
       <DefinitionInputs side={field.side} draft={edit @draft}/>
+      <CancelWarning mappings={mappings}/>
       <footer>
         <button type="button" on.click={on.close()}>"Cancel"</button>
         <button class="primary">"Save"</button>

@@ -1,6 +1,6 @@
 // One field, with the mappings that it's part of.
 import ../../src/account { Me }
-import ../../src/shown { Removal }
+import ../../src/shown { Mapping, Removal }
 import ../../src/worksheet
 import ./field_forms { FieldButtons }
 import ./layout { Shell }
@@ -12,7 +12,7 @@ view OldFieldScreen(id: Text) at "/old/{id}" in Shell {
   live me = await Server.account.me()
   live detail = await Server.worksheet.old_detail(id)
 
-  <FieldHeading removal={@detail.removal} me={@me}>
+  <FieldHeading removal={@detail.removal} mappings={@detail.mappings} me={@me}>
     <StatusBadge status={@detail.status}/>
   </FieldHeading>
   <section class="stack">
@@ -33,7 +33,7 @@ view NewFieldScreen(id: Text) at "/new/{id}" in Shell {
   live me = await Server.account.me()
   live detail = await Server.worksheet.new_detail(id)
 
-  <FieldHeading removal={@detail.removal} me={@me}></FieldHeading>
+  <FieldHeading removal={@detail.removal} mappings={@detail.mappings} me={@me}></FieldHeading>
   <section class="stack">
     <h2>"What feeds it"</h2>
     if @detail.mappings.is_empty() { <p class="empty">"No old field feeds this one."</p> }
@@ -42,7 +42,7 @@ view NewFieldScreen(id: Text) at "/new/{id}" in Shell {
 }
 
 // `children` is a badge, which goes beside the name.
-view FieldHeading(removal: Removal, me: Me, children: view()) {
+view FieldHeading(removal: Removal, mappings: List<Mapping>, me: Me, children: view()) {
   live side = removal.field.side
   live definition = removal.field.definition
 
@@ -53,7 +53,7 @@ view FieldHeading(removal: Removal, me: Me, children: view()) {
       <div class="row"><h1>{@definition.name}</h1>children()</div>
       if not @definition.description.is_blank() { <p class="prose">{@definition.description}</p> }
     </hgroup>
-    if me.may_propose { <FieldButtons removal={removal}/> }
+    if me.may_propose { <FieldButtons removal={removal} mappings={mappings}/> }
   </header>
   <dl class="facts">
     <div><dt>"Holds"</dt><dd>{@definition.shape()}</dd></div>

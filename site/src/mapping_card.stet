@@ -1,10 +1,10 @@
 // One mapping, with its losses and what each person can do about them.
 import icons { Icon }
-import ../../share/loss_words
 import ../../src/account { Me }
 import ../../src/shown { Mapping }
+import ./decisions { FindingRow }
 import ./mapping_forms { MappingButtons }
-import ./parts { FieldLabel, LossText, StatusBadge }
+import ./parts { FieldLabel, StatusBadge }
 
 pub view MappingCard(mapping: Mapping, me: Me) {
   <article class="card mapping is-{mapping.status.name}">
@@ -23,7 +23,9 @@ pub view MappingCard(mapping: Mapping, me: Me) {
       if not mapping.note.is_blank() { <q>{mapping.note}</q> }
     </p>
     <ul class="losses">
-      for loss in mapping.losses key loss_words.title(loss) { <li><LossText loss={loss}/></li> }
+      for finding in mapping.findings key finding.loss.tag() {
+        <FindingRow mapping={mapping} finding={finding} may_decide={me.may_decide}/>
+      }
     </ul>
     <footer>
       if me.may_propose { <MappingButtons mapping={mapping}/> }

@@ -5,11 +5,10 @@ import icons { Icon }
 import text_search
 import widgets/combobox { Option }
 import widgets/dialog
-import ../../share/loss_words
 import ../../src/catalog
 import ../../src/mappings { Proposal }
 import ../../src/shown { Field, Mapping }
-import ./parts { LossText }
+import ./parts { CancelWarning, LossText }
 
 type Intent = map | leave_behind
 
@@ -106,6 +105,7 @@ view ReviseDialog(mapping: Mapping, on.close) {
         saved={mapping.target}
         draft={edit @draft}
       />
+      <CancelWarning mappings={[mapping]}/>
       <footer>
         <button type="button" on.click={on.close()}>"Cancel"</button>
         <button class="primary">"Save"</button>
@@ -172,7 +172,7 @@ view Forecast(old_id: Text, new_id: Text) {
     if @foreseen is some(losses) {
       if losses.is_empty() { <p class="success">"Nothing would be lost."</p> }
       <ul class="losses">
-        for loss in losses key loss_words.title(loss) { <li><LossText loss={loss}/></li> }
+        for loss in losses key loss.tag() { <li><LossText loss={loss}/></li> }
       </ul>
     }
   </div>

@@ -3,7 +3,7 @@ import icons { Icon }
 import ../../share/loss { Loss }
 import ../../share/loss_words
 import ../../share/status { Status }
-import ../../src/shown { Field }
+import ../../src/shown { Field, Mapping }
 
 pub view StatusBadge(status: Status) {
   <span class="badge standing is-{status.name}">{status.label}</span>
@@ -33,4 +33,15 @@ pub view FieldLabel(field: Field) {
     <strong>{field.definition.name}</strong>
     <span>{field.definition.shape()}</span>
   </a>
+}
+
+// For a form whose change would touch these mappings.
+pub view CancelWarning(mappings: [Mapping]) {
+  live count = mappings.sum(mapping => mapping.findings.count(it => it.acceptance is not none))
+
+  if @count > 0 {
+    <p class="alert warning">
+      "Any change here cancels {@count.with_noun("acceptance", "acceptances")}, and a curator will have to look again."
+    </p>
+  }
 }

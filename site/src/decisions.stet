@@ -1,0 +1,85 @@
+// What's been decided about a mapping, and the buttons for deciding.
+import calls
+import icons { Icon }
+import widgets/dialog
+import widgets/relative_time { RelativeTime }
+import ../../share/definition { Note }
+import ../../share/loss_words
+import ../../src/reviews
+import ../../src/shown { Finding, Mapping, Remark }
+import ./parts { LossText }
+
+pub view FindingRow(mapping: Mapping, finding: Finding, may_decide: Bool) {
+  live decision = calls.deciding_on(mapping)
+  live subject = "{loss_words.title(finding.loss)}: {mapping.title}"
+  var is_asking = false
+
+  <li class.accepted={finding.acceptance is not none} tabindex="-1">
+    <LossText loss={finding.loss}/>
+    if finding.acceptance is some(acceptance) {
+      if may_decide {
+        <button
+          class="ghost small"
+          aria-label="Withdraw {@subject}"
+          on.click={await Server.reviews.withdraw(@decision.seen, finding.loss)}
+        >
+          "Withdraw"
+        </button>
+      }
+      <Signed verb="Accepted" remark={acceptance}/>
+    } else if may_decide {
+      <button class="small accept" aria-label="Accept {@subject}" on.click={@is_asking = true}>
+        <Icon name={icons.check}/>"Accept"
+      </button>
+    }
+    if @is_asking {
+      <RemarkDialog
+        heading="Accept this loss?"
+        label="Why it's acceptable (optional)"
+        button="Accept the loss"
+        on.send={await Server.reviews.accept(@decision.seen, finding.loss, value.words)}
+        on.close={@is_asking = false}
+      >
+        <p><strong>{mapping.title}</strong></p>
+        <p>{loss_words.explanation(finding.loss)}</p>
+      </RemarkDialog>
+    }
+  </li>
+}
+
+view Signed(verb: Str, remark: Remark) {
+  <p class="signed">
+    <span>"{verb} by {remark.author}"</span>
+    <small><RelativeTime at={remark.at} is_past={true}/></small>
+    if not remark.words.is_blank() { <q>{remark.words}</q> }
+  </p>
+}
+
+data Typed { words: Note }
+
+// Asks for a few words to go with a decision, and closes once that's saved.
+view RemarkDialog(
+  heading: Str,
+  label: Str,
+  button: Str,
+  children: view(),
+  on.send: Typed,
+  on.close,
+) {
+  <dialog.AlertDialog aria-label={heading} class="roomy" on.close={on.close()}>
+    <h2>{heading}</h2>
+    <form
+      on.submit={
+        await on.send(form)
+        await on.close()
+      }
+    >
+      children()
+      <div><label>{label} <textarea name="words" autofocus></textarea></label></div>
+      <footer>
+        <button type="button" on.click={on.close()}>"Cancel"</button>
+        <button class="primary">{button}</button>
+      </footer>
+    </form>
+  </dialog.AlertDialog>
+}

@@ -1,0 +1,177 @@
+import calls { Edit }
+import tasks
+import test_tabs { css, wait }
+import server/scenarios { kill, start }
+import ../share/definition { Definition, Side }
+import ./helpers {
+  accept_all, add_text, curator, developer, edit_field, leave_behind, map_to, mapping_of,
+  squeeze_makers, status_of,
+}
+import ./main { play }
+import ./mappings { Proposal }
+import ./people { invited }
+import ./roles { Role }
+import ./catalog
+
+with scenarios
+
+test "a field is settled once a curator has accepted each of its losses" with test_tabs {
+  play(() => {
+    makers = squeeze_makers(developer())
+    tab = curator().open_tab("/old/{makers.old_id}")
+    tab.click("Accept Squeezed: Makers → Artist")
+    tab.type("Why it's acceptable (optional)", "Only six records have two.")
+    tab.click("Accept the loss")
+    expect tab.is_visible("Accepted by Cora") and tab.is_visible("Only six records have two.")
+    expect tab.texts(css("hgroup .badge")) == ["Needs a curator"]
+
+    tab.click("Accept Shortened: Makers → Artist")
+    tab.click("Accept the loss")
+    expect tab.texts(css("hgroup .badge")) == ["Loss accepted"]
+    tab.click("Withdraw Squeezed: Makers → Artist")
+    expect tab.texts(css("hgroup .badge")) == ["Needs a curator"]
+  })
+}
+
+test "nobody but a curator is offered a decision, or can send one" with test_tabs {
+  play(() => {
+    makers = squeeze_makers(developer()).old_id
+    (other, _) = invited("Ola", each(Role.reader, Role.developer, Role.admin))
+    expect other.open_tab("/old/{makers}").count(css(".losses button")) == 0
+    expect accept_all(other, makers) fails e
+      and e.message == "Only a curator can accept a loss or send a mapping back."
+
+    accept_all(curator(), makers)
+    withdrawing = Server.reviews.withdraw(Seen.of(mapping_of(other, makers)), :squeezed)
+    expect other.send(withdrawing) fails e and e.kind is :forbidden
+  })
+}
+
+test "changing either field cancels the acceptance, and changing it back doesn't restore it" {
+  play(() => {
+    dev = developer()
+    makers = squeeze_makers(dev)
+    accept_all(curator(), makers.old_id)
+    (side, id) = if each(true, false) {
+      (Side.old, makers.old_id)
+    } else {
+      (Side.new, makers.new_id)
+    }
+
+    edit_field(dev, side, id, _ => {})
+    expect status_of(dev, makers.old_id) is :accepted
+
+    for description in ["Who made it", ""] {
+      edit_field(dev, side, id, field => { field.description = Note.of(description) else never })
+      expect mapping_of(dev, makers.old_id).findings.all(finding => finding.acceptance is none)
+      expect status_of(dev, makers.old_id) is :awaiting
+    }
+  })
+}
+
+test "changing the mapping cancels the acceptance, but saving it as it was doesn't" {
+  play(() => {
+    dev = developer()
+    makers = squeeze_makers(dev)
+    accept_all(curator(), makers.old_id)
+    proposal = Proposal { new_id: makers.new_id }
+    _ = dev.send(Server.mappings.revise(makers.mapping_id, Edit.of(proposal, proposal)))
+    expect status_of(dev, makers.old_id) is :accepted
+
+    noted = Proposal { ..proposal, note: "Only the first is kept." }
+    _ = dev.send(Server.mappings.revise(makers.mapping_id, Edit.of(proposal, noted)))
+    expect status_of(dev, makers.old_id) is :awaiting
+  })
+}
+
+test "accepting a mix of two fields doesn't cover a third, even once that has gone again" {
+  play(() => {
+    dev = developer()
+    place = add_text(dev, :new, "Place", none)
+    sources = ["City", "Country", "Site"].map(name => add_text(dev, :old, name, 40))
+    for source in sources[..2] { _ = map_to(dev, source, place) }
+    accept_all(curator(), sources[0])
+    expect status_of(dev, sources[0]) is :accepted and status_of(dev, sources[1]) is :awaiting
+
+    _ = map_to(dev, sources[2], place)
+    expect status_of(dev, sources[0]) is :awaiting
+    dev.send(Server.mappings.remove(Seen.of(mapping_of(dev, sources[2]))))
+    expect status_of(dev, sources[0]) is :awaiting
+  })
+}
+
+test "an acceptance outlasts other fields' changes and a restart, but not its mapping" {
+  play(() => {
+    dev = developer()
+    shelf = add_text(dev, :old, "Shelf", 10)
+    _ = leave_behind(dev, shelf)
+    accept_all(curator(), shelf)
+    edit_field(dev, :new, squeeze_makers(dev).new_id, field => { field.length = 5 })
+    kill()
+    start([])
+    expect status_of(dev, shelf) is :accepted
+
+    dev.send(Server.mappings.remove(Seen.of(mapping_of(dev, shelf))))
+    _ = leave_behind(dev, shelf)
+    expect status_of(dev, shelf) is :awaiting
+  })
+}
+
+test "a loss can't be accepted in advance, or twice" {
+  play(() => {
+    (makers, cora) = (squeeze_makers(developer()).old_id, curator())
+    accept_all(cora, makers)
+    seen = Seen.of(mapping_of(cora, makers))
+    expect cora.send(Server.reviews.accept(seen, :dropped, "")) fails e
+      and e.message == "That loss isn't flagged on this mapping."
+    expect cora.send(Server.reviews.accept(seen, :squeezed, "")) fails e
+      and e.message == "That loss has already been accepted."
+  })
+}
+
+test "a curator is stopped once if the loss grows while they're deciding" with test_tabs {
+  play(() => {
+    dev = developer()
+    makers = squeeze_makers(dev)
+    tab = curator().open_tab("/old/{makers.old_id}")
+    tab.click("Accept Shortened: Makers → Artist")
+    edit_field(dev, :new, makers.new_id, field => { field.length = 8 })
+    wait(each(0s, 20s))
+    tab.click("Accept the loss")
+    expect tab.has_text(css("dialog"), "changed since")
+      and tab.has_text(css("dialog"), "room for 8.")
+    expect not tab.is_visible("Accepted by Cora")
+    tab.click("Accept the loss")
+    expect tab.is_visible("Accepted by Cora")
+  })
+}
+
+test "an acceptance whose reply is lost is saved, with no complaint" with test_tabs {
+  play(() => {
+    tab = curator().open_tab("/old/{squeeze_makers(developer()).old_id}")
+    tab.click("Accept Squeezed: Makers → Artist")
+    tab.set_network(each(:lost_request(1), :lost_reply(1), :repeat(5s)))
+    tab.click("Accept the loss")
+    wait(45s)
+    expect tab.is_visible("Accepted by Cora") and tab.count(css("dialog")) == 0
+  })
+}
+
+test "an acceptance that races with an edit doesn't count, whichever comes first" {
+  play(() => {
+    (dev, cora) = (developer(), curator())
+    makers = squeeze_makers(dev)
+    seen = mapping_of(cora, makers.old_id)
+    artist = (seen.target else never).definition
+    shrinking = Edit.of(artist, Definition { ..artist, length: 8 })
+    simulate(only: [], () => {
+      _ = tasks.map_index(2, i => if i == 0 {
+        cora.post_call(Server.reviews.accept(Seen.of(seen), :squeezed, ""))
+      } else {
+        dev.post_call(Server.catalog.update(:new, makers.new_id, shrinking))
+      })
+
+      expect mapping_of(cora, makers.old_id).findings.all(finding => finding.acceptance is none)
+    })
+  })
+}
