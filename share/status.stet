@@ -2,6 +2,7 @@
 
 pub table Status | label: Str        | is_settled: Bool {
   unmapped       | "No home yet"     | false
+  sent_back      | "Sent back"       | false
   awaiting       | "Needs a curator" | false
   accepted       | "Loss accepted"   | true
   lossless       | "No loss"         | true
@@ -16,3 +17,4 @@ pub fn overall(statuses: [Status]) -> Status {
 
 expect overall([]) == :unmapped
 expect overall([:lossless, :awaiting, :lossless]) == :awaiting
+expect overall([:accepted, :awaiting, :sent_back]) == :sent_back

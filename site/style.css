@@ -39,6 +39,7 @@ dialog.roomy { width: 36rem }
 
 /* Each status has a color, which its badge, its card and its line on the map share. */
 .is-unmapped { --ink: var(--muted-foreground); --mark: var(--input); --tint: var(--secondary) }
+.is-sent_back { --ink: var(--destructive); --mark: var(--destructive); --tint: var(--destructive-soft) }
 .is-awaiting { --ink: var(--warning); --mark: var(--warning-mark); --tint: var(--warning-soft) }
 .is-accepted { --ink: var(--primary-text); --mark: var(--chart-1); --tint: var(--selected) }
 .is-lossless { --ink: var(--success); --mark: var(--success-mark); --tint: var(--success-soft) }
@@ -82,6 +83,8 @@ a.field-label:hover strong { text-decoration: underline }
 .losses .signed { grid-column: 2 / -1 }
 .losses .signed > span { color: var(--primary-text) }
 .accept { border: 1px solid var(--warning-mark); background: var(--card) }
+.exchange { display: grid; gap: .5rem; padding: .7rem .9rem; border-radius: var(--radius); background: var(--muted) }
+.exchange.open { background: var(--destructive-soft) }
 .signed > span { font-weight: 600 }
 .signed > small { margin-inline-start: .5rem; color: var(--muted-foreground) }
 .signed > q { display: block }

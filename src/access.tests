@@ -35,6 +35,15 @@ const all_but_signing_in = """
 
 const all_but_reading = "{all_but_signing_in} /_calls/account/* /_calls/catalog/list /_calls/mappings/foresee /_calls/worksheet/*"
 
+const all_but_proposing = """
+  {all_but_reading} /_calls/catalog/* /_calls/mappings/* /_calls/reviews/resubmit
+  """
+
+const all_but_deciding = """
+  {all_but_reading} /_calls/reviews/accept /_calls/reviews/withdraw /_calls/reviews/send_back
+  /_calls/reviews/reconsider
+  """
+
 // This is called for each of two teams, on one server.
 fn set_up_users(name: Str) -> Customer {
   (developer, _) = invited("developer-{name}", :developer)
@@ -47,13 +56,14 @@ fn set_up_users(name: Str) -> Customer {
 
   Customer {
     people: [copy developer, copy curator, copy reader],
-    staff: [admin],
+    staff: [copy admin],
     staff_only: ["/_calls/people/*"],
     refused: [
       (leaver, all_but_signing_in),
       (reader, all_but_reading),
-      (curator, "{all_but_reading} /_calls/reviews/*"),
-      (developer, "{all_but_reading} /_calls/catalog/* /_calls/mappings/*"),
+      (curator, all_but_deciding),
+      (developer, all_but_proposing),
+      (admin, "{all_but_proposing} /_calls/people/*"),
     ],
   }
 }

@@ -51,6 +51,10 @@ pub fn accept_all(cora: TestClient, old_id: Str) {
   }
 }
 
+pub fn send_back(cora: TestClient, old_id: Str) {
+  cora.send(Server.reviews.send_back(Seen.of(mapping_of(cora, old_id)), "Keep every maker."))
+}
+
 pub fn edit_field(dev: TestClient, side: Side, id: Str, change: fn(edit Definition)) {
   listed = dev.send(Server.catalog.list(side))
   saved = (listed.first_where(field => field.id == id) else panic("it isn't listed")).definition

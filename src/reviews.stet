@@ -1,5 +1,5 @@
-// What curators decide. Each decision takes the mapping as it was shown, and is refused if any of
-// that has changed since.
+// What curators decide, and how developers reply. Each takes the mapping as it was shown, and is
+// refused if any of that has changed since.
 import calls { Seen }
 import server/backend { Tx }
 import ../share/definition { Note }
@@ -8,11 +8,12 @@ import ./access
 import ./shown
 import ./shown { Mapping }
 import ./standing
-import ./state { Acceptance, Remark, State }
+import ./state { Acceptance, Objection, Remark, State }
 
 export mutation accept(edit db: State, edit tx: Tx, seen: Seen<Mapping>, loss: Loss, words: Note) {
   access.permit(tx, :decide)
   id = shown.unchanged_id(db, seen)
+  check_not_sent_back(db, id)
   if not standing.losses_of(db, id).has(loss) {
     fail calls.invalid("That loss isn't flagged on this mapping.")
   }
@@ -36,6 +37,51 @@ export mutation withdraw(edit db: State, edit tx: Tx, seen: Seen<Mapping>, loss:
   db.acceptances.remove((id, loss.tag()))
 }
 
+// Any mapping can be sent back, since one that loses nothing may still be the wrong home.
+export mutation send_back(edit db: State, edit tx: Tx, seen: Seen<Mapping>, words: Note) {
+  access.permit(tx, :decide)
+  id = shown.unchanged_id(db, seen)
+  check_not_sent_back(db, id)
+  if words.is_blank() {
+    fail calls.invalid("Tell the developers what's wrong.", field: "words")
+  }
+
+  remove_acceptances(edit db, id)
+  db.objections.put(id, Objection { reason: Remark(tx, words) })
+}
+
+export mutation reconsider(edit db: State, edit tx: Tx, seen: Seen<Mapping>) {
+  access.permit(tx, :decide)
+  id = shown.unchanged_id(db, seen)
+  _ = open_objection(db, id)
+  db.objections.remove(id)
+}
+
+// An edit alone doesn't answer a curator, since it may have been made for some other reason.
+export mutation resubmit(edit db: State, edit tx: Tx, seen: Seen<Mapping>, words: Note) {
+  access.permit(tx, :propose)
+  id = shown.unchanged_id(db, seen)
+  objection = open_objection(db, id)
+  if words.is_blank() {
+    fail calls.invalid("Tell the curators what you've done.", field: "words")
+  }
+
+  db.objections.put(id, Objection { ..objection, reply: Remark(tx, words) })
+}
+
+fn check_not_sent_back(db: State, id: Str) {
+  if standing.is_sent_back(db, id) {
+    fail calls.invalid("This mapping has been sent back, and is waiting for a developer.")
+  }
+}
+
+fn open_objection(db: State, id: Str) -> Objection {
+  if db.objections.get(id) is some(objection) and objection.reply is none { return objection }
+  fail calls.invalid("This mapping isn't waiting for a developer.")
+}
+
+// ## When fields and mappings change
+
 // Call this after changing a field or a mapping. A lapsed acceptance has already stopped counting,
 // but one that lapsed because of a neighbour would count again if the neighbour changed back.
 pub fn cancel_lapsed(edit db: State) {
@@ -47,6 +93,11 @@ pub fn cancel_lapsed(edit db: State) {
 
 // Removes a mapping, with all that's been decided about it.
 pub fn discard_mapping(edit db: State, id: Str) {
-  for key in db.acceptances.all().under(id).keys() { db.acceptances.remove(key) }
+  remove_acceptances(edit db, id)
+  db.objections.remove(id)
   db.mappings.remove(id)
+}
+
+fn remove_acceptances(edit db: State, mapping_id: Str) {
+  for key in db.acceptances.all().under(mapping_id).keys() { db.acceptances.remove(key) }
 }

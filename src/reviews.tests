@@ -4,7 +4,7 @@ import test_tabs { css, wait }
 import server/scenarios { kill, start }
 import ../share/definition { Definition, Side }
 import ./helpers {
-  accept_all, add_text, curator, developer, edit_field, leave_behind, map_to, mapping_of,
+  accept_all, add_text, curator, developer, edit_field, leave_behind, map_to, mapping_of, send_back,
   squeeze_makers, status_of,
 }
 import ./main { play }
@@ -172,6 +172,87 @@ test "an acceptance that races with an edit doesn't count, whichever comes first
       })
 
       expect mapping_of(cora, makers.old_id).findings.all(finding => finding.acceptance is none)
+    })
+  })
+}
+
+// ## Sending back
+
+test "a mapping is sent back, mended and resubmitted, and its field is then settled"
+    with test_tabs {
+  play(() => {
+    dev = developer()
+    makers = squeeze_makers(dev)
+    desk = curator().open_tab("/old/{makers.old_id}")
+    desk.click("Send back Makers → Artist")
+    desk.click("Send it back")
+    expect desk.is_visible("Tell the developers what's wrong.")
+    desk.type("What should change", "Keep every maker.")
+    desk.click("Send it back")
+    expect desk.count(css(".losses button")) == 0
+
+    edit_field(dev, :new, makers.new_id, field => {
+      field.length = none
+      field.is_repeating = true
+    })
+
+    expect status_of(dev, makers.old_id) is :sent_back
+
+    tab = dev.open_tab("/old/{makers.old_id}")
+    expect tab.is_visible("Sent back by Cora") and tab.is_visible("Keep every maker.")
+    tab.click("Resubmit Makers → Artist")
+    tab.type("What you've changed, or why you couldn't", "Artist now repeats.")
+    tab.click("Resubmit it")
+    wait(15s)
+    expect desk.is_visible("Artist now repeats.")
+      and desk.texts(css("hgroup .badge")) == ["No loss"]
+  })
+}
+
+test "sending back cancels acceptances, and resubmitting doesn't accept anything" {
+  play(() => {
+    (dev, cora) = (developer(), curator())
+    makers = squeeze_makers(dev).old_id
+    accept_all(cora, makers)
+    send_back(curator("Cal"), makers)
+    expect accept_all(cora, makers) fails e and e.message.contains("waiting for a developer")
+    dev.send(Server.reviews.resubmit(Seen.of(mapping_of(dev, makers)), "It can't be helped."))
+    expect status_of(dev, makers) is :awaiting
+    accept_all(cora, makers)
+    expect status_of(dev, makers) is :accepted
+  })
+}
+
+test "a mapping with no loss can be sent back, and only a curator can reconsider" with test_tabs {
+  play(() => {
+    (dev, cora) = (developer(), curator())
+    donor = add_text(dev, :old, "Donor", 80)
+    _ = map_to(dev, donor, add_text(dev, :new, "Credit line", 200))
+    expect send_back(dev, donor) fails e and e.kind is :forbidden
+    send_back(cora, donor)
+    expect status_of(dev, donor) is :sent_back
+
+    seen = Seen.of(mapping_of(dev, donor))
+    expect dev.send(Server.reviews.reconsider(seen)) fails e and e.kind is :forbidden
+    expect cora.send(Server.reviews.resubmit(seen, "Done")) fails e and e.kind is :forbidden
+    cora.open_tab("/old/{donor}").click("Reconsider Donor → Credit line")
+    expect status_of(dev, donor) is :lossless
+  })
+}
+
+test "if one curator accepts while another sends back, the second is told to look again" {
+  play(() => {
+    (cora, cal) = (curator(), curator("Cal"))
+    seen = Seen.of(mapping_of(cora, squeeze_makers(developer()).old_id))
+    simulate(only: [], () => {
+      replies = tasks.map_index(2, i => if i == 0 {
+        cora.post_call(Server.reviews.accept(seen, :squeezed, ""))
+      } else {
+        cal.post_call(Server.reviews.send_back(seen, "Keep every maker."))
+      })
+
+      expect replies.count(reply => reply.status() == 200) == 1
+      expect replies.count(reply => reply.contains("changed_elsewhere")) == 1
     })
   })
 }

@@ -45,11 +45,14 @@ pub data Mapping {
   author: Text,
   revision: Int,
   findings: List<Finding>,
+  objection: Remark?,
+  reply: Remark?,
   status: Status,
 }
 
 pub fn mapping(db: State, id: Str) -> Mapping {
   saved = db.mapping(id)
+  objection = db.objections.get(id)
   Mapping {
     id,
     title: db.mapping_title(id),
@@ -59,6 +62,8 @@ pub fn mapping(db: State, id: Str) -> Mapping {
     author: account.name_of(db, saved.author_id),
     revision: saved.revision,
     findings: standing.losses_of(db, id).map(loss => finding(db, id, loss)),
+    objection: objection.map(it => remark(db, it.reason)),
+    reply: objection?.reply.map(it => remark(db, it)),
     status: standing.mapping_status(db, id),
   }
 }

@@ -52,13 +52,20 @@ pub fn still_counts(db: State, mapping_id: Str, accepted: Loss) -> Bool {
   acceptance_of(db, mapping_id, accepted) is not none and losses_of(db, mapping_id).has(accepted)
 }
 
+pub fn is_sent_back(db: State, mapping_id: Str) -> Bool {
+  db.objections.get(mapping_id) is some(objection) and objection.reply is none
+}
+
+// No curator is waiting for a reply, and every loss has been accepted.
 spec fn is_cleared(db: State, mapping_id: Str) -> Bool {
-  every flagged in losses_of(db, mapping_id) { is_accepted(db, mapping_id, flagged) }
+  (if db.objections.row(mapping_id) is some(objection) { objection.reply is not none })
+    and every flagged in losses_of(db, mapping_id) { is_accepted(db, mapping_id, flagged) }
 }
 
 pub fn mapping_status(db: State, id: Str) -> Status {
   claim result.is_settled == is_cleared(db, id)
 
+  if is_sent_back(db, id) { return :sent_back }
   flagged = losses_of(db, id)
   if flagged.is_empty() { return :lossless }
   if flagged.all(it => acceptance_of(db, id, it) is not none) { :accepted } else { :awaiting }

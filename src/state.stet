@@ -50,6 +50,9 @@ pub data Basis { mapping: Int, source: Int, target: Int? }
 
 pub data Acceptance { loss: Loss, basis: Basis, remark: Remark }
 
+// Why a curator sent a mapping back. It stays sent back until a developer gives a `reply`.
+pub data Objection { reason: Remark, reply: Remark? = none }
+
 pub type State {
   // By user id. Show these to others, and not email addresses.
   pub names: store.Table<Text, UserName> = store.Table(),
@@ -60,6 +63,7 @@ pub type State {
 
   // By the mapping's id and the loss's tag.
   pub acceptances: store.Table<(Text, Text), Acceptance> = store.Table(),
+  pub objections: store.Table<Text, Objection> = store.Table(),  // the latest, by the mapping's id
 }
 
 pub State is store.Tables
@@ -83,7 +87,7 @@ pub State is saved_state.Stored {
   // This runs after every change, whichever mutation made it. If a rule is broken, nothing is
   // saved. The roles are named here and not asked of access.stet, so that a slip there is caught.
   fn rules(before: State, after: State, edit tx: saved_state.Tx) {
-    State { names, fields, mappings, acceptances } = after
+    State { names, fields, mappings, acceptances, objections } = after
     is_admin = tx.role == Role.admin.rank()
     is_developer = tx.role == Role.developer.rank() or is_admin
     is_curator = tx.role == Role.curator.rank()
@@ -135,6 +139,16 @@ pub State is saved_state.Stored {
     kept_not_in_advance =
       tx.keeps_rule("a loss is accepted for the mapping and fields as they are", not_in_advance)
     proved require kept_not_in_advance
+
+    in_turn = objections.all_changes(before.objections, (id, was, now) => {
+      objection = now else return is_curator or not mappings.has(id)
+      reply = objection.reply else return is_curator and objection.reason.author_id == tx.user_id
+      is_developer and reply.author_id == tx.user_id and was?.reason == objection.reason
+    })
+
+    kept_in_turn =
+      tx.keeps_rule("only a curator sends a mapping back, and a developer can only reply", in_turn)
+    proved require kept_in_turn
   }
 
   // These are true of all the rows, and a release tests them on the rows that it starts with.

@@ -7,13 +7,16 @@ fn mapping(old_id: Str, new_id: Text?) -> Mapping {
   Mapping { old_id, new_id, note: "", author_id: "ann" }
 }
 
-// Maker feeds Artist, and Shelf has no mapping.
+fn remark(author_id: Str) -> Remark { Remark { author_id, at: Moment.epoch(), words: "" } }
+
+// Maker feeds Artist, which Cora has sent back. Shelf has no mapping.
 fn starting_state() -> State {
   var start = State {}
   start.fields.insert("maker", field(:old, "Maker"))
   start.fields.insert("shelf", field(:old, "Shelf"))
   start.fields.insert("artist", field(:new, "Artist"))
   start.mappings.insert("first", mapping("maker", "artist"))
+  start.objections.insert("first", Objection { reason: remark("cora") })
   start
 }
 
@@ -64,8 +67,11 @@ fn accept(
   author_id: Str,
   basis: Basis = Basis { mapping: 1, source: 1, target: 1 },
 ) {
-  remark = Remark { author_id, at: Moment.epoch(), words: "" }
-  db.acceptances.put(("first", "squeezed"), Acceptance { loss: :squeezed, basis, remark })
+  db.acceptances.put(("first", "squeezed"), Acceptance {
+    loss: :squeezed,
+    basis,
+    remark: remark(author_id),
+  })
 }
 
 test "only a curator accepts a loss, and in their own name" (role: Role) {
@@ -77,4 +83,18 @@ test "a loss is accepted for the mapping and fields as they are" {
   basis = Basis { mapping: each(1, 2), source: each(1, 2), target: some(each(1, 2)) }
   expect is_allowed(:curator, db => accept(edit db, "ann", basis))
     == (basis == Basis { mapping: 1, source: 1, target: 1 })
+}
+
+fn object(edit db: State, curator_id: Str, replier_id: Str? = none) {
+  reply = replier_id.map(id => remark(id))
+  db.objections.put("first", Objection { reason: remark(curator_id), reply })
+}
+
+test "only a curator sends a mapping back, and a developer can only reply" (role: Role) {
+  expect is_allowed(role, db => object(edit db, "ann")) == (role is :curator)
+  expect is_allowed(role, db => db.objections.remove("first")) == (role is :curator)
+  expect is_allowed(role, db => object(edit db, "cora", "ann")) == (role is :developer | :admin)
+  expect not is_allowed(role, db => object(edit db, "bo"))
+  expect not is_allowed(role, db => object(edit db, "cora", "bo"))
+  expect not is_allowed(role, db => object(edit db, "bo", "ann"))
 }

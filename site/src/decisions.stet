@@ -27,7 +27,7 @@ pub view FindingRow(mapping: Mapping, finding: Finding, may_decide: Bool) {
         </button>
       }
       <Signed verb="Accepted" remark={acceptance}/>
-    } else if may_decide {
+    } else if may_decide and mapping.status is not :sent_back {
       <button class="small accept" aria-label="Accept {@subject}" on.click={@is_asking = true}>
         <Icon name={icons.check}/>"Accept"
       </button>
@@ -45,6 +45,70 @@ pub view FindingRow(mapping: Mapping, finding: Finding, may_decide: Bool) {
       </RemarkDialog>
     }
   </li>
+}
+
+// The latest time that the mapping was sent back, and the reply.
+pub view Exchange(mapping: Mapping) {
+  if mapping.objection is some(objection) {
+    <div class="exchange" class.open={mapping.reply is none}>
+      <Signed verb="Sent back" remark={objection}/>
+      if mapping.reply is some(reply) { <Signed verb="Resubmitted" remark={reply}/> }
+    </div>
+  }
+}
+
+pub view SendBackButton(mapping: Mapping) {
+  live decision = calls.deciding_on(mapping)
+  var is_asking = false
+
+  if mapping.status is :sent_back {
+    <button
+      class="small"
+      aria-label="Reconsider {mapping.title}"
+      on.click={await Server.reviews.reconsider(@decision.seen)}
+    >
+      "Reconsider"
+    </button>
+  } else {
+    <button class="small" aria-label="Send back {mapping.title}" on.click={@is_asking = true}>
+      <Icon name={icons.undo_2}/>"Send back"
+    </button>
+  }
+  if @is_asking {
+    <RemarkDialog
+      heading="Send this mapping back?"
+      label="What should change"
+      button="Send it back"
+      on.send={await Server.reviews.send_back(@decision.seen, value.words)}
+      on.close={@is_asking = false}
+    >
+      <p><strong>{mapping.title}</strong></p>
+      if mapping.findings.any(finding => finding.acceptance is not none) {
+        <p class="alert warning">"This cancels the acceptances that it has now."</p>
+      }
+    </RemarkDialog>
+  }
+}
+
+pub view ResubmitButton(mapping: Mapping) {
+  live decision = calls.deciding_on(mapping)
+  var is_asking = false
+
+  <button class="primary small" aria-label="Resubmit {mapping.title}" on.click={@is_asking = true}>
+    "Resubmit"
+  </button>
+  if @is_asking {
+    <RemarkDialog
+      heading="Resubmit this mapping?"
+      label="What you've changed, or why you couldn't"
+      button="Resubmit it"
+      on.send={await Server.reviews.resubmit(@decision.seen, value.words)}
+      on.close={@is_asking = false}
+    >
+      <p><strong>{mapping.title}</strong></p>
+      <Exchange mapping={mapping}/>
+    </RemarkDialog>
+  }
 }
 
 view Signed(verb: Str, remark: Remark) {

@@ -2,7 +2,7 @@
 import icons { Icon }
 import ../../src/account { Me }
 import ../../src/shown { Mapping }
-import ./decisions { FindingRow }
+import ./decisions { Exchange, FindingRow, ResubmitButton, SendBackButton }
 import ./mapping_forms { MappingButtons }
 import ./parts { FieldLabel, StatusBadge }
 
@@ -27,8 +27,11 @@ pub view MappingCard(mapping: Mapping, me: Me) {
         <FindingRow mapping={mapping} finding={finding} may_decide={me.may_decide}/>
       }
     </ul>
+    <Exchange mapping={mapping}/>
     <footer>
+      if me.may_decide { <SendBackButton mapping={mapping}/> }
       if me.may_propose { <MappingButtons mapping={mapping}/> }
+      if me.may_propose and mapping.status is :sent_back { <ResubmitButton mapping={mapping}/> }
     </footer>
   </article>
 }
