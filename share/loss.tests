@@ -39,9 +39,9 @@ test "fields that share a list are mixed, and each has its full length" {
   expect losses(text(50), several(50), [text(none, "City")]) == [:mixed(["City"])]
 }
 
-test "a neighbour that's unlimited or enormous crowds a field out" {
-  neighbour = if each(true, false) { text(none) } else { text(Int.max_value()) }
-  expect losses(text(5), text(900), [neighbour])[0]
+test "a neighbor that's unlimited or enormous crowds a field out" {
+  neighbor = if each(true, false) { text(none) } else { text(Int.max_value()) }
+  expect losses(text(5), text(900), [neighbor])[0]
     == :shortened(Shortfall { needed: none, room: 900, is_shared: true })
 }
 

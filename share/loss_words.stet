@@ -20,6 +20,8 @@ pub fn explanation(loss: Loss) -> Text {
   }
 }
 
+pub fn in_full(loss: Loss) -> Text { "{title(loss)}. {explanation(loss)}" }
+
 fn converted(conversion: Conversion) -> Text {
   Conversion { from, to } = conversion
   "{from.label} becomes {to.label.lower_ascii()}. {consequence(from, to)}"

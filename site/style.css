@@ -93,3 +93,17 @@ a.field-label:hover strong { text-decoration: underline }
   .mapping > header { grid-template-columns: 1fr auto 1fr }
   .mapping > header > .badge { grid-area: 1 / 1 / auto / -1; justify-self: start }
 }
+
+/* The history */
+.timeline { display: grid; margin: 0; padding: 0; list-style: none }
+.timeline > li { display: grid; grid-template-columns: auto 1fr auto; gap: 0 .75rem; margin: 0; padding-block: .6rem; overflow-wrap: anywhere }
+.timeline > li + li { border-top: 1px solid var(--border) }
+.timeline > li > svg { box-sizing: content-box; width: .9rem; height: .9rem; padding: .25rem; border-radius: 50%; color: var(--ink, var(--muted-foreground)); background: var(--tint, var(--secondary)) }
+.timeline p { margin: 0 }
+.did-accepted { --ink: var(--primary-text); --tint: var(--selected) }
+.did-sent_back { --ink: var(--destructive); --tint: var(--destructive-soft) }
+.did-canceled, .did-withdrew { --ink: var(--warning); --tint: var(--warning-soft) }
+
+@media (max-width: 48rem) {
+  .timeline > li > small { grid-area: 2 / 2 }
+}

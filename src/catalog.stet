@@ -3,6 +3,7 @@ import calls { Edit, Seen }
 import server/backend { Tx, User }
 import ../share/definition { Definition, Side }
 import ./access
+import ./history
 import ./reviews
 import ./shown
 import ./shown { Field, Removal }
@@ -17,6 +18,7 @@ export mutation add(edit db: State, edit tx: Tx, side: Side, definition: Definit
   access.permit(tx, :propose)
   id = tx.new_id()
   db.fields.insert(id, state.Field { side, definition: checked(db, id, side, definition) })
+  history.record_field(edit db, edit tx, :listed, id, db.field(id).definition.shape())
   id
 }
 
@@ -32,7 +34,14 @@ export mutation update(
   definition = checked(db, id, side, change.over(saved.definition))
   if definition != saved.definition {
     db.fields.put(id, state.Field { ..saved, definition, revision: saved.revision + 1 })
-    reviews.cancel_lapsed(edit db)
+    history.record_field(
+      edit db,
+      edit tx,
+      :edited,
+      id,
+      history.differences(saved.definition, definition),
+    )
+    reviews.cancel_lapsed(edit db, edit tx)
   }
 
   definition
@@ -45,9 +54,10 @@ export mutation remove(edit db: State, edit tx: Tx, seen: Seen<Removal>) {
   _ = access.field(db, side, id)
   removal = shown.removal(db, id)
   seen.check_unchanged(removal)
-  for mapping_id in removal.mapping_ids { reviews.discard_mapping(edit db, mapping_id) }
+  for mapping_id in removal.mapping_ids { reviews.discard_mapping(edit db, edit tx, mapping_id) }
+  history.record_field(edit db, edit tx, :removed, id)
   db.fields.remove(id)
-  reviews.cancel_lapsed(edit db)
+  reviews.cancel_lapsed(edit db, edit tx)
 }
 
 // Returns the definition as it should be saved under `id`, or says what's wrong with it.

@@ -4,6 +4,7 @@ import server/backend { Tx, User }
 import ../share/definition { Note }
 import ../share/loss { Loss }
 import ./access
+import ./history
 import ./reviews
 import ./shown
 import ./standing
@@ -19,7 +20,8 @@ export mutation propose(edit db: State, edit tx: Tx, old_id: Text, proposal: Pro
   check(db, id, old_id, proposal)
   Proposal { new_id, note } = proposal
   db.mappings.insert(id, Mapping { old_id, new_id, note, author_id: tx.user_id })
-  reviews.cancel_lapsed(edit db)
+  history.record_mapping(edit db, edit tx, :proposed, id, words: note)
+  reviews.cancel_lapsed(edit db, edit tx)
   id
 }
 
@@ -32,17 +34,19 @@ export mutation revise(edit db: State, edit tx: Tx, id: Text, change: Edit<Propo
 
   check(db, id, saved.old_id, proposal)
   Proposal { new_id, note } = proposal
+  detail = if new_id == saved.new_id { "" } else { "It was {db.mapping_title(id)}." }
   revision = saved.revision + 1
   db.mappings.put(id, Mapping { ..saved, new_id, note, author_id: tx.user_id, revision })
-  reviews.cancel_lapsed(edit db)
+  history.record_mapping(edit db, edit tx, :revised, id, detail, note)
+  reviews.cancel_lapsed(edit db, edit tx)
   proposal
 }
 
 export mutation remove(edit db: State, edit tx: Tx, seen: Seen<shown.Mapping>) {
   access.permit(tx, :propose)
   id = shown.unchanged_id(db, seen)
-  reviews.discard_mapping(edit db, id)
-  reviews.cancel_lapsed(edit db)
+  reviews.discard_mapping(edit db, edit tx, id)
+  reviews.cancel_lapsed(edit db, edit tx)
 }
 
 // What a mapping between these two would lose.

@@ -4,7 +4,9 @@ import calls { Seen }
 import server/backend { Tx }
 import ../share/definition { Note }
 import ../share/loss { Loss }
+import ../share/loss_words
 import ./access
+import ./history
 import ./shown
 import ./shown { Mapping }
 import ./standing
@@ -24,6 +26,7 @@ export mutation accept(edit db: State, edit tx: Tx, seen: Seen<Mapping>, loss: L
 
   basis = db.basis(id) else panic("the mapping has just been shown")
   db.acceptances.put((id, loss.tag()), Acceptance { loss, basis, remark: Remark(tx, words) })
+  history.record_mapping(edit db, edit tx, :accepted, id, loss_words.in_full(loss), words)
 }
 
 // Any curator may, since the one who accepted it may have left.
@@ -35,6 +38,7 @@ export mutation withdraw(edit db: State, edit tx: Tx, seen: Seen<Mapping>, loss:
   }
 
   db.acceptances.remove((id, loss.tag()))
+  history.record_mapping(edit db, edit tx, :withdrew, id, loss_words.in_full(loss))
 }
 
 // Any mapping can be sent back, since one that loses nothing may still be the wrong home.
@@ -48,6 +52,7 @@ export mutation send_back(edit db: State, edit tx: Tx, seen: Seen<Mapping>, word
 
   remove_acceptances(edit db, id)
   db.objections.put(id, Objection { reason: Remark(tx, words) })
+  history.record_mapping(edit db, edit tx, :sent_back, id, words: words)
 }
 
 export mutation reconsider(edit db: State, edit tx: Tx, seen: Seen<Mapping>) {
@@ -55,6 +60,7 @@ export mutation reconsider(edit db: State, edit tx: Tx, seen: Seen<Mapping>) {
   id = shown.unchanged_id(db, seen)
   _ = open_objection(db, id)
   db.objections.remove(id)
+  history.record_mapping(edit db, edit tx, :reconsidered, id)
 }
 
 // An edit alone doesn't answer a curator, since it may have been made for some other reason.
@@ -67,6 +73,7 @@ export mutation resubmit(edit db: State, edit tx: Tx, seen: Seen<Mapping>, words
   }
 
   db.objections.put(id, Objection { ..objection, reply: Remark(tx, words) })
+  history.record_mapping(edit db, edit tx, :resubmitted, id, words: words)
 }
 
 fn check_not_sent_back(db: State, id: Str) {
@@ -83,16 +90,19 @@ fn open_objection(db: State, id: Str) -> Objection {
 // ## When fields and mappings change
 
 // Call this after changing a field or a mapping. A lapsed acceptance has already stopped counting,
-// but one that lapsed because of a neighbour would count again if the neighbour changed back.
-pub fn cancel_lapsed(edit db: State) {
+// but one that lapsed because of a neighbor would count again if the neighbor changed back.
+pub fn cancel_lapsed(edit db: State, edit tx: Tx) {
   for key in db.acceptances.all().keys() {
     acceptance = db.acceptances.get(key) else continue
-    if not standing.still_counts(db, key.0, acceptance.loss) { db.acceptances.remove(key) }
+    if standing.still_counts(db, key.0, acceptance.loss) { continue }
+    db.acceptances.remove(key)
+    history.record_mapping(edit db, edit tx, :canceled, key.0, loss_words.in_full(acceptance.loss))
   }
 }
 
 // Removes a mapping, with all that's been decided about it.
-pub fn discard_mapping(edit db: State, id: Str) {
+pub fn discard_mapping(edit db: State, edit tx: Tx, id: Str) {
+  history.record_mapping(edit db, edit tx, :removed, id)
   remove_acceptances(edit db, id)
   db.objections.remove(id)
   db.mappings.remove(id)

@@ -15,6 +15,9 @@ pub fn field(db: State, id: Str) -> Field {
   Field { id, side: saved.side, definition: saved.definition, revision: saved.revision }
 }
 
+// Where a field's screen is.
+pub data Link { side: Side, id: Text }
+
 // What would go if a field were removed.
 pub data Removal { field: Field, mapping_ids: List<Text> }
 
@@ -24,7 +27,7 @@ pub fn removal(db: State, id: Str) -> Removal {
 
 pub data Remark { author: Text, at: Moment, words: Note }
 
-fn remark(db: State, saved: state.Remark) -> Remark {
+pub fn remark(db: State, saved: state.Remark) -> Remark {
   Remark { author: account.name_of(db, saved.author_id), at: saved.at, words: saved.words }
 }
 

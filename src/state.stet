@@ -4,6 +4,7 @@ import unicode
 import server/members
 import server/saved_state
 import server/store
+import ../share/deed { Deed }
 import ../share/definition { Definition, Note, Side }
 import ../share/loss { Loss }
 import ./roles { Role }
@@ -53,6 +54,16 @@ pub data Acceptance { loss: Loss, basis: Basis, remark: Remark }
 // Why a curator sent a mapping back. It stays sent back until a developer gives a `reply`.
 pub data Objection { reason: Remark, reply: Remark? = none }
 
+pub data Event { deed: Deed, subject: Text, detail: Text, field_ids: List<Text>, remark: Remark }
+
+pub data EventIndexes { field: store.Index<Text> }
+
+pub EventIndexes is store.Indexes<Text, Event> {
+  fn add_keys(edit self, _id: Text, event: Event) {
+    for field_id in event.field_ids { @field.add(field_id) }
+  }
+}
+
 pub type State {
   // By user id. Show these to others, and not email addresses.
   pub names: store.Table<Text, UserName> = store.Table(),
@@ -64,6 +75,7 @@ pub type State {
   // By the mapping's id and the loss's tag.
   pub acceptances: store.Table<(Text, Text), Acceptance> = store.Table(),
   pub objections: store.Table<Text, Objection> = store.Table(),  // the latest, by the mapping's id
+  pub events: store.Table<Text, Event, store.InMemory, EventIndexes> = store.Table(),
 }
 
 pub State is store.Tables
@@ -87,7 +99,7 @@ pub State is saved_state.Stored {
   // This runs after every change, whichever mutation made it. If a rule is broken, nothing is
   // saved. The roles are named here and not asked of access.stet, so that a slip there is caught.
   fn rules(before: State, after: State, edit tx: saved_state.Tx) {
-    State { names, fields, mappings, acceptances, objections } = after
+    State { names, fields, mappings, acceptances, objections, events } = after
     is_admin = tx.role == Role.admin.rank()
     is_developer = tx.role == Role.developer.rank() or is_admin
     is_curator = tx.role == Role.curator.rank()
@@ -149,6 +161,12 @@ pub State is saved_state.Stored {
     kept_in_turn =
       tx.keeps_rule("only a curator sends a mapping back, and a developer can only reply", in_turn)
     proved require kept_in_turn
+
+    only_added = events.all_old_rows(before.events, _ => false)
+      and events.all_new_values(before.events, it => it.remark.author_id, id => id == tx.user_id)
+    kept_only_added =
+      tx.keeps_rule("the history is only added to, and in one's own name", only_added)
+    proved require kept_only_added
   }
 
   // These are true of all the rows, and a release tests them on the rows that it starts with.

@@ -9,6 +9,10 @@ fn mapping(old_id: Str, new_id: Text?) -> Mapping {
 
 fn remark(author_id: Str) -> Remark { Remark { author_id, at: Moment.epoch(), words: "" } }
 
+fn event(author_id: Str) -> Event {
+  Event { deed: :sent_back, subject: "", detail: "", field_ids: [], remark: remark(author_id) }
+}
+
 // Maker feeds Artist, which Cora has sent back. Shelf has no mapping.
 fn starting_state() -> State {
   var start = State {}
@@ -17,6 +21,7 @@ fn starting_state() -> State {
   start.fields.insert("artist", field(:new, "Artist"))
   start.mappings.insert("first", mapping("maker", "artist"))
   start.objections.insert("first", Objection { reason: remark("cora") })
+  start.events.insert("1", event("cora"))
   start
 }
 
@@ -97,4 +102,11 @@ test "only a curator sends a mapping back, and a developer can only reply" (role
   expect not is_allowed(role, db => object(edit db, "bo"))
   expect not is_allowed(role, db => object(edit db, "cora", "bo"))
   expect not is_allowed(role, db => object(edit db, "bo", "ann"))
+}
+
+test "the history is only added to, and in one's own name" (role: Role) {
+  expect is_allowed(role, db => db.events.put("2", event("ann")))
+  expect not is_allowed(role, db => db.events.put("2", event("bo")))
+  expect not is_allowed(role, db => db.events.put("1", event("ann")))
+  expect not is_allowed(role, db => db.events.remove("1"))
 }

@@ -3,6 +3,7 @@ import calls { CallError }
 import site
 import ./account_screen
 import ./field_screen
+import ./history_screen
 import ./layout { Entrance }
 import ./new_fields_screen
 import ./old_fields_screen

@@ -83,7 +83,7 @@ pub view SendBackButton(mapping: Mapping) {
       on.close={@is_asking = false}
     >
       <p><strong>{mapping.title}</strong></p>
-      if mapping.findings.any(finding => finding.acceptance is not none) {
+      if parts.count_acceptances(mapping) > 0 {
         <p class="alert warning">"This cancels the acceptances that it has now."</p>
       }
     </RemarkDialog>

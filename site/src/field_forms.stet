@@ -88,7 +88,7 @@ view EditFieldDialog(field: Field, mappings: List<Mapping>, on.close) {
       }
     >
       <DefinitionInputs side={field.side} draft={edit @draft}/>
-      <CancelWarning mappings={mappings}/>
+      <CancelWarning count={mappings.sum(parts.count_acceptances)}/>
       <footer>
         <button type="button" on.click={on.close()}>"Cancel"</button>
         <button class="primary">"Save"</button>

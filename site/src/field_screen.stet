@@ -1,8 +1,11 @@
 // One field, with the mappings that it's part of.
 import ../../src/account { Me }
+import ../../src/history
 import ../../src/shown { Mapping, Removal }
 import ../../src/worksheet
 import ./field_forms { FieldButtons }
+import ./history_screen
+import ./history_screen { Timeline }
 import ./layout { Shell }
 import ./mapping_card { MappingCard }
 import ./mapping_forms { ProposeButtons }
@@ -27,6 +30,7 @@ view OldFieldScreen(id: Text) at "/old/{id}" in Shell {
       <ProposeButtons source={@detail.field} has_home={not @detail.mappings.is_empty()}/>
     }
   </section>
+  <FieldHistory id={id}/>
 }
 
 view NewFieldScreen(id: Text) at "/new/{id}" in Shell {
@@ -39,6 +43,7 @@ view NewFieldScreen(id: Text) at "/new/{id}" in Shell {
     if @detail.mappings.is_empty() { <p class="empty">"No old field feeds this one."</p> }
     for mapping in @detail.mappings { <MappingCard mapping={mapping} me={@me}/> }
   </section>
+  <FieldHistory id={id}/>
 }
 
 // `children` is a badge, which goes beside the name.
@@ -72,4 +77,16 @@ view FieldHeading(removal: Removal, mappings: List<Mapping>, me: Me, children: v
       <div><dt>"Default value"</dt><dd>{@definition.default_value}</dd></div>
     }
   </dl>
+}
+
+view FieldHistory(id: Text) {
+  live loaded = Server.history.page(id, none)
+
+  if @loaded is some(page) {
+    <section class="stack">
+      <h2>"History"</h2>
+      <Timeline entries={page.entries}/>
+      if page.next is some(next) { <a href={history_screen.address(id, next)}>"Older"</a> }
+    </section>
+  }
 }

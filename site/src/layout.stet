@@ -48,6 +48,9 @@ pub view Shell(children: view()) in Layout {
       <nav>
         <a href="/" aria-current={current("")}><Icon name={icons.archive}/>"Old fields"</a>
         <a href="/new" aria-current={current("new")}><Icon name={icons.house}/>"New fields"</a>
+        <a href="/history" aria-current={current("history")}>
+          <Icon name={icons.history}/>"History"
+        </a>
         if @me.may_administer {
           <a href="/people" aria-current={current("people")}><Icon name={icons.users}/>"People"</a>
         }

@@ -35,13 +35,15 @@ pub view FieldLabel(field: Field) {
   </a>
 }
 
-// For a form whose change would touch these mappings.
-pub view CancelWarning(mappings: [Mapping]) {
-  live count = mappings.sum(mapping => mapping.findings.count(it => it.acceptance is not none))
+pub fn count_acceptances(mapping: Mapping) -> Int {
+  mapping.findings.count(finding => finding.acceptance is not none)
+}
 
-  if @count > 0 {
+// For a form whose change would cancel this many acceptances.
+pub view CancelWarning(count: Int) {
+  if count > 0 {
     <p class="alert warning">
-      "Any change here cancels {@count.with_noun("acceptance", "acceptances")}, and a curator will have to look again."
+      "Any change here cancels {count.with_noun("acceptance", "acceptances")}, and a curator will have to look again."
     </p>
   }
 }

@@ -1,0 +1,87 @@
+// Who did what, and when. An event keeps the names that things had then, so it outlasts them.
+import server/backend { Tx, User }
+import ../share/deed { Deed }
+import ../share/definition { Definition, Note }
+import ./shown
+import ./shown { Remark }
+import ./state { Event, State }
+
+pub fn record_field(edit db: State, edit tx: Tx, deed: Deed, id: Str, detail: Str = "") {
+  field = db.field(id)
+  subject = "the {field.side.name} field {field.definition.name}"
+  event = Event { deed, subject, detail, field_ids: [id], remark: state.Remark(tx, "") }
+  db.events.insert(tx.new_id(), event)
+}
+
+pub fn record_mapping(
+  edit db: State,
+  edit tx: Tx,
+  deed: Deed,
+  id: Str,
+  detail: Str = "",
+  words: Note = "",
+) {
+  mapping = db.mapping(id)
+  var field_ids: List<Text> = [mapping.old_id]
+  if mapping.new_id is some(new_id) { field_ids.push(new_id) }
+  subject = db.mapping_title(id)
+  event = Event { deed, subject, detail, field_ids, remark: state.Remark(tx, words) }
+  db.events.insert(tx.new_id(), event)
+}
+
+// Says what an edit has changed.
+pub fn differences(was: Definition, now: Definition) -> Text {
+  var sentences = List<Text>()
+  if was.name != now.name { sentences.push("It was called {was.name}.") }
+  if was.shape() != now.shape() { sentences.push("“{was.shape()}” became “{now.shape()}”.") }
+  if was.is_required != now.is_required {
+    sentences.push(if now.is_required { "It's now never blank." } else { "It may now be blank." })
+  }
+
+  if was.description != now.description { sentences.push("Its description changed.") }
+  if was.example != now.example { sentences.push("Its example changed.") }
+  if was.default_value != now.default_value { sentences.push("Its default value changed.") }
+  sentences.join(" ")
+}
+
+// `link` is to the first field that it was about, unless that has been removed.
+pub data Entry {
+  key id: Text,
+  deed: Deed,
+  subject: Text,
+  detail: Text,
+  remark: Remark,
+  link: shown.Link?,
+}
+
+// `next` is what to pass as `before` for the following page, if there is one.
+pub data EntryPage { entries: List<Entry>, next: Text? }
+
+const page_size = 40
+
+// Gives the newest first. With a `field_id`, it's just what touched that field or its mappings.
+export query page(_user: User, db: State, field_id: Text?, before: Text?) -> EntryPage {
+  cursor = before else ""
+  found = if field_id is some(wanted) {
+    db.events
+      .all_with_key(it => it.field, wanted)
+      .reversed()
+      .page(cursor, page_size, (id, event) => entry(db, id, event))
+  } else {
+    db.events.all().reversed().page(cursor, page_size, (id, event) => entry(db, id, event))
+  }
+
+  EntryPage { entries: found.items, next: found.next }
+}
+
+fn entry(db: State, id: Str, event: Event) -> Entry {
+  field_id = event.field_ids.first() else ""
+  Entry {
+    id,
+    deed: event.deed,
+    subject: event.subject,
+    detail: event.detail,
+    remark: shown.remark(db, event.remark),
+    link: db.fields.get(field_id).map(field => shown.Link { side: field.side, id: field_id }),
+  }
+}

@@ -1,0 +1,66 @@
+import calls { Seen }
+import test_tabs { css }
+import server/scenarios
+import ./helpers {
+  accept_all, add_text, curator, developer, edit_field, mapping_of, send_back, squeeze_makers,
+}
+import ./main { play }
+import ./reviews
+import ./catalog
+import ./worksheet
+
+with scenarios
+
+test "the history says who accepted a loss, and whose change canceled that" with test_tabs {
+  play(() => {
+    (dev, cora) = (developer(), curator())
+    makers = squeeze_makers(dev)
+    _ = add_text(dev, :old, "Shelf", 10)
+    cora.send(
+      Server.reviews.accept(Seen.of(mapping_of(cora, makers.old_id)), :squeezed, "It's rare.")
+    )
+    edit_field(developer("Dana"), :new, makers.new_id, field => {
+      field.name = "Creator"
+      field.length = 90
+    })
+
+    tab = cora.open_tab("/new/{makers.new_id}")
+    expect tab.texts(css(".deed")) == [
+      "Dana made a change that canceled an acceptance on Makers → Creator",
+      "Dana edited the new field Creator",
+      "Cora accepted a loss on Makers → Artist",
+      "Dev proposed Makers → Artist",
+      "Dev listed the new field Artist",
+    ]
+    expect tab.is_visible("It was called Artist. “Text, up to 80” became “Text, up to 90”.")
+    expect tab.is_visible("It's rare.")
+  })
+}
+
+test "what was decided about a field stays in the history after it's removed" with test_tabs {
+  play(() => {
+    (dev, cora) = (developer(), curator())
+    makers = squeeze_makers(dev).old_id
+    send_back(cora, makers)
+    dev.send(Server.catalog.remove(Seen.of(dev.send(Server.worksheet.old_detail(makers)).removal)))
+    tab = cora.open_tab("/history")
+    expect tab.texts(css(".deed"))[..3] == [
+      "Dev removed the old field Makers",
+      "Dev removed Makers → Artist",
+      "Cora sent back Makers → Artist",
+    ]
+    expect tab.texts(css(".deed a")) == ["the new field Artist"]
+  })
+}
+
+test "the older page starts where the first one ends" with test_tabs {
+  play(() => {
+    dev = developer()
+    for number in 1..=42 { _ = add_text(dev, :old, "F{number}", none) }
+    tab = dev.open_tab("/history")
+    expect tab.texts(css(".deed"))[39] == "Dev listed the old field F3"
+    tab.click("Older")
+    expect tab.texts(css(".deed a")) == ["the old field F2", "the old field F1"]
+    expect not tab.is_visible("Older")
+  })
+}
