@@ -54,7 +54,15 @@ export mutation remove(edit db: State, edit tx: Tx, seen: Seen<Removal>) {
   _ = access.field(db, side, id)
   removal = shown.removal(db, id)
   seen.check_unchanged(removal)
-  for mapping_id in removal.mapping_ids { reviews.discard_mapping(edit db, edit tx, mapping_id) }
+  for mapping_id in removal.mapping_ids {
+    // Acceptances only ever go here, which is all that the rules about them need to know.
+    invariant every key: (Text, Text) {
+      db.acceptances.row(key) is none or db.acceptances.row(key) == (old db).acceptances.row(key)
+    }
+
+    reviews.discard_mapping(edit db, edit tx, mapping_id)
+  }
+
   history.record_field(edit db, edit tx, :removed, id)
   db.fields.remove(id)
   reviews.cancel_lapsed(edit db, edit tx)
