@@ -25,7 +25,7 @@ pub data Conversion { from: Kind, to: Kind }
 pub data Shortfall { needed: Int?, room: Int, is_shared: Bool = false }
 
 // Whether every value of one type can be written in the other, given enough room.
-table converts_safely(from: Kind, to: Kind) -> Bool {
+pub table converts_safely(from: Kind, to: Kind) -> Bool {
   _             | :bilingual => true
   :bilingual    | _          => false
   _             | :text      => true

@@ -38,11 +38,11 @@ dialog.roomy { width: 36rem }
 .pair { display: grid; grid-template-columns: repeat(auto-fit, minmax(12rem, 1fr)); gap: .75rem 1rem; align-items: start }
 
 /* Each status has a color, which its badge, its card and its line on the map share. */
-.is-unmapped { --ink: var(--muted-foreground); --mark: var(--input); --tint: var(--secondary) }
-.is-sent_back { --ink: var(--destructive); --mark: var(--destructive); --tint: var(--destructive-soft) }
-.is-awaiting { --ink: var(--warning); --mark: var(--warning-mark); --tint: var(--warning-soft) }
-.is-accepted { --ink: var(--primary-text); --mark: var(--chart-1); --tint: var(--selected) }
-.is-lossless { --ink: var(--success); --mark: var(--success-mark); --tint: var(--success-soft) }
+.is-unmapped, .is-unused { --ink: var(--muted-foreground); --mark: var(--input); --tint: var(--secondary) }
+.is-sent_back, .is-unfilled { --ink: var(--destructive); --mark: var(--destructive); --tint: var(--destructive-soft) }
+.is-awaiting, .is-patchy { --ink: var(--warning); --mark: var(--warning-mark); --tint: var(--warning-soft) }
+.is-accepted, .is-defaulted { --ink: var(--primary-text); --mark: var(--chart-1); --tint: var(--selected) }
+.is-lossless, .is-fed { --ink: var(--success); --mark: var(--success-mark); --tint: var(--success-soft) }
 .standing { color: var(--ink); background: var(--tint); font-family: var(--font-sans) }
 
 /* Tables of fields */

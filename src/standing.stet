@@ -1,10 +1,12 @@
-// Works out what each mapping loses, and so whether each old field is settled. None of this is
-// saved, so it can't fall behind the fields and the mappings.
+// Works out what each mapping loses, whether each old field is settled, and whether each new one is
+// filled. None of this is saved, so it can't fall behind the fields and the mappings.
 import ../share/definition { Definition }
 import ../share/loss
 import ../share/loss { Loss }
 import ../share/status
 import ../share/status { Status }
+import ../share/supply
+import ../share/supply { Supply }
 import ./state { Acceptance, State }
 
 pub fn losses_of(db: State, mapping_id: Str) -> List<Loss> {
@@ -20,11 +22,7 @@ pub fn losses_between(db: State, old_id: Str, target_id: Text?) -> List<Loss> {
 }
 
 fn other_sources(db: State, new_id: Str, old_id: Str) -> List<Definition> {
-  db.mappings
-    .all_with_key(it => it.target, new_id)
-    .values()
-    .filter(other => other.old_id != old_id)
-    .map(other => copy db.field(other.old_id).definition)
+  db.source_ids(new_id).filter(id => id != old_id).map(id => copy db.field(id).definition)
 }
 
 // A curator accepted this very loss, and neither the mapping nor its fields have changed since.
@@ -76,4 +74,9 @@ pub fn field_status(db: State, old_id: Str) -> Status {
   claim result.is_settled == (ids.size > 0 and every id in ids { is_cleared(db, id) })
 
   status.overall(db.mappings_from(old_id).map(id => mapping_status(db, id)))
+}
+
+pub fn field_supply(db: State, new_id: Str) -> Supply {
+  sources = db.source_ids(new_id).map(id => copy db.field(id).definition)
+  supply.supply_of(db.field(new_id).definition, sources)
 }

@@ -242,3 +242,8 @@ pub fn State.mappings_from(self, old_id: Str) -> List<Text> {
 pub fn State.mappings_into(self, new_id: Str) -> List<Text> {
   @mappings.all_with_key(it => it.target, new_id).keys()
 }
+
+// The ids of the old fields that feed a new one.
+pub fn State.source_ids(self, new_id: Str) -> List<Text> {
+  @mappings.all_with_key(it => it.target, new_id).map(row => row.value().old_id)
+}

@@ -3,6 +3,7 @@ import server/backend { User }
 import ../share/definition { Definition }
 import ../share/loss { Loss }
 import ../share/status { Status }
+import ../share/supply { Supply }
 import ./access
 import ./shown
 import ./shown { Field, Mapping, Removal }
@@ -34,6 +35,22 @@ fn old_field(db: State, id: Str) -> OldField {
   }
 }
 
+// `sources` has the names of the old fields that feed it.
+pub data NewField { key id: Text, definition: Definition, sources: List<Text>, supply: Supply }
+
+export query new_fields(_user: User, db: State) -> List<NewField> {
+  db.field_ids(:new).map(id => new_field(db, id))
+}
+
+fn new_field(db: State, id: Str) -> NewField {
+  NewField {
+    id,
+    definition: db.field(id).definition,
+    sources: db.source_ids(id).map(old_id => db.field_name(old_id)),
+    supply: standing.field_supply(db, id),
+  }
+}
+
 pub data OldDetail { field: Field, status: Status, mappings: List<Mapping>, removal: Removal }
 
 export query old_detail(_user: User, db: State, id: Text) -> OldDetail {
@@ -46,12 +63,13 @@ export query old_detail(_user: User, db: State, id: Text) -> OldDetail {
   }
 }
 
-pub data NewDetail { field: Field, mappings: List<Mapping>, removal: Removal }
+pub data NewDetail { field: Field, supply: Supply, mappings: List<Mapping>, removal: Removal }
 
 export query new_detail(_user: User, db: State, id: Text) -> NewDetail {
   _ = access.field(db, :new, id)
   NewDetail {
     field: shown.field(db, id),
+    supply: standing.field_supply(db, id),
     mappings: db.mappings_into(id).map(mapping_id => shown.mapping(db, mapping_id)),
     removal: shown.removal(db, id),
   }

@@ -2,6 +2,7 @@ import test_tabs { css }
 import server/scenarios
 import ./helpers { add_text, curator, developer, squeeze_makers }
 import ./main { play }
+import ./catalog
 
 with scenarios
 
@@ -60,5 +61,29 @@ test "the table can be narrowed to a status or a loss" with test_tabs {
     expect tab.texts(css(".row-link")) == ["Makers"]
     tab.click("Makers")
     expect not tab.is_visible("Add another home")
+  })
+}
+
+test "a required field is pointed out until something is sure to fill it" with test_tabs {
+  play(() => {
+    dev = developer()
+    _ = add_text(dev, :old, "Storage", 40)
+    _ = add_text(dev, :new, "Alt text", 200)
+    _ = dev.send(Server.catalog.add(:new, Definition { name: "Location", is_required: true }))
+    tab = dev.open_tab("/new")
+    expect tab.texts(css("tbody .badge")) == ["Starts empty", "Nothing fills it"]
+
+    tab.click("Location")
+    tab.click("Feed it from an old field")
+    tab.type("Old field", "sto")
+    tab.click(css("[role=option]", text: "Storage"))
+    tab.click("Propose")
+    expect tab.texts(css("hgroup .badge")) == ["May be left blank"]
+
+    tab.click("Edit field")
+    tab.type("Default value", "Not yet inventoried")
+    tab.click("Save")
+    tab.click("New fields")
+    expect tab.texts(css("tbody tr:last-child td"))[1..] == ["Yes", "Storage", "Filled"]
   })
 }

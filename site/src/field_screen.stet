@@ -8,8 +8,8 @@ import ./history_screen
 import ./history_screen { Timeline }
 import ./layout { Shell }
 import ./mapping_card { MappingCard }
-import ./mapping_forms { ProposeButtons }
-import ./parts { StatusBadge }
+import ./mapping_forms { FeedButton, ProposeButtons }
+import ./parts { StatusBadge, SupplyBadge }
 
 view OldFieldScreen(id: Text) at "/old/{id}" in Shell {
   live me = await Server.account.me()
@@ -37,11 +37,23 @@ view NewFieldScreen(id: Text) at "/new/{id}" in Shell {
   live me = await Server.account.me()
   live detail = await Server.worksheet.new_detail(id)
 
-  <FieldHeading removal={@detail.removal} mappings={@detail.mappings} me={@me}></FieldHeading>
+  <FieldHeading removal={@detail.removal} mappings={@detail.mappings} me={@me}>
+    <SupplyBadge supply={@detail.supply}/>
+  </FieldHeading>
   <section class="stack">
     <h2>"What feeds it"</h2>
-    if @detail.mappings.is_empty() { <p class="empty">"No old field feeds this one."</p> }
+    match @detail.supply {
+      :unfilled => <p class="alert danger">
+        "This field is required, but nothing fills it. It needs an old field or a default value."
+      </p>
+      :patchy => <p class="alert warning">
+        "This field is required, but what feeds it may be blank or fail to convert. A default value would cover those records."
+      </p>
+      :unused | :defaulted => <p class="muted">"No old field feeds this one."</p>
+      :fed => {}
+    }
     for mapping in @detail.mappings { <MappingCard mapping={mapping} me={@me}/> }
+    if @me.may_propose { <FeedButton target={@detail.field}/> }
   </section>
   <FieldHistory id={id}/>
 }

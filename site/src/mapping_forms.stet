@@ -2,12 +2,11 @@
 import calls
 import editing { Draft }
 import icons { Icon }
-import text_search
-import widgets/combobox { Option }
 import widgets/dialog
-import ../../src/catalog
+import ../../share/definition { Note }
 import ../../src/mappings { Proposal }
 import ../../src/shown { Field, Mapping }
+import ./field_picker { FieldPicker }
 import ./parts { CancelWarning, LossText }
 
 type Intent = map | leave_behind
@@ -49,6 +48,51 @@ view ProposeDialog(source: Field, intent: Intent, on.close) {
       }
     >
       <ProposalInputs source={source} intent={intent} draft={edit @draft}/>
+      <footer>
+        <button type="button" on.click={on.close()}>"Cancel"</button>
+        <button class="primary">"Propose"</button>
+      </footer>
+    </form>
+  </dialog.AlertDialog>
+}
+
+// Proposes a mapping from the other end, as when a required field has nothing to fill it.
+pub view FeedButton(target: Field) {
+  var is_open = false
+
+  <div class="row">
+    <button on.click={@is_open = true}><Icon name={icons.plus}/>"Feed it from an old field"</button>
+  </div>
+  if @is_open {
+    <FeedDialog target={target} on.close={@is_open = false}/>
+  }
+}
+
+data Feed { old_id: Text?, note: Note = "" }
+
+view FeedDialog(target: Field, on.close) {
+  var draft = Draft<Feed>.blank()
+
+  fn propose(feed: Feed) {
+    old_id = feed.old_id else fail calls.invalid("Choose an old field.")
+    _ = await Server.mappings.propose(old_id, Proposal { new_id: target.id, note: feed.note })
+  }
+
+  <dialog.AlertDialog aria-label="Propose a mapping" class="roomy" on.close={on.close()}>
+    <h2>"A source for “{target.definition.name}”"</h2>
+    <form
+      edits={edit @draft}
+      key={target.id}
+      on.submit={
+        await propose(form)
+        await on.close()
+      }
+    >
+      <FieldPicker side={:old} id={edit @draft.old_id}/>
+      if @draft.old_id.value() is some(old_id) { <Forecast old_id={old_id} new_id={target.id}/> }
+      <div>
+        <label>"Note for the curators" <textarea value={edit @draft.note}></textarea></label>
+      </div>
       <footer>
         <button type="button" on.click={on.close()}>"Cancel"</button>
         <button class="primary">"Propose"</button>
@@ -121,7 +165,7 @@ view ProposalInputs(
   edit draft: Draft<Proposal>,
 ) {
   if intent is :map {
-    <TargetPicker saved={saved} new_id={edit @draft.new_id}/>
+    <FieldPicker side={:new} saved={saved} id={edit @draft.new_id}/>
     if @draft.new_id.value() is some(new_id) { <Forecast old_id={source.id} new_id={new_id}/> }
   }
   <div>
@@ -131,38 +175,6 @@ view ProposalInputs(
     </label>
   </div>
 }
-
-const most_options = 100
-
-view TargetPicker(saved: Field?, edit new_id: Draft<Text?>) {
-  var words = ""
-  live targets = Server.catalog.list(:new)
-  live options = @targets.map(listed => matching(listed, @words))
-
-  <div>
-    <label>
-      "New field"
-      <combobox.SelectField
-        value={edit @new_id}
-        options={@options}
-        saved={saved.map(field => option(field))}
-        on.search={@words = value}
-        placeholder="Type to search"
-        required
-      />
-    </label>
-  </div>
-}
-
-// The shortest names come first, so that an exact match is never among those that are left out.
-fn matching(targets: [Field], words: Str) -> List<Option> {
-  var options = targets.map(option).filter(it => text_search.contains(it.label, words))
-  if not words.is_empty() { options.sort_by(it => it.label.size) }
-  options.truncate(most_options)
-  options
-}
-
-fn option(field: Field) -> Option { Option { value: field.id, label: field.definition.name } }
 
 // What would be flagged, before it's proposed.
 view Forecast(old_id: Text, new_id: Text) {

@@ -3,10 +3,15 @@ import icons { Icon }
 import ../../share/loss { Loss }
 import ../../share/loss_words
 import ../../share/status { Status }
+import ../../share/supply { Supply }
 import ../../src/shown { Field, Mapping }
 
 pub view StatusBadge(status: Status) {
   <span class="badge standing is-{status.name}">{status.label}</span>
+}
+
+pub view SupplyBadge(supply: Supply) {
+  <span class="badge standing is-{supply.name}">{supply.label}</span>
 }
 
 pub view LossIcon(loss: Loss) {

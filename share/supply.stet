@@ -1,0 +1,48 @@
+// Whether a new field will have a value. The cases go from the worst to the best.
+import ./definition { Definition }
+import ./loss
+
+pub table Supply | label: Str          | is_gap: Bool {
+  unfilled       | "Nothing fills it"  | true
+  patchy         | "May be left blank" | true
+  unused         | "Starts empty"      | false
+  defaulted      | "Has a default"     | false
+  fed            | "Filled"            | false
+}
+
+// `sources` are the old fields that feed the target.
+pub fn supply_of(target: Definition, sources: [Definition]) -> Supply {
+  spec needs_source = target.is_required and target.default_value.is_blank()
+  claim (result is :unfilled) == (needs_source and sources.size == 0)
+
+  // The harm is a record that the new system refuses, with no warning here.
+  claim if needs_source and not result.is_gap {
+    any source in sources { source.is_required }
+  }
+
+  has_default = not target.default_value.is_blank()
+  if target.is_required and not has_default {
+    if sources.is_empty() { return :unfilled }
+    if not sources.any(source => always_fills(source, target)) { return :patchy }
+  }
+
+  if not sources.is_empty() { :fed } else if has_default { :defaulted } else { :unused }
+}
+
+// A value that can't be converted leaves a blank too.
+fn always_fills(source: Definition, target: Definition) -> Bool {
+  source.is_required and loss.converts_safely(source.kind, target.kind)
+}
+
+test "a required field is a gap unless something always fills it" {
+  optional = Definition { name: "Optional" }
+  required = Definition { name: "Required", is_required: true }
+  expect supply_of(required, []) is :unfilled
+  expect supply_of(Definition { ..required, default_value: " " }, []) is :unfilled
+  expect supply_of(required, [optional]) is :patchy
+  expect supply_of(Definition { ..required, kind: :date }, [required]) is :patchy
+  expect supply_of(required, [optional, required]) is :fed
+  expect supply_of(Definition { ..required, default_value: "Unknown" }, []) is :defaulted
+  expect supply_of(Definition { ..required, default_value: "Unknown" }, [optional]) is :fed
+  expect supply_of(optional, []) is :unused and supply_of(optional, [optional]) is :fed
+}
