@@ -33,7 +33,10 @@ const all_but_signing_in = """
   /_calls/sign_out
   """
 
-const all_but_reading = "{all_but_signing_in} /_calls/account/* /_calls/catalog/list /_calls/mappings/foresee /_calls/worksheet/* /_calls/history/*"
+const all_but_reading = """
+  {all_but_signing_in} /_calls/account/* /_calls/catalog/list /_calls/mappings/foresee
+  /_calls/worksheet/* /_calls/history/* /_calls/queue/*
+  """
 
 const all_but_proposing = """
   {all_but_reading} /_calls/catalog/* /_calls/mappings/* /_calls/reviews/resubmit

@@ -7,6 +7,7 @@ import ./catalog
 import ./history
 import ./mappings
 import ./people
+import ./queue
 import ./reset
 import ./reviews
 import ./state { database }
@@ -26,6 +27,7 @@ pub fn add(edit router: backend.Router) {
   history.add_routes(edit router)
   mappings.add_routes(edit router)
   people.add_routes(edit router)
+  queue.add_routes(edit router)
   reset.add_routes(edit router)
   reviews.add_routes(edit router)
   worksheet.add_routes(edit router)

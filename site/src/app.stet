@@ -9,6 +9,7 @@ import ./new_fields_screen
 import ./old_fields_screen
 import ./people_screen
 import ./reset_screens
+import ./review_screen
 import ./sign_in { SignInForm }
 
 const config = site.Config {}

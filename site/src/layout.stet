@@ -4,7 +4,8 @@ import icons { Icon }
 import router
 import widgets/dialog
 import widgets/toasts
-import ../../src/account
+import ../../src/account { Me }
+import ../../src/queue
 import ./sign_in { SignInAgain }
 
 // Goes around every screen.
@@ -48,6 +49,7 @@ pub view Shell(children: view()) in Layout {
       <nav>
         <a href="/" aria-current={current("")}><Icon name={icons.archive}/>"Old fields"</a>
         <a href="/new" aria-current={current("new")}><Icon name={icons.house}/>"New fields"</a>
+        <ReviewLink me={@me}/>
         <a href="/history" aria-current={current("history")}>
           <Icon name={icons.history}/>"History"
         </a>
@@ -72,6 +74,27 @@ pub view Shell(children: view()) in Layout {
     </header>
     <main class="flow">children()</main>
   </div>
+}
+
+// Leads to whatever is waiting for this person, and says how much there is.
+view ReviewLink(me: Me) {
+  live counts = Server.queue.counts()
+  live waiting = if me.may_decide {
+    @counts?.awaiting else 0
+  } else if me.may_propose {
+    @counts?.sent_back else 0
+  } else {
+    0
+  }
+
+  <a
+    href={if me.may_propose and @waiting > 0 { "/review?tray=sent_back" } else { "/review" }}
+    aria-current={current("review")}
+  >
+    <Icon name={icons.stamp}/>
+    "Review"
+    if @waiting > 0 { <span class="badge warning end">"{@waiting}"</span> }
+  </a>
 }
 
 fn current(section: Str) -> Literal? {
