@@ -10,13 +10,21 @@ pub type Loss =
   | shortened(Shortfall)
   | mixed(List<Text>)  // It has the names of the other old fields that feed the same new one.
 
-// A mapping has at most one loss with each tag. Acceptances are saved under it.
-pub table Loss.tag(self) -> Str {
-  :dropped      => "dropped"
-  :converted(_) => "converted"
-  :squeezed     => "squeezed"
-  :shortened(_) => "shortened"
-  :mixed(_)     => "mixed"
+// A mapping has at most one loss in each category.
+pub table Category | title: Str {
+  dropped          | "Dropped"
+  shortened        | "Shortened"
+  mixed            | "Mixed"
+  squeezed         | "Squeezed"
+  converted        | "Converted"
+}
+
+pub table Loss.category(self) -> Category {
+  :dropped      => :dropped
+  :converted(_) => :converted
+  :squeezed     => :squeezed
+  :shortened(_) => :shortened
+  :mixed(_)     => :mixed
 }
 
 pub data Conversion { from: Kind, to: Kind }

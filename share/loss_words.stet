@@ -2,14 +2,6 @@
 import ./definition { Kind }
 import ./loss { Conversion, Loss, Shortfall }
 
-pub table title(loss: Loss) -> Str {
-  :dropped      => "Dropped"
-  :converted(_) => "Converted"
-  :squeezed     => "Squeezed"
-  :shortened(_) => "Shortened"
-  :mixed(_)     => "Mixed"
-}
-
 pub fn explanation(loss: Loss) -> Text {
   match loss {
     :dropped => "Nothing in this field will reach the new system."
@@ -20,7 +12,7 @@ pub fn explanation(loss: Loss) -> Text {
   }
 }
 
-pub fn in_full(loss: Loss) -> Text { "{title(loss)}. {explanation(loss)}" }
+pub fn in_full(loss: Loss) -> Text { "{loss.category().title}. {explanation(loss)}" }
 
 fn converted(conversion: Conversion) -> Text {
   Conversion { from, to } = conversion

@@ -107,3 +107,28 @@ a.field-label:hover strong { text-decoration: underline }
 @media (max-width: 48rem) {
   .timeline > li > small { grid-area: 2 / 2 }
 }
+
+/* The overview */
+.progress { display: flex; gap: 3px; height: 1.1rem; overflow: hidden; border-radius: var(--radius); print-color-adjust: exact }
+.progress > span { background: var(--mark) }
+.tallies { display: grid; grid-template-columns: repeat(auto-fit, minmax(6.5rem, 1fr)); gap: .75rem; padding: 0; list-style: none }
+.tallies > li { margin: 0; padding-inline-start: .75rem; border-inline-start: 3px solid var(--mark) }
+.tallies a { display: grid; color: var(--muted-foreground); text-decoration: none }
+.tallies a:hover { color: var(--foreground) }
+.tallies strong { color: var(--foreground); font: 600 1.7rem/1.1 var(--font-heading) }
+.loss-summary { padding: 0; list-style: none }
+.loss-summary > li { display: grid; grid-template-columns: auto 8rem 1fr; align-items: baseline; gap: .4rem .6rem; margin: 0; padding-block: .6rem }
+.loss-summary > li + li { border-top: 1px solid var(--border) }
+.loss-summary > li > svg { align-self: start; margin-top: .2rem; color: var(--muted-foreground) }
+.loss-summary .category { color: inherit; font-weight: 600 }
+.loss-summary .row { --gap: .35rem; min-width: 0 }
+.loss-summary .badge { white-space: normal }
+.loss-summary a:not(:hover) { text-decoration: none }
+.steps { display: grid; grid-template-columns: repeat(auto-fit, minmax(14rem, 1fr)); gap: 1rem; padding: 0; list-style: none; counter-reset: step }
+.steps > li { display: grid; align-content: start; gap: .5rem; margin: 0; counter-increment: step }
+.steps > li::before { content: counter(step); color: var(--primary-text); font: 600 2rem/1 var(--font-heading) }
+
+@media (max-width: 48rem) {
+  .loss-summary > li { grid-template-columns: auto 1fr }
+  .loss-summary .row { grid-column: 2 }
+}

@@ -10,7 +10,7 @@ with scenarios
 test "a developer lists a field, and a curator sees it but can't add one" with test_tabs {
   play(() => {
     (curator, _) = invited("cora", :curator)
-    (watching, tab) = (curator.open_tab("/"), invited("dev", :developer).0.open_tab("/"))
+    (watching, tab) = (curator.open_tab("/old"), invited("dev", :developer).0.open_tab("/old"))
     expect tab.is_visible("No fields have been listed yet.")
     tab.click("Add a field")
     tab.type("Name", " Maker ")

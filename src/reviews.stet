@@ -25,7 +25,12 @@ export mutation accept(edit db: State, edit tx: Tx, seen: Seen<Mapping>, loss: L
   }
 
   basis = db.basis(id) else panic("the mapping has just been shown")
-  db.acceptances.put((id, loss.tag()), Acceptance { loss, basis, remark: Remark(tx, words) })
+  db.acceptances.put((id, loss.category().name), Acceptance {
+    loss,
+    basis,
+    remark: Remark(tx, words),
+  })
+
   history.record_mapping(edit db, edit tx, :accepted, id, loss_words.in_full(loss), words)
 }
 
@@ -37,7 +42,7 @@ export mutation withdraw(edit db: State, edit tx: Tx, seen: Seen<Mapping>, loss:
     fail calls.invalid("That loss hasn't been accepted.")
   }
 
-  db.acceptances.remove((id, loss.tag()))
+  db.acceptances.remove((id, loss.category().name))
   history.record_mapping(edit db, edit tx, :withdrew, id, loss_words.in_full(loss))
 }
 

@@ -27,7 +27,7 @@ fn other_sources(db: State, new_id: Str, old_id: Str) -> List<Definition> {
 
 // A curator accepted this very loss, and neither the mapping nor its fields have changed since.
 spec fn is_accepted(db: State, mapping_id: Str, flagged: Loss) -> Bool {
-  db.acceptances.row((mapping_id, flagged.tag())) is some(accepted)
+  db.acceptances.row((mapping_id, flagged.category().name)) is some(accepted)
     and accepted.loss == flagged
     and db.mappings.row(mapping_id) is some(mapping)
     and mapping.revision == accepted.basis.mapping
@@ -42,7 +42,7 @@ spec fn is_accepted(db: State, mapping_id: Str, flagged: Loss) -> Bool {
 pub fn acceptance_of(db: State, mapping_id: Str, flagged: Loss) -> Acceptance? {
   claim (result is not none) == is_accepted(db, mapping_id, flagged)
 
-  saved = try db.acceptances.get((mapping_id, flagged.tag()))
+  saved = try db.acceptances.get((mapping_id, flagged.category().name))
   if saved.loss == flagged and db.basis(mapping_id) == saved.basis { saved } else { none }
 }
 

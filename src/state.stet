@@ -72,7 +72,7 @@ pub type State {
   pub fields: store.Table<Text, Field, store.InMemory, FieldIndexes> = store.Table(),
   pub mappings: store.Table<Text, Mapping, store.InMemory, MappingIndexes> = store.Table(),
 
-  // By the mapping's id and the loss's tag.
+  // By the mapping's id and the name of the loss's category.
   pub acceptances: store.Table<(Text, Text), Acceptance> = store.Table(),
   pub objections: store.Table<Text, Objection> = store.Table(),  // the latest, by the mapping's id
   pub events: store.Table<Text, Event, store.InMemory, EventIndexes> = store.Table(),

@@ -10,7 +10,7 @@ import ./shown { Field, Mapping, Removal }
 import ./standing
 import ./state { State }
 
-// `homes` has the names of the new fields that it feeds.
+// `homes` has the names of the new fields that it feeds. One with no mapping would be dropped.
 pub data OldField {
   key id: Text,
   definition: Definition,
@@ -26,11 +26,12 @@ export query old_fields(_user: User, db: State) -> List<OldField> {
 fn old_field(db: State, id: Str) -> OldField {
   mapping_ids = db.mappings_from(id)
   new_ids = mapping_ids.filter_map(mapping_id => copy db.mapping(mapping_id).new_id)
+  flagged = mapping_ids.flat_map(mapping_id => standing.losses_of(db, mapping_id))
   OldField {
     id,
     definition: db.field(id).definition,
     homes: new_ids.map(new_id => db.field_name(new_id)),
-    losses: mapping_ids.flat_map(mapping_id => standing.losses_of(db, mapping_id)),
+    losses: if mapping_ids.is_empty() { [:dropped] } else { flagged },
     status: standing.field_status(db, id),
   }
 }

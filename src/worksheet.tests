@@ -1,6 +1,8 @@
 import test_tabs { css }
 import server/scenarios
-import ./helpers { add_text, curator, developer, squeeze_makers }
+import ./helpers {
+  accept_all, add_text, curator, developer, leave_behind, map_to, send_back, squeeze_makers,
+}
 import ./main { play }
 import ./catalog
 
@@ -13,7 +15,7 @@ test "a developer sees what a mapping would lose, proposes it, and finds it in t
     _ = add_text(dev, :old, "Makers", 120, is_repeating: true)
     _ = add_text(dev, :new, "Artist", 80)
     _ = add_text(dev, :new, "Agents", 120, is_repeating: true)
-    tab = dev.open_tab("/")
+    tab = dev.open_tab("/old")
     tab.click("Makers")
     expect tab.is_visible("This field has no home yet, so everything in it would be dropped.")
 
@@ -55,9 +57,9 @@ test "the table can be narrowed to a status or a loss" with test_tabs {
     dev = developer()
     _ = squeeze_makers(dev)
     _ = add_text(dev, :old, "Shelf", 10)
-    tab = curator().open_tab("/?filter=status:unmapped")
+    tab = curator().open_tab("/old?filter=status:unmapped")
     expect tab.texts(css(".row-link")) == ["Shelf"]
-    tab.visit("/?filter=losses:Squeezed")
+    tab.visit("/old?filter=losses:Squeezed")
     expect tab.texts(css(".row-link")) == ["Makers"]
     tab.click("Makers")
     expect not tab.is_visible("Add another home")
@@ -85,5 +87,39 @@ test "a required field is pointed out until something is sure to fill it" with t
     tab.click("Save")
     tab.click("New fields")
     expect tab.texts(css("tbody tr:last-child td"))[1..] == ["Yes", "Storage", "Filled"]
+  })
+}
+
+test "the overview counts old fields by how they stand, and by what they could lose"
+    with test_tabs {
+  play(() => {
+    (dev, cora) = (developer(), curator())
+    tab = cora.open_tab("/")
+    expect tab.is_visible("No old fields have been listed yet")
+
+    // Title has two homes, and still counts once.
+    title = add_text(dev, :old, "Title", 50)
+    for name in ["Name", "Sort name"] { _ = map_to(dev, title, add_text(dev, :new, name, 50)) }
+    place = add_text(dev, :new, "Place", none)
+    for name in ["City", "Country"] { _ = map_to(dev, add_text(dev, :old, name, 40), place) }
+    shelf = add_text(dev, :old, "Shelf", 10)
+    _ = leave_behind(dev, shelf)
+    accept_all(cora, shelf)
+    send_back(cora, squeeze_makers(dev).old_id)
+    for name in ["Marks", "Notes", "Value"] { _ = add_text(dev, :old, name, none) }
+    _ = dev.send(Server.catalog.add(:new, Definition { name: "Rights", is_required: true }))
+
+    tab.reload()
+    expect tab.texts(css("h1")) == ["2 of 8 old fields settled"]
+    expect tab.texts(css(".tallies a"))
+      == ["1 No loss", "1 Loss accepted", "2 Needs a curator", "1 Sent back", "3 No home yet"]
+    expect tab.attribute(css(".progress .is-unmapped"), "style") is some(style)
+      and style.contains("flex-grow: 3")
+    expect tab.texts(css(".loss-summary a")).join(", ")
+      == "Dropped (4), Marks, Notes, Value, Shelf, Shortened (1), Makers, Mixed (2), City, Country, Squeezed (1), Makers, Converted (0)"
+    expect tab.texts(css(".gaps a")) == ["Rights"]
+
+    tab.click("2 Needs a curator")
+    expect tab.texts(css(".row-link")) == ["City", "Country"]
   })
 }

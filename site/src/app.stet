@@ -7,6 +7,7 @@ import ./history_screen
 import ./layout { Entrance }
 import ./new_fields_screen
 import ./old_fields_screen
+import ./overview_screen
 import ./people_screen
 import ./reset_screens
 import ./review_screen

@@ -11,7 +11,7 @@ import ./parts { LossText }
 
 pub view FindingRow(mapping: Mapping, finding: Finding, may_decide: Bool) {
   live decision = calls.deciding_on(mapping)
-  live subject = "{loss_words.title(finding.loss)}: {mapping.title}"
+  live subject = "{finding.loss.category().title}: {mapping.title}"
   var is_asking = false
 
   <li class.accepted={finding.acceptance is not none} tabindex="-1">

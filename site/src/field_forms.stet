@@ -61,7 +61,7 @@ pub view FieldButtons(removal: Removal, mappings: List<Mapping>) {
 
     if await dialog.confirm(question, detail, accept: "Remove", is_destructive: true) {
       await Server.catalog.remove(@decision.seen)
-      router.replace(if side is :old { "/" } else { "/new" })
+      router.replace("/{side.name}")
     }
   }
 

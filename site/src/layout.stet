@@ -47,7 +47,8 @@ pub view Shell(children: view()) in Layout {
     <header>
       <a class="brand" href="/"><Icon name={icons.landmark}/>"A Home for Every Field"</a>
       <nav>
-        <a href="/" aria-current={current("")}><Icon name={icons.archive}/>"Old fields"</a>
+        <a href="/" aria-current={current("")}><Icon name={icons.gauge}/>"Overview"</a>
+        <a href="/old" aria-current={current("old")}><Icon name={icons.archive}/>"Old fields"</a>
         <a href="/new" aria-current={current("new")}><Icon name={icons.house}/>"New fields"</a>
         <ReviewLink me={@me}/>
         <a href="/history" aria-current={current("history")}>

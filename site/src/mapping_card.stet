@@ -23,7 +23,7 @@ pub view MappingCard(mapping: Mapping, me: Me) {
       if not mapping.note.is_blank() { <q>{mapping.note}</q> }
     </p>
     <ul class="losses">
-      for finding in mapping.findings key finding.loss.tag() {
+      for finding in mapping.findings key finding.loss.category() {
         <FindingRow mapping={mapping} finding={finding} may_decide={me.may_decide}/>
       }
     </ul>

@@ -184,7 +184,7 @@ view Forecast(old_id: Text, new_id: Text) {
     if @foreseen is some(losses) {
       if losses.is_empty() { <p class="success">"Nothing would be lost."</p> }
       <ul class="losses">
-        for loss in losses key loss.tag() { <li><LossText loss={loss}/></li> }
+        for loss in losses key loss.category() { <li><LossText loss={loss}/></li> }
       </ul>
     }
   </div>

@@ -14,7 +14,7 @@ data Row { id: Text, name: Text, shape: Text, homes: Text, losses: List<Text>, s
 Row is fields.Fields
 
 fn Row.new(field: OldField) -> Row {
-  titles = field.losses.map(loss => Text(loss_words.title(loss)))
+  titles = field.losses.map(loss => Text(loss.category().title))
   Row {
     id: field.id,
     name: field.definition.name,
@@ -41,7 +41,7 @@ view OldFields(
   edit sort: Text = "",
   edit page: Int = 1,
   edit page_size: Int = 50,
-) at "/" in Shell {
+) at "/old" in Shell {
   live me = await Server.account.me()
   live listed = await Server.worksheet.old_fields()
   live rows = @listed.map(field => Row(field))

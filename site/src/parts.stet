@@ -1,6 +1,6 @@
 // Small pieces that several screens draw.
 import icons { Icon }
-import ../../share/loss { Loss }
+import ../../share/loss { Category, Loss }
 import ../../share/loss_words
 import ../../share/status { Status }
 import ../../share/supply { Supply }
@@ -14,19 +14,19 @@ pub view SupplyBadge(supply: Supply) {
   <span class="badge standing is-{supply.name}">{supply.label}</span>
 }
 
-pub view LossIcon(loss: Loss) {
-  match loss {
+pub view LossIcon(category: Category) {
+  match category {
     :dropped => <Icon name={icons.package_x}/>
-    :converted(_) => <Icon name={icons.refresh_cw}/>
+    :converted => <Icon name={icons.refresh_cw}/>
     :squeezed => <Icon name={icons.fold_vertical}/>
-    :shortened(_) => <Icon name={icons.scissors}/>
-    :mixed(_) => <Icon name={icons.merge}/>
+    :shortened => <Icon name={icons.scissors}/>
+    :mixed => <Icon name={icons.merge}/>
   }
 }
 
 pub view LossText(loss: Loss) {
-  <LossIcon loss={loss}/>
-  <p><strong>"{loss_words.title(loss)}. "</strong>{loss_words.explanation(loss)}</p>
+  <LossIcon category={loss.category()}/>
+  <p><strong>"{loss.category().title}. "</strong>{loss_words.explanation(loss)}</p>
 }
 
 // A field's name and shape, which link to its screen.
