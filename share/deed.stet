@@ -2,6 +2,7 @@
 
 pub table Deed | verb: Str {
   listed       | "listed"
+  imported     | "imported"
   edited       | "edited"
   removed      | "removed"
   proposed     | "proposed"

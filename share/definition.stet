@@ -52,6 +52,12 @@ pub fn Definition.tidied(self, side: Side) -> Definition {
   }
 }
 
+pub fn Definition.default_problem(self) -> Text? {
+  longest = try @longest()
+  if @default_value.char_count() <= longest { return none }
+  "The default value has to fit in {longest.with_noun("character", "characters")}."
+}
+
 // As in "Text, up to 80, several values".
 pub fn Definition.shape(self) -> Text {
   var shape = Text(@kind.label)

@@ -34,6 +34,7 @@ fieldset[name=code] { display: contents }
 
 /* Forms */
 dialog.roomy { width: 36rem }
+textarea.sheet { min-height: 9rem; max-height: 16rem; font-family: var(--font-mono, monospace); font-size: .85rem; white-space: pre }
 .short-form { max-width: 26rem }
 .pair { display: grid; grid-template-columns: repeat(auto-fit, minmax(12rem, 1fr)); gap: .75rem 1rem; align-items: start }
 

@@ -16,9 +16,38 @@ export query list(_user: User, db: State, side: Side) -> List<Field> {
 // Returns the new field's id.
 export mutation add(edit db: State, edit tx: Tx, side: Side, definition: Definition) -> Text {
   access.permit(tx, :propose)
+  id = insert(edit db, edit tx, side, definition)
+  history.record_field(edit db, edit tx, :listed, id, db.field(id).definition.shape())
+  id
+}
+
+// Skips the names that are already listed, so it can't undo an edit or cancel an acceptance.
+// Returns how many were added.
+export mutation add_many(
+  edit db: State,
+  edit tx: Tx,
+  side: Side,
+  definitions: List<Definition>,
+) -> Int {
+  access.permit(tx, :propose)
+  var ids = List<Text>()
+  for definition in definitions {
+    if db.field_named(side, definition.name) is none {
+      ids.push(insert(edit db, edit tx, side, definition))
+    }
+  }
+
+  subject = ids.size.with_noun("{side.name} field", "{side.name} fields")
+  if not ids.is_empty() {
+    history.record_batch(edit db, edit tx, :imported, subject, ids)
+  }
+
+  ids.size
+}
+
+fn insert(edit db: State, edit tx: Tx, side: Side, definition: Definition) -> Text {
   id = tx.new_id()
   db.fields.insert(id, state.Field { side, definition: checked(db, id, side, definition) })
-  history.record_field(edit db, edit tx, :listed, id, db.field(id).definition.shape())
   id
 }
 
@@ -71,14 +100,12 @@ export mutation remove(edit db: State, edit tx: Tx, seen: Seen<Removal>) {
 // Returns the definition as it should be saved under `id`, or says what's wrong with it.
 fn checked(db: State, id: Str, side: Side, typed: Definition) -> Definition {
   definition = typed.tidied(side)
-  namesake = db.fields.find(it => it.name, state.name_key(side, definition.name))
-  if namesake is some((other_id, other)) and other_id != id {
-    message = "The {side.name} system already has a field called “{other.definition.name}”."
+  if db.field_named(side, definition.name) is some(other_id) and other_id != id {
+    message = "The {side.name} system already has a field called “{db.field_name(other_id)}”."
     fail calls.invalid(message, field: "name")
   }
 
-  if definition.longest() is some(longest) and definition.default_value.char_count() > longest {
-    message = "The default value has to fit in {longest.with_noun("character", "characters")}."
+  if definition.default_problem() is some(message) {
     fail calls.invalid(message, field: "default_value")
   }
 

@@ -111,3 +111,27 @@ test "a field isn't removed if it has gained a mapping since it was shown" {
     expect dev.send(Server.catalog.remove(seen)) fails e and e.code == "changed_elsewhere"
   })
 }
+
+test "an import shows what it will add, and leaves a field that's already listed alone"
+    with test_tabs {
+  play(() => {
+    dev = developer()
+    _ = add_text(dev, :old, "Makers", 120)
+    tab = dev.open_tab("/old")
+    tab.click("Import")
+    (box, header) =
+      ("Rows from a spreadsheet or a CSV file", "name,type,length,several values,required")
+    tab.type(box, "{header}\nMAKERS,text,5,no,no\nMade,year,,no,yes")
+    expect tab.is_visible("Line 3: “year” isn't a known type.")
+
+    tab.type(box, "{header}\nMAKERS,text,5,no,no\nMade,date,,no,yes")
+    expect tab.texts(css("td:last-child")) == ["Already listed, so left as it is", "Will be added"]
+    tab.set_network(each(:ok, :lost_reply(1)))
+    tab.click("Add 1 field")
+    wait(3s)
+    expect tab.is_visible("Added 1 field.")
+    expect tab.texts(css(".shape")) == ["Text, up to 120", "Date"]
+    tab.click("History")
+    expect tab.texts(css(".deed"))[0] == "Dev imported 1 old field"
+  })
+}

@@ -29,6 +29,11 @@ pub fn record_mapping(
   db.events.insert(tx.new_id(), event)
 }
 
+pub fn record_batch(edit db: State, edit tx: Tx, deed: Deed, subject: Str, field_ids: [Text]) {
+  event = Event { deed, subject, detail: "", field_ids, remark: state.Remark(tx, "") }
+  db.events.insert(tx.new_id(), event)
+}
+
 // Says what an edit has changed.
 pub fn differences(was: Definition, now: Definition) -> Text {
   var sentences = List<Text>()
@@ -44,7 +49,7 @@ pub fn differences(was: Definition, now: Definition) -> Text {
   sentences.join(" ")
 }
 
-// `link` is to the first field that it was about, unless that has been removed.
+// `link` is to the first field that it was about, unless that was one of many or has been removed.
 pub data Entry {
   key id: Text,
   deed: Deed,
@@ -75,7 +80,7 @@ export query page(_user: User, db: State, field_id: Text?, before: Text?) -> Ent
 }
 
 fn entry(db: State, id: Str, event: Event) -> Entry {
-  field_id = event.field_ids.first() else ""
+  field_id = if event.deed is :imported { "" } else { event.field_ids.first() else "" }
   Entry {
     id,
     deed: event.deed,

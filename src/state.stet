@@ -24,7 +24,7 @@ pub FieldIndexes is store.Indexes<Text, Field> {
 }
 
 // No two fields of one system have the same name, whatever its case.
-pub fn name_key(side: Side, name: Str) -> (Text, Text) { (side.name, unicode.name_key(name)) }
+fn name_key(side: Side, name: Str) -> (Text, Text) { (side.name, unicode.name_key(name)) }
 
 // With no `new_id`, the old field is left behind. `author_id` is who last changed the mapping.
 pub data Mapping { old_id: Text, new_id: Text?, note: Note, author_id: Text, revision: Int = 1 }
@@ -215,6 +215,12 @@ pub fn State.field(self, id: Str) -> Field { @fields.get(id) else panic("no such
 pub fn State.mapping(self, id: Str) -> Mapping { @mappings.get(id) else panic("no such mapping") }
 
 pub fn State.field_name(self, id: Str) -> Text { @field(id).definition.name }
+
+// Returns the field's id.
+pub fn State.field_named(self, side: Side, name: Str) -> Text? {
+  (id, _) = try @fields.find(it => it.name, name_key(side, name))
+  id
+}
 
 // As in "Makers → Artist".
 pub fn State.mapping_title(self, id: Str) -> Text {

@@ -4,6 +4,7 @@ import site
 import ./account_screen
 import ./field_screen
 import ./history_screen
+import ./import_screen
 import ./layout { Entrance }
 import ./new_fields_screen
 import ./old_fields_screen

@@ -14,7 +14,14 @@ import ./parts { CancelWarning }
 pub view AddField(side: Side) {
   var is_open = false
 
-  <button class="primary" on.click={@is_open = true}><Icon name={icons.plus}/>"Add a field"</button>
+  <div class="row">
+    <a class="button ghost" href="/import/{side.name}">
+      <Icon name={icons.clipboard_paste}/>"Import"
+    </a>
+    <button class="primary" on.click={@is_open = true}>
+      <Icon name={icons.plus}/>"Add a field"
+    </button>
+  </div>
   if @is_open {
     <NewFieldDialog side={side} on.close={@is_open = false}/>
   }

@@ -58,7 +58,7 @@ view EntryRow(entry: Entry) {
 
 view DeedIcon(deed: Deed) {
   match deed {
-    :listed | :proposed => <Icon name={icons.plus}/>
+    :listed | :imported | :proposed => <Icon name={icons.plus}/>
     :edited | :revised => <Icon name={icons.pencil}/>
     :removed => <Icon name={icons.x}/>
     :accepted => <Icon name={icons.check}/>

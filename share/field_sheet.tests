@@ -1,0 +1,38 @@
+const header = "Name,Type,Length,Several values,Required"
+
+fn problem_in(rows: Str) -> Text {
+  _ = read("{header},Default\n{rows}", :new) catch found { return "{found.line}: {found.message}" }
+  "none"
+}
+
+test "cells that were copied from a spreadsheet are read, in any order of columns" {
+  copied = "Type\tNAME\tOwner\tRequired\tLength\tSeveral values\tExample\r\nVARCHAR\t Créateur \tLuc\tnon\t80\toui\t12\" rule\r\n\t\t\t\t\t\t\r\ndate\tMade\t\tx\t8\t\t\r\n"
+  expect read(copied, :old) == [
+    Definition { name: "Créateur", length: 80, is_repeating: true, example: `12" rule` },
+    Definition { name: "Made", kind: :date, is_required: true },
+  ]
+}
+
+test "each type can be written as the page shows it" (kind: Kind) {
+  expect read("{header}\nField,{kind.label},,,", :old)[0].kind == kind
+}
+
+test "a missing column isn't taken to be blank" {
+  expect read("Name,Type,Length,Multiple,Required\nMaker,text,80,yes,no", :old) fails found
+    and found.message == "There's no column called “several values”."
+}
+
+test "a mistake is explained, with its line" {
+  expect problem_in("A,text,,,,\nB,blob,,,,") == "3: “blob” isn't a known type."
+  expect problem_in("A,text,{each("0", "80.5", "max")},,,").contains("isn't a length")
+  expect problem_in("A,text,,maybe,,") == "2: Under “several values”, “maybe” should be yes or no."
+  expect problem_in(",text,,,,") == "2: A name takes 1 to 120 characters."
+  expect problem_in("Title,text,,,,\nTITLE,text,,,,") == "3: “TITLE” is in this list twice."
+  expect problem_in("A,text,3,,,Unknown") == "2: The default value has to fit in 3 characters."
+  expect problem_in("A,text").starts_with("2: This can't be read")
+}
+
+test "no text makes it panic" (text: Text) {
+  _ = read(text, :old) catch _ { [] }
+  _ = problem_in(text)
+}

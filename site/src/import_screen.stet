@@ -1,0 +1,123 @@
+// Lists many fields at once, from a spreadsheet.
+import fields
+import router
+import unicode
+import extra/data_table
+import widgets/toasts
+import ../../share/definition { Definition, Kind, Side }
+import ../../share/field_sheet { Problem }
+import ../../src/account
+import ../../src/catalog
+import ../../src/shown { Field }
+import ./layout { Shell }
+
+type Reading = blank | refused(Problem) | listed(List<Definition>)
+
+fn reading_of(pasted: Str, side: Side) -> Reading {
+  if pasted.is_blank() { return :blank }
+  :listed(field_sheet.read(pasted, side) catch problem { return :refused(problem) })
+}
+
+const example =
+  "Name,Type,Length,Several values,Required\nMaker,text,120,yes,no\nAccession date,date,,no,yes"
+
+view ImportScreen(side: Side) at "/import/{side}" in Shell {
+  live me = await Server.account.me()
+  live existing = await Server.catalog.list(side)
+  var pasted = ""
+  live reading = reading_of(@pasted, side)
+
+  action save(definitions: List<Definition>) {
+    skip if running
+
+    added = await Server.catalog.add_many(side, definitions)
+    @pasted = ""
+    toasts.show("Added {added.with_noun("field", "fields")}.", kind: :success)
+    router.push("/{side.name}")
+  }
+
+  <title>"Import {side.name} fields"</title>
+  <h1>"Import the {side.name} system's fields"</h1>
+  if not @me.may_propose {
+    <p class="alert">"Only a developer can change fields and mappings."</p>
+    return
+  }
+  <Instructions side={side}/>
+  <label>
+    "Rows from a spreadsheet or a CSV file"
+    <textarea
+      class="sheet"
+      value={edit @pasted}
+      placeholder={example}
+      spellcheck="false"
+    ></textarea>
+  </label>
+  match @reading {
+    :blank => {}
+    :refused(problem) => <p class="alert danger" role="alert">
+      "Line {problem.line}: {problem.message}"
+    </p>
+    :listed(definitions) => <Preview
+      definitions={definitions}
+      existing={@existing}
+      on.confirm={save(definitions)}
+    />
+  }
+}
+
+view Instructions(side: Side) {
+  <div class="stack muted">
+    <p>
+      "The first row names the columns. It needs "
+      <strong>{field_sheet.needed_columns.join(", ")}</strong>
+      ", and may also have "
+      <strong>
+        if side is :old { "description, example" } else { "description, default" }
+      </strong>
+      ". A blank length means no limit."
+    </p>
+    <p>
+      "The types are {Kind.all.map(kind => kind.label.lower_ascii()).join(", ")}. "
+      "Names such as varchar and integer work too."
+    </p>
+  </div>
+}
+
+data Row { name: Text, shape: Text, required: Text, outcome: Text }
+
+Row is fields.Fields
+
+view Preview(definitions: List<Definition>, existing: List<Field>, on.confirm) {
+  live taken = Set.of(existing.map(field => unicode.name_key(field.definition.name)))
+  live new_count = definitions.count(it => not @taken.has(unicode.name_key(it.name)))
+  live rows = definitions.map(it => Row {
+    name: it.name,
+    shape: it.shape(),
+    required: if it.is_required { "Yes" } else { "No" },
+    outcome: if @taken.has(unicode.name_key(it.name)) {
+      "Already listed, so left as it is"
+    } else {
+      "Will be added"
+    },
+  })
+
+  live columns = [
+    data_table.column("name", "Field"),
+    data_table.column("shape", "Holds"),
+    data_table.column("required", "Required"),
+    data_table.column("outcome", "Outcome"),
+  ]
+  live table = data_table.table(@rows, row => copy row.name, @columns)
+
+  <data_table.Table
+    table={@table}
+    label="Fields to import"
+    empty="There are no rows under the heading."
+  />
+  <data_table.Footer table={@table}/>
+  <div class="row">
+    <button class="primary" disabled={@new_count == 0} on.click={on.confirm()}>
+      "Add {@new_count.with_noun("field", "fields")}"
+    </button>
+  </div>
+}
