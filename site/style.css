@@ -75,6 +75,11 @@ h1 { overflow-wrap: anywhere }
 a.field-label:hover strong { text-decoration: underline }
 .nowhere strong { color: var(--muted-foreground); font-style: italic; font-weight: 400 }
 .proposal q { margin-inline-start: .5rem }
+.example { display: grid; grid-template-columns: repeat(auto-fit, minmax(14rem, 1fr)); gap: .75rem 1rem }
+.example > div { display: flex; flex-wrap: wrap; align-content: start; gap: .25rem }
+.example dt { flex-basis: 100%; color: var(--muted-foreground); font-size: .8rem }
+.example dd { margin: 0; padding: .25rem .6rem; border: 1px solid var(--border); border-radius: 3px; background: var(--background); font: 1rem/1.4 var(--font-heading); overflow-wrap: anywhere }
+.example del { color: var(--destructive); background: var(--destructive-soft) }
 .losses { display: grid; gap: .5rem; margin: 0; padding: 0; list-style: none }
 .losses:empty { display: none }
 .losses > li { display: grid; grid-template-columns: auto 1fr auto; align-items: start; gap: .25rem .75rem; margin: 0; padding: .7rem .9rem; border-radius: var(--radius); background: var(--warning-soft) }

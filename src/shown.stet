@@ -2,6 +2,8 @@
 import calls { Seen }
 import ../share/definition { Definition, Note, Side }
 import ../share/loss { Loss }
+import ../share/specimen
+import ../share/specimen { Cut }
 import ../share/status { Status }
 import ./access
 import ./account
@@ -48,6 +50,7 @@ pub data Mapping {
   author: Text,
   revision: Int,
   findings: List<Finding>,
+  outcome: List<Cut>,
   objection: Remark?,
   reply: Remark?,
   status: Status,
@@ -65,10 +68,15 @@ pub fn mapping(db: State, id: Str) -> Mapping {
     author: account.name_of(db, saved.author_id),
     revision: saved.revision,
     findings: standing.losses_of(db, id).map(loss => finding(db, id, loss)),
+    outcome: if saved.new_id is some(new_id) { outcome(db, new_id) } else { [] },
     objection: objection.map(it => remark(db, it.reason)),
     reply: objection?.reply.map(it => remark(db, it)),
     status: standing.mapping_status(db, id),
   }
+}
+
+fn outcome(db: State, new_id: Str) -> List<Cut> {
+  specimen.outcome(standing.sources_of(db, new_id), db.field(new_id).definition)
 }
 
 // Returns the mapping's id, or refuses if anything that was shown of it has changed since.

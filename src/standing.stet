@@ -77,6 +77,9 @@ pub fn field_status(db: State, old_id: Str) -> Status {
 }
 
 pub fn field_supply(db: State, new_id: Str) -> Supply {
-  sources = db.source_ids(new_id).map(id => copy db.field(id).definition)
-  supply.supply_of(db.field(new_id).definition, sources)
+  supply.supply_of(db.field(new_id).definition, sources_of(db, new_id))
+}
+
+pub fn sources_of(db: State, new_id: Str) -> List<Definition> {
+  db.source_ids(new_id).map(id => copy db.field(id).definition)
 }

@@ -1,7 +1,8 @@
 import test_tabs { css }
 import server/scenarios
 import ./helpers {
-  accept_all, add_text, curator, developer, leave_behind, map_to, send_back, squeeze_makers,
+  accept_all, add_text, curator, developer, edit_field, leave_behind, map_to, send_back,
+  squeeze_makers,
 }
 import ./main { play }
 import ./catalog
@@ -121,5 +122,17 @@ test "the overview counts old fields by how they stand, and by what they could l
 
     tab.click("2 Needs a curator")
     expect tab.texts(css(".row-link")) == ["City", "Country"]
+  })
+}
+
+test "a curator sees what would be cut from a real record" with test_tabs {
+  play(() => {
+    dev = developer()
+    makers = squeeze_makers(dev)
+    edit_field(dev, :old, makers.old_id, field => { field.example = "Anne Roy\nLuc Côté" })
+    edit_field(dev, :new, makers.new_id, field => { field.length = 13 })
+    tab = curator().open_tab("/review")
+    expect tab.texts(css(".example dd")) == ["Anne Roy", "Luc Côté", "Anne Roy; Luc Côté"]
+    expect tab.texts(css(".example del")) == ["Côté"]
   })
 }

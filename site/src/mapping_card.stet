@@ -1,5 +1,6 @@
 // One mapping, with its losses and what each person can do about them.
 import icons { Icon }
+import ../../share/specimen
 import ../../src/account { Me }
 import ../../src/shown { Mapping }
 import ./decisions { Exchange, FindingRow, ResubmitButton, SendBackButton }
@@ -22,6 +23,7 @@ pub view MappingCard(mapping: Mapping, me: Me) {
       <span class="muted">"Proposed by {mapping.author}"</span>
       if not mapping.note.is_blank() { <q>{mapping.note}</q> }
     </p>
+    if not mapping.findings.is_empty() { <Example mapping={mapping}/> }
     <ul class="losses">
       for finding in mapping.findings key finding.loss.category() {
         <FindingRow mapping={mapping} finding={finding} may_decide={me.may_decide}/>
@@ -34,4 +36,24 @@ pub view MappingCard(mapping: Mapping, me: Me) {
       if me.may_propose and mapping.status is :sent_back { <ResubmitButton mapping={mapping}/> }
     </footer>
   </article>
+}
+
+view Example(mapping: Mapping) {
+  live values = specimen.example_values(mapping.source.definition)
+
+  if @values.is_empty() { return }
+  <dl class="example">
+    <div>
+      <dt>"An example today"</dt>
+      for i, text in @values key i { <dd>{text}</dd> }
+    </div>
+    if not mapping.outcome.is_empty() {
+      <div>
+        <dt>"What it could become"</dt>
+        for i, cut in mapping.outcome key i {
+          <dd>{cut.kept} if not cut.lost.is_empty() { <del title="Cut off">{cut.lost}</del> }</dd>
+        }
+      </div>
+    }
+  </dl>
 }
