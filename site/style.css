@@ -130,6 +130,7 @@ a.field-label:hover strong { text-decoration: underline }
 .loss-summary .row { --gap: .35rem; min-width: 0 }
 .loss-summary .badge { white-space: normal }
 .loss-summary a:not(:hover) { text-decoration: none }
+.notice { display: flex; flex-wrap: wrap; align-items: center; justify-content: space-between; gap: .5rem 1rem }
 .steps { display: grid; grid-template-columns: repeat(auto-fit, minmax(14rem, 1fr)); gap: 1rem; padding: 0; list-style: none; counter-reset: step }
 .steps > li { display: grid; align-content: start; gap: .5rem; margin: 0; counter-increment: step }
 .steps > li::before { content: counter(step); color: var(--primary-text); font: 600 2rem/1 var(--font-heading) }

@@ -35,7 +35,7 @@ const all_but_signing_in = """
 
 const all_but_reading = """
   {all_but_signing_in} /_calls/account/* /_calls/catalog/list /_calls/mappings/foresee
-  /_calls/worksheet/* /_calls/history/* /_calls/queue/*
+  /_calls/worksheet/* /_calls/history/* /_calls/queue/* /_calls/sample/is_loaded
   """
 
 const all_but_proposing = """
@@ -66,7 +66,7 @@ fn set_up_users(name: Str) -> Customer {
       (reader, all_but_reading),
       (curator, all_but_deciding),
       (developer, all_but_proposing),
-      (admin, "{all_but_proposing} /_calls/people/*"),
+      (admin, "{all_but_proposing} /_calls/people/* /_calls/sample/*"),
     ],
   }
 }

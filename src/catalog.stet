@@ -45,9 +45,20 @@ export mutation add_many(
   ids.size
 }
 
-fn insert(edit db: State, edit tx: Tx, side: Side, definition: Definition) -> Text {
+pub fn insert(
+  edit db: State,
+  edit tx: Tx,
+  side: Side,
+  definition: Definition,
+  is_sample: Bool = false,
+) -> Text {
   id = tx.new_id()
-  db.fields.insert(id, state.Field { side, definition: checked(db, id, side, definition) })
+  db.fields.insert(id, state.Field {
+    side,
+    definition: checked(db, id, side, definition),
+    is_sample,
+  })
+
   id
 }
 
@@ -81,20 +92,33 @@ export mutation remove(edit db: State, edit tx: Tx, seen: Seen<Removal>) {
   access.permit(tx, :propose)
   Field { id, side, .. } = seen.value.field
   _ = access.field(db, side, id)
-  removal = shown.removal(db, id)
-  seen.check_unchanged(removal)
-  for mapping_id in removal.mapping_ids {
-    // Acceptances only ever go here, which is all that the rules about them need to know.
-    invariant every key: (Text, Text) {
-      db.acceptances.row(key) is none or db.acceptances.row(key) == (old db).acceptances.row(key)
+  seen.check_unchanged(shown.removal(db, id))
+  discard(edit db, edit tx, [id])
+}
+
+pub fn discard(edit db: State, edit tx: Tx, ids: [Text]) {
+  for id in ids {
+    invariant makes_no_acceptance(old db, db)
+
+    mapping_ids = db.mappings_touching(id)
+    for mapping_id in mapping_ids {
+      invariant makes_no_acceptance(old db, db)
+
+      reviews.discard_mapping(edit db, edit tx, mapping_id)
     }
 
-    reviews.discard_mapping(edit db, edit tx, mapping_id)
+    history.record_field(edit db, edit tx, :removed, id)
+    db.fields.remove(id)
   }
 
-  history.record_field(edit db, edit tx, :removed, id)
-  db.fields.remove(id)
   reviews.cancel_lapsed(edit db, edit tx)
+}
+
+// No acceptance has been added or edited, which is all that the rules about them need to know.
+spec fn makes_no_acceptance(before: State, after: State) -> Bool {
+  every key: (Text, Text) {
+    after.acceptances.row(key) is none or after.acceptances.row(key) == before.acceptances.row(key)
+  }
 }
 
 // Returns the definition as it should be saved under `id`, or says what's wrong with it.

@@ -16,6 +16,10 @@ pub data Proposal { new_id: Text?, note: Note = "" }
 // Returns the new mapping's id.
 export mutation propose(edit db: State, edit tx: Tx, old_id: Text, proposal: Proposal) -> Text {
   access.permit(tx, :propose)
+  insert(edit db, edit tx, old_id, proposal)
+}
+
+pub fn insert(edit db: State, edit tx: Tx, old_id: Str, proposal: Proposal) -> Text {
   id = tx.new_id()
   check(db, id, old_id, proposal)
   Proposal { new_id, note } = proposal

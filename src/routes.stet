@@ -10,6 +10,7 @@ import ./people
 import ./queue
 import ./reset
 import ./reviews
+import ./sample
 import ./state { database }
 import ./worksheet
 
@@ -30,6 +31,7 @@ pub fn add(edit router: backend.Router) {
   queue.add_routes(edit router)
   reset.add_routes(edit router)
   reviews.add_routes(edit router)
+  sample.add_routes(edit router)
   worksheet.add_routes(edit router)
   backend.add_sign_out(edit router, database)
   router.background(() => account_mail.send_codes(database))

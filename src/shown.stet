@@ -24,7 +24,7 @@ pub data Link { side: Side, id: Text }
 pub data Removal { field: Field, mapping_ids: List<Text> }
 
 pub fn removal(db: State, id: Str) -> Removal {
-  Removal { field: field(db, id), mapping_ids: db.mappings_from(id) + db.mappings_into(id) }
+  Removal { field: field(db, id), mapping_ids: db.mappings_touching(id) }
 }
 
 pub data Remark { author: Text, at: Moment, words: Note }

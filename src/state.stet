@@ -13,7 +13,7 @@ pub type UserName = Text
   where not it.is_blank() and it.char_count() <= 100, "Enter a name of up to 100 characters."
 
 // `revision` goes up with each edit.
-pub data Field { side: Side, definition: Definition, revision: Int = 1 }
+pub data Field { side: Side, definition: Definition, revision: Int = 1, is_sample: Bool = false }
 
 pub data FieldIndexes { name: store.Index<(Text, Text)> }
 
@@ -247,6 +247,10 @@ pub fn State.mappings_from(self, old_id: Str) -> List<Text> {
 
 pub fn State.mappings_into(self, new_id: Str) -> List<Text> {
   @mappings.all_with_key(it => it.target, new_id).keys()
+}
+
+pub fn State.mappings_touching(self, field_id: Str) -> List<Text> {
+  @mappings_from(field_id) + @mappings_into(field_id)
 }
 
 // The ids of the old fields that feed a new one.

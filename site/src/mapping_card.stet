@@ -51,7 +51,9 @@ view Example(mapping: Mapping) {
       <div>
         <dt>"What it could become"</dt>
         for i, cut in mapping.outcome key i {
-          <dd>{cut.kept} if not cut.lost.is_empty() { <del title="Cut off">{cut.lost}</del> }</dd>
+          <dd>
+            {cut.kept} if not cut.lost.is_empty() { <del title="Cut off">{cut.lost}</del> }
+          </dd>
         }
       </div>
     }

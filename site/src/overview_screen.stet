@@ -5,20 +5,24 @@ import ../../share/loss_words
 import ../../share/status { Status }
 import ../../src/account { Me }
 import ../../src/history
+import ../../src/sample
 import ../../src/worksheet { NewField, OldField }
 import ./history_screen { Timeline }
 import ./layout { Shell }
 import ./parts { LossIcon, SupplyBadge }
+import ./sample_notice { SampleNotice, SampleOffer }
 
 view Overview() at "/" in Shell {
   live me = await Server.account.me()
   live old_fields = await Server.worksheet.old_fields()
   live new_fields = await Server.worksheet.new_fields()
+  live has_sample = await Server.sample.is_loaded()
   live latest = await Server.history.page(none, none)
 
   <title>"Overview"</title>
   if @old_fields.is_empty() {
     <GettingStarted me={@me}/>
+    if @me.may_administer and @new_fields.is_empty() { <SampleOffer/> }
   } else {
     <Progress fields={@old_fields}/>
     <LossSummary fields={@old_fields}/>
@@ -32,6 +36,7 @@ view Overview() at "/" in Shell {
       </section>
     }
   </div>
+  if @has_sample { <SampleNotice may_remove={@me.may_administer}/> }
 }
 
 view GettingStarted(me: Me) {

@@ -1,0 +1,82 @@
+// An invented museum's worksheet, to try the app on. It has no decisions, since only a curator can
+// make those.
+import calls
+import server/backend { Tx, User }
+import ../share/definition { Note, Side }
+import ../share/field_sheet
+import ./access
+import ./catalog
+import ./history
+import ./mappings
+import ./mappings { Proposal }
+import ./state { State }
+
+const old_sheet: Str = embed "sample/old.csv"
+const new_sheet: Str = embed "sample/new.csv"
+
+data Route { from: Text, to: Text?, note: Note = "" }
+
+const routes: List<Route> = [
+  Route { from: "Accession number", to: "Object number" },
+  Route { from: "Object name", to: "Object type" },
+  Route { from: "Title", to: "Display title" },
+  Route { from: "Makers", to: "Primary maker", note: "The vendor charges extra for a list here." },
+  Route { from: "Culture", to: "Cultures" },
+  Route { from: "Name in original language", to: "Other names" },
+  Route { from: "Date made", to: "Production date", note: "We'd use January 1 of the first year." },
+  Route { from: "Town made", to: "Place of origin" },
+  Route { from: "Province made", to: "Place of origin" },
+  Route { from: "Materials", to: "Materials" },
+  Route { from: "Height (cm)", to: "Height" },
+  Route { from: "Width (cm)", to: "Width" },
+  Route { from: "Description", to: "Public description" },
+  Route { from: "Provenance", to: "Ownership history", note: "About 900 records are longer." },
+  Route { from: "Credit line", to: "Credit line" },
+  Route { from: "Acquired on", to: "Acquisition date" },
+  Route { from: "Condition", to: "Condition" },
+  Route { from: "Last inspected", to: "Condition date" },
+  Route { from: "Storage location", to: "Current location" },
+  Route { from: "Card drawer", to: none, note: "The card cabinet went to the archives in 2011." },
+]
+
+export query is_loaded(_user: User, db: State) -> Bool { not sample_ids(db).is_empty() }
+
+export mutation load(edit db: State, edit tx: Tx) {
+  access.permit(tx, :administer)
+  if db.fields.size() > 0 {
+    fail calls.invalid("The sample can only go in an empty worksheet.")
+  }
+
+  list_fields(edit db, edit tx, :old, old_sheet)
+  list_fields(edit db, edit tx, :new, new_sheet)
+  for route in routes {
+    proposal = Proposal { new_id: route.to.map(name => id_of(db, :new, name)), note: route.note }
+    old_id = id_of(db, :old, route.from)
+    _ = mappings.insert(edit db, edit tx, old_id, proposal)
+  }
+}
+
+// Fields that people have listed themselves stay.
+export mutation remove(edit db: State, edit tx: Tx) {
+  access.permit(tx, :administer)
+  ids = sample_ids(db)
+  catalog.discard(edit db, edit tx, ids)
+}
+
+fn list_fields(edit db: State, edit tx: Tx, side: Side, sheet: Str) {
+  definitions = field_sheet.read(sheet, side) catch _ { panic("the sample is well formed") }
+  var ids = List<Text>()
+  for definition in definitions {
+    ids.push(catalog.insert(edit db, edit tx, side, definition, is_sample: true))
+  }
+
+  history.record_batch(edit db, edit tx, :imported, "the sample's {side.name} fields", ids)
+}
+
+fn id_of(db: State, side: Side, name: Str) -> Text {
+  db.field_named(side, name) else panic("the sample lists each field that it maps")
+}
+
+fn sample_ids(db: State) -> List<Text> {
+  db.fields.all().keys().filter(id => db.field(id).is_sample)
+}
