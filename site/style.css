@@ -139,3 +139,27 @@ a.field-label:hover strong { text-decoration: underline }
   .loss-summary > li { grid-template-columns: auto 1fr }
   .loss-summary .row { grid-column: 2 }
 }
+
+/* The map */
+.legend { padding: 0; color: var(--muted-foreground); list-style: none; --gap: .4rem 1.25rem }
+.legend > li { display: flex; align-items: center; gap: .4rem; margin: 0 }
+.legend > li::before { content: ""; width: 1.1rem; height: 4px; border-radius: 2px; background: var(--mark) }
+.diagram, .diagram-headings { display: grid; grid-template-columns: minmax(0, 3fr) minmax(0, 2fr) minmax(0, 3fr) }
+.diagram-headings > :last-child { grid-column: 3 }
+.diagram { position: relative; grid-auto-rows: 2.25rem; margin-top: .5rem }
+.diagram > a { display: flex; align-items: center; justify-content: space-between; gap: .5rem; margin-block: 2px; padding-inline: .6rem; border: 1px solid var(--border); border-radius: 3px; color: inherit; background: var(--card); text-decoration: none; white-space: nowrap }
+.diagram > a:hover { background: var(--tint) }
+.diagram > a > span { overflow: hidden; text-overflow: ellipsis }
+.diagram > a > small { color: var(--ink) }
+.diagram > .old { grid-column: 1; border-right: 4px solid var(--mark) }
+.diagram > .new { grid-column: 3; border-left: 4px solid var(--mark) }
+.diagram > svg { grid-column: 2; width: 100%; height: 100%; contain: size }
+.diagram path { fill: none; stroke: var(--mark); stroke-width: 2; vector-effect: non-scaling-stroke }
+.diagram path.dropped { stroke-dasharray: 4 4 }
+.diagram path.followed { stroke-width: 4 }
+.diagram.following path:not(.followed) { opacity: .25 }
+
+@media (max-width: 48rem) {
+  .diagram, .diagram-headings { grid-template-columns: minmax(0, 1fr) 3rem minmax(0, 1fr) }
+  .diagram > a > small { display: none }
+}

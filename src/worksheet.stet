@@ -52,6 +52,21 @@ fn new_field(db: State, id: Str) -> NewField {
   }
 }
 
+// A mapping, as a line on the map.
+pub data Wire { key id: Text, old_id: Text, new_id: Text?, status: Status }
+
+pub data FieldMap { old_fields: List<OldField>, new_fields: List<NewField>, wires: List<Wire> }
+
+export query field_map(user: User, db: State) -> FieldMap {
+  wires = db.mappings.all().keys().map(id => wire(db, id))
+  FieldMap { old_fields: old_fields(user, db), new_fields: new_fields(user, db), wires }
+}
+
+fn wire(db: State, id: Str) -> Wire {
+  saved = db.mapping(id)
+  Wire { id, old_id: saved.old_id, new_id: saved.new_id, status: standing.mapping_status(db, id) }
+}
+
 pub data OldDetail { field: Field, status: Status, mappings: List<Mapping>, removal: Removal }
 
 export query old_detail(_user: User, db: State, id: Text) -> OldDetail {

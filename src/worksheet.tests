@@ -136,3 +136,27 @@ test "a curator sees what would be cut from a real record" with test_tabs {
     expect tab.texts(css(".example del")) == ["Côté"]
   })
 }
+
+test "each line on the map joins the right two fields, in its status's color" with test_tabs {
+  play(() => {
+    dev = developer()
+    tab = curator().open_tab("/map")
+    expect tab.is_visible("No fields have been listed yet.")
+    _ = add_text(dev, :new, "Alt text", none)
+    _ = leave_behind(dev, add_text(dev, :old, "Shelf", 10))
+    makers = squeeze_makers(dev).old_id
+    _ = map_to(dev, makers, add_text(dev, :new, "Agents", none, is_repeating: true))
+
+    tab.reload()
+    expect tab.attribute(css("path.dropped"), "d") == "M0 5 H30"
+    expect tab.attribute(css("path.is-awaiting:not(.dropped)"), "d") == "M0 15 C50 15 50 15 100 15"
+    expect tab.attribute(css("path.is-lossless"), "d") == "M0 15 C50 15 50 25 100 25"
+
+    // The line that's safe ends halfway down the third row, which is Agents'.
+    (gap, agents) =
+      (tab.bounding_box(css(".diagram svg")), tab.bounding_box(css("a.new", showing: "Agents")))
+    expect (gap.y + gap.height * 25.0 / 40.0 - (agents.y + agents.height / 2.0)).abs() < 1.0
+    tab.hover(css("a.new", showing: "Agents"))
+    expect tab.count(css("path.followed")) == 1 and tab.count(css("path.followed.is-lossless")) == 1
+  })
+}

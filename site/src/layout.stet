@@ -50,6 +50,7 @@ pub view Shell(children: view()) in Layout {
         <a href="/" aria-current={current("")}><Icon name={icons.gauge}/>"Overview"</a>
         <a href="/old" aria-current={current("old")}><Icon name={icons.archive}/>"Old fields"</a>
         <a href="/new" aria-current={current("new")}><Icon name={icons.house}/>"New fields"</a>
+        <a href="/map" aria-current={current("map")}><Icon name={icons.waypoints}/>"Map"</a>
         <ReviewLink me={@me}/>
         <a href="/history" aria-current={current("history")}>
           <Icon name={icons.history}/>"History"
