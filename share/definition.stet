@@ -58,12 +58,16 @@ pub fn Definition.default_problem(self) -> Text? {
   "The default value has to fit in {longest.with_noun("character", "characters")}."
 }
 
-// As in "Text, up to 80, several values".
+// As in "Text, up to 80 characters, several values".
 pub fn Definition.shape(self) -> Text {
   var shape = Text(@kind.label)
   if @kind.fixed_length is none {
     shape.add(
-      if @length is some(length) { ", up to {length.with_commas()}" } else { ", any length" }
+      if @length is some(length) {
+        ", up to {length.with_noun("character", "characters")}"
+      } else {
+        ", any length"
+      }
     )
   }
 
@@ -72,7 +76,7 @@ pub fn Definition.shape(self) -> Text {
 }
 
 expect Definition { name: "Maker", length: 1_200, is_repeating: true }.shape()
-  == "Text, up to 1,200, several values"
+  == "Text, up to 1,200 characters, several values"
 
 expect Definition { name: "Notes" }.shape() == "Text, any length"
 expect Definition { name: "Made", kind: :date }.shape() == "Date"

@@ -16,7 +16,7 @@ pub fn in_full(loss: Loss) -> Text { "{loss.category().title}. {explanation(loss
 
 fn converted(conversion: Conversion) -> Text {
   Conversion { from, to } = conversion
-  "{from.label} becomes {to.label.lower_ascii()}. {consequence(from, to)}"
+  "Its type changes from “{from.label}” to “{to.label}”. {consequence(from, to)}"
 }
 
 table consequence(from: Kind, to: Kind) -> Str {

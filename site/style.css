@@ -20,6 +20,7 @@ h2 { font: 600 1.3rem var(--font-heading) }
 /* Signing in */
 .entrance { display: grid; grid-template-columns: repeat(auto-fit, minmax(min(100%, 24rem), 1fr)); min-height: 100dvh }
 .entrance > header { display: grid; align-content: center; gap: 1rem; padding: 2.5rem 12%; color: #f6f1e7; background: #1b3a59 }
+.entrance > header > * { margin: 0 }
 .entrance > header svg { width: 3rem; height: 3rem }
 .entrance > header h1 { color: inherit; font-size: clamp(2rem, 4vw, 3.2rem); line-height: 1.1 }
 .entrance > header p { max-width: 26rem; font-size: 1.1rem }
@@ -35,6 +36,8 @@ fieldset[name=code] { display: contents }
 /* Forms */
 dialog.roomy { width: 36rem }
 textarea.sheet { min-height: 9rem; max-height: 16rem; font-family: var(--font-mono, monospace); font-size: .85rem; white-space: pre }
+.picker :is(label > *, input) { width: 100% }
+.people .list > li { align-items: center; gap: .5rem }
 .short-form { max-width: 26rem }
 .pair { display: grid; grid-template-columns: repeat(auto-fit, minmax(12rem, 1fr)); gap: .75rem 1rem; align-items: start }
 
@@ -65,17 +68,17 @@ h1 { overflow-wrap: anywhere }
 .mapping > * { margin: 0 }
 .mapping > footer { display: flex; flex-wrap: wrap; justify-content: end; gap: .5rem }
 .mapping > footer:empty { display: none }
-.mapping > header { display: grid; grid-template-columns: minmax(0, 17rem) auto minmax(0, 17rem) 1fr; align-items: center; gap: .5rem 1rem }
-.mapping > header > svg { color: var(--muted-foreground) }
-.mapping > header > .badge { place-self: start end }
+.mapping > header { position: relative; display: grid; grid-template-columns: minmax(0, 1fr) 1rem minmax(0, 1fr); align-items: start; gap: .5rem 1rem }
+.mapping > header > svg { margin-top: 1.3rem; color: var(--muted-foreground) }
+.mapping > header > .badge { position: absolute; inset: -.4rem 0 auto auto }
 .field-label { display: grid; align-content: start; align-self: stretch; color: inherit; text-decoration: none; overflow-wrap: anywhere }
 .field-label small { color: var(--muted-foreground); font-size: .7rem; letter-spacing: .06em; text-transform: uppercase }
 .field-label strong { font: 600 1.15rem var(--font-heading) }
-.field-label span { color: var(--muted-foreground); font-size: .85rem }
+.field-label :is(span, i) { color: var(--muted-foreground); font-size: .85rem }
 a.field-label:hover strong { text-decoration: underline }
 .nowhere strong { color: var(--muted-foreground); font-style: italic; font-weight: 400 }
 .proposal q { margin-inline-start: .5rem }
-.example { display: grid; grid-template-columns: repeat(auto-fit, minmax(14rem, 1fr)); gap: .75rem 1rem }
+.example { display: grid; grid-template-columns: repeat(auto-fit, minmax(14rem, 1fr)); gap: .75rem 3rem }
 .example > div { display: flex; flex-wrap: wrap; align-content: start; gap: .25rem }
 .example dt { flex-basis: 100%; color: var(--muted-foreground); font-size: .8rem }
 .example dd { margin: 0; padding: .25rem .6rem; border: 1px solid var(--border); border-radius: 3px; background: var(--background); font: 1rem/1.4 var(--font-heading); overflow-wrap: anywhere }
@@ -83,6 +86,8 @@ a.field-label:hover strong { text-decoration: underline }
 .losses { display: grid; gap: .5rem; margin: 0; padding: 0; list-style: none }
 .losses:empty { display: none }
 .losses > li { display: grid; grid-template-columns: auto 1fr auto; align-items: start; gap: .25rem .75rem; margin: 0; padding: .7rem .9rem; border-radius: var(--radius); background: var(--warning-soft) }
+.losses p { max-width: none; margin: 0 }
+.losses > li > button { margin-block: -.2rem }
 .losses > li > svg { margin-top: .2rem; color: var(--warning) }
 .losses > li.accepted { background: var(--muted) }
 .losses > li.accepted > svg { color: var(--muted-foreground) }
@@ -96,8 +101,9 @@ a.field-label:hover strong { text-decoration: underline }
 .signed > q { display: block }
 
 @media (max-width: 48rem) {
-  .mapping > header { grid-template-columns: 1fr auto 1fr }
-  .mapping > header > .badge { grid-area: 1 / 1 / auto / -1; justify-self: start }
+  .losses > li { grid-template-columns: auto 1fr }
+  .losses > li > button { grid-column: 2; margin-block: .25rem 0; justify-self: start }
+  .mapping > header > .badge { position: static; grid-area: 1 / 1 / auto / -1; justify-self: start }
 }
 
 /* The history */
@@ -106,6 +112,7 @@ a.field-label:hover strong { text-decoration: underline }
 .timeline > li + li { border-top: 1px solid var(--border) }
 .timeline > li > svg { box-sizing: content-box; width: .9rem; height: .9rem; padding: .25rem; border-radius: 50%; color: var(--ink, var(--muted-foreground)); background: var(--tint, var(--secondary)) }
 .timeline p { margin: 0 }
+.columns .timeline > li > small { grid-area: 2 / 2 }
 .did-accepted { --ink: var(--primary-text); --tint: var(--selected) }
 .did-sent_back { --ink: var(--destructive); --tint: var(--destructive-soft) }
 .did-canceled, .did-withdrew { --ink: var(--warning); --tint: var(--warning-soft) }
@@ -133,6 +140,7 @@ a.field-label:hover strong { text-decoration: underline }
 .notice { display: flex; flex-wrap: wrap; align-items: center; justify-content: space-between; gap: .5rem 1rem }
 .steps { display: grid; grid-template-columns: repeat(auto-fit, minmax(14rem, 1fr)); gap: 1rem; padding: 0; list-style: none; counter-reset: step }
 .steps > li { display: grid; align-content: start; gap: .5rem; margin: 0; counter-increment: step }
+.steps > li > * { margin: 0 }
 .steps > li::before { content: counter(step); color: var(--primary-text); font: 600 2rem/1 var(--font-heading) }
 
 @media (max-width: 48rem) {
@@ -145,6 +153,7 @@ a.field-label:hover strong { text-decoration: underline }
 .legend > li { display: flex; align-items: center; gap: .4rem; margin: 0 }
 .legend > li::before { content: ""; width: 1.1rem; height: 4px; border-radius: 2px; background: var(--mark) }
 .diagram, .diagram-headings { display: grid; grid-template-columns: minmax(0, 3fr) minmax(0, 2fr) minmax(0, 3fr) }
+.diagram-headings > h2 { margin: .75rem 0 0 }
 .diagram-headings > :last-child { grid-column: 3 }
 .diagram { position: relative; grid-auto-rows: 2.25rem; margin-top: .5rem }
 .diagram > a { display: flex; align-items: center; justify-content: space-between; gap: .5rem; margin-block: 2px; padding-inline: .6rem; border: 1px solid var(--border); border-radius: 3px; color: inherit; background: var(--card); text-decoration: none; white-space: nowrap }

@@ -19,7 +19,8 @@ test "a developer lists a field, and a curator sees it but can't add one" with t
     tab.click("Add")
 
     wait(15s)
-    expect watching.texts(css("tbody :is(a, small)")) == ["Maker", "Text, up to 80, several values"]
+    expect watching.texts(css("tbody :is(a, small)"))
+      == ["Maker", "Text, up to 80 characters, several values"]
     expect not watching.is_visible("Add a field")
     expect curator.send(Server.catalog.add(:old, Definition { name: "Title" })) fails e
       and e.message == "Only a developer can change fields and mappings."
@@ -120,7 +121,7 @@ test "an import shows what it will add, and leaves a field that's already listed
     tab = dev.open_tab("/old")
     tab.click("Import")
     (box, header) =
-      ("Rows from a spreadsheet or a CSV file", "name,type,length,several values,required")
+      ("Paste rows from a spreadsheet or a CSV file", "name,type,length,several values,required")
     tab.type(box, "{header}\nMAKERS,text,5,no,no\nMade,year,,no,yes")
     expect tab.is_visible("Line 3: “year” isn't a known type.")
 
@@ -130,7 +131,7 @@ test "an import shows what it will add, and leaves a field that's already listed
     tab.click("Add 1 field")
     wait(3s)
     expect tab.is_visible("Added 1 field.")
-    expect tab.texts(css(".shape")) == ["Text, up to 120", "Date"]
+    expect tab.texts(css(".shape")) == ["Text, up to 120 characters", "Date"]
     tab.click("History")
     expect tab.texts(css(".deed"))[0] == "Dev imported 1 old field"
   })

@@ -32,7 +32,9 @@ test "the history says who accepted a loss, and whose change canceled that" with
       "Dev proposed Makers → Artist",
       "Dev listed the new field Artist",
     ]
-    expect tab.is_visible("It was called Artist. “Text, up to 80” became “Text, up to 90”.")
+    expect tab.is_visible(
+      "It was called Artist. “Text, up to 80 characters” became “Text, up to 90 characters”."
+    )
     expect tab.is_visible("It's rare.")
   })
 }

@@ -5,7 +5,7 @@ import ./account_screen
 import ./field_screen
 import ./history_screen
 import ./import_screen
-import ./layout { Entrance }
+import ./layout { Entrance, Shell }
 import ./map_screen
 import ./new_fields_screen
 import ./old_fields_screen
@@ -18,14 +18,16 @@ import ./sign_in { SignInForm }
 const config = site.Config {}
 
 // This takes a screen's place if there's no such address, or if a query that the screen awaits is
-// refused.
-view ErrorPage(error: CallError) at else in Entrance {
+// refused. For a visitor, Shell's own query is refused too, so Shell isn't drawn.
+view ErrorPage(error: CallError) at else in Shell {
   // If a session has just ended, the layout is already offering a sign-in.
   if error.kind is :signed_out and not Server.session_ended {
-    <SignInForm/>
-    <p class="muted">"To get an account, ask this worksheet's admin for an invitation."</p>
+    <Entrance>
+      <SignInForm/>
+      <p class="muted sign-in">"To get an account, ask an admin for an invitation."</p>
+    </Entrance>
   } else {
-    <h2>{error.message}</h2>
-    <a href="/">"Go to the overview"</a>
+    <h1>{error.message}</h1>
+    <p><a href="/">"Go to the overview"</a></p>
   }
 }

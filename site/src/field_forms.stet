@@ -128,7 +128,7 @@ view DefinitionInputs(side: Side, edit draft: Draft<Definition>) {
     </label>
     <label>
       <input type="checkbox" checked={edit @draft.is_required}/>
-      if side is :old { "Never blank" } else { "Required" }
+      if side is :old { "Always filled in" } else { "Required" }
     </label>
   </div>
   <div><label>"What it's for" <textarea value={edit @draft.description}></textarea></label></div>

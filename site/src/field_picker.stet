@@ -13,7 +13,7 @@ pub view FieldPicker(side: Side, saved: Field? = none, edit id: Draft<Text?>) {
   live candidates = Server.catalog.list(side)
   live options = @candidates.map(listed => matching(listed, @words))
 
-  <div>
+  <div class="picker">
     <label>
       if side is :old { "Old field" } else { "New field" }
       <combobox.SelectField

@@ -76,7 +76,7 @@ view FieldHeading(removal: Removal, mappings: List<Mapping>, me: Me, children: v
     <div><dt>"Holds"</dt><dd>{@definition.shape()}</dd></div>
     <div>
       <dt>
-        if @side is :old { "Never blank" } else { "Required" }
+        if @side is :old { "Always filled in" } else { "Required" }
       </dt>
       <dd>
         if @definition.is_required { "Yes" } else { "No" }

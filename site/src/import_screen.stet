@@ -44,7 +44,7 @@ view ImportScreen(side: Side) at "/import/{side}" in Shell {
   }
   <Instructions side={side}/>
   <label>
-    "Rows from a spreadsheet or a CSV file"
+    "Paste rows from a spreadsheet or a CSV file"
     <textarea
       class="sheet"
       value={edit @pasted}
@@ -66,7 +66,9 @@ view ImportScreen(side: Side) at "/import/{side}" in Shell {
 }
 
 view Instructions(side: Side) {
-  <div class="stack muted">
+  live types = Kind.all.map(kind => "“{kind.label.lower_ascii()}”")
+
+  <div class="muted">
     <p>
       "The first row names the columns. It needs "
       <strong>{field_sheet.needed_columns.join(", ")}</strong>
@@ -76,10 +78,7 @@ view Instructions(side: Side) {
       </strong>
       ". A blank length means no limit."
     </p>
-    <p>
-      "The types are {Kind.all.map(kind => kind.label.lower_ascii()).join(", ")}. "
-      "Names such as varchar and integer work too."
-    </p>
+    <p>"The types are {@types.join(", ")}. Names such as varchar and integer work too."</p>
   </div>
 }
 

@@ -23,7 +23,9 @@ view Layout(children: view()) {
 }
 
 // Goes around the screens that need no account.
-pub view Entrance(children: view()) in Layout {
+pub view VisitorLayout(children: view()) in Layout { <Entrance>children()</Entrance> }
+
+pub view Entrance(children: view()) {
   <div class="entrance">
     <header>
       <Icon name={icons.landmark}/>

@@ -24,7 +24,7 @@ view Overview() at "/" in Shell {
     <GettingStarted me={@me}/>
     if @me.may_administer and @new_fields.is_empty() { <SampleOffer/> }
   } else {
-    <Progress fields={@old_fields}/>
+    <Progress fields={@old_fields} me={@me}/>
     <LossSummary fields={@old_fields}/>
   }
   <div class="columns">
@@ -66,7 +66,7 @@ view GettingStarted(me: Me) {
   </ol>
 }
 
-view Progress(fields: List<OldField>) {
+view Progress(fields: List<OldField>, me: Me) {
   live settled = fields.count(field => field.status.is_settled)
   live tallies =
     Status.all.reversed().map(status => (status, fields.count(it => it.status == status)))
@@ -78,6 +78,11 @@ view Progress(fields: List<OldField>) {
         "A field is settled when it moves with no loss, or when a curator has accepted its loss."
       </p>
     </hgroup>
+    <div class="row">
+      if me.may_decide and fields.any(field => field.status is :awaiting) {
+        <a class="button primary" href="/review">"Review the losses"</a>
+      }
+    </div>
   </header>
   <div class="progress" aria-hidden="true">
     for tally in @tallies if tally.1 > 0 key tally.0 {

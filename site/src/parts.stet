@@ -37,6 +37,7 @@ pub view FieldLabel(field: Field) {
     </small>
     <strong>{field.definition.name}</strong>
     <span>{field.definition.shape()}</span>
+    if not field.definition.description.is_blank() { <i>{field.definition.description}</i> }
   </a>
 }
 

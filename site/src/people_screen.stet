@@ -18,8 +18,8 @@ view PeopleScreen() at "/people" in Shell {
 
   <title>"People"</title>
   <h1>"People"</h1>
-  <div class="columns">
-    <section class="wide">
+  <div class="columns people">
+    <section>
       <h2>"Who has an account"</h2>
       <ul class="list">
         for person in @everyone { <PersonRow person={person}/> }
