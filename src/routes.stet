@@ -1,9 +1,11 @@
 // The server's routes.
 import server/backend
 import server/http
+import server/verbs { Verbs }
 import ./account
 import ./account_mail
 import ./catalog
+import ./download
 import ./history
 import ./mappings
 import ./people
@@ -33,6 +35,7 @@ pub fn add(edit router: backend.Router) {
   reviews.add_routes(edit router)
   sample.add_routes(edit router)
   worksheet.add_routes(edit router)
+  router.read("GET /worksheet.csv", download.send)
   backend.add_sign_out(edit router, database)
   router.background(() => account_mail.send_codes(database))
   router.background(() => account_mail.send_links(database))

@@ -79,6 +79,9 @@ view Progress(fields: List<OldField>, me: Me) {
       </p>
     </hgroup>
     <div class="row">
+      <a class="button ghost" href="/worksheet.csv" download="worksheet.csv">
+        <Icon name={icons.download}/>"Download"
+      </a>
       if me.may_decide and fields.any(field => field.status is :awaiting) {
         <a class="button primary" href="/review">"Review the losses"</a>
       }

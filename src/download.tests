@@ -1,0 +1,36 @@
+import calls { Seen }
+import server/scenarios { anonymous }
+import ../share/definition { Definition }
+import ./catalog
+import ./helpers { add_text, curator, developer, map_to, mapping_of, send_back, squeeze_makers }
+import ./main { play }
+import ./reviews
+
+fn gist(row: Line) -> Text {
+  loss = row.loss.cut('.').0
+  "{row.old_field}|{row.status}|{row.new_field}|{row.supply}|{loss}|{row.accepted_by}|{row.objection}"
+}
+
+test "the spreadsheet has every loss, decision and gap, and a visitor can't get it" with scenarios {
+  play(() => {
+    (dev, cora) = (developer(), curator())
+    makers = squeeze_makers(dev).old_id
+    cora.send(Server.reviews.accept(Seen.of(mapping_of(cora, makers)), :squeezed, "It's rare."))
+    title = add_text(dev, :old, "Title", none)
+    _ = map_to(dev, title, add_text(dev, :new, "Name", none))
+    send_back(cora, title)
+    _ = add_text(dev, :old, "=1+1", 10)
+    _ = dev.send(Server.catalog.add(:new, Definition { name: "Rights", is_required: true }))
+
+    rows = csv.decode<Line>(cora.get("/worksheet.csv").body, ',')
+    expect rows.map(row => gist(row)) == [
+      "Makers|Needs a curator|Artist|Filled|Squeezed|Cora|",
+      "Makers|Needs a curator|Artist|Filled|Shortened||",
+      "Title|Sent back|Name|Filled|||Keep every maker.",
+      "'=1+1|No home yet|||Dropped||",
+      "||Rights|Nothing fills it|||",
+    ]
+    expect rows[0].accepted_on == time.Date.parse("2027-03-01") and rows[0].reason == "It's rare."
+    expect anonymous().get("/worksheet.csv").status() == 401
+  })
+}
