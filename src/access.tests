@@ -2,9 +2,10 @@ import server/access_test { Customer }
 import server/scenarios { anonymous }
 import server/two_worlds
 import ./account { signed_in }
-import ./helpers { add_text, map_to }
+import ./helpers { add_text, edit_field, map_to }
 import ./main { play }
 import ./people { invited }
+import ./sample
 
 // Everyone works on one worksheet, so this tests the roles. It finds each export by itself.
 test "each role can use only its own routes" with scenarios {
@@ -20,10 +21,13 @@ test "only an admin can tell what someone's email address is" with scenarios {
     (admin, (bo, _)) = (signed_in("admin"), invited("bo", :developer))
     _ = worlds.secretly_either(
       owner: admin,
-      outsiders: [bo, anonymous()],
+      outsiders: [copy bo, anonymous()],
       () => admin.post_call(Server.people.invite("Ann", "ann@example.com", :curator)),
       () => admin.post_call(Server.people.invite("Ann", "amy@example.com", :curator)),
     )
+
+    // The test can't make up a call of this that works, since it's only for an admin.
+    for outsider in [bo, anonymous()] { _ = outsider.post_call(Server.sample.load()) }
   })
 }
 
@@ -53,7 +57,9 @@ fn set_up_users(name: Str) -> Customer {
   (curator, _) = invited("curator-{name}", :curator)
   (reader, _) = invited("reader-{name}", :reader)
   (leaver, leaver_id) = invited("left-{name}", :curator)
-  _ = map_to(developer, add_text(developer, :old, name, 120), add_text(developer, :new, name, 80))
+  (old_id, new_id) = (add_text(developer, :old, name, 120), add_text(developer, :new, name, 80))
+  _ = map_to(developer, old_id, new_id)
+  edit_field(developer, :new, new_id, field => { field.length = 60 })
   admin = signed_in("admin")
   admin.send(Server.people.set_disabled(leaver_id, true))
 

@@ -11,6 +11,7 @@ import ./main { play }
 import ./mappings { Proposal }
 import ./people { invited }
 import ./roles { Role }
+import ./account { signed_in }
 import ./catalog
 
 with scenarios
@@ -173,6 +174,33 @@ test "an acceptance that races with an edit doesn't count, whichever comes first
 
       expect mapping_of(cora, makers.old_id).findings.all(finding => finding.acceptance is none)
     })
+  })
+}
+
+test "an acceptance is saved once with its history, even if the server crashes or its disk fails" {
+  play(() => {
+    (makers, cora) = (squeeze_makers(developer()).old_id, curator())
+    same_call = cora.with_header("idempotency-key", "first-acceptance")
+    accepting = Server.reviews.accept(Seen.of(mapping_of(cora, makers)), :squeezed, "")
+    _ = simulate(() => same_call.post_call(accepting))
+    same_call.send(accepting)
+    expect mapping_of(cora, makers).findings[0].acceptance?.author == "Cora"
+    expect cora.send(Server.history.page(none, none)).entries.count(it => it.deed is :accepted) == 1
+  })
+}
+
+test "a curator who is made a developer can't accept from a screen that's still open"
+    with test_tabs {
+  play(() => {
+    (makers, (cora, cora_id)) = (squeeze_makers(developer()).old_id, invited("Cora", :curator))
+    tab = cora.open_tab("/old/{makers}")
+    tab.click("Accept Squeezed: Makers → Artist")
+    tab.set_network(:late_request(2s))
+    tab.click("Accept the loss")
+    signed_in("admin").send(Server.people.set_role(cora_id, :developer))
+    wait(10s)
+    expect tab.has_text(css("body"), "Only a curator can accept a loss")
+    expect mapping_of(cora, makers).findings[0].acceptance is none
   })
 }
 
