@@ -53,12 +53,8 @@ pub fn insert(
   is_sample: Bool = false,
 ) -> Text {
   id = tx.new_id()
-  db.fields.insert(id, state.Field {
-    side,
-    definition: checked(db, id, side, definition),
-    is_sample,
-  })
-
+  field = state.Field { side, definition: checked(db, id, side, definition), is_sample }
+  db.fields.insert(id, field)
   id
 }
 
@@ -74,13 +70,8 @@ export mutation update(
   definition = checked(db, id, side, change.over(saved.definition))
   if definition != saved.definition {
     db.fields.put(id, state.Field { ..saved, definition, revision: saved.revision + 1 })
-    history.record_field(
-      edit db,
-      edit tx,
-      :edited,
-      id,
-      history.differences(saved.definition, definition),
-    )
+    differences = history.differences(saved.definition, definition)
+    history.record_field(edit db, edit tx, :edited, id, differences)
     reviews.cancel_lapsed(edit db, edit tx)
   }
 
@@ -98,11 +89,11 @@ export mutation remove(edit db: State, edit tx: Tx, seen: Seen<Removal>) {
 
 pub fn discard(edit db: State, edit tx: Tx, ids: [Text]) {
   for id in ids {
-    invariant makes_no_acceptance(old db, db)
+    invariant only_removes(old db, db)
 
     mapping_ids = db.mappings_touching(id)
     for mapping_id in mapping_ids {
-      invariant makes_no_acceptance(old db, db)
+      invariant only_removes(old db, db)
 
       reviews.discard_mapping(edit db, edit tx, mapping_id)
     }
@@ -114,11 +105,17 @@ pub fn discard(edit db: State, edit tx: Tx, ids: [Text]) {
   reviews.cancel_lapsed(edit db, edit tx)
 }
 
-// No acceptance has been added or edited, which is all that the rules about them need to know.
-spec fn makes_no_acceptance(before: State, after: State) -> Bool {
-  every key: (Text, Text) {
+// Rows have gone and none has been added or edited, which is what State's rules need to know.
+spec fn only_removes(before: State, after: State) -> Bool {
+  (every key: (Text, Text) {
     after.acceptances.row(key) is none or after.acceptances.row(key) == before.acceptances.row(key)
-  }
+  })
+    and every id: Text {
+      (after.fields.row(id) is none or after.fields.row(id) == before.fields.row(id))
+        and (after.mappings.row(id) is none or after.mappings.row(id) == before.mappings.row(id))
+        and (after.objections.row(id) == before.objections.row(id)
+          or (after.objections.row(id) is none and after.mappings.row(id) is none))
+    }
 }
 
 // Returns the definition as it should be saved under `id`, or says what's wrong with it.

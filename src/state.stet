@@ -1,5 +1,7 @@
-// What the server saves, and the rules that it follows. Rows are held in memory, and each change is
-// synced to a log on disk before the reply is sent.
+// What the server saves. Rows are held in memory, and each change is synced to a log on disk before
+// the reply is sent.
+part rules
+
 import unicode
 import server/members
 import server/saved_state
@@ -89,120 +91,6 @@ pub const store_options: saved_state.Options = saved_state.Options {
     names: :confirmed_emails,
     top_role: Role.admin.rank(),  // so that an admin who leaves can be removed by another
   },
-}
-
-pub State is saved_state.Stored {
-  keeps_members = true
-  keeps_jobs = true
-  staff_role = Role.admin.rank()
-
-  // This runs after every change, whichever mutation made it. If a rule is broken, nothing is
-  // saved. The roles are named here and not asked of access.stet, so that a slip there is caught.
-  fn rules(before: State, after: State, edit tx: saved_state.Tx) {
-    State { names, fields, mappings, acceptances, objections, events } = after
-    is_admin = tx.role == Role.admin.rank()
-    is_developer = tx.role == Role.developer.rank() or is_admin
-    is_curator = tx.role == Role.curator.rank()
-
-    only_own_name = names.all_changes(before.names, (member_id, _, _) => member_id == tx.user_id)
-    tx.guard_rule("only an admin can set someone else's name", only_own_name or is_admin)
-
-    only_developers = fields.all_changes(before.fields, (_, _, _) => is_developer)
-      and mappings.all_changes(before.mappings, (_, _, _) => is_developer)
-    kept_only_developers =
-      tx.keeps_rule("only a developer changes a field or a mapping", only_developers)
-    proved require kept_only_developers
-
-    are_counted = fields.all_changes(before.fields, (_, was, now) => {
-      if was is some(earlier) and now is some(later) {
-        later.revision > earlier.revision
-      } else {
-        true
-      }
-    })
-      and mappings.all_changes(before.mappings, (_, was, now) => {
-        if was is some(earlier) and now is some(later) {
-          later.revision > earlier.revision
-        } else {
-          true
-        }
-      })
-
-    kept_are_counted =
-      tx.keeps_rule("each edit of a field or a mapping makes a new revision", are_counted)
-    proved require kept_are_counted
-
-    only_curators = acceptances.all_changes(before.acceptances, (_, _, now) => {
-      if now is some(accepted) {
-        is_curator and accepted.remark.author_id == tx.user_id
-      } else {
-        true
-      }
-    })
-
-    kept_only_curators =
-      tx.keeps_rule("only a curator accepts a loss, and in their own name", only_curators)
-    proved require kept_only_curators
-
-    not_in_advance = acceptances.all_changes(before.acceptances, (key, _, now) => {
-      if now is some(accepted) { after.basis(key.0) == accepted.basis } else { true }
-    })
-
-    kept_not_in_advance =
-      tx.keeps_rule("a loss is accepted for the mapping and fields as they are", not_in_advance)
-    proved require kept_not_in_advance
-
-    in_turn = objections.all_changes(before.objections, (id, was, now) => {
-      objection = now else return is_curator or not mappings.has(id)
-      reply = objection.reply else return is_curator and objection.reason.author_id == tx.user_id
-      is_developer and reply.author_id == tx.user_id and was?.reason == objection.reason
-    })
-
-    kept_in_turn =
-      tx.keeps_rule("only a curator sends a mapping back, and a developer can only reply", in_turn)
-    proved require kept_in_turn
-
-    only_added = events.all_old_rows(before.events, _ => false)
-      and events.all_new_values(before.events, it => it.remark.author_id, id => id == tx.user_id)
-    kept_only_added =
-      tx.keeps_rule("the history is only added to, and in one's own name", only_added)
-    proved require kept_only_added
-  }
-
-  // These are true of all the rows, and a release tests them on the rows that it starts with.
-  fn invariants(before: State, after: State, edit checks: saved_state.Checks) {
-    State { fields, mappings, .. } = after
-
-    has_sources =
-      mappings.all_new_values(before.mappings, it => it.old_id, id => after.has_field(:old, id))
-    has_targets = mappings.all_new_values(
-      before.mappings,
-      it => it.new_id,
-      target => {
-        if target is some(id) { after.has_field(:new, id) } else { true }
-      },
-    )
-    ends_stay = fields.all_changes(before.fields, (id, _, _) => {
-      (after.has_field(:old, id) or mappings.count_by(it => it.source, id) == 0)
-        and (after.has_field(:new, id) or mappings.count_by(it => it.target, id) == 0)
-    })
-
-    checks.guard_rule(
-      "a mapping goes from an old field to a new one",
-      has_sources and has_targets and ends_stay,
-    )
-
-    are_consistent = mappings.all_changes(before.mappings, (_, _, saved) => {
-      if saved is some(mapping) { after.has_consistent_mappings(mapping.old_id) } else { true }
-    })
-
-    checks.guard_rule("no field is mapped twice to one place, or also left behind", are_consistent)
-  }
-}
-
-fn State.has_consistent_mappings(self, old_id: Str) -> Bool {
-  targets = @mappings.all_with_key(it => it.source, old_id).map(row => row.value().new_id)
-  Set.of(targets).size == targets.size and (targets.size <= 1 or not targets.has(none))
 }
 
 // ## Finding rows

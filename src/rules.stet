@@ -1,0 +1,104 @@
+// The rules that every change to the State has to follow, whichever mutation makes it. If one is
+// broken, nothing is saved. Each `proved require` has that rule proved for every mutation too.
+part of state
+
+pub State is saved_state.Stored {
+  keeps_members = true
+  keeps_jobs = true
+  staff_role = Role.admin.rank()
+
+  fn rules(before: State, after: State, edit tx: saved_state.Tx) {
+    State { names, fields, mappings, acceptances, objections, events } = after
+
+    // The roles are named here and not asked of access.stet, so that a slip there is caught.
+    is_admin = tx.role == Role.admin.rank()
+    is_developer = tx.role == Role.developer.rank() or is_admin
+    is_curator = tx.role == Role.curator.rank()
+
+    only_own_name = names.all_changes(before.names, (member_id, _, _) => member_id == tx.user_id)
+    tx.guard_rule("only an admin can set someone else's name", only_own_name or is_admin)
+
+    only_developers = fields.all_changes(before.fields, (_, _, _) => is_developer)
+      and mappings.all_changes(before.mappings, (_, _, _) => is_developer)
+    kept_only_developers =
+      tx.keeps_rule("only a developer changes a field or a mapping", only_developers)
+    proved require kept_only_developers
+
+    revised = fields.all_changes(
+      before.fields,
+      (_, was, now) => goes_up(was?.revision, now?.revision),
+    )
+      and mappings.all_changes(
+        before.mappings,
+        (_, was, now) => goes_up(was?.revision, now?.revision),
+      )
+    kept_revised = tx.keeps_rule("each edit of a field or a mapping makes a new revision", revised)
+    proved require kept_revised
+
+    only_curators = acceptances.all_changes(before.acceptances, (_, _, now) => {
+      now is none or (is_curator and now?.remark.author_id == tx.user_id)
+    })
+
+    kept_only_curators =
+      tx.keeps_rule("only a curator accepts a loss, and in their own name", only_curators)
+    proved require kept_only_curators
+
+    not_in_advance = acceptances.all_changes(before.acceptances, (key, _, now) => {
+      now is none or now?.basis == after.basis(key.0)
+    })
+
+    kept_not_in_advance =
+      tx.keeps_rule("a loss is accepted for the mapping and fields as they are", not_in_advance)
+    proved require kept_not_in_advance
+
+    in_turn = objections.all_changes(before.objections, (id, was, now) => {
+      objection = now else return is_curator or not mappings.has(id)
+      reply = objection.reply else return is_curator and objection.reason.author_id == tx.user_id
+      is_developer and reply.author_id == tx.user_id and was?.reason == objection.reason
+    })
+
+    kept_in_turn =
+      tx.keeps_rule("only a curator sends a mapping back, and a developer can only reply", in_turn)
+    proved require kept_in_turn
+
+    only_added = events.all_old_rows(before.events, _ => false)
+      and events.all_new_values(before.events, it => it.remark.author_id, id => id == tx.user_id)
+    kept_only_added =
+      tx.keeps_rule("the history is only added to, and in one's own name", only_added)
+    proved require kept_only_added
+  }
+
+  // These are true of all the rows, and a release tests them on the rows that it starts with.
+  fn invariants(before: State, after: State, edit checks: saved_state.Checks) {
+    State { fields, mappings, .. } = after
+
+    have_ends = mappings.all_changes(before.mappings, (id, _, _) => after.has_its_ends(id))
+      and fields.all_changes(before.fields, (id, _, _) => {
+        after.mappings_touching(id).all(mapping_id => after.has_its_ends(mapping_id))
+      })
+
+    checks.guard_rule("a mapping goes from an old field to a new one", have_ends)
+
+    are_consistent = mappings.all_changes(before.mappings, (_, _, saved) => {
+      if saved is some(mapping) { after.has_consistent_mappings(mapping.old_id) } else { true }
+    })
+
+    checks.guard_rule("no field is mapped twice to one place, or also left behind", are_consistent)
+  }
+}
+
+// A revision is none before its row is added, and after it's removed.
+fn goes_up(was: Int?, now: Int?) -> Bool {
+  if was is some(earlier) and now is some(later) { later > earlier } else { true }
+}
+
+fn State.has_its_ends(self, mapping_id: Str) -> Bool {
+  mapping = @mappings.get(mapping_id) else return true
+  if mapping.new_id is some(new_id) and not @has_field(:new, new_id) { return false }
+  @has_field(:old, mapping.old_id)
+}
+
+fn State.has_consistent_mappings(self, old_id: Str) -> Bool {
+  targets = @mappings.all_with_key(it => it.source, old_id).map(row => row.value().new_id)
+  Set.of(targets).size == targets.size and (targets.size <= 1 or not targets.has(none))
+}
