@@ -13,6 +13,7 @@ import ./people { invited }
 import ./roles { Role }
 import ./account { signed_in }
 import ./catalog
+import ./worksheet
 
 with scenarios
 
@@ -98,6 +99,44 @@ test "accepting a mix of two fields doesn't cover a third, even once that has go
     expect status_of(dev, sources[0]) is :awaiting
     dev.send(Server.mappings.remove(Seen.of(mapping_of(dev, sources[2]))))
     expect status_of(dev, sources[0]) is :awaiting
+  })
+}
+
+test "an accepted mix isn't restored by removing the other field and listing it again" {
+  play(() => {
+    dev = developer()
+    place = add_text(dev, :new, "Place", none)
+    (city, country) = (add_text(dev, :old, "City", 40), add_text(dev, :old, "Country", 40))
+    for source in [copy city, copy country] { _ = map_to(dev, source, place) }
+    accept_all(curator(), city)
+    dev.send(Server.catalog.remove(Seen.of(dev.send(Server.worksheet.old_detail(country)).removal)))
+    expect status_of(dev, city) is :lossless
+    _ = map_to(dev, add_text(dev, :old, "Country", 40), place)
+    expect status_of(dev, city) is :awaiting
+  })
+}
+
+test "a developer is warned of what an edit cancels, and the history records it" with test_tabs {
+  play(() => {
+    (dev, cora) = (developer(), curator())
+    makers = squeeze_makers(dev).old_id
+    accept_all(cora, makers)
+    tab = dev.open_tab("/old/{makers}")
+    tab.click("Edit field")
+    expect tab.has_text(css("dialog"), "cancels 2 acceptances")
+    tab.click("Cancel")
+
+    cora.send(Server.reviews.withdraw(Seen.of(mapping_of(cora, makers)), :squeezed))
+    tab.reload()
+    tab.click("Change Makers → Artist")
+    expect tab.has_text(css("dialog"), "cancels 1 acceptance,")
+    tab.type("Note for the curators", "Only the first is kept.")
+    tab.click("Save")
+    expect tab.texts(css(".deed"))[..3] == [
+      "Dev made a change that canceled an acceptance on Makers → Artist",
+      "Dev changed Makers → Artist",
+      "Cora withdrew an acceptance on Makers → Artist",
+    ]
   })
 }
 

@@ -86,6 +86,7 @@ test "a required field is pointed out until something is sure to fill it" with t
     tab.click("Edit field")
     tab.type("Default value", "Not yet inventoried")
     tab.click("Save")
+    expect tab.texts(css(".facts dd")) == ["Text, any length", "Yes", "Not yet inventoried"]
     tab.click("New fields")
     expect tab.texts(css("tbody tr:last-child td"))[1..] == ["Yes", "Storage", "Filled"]
   })
