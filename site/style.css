@@ -34,7 +34,7 @@ h2 { font: 600 1.3rem var(--font-heading) }
 fieldset[name=code] { display: contents }
 
 /* Forms */
-dialog.roomy { width: 36rem }
+dialog.roomy { width: 36rem; overflow-wrap: anywhere }
 textarea.sheet { min-height: 9rem; max-height: 16rem; font-family: var(--font-mono, monospace); font-size: .85rem; white-space: pre }
 .picker :is(label > *, input) { width: 100% }
 .people .list > li { align-items: center; gap: .5rem }
@@ -51,6 +51,7 @@ textarea.sheet { min-height: 9rem; max-height: 16rem; font-family: var(--font-mo
 
 /* Tables of fields */
 .row-link { font-weight: 600 }
+td.wrap, .gaps a { overflow-wrap: anywhere }
 .shape { display: block; color: var(--muted-foreground); font-weight: 400 }
 td .badge + .badge { margin-inline-start: .25rem }
 
@@ -86,7 +87,7 @@ a.field-label:hover strong { text-decoration: underline }
 .losses { display: grid; gap: .5rem; margin: 0; padding: 0; list-style: none }
 .losses:empty { display: none }
 .losses > li { display: grid; grid-template-columns: auto 1fr auto; align-items: start; gap: .25rem .75rem; margin: 0; padding: .7rem .9rem; border-radius: var(--radius); background: var(--warning-soft) }
-.losses p { max-width: none; margin: 0 }
+.losses p { max-width: none; margin: 0; overflow-wrap: anywhere }
 .losses > li > button { margin-block: -.2rem }
 .losses > li > svg { margin-top: .2rem; color: var(--warning) }
 .losses > li.accepted { background: var(--muted) }
@@ -135,7 +136,7 @@ a.field-label:hover strong { text-decoration: underline }
 .loss-summary > li > svg { align-self: start; margin-top: .2rem; color: var(--muted-foreground) }
 .loss-summary .category { color: inherit; font-weight: 600 }
 .loss-summary .row { --gap: .35rem; min-width: 0 }
-.loss-summary .badge { white-space: normal }
+.loss-summary .badge { max-width: 100%; height: auto; white-space: normal; overflow-wrap: anywhere }
 .loss-summary a:not(:hover) { text-decoration: none }
 .notice { display: flex; flex-wrap: wrap; align-items: center; justify-content: space-between; gap: .5rem 1rem }
 .steps { display: grid; grid-template-columns: repeat(auto-fit, minmax(14rem, 1fr)); gap: 1rem; padding: 0; list-style: none; counter-reset: step }

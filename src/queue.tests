@@ -21,6 +21,7 @@ test "each mapping is in its own tray, and each role is told how many wait for i
     desk.click("Accept Dropped: Shelf → (left behind)")
     desk.click("Accept the loss")
     expect desk.texts(css("a.field-label strong")) == ["Film roll"]
+    expect desk.is_visible("You accepted the loss.")
     desk.click("Loss accepted (1)")
     expect desk.texts(css("a.field-label strong")) == ["Shelf"]
 

@@ -3,6 +3,7 @@ import calls
 import icons { Icon }
 import widgets/dialog
 import widgets/relative_time { RelativeTime }
+import widgets/toasts
 import ../../share/definition { Note }
 import ../../share/loss_words
 import ../../src/reviews
@@ -37,6 +38,7 @@ pub view FindingRow(mapping: Mapping, finding: Finding, may_decide: Bool) {
         heading="Accept this loss?"
         label="Why it's acceptable (optional)"
         button="Accept the loss"
+        done="You accepted the loss."
         on.send={await Server.reviews.accept(@decision.seen, finding.loss, value.words)}
         on.close={@is_asking = false}
       >
@@ -79,6 +81,7 @@ pub view SendBackButton(mapping: Mapping) {
       heading="Send this mapping back?"
       label="What should change"
       button="Send it back"
+      done="It's back with the developers."
       on.send={await Server.reviews.send_back(@decision.seen, value.words)}
       on.close={@is_asking = false}
     >
@@ -102,6 +105,7 @@ pub view ResubmitButton(mapping: Mapping) {
       heading="Resubmit this mapping?"
       label="What you've changed, or why you couldn't"
       button="Resubmit it"
+      done="You resubmitted the mapping."
       on.send={await Server.reviews.resubmit(@decision.seen, value.words)}
       on.close={@is_asking = false}
     >
@@ -121,11 +125,13 @@ view Signed(verb: Str, remark: Remark) {
 
 data Typed { words: Note }
 
-// Asks for a few words to go with a decision, and closes once that's saved.
+// Asks for a few words to go with a decision, and closes once that's saved. It then says `done`,
+// since the mapping may have moved to another tray.
 view RemarkDialog(
   heading: Str,
   label: Str,
   button: Str,
+  done: Str,
   children: view(),
   on.send: Typed,
   on.close,
@@ -135,6 +141,7 @@ view RemarkDialog(
     <form
       on.submit={
         await on.send(form)
+        toasts.show(done, kind: :success)
         await on.close()
       }
     >
