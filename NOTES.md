@@ -31,3 +31,19 @@ The brief is silent on these. Each says what the app does today.
 8. A mapping joins an old field that exists to a new field that exists, or else leaves the old one behind. No field is both left behind and mapped.
 9. Nobody can change or erase the history, or add to it in someone else's name.
 10. Only admins see people's email addresses.
+
+## Other rules
+
+- A length is the most characters in one value, and a blank one means no limit. Bilingual text counts both languages together. A date takes 10 characters, a date and time 19, and a yes or no 3.
+- No type loses anything by becoming bilingual text, and none but that by becoming text. A whole number can become a decimal, and a date a date and time. Every other change of type is flagged.
+- Old fields that feed the same new one are flagged as mixed, even if it holds several values. If it holds one, they have to fit end to end, with two characters between each two.
+- Each loss is accepted by itself, and any curator can withdraw an acceptance.
+- Any edit of a field or a mapping cancels its acceptances, even an edit of a note. Saving it unchanged doesn't.
+- A change to another old field or mapping cancels an acceptance only if it changes that loss, as when a third field joins a mix.
+- Sending a mapping back takes a reason, and cancels its acceptances. It stays sent back, whatever is edited, until a developer resubmits it with a reply or a curator reconsiders.
+- A default value counts as filling a new field. It has to fit the field's length, but isn't checked against its type.
+- A required new field with no default "may be left blank" unless one of its sources is always filled in and converts safely. A mapping counts as a source even while it's waiting or sent back.
+- No two fields of one system have the same name, whatever its case. An import skips the names that are already listed.
+- A name has up to 120 characters, and a note, a description or an example up to 2,000.
+- Removing a field removes its mappings and what was decided about them, apart from the history.
+- The sample can only be loaded into an empty worksheet. Removing it removes its fields even if they've been edited.
