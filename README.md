@@ -6,9 +6,9 @@ There's an overview, a table of each system's fields, a map, a review queue and 
 
 ## Starting it
 
-    ADMIN_EMAIL=you@example.com ADMIN_PASSWORD=a-long-password stet run --watch
+    ADMIN_EMAIL=you@example.com ADMIN_PASSWORD=a-long-password stet run
 
-Open http://127.0.0.1:8081 and sign in. The overview offers a sample to load. Nobody can join by themselves, so invite a curator under People, and open the link that `stet run` prints in place of mailing it. This needs Node 22.15 or later. With no settings the server starts too, but has no accounts.
+Open http://127.0.0.1:8080 and sign in. The overview offers a sample to load. Nobody can join by themselves, so invite a curator under People, and open the link that `stet run` prints in place of mailing it. This needs Node 22.15 or later. With no settings the server starts too, but has no accounts.
 
 Admins can demote or disable each other. An admin can't accept a loss or change their own role, but could invite a second address of their own as a curator, so choose admins whom the curators trust.
 
