@@ -36,7 +36,7 @@ The brief is silent on these. Each says what the app does today.
 
 - A length is the most characters in one value, and a blank one means no limit. Bilingual text counts both languages together. A date takes 10 characters, a date and time 19, and a yes or no 3.
 - No type loses anything by becoming bilingual text, and none but that by becoming text. A whole number can become a decimal, and a date a date and time. Every other change of type is flagged.
-- Old fields that feed the same new one are flagged as mixed, even if it holds several values. If it holds one, they have to fit end to end, with two characters between each two.
+- Old fields that feed the same new one are flagged as mixed, even if it holds several values. If it holds one, they have to fit end to end, with two characters between each two, or each is flagged as shortened too. So two dates never fit in one, and no length is enough if one of the fields holds several values.
 - Each loss is accepted by itself, and any curator can withdraw an acceptance.
 - Any edit of a field or a mapping cancels its acceptances, even an edit of a note. Saving it unchanged doesn't.
 - A change to another old field or mapping cancels an acceptance only if it changes that loss, as when a third field joins a mix.

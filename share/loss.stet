@@ -81,16 +81,20 @@ pub const separator = "; "
 // A field that holds several values gives each its full length. In any other, the old fields that
 // feed it have to fit end to end.
 fn shortfall(source: Definition, target: Definition, others: [Definition]) -> Shortfall? {
-  if target.kind.fixed_length is not none { return none }  // Nothing is cut to fit a date.
-  room = try target.length
   is_shared = not target.is_repeating and not others.is_empty()
+
+  // A value that has a date to itself is converted, and isn't cut to fit.
+  if target.kind.fixed_length is not none and not is_shared { return none }
+  room = try target.longest()
   needed = if is_shared { length_together(source, others) } else { source.longest() }
   if needed is some(length) and length <= room { return none }
   Shortfall { needed, room, is_shared }
 }
 
-// This is none if one of them has no limit, or if the total is too large to count.
+// This is none if one of them has no limit to its length or to its number of values, or if the
+// total is too large to count.
 fn length_together(source: Definition, others: [Definition]) -> Int? {
+  if source.is_repeating or others.any(other => other.is_repeating) { return none }
   var total = try source.longest()
   for other in others {
     total = try total.checked_add(try other.longest())

@@ -45,6 +45,28 @@ test "a neighbor that's unlimited or enormous crowds a field out" {
     == :shortened(Shortfall { needed: none, room: 900, is_shared: true })
 }
 
+test "a field with several values can crowd out any that share a slot with it" {
+  crowded = Loss.shortened(Shortfall { needed: none, room: 900, is_shared: true })
+  expect losses(text(5), text(900), [text(5, "City"), several(5)])
+    == [crowded, :mixed(["City", "Title"])]
+  expect losses(several(5), text(900), [text(5, "City")]) == [:squeezed, crowded, :mixed(["City"])]
+}
+
+test "a neighbor with several values cuts nothing in a list, or in a slot with no limit" {
+  expect losses(text(5), each(several(5), text(none)), [several(5)]) == [:mixed(["Title"])]
+}
+
+test "two dates don't fit in a slot for one, but do in a list" {
+  date = typed(:date)
+  expect losses(date, date, [date])
+    == [:shortened(Shortfall { needed: 22, room: 10, is_shared: true }), :mixed(["Field"])]
+  expect losses(date, Definition { ..date, is_repeating: true }, [date]) == [:mixed(["Field"])]
+}
+
+test "a value that becomes a date by itself is converted, and not cut" {
+  expect losses(text(80), typed(:date), []) == [:converted(Conversion { from: :text, to: :date })]
+}
+
 test "these are all the changes of type that lose nothing" {
   from = each(Kind.all)
   safe = Kind.all.filter(to => losses(typed(from), typed(to), []).is_empty())
