@@ -61,6 +61,24 @@ pub fn losses(source: Definition, target: Definition?, others: [Definition]) -> 
   claim if target is some(home) {
     result.has(:squeezed) == (source.is_repeating and not home.is_repeating)
       and result.any(loss => loss is :mixed(_)) == (others.size > 0)
+      and result.any(loss => loss is :converted(_)) != converts_safely(source.kind, home.kind)
+      and result.any(loss => loss is :shortened(_)) == may_not_fit(source, home, others)
+  }
+
+  // What a curator reads about each is true.
+  claim every loss in result {
+    match loss {
+      :converted(conversion) => conversion.from == source.kind and conversion.to == target?.kind
+      :shortened(short) => target is some(home) and describes(short, source, home, others)
+      :mixed(names) => names.size == others.size
+        and every i in 0..names.size { names[i] == others[i].name }
+      :dropped | :squeezed => true
+    }
+  }
+
+  // An acceptance is saved under its loss's category, so two in one could never both be accepted.
+  claim every i in 0..result.size {
+    every j in 0..i { result[i].category() != result[j].category() }
   }
 
   destination = target else return [:dropped]
@@ -94,6 +112,10 @@ fn shortfall(source: Definition, target: Definition, others: [Definition]) -> Sh
 // This is none if one of them has no limit to its length or to its number of values, or if the
 // total is too large to count.
 fn length_together(source: Definition, others: [Definition]) -> Int? {
+  spec exact = end_to_end(source, others)
+  claim if result is some(total) { exact == total }
+  claim if result is none and exact is some(total) { total > Int.max_value() }
+
   if source.is_repeating or others.any(other => other.is_repeating) { return none }
   var total = try source.longest()
   for other in others {
@@ -104,6 +126,54 @@ fn length_together(source: Definition, others: [Definition]) -> Int? {
   total
 }
 
+// ## What the claims mean
+
+spec fn most_characters(field: Definition) -> Int? {
+  match field.kind {
+    :date => 10
+    :date_time => 19
+    :yes_no => 3
+    else => if field.length is some(length) { length } else { none }
+  }
+}
+
+spec fn shares_a_slot(target: Definition, others: [Definition]) -> Bool {
+  others.size > 0 and not target.is_repeating
+}
+
+spec fn is_bounded(field: Definition) -> Bool {
+  not field.is_repeating and most_characters(field) is not none
+}
+
+// The most that these fields can come to, with two characters between each two.
+spec fn end_to_end(source: Definition, others: [Definition]) -> Int? {
+  if not (is_bounded(source) and every other in others { is_bounded(other) }) { return none }
+  (most_characters(source) else 0) + others.sum(other => (most_characters(other) else 0) + 2)
+}
+
+spec fn most_needed(source: Definition, target: Definition, others: [Definition]) -> Int? {
+  if shares_a_slot(target, others) { end_to_end(source, others) } else { most_characters(source) }
+}
+
+spec fn may_not_fit(source: Definition, target: Definition, others: [Definition]) -> Bool {
+  (shares_a_slot(target, others) or target.kind is not :date | :date_time | :yes_no)
+    and most_characters(target) is some(room)
+    and if most_needed(source, target, others) is some(needed) { needed > room }
+}
+
+spec fn describes(
+  short: Shortfall,
+  source: Definition,
+  target: Definition,
+  others: [Definition],
+) -> Bool {
+  short.room == most_characters(target)
+    and short.is_shared == shares_a_slot(target, others)
+    and if short.needed is some(needed) { most_needed(source, target, others) == needed }
+}
+
+// ## The harm to rule out
+
 // Whether a record could have `count` values in this field, of which the longest has `length`
 // characters.
 spec fn can_hold(field: Definition, count: Int, length: Int) -> Bool {
@@ -113,7 +183,7 @@ spec fn can_hold(field: Definition, count: Int, length: Int) -> Bool {
   }
 }
 
-// The harm to rule out is that a mapping looks safe, and a record's values then don't fit.
+// A mapping never looks safe if a record's values then don't fit.
 pub proof fn unflagged_values_fit(
   source: Definition,
   target: Definition,
@@ -124,6 +194,48 @@ pub proof fn unflagged_values_fit(
   claim if losses(source, target, others).is_empty() and can_hold(source, count, length) {
     can_hold(target, count, length) and others.is_empty()
   }
+}
+
+// Whatever else a curator accepts, no value is cut unless they were told that it's shortened, or
+// that it's converted to a type whose length is fixed.
+pub proof fn no_value_is_cut_unannounced(
+  source: Definition,
+  target: Definition,
+  others: [Definition],
+  length: Int,
+) {
+  spec flagged = losses(source, target, others)
+  claim if can_hold(source, 1, length) and not can_hold(target, 1, length) {
+    flagged.any(loss => loss is :shortened(_))
+      or (flagged.any(loss => loss is :converted(_)) and target.kind.fixed_length is not none)
+  }
+}
+
+// What one record has in one old field: the length of each of its values.
+pub data Filled { field: Definition, lengths: List<Size> }
+
+spec fn is_possible(filled: Filled) -> Bool {
+  every length in filled.lengths { can_hold(filled.field, filled.lengths.size, length) }
+}
+
+// Each value is followed by a separator here, so the claim takes off the last one.
+spec fn written_length(filled: Filled) -> Int {
+  filled.lengths.sum(length => length + separator.size)
+}
+
+// Nor is one crowded out: unless a field is flagged as shortened, all that a record has in it and
+// in its neighbors fits in the slot that they share.
+pub proof fn no_value_is_crowded_out_unannounced(
+  own: Filled,
+  neighbors: [Filled],
+  target: Definition,
+) {
+  require neighbors.size > 0 and not target.is_repeating
+  require is_possible(own) and every neighbor in neighbors { is_possible(neighbor) }
+
+  spec flagged = losses(own.field, target, neighbors.map(neighbor => neighbor.field))
+  spec together = written_length(own) + neighbors.sum(written_length) - separator.size
+  claim flagged.any(loss => loss is :shortened(_)) or can_hold(target, 1, together)
 }
 
 // Nor is everything flagged: a field that moves alone to one just like it loses nothing.
