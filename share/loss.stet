@@ -176,7 +176,7 @@ spec fn describes(
 
 // Whether a record could have `count` values in this field, of which the longest has `length`
 // characters.
-spec fn can_hold(field: Definition, count: Int, length: Int) -> Bool {
+pub spec fn can_hold(field: Definition, count: Int, length: Int) -> Bool {
   (count <= 1 or field.is_repeating) and match field.kind.fixed_length {
     some(fixed) => length <= fixed
     none => if field.length is some(limit) { length <= limit }

@@ -17,7 +17,9 @@ pub fn supply_of(target: Definition, sources: [Definition]) -> Supply {
 
   // The harm is a record that the new system refuses, with no warning here.
   claim if needs_source and not result.is_gap {
-    any source in sources { source.is_required }
+    any source in sources {
+      source.is_required and loss.converts_safely(source.kind, target.kind)
+    }
   }
 
   has_default = not target.default_value.is_blank()

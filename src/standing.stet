@@ -2,14 +2,17 @@
 // filled. None of this is saved, so it can't fall behind the fields and the mappings.
 import ../share/definition { Definition }
 import ../share/loss
-import ../share/loss { Loss }
+import ../share/loss { Category, Loss }
 import ../share/status
 import ../share/status { Status }
 import ../share/supply
 import ../share/supply { Supply }
-import ./state { Acceptance, State }
+import ./state { Acceptance, Mapping, State }
+import ./terms
 
 pub fn losses_of(db: State, mapping_id: Str) -> List<Loss> {
+  claim result == terms.flagged(db, mapping_id)
+
   mapping = db.mapping(mapping_id)
   losses_between(db, mapping.old_id, mapping.new_id)
 }
@@ -22,25 +25,13 @@ pub fn losses_between(db: State, old_id: Str, target_id: Text?) -> List<Loss> {
 }
 
 fn other_sources(db: State, new_id: Str, old_id: Str) -> List<Definition> {
+  claim result == terms.neighbors(db, old_id, new_id)
+
   db.source_ids(new_id).filter(id => id != old_id).map(id => copy db.field(id).definition)
 }
 
-// A curator accepted this very loss, and neither the mapping nor its fields have changed since.
-spec fn is_accepted(db: State, mapping_id: Str, flagged: Loss) -> Bool {
-  db.acceptances.row((mapping_id, flagged.category().name)) is some(accepted)
-    and accepted.loss == flagged
-    and db.mappings.row(mapping_id) is some(mapping)
-    and mapping.revision == accepted.basis.mapping
-    and db.fields.row(mapping.old_id)?.revision == accepted.basis.source
-    and if mapping.new_id is some(new_id) {
-      db.fields.row(new_id) is some(target) and accepted.basis.target == target.revision
-    } else {
-      accepted.basis.target is none
-    }
-}
-
 pub fn acceptance_of(db: State, mapping_id: Str, flagged: Loss) -> Acceptance? {
-  claim (result is not none) == is_accepted(db, mapping_id, flagged)
+  claim (result is not none) == terms.is_accepted(db, mapping_id, flagged)
 
   saved = try db.acceptances.get((mapping_id, flagged.category().name))
   if saved.loss == flagged and db.basis(mapping_id) == saved.basis { saved } else { none }
@@ -54,14 +45,8 @@ pub fn is_sent_back(db: State, mapping_id: Str) -> Bool {
   db.objections.get(mapping_id) is some(objection) and objection.reply is none
 }
 
-// No curator is waiting for a reply, and every loss has been accepted.
-spec fn is_cleared(db: State, mapping_id: Str) -> Bool {
-  (if db.objections.row(mapping_id) is some(objection) { objection.reply is not none })
-    and every flagged in losses_of(db, mapping_id) { is_accepted(db, mapping_id, flagged) }
-}
-
 pub fn mapping_status(db: State, id: Str) -> Status {
-  claim result.is_settled == is_cleared(db, id)
+  claim result == terms.status_of_mapping(db, id)
 
   if is_sent_back(db, id) { return :sent_back }
   flagged = losses_of(db, id)
@@ -70,16 +55,94 @@ pub fn mapping_status(db: State, id: Str) -> Status {
 }
 
 pub fn field_status(db: State, old_id: Str) -> Status {
-  spec ids = db.mappings_from(old_id)
-  claim result.is_settled == (ids.size > 0 and every id in ids { is_cleared(db, id) })
+  claim result.is_settled == terms.is_settled(db, old_id)
 
   status.overall(db.mappings_from(old_id).map(id => mapping_status(db, id)))
 }
 
 pub fn field_supply(db: State, new_id: Str) -> Supply {
+  claim (result is :unfilled) == terms.is_unfilled(db, new_id)
+  claim result.is_gap == terms.may_be_blank(db, new_id)
+
   supply.supply_of(db.field(new_id).definition, sources_of(db, new_id))
 }
 
 pub fn sources_of(db: State, new_id: Str) -> List<Definition> {
   db.source_ids(new_id).map(id => copy db.field(id).definition)
+}
+
+// ## The harm to rule out
+
+// A curator has accepted some loss of this kind, for the mapping and its fields as they are now.
+spec fn has_accepted(db: State, mapping_id: Str, category: Category) -> Bool {
+  db.acceptances.row((mapping_id, category.name)) is some(accepted)
+    and terms.is_accepted(db, mapping_id, accepted.loss)
+    and accepted.loss.category() == category
+}
+
+// Whatever could happen to a settled field's values, a curator has agreed to. A record has `count`
+// values in it here, and one of them has `length` characters.
+pub proof fn a_settled_field_loses_nothing_unaccepted(
+  db: State,
+  id: Str,
+  mapping: Mapping,
+  count: Int,
+  length: Int,
+) {
+  require db.mappings.row(id) == mapping and terms.is_settled(db, mapping.old_id)
+  require db.mappings.entries().size <= Size.max_items()  // as any real table's is
+
+  spec source = terms.definition_of(db, mapping.old_id)
+  spec target = terms.definition_of(db, mapping.new_id else "")
+  spec has_home = mapping.new_id is not none
+  claim has_home or has_accepted(db, id, :dropped)
+  claim if has_home and not loss.converts_safely(source.kind, target.kind) {
+    has_accepted(db, id, :converted)
+  }
+
+  claim if has_home and loss.can_hold(source, count, 0) and not loss.can_hold(target, count, 0) {
+    has_accepted(db, id, :squeezed)
+  }
+
+  claim if has_home and loss.can_hold(source, 1, length) and not loss.can_hold(target, 1, length) {
+    has_accepted(db, id, :shortened)
+      or (has_accepted(db, id, :converted) and target.kind.fixed_length is not none)
+  }
+
+  prove terms.is_from(db, id, mapping.old_id)
+  prove every it in terms.flagged(db, id) { has_accepted(db, id, it.category()) }
+  if mapping.new_id is some(new_id) {
+    loss.no_value_is_cut_unannounced(
+      source,
+      target,
+      terms.neighbors(db, mapping.old_id, new_id),
+      length,
+    )
+  }
+}
+
+// Nor does another old field go to its home without that.
+pub proof fn a_settled_field_is_not_mixed_unaccepted(
+  db: State,
+  id: Str,
+  mapping: Mapping,
+  other_id: Str,
+  other: Mapping,
+) {
+  require db.mappings.row(id) == mapping and terms.is_settled(db, mapping.old_id)
+  require db.mappings.entries().size <= Size.max_items()  // as any real table's is
+  require db.mappings.row(other_id) == other and other.old_id != mapping.old_id
+
+  claim if mapping.new_id is not none and other.new_id == mapping.new_id {
+    has_accepted(db, id, :mixed)
+  }
+
+  prove terms.is_from(db, id, mapping.old_id)
+  prove every it in terms.flagged(db, id) { has_accepted(db, id, it.category()) }
+
+  if mapping.new_id is some(new_id) and other.new_id == new_id {
+    prove terms.mappings_into(db, new_id).has(other_id)
+    prove terms.feeder_ids(db, new_id).has(other.old_id)
+    prove terms.neighbors(db, mapping.old_id, new_id).size > 0
+  }
 }

@@ -1,0 +1,109 @@
+// What the claims mean by words such as "flagged" and "settled", in terms of the saved rows. None
+// of this runs. It's kept apart from standing.stet, so that one slip can't change both.
+import ../share/definition { Definition, Side }
+import ../share/loss
+import ../share/loss { Loss }
+import ../share/status { Status }
+import ./state { State }
+
+pub spec fn definition_of(db: State, id: Str) -> Definition {
+  db.fields.row(id)?.definition else Definition { name: "(removed)" }
+}
+
+// These three lists are in the order of their ids, which is the oldest first.
+pub spec fn field_ids(db: State, side: Side) -> List<Text> {
+  claim every id: Text { result.has(id) == (db.fields.row(id)?.side == side) }
+
+  db.fields.entries().filter(((_, field)) => field.side == side).map(((id, _)) => id)
+}
+
+pub spec fn mappings_from(db: State, old_id: Str) -> List<Text> {
+  claim every id: Text { result.has(id) == is_from(db, id, old_id) }
+  claim result.strictly_sorted((a, b) => a < b)
+
+  db.mappings.entries().filter(((_, mapping)) => mapping.old_id == old_id).map(((id, _)) => id)
+}
+
+pub spec fn mappings_into(db: State, new_id: Str) -> List<Text> {
+  claim every id: Text { result.has(id) == (db.mappings.row(id)?.new_id == new_id) }
+  claim result.strictly_sorted((a, b) => a < b)
+
+  db.mappings.entries().filter(((_, mapping)) => mapping.new_id == new_id).map(((id, _)) => id)
+}
+
+pub spec fn feeder_ids(db: State, new_id: Str) -> List<Text> {
+  mappings_into(db, new_id).map(id => db.mappings.row(id)?.old_id else "")
+}
+
+pub spec fn neighbors(db: State, old_id: Str, new_id: Str) -> List<Definition> {
+  feeder_ids(db, new_id).filter(id => id != old_id).map(id => definition_of(db, id))
+}
+
+pub spec fn flagged(db: State, mapping_id: Str) -> List<Loss> {
+  mapping = db.mappings.row(mapping_id) else return []
+  new_id = mapping.new_id else return [:dropped]
+  others = neighbors(db, mapping.old_id, new_id)
+
+  // Only a proof's list could be this long, and `losses` can't be given one.
+  if others.size > Size.max_items() { return [:dropped] }
+  loss.losses(definition_of(db, mapping.old_id), definition_of(db, new_id), others)
+}
+
+// A curator accepted this very loss, and neither the mapping nor its fields have changed since.
+pub spec fn is_accepted(db: State, mapping_id: Str, loss: Loss) -> Bool {
+  db.acceptances.row((mapping_id, loss.category().name)) is some(accepted)
+    and accepted.loss == loss
+    and db.mappings.row(mapping_id) is some(mapping)
+    and mapping.revision == accepted.basis.mapping
+    and db.fields.row(mapping.old_id)?.revision == accepted.basis.source
+    and if mapping.new_id is some(new_id) {
+      db.fields.row(new_id) is some(target) and accepted.basis.target == target.revision
+    } else {
+      accepted.basis.target is none
+    }
+}
+
+pub spec fn awaits_reply(db: State, mapping_id: Str) -> Bool {
+  db.objections.row(mapping_id) is some(objection) and objection.reply is none
+}
+
+// No curator is waiting for a reply, and every loss has been accepted.
+pub spec fn is_cleared(db: State, mapping_id: Str) -> Bool {
+  not awaits_reply(db, mapping_id)
+    and every loss in flagged(db, mapping_id) { is_accepted(db, mapping_id, loss) }
+}
+
+pub spec fn status_of_mapping(db: State, id: Str) -> Status {
+  if awaits_reply(db, id) { return :sent_back }
+  if not is_cleared(db, id) { return :awaiting }
+  if flagged(db, id).size > 0 { :accepted } else { :lossless }
+}
+
+pub spec fn is_from(db: State, mapping_id: Str, old_id: Str) -> Bool {
+  db.mappings.row(mapping_id)?.old_id == old_id
+}
+
+pub spec fn is_settled(db: State, old_id: Str) -> Bool {
+  (any id: Text { is_from(db, id, old_id) }) and every id: Text {
+    if is_from(db, id, old_id) { is_cleared(db, id) }
+  }
+}
+
+pub spec fn needs_a_source(db: State, new_id: Str) -> Bool {
+  definition_of(db, new_id).is_required and definition_of(db, new_id).default_value.is_blank()
+}
+
+// It's required and has no default, and no mapping goes into it.
+pub spec fn is_unfilled(db: State, new_id: Str) -> Bool {
+  needs_a_source(db, new_id) and every id: Text { db.mappings.row(id)?.new_id != new_id }
+}
+
+// It's required and has no default, and no mapping is sure to bring it a value.
+pub spec fn may_be_blank(db: State, new_id: Str) -> Bool {
+  needs_a_source(db, new_id) and every id: Text {
+    if db.mappings.row(id) is some(mapping) and mapping.new_id == new_id {
+      source = definition_of(db, mapping.old_id)
+      not (source.is_required and loss.converts_safely(source.kind, definition_of(db, new_id).kind))
+    }
+  }
+}
