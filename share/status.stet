@@ -11,6 +11,8 @@ pub table Status | label: Str        | is_settled: Bool {
 // An old field stands as badly as the worst of its mappings.
 pub fn overall(statuses: [Status]) -> Status {
   claim result.is_settled == (statuses.size > 0 and every status in statuses { status.is_settled })
+  claim if statuses.size > 0 { statuses.has(result) } else { result is :unmapped }
+  claim every status in statuses { Int(result) <= Int(status) }
 
   statuses.min_by(status => Int(status)) else :unmapped
 }

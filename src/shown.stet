@@ -9,10 +9,19 @@ import ./access
 import ./account
 import ./standing
 import ./state { State }
+import ./terms
 
 pub data Field { key id: Text, side: Side, definition: Definition, revision: Int }
 
+pub spec fn Field.shows(self, db: State, id: Str) -> Bool {
+  db.fields.row(id) is some(saved)
+    and self
+      == Field { id, side: saved.side, definition: saved.definition, revision: saved.revision }
+}
+
 pub fn field(db: State, id: Str) -> Field {
+  claim result.shows(db, id)
+
   saved = db.field(id)
   Field { id, side: saved.side, definition: saved.definition, revision: saved.revision }
 }
@@ -36,6 +45,9 @@ pub fn remark(db: State, saved: state.Remark) -> Remark {
 pub data Finding { loss: Loss, acceptance: Remark? }
 
 fn finding(db: State, mapping_id: Str, loss: Loss) -> Finding {
+  claim result.loss == loss
+  claim (result.acceptance is not none) == terms.is_accepted(db, mapping_id, loss)
+
   acceptance = standing.acceptance_of(db, mapping_id, loss)
   Finding { loss, acceptance: acceptance.map(it => remark(db, it.remark)) }
 }
@@ -56,7 +68,26 @@ pub data Mapping {
   status: Status,
 }
 
+// It has the saved mapping and fields, its status, and each of its losses with whether it's
+// accepted.
+pub spec fn Mapping.shows(self, db: State, id: Str) -> Bool {
+  db.mappings.row(id) is some(saved)
+    and @id == id
+    and @revision == saved.revision
+    and @note == saved.note
+    and @source.shows(db, saved.old_id)
+    and @target?.id == saved.new_id
+    and (if @target is some(target) { target.shows(db, target.id) })
+    and @status == terms.status_of_mapping(db, id)
+    and @findings.map(it => it.loss) == terms.flagged(db, id)
+    and every it in @findings {
+      (it.acceptance is not none) == terms.is_accepted(db, id, it.loss)
+    }
+}
+
 pub fn mapping(db: State, id: Str) -> Mapping {
+  claim result.shows(db, id)
+
   saved = db.mapping(id)
   objection = db.objections.get(id)
   Mapping {
@@ -73,6 +104,10 @@ pub fn mapping(db: State, id: Str) -> Mapping {
     reply: objection?.reply.map(it => remark(db, it)),
     status: standing.mapping_status(db, id),
   }
+}
+
+pub spec fn shows_each(mappings: [Mapping], db: State, ids: [Text]) -> Bool {
+  mappings.size == ids.size and every i in 0..ids.size { mappings[i].shows(db, ids[i]) }
 }
 
 fn outcome(db: State, new_id: Str) -> List<Cut> {

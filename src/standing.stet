@@ -32,6 +32,7 @@ fn other_sources(db: State, new_id: Str, old_id: Str) -> List<Definition> {
 
 pub fn acceptance_of(db: State, mapping_id: Str, flagged: Loss) -> Acceptance? {
   claim (result is not none) == terms.is_accepted(db, mapping_id, flagged)
+  claim result is none or result == db.acceptances.row((mapping_id, flagged.category().name))
 
   saved = try db.acceptances.get((mapping_id, flagged.category().name))
   if saved.loss == flagged and db.basis(mapping_id) == saved.basis { saved } else { none }
@@ -55,6 +56,7 @@ pub fn mapping_status(db: State, id: Str) -> Status {
 }
 
 pub fn field_status(db: State, old_id: Str) -> Status {
+  claim result == terms.status_of_field(db, old_id)
   claim result.is_settled == terms.is_settled(db, old_id)
 
   status.overall(db.mappings_from(old_id).map(id => mapping_status(db, id)))
@@ -63,6 +65,7 @@ pub fn field_status(db: State, old_id: Str) -> Status {
 pub fn field_supply(db: State, new_id: Str) -> Supply {
   claim (result is :unfilled) == terms.is_unfilled(db, new_id)
   claim result.is_gap == terms.may_be_blank(db, new_id)
+  claim result == terms.supply_of_field(db, new_id)
 
   supply.supply_of(db.field(new_id).definition, sources_of(db, new_id))
 }

@@ -4,6 +4,7 @@ import ../share/definition { Definition, Side }
 import ../share/loss
 import ../share/loss { Loss }
 import ../share/status { Status }
+import ../share/supply { Supply }
 import ./state { State }
 
 pub spec fn definition_of(db: State, id: Str) -> Definition {
@@ -89,7 +90,20 @@ pub spec fn is_settled(db: State, old_id: Str) -> Bool {
   }
 }
 
-pub spec fn needs_a_source(db: State, new_id: Str) -> Bool {
+spec fn has_mapping_that_is(db: State, old_id: Str, status: Status) -> Bool {
+  any id in mappings_from(db, old_id) { status_of_mapping(db, id) == status }
+}
+
+pub spec fn status_of_field(db: State, old_id: Str) -> Status {
+  claim result.is_settled == is_settled(db, old_id)
+
+  if has_mapping_that_is(db, old_id, :sent_back) { return :sent_back }
+  if has_mapping_that_is(db, old_id, :awaiting) { return :awaiting }
+  if has_mapping_that_is(db, old_id, :accepted) { return :accepted }
+  if has_mapping_that_is(db, old_id, :lossless) { :lossless } else { :unmapped }
+}
+
+spec fn needs_a_source(db: State, new_id: Str) -> Bool {
   definition_of(db, new_id).is_required and definition_of(db, new_id).default_value.is_blank()
 }
 
@@ -106,4 +120,11 @@ pub spec fn may_be_blank(db: State, new_id: Str) -> Bool {
       not (source.is_required and loss.converts_safely(source.kind, definition_of(db, new_id).kind))
     }
   }
+}
+
+pub spec fn supply_of_field(db: State, new_id: Str) -> Supply {
+  if is_unfilled(db, new_id) { return :unfilled }
+  if may_be_blank(db, new_id) { return :patchy }
+  if mappings_into(db, new_id).size > 0 { return :fed }
+  if definition_of(db, new_id).default_value.is_blank() { :unused } else { :defaulted }
 }

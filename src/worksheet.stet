@@ -1,6 +1,6 @@
 // The queries for the worksheet's tables, and for each field's own screen.
 import server/backend { User }
-import ../share/definition { Definition }
+import ../share/definition { Definition, Side }
 import ../share/loss { Loss }
 import ../share/status { Status }
 import ../share/supply { Supply }
@@ -9,6 +9,7 @@ import ./shown
 import ./shown { Field, Mapping, Removal }
 import ./standing
 import ./state { State }
+import ./terms
 
 // `homes` has the names of the new fields that it feeds. One with no mapping would be dropped.
 pub data OldField {
@@ -19,13 +20,38 @@ pub data OldField {
   status: Status,
 }
 
+spec fn OldField.shows(self, db: State, id: Str) -> Bool {
+  mapping_ids = terms.mappings_from(db, id)
+  home_ids = mapping_ids.filter_map(mapping_id => db.mappings.row(mapping_id)?.new_id)
+  @id == id
+    and @definition == terms.definition_of(db, id)
+    and @status == terms.status_of_field(db, id)
+    and @homes == home_ids.map(new_id => Text(terms.definition_of(db, new_id).name))
+    and if mapping_ids.size == 0 {
+      @losses == [:dropped]
+    } else {
+      @losses == mapping_ids.flat_map(mapping_id => terms.flagged(db, mapping_id))
+    }
+}
+
+spec fn shows_old_fields(rows: [OldField], db: State) -> Bool {
+  ids = terms.field_ids(db, :old)
+  rows.size == ids.size and every i in 0..ids.size { rows[i].shows(db, ids[i]) }
+}
+
 export query old_fields(_user: User, db: State) -> List<OldField> {
+  claim succeeds and shows_old_fields(result, db)
+
   db.field_ids(:old).map(id => old_field(db, id))
 }
 
 fn old_field(db: State, id: Str) -> OldField {
+  claim result.shows(db, id)
+
   mapping_ids = db.mappings_from(id)
   new_ids = mapping_ids.filter_map(mapping_id => copy db.mapping(mapping_id).new_id)
+  prove new_ids
+    == terms.mappings_from(db, id).filter_map(mapping_id => db.mappings.row(mapping_id)?.new_id)
   flagged = mapping_ids.flat_map(mapping_id => standing.losses_of(db, mapping_id))
   OldField {
     id,
@@ -39,11 +65,28 @@ fn old_field(db: State, id: Str) -> OldField {
 // `sources` has the names of the old fields that feed it.
 pub data NewField { key id: Text, definition: Definition, sources: List<Text>, supply: Supply }
 
+spec fn NewField.shows(self, db: State, id: Str) -> Bool {
+  @id == id
+    and @definition == terms.definition_of(db, id)
+    and @sources
+      == terms.feeder_ids(db, id).map(old_id => Text(terms.definition_of(db, old_id).name))
+    and @supply == terms.supply_of_field(db, id)
+}
+
+spec fn shows_new_fields(rows: [NewField], db: State) -> Bool {
+  ids = terms.field_ids(db, :new)
+  rows.size == ids.size and every i in 0..ids.size { rows[i].shows(db, ids[i]) }
+}
+
 export query new_fields(_user: User, db: State) -> List<NewField> {
+  claim succeeds and shows_new_fields(result, db)
+
   db.field_ids(:new).map(id => new_field(db, id))
 }
 
 fn new_field(db: State, id: Str) -> NewField {
+  claim result.shows(db, id)
+
   NewField {
     id,
     definition: db.field(id).definition,
@@ -58,6 +101,16 @@ pub data Wire { key id: Text, old_id: Text, new_id: Text?, status: Status }
 pub data FieldMap { old_fields: List<OldField>, new_fields: List<NewField>, wires: List<Wire> }
 
 export query field_map(user: User, db: State) -> FieldMap {
+  claim succeeds and shows_old_fields(result.old_fields, db)
+  claim succeeds and shows_new_fields(result.new_fields, db)
+  claim succeeds
+    and result.wires == db.mappings.entries().map(((id, saved)) => Wire {
+      id,
+      old_id: saved.old_id,
+      new_id: saved.new_id,
+      status: terms.status_of_mapping(db, id),
+    })
+
   wires = db.mappings.all().keys().map(id => wire(db, id))
   FieldMap { old_fields: old_fields(user, db), new_fields: new_fields(user, db), wires }
 }
@@ -70,6 +123,13 @@ fn wire(db: State, id: Str) -> Wire {
 pub data OldDetail { field: Field, status: Status, mappings: List<Mapping>, removal: Removal }
 
 export query old_detail(_user: User, db: State, id: Text) -> OldDetail {
+  claim fails == (db.fields.row(id)?.side != Side.old)
+  claim if succeeds {
+    result.field.shows(db, id)
+      and result.status == terms.status_of_field(db, id)
+      and shown.shows_each(result.mappings, db, terms.mappings_from(db, id))
+  }
+
   _ = access.field(db, :old, id)
   OldDetail {
     field: shown.field(db, id),
@@ -82,6 +142,13 @@ export query old_detail(_user: User, db: State, id: Text) -> OldDetail {
 pub data NewDetail { field: Field, supply: Supply, mappings: List<Mapping>, removal: Removal }
 
 export query new_detail(_user: User, db: State, id: Text) -> NewDetail {
+  claim fails == (db.fields.row(id)?.side != Side.new)
+  claim if succeeds {
+    result.field.shows(db, id)
+      and result.supply == terms.supply_of_field(db, id)
+      and shown.shows_each(result.mappings, db, terms.mappings_into(db, id))
+  }
+
   _ = access.field(db, :new, id)
   NewDetail {
     field: shown.field(db, id),
