@@ -4,11 +4,13 @@ import time
 import server/backend { Request }
 import server/http
 import server/sheets
+import ../share/loss { Loss }
 import ../share/loss_words
 import ./shown
 import ./shown { Field, Finding, Mapping }
 import ./standing
 import ./state { database, State }
+import ./terms
 
 data Line {
   old_field: Text = "",
@@ -57,12 +59,43 @@ pub fn send(_caller: http.SignedIn<Text>, request: Request) -> http.Response {
 // There's a line for each loss. A mapping with no loss gets one too, as does a field with no
 // mapping.
 fn lines(db: State) -> List<Line> {
-  unfed = db.field_ids(:new).filter(id => db.source_ids(id).is_empty())
-  db.field_ids(:old).flat_map(id => old_field_lines(db, id))
-    + unfed.map(id => Line {}.with_target(db, shown.field(db, id)))
+  claim every id in terms.field_ids(db, :old) { covers_old_field(result, db, id) }
+  claim every id in terms.field_ids(db, :new) {
+    terms.mappings_into(db, id).size > 0 or any line in result { line.is_of_new(db, id) }
+  }
+
+  claim every line in result { line.has_a_true_status(db) }
+
+  old_ids = db.field_ids(:old)
+  var found = List<Line>()
+  for at, id in old_ids {
+    invariant every done in old_ids[..at] { covers_old_field(found, db, done) }
+    invariant every line in found { line.has_a_true_status(db) }
+
+    found.append(old_field_lines(db, id))
+  }
+
+  found + unfed_lines(db)
+}
+
+fn unfed_lines(db: State) -> List<Line> {
+  claim every line in result { line.old_field == "" }
+  claim every id in terms.field_ids(db, :new) {
+    terms.mappings_into(db, id).size > 0 or any line in result { line.is_of_new(db, id) }
+  }
+
+  db.field_ids(:new).filter(id => db.source_ids(id).is_empty()).map(id => unfed_line(db, id))
+}
+
+fn unfed_line(db: State, id: Str) -> Line {
+  claim result.old_field == "" and result.is_of_new(db, id)
+
+  Line {}.with_target(db, shown.field(db, id))
 }
 
 fn old_field_lines(db: State, id: Str) -> List<Line> {
+  claim covers_old_field(result, db, id) and every line in result { line.is_of_old(db, id) }
+
   definition = db.field(id).definition
   line = Line {
     old_field: definition.name,
@@ -72,10 +105,23 @@ fn old_field_lines(db: State, id: Str) -> List<Line> {
 
   mapping_ids = db.mappings_from(id)
   if mapping_ids.is_empty() { return [Line { ..line, loss: loss_words.in_full(:dropped) }] }
-  mapping_ids.flat_map(mapping_id => mapping_lines(db, line, shown.mapping(db, mapping_id)))
+  var found = List<Line>()
+  for at, mapping_id in mapping_ids {
+    invariant found.size >= at and every it in found { it.is_of_old(db, id) }
+    invariant every done in mapping_ids[..at] { covers_mapping(found, db, done) }
+
+    found.append(mapping_lines(db, line, shown.mapping(db, mapping_id)))
+  }
+
+  found
 }
 
 fn mapping_lines(db: State, start: Line, mapping: Mapping) -> List<Line> {
+  proved require mapping.shows(db, mapping.id) and start.is_of_old(db, mapping.source.id)
+  proved require start.accepted_on is none and start.new_field == ""
+  claim result.size > 0 and every line in result { line.is_of_mapping(db, mapping.id) }
+  claim covers_mapping(result, db, mapping.id)
+
   var line = Line { ..start, note: mapping.note }
   if mapping.target is some(target) { line = line.with_target(db, target) }
   if mapping.status is :sent_back and mapping.objection is some(remark) {
@@ -105,4 +151,46 @@ fn Line.with_finding(self, finding: Finding) -> Line {
     accepted_on: time.date(remark.at),
     reason: remark.words,
   }
+}
+
+// ## What the claims mean
+
+spec fn Line.is_of_old(self, db: State, id: Str) -> Bool {
+  opaque
+  @old_field == terms.definition_of(db, id).name and @status == terms.status_of_field(db, id).label
+}
+
+spec fn Line.is_of_new(self, db: State, id: Str) -> Bool {
+  opaque
+  @new_field == terms.definition_of(db, id).name and @supply == terms.supply_of_field(db, id).label
+}
+
+spec fn Line.is_of_mapping(self, db: State, id: Str) -> Bool {
+  opaque
+  db.mappings.row(id) is some(mapping)
+    and @is_of_old(db, mapping.old_id)
+    and if mapping.new_id is some(new_id) { @is_of_new(db, new_id) } else { @new_field == "" }
+}
+
+// It spells out the loss, and has a date just if that's been accepted.
+spec fn Line.is_of_loss(self, db: State, mapping_id: Str, loss: Loss) -> Bool {
+  opaque
+  @is_of_mapping(db, mapping_id)
+    and @loss == loss_words.in_full(loss)
+    and (@accepted_on is not none) == terms.is_accepted(db, mapping_id, loss)
+}
+
+spec fn covers_mapping(lines: [Line], db: State, id: Str) -> Bool {
+  (any line in lines { line.is_of_mapping(db, id) }) and every loss in terms.flagged(db, id) {
+    any line in lines { line.is_of_loss(db, id, loss) }
+  }
+}
+
+spec fn covers_old_field(lines: [Line], db: State, old_id: Str) -> Bool {
+  (any line in lines { line.is_of_old(db, old_id) })
+    and every id in terms.mappings_from(db, old_id) { covers_mapping(lines, db, id) }
+}
+
+spec fn Line.has_a_true_status(self, db: State) -> Bool {
+  @old_field == "" or any id in terms.field_ids(db, :old) { @is_of_old(db, id) }
 }
