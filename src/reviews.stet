@@ -11,6 +11,7 @@ import ./shown
 import ./shown { Mapping }
 import ./standing
 import ./state { Acceptance, Objection, Remark, State }
+import ./terms
 
 export mutation accept(edit db: State, edit tx: Tx, seen: Seen<Mapping>, loss: Loss, words: Note) {
   access.permit(tx, :decide)
@@ -95,14 +96,40 @@ fn open_objection(db: State, id: Str) -> Objection {
 // ## When fields and mappings change
 
 // Call this after changing a field or a mapping. A lapsed acceptance has already stopped counting,
-// but one that lapsed because of a neighbor would count again if the neighbor changed back.
+// but one that lapsed because of a neighbor would count again if the neighbor changed back. So
+// State's rules refuse an edit that leaves one behind.
 pub fn cancel_lapsed(edit db: State, edit tx: Tx) {
-  for key in db.acceptances.all().keys() {
+  claim terms.none_has_lapsed(db)
+  claim terms.only_adds_history(old db, db, tx.user_id)
+  claim every key: (Text, Text) {
+    if (old db).acceptances.row(key) is some(was) and terms.counts(old db, key.0, was) {
+      db.acceptances.row(key) == was
+    } else {
+      db.acceptances.row(key) is none
+    }
+  }
+
+  keys = db.acceptances.all().keys()
+  for at, key in keys {
+    invariant identical(db.fields, (old db).fields) and identical(db.mappings, (old db).mappings)
+    invariant terms.only_adds_history(old db, db, tx.user_id)
+    invariant every other: (Text, Text) {
+      if (old db).acceptances.row(other) is some(was)
+          and (terms.counts(old db, other.0, was) or not keys[..at].has(other)) {
+        db.acceptances.row(other) == was
+      } else {
+        db.acceptances.row(other) is none
+      }
+    }
+
+    proof terms.counting_depends_on_fields_and_mappings(old db, db)
     acceptance = db.acceptances.get(key) else continue
-    if standing.still_counts(db, key.0, acceptance.loss) { continue }
+    if standing.still_counts(db, key.0, acceptance) { continue }
     db.acceptances.remove(key)
     history.record_mapping(edit db, edit tx, :canceled, key.0, loss_words.in_full(acceptance.loss))
   }
+
+  proof terms.counting_depends_on_fields_and_mappings(old db, db)
 }
 
 // Removes a mapping, with all that's been decided about it.

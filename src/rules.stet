@@ -51,6 +51,21 @@ pub State is saved_state.Stored {
       tx.keeps_rule("a loss is accepted for the mapping and fields as they are", not_in_advance)
     proved require kept_not_in_advance
 
+    // A neighbor can make any acceptance lapse, so an edit has them all tested. This isn't among
+    // the invariants, since a release that flags more has to start on what an older one saved.
+    is_edit = not fields.all_old_rows(before.fields, _ => false)
+      or not mappings.all_changes(before.mappings, (_, _, _) => false)
+    still_count = if is_edit {
+      after.has_no_lapsed_acceptance()
+    } else {
+      acceptances.all_changes(before.acceptances, (key, _, now) => {
+        if now is some(acceptance) { standing.still_counts(after, key.0, acceptance) } else { true }
+      })
+    }
+
+    kept_still_count = tx.keeps_rule("every saved acceptance still counts", still_count)
+    proved require kept_still_count
+
     in_turn = objections.all_changes(before.objections, (id, was, now) => {
       objection = now else return is_curator or not mappings.has(id)
       reply = objection.reply else return is_curator and objection.reason.author_id == tx.user_id
@@ -90,6 +105,16 @@ pub State is saved_state.Stored {
 // A revision is none before its row is added, and after it's removed.
 fn goes_up(was: Int?, now: Int?) -> Bool {
   if was is some(earlier) and now is some(later) { later > earlier } else { true }
+}
+
+fn State.has_no_lapsed_acceptance(self) -> Bool {
+  claim result == terms.none_has_lapsed(self)
+
+  for row in @acceptances.all() {
+    if not standing.still_counts(self, row.key().0, row.value()) { return false }
+  }
+
+  true
 }
 
 fn State.has_its_ends(self, mapping_id: Str) -> Bool {

@@ -10,6 +10,7 @@ import ./history
 import ./mappings
 import ./mappings { Proposal }
 import ./state { State }
+import ./terms
 
 const old_sheet: Str = embed "sample/old.csv"
 const new_sheet: Str = embed "sample/new.csv"
@@ -49,7 +50,9 @@ export mutation load(edit db: State, edit tx: Tx) {
 
   list_fields(edit db, edit tx, :old, old_sheet)
   list_fields(edit db, edit tx, :new, new_sheet)
-  for route in routes {
+  for at, route in routes {
+    invariant at == 0 or terms.none_has_lapsed(db)
+
     proposal = Proposal { new_id: route.to.map(name => id_of(db, :new, name)), note: route.note }
     old_id = id_of(db, :old, route.from)
     _ = mappings.insert(edit db, edit tx, old_id, proposal)

@@ -38,8 +38,10 @@ pub fn acceptance_of(db: State, mapping_id: Str, flagged: Loss) -> Acceptance? {
   if saved.loss == flagged and db.basis(mapping_id) == saved.basis { saved } else { none }
 }
 
-pub fn still_counts(db: State, mapping_id: Str, accepted: Loss) -> Bool {
-  acceptance_of(db, mapping_id, accepted) is not none and losses_of(db, mapping_id).has(accepted)
+pub fn still_counts(db: State, mapping_id: Str, acceptance: Acceptance) -> Bool {
+  claim result == terms.counts(db, mapping_id, acceptance)
+
+  db.basis(mapping_id) == acceptance.basis and losses_of(db, mapping_id).has(acceptance.loss)
 }
 
 pub fn is_sent_back(db: State, mapping_id: Str) -> Bool {

@@ -10,6 +10,7 @@ import ../share/deed { Deed }
 import ../share/definition { Definition, Note, Side }
 import ../share/loss { Loss }
 import ./roles { Role }
+import ./standing
 import ./terms
 
 pub type UserName = Text

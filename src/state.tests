@@ -9,11 +9,18 @@ fn mapping(old_id: Str, new_id: Text?) -> Mapping {
 
 fn remark(author_id: Str) -> Remark { Remark { author_id, at: Moment.epoch(), words: "" } }
 
+const first_revisions = Basis { mapping: 1, source: 1, target: 1 }
+
+fn acceptance(loss: Loss, author_id: Str, basis: Basis = first_revisions) -> Acceptance {
+  Acceptance { loss, basis, remark: remark(author_id) }
+}
+
 fn event(author_id: Str) -> Event {
   Event { deed: :sent_back, subject: "", detail: "", field_ids: [], remark: remark(author_id) }
 }
 
-// Maker feeds Artist, which Cora has sent back. Shelf has no mapping.
+// Maker feeds Artist, which Cora has sent back. Shelf has no mapping. Town and Region both feed
+// Place, and Cora has accepted that for Town.
 fn starting_state() -> State {
   var start = State {}
   start.fields.insert("maker", field(:old, "Maker"))
@@ -21,6 +28,12 @@ fn starting_state() -> State {
   start.fields.insert("artist", field(:new, "Artist"))
   start.mappings.insert("first", mapping("maker", "artist"))
   start.objections.insert("first", Objection { reason: remark("cora") })
+  start.fields.insert("town", field(:old, "Town"))
+  start.fields.insert("region", field(:old, "Region"))
+  start.fields.insert("place", field(:new, "Place"))
+  start.mappings.insert("from town", mapping("town", "place"))
+  start.mappings.insert("from region", mapping("region", "place"))
+  start.acceptances.insert(("from town", "mixed"), acceptance(:mixed(["Region"]), "cora"))
   start.events.insert("1", event("cora"))
   start
 }
@@ -67,16 +80,8 @@ test "each edit of a field or a mapping makes a new revision" {
   expect is_allowed(:developer, db => db.mappings.put("first", dropped)) == (revision == 2)
 }
 
-fn accept(
-  edit db: State,
-  author_id: Str,
-  basis: Basis = Basis { mapping: 1, source: 1, target: 1 },
-) {
-  db.acceptances.put(("first", "squeezed"), Acceptance {
-    loss: :squeezed,
-    basis,
-    remark: remark(author_id),
-  })
+fn accept(edit db: State, author_id: Str, basis: Basis = first_revisions) {
+  db.acceptances.put(("from region", "mixed"), acceptance(:mixed(["Town"]), author_id, basis))
 }
 
 test "only a curator accepts a loss, and in their own name" (role: Role) {
@@ -86,8 +91,34 @@ test "only a curator accepts a loss, and in their own name" (role: Role) {
 
 test "a loss is accepted for the mapping and fields as they are" {
   basis = Basis { mapping: each(1, 2), source: each(1, 2), target: some(each(1, 2)) }
-  expect is_allowed(:curator, db => accept(edit db, "ann", basis))
-    == (basis == Basis { mapping: 1, source: 1, target: 1 })
+  expect is_allowed(:curator, db => accept(edit db, "ann", basis)) == (basis == first_revisions)
+}
+
+test "only a loss that's flagged is accepted" {
+  loss = each(Loss.squeezed, Loss.mixed(["Town", "Shelf"]))
+  key = (Text("from region"), Text(loss.category().name))
+  expect not is_allowed(:curator, db => db.acceptances.put(key, acceptance(loss, "ann")))
+}
+
+type Upset = third_joins | neighbor_leaves | neighbor_is_renamed | source_is_edited | is_reworded
+
+fn upset_town(edit db: State, upset: Upset) {
+  match upset {
+    :third_joins => db.mappings.put("from shelf", mapping("shelf", "place"))
+    :neighbor_leaves => db.mappings.remove("from region")
+    :neighbor_is_renamed => db.fields.put("region", Field { ..field(:old, "Area"), revision: 2 })
+    :source_is_edited => db.fields.put("town", Field { ..field(:old, "City"), revision: 2 })
+    :is_reworded =>
+      db.mappings.put("from town", Mapping { ..mapping("town", "place"), revision: 2 })
+  }
+}
+
+test "an edit that makes an acceptance lapse has to remove it" {
+  (upset, is_removed) = (each(Upset.all), each(true, false))
+  expect is_removed == is_allowed(:developer, db => {
+    upset_town(edit db, upset)
+    if is_removed { db.acceptances.remove(("from town", "mixed")) }
+  })
 }
 
 fn object(edit db: State, curator_id: Str, replier_id: Str? = none) {

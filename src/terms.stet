@@ -5,7 +5,7 @@ import ../share/loss
 import ../share/loss { Loss }
 import ../share/status { Status }
 import ../share/supply { Supply }
-import ./state { State }
+import ./state { Acceptance, Basis, State }
 
 pub spec fn definition_of(db: State, id: Str) -> Definition {
   db.fields.row(id)?.definition else Definition { name: "(removed)" }
@@ -50,18 +50,43 @@ pub spec fn flagged(db: State, mapping_id: Str) -> List<Loss> {
   loss.losses(definition_of(db, mapping.old_id), definition_of(db, new_id), others)
 }
 
+// These are the revisions that the mapping and its fields have now.
+pub spec fn is_current(db: State, mapping_id: Str, basis: Basis) -> Bool {
+  db.mappings.row(mapping_id) is some(mapping)
+    and mapping.revision == basis.mapping
+    and db.fields.row(mapping.old_id)?.revision == basis.source
+    and if mapping.new_id is some(new_id) {
+      db.fields.row(new_id) is some(target) and basis.target == target.revision
+    } else {
+      basis.target is none
+    }
+}
+
 // A curator accepted this very loss, and neither the mapping nor its fields have changed since.
 pub spec fn is_accepted(db: State, mapping_id: Str, loss: Loss) -> Bool {
   db.acceptances.row((mapping_id, loss.category().name)) is some(accepted)
     and accepted.loss == loss
-    and db.mappings.row(mapping_id) is some(mapping)
-    and mapping.revision == accepted.basis.mapping
-    and db.fields.row(mapping.old_id)?.revision == accepted.basis.source
-    and if mapping.new_id is some(new_id) {
-      db.fields.row(new_id) is some(target) and accepted.basis.target == target.revision
-    } else {
-      accepted.basis.target is none
-    }
+    and is_current(db, mapping_id, accepted.basis)
+}
+
+// An acceptance that doesn't count has lapsed.
+pub spec fn counts(db: State, mapping_id: Str, acceptance: Acceptance) -> Bool {
+  is_current(db, mapping_id, acceptance.basis) and flagged(db, mapping_id).has(acceptance.loss)
+}
+
+pub proof fn counting_depends_on_fields_and_mappings(a: State, b: State) {
+  require identical(a.fields, b.fields) and identical(a.mappings, b.mappings)
+
+  claim every id: Text { flagged(a, id) == flagged(b, id) }
+  claim every id: Text {
+    every acceptance: Acceptance { counts(a, id, acceptance) == counts(b, id, acceptance) }
+  }
+}
+
+pub spec fn none_has_lapsed(db: State) -> Bool {
+  every key: (Text, Text) {
+    if db.acceptances.row(key) is some(acceptance) { counts(db, key.0, acceptance) }
+  }
 }
 
 pub spec fn awaits_reply(db: State, mapping_id: Str) -> Bool {
@@ -127,4 +152,12 @@ pub spec fn supply_of_field(db: State, new_id: Str) -> Supply {
   if may_be_blank(db, new_id) { return :patchy }
   if mappings_into(db, new_id).size > 0 { return :fed }
   if definition_of(db, new_id).default_value.is_blank() { :unused } else { :defaulted }
+}
+
+// The history has kept its entries, and any new ones are in this person's name.
+pub spec fn only_adds_history(before: State, after: State, user_id: Str) -> Bool {
+  every id: Text {
+    after.events.row(id) == before.events.row(id)
+      or (before.events.row(id) is none and after.events.row(id)?.remark.author_id == user_id)
+  }
 }
