@@ -8,6 +8,7 @@ import ./reviews
 import ./shown
 import ./shown { Field, Removal }
 import ./state { State }
+import ./terms
 
 export query list(_user: User, db: State, side: Side) -> List<Field> {
   db.field_ids(side).map(id => shown.field(db, id))
@@ -90,10 +91,14 @@ export mutation remove(edit db: State, edit tx: Tx, seen: Seen<Removal>) {
 pub fn discard(edit db: State, edit tx: Tx, ids: [Text]) {
   for id in ids {
     invariant only_removes(old db, db)
+    invariant if terms.is_sound(old db) { terms.is_sound(db) }
 
     mapping_ids = db.mappings_touching(id)
-    for mapping_id in mapping_ids {
-      invariant only_removes(old db, db)
+    spec start = db
+    for at, mapping_id in mapping_ids {
+      invariant only_removes(old db, db) and only_removes(start, db)
+      invariant if terms.is_sound(old db) { terms.is_sound(db) }
+      invariant every done in mapping_ids[..at] { db.mappings.row(done) is none }
 
       reviews.discard_mapping(edit db, edit tx, mapping_id)
     }

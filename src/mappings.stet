@@ -62,6 +62,14 @@ export query foresee(_user: User, db: State, old_id: Text, new_id: Text) -> List
 
 // Says what's wrong with saving this proposal under `id`, if anything is.
 fn check(db: State, id: Str, old_id: Str, proposal: Proposal) {
+  claim if succeeds {
+    every other_id: Text {
+      if other_id != id and db.mappings.row(other_id) is some(other) and other.old_id == old_id {
+        other.new_id is not none and proposal.new_id is not none and other.new_id != proposal.new_id
+      }
+    }
+  }
+
   _ = access.field(db, :old, old_id)
 
   other_targets = db.mappings_from(old_id)

@@ -141,5 +141,19 @@ pub fn discard_mapping(edit db: State, edit tx: Tx, id: Str) {
 }
 
 fn remove_acceptances(edit db: State, mapping_id: Str) {
-  for key in db.acceptances.all().under(mapping_id).keys() { db.acceptances.remove(key) }
+  claim every key: (Text, Text) {
+    db.acceptances.row(key)
+      == if key.0 == mapping_id { none } else { (old db).acceptances.row(key) }
+  }
+
+  keys = db.acceptances.all().under(mapping_id).keys()
+  prove every key in keys { key.0 == mapping_id }
+  for at, key in keys {
+    invariant every other: (Text, Text) {
+      db.acceptances.row(other)
+        == if keys[..at].has(other) { none } else { (old db).acceptances.row(other) }
+    }
+
+    db.acceptances.remove(key)
+  }
 }

@@ -66,6 +66,13 @@ pub State is saved_state.Stored {
     kept_still_count = tx.keeps_rule("every saved acceptance still counts", still_count)
     proved require kept_still_count
 
+    not_lost = acceptances.all_changes(before.acceptances, (key, was, _) => {
+      acceptance = was else return true
+      is_curator or (is_developer and not standing.still_counts(after, key.0, acceptance))
+    })
+
+    tx.guard_rule("only a curator takes back an acceptance that hasn't lapsed", not_lost)
+
     in_turn = objections.all_changes(before.objections, (id, was, now) => {
       objection = now else return is_curator or not mappings.has(id)
       reply = objection.reply else return is_curator and objection.reason.author_id == tx.user_id
@@ -81,11 +88,18 @@ pub State is saved_state.Stored {
     kept_only_added =
       tx.keeps_rule("the history is only added to, and in one's own name", only_added)
     proved require kept_only_added
+
+    // No mutation ever trips the invariants' guards, which are below.
+    if not tx.skips_proof {
+      proved require if terms.is_sound(before) { terms.mappings_have_ends(after) }
+      proved require if terms.is_sound(before) { terms.mappings_agree(after) }
+      proved require if terms.is_sound(before) { terms.decisions_have_mappings(after) }
+    }
   }
 
   // These are true of all the rows, and a release tests them on the rows that it starts with.
   fn invariants(before: State, after: State, edit checks: saved_state.Checks) {
-    State { fields, mappings, .. } = after
+    State { fields, mappings, acceptances, objections, .. } = after
 
     have_ends = mappings.all_changes(before.mappings, (id, _, _) => after.has_its_ends(id))
       and fields.all_changes(before.fields, (id, _, _) => {
@@ -94,11 +108,41 @@ pub State is saved_state.Stored {
 
     checks.guard_rule("a mapping goes from an old field to a new one", have_ends)
 
-    are_consistent = mappings.all_changes(before.mappings, (_, _, saved) => {
-      if saved is some(mapping) { after.has_consistent_mappings(mapping.old_id) } else { true }
-    })
+    // At a start the two branches do the same, and the proof below can only follow the first.
+    are_consistent = if before.mappings.size() == 0 {
+      after.has_only_consistent_mappings()
+    } else {
+      mappings.all_changes(before.mappings, (id, _, _) => after.is_consistent(id))
+    }
 
     checks.guard_rule("no field is mapped twice to one place, or also left behind", are_consistent)
+
+    have_mappings = acceptances.all_changes(
+      before.acceptances,
+      (key, _, now) => now is none or mappings.has(key.0),
+    )
+      and objections.all_changes(before.objections, (id, _, now) => now is none or mappings.has(id))
+      and mappings.all_changes(before.mappings, (id, _, now) => {
+        now is not none or not (after.has_acceptances(id) or objections.has(id))
+      })
+
+    checks.guard_rule("no decision outlives its mapping", have_mappings)
+
+    not_both = acceptances.all_changes(
+      before.acceptances,
+      (key, _, now) => now is none or not standing.is_sent_back(after, key.0),
+    )
+      and objections.all_changes(before.objections, (id, _, _) => {
+        not (standing.is_sent_back(after, id) and after.has_acceptances(id))
+      })
+
+    checks.guard_rule("a mapping that's sent back has no acceptance", not_both)
+
+    // Those guards miss nothing, so a release only starts on rows that are sound.
+    spec all_hold = have_ends and are_consistent and have_mappings and not_both
+    proved require if terms.is_sound(before) and checks.have_passed() and all_hold {
+      terms.is_sound(after)
+    }
   }
 }
 
@@ -117,13 +161,35 @@ fn State.has_no_lapsed_acceptance(self) -> Bool {
   true
 }
 
+fn State.has_acceptances(self, mapping_id: Str) -> Bool {
+  claim result or every category: Text { @acceptances.row((mapping_id, category)) is none }
+
+  not @acceptances.all().under(mapping_id).keys().is_empty()
+}
+
 fn State.has_its_ends(self, mapping_id: Str) -> Bool {
+  claim result == terms.has_ends(self, mapping_id)
+
   mapping = @mappings.get(mapping_id) else return true
   if mapping.new_id is some(new_id) and not @has_field(:new, new_id) { return false }
   @has_field(:old, mapping.old_id)
 }
 
-fn State.has_consistent_mappings(self, old_id: Str) -> Bool {
-  targets = @mappings.all_with_key(it => it.source, old_id).map(row => row.value().new_id)
+fn State.has_only_consistent_mappings(self) -> Bool {
+  claim if result { terms.mappings_agree(self) }
+
+  for id in @mappings.all().keys() {
+    if not @is_consistent(id) { return false }
+  }
+
+  true
+}
+
+// Compares a mapping with the others from its old field.
+fn State.is_consistent(self, mapping_id: Str) -> Bool {
+  claim if result { terms.agrees_with_all(self, mapping_id) }
+
+  mapping = @mappings.get(mapping_id) else return true
+  targets = @mappings_from(mapping.old_id).map(id => copy @mapping(id).new_id)
   Set.of(targets).size == targets.size and (targets.size <= 1 or not targets.has(none))
 }

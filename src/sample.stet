@@ -52,6 +52,7 @@ export mutation load(edit db: State, edit tx: Tx) {
   list_fields(edit db, edit tx, :new, new_sheet)
   for at, route in routes {
     invariant at == 0 or terms.none_has_lapsed(db)
+    invariant if terms.is_sound(old db) { terms.mappings_agree(db) }
 
     proposal = Proposal { new_id: route.to.map(name => id_of(db, :new, name)), note: route.note }
     old_id = id_of(db, :old, route.from)

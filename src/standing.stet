@@ -45,6 +45,8 @@ pub fn still_counts(db: State, mapping_id: Str, acceptance: Acceptance) -> Bool 
 }
 
 pub fn is_sent_back(db: State, mapping_id: Str) -> Bool {
+  claim result == terms.awaits_reply(db, mapping_id)
+
   db.objections.get(mapping_id) is some(objection) and objection.reply is none
 }
 

@@ -23,7 +23,8 @@ fn event(author_id: Str) -> Event {
 // Place, and Cora has accepted that for Town.
 fn starting_state() -> State {
   var start = State {}
-  start.fields.insert("maker", field(:old, "Maker"))
+  maker = Definition { name: "Maker", is_repeating: true }
+  start.fields.insert("maker", Field { side: :old, definition: maker })
   start.fields.insert("shelf", field(:old, "Shelf"))
   start.fields.insert("artist", field(:new, "Artist"))
   start.mappings.insert("first", mapping("maker", "artist"))
@@ -52,12 +53,17 @@ test "only an admin can set someone else's name" (role: Role) {
   expect is_allowed(role, db => db.names.put("bo", "Bo")) == (role is :admin)
 }
 
+fn discard_first(edit db: State) {
+  db.mappings.remove("first")
+  db.objections.remove("first")
+}
+
 test "only a developer changes a field or a mapping" (role: Role) {
   is_developer = role is :developer | :admin
   expect is_allowed(role, db => db.fields.put("title", field(:old, "Title"))) == is_developer
   expect is_allowed(role, db => db.fields.remove("shelf")) == is_developer
   expect is_allowed(role, db => db.mappings.put("second", mapping("shelf", none))) == is_developer
-  expect is_allowed(role, db => db.mappings.remove("first")) == is_developer
+  expect is_allowed(role, db => discard_first(edit db)) == is_developer
 }
 
 test "a mapping goes from an old field to a new one" {
@@ -118,6 +124,31 @@ test "an edit that makes an acceptance lapse has to remove it" {
   expect is_removed == is_allowed(:developer, db => {
     upset_town(edit db, upset)
     if is_removed { db.acceptances.remove(("from town", "mixed")) }
+  })
+}
+
+test "only a curator takes back an acceptance that hasn't lapsed" (role: Role) {
+  expect is_allowed(role, db => db.acceptances.remove(("from town", "mixed"))) == (role is :curator)
+}
+
+test "no decision outlives its mapping" {
+  expect not is_allowed(:developer, db => db.mappings.remove(each("first", "from town")))
+  expect not is_allowed(:curator, db => db.objections.put("gone", Objection {
+    reason: remark("ann"),
+  }))
+}
+
+test "a mapping that's sent back has no acceptance" {
+  is_removed = each(true, false)
+  expect is_removed == is_allowed(:curator, db => {
+    db.objections.put("from town", Objection { reason: remark("ann") })
+    if is_removed { db.acceptances.remove(("from town", "mixed")) }
+  })
+
+  // Maker's one loss can be accepted once the objection has gone.
+  expect is_removed == is_allowed(:curator, db => {
+    db.acceptances.put(("first", "squeezed"), acceptance(:squeezed, "ann"))
+    if is_removed { db.objections.remove("first") }
   })
 }
 
