@@ -33,6 +33,8 @@ export mutation add_many(
   access.permit(tx, :propose)
   var ids = List<Text>()
   for definition in definitions {
+    invariant every id: Text { db.fields.row(id) == (old db).fields.row(id) or ids.has(id) }
+
     if db.field_named(side, definition.name) is none {
       ids.push(insert(edit db, edit tx, side, definition))
     }
@@ -90,13 +92,15 @@ export mutation remove(edit db: State, edit tx: Tx, seen: Seen<Removal>) {
 
 pub fn discard(edit db: State, edit tx: Tx, ids: [Text]) {
   for id in ids {
-    invariant only_removes(old db, db)
+    invariant only_removes(old db, db) and terms.is_recorded(old db, db)
+    invariant terms.only_adds_history(old db, db, tx.user_id)
     invariant if terms.is_sound(old db) { terms.is_sound(db) }
 
     mapping_ids = db.mappings_touching(id)
     spec start = db
     for at, mapping_id in mapping_ids {
       invariant only_removes(old db, db) and only_removes(start, db)
+      invariant terms.only_adds_history(old db, db, tx.user_id) and terms.is_recorded(old db, db)
       invariant if terms.is_sound(old db) { terms.is_sound(db) }
       invariant every done in mapping_ids[..at] { db.mappings.row(done) is none }
 

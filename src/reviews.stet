@@ -100,7 +100,7 @@ fn open_objection(db: State, id: Str) -> Objection {
 // State's rules refuse an edit that leaves one behind.
 pub fn cancel_lapsed(edit db: State, edit tx: Tx) {
   claim terms.none_has_lapsed(db)
-  claim terms.only_adds_history(old db, db, tx.user_id)
+  claim terms.only_adds_history(old db, db, tx.user_id) and terms.is_recorded(old db, db)
   claim every key: (Text, Text) {
     if (old db).acceptances.row(key) is some(was) and terms.counts(old db, key.0, was) {
       db.acceptances.row(key) == was
@@ -112,7 +112,7 @@ pub fn cancel_lapsed(edit db: State, edit tx: Tx) {
   keys = db.acceptances.all().keys()
   for at, key in keys {
     invariant identical(db.fields, (old db).fields) and identical(db.mappings, (old db).mappings)
-    invariant terms.only_adds_history(old db, db, tx.user_id)
+    invariant terms.only_adds_history(old db, db, tx.user_id) and terms.is_recorded(old db, db)
     invariant every other: (Text, Text) {
       if (old db).acceptances.row(other) is some(was)
           and (terms.counts(old db, other.0, was) or not keys[..at].has(other)) {

@@ -89,8 +89,11 @@ pub State is saved_state.Stored {
       tx.keeps_rule("the history is only added to, and in one's own name", only_added)
     proved require kept_only_added
 
-    // No mutation ever trips the invariants' guards, which are below.
+    // These are only proved, so package.stet lets nobody skip a proof.
     if not tx.skips_proof {
+      proved require terms.is_recorded(before, after)
+
+      // No mutation ever trips the invariants' guards, which are below.
       proved require if terms.is_sound(before) { terms.mappings_have_ends(after) }
       proved require if terms.is_sound(before) { terms.mappings_agree(after) }
       proved require if terms.is_sound(before) { terms.decisions_have_mappings(after) }

@@ -52,11 +52,14 @@ export mutation load(edit db: State, edit tx: Tx) {
   list_fields(edit db, edit tx, :new, new_sheet)
   for at, route in routes {
     invariant at == 0 or terms.none_has_lapsed(db)
+    invariant terms.only_adds_history(old db, db, tx.user_id) and terms.is_recorded(old db, db)
     invariant if terms.is_sound(old db) { terms.mappings_agree(db) }
 
     proposal = Proposal { new_id: route.to.map(name => id_of(db, :new, name)), note: route.note }
     old_id = id_of(db, :old, route.from)
+    spec start = db
     _ = mappings.insert(edit db, edit tx, old_id, proposal)
+    proof terms.two_recorded_steps_are_recorded(old db, start, db, tx.user_id)
   }
 }
 
@@ -71,6 +74,8 @@ fn list_fields(edit db: State, edit tx: Tx, side: Side, sheet: Str) {
   definitions = field_sheet.read(sheet, side) catch _ { panic("the sample is well formed") }
   var ids = List<Text>()
   for definition in definitions {
+    invariant every id: Text { db.fields.row(id) == (old db).fields.row(id) or ids.has(id) }
+
     ids.push(catalog.insert(edit db, edit tx, side, definition, is_sample: true))
   }
 

@@ -154,12 +154,46 @@ pub spec fn supply_of_field(db: State, new_id: Str) -> Supply {
   if definition_of(db, new_id).default_value.is_blank() { :unused } else { :defaulted }
 }
 
+// ## The history
+
 // The history has kept its entries, and any new ones are in this person's name.
 pub spec fn only_adds_history(before: State, after: State, user_id: Str) -> Bool {
   every id: Text {
     after.events.row(id) == before.events.row(id)
       or (before.events.row(id) is none and after.events.row(id)?.remark.author_id == user_id)
   }
+}
+
+// The history has a new entry about this field.
+pub spec fn is_noted(before: State, after: State, field_id: Str) -> Bool {
+  any id: Text {
+    before.events.row(id) is none and after.events.row(id) is some(event) and event.field_ids.has(field_id)
+  }
+}
+
+spec fn is_mapping_noted(before: State, after: State, id: Str) -> Bool {
+  (if before.mappings.row(id) is some(was) { is_noted(before, after, was.old_id) })
+    and if after.mappings.row(id) is some(now) { is_noted(before, after, now.old_id) }
+}
+
+// Each field, mapping and decision that differs has a new entry, in the history of the field that
+// it's about. For a mapping or a decision, that's the old field.
+pub spec fn is_recorded(before: State, after: State) -> Bool {
+  (every id: Text { after.fields.row(id) == before.fields.row(id) or is_noted(before, after, id) })
+    and (every id: Text {
+      (after.mappings.row(id) == before.mappings.row(id) and after.objections.row(id) == before.objections.row(id))
+        or is_mapping_noted(before, after, id)
+    })
+    and every key: (Text, Text) {
+      after.acceptances.row(key) == before.acceptances.row(key) or is_mapping_noted(before, after, key.0)
+    }
+}
+
+pub proof fn two_recorded_steps_are_recorded(a: State, b: State, c: State, user_id: Str) {
+  require only_adds_history(a, b, user_id) and is_recorded(a, b)
+  require only_adds_history(b, c, user_id) and is_recorded(b, c)
+
+  claim is_recorded(a, c)
 }
 
 // ## Sound rows
