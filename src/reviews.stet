@@ -7,6 +7,7 @@ import ../share/loss { Loss }
 import ../share/loss_words
 import ./access
 import ./history
+import ./roles { Role }
 import ./shown
 import ./shown { Mapping }
 import ./standing
@@ -14,6 +15,26 @@ import ./state { Acceptance, Objection, Remark, State }
 import ./terms
 
 export mutation accept(edit db: State, edit tx: Tx, seen: Seen<Mapping>, loss: Loss, words: Note) {
+  spec screen = seen.value
+  spec key = (screen.id, Text(loss.category().name))
+
+  // The curator's screen was up to date and had this loss, and nothing else is accepted with it.
+  claim if succeeds {
+    screen.shows(old db, screen.id)
+      and screen.findings.any(finding => finding.loss == loss)
+      and terms.is_accepted(db, screen.id, loss)
+      and db.acceptances.differs_only_at((old db).acceptances, key)
+  }
+
+  // A curator whose screen is up to date can accept any loss that's open on it.
+  claim if (old tx).role == Role.curator.rank()
+      and (old db).mappings.row(screen.id) is not none
+      and screen == shown.mapping(old db, screen.id)
+      and screen.status is not :sent_back
+      and screen.findings.any(finding => finding.loss == loss and finding.acceptance is none) {
+    succeeds
+  }
+
   access.permit(tx, :decide)
   id = shown.unchanged_id(db, seen)
   check_not_sent_back(db, id)
@@ -26,12 +47,7 @@ export mutation accept(edit db: State, edit tx: Tx, seen: Seen<Mapping>, loss: L
   }
 
   basis = db.basis(id) else panic("the mapping has just been shown")
-  db.acceptances.put((id, loss.category().name), Acceptance {
-    loss,
-    basis,
-    remark: Remark(tx, words),
-  })
-
+  db.acceptances.put((id, loss.category().name), Acceptance(loss, basis, Remark(tx, words)))
   history.record_mapping(edit db, edit tx, :accepted, id, loss_words.in_full(loss), words)
 }
 

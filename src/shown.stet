@@ -116,6 +116,8 @@ fn outcome(db: State, new_id: Str) -> List<Cut> {
 
 // Returns the mapping's id, or refuses if anything that was shown of it has changed since.
 pub fn unchanged_id(db: State, seen: Seen<Mapping>) -> Text {
+  claim if succeeds { result == seen.value.id and seen.value.shows(db, result) }
+
   id = seen.value.id
   _ = access.mapping(db, id)
   seen.check_unchanged(mapping(db, id))

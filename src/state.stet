@@ -53,7 +53,18 @@ pub fn Remark.new(tx: saved_state.Tx, words: Note) -> Remark {
 // ones that it was given for, so any edit cancels it, even by code that forgets to.
 pub data Basis { mapping: Int, source: Int, target: Int? }
 
-pub data Acceptance { loss: Loss, basis: Basis, remark: Remark }
+// Its fields are read-only, so that main.stet can say who may make one.
+pub type Acceptance {
+  pub readonly loss: Loss,
+  pub readonly basis: Basis,
+  pub readonly remark: Remark,
+}
+
+pub Acceptance is store.Row
+
+pub fn Acceptance.new(loss: Loss, basis: Basis, remark: Remark) -> Acceptance {
+  Acceptance { loss, basis, remark }
+}
 
 // Why a curator sent a mapping back. It stays sent back until a developer gives a `reply`.
 pub data Objection { reason: Remark, reply: Remark? = none }

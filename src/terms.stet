@@ -167,7 +167,9 @@ pub spec fn only_adds_history(before: State, after: State, user_id: Str) -> Bool
 // The history has a new entry about this field.
 pub spec fn is_noted(before: State, after: State, field_id: Str) -> Bool {
   any id: Text {
-    before.events.row(id) is none and after.events.row(id) is some(event) and event.field_ids.has(field_id)
+    before.events.row(id) is none
+      and after.events.row(id) is some(event)
+      and event.field_ids.has(field_id)
   }
 }
 
@@ -179,13 +181,17 @@ spec fn is_mapping_noted(before: State, after: State, id: Str) -> Bool {
 // Each field, mapping and decision that differs has a new entry, in the history of the field that
 // it's about. For a mapping or a decision, that's the old field.
 pub spec fn is_recorded(before: State, after: State) -> Bool {
-  (every id: Text { after.fields.row(id) == before.fields.row(id) or is_noted(before, after, id) })
+  (every id: Text {
+    after.fields.row(id) == before.fields.row(id) or is_noted(before, after, id)
+  })
     and (every id: Text {
-      (after.mappings.row(id) == before.mappings.row(id) and after.objections.row(id) == before.objections.row(id))
+      (after.mappings.row(id) == before.mappings.row(id)
+          and after.objections.row(id) == before.objections.row(id))
         or is_mapping_noted(before, after, id)
     })
     and every key: (Text, Text) {
-      after.acceptances.row(key) == before.acceptances.row(key) or is_mapping_noted(before, after, key.0)
+      after.acceptances.row(key) == before.acceptances.row(key)
+        or is_mapping_noted(before, after, key.0)
     }
 }
 
