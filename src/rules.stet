@@ -51,20 +51,17 @@ pub State is saved_state.Stored {
       tx.keeps_rule("a loss is accepted for the mapping and fields as they are", not_in_advance)
     proved require kept_not_in_advance
 
-    // A neighbor can make any acceptance lapse, so an edit has them all tested. This isn't among
-    // the invariants, since a release that flags more has to start on what an older one saved.
-    is_edit = not fields.all_old_rows(before.fields, _ => false)
-      or not mappings.all_changes(before.mappings, (_, _, _) => false)
-    still_count = if is_edit {
-      after.has_no_lapsed_acceptance()
-    } else {
-      acceptances.all_changes(before.acceptances, (key, _, now) => {
-        if now is some(acceptance) { standing.still_counts(after, key.0, acceptance) } else { true }
-      })
-    }
+    // This isn't among the invariants, since a release that flags more has to start on what an
+    // older one saved. To stay quick it only looks near an edit, and a proof below covers the rest.
+    new_ones_count = acceptances.all_changes(before.acceptances, (key, _, now) => {
+      if now is some(acceptance) { standing.still_counts(after, key.0, acceptance) } else { true }
+    })
 
-    kept_still_count = tx.keeps_rule("every saved acceptance still counts", still_count)
-    proved require kept_still_count
+    kept_new_ones_count = tx.keeps_rule("only a loss that's flagged is accepted", new_ones_count)
+    proved require kept_new_ones_count
+
+    none_lapsed = after.near_edits(before).all(id => not after.has_lapsed_acceptance(id))
+    tx.guard_rule("every saved acceptance still counts", none_lapsed)
 
     not_lost = acceptances.all_changes(before.acceptances, (key, was, _) => {
       acceptance = was else return true
@@ -92,6 +89,7 @@ pub State is saved_state.Stored {
     // These are only proved, so package.stet lets nobody skip a proof.
     if not tx.skips_proof {
       proved require terms.is_recorded(before, after)
+      proved require terms.is_no_edit(before, after) or terms.none_has_lapsed(after)
 
       // No mutation ever trips the invariants' guards, which are below.
       proved require if terms.is_sound(before) { terms.mappings_have_ends(after) }
@@ -154,14 +152,34 @@ fn goes_up(was: Int?, now: Int?) -> Bool {
   if was is some(earlier) and now is some(later) { later > earlier } else { true }
 }
 
-fn State.has_no_lapsed_acceptance(self) -> Bool {
-  claim result == terms.none_has_lapsed(self)
+// The mappings that this change has edited, or whose fields it has, and their neighbors.
+fn State.near_edits(self, before: State) -> List<Text> {
+  var near = Set<Text>(), homes = Set<Text>()
+  _ = @fields.all_changes(before.fields, (id, _, _) => {
+    for mapping_id in @mappings_touching(id) { _ = near.add(mapping_id) }
+    true
+  })
 
-  for row in @acceptances.all() {
-    if not standing.still_counts(self, row.key().0, row.value()) { return false }
+  _ = @mappings.all_changes(before.mappings, (id, was, _) => {
+    _ = near.add(id)
+    if was?.new_id is some(new_id) { _ = homes.add(new_id) }
+    true
+  })
+
+  for id in near {
+    if @mappings.get(id)?.new_id is some(new_id) { _ = homes.add(new_id) }
   }
 
-  true
+  for new_id in homes {
+    for id in @mappings_into(new_id) { _ = near.add(id) }
+  }
+
+  near.into_list()
+}
+
+fn State.has_lapsed_acceptance(self, mapping_id: Str) -> Bool {
+  saved = @acceptances.all().under(mapping_id).values()
+  saved.any(acceptance => not standing.still_counts(self, mapping_id, acceptance))
 }
 
 fn State.has_acceptances(self, mapping_id: Str) -> Bool {

@@ -106,7 +106,13 @@ test "only a loss that's flagged is accepted" {
   expect not is_allowed(:curator, db => db.acceptances.put(key, acceptance(loss, "ann")))
 }
 
-type Upset = third_joins | neighbor_leaves | neighbor_is_renamed | source_is_edited | is_reworded
+type Upset =
+  | third_joins
+  | neighbor_leaves
+  | neighbor_is_renamed
+  | source_is_edited
+  | home_is_edited
+  | is_reworded
 
 fn upset_town(edit db: State, upset: Upset) {
   match upset {
@@ -114,6 +120,7 @@ fn upset_town(edit db: State, upset: Upset) {
     :neighbor_leaves => db.mappings.remove("from region")
     :neighbor_is_renamed => db.fields.put("region", Field { ..field(:old, "Area"), revision: 2 })
     :source_is_edited => db.fields.put("town", Field { ..field(:old, "City"), revision: 2 })
+    :home_is_edited => db.fields.put("place", Field { ..field(:new, "Origin"), revision: 2 })
     :is_reworded =>
       db.mappings.put("from town", Mapping { ..mapping("town", "place"), revision: 2 })
   }

@@ -89,6 +89,41 @@ pub spec fn none_has_lapsed(db: State) -> Bool {
   }
 }
 
+// Fields may have been listed, but none has been edited or removed, and no mapping has changed.
+pub spec fn is_no_edit(before: State, after: State) -> Bool {
+  after.mappings.entries() == before.mappings.entries() and every id: Text {
+    after.mappings.row(id) == before.mappings.row(id)
+      and (before.fields.row(id) is none or after.fields.row(id) == before.fields.row(id))
+  }
+}
+
+pub proof fn only_an_edit_makes_an_acceptance_lapse(
+  before: State,
+  after: State,
+  id: Str,
+  acceptance: Acceptance,
+) {
+  require mappings_have_ends(before) and is_no_edit(before, after)
+
+  claim if counts(before, id, acceptance) { counts(after, id, acceptance) }
+
+  prove has_ends(before, id)
+
+  if before.mappings.row(id) is some(mapping) and mapping.new_id is some(new_id) {
+    prove mappings_into(after, new_id) == mappings_into(before, new_id)
+    prove feeder_ids(after, new_id) == feeder_ids(before, new_id)
+    prove every other_id in mappings_into(before, new_id) {
+      has_ends(before, other_id) and before.mappings.row(other_id) is not none
+    }
+
+    prove every old_id in feeder_ids(before, new_id) {
+      definition_of(after, old_id) == definition_of(before, old_id)
+    }
+
+    prove neighbors(after, mapping.old_id, new_id) == neighbors(before, mapping.old_id, new_id)
+  }
+}
+
 pub spec fn awaits_reply(db: State, mapping_id: Str) -> Bool {
   db.objections.row(mapping_id) is some(objection) and objection.reply is none
 }
