@@ -1,141 +1,347 @@
-// Plays long runs of edits and decisions on the real server, and compares each old field's status
-// with a plain model that clears a flag wherever the server compares revisions.
+// Plays long runs of edits and decisions on the real server, and compares what people are sent with
+// a plain model. That's written from NOTES.md, and forgets an acceptance wherever the server
+// compares revisions.
 import calls { Edit, Seen }
 import random
+import test_tabs { css }
 import server/scenarios { TestClient }
-import ../share/definition { Length, Side }
-import ./helpers { add_text, curator, developer, edit_field, map_to }
+import ../share/deed { Deed }
+import ../share/definition { FieldName, Kind, Length, Note, Side }
+import ./catalog
+import ./helpers { curator, developer, edit_field }
+import ./history
 import ./main { play }
 import ./mappings { Proposal }
 import ./reviews
 import ./shown
 import ./worksheet
 
-// Fields are numbered, with the old ones first. Each new one holds several values, so a mapping can
-// only be shortened or mixed.
+// ## The model
+
+// Fields are numbered, with the old ones first. Each is text or a date.
 const old_count = 3
 const field_count = 5
 
-data Route {
-  from: Int,
-  to: Int,
-  may_shorten: Bool = false,
-  may_mix: Bool = false,
-  is_sent_back: Bool = false,
+// Two short values fit in a long one with nothing to spare.
+const lengths: List<Length?> = [10, 22, none]
+
+fn side_of(field: Int) -> Side {
+  if field < old_count { :old } else { :new }
 }
 
-type Model { lengths: List<Length> = List.filled(field_count, 10), routes: List<Route> = [] }
+fn room_in(field: Definition) -> Int? {
+  if field.kind is :date { return 10 }
+  try field.length
+}
+
+// `accepted` has losses in the words of `Model.losses`.
+data Route { id: Text, from: Int, to: Int?, accepted: List<Text> = [], is_sent_back: Bool = false }
+
+// `deeds` are those that the latest step should have put in the history.
+type Model { fields: List<Definition>, routes: List<Route> = [], deeds: List<Deed> = [] }
+
+fn Model.losses(self, route: Route) -> List<Text> {
+  to = route.to else return ["dropped"]
+  (source, target) = (@fields[route.from], @fields[to])
+  others = @routes.filter(it => it.to == to and it.id != route.id).map(it => copy @fields[it.from])
+  var losses = List<Text>()
+  if source.kind is :text and target.kind is :date { losses.push("converted") }
+  if source.is_repeating and not target.is_repeating { losses.push("squeezed") }
+
+  var needed = room_in(source)
+  is_shared = others.size > 0 and not target.is_repeating
+  if is_shared {
+    sharers = others + [copy source]
+    is_endless = sharers.any(it => it.is_repeating or room_in(it) is none)
+    needed = if is_endless { none } else { sharers.sum(it => (room_in(it) else 0) + 2) - 2 }
+  }
+
+  if (is_shared or target.kind is :text) and room_in(target) is some(room) {
+    if (needed else room + 1) > room { losses.push("shortened {needed else 0} {is_shared}") }
+  }
+
+  if others.size > 0 {
+    losses.push("mixed {others.map(it => Text(it.name)).join(" ")}")
+  }
+
+  losses
+}
+
+fn Model.route_status(self, route: Route) -> Status {
+  if route.is_sent_back { return :sent_back }
+  if @losses(route).is_empty() { return :lossless }
+  if @losses(route).all(it => route.accepted.has(it)) { :accepted } else { :awaiting }
+}
 
 fn Model.status(self, from: Int) -> Status {
-  routes = @routes.filter(route => route.from == from)
-  if routes.is_empty() { return :unmapped }
-  if routes.any(route => route.is_sent_back) { return :sent_back }
-  if routes.any(it => (@shortens(it) and not it.may_shorten) or (@mixes(it) and not it.may_mix)) {
-    return :awaiting
+  statuses = @routes.filter(route => route.from == from).map(route => @route_status(route))
+  for worst in [Status.sent_back, :awaiting, :accepted, :lossless] {
+    if statuses.has(worst) { return worst }
   }
 
-  if routes.any(route => @shortens(route) or @mixes(route)) { :accepted } else { :lossless }
+  :unmapped
 }
 
-fn Model.shortens(self, route: Route) -> Bool { @lengths[route.from] > @lengths[route.to] }
+fn Model.supply(self, to: Int) -> Supply {
+  sources = @routes.filter(route => route.to == to).map(route => copy @fields[route.from])
+  target = @fields[to]
+  if not target.is_required {
+    return if sources.is_empty() { :unused } else { :fed }
+  }
 
-fn Model.mixes(self, route: Route) -> Bool { @routes.count(other => other.to == route.to) > 1 }
+  if sources.is_empty() { return :unfilled }
+  is_sure = sources.any(it => it.is_required and (target.kind is :text or it.kind is :date))
+  if is_sure { :fed } else { :patchy }
+}
 
-fn Model.cancel_mixing(edit self, to: Int) {
-  for edit route in @routes {
-    if route.to == to { route.may_mix = false }
+fn Model.may_route(self, id: Str, from: Int, to: Int?) -> Bool {
+  siblings = @routes.filter(route => route.from == from and route.id != id)
+  siblings.all(route => route.to is not none and to is not none and route.to != to)
+}
+
+// Cancels the acceptances of the routes that were edited, and any whose loss has changed.
+fn Model.cancel(edit self, was_edited: fn(Route) -> Bool) {
+  for at in 0..@routes.size {
+    losses = if was_edited(@routes[at]) { List<Text>() } else { @losses(@routes[at]) }
+    for _ in 0..@routes[at].accepted.count(it => not losses.has(it)) { @deeds.push(:canceled) }
+    @routes[at].accepted.retain(it => losses.has(it))
   }
 }
 
-fn Route.cancel(edit self) { (@may_shorten, @may_mix) = (false, false) }
+// ## Steps, which are taken on the server and in the model
 
-type Run { dev: TestClient, cora: TestClient, ids: List<Text>, model: Model = Model {} }
+type Run { dev: TestClient, cora: TestClient, ids: List<Text>, model: Model, last_entry: Text = "" }
 
-fn Run.resize(edit self, field: Int) {
-  length: Length = if @model.lengths[field] == 10 { 20 } else { 10 }
-  side: Side = if field < old_count { :old } else { :new }
-  edit_field(@dev, side, @ids[field], definition => { definition.length = length })
-  @model.lengths[field] = length
-  for edit route in @model.routes {
-    if route.from == field or route.to == field { route.cancel() }
+fn Run.change_field(edit self, field: Int, choice: Int) {
+  var changed = copy @model.fields[field]
+  match choice {
+    0 => changed.name = FieldName.of("{changed.name}x") else never
+    1 => changed.is_required = not changed.is_required
+    2 | 3 => changed.is_repeating = not changed.is_repeating
+    4 | 5 => (changed.kind, changed.length) = (Kind.date, none)
+    else => (changed.kind, changed.length) = (Kind.text, lengths[choice - 6])
   }
+
+  edit_field(@dev, side_of(field), @ids[field], definition => { definition = copy changed })
+  if changed == @model.fields[field] { return }
+  @model.fields[field] = changed
+  @model.deeds.push(:edited)
+  @model.cancel(route => route.from == field or route.to == field)
 }
 
-fn Run.connect(edit self, from: Int, to: Int) {
-  if @model.routes.any(route => route.from == from and route.to == to) { return }
-  _ = map_to(@dev, @ids[from], @ids[to])
-  @model.cancel_mixing(to)
-  @model.routes.push(Route { from, to })
+// Removes a field, and lists it again just as it was.
+fn Run.relist(edit self, field: Int) {
+  removal = if field < old_count {
+    @dev.send(Server.worksheet.old_detail(@ids[field])).removal
+  } else {
+    @dev.send(Server.worksheet.new_detail(@ids[field])).removal
+  }
+
+  @dev.send(Server.catalog.remove(Seen.of(removal)))
+  @ids[field] = @dev.send(Server.catalog.add(side_of(field), @model.fields[field]))
+  count = @model.routes.size
+  @model.routes.retain(route => route.from != field and route.to != field)
+  @model.deeds.append(List.filled(count - @model.routes.size + 1, Deed.removed))
+  @model.cancel(_ => false)
+  @model.deeds.push(:listed)
+}
+
+fn Run.connect(edit self, from: Int, to: Int?) {
+  proposal = Proposal { new_id: to.map(it => copy @ids[it]), note: "Why" }
+  proposing = Server.mappings.propose(@ids[from], proposal)
+  if not @model.may_route("", from, to) {
+    expect @dev.send(proposing) fails e and e.kind is :invalid
+    return
+  }
+
+  @model.routes.push(Route { id: @dev.send(proposing), from, to })
+  @model.deeds.push(:proposed)
+  @model.cancel(_ => false)
 }
 
 fn Run.look_at(self, at: Int) -> shown.Mapping {
   route = @model.routes[at]
   listed = @cora.send(Server.worksheet.old_detail(@ids[route.from])).mappings
-  copy (listed.first_where(mapping => mapping.target?.id == @ids[route.to]) else never)
+  copy (listed.first_where(mapping => mapping.id == route.id) else never)
 }
 
 fn Run.disconnect(edit self, at: Int) {
   @dev.send(Server.mappings.remove(Seen.of(@look_at(at))))
-  removed = @model.routes.remove(at)
-  @model.cancel_mixing(removed.to)
+  _ = @model.routes.remove(at)
+  @model.deeds.push(:removed)
+  @model.cancel(_ => false)
 }
 
-fn Run.reword(edit self, at: Int) {
+// Rewords the mapping, which may get another home too.
+fn Run.revise(edit self, at: Int, to: Int?) {
   mapping = @look_at(at)
   was = Proposal { new_id: mapping.target?.id, note: mapping.note }
-  now = Proposal { ..was, note: if was.note == "" { "Reworded" } else { "" } }
-  _ = @dev.send(Server.mappings.revise(mapping.id, Edit.of(was, now)))
-  @model.routes[at].cancel()
-}
-
-// Sends the mapping back, or resubmits it if it has been.
-fn Run.hand_over(edit self, at: Int) {
-  seen = Seen.of(@look_at(at))
-  if @model.routes[at].is_sent_back {
-    @dev.send(Server.reviews.resubmit(seen, "Done"))
-  } else {
-    @cora.send(Server.reviews.send_back(seen, "No"))
-    @model.routes[at].cancel()
+  note = if was.note == "Why" { "Reworded" } else { "Why" }
+  now = Proposal { new_id: to.map(it => copy @ids[it]), note: Note.of(note) else never }
+  revising = Server.mappings.revise(mapping.id, Edit.of(was, now))
+  if not @model.may_route(mapping.id, @model.routes[at].from, to) {
+    expect @dev.send(revising) fails e and e.kind is :invalid
+    return
   }
 
-  @model.routes[at].is_sent_back = not @model.routes[at].is_sent_back
+  _ = @dev.send(revising)
+  @model.routes[at].to = to
+  @model.deeds.push(:revised)
+  @model.cancel(route => route.id == mapping.id)
+}
+
+// Sends the mapping back, or else has it resubmitted or reconsidered.
+fn Run.hand_over(edit self, at: Int, is_by_curator: Bool) {
+  seen = Seen.of(@look_at(at))
+  edit route = @model.routes[at]
+  route.is_sent_back = not route.is_sent_back
+  if route.is_sent_back {
+    route.accepted.clear()
+    @cora.send(Server.reviews.send_back(seen, "No"))
+    @model.deeds.push(:sent_back)
+  } else if is_by_curator {
+    @cora.send(Server.reviews.reconsider(seen))
+    @model.deeds.push(:reconsidered)
+  } else {
+    @dev.send(Server.reviews.resubmit(seen, "Done"))
+    @model.deeds.push(:resubmitted)
+  }
 }
 
 fn Run.accept_one(edit self, at: Int) {
-  if @model.routes[at].is_sent_back { return @hand_over(at) }
+  if @model.routes[at].is_sent_back { return @hand_over(at, false) }
   mapping = @look_at(at)
-  finding = mapping.findings.first_where(it => it.acceptance is none) else return
-  @cora.send(Server.reviews.accept(Seen.of(mapping), finding.loss, ""))
-  edit route = @model.routes[at]
-  if finding.loss is :mixed(_) { route.may_mix = true } else { route.may_shorten = true }
+  position = mapping.findings.find_where(it => it.acceptance is none) else return
+  @cora.send(Server.reviews.accept(Seen.of(mapping), mapping.findings[position].loss, ""))
+  accepted = copy @model.losses(@model.routes[at])[position]
+  @model.routes[at].accepted.push(accepted)
+  @model.deeds.push(:accepted)
 }
 
-test "after any run of edits and decisions, just the right fields are settled" with scenarios {
-  set_time_limit(2m)
+fn Run.withdraw_one(edit self, at: Int) {
+  mapping = @look_at(at)
+  position = mapping.findings.find_where(it => it.acceptance is not none) else return
+  @cora.send(Server.reviews.withdraw(Seen.of(mapping), mapping.findings[position].loss))
+  withdrawn = copy @model.losses(@model.routes[at])[position]
+  @model.routes[at].accepted.retain(it => it != withdrawn)
+  @model.deeds.push(:withdrew)
+}
+
+// ## Comparing the two
+
+fn in_models_words(loss: Loss) -> Text {
+  match loss {
+    :shortened(short) => "shortened {short.needed else 0} {short.is_shared}"
+    :mixed(names) => "mixed {names.join(" ")}"
+    else => Text(loss.category().name)
+  }
+}
+
+fn Run.check_mappings(self) {
+  for from in 0..old_count {
+    detail = @cora.send(Server.worksheet.old_detail(@ids[from]))
+    routes = @model.routes.filter(route => route.from == from)
+    expect detail.status == @model.status(from) and detail.mappings.size == routes.size
+    for at, route in routes {
+      findings = detail.mappings[at].findings
+      expect findings.map(it => (in_models_words(it.loss), it.acceptance is not none))
+        == @model.losses(route).map(it => (copy it, route.accepted.has(it)))
+    }
+  }
+
+  rows = @cora.send(Server.worksheet.old_fields())
+  expect rows.size == old_count
+  for row in rows {
+    expect row.status == @model.status(@ids.find(row.id) else never)
+  }
+}
+
+fn Run.check_history(edit self) {
+  entries = @cora.send(Server.history.page(none, none)).entries
+  added = entries.filter(entry => entry.id > @last_entry).reversed()
+  expect added.map(entry => entry.deed) == @model.deeds
+  @last_entry = copy entries[0].id
+  @model.deeds.clear()
+}
+
+// No proof covers the page, so this reads the badges off it. Its tables are in the order of ids.
+fn Run.check_page(self) {
+  listed = List.filled_by(field_count, field => field).sorted_by(field => @ids[field][..])
+  statuses = listed.filter(it => it < old_count).map(it => @model.status(it))
+  supplies = listed.filter(it => it >= old_count).map(it => @model.supply(it))
+  tab = @cora.open_tab("/old")
+  expect tab.texts(css("tbody .standing")) == statuses.map(it => Text(it.label))
+  tab.visit("/new")
+  expect tab.texts(css("tbody .standing")) == supplies.map(it => Text(it.label))
+
+  tab.visit("/")
+  settled = statuses.count(it => it is :accepted | :lossless)
+  expect tab.texts(css("h1")) == ["{settled} of 3 old fields settled"]
+  expect tab.count(css(".gaps a")) == supplies.count(it => it is :unfilled | :patchy)
+
+  tab.visit("/map")
+  expect tab.texts(css("a.old small")) == statuses.map(it => Text(it.label))
+  expect tab.texts(css("a.new small")).sorted() == supplies.map(it => Text(it.label)).sorted()
+  for status in Status.all {
+    count = @model.routes.count(route => @model.route_status(route) == status)
+    expect tab.count(css("path.is-{status.name}")) == count
+  }
+
+  for tray in [Status.awaiting, :sent_back, :accepted] {
+    tab.visit("/review?tray={tray.name}")
+    routes = @model.routes.filter(route => @model.route_status(route) == tray)
+    expect tab.texts(css("[role=tab][aria-selected=true]")) == ["{tray.label} ({routes.size})"]
+    expect tab.count(css(".losses li")) == routes.sum(route => @model.losses(route).size)
+    expect tab.count(css(".losses li.accepted")) == routes.sum(route => route.accepted.size)
+  }
+
+  tab.close()
+}
+
+test "after any run of edits and decisions, just the right fields are settled"
+    with scenarios, test_tabs {
+  set_time_limit(3m)
   play(() => {
     dev = developer()
-    ids = List.filled_by(field_count, i => {
-      add_text(dev, if i < old_count { :old } else { :new }, "F{i}", 10, is_repeating: true)
+    fields = List.filled_by(field_count, i => Definition {
+      name: FieldName.of("F{i}") else never,
+      length: 10,
+      is_required: i % 2 == 0,
     })
 
-    var run = Run { dev, cora: curator(), ids }, dice = random.new(each(1, 2, 3))
-    var reached = Set<Status>()
-    for _ in 0..200 {
+    ids = List.filled_by(field_count, i => dev.send(Server.catalog.add(side_of(i), fields[i])))
+    model = Model { fields, deeds: List.filled(field_count, Deed.listed) }
+    var run = Run { dev, cora: curator(), ids, model }, dice = random.new(each(1, 2, 3))
+    var statuses = Set<Status>(), deeds = Set<Deed>(), losses = Set<Text>()
+    for step in 1..=300 {
       count = run.model.routes.size
-      match if count == 0 { 0 } else { dice.below(12) } {
-        0 | 1 => run.connect(dice.below(old_count), old_count + dice.below(2))
-        2 => run.resize(dice.below(field_count))
-        3 => run.disconnect(dice.below(count))
-        4 => run.reword(dice.below(count))
-        5 => run.hand_over(dice.below(count))
-        else => run.accept_one(dice.below(count))
+      at = dice.below(max(count, 1))
+      home: Int? = if dice.below(5) == 0 { none } else { old_count + dice.below(2) }
+      match if count == 0 { 0 } else { dice.below(24) } {
+        0..=2 => run.connect(dice.below(old_count), home)
+        3..=6 => run.change_field(dice.below(field_count), dice.below(9))
+        7 => run.relist(dice.below(field_count))
+        8 => run.disconnect(at)
+        9 => run.revise(at, home)
+        10 => run.revise(at, run.model.routes[at].to)
+        11 | 12 => run.hand_over(at, true)
+        13 => run.withdraw_one(at)
+        else => run.accept_one(at)
       }
 
-      statuses = run.cora.send(Server.worksheet.old_fields()).map(field => field.status)
-      expect statuses == List.filled_by(old_count, from => run.model.status(from))
-      for found in statuses { _ = reached.add(found) }
+      for from in 0..old_count { _ = statuses.add(run.model.status(from)) }
+      for deed in run.model.deeds { _ = deeds.add(deed) }
+      for route in run.model.routes {
+        for accepted in route.accepted { _ = losses.add(accepted.cut(' ').0) }
+      }
+
+      run.check_mappings()
+      run.check_history()
+      if step % 50 == 0 { run.check_page() }
     }
 
-    expect reached.size == Status.all.size
+    // The run has reached every status, every loss, and every deed but an import.
+    expect statuses.size == Status.all.size and losses.size == Category.all.size
+    expect deeds.size == Deed.all.size - 1
   })
 }
