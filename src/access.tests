@@ -1,10 +1,13 @@
+import calls { Seen }
 import server/access_test { Customer }
-import server/scenarios { anonymous }
+import server/scenarios { Reply, TestClient, anonymous, checkpoint }
 import server/two_worlds
-import ./account { signed_in }
-import ./helpers { add_text, edit_field, map_to }
+import ./account { mailed_code, signed_in }
+import ./helpers { add_text, edit_field, leave_behind, map_to, mapping_of, send_back }
 import ./main { play }
 import ./people { invited }
+import ./reset
+import ./reviews
 import ./sample
 
 // Everyone works on one worksheet, so this tests the roles. It finds each export by itself.
@@ -28,6 +31,52 @@ test "only an admin can tell what someone's email address is" with scenarios {
 
     // The test can't make up a call of this that works, since it's only for an admin.
     for outsider in [bo, anonymous()] { _ = outsider.post_call(Server.sample.load()) }
+  })
+}
+
+// Ann joins with this address, and leaves her mark wherever a developer or a curator can.
+fn work_as_ann(admin: TestClient, mailbox: Str, old_id: Str, new_id: Str) -> Reply {
+  since = checkpoint()
+  admin.send(Server.people.invite("Ann", "{mailbox}@example.com", :developer))
+  anonymous().send(Server.reset.set_password(mailed_code(mailbox, since), "a-password"))
+  ann = signed_in(mailbox)
+  _ = map_to(ann, old_id, new_id)
+  edit_field(ann, :new, new_id, field => { field.length = 90 })
+
+  everyone = admin.send(Server.people.list())
+  ann_id = (everyone.first_where(it => it.name == "Ann") else never).id
+  admin.send(Server.people.set_role(ann_id, :curator))
+  send_back(ann, old_id)
+  admin.send(Server.reviews.resubmit(Seen.of(mapping_of(admin, old_id)), "Done"))
+  ann.post_call(Server.reviews.accept(Seen.of(mapping_of(ann, old_id)), :squeezed, "Rare"))
+}
+
+// Left to itself, the test would have an outsider sign in with Ann's own password, which it has
+// seen in the scene. So the scene tries a wrong one.
+test "what someone proposes and decides doesn't give away their address" with scenarios {
+  set_time_limit(5m)
+  two_worlds.run(play, except: ["POST /_calls/account/sign_in"], worlds => {
+    (admin, (cy, _)) = (signed_in("admin"), invited("cy", :curator))
+    old_id = add_text(admin, :old, "Makers", 120, is_repeating: true)
+    new_id = add_text(admin, :new, "Artist", 80)
+    _ = worlds.secretly_either(
+      owner: admin,
+      outsiders: [copy cy],
+      () => work_as_ann(admin, "ann", old_id, new_id),
+      () => work_as_ann(admin, "amy", old_id, new_id),
+    )
+
+    seen = Seen.of(mapping_of(cy, old_id))
+    expect cy.post_call(Server.reviews.accept(seen, :squeezed, ""))
+      .contains("already been accepted")
+    _ = cy.post_call(Server.account.sign_in("ann@example.com", "a-wrong-password"))
+
+    // The test can't make up calls of these that work.
+    shelf = add_text(admin, :old, "Shelf", 10)
+    _ = leave_behind(admin, shelf)
+    send_back(cy, shelf)
+    cy.send(Server.reviews.reconsider(Seen.of(mapping_of(cy, shelf))))
+    _ = cy.post_call(Server.sample.load())
   })
 }
 
