@@ -205,13 +205,42 @@ test "an acceptance that races with an edit doesn't count, whichever comes first
     artist = (seen.target else never).definition
     shrinking = Edit.of(artist, Definition { ..artist, length: 8 })
     simulate(only: [], () => {
-      _ = tasks.map_index(2, i => if i == 0 {
+      replies = tasks.map_index(2, i => if i == 0 {
         cora.post_call(Server.reviews.accept(Seen.of(seen), :squeezed, ""))
       } else {
         dev.post_call(Server.catalog.update(:new, makers.new_id, shrinking))
       })
 
+      expect replies[0].status() == 200 or replies[0].contains("changed_elsewhere")
+      expect replies[1].status() == 200
       expect mapping_of(cora, makers.old_id).findings.all(finding => finding.acceptance is none)
+    })
+  })
+}
+
+test "a mix that's accepted while a third field joins is refused or canceled, and stays so" {
+  play(() => {
+    (dev, cora) = (developer(), curator())
+    place = add_text(dev, :new, "Place", none)
+    sources = ["City", "Country", "Site"].map(name => add_text(dev, :old, name, 40))
+    for source in sources[..2] { _ = map_to(dev, source, place) }
+    seen = Seen.of(mapping_of(cora, sources[0]))
+    simulate(only: [], () => {
+      replies = tasks.map_index(2, i => if i == 0 {
+        cora.post_call(Server.reviews.accept(seen, :mixed(["Country"]), ""))
+      } else {
+        dev.post_call(Server.mappings.propose(sources[2], Proposal { new_id: place }))
+      })
+
+      deeds = cora.send(Server.history.page(sources[0], none)).entries.map(entry => entry.deed)
+      if replies[0].status() == 200 {
+        expect deeds == [:canceled, :accepted, :proposed, :listed]
+      } else {
+        expect replies[0].contains("changed_elsewhere") and deeds == [:proposed, :listed]
+      }
+
+      dev.send(Server.mappings.remove(Seen.of(mapping_of(dev, sources[2]))))
+      expect status_of(dev, sources[0]) is :awaiting
     })
   })
 }
