@@ -16,3 +16,8 @@ test "fields that don't fit together are told so" {
   expect explanation(:shortened(Shortfall { needed: none, room: 1_000, is_shared: true }))
     == "Together, the fields that feed it can be any length, but the new field has room for 1,000. The rest will be cut off."
 }
+
+// A field that's squeezed by itself is only flagged as shortened if one value is too long.
+test "a squeeze warns that the values may be cut off" {
+  expect explanation(:squeezed).contains("run together and may be cut off")
+}
