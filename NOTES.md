@@ -7,6 +7,8 @@ The brief is silent on these. Each says what the app does today.
 - **May a curator accept a drop that nobody proposed?** No. An old field with no mapping is shown as having no home, and is never settled. A developer proposes to leave it behind, with a reason, and a curator then decides.
 - **An old field feeds two new ones, and only one of them loses something. Is it settled?** Not until that loss is accepted too.
 - **May a mapping with no flagged loss be sent back?** Yes, since a curator may know that it's the wrong home. Its field isn't settled until a developer has answered.
+- **Several values are squeezed into one slot, and each fits by itself. Is that also "shortened"?** No, unless another field shares the slot. The squeeze's own words say that the values may be cut off.
+- **Two fields share a slot for one number or one term, and it has room for both. Is that more than "mixed"?** Nothing more is flagged, though two numbers that are run together aren't a number.
 - **Should removing an old field from the list need a curator?** It doesn't, since the list is the developers' account of the old system. The history keeps who removed it.
 - **Should someone who used to be a developer be able to accept a loss?** They can, once an admin has made them a curator. The role at the time of the decision counts, and an acceptance outlasts its curator's role and account.
 - **Should the app be in French too?** Its own words are in English. Names, notes and examples can be in any language.
@@ -23,13 +25,13 @@ The brief is silent on these. Each says what the app does today.
 
 1. An old field is settled only if it has a mapping, none of its mappings is sent back, and a curator has accepted every loss that's flagged on them.
 2. Only a curator can accept a loss or send a mapping back, and only in their own name.
-3. Changing a mapping or either of its fields cancels its acceptances. Changing it back doesn't bring them back.
+3. Changing a mapping or either of its fields cancels its acceptances. Changing it back doesn't bring them back, and no decision outlives its mapping.
 4. A curator accepts only what they were shown. If the loss, the mapping or a field has changed meanwhile, they're asked to look again.
 5. If a mapping has no flagged loss, whatever its old field can hold fits in its new one.
 6. A required new field that nothing fills is always pointed out.
 7. Only developers and admins change fields and mappings.
 8. A mapping joins an old field that exists to a new field that exists, or else leaves the old one behind. No field is both left behind and mapped.
-9. Nobody can change or erase the history, or add to it in someone else's name.
+9. Every change to a field, a mapping or a decision is put in the history. Nobody can change or erase that, or add to it in someone else's name.
 10. Only admins see people's email addresses.
 
 ## Other rules
@@ -40,6 +42,7 @@ The brief is silent on these. Each says what the app does today.
 - Each loss is accepted by itself, and any curator can withdraw an acceptance.
 - Any edit of a field or a mapping cancels its acceptances, even an edit of a note. Saving it unchanged doesn't.
 - A change to another old field or mapping cancels an acceptance only if it changes that loss, as when a third field joins a mix.
+- If a new release flags a loss differently, its acceptance stops counting at once. The next edit of any field or mapping removes it, and the history puts that down to whoever made the edit.
 - Sending a mapping back takes a reason, and cancels its acceptances. It stays sent back, whatever is edited, until a developer resubmits it with a reply or a curator reconsiders.
 - A default value counts as filling a new field. It has to fit the field's length, but isn't checked against its type.
 - A required new field with no default "may be left blank" unless one of its sources is always filled in and converts safely. A mapping counts as a source even while it's waiting or sent back.

@@ -14,25 +14,45 @@ Admins can demote or disable each other. An admin can't accept a loss or change 
 
 ## What's proved, and what's only tested
 
-`stet prove` shows these for every input. The first four are about every mutation, and are also checked on each save (src/rules.stet).
+`stet prove` shows what follows for every input. It takes the store's word for how tables behave, and says nothing of a call that panics.
+
+**For every mutation, including any that's added later** (src/rules.stet):
 - Only a curator accepts a loss or sends a mapping back, and only in their own name. A developer can reply, or remove the mapping, but can't alter what the curator said.
-- Only a developer or an admin changes a field or a mapping.
-- Each edit of a field or a mapping gives it a higher revision, and an acceptance is saved for the revisions of that moment.
-- No entry in the history is changed or removed, or added in someone else's name. That each change adds one is only tested.
-- An old field is settled exactly when it has a mapping, none is waiting for a reply, and each flagged loss has an acceptance of that very loss at the current revisions of the mapping and its fields (src/standing.stet). So an edit cancels an acceptance. Finding a field's mappings, and the other fields that share its home, is only tested.
-- If no loss is flagged, the new field has room for as many values and characters as the old one can hold, and no other field was found to feed it. A field that moves alone to one just like it is never flagged (share/loss.stet). Which changes of type are safe is a table, which is tested, as is the length of fields that are run together.
-- A required new field with no default and no source is pointed out, as is one whose sources may all be blank (share/supply.stet). Finding its sources is only tested.
+- Only a developer or an admin changes a field or a mapping, and each edit gives it a higher revision.
+- An acceptance is only saved for a loss that's flagged, at the revisions of that moment. After an edit of any field or mapping, every acceptance that's still saved still counts, so changing something back restores none.
+- A mapping joins fields that exist, and no field is mapped twice to one place, or both mapped and left behind. No acceptance or objection outlives its mapping, and a mapping that's sent back has no acceptance. A release also refuses to start on rows that break these.
+- Each change to a field, a mapping or a decision adds an entry to that field's history, which for the last two is the old field's. No entry is changed or removed, or added in someone else's name. What an entry says is only tested.
 
-That a mapping joins fields that exist, and that no field is both mapped and left behind, is checked on each save.
+**About accepting** (src/reviews.stet): there's one way to make an acceptance. It only succeeds if the mapping, fields and losses that the curator sent are the current ones and include that loss, and it accepts nothing else. A curator who is up to date can accept any open loss, unless the mapping is sent back. That the page sends what it displayed is only tested, as is refusing the other decisions from a screen that's out of date.
 
-The rest is only tested, by `stet test --scripts`. That includes everything on the page, imports and downloads, refusing a decision from a screen that's out of date, who may call what, races, lost replies and crashes, long runs against a plain model, and a catalog of 1,000 fields.
+**About losses** (share/loss.stet):
+- Each of the five kinds is flagged exactly when NOTES.md says, whatever else is flagged, and with the right types, lengths and names. A field that moves alone to one just like it is never flagged.
+- Unless a mapping is flagged as shortened, any one value fits its new field, and so do all the values of fields that share a slot. The exception is a value that has a date, a time or a yes or no to itself, which is flagged as converted if it may not fit. A field that's squeezed by itself is only measured a value at a time.
+- Which changes of type are safe is a table that the claims share with the code. It's tested in full. The words that explain a loss are only tested.
+
+**About how fields stand,** starting from the saved rows, so that finding a field's mappings, neighbors and sources is covered (src/standing.stet, with its words defined in src/terms.stet):
+- An old field is settled exactly when it has a mapping, none is waiting for a reply, and each flagged loss has an acceptance of that very loss at the current revisions. If a settled field could be dropped, converted, squeezed, mixed or have a value cut, a curator has accepted that.
+- A required new field with no default is pointed out exactly when no mapping goes into it, or none is sure to bring it a value.
+
+**About what people are sent** (src/worksheet.stet, src/queue.stet and src/download.stet):
+- The tables and the map have each field once, with its true status, and the map has each mapping. A field's own screen has each of its mappings, with each loss and whether it's accepted.
+- The queue's counts are right, and its pages between them have each mapping in a tray once.
+- The download has a line for each old field, each mapping, each loss and each new field that nothing feeds, with the true status, and a loss's line is dated just if it's accepted. Its other columns, that it has no extra lines, and writing it as CSV are only tested.
+
+**Checked on each save, and not proved:** only an admin sets someone else's name, only a curator removes an acceptance that hasn't lapsed, and no two fields of one system have the same name.
+
+**Only tested,** by `stet test --scripts`:
+- Everything on the page, including that it draws what it's sent, and the forecast of losses in the form for a mapping.
+- That the other mutations save what was asked for. Long runs of every kind of edit and decision are compared with a plain model (src/standing.tests), along with the history and the page's badges and counts.
+- That only admins can learn an email address, even of someone who has proposed and decided things, and who may call what (src/access.tests).
+- Imports, races, lost replies and crashes, and a catalog of 1,000 fields.
 
 The app goes by the definitions that developers enter, and never sees the catalog's records. It can't know of a loss that those don't show, such as a term that's missing from the new system's list.
 
 ## The code
 
 - share/ has the rules that need no saved data, such as what a mapping loses. Anyone can read this folder.
-- src/ is the server. Start at state.stet, rules.stet, standing.stet and access.stet. Every account may see the whole worksheet, so no table of it is private.
+- src/ is the server. Start at state.stet, rules.stet, standing.stet and access.stet. terms.stet says what the claims' words mean, and never runs. Every account may see the whole worksheet, so no table of it is private.
 - site/ is the page, which starts in site/src/app.stet.
 
 The page uses Stet's look, data tables, dialogs, toasts, tabs, menus, combobox and icons. It leaves out these parts:

@@ -51,8 +51,6 @@ pub State is saved_state.Stored {
       tx.keeps_rule("a loss is accepted for the mapping and fields as they are", not_in_advance)
     proved require kept_not_in_advance
 
-    // This isn't among the invariants, since a release that flags more has to start on what an
-    // older one saved. To stay quick it only looks near an edit, and a proof below covers the rest.
     new_ones_count = acceptances.all_changes(before.acceptances, (key, _, now) => {
       if now is some(acceptance) { standing.still_counts(after, key.0, acceptance) } else { true }
     })
@@ -60,6 +58,8 @@ pub State is saved_state.Stored {
     kept_new_ones_count = tx.keeps_rule("only a loss that's flagged is accepted", new_ones_count)
     proved require kept_new_ones_count
 
+    // This isn't among the invariants, since a release that flags more has to start on what an
+    // older one saved. To stay quick it only looks near an edit, and a proof below covers the rest.
     none_lapsed = after.near_edits(before).all(id => not after.has_lapsed_acceptance(id))
     tx.guard_rule("every saved acceptance still counts", none_lapsed)
 
@@ -86,8 +86,9 @@ pub State is saved_state.Stored {
       tx.keeps_rule("the history is only added to, and in one's own name", only_added)
     proved require kept_only_added
 
-    // These are only proved, so package.stet lets nobody skip a proof.
+    // Only a test skips these proofs, since package.stet lets no other code do that.
     if not tx.skips_proof {
+      // Every change is put in the history, and no edit leaves a lapsed acceptance anywhere.
       proved require terms.is_recorded(before, after)
       proved require terms.is_no_edit(before, after) or terms.none_has_lapsed(after)
 
