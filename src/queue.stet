@@ -20,6 +20,8 @@ export query counts(_user: User, db: State) -> Counts {
   claim succeeds and result.accepted == tray(db, :accepted).size
 
   statuses = db.mappings.all().keys().map(id => standing.mapping_status(db, id))
+  prove db.mappings.all().keys() == db.mappings.entries().map(((id, _)) => id)
+  prove statuses == db.mappings.all().keys().map(id => terms.status_of_mapping(db, id))
   Counts {
     awaiting: statuses.count(status => status is :awaiting),
     sent_back: statuses.count(status => status is :sent_back),
