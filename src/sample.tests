@@ -1,4 +1,4 @@
-import test_tabs { css }
+import test_tabs { css, wait }
 import server/scenarios
 import ./account { signed_in }
 import ./helpers { add_text, developer, map_to, status_of }
@@ -25,5 +25,24 @@ test "an admin loads the sample, and removing it leaves the team's own fields" w
     expect tab.texts(css("h1")) == ["0 of 1 old field settled"]
       and status_of(dev, ours) is :unmapped
     expect not tab.is_visible("Remove the sample")
+  })
+}
+
+test "an import that shares a name with the sample waits until that's removed" with test_tabs {
+  play(() => {
+    (admin, dev) = (signed_in("admin"), developer())
+    admin.send(Server.sample.load())
+    tab = dev.open_tab("/import/old")
+    tab.type(
+      "Paste rows from a spreadsheet or a CSV file",
+      "name,type,length,several values,required\nTITLE,text,900,no,no\nDonor,text,80,no,no",
+    )
+    expect tab.texts(css("td:last-child")) == ["The sample has this name", "Will be added"]
+    expect tab.is_disabled("Add 1 field")
+
+    admin.send(Server.sample.remove())
+    wait(15s)
+    tab.click("Add 2 fields")
+    expect tab.texts(css(".row-link")) == ["TITLE", "Donor"]
   })
 }
