@@ -1,5 +1,6 @@
 import test_tabs { css, wait }
-import server/scenarios
+import server/scenarios { TestClient }
+import ../share/definition { Definition, FieldName }
 import ./account { signed_in }
 import ./helpers { add_text, developer, map_to, status_of }
 import ./main { play }
@@ -44,5 +45,51 @@ test "an import that shares a name with the sample waits until that's removed" w
     wait(15s)
     tab.click("Add 2 fields")
     expect tab.texts(css(".row-link")) == ["TITLE", "Donor"]
+  })
+}
+
+// The sample has the first two on both sides, and the third only in the old system.
+table Name | typed: FieldName {
+  credit   | "Credit line"
+  shouted  | "CONDITION"
+  makers   | " Makers "
+  donor    | "Donor"
+}
+
+type Listing = added(Side, Name) | imported(Side, Name, Name)
+
+// Gives the names that the developer now has reason to think are on the list.
+fn try_listing(dev: TestClient, listing: Listing) -> List<(Side, Name)> {
+  match listing {
+    :added(side, name) => {
+      reply = dev.post_call(Server.catalog.add(side, Definition { name: name.typed }))
+      is_listed = reply.status() == 200 or reply.contains("already has a field")
+      if is_listed { [(side, name)] } else { [] }
+    }
+    :imported(side, first, second) => {
+      definitions = [Definition { name: first.typed }, Definition { name: second.typed }]
+      reply = dev.post_call(Server.catalog.add_many(side, definitions))
+      if reply.status() == 200 { [(side, first), (side, second)] } else { [] }
+    }
+  }
+}
+
+test "removing the sample leaves just the fields that the team was told are listed" (
+  listings: [Listing; 3],
+) {
+  play(() => {
+    (admin, dev) = (signed_in("admin"), developer())
+    admin.send(Server.sample.load())
+    told = listings.flat_map(listing => try_listing(dev, listing))
+    admin.send(Server.sample.remove())
+    for side in Side.all {
+      listed = dev.send(Server.catalog.list(side)).map(field => Text(field.definition.name))
+      for name in Name.all {
+        expect listed.has(name.typed.trim()) == told.has((side, name))
+      }
+    }
+
+    // Nothing is refused once the sample has gone.
+    for listing in listings { expect not try_listing(dev, listing).is_empty() }
   })
 }
