@@ -23,7 +23,7 @@ export mutation add(edit db: State, edit tx: Tx, side: Side, definition: Definit
 }
 
 // Skips the names that are already listed, so it can't undo an edit or cancel an acceptance.
-// Returns how many were added.
+// A sample field doesn't count as listed, since it will be removed. Returns how many were added.
 export mutation add_many(
   edit db: State,
   edit tx: Tx,
@@ -35,9 +35,8 @@ export mutation add_many(
   for definition in definitions {
     invariant every id: Text { db.fields.row(id) == (old db).fields.row(id) or ids.has(id) }
 
-    if db.field_named(side, definition.name) is none {
-      ids.push(insert(edit db, edit tx, side, definition))
-    }
+    if db.field_named(side, definition.name) is some(id) and not db.field(id).is_sample { continue }
+    ids.push(insert(edit db, edit tx, side, definition))
   }
 
   subject = ids.size.with_noun("{side.name} field", "{side.name} fields")
@@ -131,7 +130,13 @@ spec fn only_removes(before: State, after: State) -> Bool {
 fn checked(db: State, id: Str, side: Side, typed: Definition) -> Definition {
   definition = typed.tidied(side)
   if db.field_named(side, definition.name) is some(other_id) and other_id != id {
-    message = "The {side.name} system already has a field called “{db.field_name(other_id)}”."
+    name = db.field_name(other_id)
+    message = if db.field(other_id).is_sample {
+      "“{name}” is one of the sample's fields. Have an admin remove the sample first."
+    } else {
+      "The {side.name} system already has a field called “{name}”."
+    }
+
     fail calls.invalid(message, field: "name")
   }
 

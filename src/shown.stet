@@ -11,19 +11,22 @@ import ./standing
 import ./state { State }
 import ./terms
 
-pub data Field { key id: Text, side: Side, definition: Definition, revision: Int }
+pub data Field { key id: Text, side: Side, definition: Definition, revision: Int, is_sample: Bool }
 
 pub spec fn Field.shows(self, db: State, id: Str) -> Bool {
   db.fields.row(id) is some(saved)
-    and self
-      == Field { id, side: saved.side, definition: saved.definition, revision: saved.revision }
+    and @id == id
+    and @side == saved.side
+    and @definition == saved.definition
+    and @revision == saved.revision
+    and @is_sample == saved.is_sample
 }
 
 pub fn field(db: State, id: Str) -> Field {
   claim result.shows(db, id)
 
-  saved = db.field(id)
-  Field { id, side: saved.side, definition: saved.definition, revision: saved.revision }
+  state.Field { side, definition, revision, is_sample } = db.field(id)
+  Field { id, side, definition, revision, is_sample }
 }
 
 // Where a field's screen is.

@@ -86,18 +86,27 @@ data Row { name: Text, shape: Text, required: Text, outcome: Text }
 
 Row is fields.Fields
 
+table Outcome | label: Str {
+  added       | "Will be added"
+  skipped     | "Already listed, so left as it is"
+  blocked     | "The sample has this name"
+}
+
+// `listed` has the system's fields, by their names' keys.
+fn outcome_of(definition: Definition, listed: Map<Text, Field>) -> Outcome {
+  field = listed.get(unicode.name_key(definition.name)) else return :added
+  if field.is_sample { :blocked } else { :skipped }
+}
+
 view Preview(definitions: List<Definition>, existing: List<Field>, on.confirm) {
-  live taken = Set.of(existing.map(field => unicode.name_key(field.definition.name)))
-  live new_count = definitions.count(it => not @taken.has(unicode.name_key(it.name)))
+  live listed = Map.of(existing, field => (unicode.name_key(field.definition.name), field))
+  live new_count = definitions.count(it => outcome_of(it, @listed) is :added)
+  live is_blocked = definitions.any(it => outcome_of(it, @listed) is :blocked)
   live rows = definitions.map(it => Row {
     name: it.name,
     shape: it.shape(),
     required: if it.is_required { "Yes" } else { "No" },
-    outcome: if @taken.has(unicode.name_key(it.name)) {
-      "Already listed, so left as it is"
-    } else {
-      "Will be added"
-    },
+    outcome: outcome_of(it, @listed).label,
   })
 
   live columns = [
@@ -114,8 +123,13 @@ view Preview(definitions: List<Definition>, existing: List<Field>, on.confirm) {
     empty="There are no rows under the heading."
   />
   <data_table.Footer table={@table}/>
+  if @is_blocked {
+    <p class="alert warning" role="alert">
+      "The sample uses some of these names. Have an admin remove the sample first."
+    </p>
+  }
   <div class="row">
-    <button class="primary" disabled={@new_count == 0} on.click={on.confirm()}>
+    <button class="primary" disabled={@new_count == 0 or @is_blocked} on.click={on.confirm()}>
       "Add {@new_count.with_noun("field", "fields")}"
     </button>
   </div>
