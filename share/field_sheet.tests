@@ -36,3 +36,15 @@ test "no text makes it panic" (text: Text) {
   _ = read(text, :old) catch _ { [] }
   _ = problem_in(text)
 }
+
+test "two ditto marks don't swallow the field between them" {
+  copied = [
+    "Name\tType\tLength\tSeveral values\tRequired\tDescription",
+    "Height\tdecimal\t8\tno\tno\tIn centimeters",
+    "Width\tdecimal\t8\tno\tno\t\"",
+    "Depth\tdecimal\t8\tno\tno\t\"",
+  ]
+  expect read(copied.join("\n"), :old) fails found
+    and found.line == 3
+    and found.message.contains("quotation mark")
+}
