@@ -48,3 +48,45 @@ test "two ditto marks don't swallow the field between them" {
     and found.line == 3
     and found.message.contains("quotation mark")
 }
+
+// What people write in a description.
+table Wording | text: Str {
+  blank       | ""
+  plain       | "Who made it"
+  ditto       | `"`
+  inches      | `Up to 12"`
+  unclosed    | `"Ice Bridge`
+  quoted      | `"Ice Bridge"`
+  lines       | "Includes:\nmaker, date, place, school, culture, period, style\n\tand more"
+}
+
+// Field i has descriptions[i], which is in the column at `position`. Unless it `quotes_all`, it
+// only quotes a cell that has a line break, as a spreadsheet's Copy does.
+fn sheet(descriptions: [Wording], position: Int, separator: Str, quotes_all: Bool) -> Text {
+  var rows: List<List<Text>> = [header.split(',').list().map(name => Text(name))]
+  rows[0].insert(position, "Description")
+  for i, wording in descriptions {
+    var cells: List<Text> = ["F{i}", "text", "80", "no", "no"]
+    is_quoted = quotes_all or wording.text.has('\n')
+    cells.insert(
+      position,
+      if is_quoted { "\"{wording.text.replace(`"`, `""`)}\"" } else { Text(wording.text) },
+    )
+    rows.push(cells)
+  }
+
+  rows.map(cells => cells.join(separator)).join("\n")
+}
+
+test "a list is read whole or refused, and isn't refused if its cells are properly quoted" (
+  descriptions: [Wording; 4],
+  quotes_all: Bool,
+) {
+  pasted = sheet(descriptions, each(0, 1, 5), each("\t", ",", ";"), quotes_all)
+  definitions = read(pasted, :old) catch _ {
+    expect not quotes_all
+    return
+  }
+
+  expect definitions.map(it => Text(it.name)) == ["F0", "F1", "F2", "F3"]
+}
