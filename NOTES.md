@@ -47,6 +47,7 @@ The brief is silent on these. Each says what the app does today.
 - A default value counts as filling a new field. It has to fit the field's length, but isn't checked against its type.
 - A required new field with no default "may be left blank" unless one of its sources is always filled in and converts safely. A mapping counts as a source even while it's waiting or sent back.
 - No two fields of one system have the same name, whatever its case. An import skips the names that are already listed, but is refused whole if the sample has one of its names.
+- An import is refused if a stray quotation mark, such as a ditto mark, would make one cell of several fields' rows.
 - A name has up to 120 characters, and a note, a description or an example up to 2,000.
 - Removing a field removes its mappings and what was decided about them, apart from the history.
 - The sample can only be loaded into an empty worksheet. Removing it removes its fields even if they've been edited.

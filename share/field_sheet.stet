@@ -28,6 +28,10 @@ fn read_rows(text: Str, side: Side) -> List<Definition> {
   var definitions = List<Definition>(), names = Set<Text>()
   while rows.next() {
     if rows.row.all(cell => cell.is_blank()) { continue }
+    if count_fields_in_row(rows, separator) > 1 {
+      fail problem(rows, "A quotation mark here runs on into the rows below. Remove it.")
+    }
+
     definition = read_row(rows).tidied(side)
     if definition.default_problem() is some(message) { fail problem(rows, message) }
     if not names.add(unicode.name_key(definition.name)) {
@@ -38,6 +42,20 @@ fn read_rows(text: Str, side: Side) -> List<Definition> {
   }
 
   definitions
+}
+
+// A cell that starts with a stray quote, such as a ditto mark, takes in every line up to the next
+// quote. So this counts the row's lines that look like fields by themselves. Prose has no tabs, but
+// can have just enough commas, so there a line also has to name a type.
+fn count_fields_in_row(rows: csv.Reader, separator: csv.Separator) -> Int {
+  type_column = rows.names.find("type") else panic("it's a needed column")
+  mark = "{Char(separator)}"
+  cells = rows.row.map(it => if it.has('\n') { copy it } else { it.replace(mark, " ") })
+  cells.join(mark).lines().count(line => {
+    parts = line.split(separator).list()
+    parts.size == cells.size
+      and (separator == '\t' or kind_named(parts[type_column].trim().lower_ascii()) is not none)
+  })
 }
 
 fn read_row(rows: csv.Reader) -> Definition {
