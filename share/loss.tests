@@ -63,6 +63,12 @@ test "two dates don't fit in a slot for one, but do in a list" {
   expect losses(date, Definition { ..date, is_repeating: true }, [date]) == [:mixed(["Field"])]
 }
 
+test "two numbers or terms are squeezed into a slot for one, however much room it has" {
+  field = typed(each(Kind.whole_number, Kind.decimal, Kind.term))
+  expect losses(field, field, [field]) == [:squeezed, :mixed(["Field"])]
+  expect losses(field, Definition { ..field, is_repeating: true }, [field]) == [:mixed(["Field"])]
+}
+
 test "a value that becomes a date by itself is converted, and not cut" {
   expect losses(text(80), typed(:date), []) == [:converted(Conversion { from: :text, to: :date })]
 }
