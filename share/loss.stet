@@ -238,5 +238,20 @@ pub proof fn no_value_is_crowded_out_unannounced(
   claim flagged.any(loss => loss is :shortened(_)) or can_hold(target, 1, together)
 }
 
+// Only text can be run together and still be read. So if a record has several values for a slot
+// that takes one of any other type, each field that feeds it is flagged as squeezed.
+pub proof fn no_value_is_displaced_unannounced(
+  own: Filled,
+  neighbors: [Filled],
+  target: Definition,
+) {
+  require not target.is_repeating and target.kind is not :text | :bilingual
+  require is_possible(own) and every neighbor in neighbors { is_possible(neighbor) }
+
+  spec count = own.lengths.size + neighbors.sum(neighbor => neighbor.lengths.size)
+  spec flagged = losses(own.field, target, neighbors.map(neighbor => neighbor.field))
+  claim if count > 1 { flagged.has(:squeezed) }
+}
+
 // Nor is everything flagged: a field that moves alone to one just like it loses nothing.
 pub proof fn a_twin_loses_nothing(field: Definition) { claim losses(field, field, []).is_empty() }
