@@ -8,7 +8,6 @@ The brief is silent on these. Each says what the app does today.
 - **An old field feeds two new ones, and only one of them loses something. Is it settled?** Not until that loss is accepted too.
 - **May a mapping with no flagged loss be sent back?** Yes, since a curator may know that it's the wrong home. Its field isn't settled until a developer has answered.
 - **Several values are squeezed into one slot, and each fits by itself. Is that also "shortened"?** No, unless another field shares the slot. The squeeze's own words say that the values may be cut off.
-- **Two fields share a slot for one number or one term, and it has room for both. Is that more than "mixed"?** Nothing more is flagged, though two numbers that are run together aren't a number.
 - **Should removing an old field from the list need a curator?** It doesn't, since the list is the developers' account of the old system. The history keeps who removed it.
 - **Should someone who used to be a developer be able to accept a loss?** They can, once an admin has made them a curator. The role at the time of the decision counts, and an acceptance outlasts its curator's role and account.
 - **Should the app be in French too?** Its own words are in English. Names, notes and examples can be in any language.
@@ -38,7 +37,7 @@ The brief is silent on these. Each says what the app does today.
 
 - A length is the most characters in one value, and a blank one means no limit. Bilingual text counts both languages together. A date takes 10 characters, a date and time 19, and a yes or no 3.
 - No type loses anything by becoming bilingual text, and none but that by becoming text. A whole number can become a decimal, and a date a date and time. Every other change of type is flagged.
-- Old fields that feed the same new one are flagged as mixed, even if it holds several values. If it holds one, they have to fit end to end, with two characters between each two, or each is flagged as shortened too. So two dates never fit in one, and no length is enough if one of the fields holds several values.
+- Old fields that feed the same new one are flagged as mixed, even if it holds several values. If it holds one, they have to fit end to end, with two characters between each two, or each is flagged as shortened too. So two dates never fit in one, and no length is enough if one of the fields holds several values. If that one slot isn't text or bilingual text, each is also flagged as squeezed, since two numbers or terms can't be made one.
 - Each loss is accepted by itself, and any curator can withdraw an acceptance.
 - Any edit of a field or a mapping cancels its acceptances, even an edit of a note. Saving it unchanged doesn't.
 - A change to another old field or mapping cancels an acceptance only if it changes that loss, as when a third field joins a mix.

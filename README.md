@@ -28,6 +28,7 @@ Admins can demote or disable each other. An admin can't accept a loss or change 
 **About losses** (share/loss.stet):
 - Each of the five kinds is flagged exactly when NOTES.md says, whatever else is flagged, and with the right types, lengths and names. A field that moves alone to one just like it is never flagged.
 - Unless a mapping is flagged as shortened, any one value fits its new field, and so do all the values of fields that share a slot. The exception is a value that has a date, a time or a yes or no to itself, which is flagged as converted if it may not fit. A field that's squeezed by itself is only measured a value at a time.
+- If several values could reach a slot for one number, term, date or yes or no, each field that feeds it is flagged as squeezed.
 - Which changes of type are safe is a table that the claims share with the code. It's tested in full. The words that explain a loss are only tested.
 
 **About how fields stand,** starting from the saved rows, so that finding a field's mappings, neighbors and sources is covered (src/standing.stet, with its words defined in src/terms.stet):

@@ -59,7 +59,7 @@ claim every a: Kind {
 pub fn losses(source: Definition, target: Definition?, others: [Definition]) -> List<Loss> {
   claim result.has(:dropped) == (target is none)
   claim if target is some(home) {
-    result.has(:squeezed) == (source.is_repeating and not home.is_repeating)
+    result.has(:squeezed) == is_squeezed(source, home, others)
       and result.any(loss => loss is :mixed(_)) == (others.size > 0)
       and result.any(loss => loss is :converted(_)) != converts_safely(source.kind, home.kind)
       and result.any(loss => loss is :shortened(_)) == may_not_fit(source, home, others)
@@ -87,7 +87,9 @@ pub fn losses(source: Definition, target: Definition?, others: [Definition]) -> 
     found.push(:converted(Conversion { from: source.kind, to: destination.kind }))
   }
 
-  if source.is_repeating and not destination.is_repeating { found.push(:squeezed) }
+  // Two fields' text can be run together, but two numbers, terms or dates can't be made one.
+  competes = not others.is_empty() and destination.kind is not :text | :bilingual
+  if (source.is_repeating or competes) and not destination.is_repeating { found.push(:squeezed) }
   if shortfall(source, destination, others) is some(short) { found.push(:shortened(short)) }
   if not others.is_empty() { found.push(:mixed(others.map(other => Text(other.name)))) }
   found
@@ -139,6 +141,11 @@ spec fn most_characters(field: Definition) -> Int? {
 
 spec fn shares_a_slot(target: Definition, others: [Definition]) -> Bool {
   others.size > 0 and not target.is_repeating
+}
+
+spec fn is_squeezed(source: Definition, target: Definition, others: [Definition]) -> Bool {
+  (source.is_repeating and not target.is_repeating)
+    or (shares_a_slot(target, others) and target.kind is not :text | :bilingual)
 }
 
 spec fn is_bounded(field: Definition) -> Bool {

@@ -58,8 +58,11 @@ test "a neighbor with several values cuts nothing in a list, or in a slot with n
 
 test "two dates don't fit in a slot for one, but do in a list" {
   date = typed(:date)
-  expect losses(date, date, [date])
-    == [:shortened(Shortfall { needed: 22, room: 10, is_shared: true }), :mixed(["Field"])]
+  expect losses(date, date, [date]) == [
+    :squeezed,
+    :shortened(Shortfall { needed: 22, room: 10, is_shared: true }),
+    :mixed(["Field"]),
+  ]
   expect losses(date, Definition { ..date, is_repeating: true }, [date]) == [:mixed(["Field"])]
 }
 

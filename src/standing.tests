@@ -46,7 +46,8 @@ fn Model.losses(self, route: Route) -> List<Text> {
   others = @routes.filter(it => it.to == to and it.id != route.id).map(it => copy @fields[it.from])
   var losses = List<Text>()
   if source.kind is :text and target.kind is :date { losses.push("converted") }
-  if source.is_repeating and not target.is_repeating { losses.push("squeezed") }
+  has_several = source.is_repeating or (others.size > 0 and target.kind is :date)
+  if has_several and not target.is_repeating { losses.push("squeezed") }
 
   var needed = room_in(source)
   is_shared = others.size > 0 and not target.is_repeating
