@@ -136,3 +136,16 @@ test "an import shows what it will add, and leaves a field that's already listed
     expect tab.texts(css(".deed"))[0] == "Dev imported 1 old field"
   })
 }
+
+test "a required field whose imported default is NULL is still pointed out" with test_tabs {
+  play(() => {
+    tab = developer().open_tab("/import/new")
+    tab.type(
+      "Paste rows from a spreadsheet or a CSV file",
+      "name,type,length,several values,required,default\nRights,varchar,80,no,yes,NULL",
+    )
+    tab.click("Add 1 field")
+    tab.visit("/")
+    expect tab.texts(css(".gaps a")) == ["Rights"]
+  })
+}
