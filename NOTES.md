@@ -43,7 +43,7 @@ The brief is silent on these. Each says what the app does today.
 - A change to another old field or mapping cancels an acceptance only if it changes that loss, as when a third field joins a mix.
 - If a new release flags a loss differently, its acceptance stops counting at once. The next edit of any field or mapping removes it, and the history puts that down to whoever made the edit.
 - Sending a mapping back takes a reason, and cancels its acceptances. It stays sent back, whatever is edited, until a developer resubmits it with a reply or a curator reconsiders.
-- A default value counts as filling a new field. It has to fit the field's length, but isn't checked against its type.
+- A default value counts as filling a new field. It has to fit the field's length, but isn't checked against its type. `NULL`, `(NULL)` and `\N`, in any case, count as no default.
 - A required new field with no default "may be left blank" unless one of its sources is always filled in and converts safely. A mapping counts as a source even while it's waiting or sent back.
 - No two fields of one system have the same name, whatever its case. An import skips the names that are already listed, but is refused whole if the sample has one of its names.
 - An import is refused if a stray quotation mark, such as a ditto mark, would make one cell of several fields' rows.

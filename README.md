@@ -33,7 +33,7 @@ Admins can demote or disable each other. An admin can't accept a loss or change 
 
 **About how fields stand,** starting from the saved rows, so that finding a field's mappings, neighbors and sources is covered (src/standing.stet, with its words defined in src/terms.stet):
 - An old field is settled exactly when it has a mapping, none is waiting for a reply, and each flagged loss has an acceptance of that very loss at the current revisions. If a settled field could be dropped, converted, squeezed, mixed or have a value cut, a curator has accepted that.
-- A required new field with no default is pointed out exactly when no mapping goes into it, or none is sure to bring it a value.
+- A required new field with no default is pointed out exactly when no mapping goes into it, or none is sure to bring it a value. A blank is no default. Which other words mean none, such as NULL, is only tested.
 
 **About what people are sent** (src/worksheet.stet, src/queue.stet and src/download.stet):
 - The tables and the map have each field once, with its true status, and the map has each mapping. A field's own screen has each of its mappings, with each loss and whether it's accepted.

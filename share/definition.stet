@@ -52,7 +52,16 @@ pub fn Definition.tidied(self, side: Side) -> Definition {
   }
 }
 
+// A database lists a column that has no default as NULL, which fills nothing.
+pub fn Definition.has_default(self) -> Bool {
+  claim if @default_value.is_blank() { not result }
+
+  word = @default_value.trim().upper_ascii()
+  not @default_value.is_blank() and word[..] is not "NULL" | "(NULL)" | `\N`
+}
+
 pub fn Definition.default_problem(self) -> Text? {
+  if not @has_default() { return none }
   longest = try @longest()
   if @default_value.char_count() <= longest { return none }
   "The default value has to fit in {longest.with_noun("character", "characters")}."

@@ -12,7 +12,7 @@ pub table Supply | label: Str          | is_gap: Bool {
 
 // `sources` are the old fields that feed the target.
 pub fn supply_of(target: Definition, sources: [Definition]) -> Supply {
-  spec needs_source = target.is_required and target.default_value.is_blank()
+  spec needs_source = target.is_required and not target.has_default()
   claim (result is :unfilled) == (needs_source and sources.size == 0)
 
   // The harm is a record that the new system refuses, with no warning here.
@@ -22,7 +22,7 @@ pub fn supply_of(target: Definition, sources: [Definition]) -> Supply {
     }
   }
 
-  has_default = not target.default_value.is_blank()
+  has_default = target.has_default()
   if target.is_required and not has_default {
     if sources.is_empty() { return :unfilled }
     if not sources.any(source => always_fills(source, target)) { return :patchy }

@@ -164,7 +164,7 @@ pub spec fn status_of_field(db: State, old_id: Str) -> Status {
 }
 
 spec fn needs_a_source(db: State, new_id: Str) -> Bool {
-  definition_of(db, new_id).is_required and definition_of(db, new_id).default_value.is_blank()
+  definition_of(db, new_id).is_required and not definition_of(db, new_id).has_default()
 }
 
 // It's required and has no default, and no mapping goes into it.
@@ -186,7 +186,7 @@ pub spec fn supply_of_field(db: State, new_id: Str) -> Supply {
   if is_unfilled(db, new_id) { return :unfilled }
   if may_be_blank(db, new_id) { return :patchy }
   if mappings_into(db, new_id).size > 0 { return :fed }
-  if definition_of(db, new_id).default_value.is_blank() { :unused } else { :defaulted }
+  if definition_of(db, new_id).has_default() { :defaulted } else { :unused }
 }
 
 // ## The history

@@ -85,7 +85,7 @@ view FieldHeading(removal: Removal, mappings: List<Mapping>, me: Me, children: v
     if not @definition.example.is_blank() {
       <div><dt>"Example"</dt><dd class="prose">{@definition.example}</dd></div>
     }
-    if not @definition.default_value.is_blank() {
+    if @definition.has_default() {
       <div><dt>"Default value"</dt><dd>{@definition.default_value}</dd></div>
     }
   </dl>
