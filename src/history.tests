@@ -1,10 +1,11 @@
-import calls { Seen }
+import calls { Edit, Seen }
 import test_tabs { css }
 import server/scenarios
 import ./helpers {
   accept_all, add_text, curator, developer, edit_field, mapping_of, send_back, squeeze_makers,
 }
 import ./main { play }
+import ./mappings { Proposal }
 import ./reviews
 import ./catalog
 import ./worksheet
@@ -52,6 +53,21 @@ test "what was decided about a field stays in the history after it's removed" wi
       "Cora sent back Makers → Artist",
     ]
     expect tab.texts(css(".deed a")) == ["the new field Artist"]
+  })
+}
+
+test "a new field's history says who moved its source elsewhere" with test_tabs {
+  play(() => {
+    makers = squeeze_makers(developer())
+    dana = developer("Dana")
+    agents = add_text(dana, :new, "Agents", none)
+    moving = Edit.of(Proposal { new_id: makers.new_id }, Proposal { new_id: agents })
+    _ = dana.send(Server.mappings.revise(makers.mapping_id, moving))
+    for id in [copy makers.new_id, agents] {
+      tab = dana.open_tab("/new/{id}")
+      expect tab.texts(css(".deed"))[0] == "Dana changed Makers → Agents"
+      expect tab.is_visible("It was Makers → Artist.")
+    }
   })
 }
 
