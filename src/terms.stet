@@ -5,7 +5,7 @@ import ../share/loss
 import ../share/loss { Loss }
 import ../share/status { Status }
 import ../share/supply { Supply }
-import ./state { Acceptance, Basis, State }
+import ./state { Acceptance, Basis, Mapping, State }
 
 pub spec fn definition_of(db: State, id: Str) -> Definition {
   db.fields.row(id)?.definition else Definition { name: "(removed)" }
@@ -208,13 +208,18 @@ pub spec fn is_noted(before: State, after: State, field_id: Str) -> Bool {
   }
 }
 
+spec fn are_ends_noted(before: State, after: State, mapping: Mapping) -> Bool {
+  is_noted(before, after, mapping.old_id)
+    and if mapping.new_id is some(new_id) { is_noted(before, after, new_id) }
+}
+
 spec fn is_mapping_noted(before: State, after: State, id: Str) -> Bool {
-  (if before.mappings.row(id) is some(was) { is_noted(before, after, was.old_id) })
-    and if after.mappings.row(id) is some(now) { is_noted(before, after, now.old_id) }
+  (if before.mappings.row(id) is some(was) { are_ends_noted(before, after, was) })
+    and if after.mappings.row(id) is some(now) { are_ends_noted(before, after, now) }
 }
 
 // Each field, mapping and decision that differs has a new entry, in the history of the field that
-// it's about. For a mapping or a decision, that's the old field.
+// it's about. For a mapping or a decision, that's each field that the mapping joins or joined.
 pub spec fn is_recorded(before: State, after: State) -> Bool {
   (every id: Text {
     after.fields.row(id) == before.fields.row(id) or is_noted(before, after, id)
