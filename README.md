@@ -21,7 +21,7 @@ Admins can demote or disable each other. An admin can't accept a loss or change 
 - Only a developer or an admin changes a field or a mapping, and each edit gives it a higher revision.
 - An acceptance is only saved for a loss that's flagged, at the revisions of that moment. After an edit of any field or mapping, every acceptance that's still saved still counts, so changing something back restores none.
 - A mapping joins fields that exist, and no field is mapped twice to one place, or both mapped and left behind. No acceptance or objection outlives its mapping, and a mapping that's sent back has no acceptance. A release also refuses to start on rows that break these.
-- Each change to a field, a mapping or a decision adds an entry to that field's history, which for the last two is the old field's. No entry is changed or removed, or added in someone else's name. What an entry says is only tested.
+- Each change to a field, a mapping or a decision adds an entry to that field's history, which for the last two means each field that the mapping joins or has just left. No entry is changed or removed, or added in someone else's name. What an entry says is only tested.
 
 **About accepting** (src/reviews.stet): there's one way to make an acceptance. It only succeeds if the mapping, fields and losses that the curator sent are the current ones and include that loss, and it accepts nothing else. A curator who is up to date can accept any open loss, unless the mapping is sent back. That the page sends what it displayed is only tested, as is refusing the other decisions from a screen that's out of date.
 

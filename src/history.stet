@@ -13,6 +13,8 @@ pub fn record_field(edit db: State, edit tx: Tx, deed: Deed, id: Str, detail: St
   db.events.insert(tx.new_id(), event)
 }
 
+// `former_id` is the new field that the mapping went to before this change, which gets the entry
+// too.
 pub fn record_mapping(
   edit db: State,
   edit tx: Tx,
@@ -20,10 +22,12 @@ pub fn record_mapping(
   id: Str,
   detail: Str = "",
   words: Note = "",
+  former_id: Text? = none,
 ) {
   mapping = db.mapping(id)
   var field_ids: List<Text> = [mapping.old_id]
   if mapping.new_id is some(new_id) { field_ids.push(new_id) }
+  if former_id != mapping.new_id and former_id is some(left) { field_ids.push(left) }
   subject = db.mapping_title(id)
   event = Event { deed, subject, detail, field_ids, remark: state.Remark(tx, words) }
   db.events.insert(tx.new_id(), event)

@@ -41,7 +41,7 @@ export mutation revise(edit db: State, edit tx: Tx, id: Text, change: Edit<Propo
   detail = if new_id == saved.new_id { "" } else { "It was {db.mapping_title(id)}." }
   revision = saved.revision + 1
   db.mappings.put(id, Mapping { ..saved, new_id, note, author_id: tx.user_id, revision })
-  history.record_mapping(edit db, edit tx, :revised, id, detail, note)
+  history.record_mapping(edit db, edit tx, :revised, id, detail, note, former_id: saved.new_id)
   reviews.cancel_lapsed(edit db, edit tx)
   proposal
 }
