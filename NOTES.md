@@ -4,12 +4,17 @@
 
 The brief is silent on these. Each says what the app does today.
 
+- **May a developer overrule a curator who sent back a mapping with no flagged loss?** Yes. Any reply settles the field, as does removing the mapping and proposing it again, and it doesn't return to the curators' queue. It could wait for a curator instead.
+- **Should a default have to suit its field's type?** It doesn't, so “Unknown” in a required date counts as filling it, while “false” is refused as too long for a yes or no. Checking would need the new system's way of writing each type.
+- **Is a move from one list of terms to another a loss?** Not unless it's shorter, since the app doesn't know the lists. A missing term is lost with no curator asked, as are decimal places and fractions of a second. Every such move could be flagged instead.
+- **Should an example that's longer than its own field's length be flagged?** It isn't, so a length that's typed too small hides a cut.
+- **Should an import update a field that's already listed with another shape?** It doesn't, and its preview doesn't point out the difference. The worksheet goes by the earlier shape until someone edits it.
 - **May a curator accept a drop that nobody proposed?** No. An old field with no mapping is shown as having no home, and is never settled. A developer proposes to leave it behind, with a reason, and a curator then decides.
 - **An old field feeds two new ones, and only one of them loses something. Is it settled?** Not until that loss is accepted too.
 - **May a mapping with no flagged loss be sent back?** Yes, since a curator may know that it's the wrong home. Its field isn't settled until a developer has answered.
 - **Several values are squeezed into one slot, and each fits by itself. Is that also "shortened"?** No, unless another field shares the slot. The squeeze's own words say that the values may be cut off.
-- **Should removing an old field from the list need a curator?** It doesn't, since the list is the developers' account of the old system. The history keeps who removed it.
-- **Should someone who used to be a developer be able to accept a loss?** They can, once an admin has made them a curator. The role at the time of the decision counts, and an acceptance outlasts its curator's role and account.
+- **Should removing an old field from the list need a curator?** It doesn't, since the list is the developers' account of the old system. That holds even if its mapping has been sent back. The history keeps who removed it.
+- **Should someone who used to be a developer be able to accept a loss?** They can, once an admin has made them a curator, even on a mapping that they proposed. The role at the time of the decision counts, and an acceptance outlasts its curator's role and account.
 - **Should the app be in French too?** Its own words are in English. Names, notes and examples can be in any language.
 
 ## Rules that must always hold

@@ -46,9 +46,12 @@ Admins can demote or disable each other. An admin can't accept a loss or change 
 - Everything on the page, including that it draws what it's sent, and the forecast of losses in the form for a mapping.
 - That the other mutations save what was asked for. Long runs of every kind of edit and decision are compared with a plain model (src/standing.tests), along with the history and the page's badges and counts.
 - That only admins can learn an email address, even of someone who has proposed and decided things, and who may call what (src/access.tests).
-- Imports, races, lost replies and crashes, and a catalog of 1,000 fields.
+- That an import lists every row or is refused, and loses none to the sample.
+- Races, lost replies and crashes, and a catalog of 1,000 fields.
 
 The app goes by the definitions that developers enter, and never sees the catalog's records. It can't know of a loss that those don't show, such as a term that's missing from the new system's list.
+
+Each mapping carries the examples of all the fields that share its home, so a new field's screen grows with the square of its sources. With examples of 300 characters, it's sent 8 MB for 150 sources and 54 MB for 400. With 1,000 sources whose examples are at their longest, that screen and their decisions are refused as too large.
 
 ## The code
 
