@@ -1,10 +1,11 @@
-import calls { Seen }
+import calls { Edit, Seen }
 import server/scenarios { TestClient }
-import ../share/definition { Note }
+import ../share/definition { Definition, Note }
+import ./account { signed_in }
 import ./catalog
-import ./helpers { add_text, curator, developer, map_to, mapping_of, status_of }
+import ./helpers { add_text, curator, developer, edit_field, map_to, mapping_of, status_of }
 import ./main { play }
-import ./mappings
+import ./mappings { Proposal }
 import ./reviews
 import ./worksheet
 
@@ -60,5 +61,63 @@ test "a field that was sent back can't just be removed" {
   play(() => {
     dev = developer()
     expect remove_old(dev, dispute_donor(dev, curator()).old_id) fails e and e.kind is :invalid
+  })
+}
+
+// All that can be done to Donor without a curator. A Bool picks one of two homes.
+type Move =
+  | reply
+  | unmap
+  | map(Bool)
+  | leave_behind
+  | move(Bool)
+  | edit_source
+  | edit_home(Bool)
+  | relist_home(Bool)
+  | remove_source
+
+// The server is free to refuse any of these.
+fn attempt(dev: TestClient, old_id: Str, edit homes: [Text; 2], move: Move) {
+  detail = dev.send(Server.worksheet.old_detail(old_id))
+  first = detail.mappings.first()
+  match move {
+    :reply => if first is some(mapping) {
+      _ = dev.post_call(Server.reviews.resubmit(Seen.of(mapping), "No"))
+    }
+    :unmap => if first is some(mapping) {
+      _ = dev.post_call(Server.mappings.remove(Seen.of(mapping)))
+    }
+    :map(which) =>
+      _ = dev.post_call(Server.mappings.propose(old_id, Proposal { new_id: homes[Int(which)] }))
+    :leave_behind =>
+      _ = dev.post_call(Server.mappings.propose(old_id, Proposal { new_id: none, note: "Unused" }))
+    :move(which) => if first is some(mapping) {
+      was = Proposal { new_id: mapping.target?.id, note: mapping.note }
+      moving = Edit.of(was, Proposal { new_id: homes[Int(which)] })
+      _ = dev.post_call(Server.mappings.revise(mapping.id, moving))
+    }
+    :edit_source => edit_field(dev, :old, old_id, field => { field.name = "Giver" })
+    :edit_home(which) => edit_field(dev, :new, homes[Int(which)], field => { field.length = none })
+    :relist_home(which) => {
+      removal = dev.send(Server.worksheet.new_detail(homes[Int(which)])).removal
+      dev.send(Server.catalog.remove(Seen.of(removal)))
+      homes[Int(which)] = dev.send(Server.catalog.add(:new, removal.field.definition))
+    }
+    :remove_source => _ = dev.post_call(Server.catalog.remove(Seen.of(detail.removal)))
+  }
+}
+
+test "a field that was sent back stays listed and unsettled, whatever is done without a curator" (
+  moves: [Move; 6],
+  is_admin: Bool,
+) {
+  play(() => {
+    dev = if is_admin { signed_in("admin") } else { developer() }
+    donor = dispute_donor(dev, curator())
+    var homes = [copy donor.new_id, add_text(dev, :new, "Staff notes", 20)]
+    for move in moves {
+      attempt(dev, donor.old_id, edit homes, move)
+      expect dev.send(Server.worksheet.old_fields()).map(it => it.status.is_settled) == [false]
+    }
   })
 }
