@@ -13,7 +13,6 @@ The brief is silent on these. Each says what the app does today.
 - **An old field feeds two new ones, and only one of them loses something. Is it settled?** Not until that loss is accepted too.
 - **May a mapping with no flagged loss be sent back?** Yes, since a curator may know that it's the wrong home. Its field isn't settled until a developer has answered.
 - **Several values are squeezed into one slot, and each fits by itself. Is that also "shortened"?** No, unless another field shares the slot. The squeeze's own words say that the values may be cut off.
-- **Should removing an old field from the list need a curator?** It doesn't, since the list is the developers' account of the old system. That holds even if its mapping has been sent back. The history keeps who removed it.
 - **Should someone who used to be a developer be able to accept a loss?** They can, once an admin has made them a curator, even on a mapping that they proposed. The role at the time of the decision counts, and an acceptance outlasts its curator's role and account.
 - **Should the app be in French too?** Its own words are in English. Names, notes and examples can be in any language.
 
@@ -29,7 +28,7 @@ The brief is silent on these. Each says what the app does today.
 
 1. An old field is settled only if it has a mapping, none of its mappings is sent back, and a curator has accepted every loss that's flagged on them.
 2. Only a curator can accept a loss or send a mapping back, and only in their own name.
-3. Changing a mapping or either of its fields cancels its acceptances. Changing it back doesn't bring them back, and no decision outlives its mapping.
+3. Changing a mapping or either of its fields cancels its acceptances. Changing it back doesn't bring them back, and no acceptance outlives its mapping.
 4. A curator accepts only what they were shown. If the loss, the mapping or a field has changed meanwhile, they're asked to look again.
 5. If a mapping has no flagged loss, whatever its old field can hold fits in its new one.
 6. A required new field that nothing fills is always pointed out.
@@ -37,6 +36,7 @@ The brief is silent on these. Each says what the app does today.
 8. A mapping joins an old field that exists to a new field that exists, or else leaves the old one behind. No field is both left behind and mapped.
 9. Every change to a field, a mapping or a decision is put in the history. Nobody can change or erase that, or add to it in someone else's name.
 10. Only admins see people's email addresses.
+11. Nothing that a developer or an admin does ends a dispute, apart from removing the sample or a field whose drop is accepted.
 
 ## Other rules
 
@@ -48,10 +48,13 @@ The brief is silent on these. Each says what the app does today.
 - A change to another old field or mapping cancels an acceptance only if it changes that loss, as when a third field joins a mix.
 - If a new release flags a loss differently, its acceptance stops counting at once. The next edit of any field or mapping removes it, and the history puts that down to whoever made the edit.
 - Sending a mapping back takes a reason, and cancels its acceptances. It stays sent back, whatever is edited, until a developer resubmits it with a reply or a curator reconsiders.
+- An old field is disputed once a curator sends back any mapping of it, unless every such sending back was reconsidered. One that has been answered, or whose mapping has gone, can't be reconsidered.
+- Each mapping of a disputed field shows the latest reason that stands, and any reply to it, even if that mapping is gone.
+- A disputed field can only be removed while a curator's acceptance of leaving it behind stands. Any other old field can be removed with no curator.
 - A default value counts as filling a new field. It has to fit the field's length, but isn't checked against its type. `NULL`, `(NULL)` and `\N`, in any case, count as no default.
 - A required new field with no default "may be left blank" unless one of its sources is always filled in and converts safely. A mapping counts as a source even while it's waiting or sent back.
 - No two fields of one system have the same name, whatever its case. An import skips the names that are already listed, but is refused whole if the sample has one of its names.
 - An import is refused if a stray quotation mark, such as a ditto mark, would make one cell of several fields' rows.
 - A name has up to 120 characters, and a note, a description or an example up to 2,000.
-- Removing a field removes its mappings and what was decided about them, apart from the history.
-- The sample can only be loaded into an empty worksheet. Removing it removes its fields even if they've been edited.
+- Removing a field removes its mappings and their acceptances, but not its history.
+- The sample can only be loaded into an empty worksheet. Removing it removes its fields even if they've been edited or are disputed.

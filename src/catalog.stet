@@ -3,10 +3,12 @@ import calls { Edit, Seen }
 import server/backend { Tx, User }
 import ../share/definition { Definition, Side }
 import ./access
+import ./disputes
 import ./history
 import ./reviews
 import ./shown
 import ./shown { Field, Removal }
+import ./standing
 import ./state { State }
 import ./terms
 
@@ -86,6 +88,12 @@ export mutation remove(edit db: State, edit tx: Tx, seen: Seen<Removal>) {
   Field { id, side, .. } = seen.value.field
   _ = access.field(db, side, id)
   seen.check_unchanged(shown.removal(db, id))
+  if disputes.is_disputed(db, id) and not standing.has_accepted_drop(db, id) {
+    fail calls.invalid(
+      "This field is disputed, so it can only be removed once a curator has accepted leaving it behind."
+    )
+  }
+
   discard(edit db, edit tx, [id])
 }
 
@@ -107,6 +115,7 @@ pub fn discard(edit db: State, edit tx: Tx, ids: [Text]) {
     }
 
     history.record_field(edit db, edit tx, :removed, id)
+    db.past_objections.remove(id)
     db.fields.remove(id)
   }
 

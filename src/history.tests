@@ -45,11 +45,13 @@ test "what was decided about a field stays in the history after it's removed" wi
     (dev, cora) = (developer(), curator())
     makers = squeeze_makers(dev).old_id
     send_back(cora, makers)
+    cora.send(Server.reviews.reconsider(Seen.of(mapping_of(cora, makers))))
     dev.send(Server.catalog.remove(Seen.of(dev.send(Server.worksheet.old_detail(makers)).removal)))
     tab = cora.open_tab("/history")
-    expect tab.texts(css(".deed"))[..3] == [
+    expect tab.texts(css(".deed"))[..4] == [
       "Dev removed the old field Makers",
       "Dev removed Makers → Artist",
+      "Cora reconsidered sending back Makers → Artist",
       "Cora sent back Makers → Artist",
     ]
     expect tab.texts(css(".deed a")) == ["the new field Artist"]

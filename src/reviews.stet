@@ -6,6 +6,7 @@ import ../share/definition { Note }
 import ../share/loss { Loss }
 import ../share/loss_words
 import ./access
+import ./disputes
 import ./history
 import ./roles { Role }
 import ./shown
@@ -73,6 +74,7 @@ export mutation send_back(edit db: State, edit tx: Tx, seen: Seen<Mapping>, word
   }
 
   remove_acceptances(edit db, id)
+  disputes.keep_objection(edit db, id)
   db.objections.put(id, Objection { reason: Remark(tx, words) })
   history.record_mapping(edit db, edit tx, :sent_back, id, words: words)
 }
@@ -148,10 +150,11 @@ pub fn cancel_lapsed(edit db: State, edit tx: Tx) {
   proof terms.counting_depends_on_fields_and_mappings(old db, db)
 }
 
-// Removes a mapping, with all that's been decided about it.
+// Removes a mapping and its acceptances. An objection to it stays with its old field.
 pub fn discard_mapping(edit db: State, edit tx: Tx, id: Str) {
   history.record_mapping(edit db, edit tx, :removed, id)
   remove_acceptances(edit db, id)
+  disputes.keep_objection(edit db, id)
   db.objections.remove(id)
   db.mappings.remove(id)
 }

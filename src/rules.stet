@@ -8,7 +8,7 @@ pub State is saved_state.Stored {
   staff_role = Role.admin.rank()
 
   fn rules(before: State, after: State, edit tx: saved_state.Tx) {
-    State { names, fields, mappings, acceptances, objections, events } = after
+    State { names, fields, mappings, acceptances, objections, past_objections, events } = after
 
     // The roles are named here and not asked of access.stet, so that a slip there is caught.
     is_admin = tx.role == Role.admin.rank()
@@ -79,6 +79,30 @@ pub State is saved_state.Stored {
     kept_in_turn =
       tx.keeps_rule("only a curator sends a mapping back, and a developer can only reply", in_turn)
     proved require kept_in_turn
+
+    // This only looks at the fields that the change touches, and a proof below covers the rest.
+    stays_disputed = fields.all_changes(
+      before.fields,
+      (id, _, _) => after.keeps_dispute(before, id, is_admin),
+    )
+      and past_objections.all_changes(
+        before.past_objections,
+        (id, _, _) => after.keeps_dispute(before, id, is_admin),
+      )
+      and mappings.all_changes(before.mappings, (_, was, _) => {
+        mapping = was else return true
+        after.keeps_dispute(before, mapping.old_id, is_admin)
+      })
+
+    tx.guard_rule("only a curator ends a dispute", stays_disputed)
+
+    as_said = past_objections.all_changes(before.past_objections, (id, was, now) => {
+      objection = now else return not fields.has(id)
+      if was is some(earlier) and earlier.reason.at > objection.reason.at { return false }
+      before.has_in_history(id, objection)
+    })
+
+    tx.guard_rule("a past objection is one that was made, and stays until a later one", as_said)
 
     only_added = events.all_old_rows(before.events, _ => false)
       and events.all_new_values(before.events, it => it.remark.author_id, id => id == tx.user_id)
@@ -151,6 +175,23 @@ pub State is saved_state.Stored {
 // A revision is none before its row is added, and after it's removed.
 fn goes_up(was: Int?, now: Int?) -> Bool {
   if was is some(earlier) and now is some(later) { later > earlier } else { true }
+}
+
+// A disputed field can go if its drop is accepted, or with the whole sample.
+fn State.keeps_dispute(self, before: State, id: Str, is_admin: Bool) -> Bool {
+  if not disputes.is_disputed(before, id) { return true }
+  if @fields.has(id) { return disputes.is_disputed(self, id) }
+  standing.has_accepted_drop(before, id)
+    or (is_admin
+      and before.field(id).is_sample
+      and not @fields.all().values().any(it => it.is_sample))
+}
+
+fn State.has_in_history(self, old_id: Str, objection: Objection) -> Bool {
+  entries = @events.all_with_key(it => it.field, old_id).values()
+  entries.any(it => it.deed is :sent_back and it.remark == objection.reason)
+    and (objection.reply is none
+      or entries.any(it => it.deed is :resubmitted and it.remark == objection.reply))
 }
 
 // The mappings that this change has edited, or whose fields it has, and their neighbors.

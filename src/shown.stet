@@ -7,6 +7,7 @@ import ../share/specimen { Cut }
 import ../share/status { Status }
 import ./access
 import ./account
+import ./disputes
 import ./standing
 import ./state { State }
 import ./terms
@@ -45,6 +46,16 @@ pub fn remark(db: State, saved: state.Remark) -> Remark {
   Remark { author: account.name_of(db, saved.author_id), at: saved.at, words: saved.words }
 }
 
+// The latest objection to any mapping of a disputed field.
+pub data Dispute { reason: Remark, reply: Remark? }
+
+pub fn dispute(db: State, old_id: Str) -> Dispute? {
+  claim (result is not none) == terms.is_disputed(db, old_id)
+
+  latest = try disputes.latest(db, old_id)
+  Dispute { reason: remark(db, latest.reason), reply: latest.reply.map(it => remark(db, it)) }
+}
+
 pub data Finding { loss: Loss, acceptance: Remark? }
 
 fn finding(db: State, mapping_id: Str, loss: Loss) -> Finding {
@@ -68,6 +79,7 @@ pub data Mapping {
   outcome: List<Cut>,
   objection: Remark?,
   reply: Remark?,
+  dispute: Dispute?,
   status: Status,
 }
 
@@ -82,6 +94,7 @@ pub spec fn Mapping.shows(self, db: State, id: Str) -> Bool {
     and @target?.id == saved.new_id
     and (if @target is some(target) { target.shows(db, target.id) })
     and @status == terms.status_of_mapping(db, id)
+    and (@dispute is not none) == terms.is_disputed(db, saved.old_id)
     and @findings.map(it => it.loss) == terms.flagged(db, id)
     and every it in @findings {
       (it.acceptance is not none) == terms.is_accepted(db, id, it.loss)
@@ -105,6 +118,7 @@ pub fn mapping(db: State, id: Str) -> Mapping {
     outcome: if saved.new_id is some(new_id) { outcome(db, new_id) } else { [] },
     objection: objection.map(it => remark(db, it.reason)),
     reply: objection?.reply.map(it => remark(db, it)),
+    dispute: dispute(db, saved.old_id),
     status: standing.mapping_status(db, id),
   }
 }

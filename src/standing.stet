@@ -50,6 +50,12 @@ pub fn is_sent_back(db: State, mapping_id: Str) -> Bool {
   db.objections.get(mapping_id) is some(objection) and objection.reply is none
 }
 
+pub fn has_accepted_drop(db: State, old_id: Str) -> Bool {
+  db.mappings_from(old_id).any(id => {
+    db.mapping(id).new_id is none and acceptance_of(db, id, :dropped) is not none
+  })
+}
+
 pub fn mapping_status(db: State, id: Str) -> Status {
   claim result == terms.status_of_mapping(db, id)
 

@@ -37,8 +37,18 @@ fn room_in(field: Definition) -> Int? {
 // `accepted` has losses in the words of `Model.losses`.
 data Route { id: Text, from: Int, to: Int?, accepted: List<Text> = [], is_sent_back: Bool = false }
 
+// A sending back that hasn't been reconsidered.
+data Complaint { from: Int, route_id: Text, reason: Text, reply: Text? = none }
+
 // `deeds` are those that the latest step should have put in the history.
-type Model { fields: List<Definition>, routes: List<Route> = [], deeds: List<Deed> = [] }
+type Model {
+  fields: List<Definition>,
+  routes: List<Route> = [],
+  complaints: List<Complaint> = [],
+  deeds: List<Deed> = [],
+}
+
+fn Model.is_disputed(self, from: Int) -> Bool { @complaints.any(it => it.from == from) }
 
 fn Model.losses(self, route: Route) -> List<Text> {
   to = route.to else return ["dropped"]
@@ -138,7 +148,14 @@ fn Run.relist(edit self, field: Int) {
     @dev.send(Server.worksheet.new_detail(@ids[field])).removal
   }
 
+  is_dropped = @model.routes.any(route => route.from == field and route.accepted.has("dropped"))
+  if @model.is_disputed(field) and not is_dropped {
+    expect @dev.send(Server.catalog.remove(Seen.of(removal))) fails e and e.kind is :invalid
+    return
+  }
+
   @dev.send(Server.catalog.remove(Seen.of(removal)))
+  @model.complaints.retain(it => it.from != field)
   @ids[field] = @dev.send(Server.catalog.add(side_of(field), @model.fields[field]))
   count = @model.routes.size
   @model.routes.retain(route => route.from != field and route.to != field)
@@ -198,13 +215,21 @@ fn Run.hand_over(edit self, at: Int, is_by_curator: Bool) {
   route.is_sent_back = not route.is_sent_back
   if route.is_sent_back {
     route.accepted.clear()
-    @cora.send(Server.reviews.send_back(seen, "No"))
+    reason = "No, after {@last_entry}"
+    @cora.send(Server.reviews.send_back(seen, Note.of(reason) else never))
+    @model.complaints.push(Complaint { from: route.from, route_id: route.id, reason })
     @model.deeds.push(:sent_back)
-  } else if is_by_curator {
+    return
+  }
+
+  open = @model.complaints.find_last_where(it => it.route_id == route.id) else never
+  if is_by_curator {
     @cora.send(Server.reviews.reconsider(seen))
+    _ = @model.complaints.remove(open)
     @model.deeds.push(:reconsidered)
   } else {
     @dev.send(Server.reviews.resubmit(seen, "Done"))
+    @model.complaints[open].reply = "Done"
     @model.deeds.push(:resubmitted)
   }
 }
@@ -243,7 +268,11 @@ fn Run.check_mappings(self) {
     detail = @cora.send(Server.worksheet.old_detail(@ids[from]))
     routes = @model.routes.filter(route => route.from == from)
     expect detail.status == @model.status(from) and detail.mappings.size == routes.size
+    latest = @model.complaints.last_where(it => it.from == from)
+    expect detail.dispute.map(it => Text(it.reason.words)) == latest?.reason
+    expect detail.dispute?.reply.map(it => Text(it.words)) == latest?.reply
     for at, route in routes {
+      expect detail.mappings[at].dispute == detail.dispute
       findings = detail.mappings[at].findings
       expect findings.map(it => (in_models_words(it.loss), it.acceptance is not none))
         == @model.losses(route).map(it => (copy it, route.accepted.has(it)))

@@ -9,6 +9,7 @@ import server/store
 import ../share/deed { Deed }
 import ../share/definition { Definition, Note, Side }
 import ../share/loss { Loss }
+import ./disputes
 import ./roles { Role }
 import ./standing
 import ./terms
@@ -90,6 +91,10 @@ pub type State {
   // By the mapping's id and the name of the loss's category.
   pub acceptances: store.Table<(Text, Text), Acceptance> = store.Table(),
   pub objections: store.Table<Text, Objection> = store.Table(),  // the latest, by the mapping's id
+
+  // By the old field's id. It's the latest objection that was replaced, or whose mapping has gone.
+  // Those can't be reconsidered, so the field is disputed for good.
+  pub past_objections: store.Table<Text, Objection> = store.Table(),
   pub events: store.Table<Text, Event, store.InMemory, EventIndexes> = store.Table(),
 }
 

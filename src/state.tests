@@ -16,7 +16,13 @@ fn acceptance(loss: Loss, author_id: Str, basis: Basis = first_revisions) -> Acc
 }
 
 fn event(author_id: Str) -> Event {
-  Event { deed: :sent_back, subject: "", detail: "", field_ids: [], remark: remark(author_id) }
+  Event {
+    deed: :sent_back,
+    subject: "",
+    detail: "",
+    field_ids: ["maker"],
+    remark: remark(author_id),
+  }
 }
 
 // Maker feeds Artist, which Cora has sent back. Shelf has no mapping. Town and Region both feed
@@ -41,7 +47,10 @@ fn starting_state() -> State {
 
 // Returns whether the rules let Ann make this edit, in this role.
 fn is_allowed(role: Role, make_edit: fn(edit State)) -> Bool {
-  before = starting_state()
+  is_allowed_after(starting_state(), role, make_edit)
+}
+
+fn is_allowed_after(before: State, role: Role, make_edit: fn(edit State)) -> Bool {
   var after = copy before, tx = saved_state.fake_tx("ann", Moment.epoch(), role.rank())
   make_edit(edit after)
   saved_state.run_rules(before, after, edit tx)
@@ -56,6 +65,7 @@ test "only an admin can set someone else's name" (role: Role) {
 fn discard_first(edit db: State) {
   db.mappings.remove("first")
   db.objections.remove("first")
+  db.past_objections.put("maker", Objection { reason: remark("cora") })
 }
 
 test "only a developer changes a field or a mapping" (role: Role) {
@@ -171,6 +181,71 @@ test "only a curator sends a mapping back, and a developer can only reply" (role
   expect not is_allowed(role, db => object(edit db, "bo"))
   expect not is_allowed(role, db => object(edit db, "cora", "bo"))
   expect not is_allowed(role, db => object(edit db, "bo", "ann"))
+}
+
+// Maker is disputed, and has no mapping.
+fn after_discarding() -> State {
+  var start = starting_state()
+  discard_first(edit start)
+  start
+}
+
+fn remove_maker(edit db: State) {
+  db.past_objections.remove("maker")
+  db.fields.remove("maker")
+}
+
+test "a dispute outlasts its mapping" (role: Role) {
+  expect not is_allowed(role, db => {
+    db.mappings.remove("first")
+    db.objections.remove("first")
+  })
+
+  expect not is_allowed_after(after_discarding(), role, db => db.past_objections.remove("maker"))
+}
+
+test "a disputed field only goes if its drop is accepted" {
+  is_accepted = each(true, false)
+  var start = after_discarding()
+  start.mappings.insert("drop", mapping("maker", none))
+  if is_accepted {
+    basis = Basis { ..first_revisions, target: none }
+    start.acceptances.insert(("drop", "dropped"), acceptance(:dropped, "cora", basis))
+  }
+
+  expect is_accepted == is_allowed_after(start, each(Role.developer, Role.admin), db => {
+    db.acceptances.remove(("drop", "dropped"))
+    db.mappings.remove("drop")
+    remove_maker(edit db)
+  })
+}
+
+test "or if an admin removes it with the whole sample" (
+  role: Role,
+  is_sample: Bool,
+  is_whole: Bool,
+) {
+  var start = after_discarding()
+  start.fields.put("maker", Field { ..start.field("maker"), is_sample })
+  start.fields.put("shelf", Field { ..start.field("shelf"), is_sample: true })
+  expect (role is :admin and is_sample and is_whole) == is_allowed_after(start, role, db => {
+    remove_maker(edit db)
+    if is_whole { db.fields.remove("shelf") }
+  })
+}
+
+test "a past objection is one that was made, and stays until a later one" (role: Role) {
+  made = Objection { reason: remark("cora") }
+  forged = each(Objection { reason: remark("ann") }, Objection { ..made, reply: remark("cora") })
+  expect not is_allowed(role, db => db.past_objections.put("maker", forged))
+  expect not is_allowed(role, db => db.past_objections.put("shelf", made))
+
+  var start = starting_state()
+  start.past_objections.put("maker", Objection {
+    reason: Remark { ..made.reason, at: made.reason.at + 1s },
+  })
+
+  expect not is_allowed_after(start, role, db => db.past_objections.put("maker", made))
 }
 
 test "the history is only added to, and in one's own name" (role: Role) {

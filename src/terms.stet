@@ -128,6 +128,13 @@ pub spec fn awaits_reply(db: State, mapping_id: Str) -> Bool {
   db.objections.row(mapping_id) is some(objection) and objection.reply is none
 }
 
+// A curator has sent back one of its mappings, which may have gone, and that wasn't reconsidered.
+pub spec fn is_disputed(db: State, old_id: Str) -> Bool {
+  db.past_objections.row(old_id) is not none or any id: Text {
+    is_from(db, id, old_id) and db.objections.row(id) is not none
+  }
+}
+
 // No curator is waiting for a reply, and every loss has been accepted.
 pub spec fn is_cleared(db: State, mapping_id: Str) -> Bool {
   not awaits_reply(db, mapping_id)

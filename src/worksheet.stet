@@ -6,7 +6,7 @@ import ../share/status { Status }
 import ../share/supply { Supply }
 import ./access
 import ./shown
-import ./shown { Field, Mapping, Removal }
+import ./shown { Dispute, Field, Mapping, Removal }
 import ./standing
 import ./state { State }
 import ./terms
@@ -120,7 +120,13 @@ fn wire(db: State, id: Str) -> Wire {
   Wire { id, old_id: saved.old_id, new_id: saved.new_id, status: standing.mapping_status(db, id) }
 }
 
-pub data OldDetail { field: Field, status: Status, mappings: List<Mapping>, removal: Removal }
+pub data OldDetail {
+  field: Field,
+  status: Status,
+  dispute: Dispute?,
+  mappings: List<Mapping>,
+  removal: Removal,
+}
 
 export query old_detail(_user: User, db: State, id: Text) -> OldDetail {
   claim fails == (db.fields.row(id)?.side != Side.old)
@@ -134,6 +140,7 @@ export query old_detail(_user: User, db: State, id: Text) -> OldDetail {
   OldDetail {
     field: shown.field(db, id),
     status: standing.field_status(db, id),
+    dispute: shown.dispute(db, id),
     mappings: db.mappings_from(id).map(mapping_id => shown.mapping(db, mapping_id)),
     removal: shown.removal(db, id),
   }

@@ -7,7 +7,7 @@ import widgets/toasts
 import ../../share/definition { Note }
 import ../../share/loss_words
 import ../../src/reviews
-import ../../src/shown { Finding, Mapping, Remark }
+import ../../src/shown { Dispute, Finding, Mapping, Remark }
 import ./parts { LossText }
 
 pub view FindingRow(mapping: Mapping, finding: Finding, may_decide: Bool) {
@@ -44,12 +44,14 @@ pub view FindingRow(mapping: Mapping, finding: Finding, may_decide: Bool) {
       >
         <p><strong>{mapping.title}</strong></p>
         <p>{loss_words.explanation(finding.loss)}</p>
+        <Exchange mapping={mapping}/>
       </RemarkDialog>
     }
   </li>
 }
 
-// The latest time that the mapping was sent back, and the reply.
+// The latest time that the mapping was sent back, and the reply. The same follows for its old
+// field, if that was about another mapping.
 pub view Exchange(mapping: Mapping) {
   if mapping.objection is some(objection) {
     <div class="exchange" class.open={mapping.reply is none}>
@@ -57,6 +59,17 @@ pub view Exchange(mapping: Mapping) {
       if mapping.reply is some(reply) { <Signed verb="Resubmitted" remark={reply}/> }
     </div>
   }
+  if mapping.dispute is some(dispute) and dispute.reason != mapping.objection {
+    <FieldExchange dispute={dispute}/>
+  }
+}
+
+pub view FieldExchange(dispute: Dispute) {
+  <div class="exchange">
+    <p class="muted">"This old field is disputed. The latest objection to a mapping of it:"</p>
+    <Signed verb="Sent back" remark={dispute.reason}/>
+    if dispute.reply is some(reply) { <Signed verb="Resubmitted" remark={reply}/> }
+  </div>
 }
 
 pub view SendBackButton(mapping: Mapping) {

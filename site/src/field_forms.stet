@@ -63,7 +63,7 @@ pub view FieldButtons(removal: Removal, mappings: List<Mapping>) {
     detail = if count == 0 {
       ""
     } else {
-      "Its {count.with_noun("mapping", "mappings")} will go too, with what the curators have decided."
+      "Its {count.with_noun("mapping", "mappings")} will go too, with what the curators have accepted."
     }
 
     if await dialog.confirm(question, detail, accept: "Remove", is_destructive: true) {

@@ -3,6 +3,7 @@ import ../../src/account { Me }
 import ../../src/history
 import ../../src/shown { Mapping, Removal }
 import ../../src/worksheet
+import ./decisions { FieldExchange }
 import ./field_forms { FieldButtons }
 import ./history_screen
 import ./history_screen { Timeline }
@@ -24,6 +25,7 @@ view OldFieldScreen(id: Text) at "/old/{id}" in Shell {
       <p class="alert danger">
         "This field has no home yet, so everything in it would be dropped."
       </p>
+      if @detail.dispute is some(dispute) { <FieldExchange dispute={dispute}/> }
     }
     for mapping in @detail.mappings { <MappingCard mapping={mapping} me={@me}/> }
     if @me.may_propose and @detail.mappings.all(mapping => mapping.target is not none) {

@@ -108,7 +108,12 @@ pub view MappingButtons(mapping: Mapping) {
   action remove() {
     skip if running
 
-    detail = "What the curators have decided about it will go too."
+    detail = if mapping.dispute is none {
+      "What the curators have decided about it will go too."
+    } else {
+      "What the curators have accepted will go too, but its old field stays disputed."
+    }
+
     if await dialog.confirm(
       "Remove {mapping.title}?",
       detail,
