@@ -4,7 +4,6 @@
 
 The brief is silent on these. Each says what the app does today.
 
-- **May a developer overrule a curator who sent back a mapping with no flagged loss?** Yes. Any reply settles the field, as does removing the mapping and proposing it again, and it doesn't return to the curators' queue. It could wait for a curator instead.
 - **Should a default have to suit its field's type?** It doesn't, so “Unknown” in a required date counts as filling it, while “false” is refused as too long for a yes or no. Checking would need the new system's way of writing each type.
 - **Is a move from one list of terms to another a loss?** Not unless it's shorter, since the app doesn't know the lists. A missing term is lost with no curator asked, as are decimal places and fractions of a second. Every such move could be flagged instead.
 - **Should an example that's longer than its own field's length be flagged?** It isn't, so a length that's typed too small hides a cut.
@@ -22,9 +21,9 @@ The brief is silent on these. Each says what the app does today.
 |-|-|-|
 | A visitor | Sign in, if they've been invited | See or change anything |
 | A reader | See the whole worksheet and its history | Change any of it |
-| A developer | Also list fields, propose mappings, and answer a curator | Accept a loss, or send a mapping back |
-| A curator | See it all, accept losses, and send mappings back | Change a field or a mapping |
-| An admin | Do what a developer does, invite people, give roles, and load the sample | Accept a loss, or send a mapping back |
+| A developer | Also list fields, propose mappings, and answer a curator | Accept a loss, or approve or send back a mapping |
+| A curator | See it all, accept losses, and approve or send back mappings | Change a field or a mapping |
+| An admin | Do what a developer does, invite people, give roles, and load the sample | Accept a loss, or approve or send back a mapping |
 
 1. An old field is settled only if it has a mapping, none of its mappings is sent back, and a curator has accepted every loss that's flagged on them.
 2. Only a curator can accept a loss or send a mapping back, and only in their own name.
@@ -37,6 +36,8 @@ The brief is silent on these. Each says what the app does today.
 9. Every change to a field, a mapping or a decision is put in the history. Nobody can change or erase that, or add to it in someone else's name.
 10. Only admins see people's email addresses.
 11. Nothing that a developer or an admin does ends a dispute, apart from removing the sample or a field whose drop is accepted.
+12. A disputed field is settled only if a curator has accepted or approved each of its mappings as it now stands.
+13. Every rule of an acceptance holds for an approval too.
 
 ## Other rules
 
@@ -49,6 +50,8 @@ The brief is silent on these. Each says what the app does today.
 - If a new release flags a loss differently, its acceptance stops counting at once. The next edit of any field or mapping removes it, and the history puts that down to whoever made the edit.
 - Sending a mapping back takes a reason, and cancels its acceptances. It stays sent back, whatever is edited, until a developer resubmits it with a reply or a curator reconsiders.
 - An old field is disputed once a curator sends back any mapping of it, unless every such sending back was reconsidered. One that has been answered, or whose mapping has gone, can't be reconsidered.
+- Each mapping of a disputed field that has no flagged loss, even one proposed later, is "Needs a curator" until a curator approves it, and then "No loss". It can't be approved while it's sent back. One with flagged losses needs just their acceptances.
+- An approval is also canceled if its mapping gains a loss, as when another field joins its home. It isn't by what's decided about the field's other mappings. The download gives it under "Accepted by".
 - Each mapping of a disputed field shows the latest reason that stands, and any reply to it, even if that mapping is gone.
 - A disputed field can only be removed while a curator's acceptance of leaving it behind stands. Any other old field can be removed with no curator.
 - A default value counts as filling a new field. It has to fit the field's length, but isn't checked against its type. `NULL`, `(NULL)` and `\N`, in any case, count as no default.

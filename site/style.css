@@ -114,9 +114,9 @@ a.field-label:hover strong { text-decoration: underline }
 .timeline > li > svg { box-sizing: content-box; width: .9rem; height: .9rem; padding: .25rem; border-radius: 50%; color: var(--ink, var(--muted-foreground)); background: var(--tint, var(--secondary)) }
 .timeline p { margin: 0 }
 .columns .timeline > li > small { grid-area: 2 / 2 }
-.did-accepted { --ink: var(--primary-text); --tint: var(--selected) }
+.did-accepted, .did-approved { --ink: var(--primary-text); --tint: var(--selected) }
 .did-sent_back { --ink: var(--destructive); --tint: var(--destructive-soft) }
-.did-canceled, .did-withdrew { --ink: var(--warning); --tint: var(--warning-soft) }
+.did-canceled, .did-withdrew, .did-canceled_approval, .did-withdrew_approval { --ink: var(--warning); --tint: var(--warning-soft) }
 
 @media (max-width: 48rem) {
   .timeline > li > small { grid-area: 2 / 2 }

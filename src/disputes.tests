@@ -1,6 +1,7 @@
 import calls { Edit, Seen }
-import test_tabs { BrowserTab, css }
-import server/scenarios { TestClient }
+import tasks
+import test_tabs { BrowserTab, css, wait }
+import server/scenarios { TestClient, kill, start }
 import ../share/definition { Definition, Note }
 import ./account { signed_in }
 import ./catalog
@@ -9,6 +10,7 @@ import ./helpers {
 }
 import ./main { play }
 import ./mappings { Proposal }
+import ./people { invited }
 import ./reviews
 import ./worksheet
 import ./sample
@@ -42,6 +44,13 @@ fn remove_old(dev: TestClient, id: Str) {
   dev.send(Server.catalog.remove(Seen.of(dev.send(Server.worksheet.old_detail(id)).removal)))
 }
 
+// Removes a new field, and returns the id of another that's just like it.
+fn relist(dev: TestClient, new_id: Str) -> Text {
+  removal = dev.send(Server.worksheet.new_detail(new_id)).removal
+  dev.send(Server.catalog.remove(Seen.of(removal)))
+  dev.send(Server.catalog.add(:new, removal.field.definition))
+}
+
 fn remarks(tab: BrowserTab) -> List<Text> { tab.texts(css(".exchange q")) }
 
 test "a reply doesn't settle a field that was sent back" {
@@ -53,13 +62,196 @@ test "a reply doesn't settle a field that was sent back" {
   })
 }
 
-test "nor does proposing its mapping again" {
+test "nor does proposing its mapping again" with test_tabs {
   play(() => {
     dev = developer()
     donor = dispute_donor(dev, curator())
-    unmap(dev, donor.old_id)
-    _ = map_to(dev, donor.old_id, donor.new_id)
+    home = if each(true, false) {
+      unmap(dev, donor.old_id)
+      copy donor.new_id
+    } else {
+      relist(dev, donor.new_id)
+    }
+
+    expect status_of(dev, donor.old_id) == :unmapped
+    _ = map_to(dev, donor.old_id, home)
+    if each(true, false) {
+      kill()
+      start([])
+    }
+
     expect status_of(dev, donor.old_id) == :awaiting
+    expect remarks(dev.open_tab("/old/{donor.old_id}")) == ["Private"]
+  })
+}
+
+fn approve(cora: TestClient, old_id: Str) {
+  cora.send(Server.reviews.approve(Seen.of(mapping_of(cora, old_id)), ""))
+}
+
+test "only a curator can approve it, and the history and the download name them" with test_tabs {
+  play(() => {
+    (dev, cora) = (developer(), curator())
+    donor = dispute_donor(dev, cora).old_id
+    expect approve(cora, donor) fails e and e.message.contains("waiting for a developer")
+    reply(dev, donor, "No")
+    for other in [copy dev, signed_in("admin"), invited("Rae", :reader).0] {
+      expect approve(other, donor) fails e and e.kind is :forbidden
+      expect other.open_tab("/review").count(css(".losses button")) == 0
+    }
+
+    tab = cora.open_tab("/review")
+    expect tab.texts(css("[role=tab]"))[0] == "Needs a curator (1)"
+    expect remarks(tab) == ["Private", "No"]
+    tab.click("Approve Donor → Public credit")
+    expect tab.texts(css("dialog q")) == ["Private", "No"]
+    tab.type("Why it's the right home (optional)", "They've all agreed.")
+    tab.click("Approve it")
+    expect tab.count(css(".mapping")) == 0 and status_of(dev, donor) is :lossless
+    expect approve(cora, donor) fails e
+      and e.message == "This mapping isn't waiting for an approval."
+
+    tab.visit("/")
+    expect tab.texts(css("h1")) == ["1 of 1 old field settled"]
+    expect tab.texts(css(".deed"))[0] == "Cora approved Donor → Public credit"
+    expect cora.get("/worksheet.csv").contains(",Cora,2027-03-01,They've all agreed.")
+  })
+}
+
+// Donor has been sent back, answered and approved.
+fn approved_donor(dev: TestClient, cora: TestClient) -> Donor {
+  donor = dispute_donor(dev, cora)
+  reply(dev, donor.old_id, "No")
+  approve(cora, donor.old_id)
+  donor
+}
+
+test "any curator can withdraw an approval, and nobody else" with test_tabs {
+  play(() => {
+    dev = developer()
+    donor = approved_donor(dev, curator()).old_id
+    withdrawing = Server.reviews.withdraw_approval(Seen.of(mapping_of(dev, donor)))
+    expect dev.send(withdrawing) fails e and e.kind is :forbidden
+    tab = curator("Cal").open_tab("/old/{donor}")
+    expect tab.is_visible("Approved by Cora")
+    tab.click("Withdraw the approval of Donor → Public credit")
+    expect tab.texts(css("hgroup .badge")) == ["Needs a curator"]
+    expect tab.texts(css(".deed"))[0] == "Cal withdrew an approval of Donor → Public credit"
+  })
+}
+
+type Detour = home_is_edited | source_is_edited | is_moved | is_joined
+
+// Makes a change, and then undoes it.
+fn take_detour(dev: TestClient, donor: Donor, detour: Detour) {
+  match detour {
+    :home_is_edited => {
+      edit_field(dev, :new, donor.new_id, field => { field.description = "On the label" })
+      edit_field(dev, :new, donor.new_id, field => { field.description = "" })
+    }
+    :source_is_edited => {
+      edit_field(dev, :old, donor.old_id, field => { field.length = 30 })
+      edit_field(dev, :old, donor.old_id, field => { field.length = 40 })
+    }
+    :is_moved => {
+      here = Proposal { new_id: donor.new_id }
+      there = Proposal { new_id: add_text(dev, :new, "Staff notes", 40) }
+      _ = dev.send(Server.mappings.revise(donor.mapping_id, Edit.of(here, there)))
+      _ = dev.send(Server.mappings.revise(donor.mapping_id, Edit.of(there, here)))
+    }
+    :is_joined => {
+      lender = add_text(dev, :old, "Lender", 40)
+      _ = map_to(dev, lender, donor.new_id)
+      unmap(dev, lender)
+    }
+  }
+}
+
+test "a change cancels an approval, and changing it back doesn't restore it" with test_tabs {
+  play(() => {
+    dev = developer()
+    donor = approved_donor(dev, curator())
+    tab = dev.open_tab("/new/{donor.new_id}")
+    tab.click("Edit field")
+    expect tab.has_text(css("dialog"), "cancels 1 approval,")
+    tab.click("Save")
+    expect status_of(dev, donor.old_id) is :lossless
+
+    take_detour(dev, donor, each(Detour.all))
+    expect status_of(dev, donor.old_id) is :awaiting
+    tab.visit("/history")
+    expect tab.texts(css(".did-canceled_approval .deed strong")) == ["Dev"]
+  })
+}
+
+test "a curator who opened a mapping before an edit is asked to look again" with test_tabs {
+  play(() => {
+    dev = developer()
+    donor = dispute_donor(dev, curator())
+    reply(dev, donor.old_id, "No")
+    tab = curator("Cal").open_tab("/review")
+    tab.click("Approve Donor → Public credit")
+    take_detour(dev, donor, each(Detour.home_is_edited, Detour.is_moved))
+    wait(each(0s, 20s))
+    tab.click("Approve it")
+    expect tab.has_text(css("dialog"), "changed since")
+      and status_of(dev, donor.old_id) is :awaiting
+    tab.click("Approve it")
+    expect status_of(dev, donor.old_id) is :lossless
+  })
+}
+
+test "an approval that races with an edit doesn't count, whichever comes first" {
+  play(() => {
+    (dev, cora) = (developer(), curator())
+    donor = dispute_donor(dev, cora)
+    reply(dev, donor.old_id, "No")
+    seen = mapping_of(cora, donor.old_id)
+    home = (seen.target else never).definition
+    widening = Edit.of(home, Definition { ..home, length: 80 })
+    simulate(only: [], () => {
+      replies = tasks.map_index(2, i => if i == 0 {
+        cora.post_call(Server.reviews.approve(Seen.of(seen), ""))
+      } else {
+        dev.post_call(Server.catalog.update(:new, donor.new_id, widening))
+      })
+
+      expect replies[0].status() == 200 or replies[0].contains("changed_elsewhere")
+      expect replies[1].status() == 200 and status_of(dev, donor.old_id) is :awaiting
+    })
+  })
+}
+
+test "a later mapping that has a loss needs just its acceptance" {
+  play(() => {
+    (dev, cora) = (developer(), curator())
+    donor = dispute_donor(dev, cora).old_id
+    unmap(dev, donor)
+    _ = map_to(dev, donor, add_text(dev, :new, "Label", 20))
+    expect approve(cora, donor) fails e and e.kind is :invalid
+    accept_all(cora, donor)
+    expect status_of(dev, donor) is :accepted
+  })
+}
+
+fn reconsider(cora: TestClient, old_id: Str) {
+  cora.send(Server.reviews.reconsider(Seen.of(mapping_of(cora, old_id))))
+}
+
+test "a dispute ends only if every sending back is reconsidered" {
+  play(() => {
+    (dev, cora) = (developer(), curator())
+    donor = dispute_donor(dev, cora).old_id
+    reconsider(cora, donor)
+    expect status_of(dev, donor) is :lossless and mapping_of(dev, donor).approval is none
+    if each(true, false) { return remove_old(dev, donor) }
+
+    object(cora, donor, "Still private")
+    reply(dev, donor, "No")
+    object(cora, donor, "Ask the registrar")
+    reconsider(cora, donor)
+    expect status_of(dev, donor) is :awaiting
+    expect mapping_of(cora, donor).dispute?.reason.words == "Still private"
   })
 }
 
@@ -183,11 +375,7 @@ fn attempt(dev: TestClient, old_id: Str, edit homes: [Text; 2], move: Move) {
     }
     :edit_source => edit_field(dev, :old, old_id, field => { field.name = "Giver" })
     :edit_home(which) => edit_field(dev, :new, homes[Int(which)], field => { field.length = none })
-    :relist_home(which) => {
-      removal = dev.send(Server.worksheet.new_detail(homes[Int(which)])).removal
-      dev.send(Server.catalog.remove(Seen.of(removal)))
-      homes[Int(which)] = dev.send(Server.catalog.add(:new, removal.field.definition))
-    }
+    :relist_home(which) => homes[Int(which)] = relist(dev, homes[Int(which)])
     :remove_source => _ = dev.post_call(Server.catalog.remove(Seen.of(detail.removal)))
   }
 }

@@ -7,7 +7,7 @@ import server/sheets
 import ../share/loss { Loss }
 import ../share/loss_words
 import ./shown
-import ./shown { Field, Finding, Mapping }
+import ./shown { Field, Finding, Mapping, Remark }
 import ./standing
 import ./state { database, State }
 import ./terms
@@ -128,7 +128,7 @@ fn mapping_lines(db: State, start: Line, mapping: Mapping) -> List<Line> {
     line.objection = remark.words
   }
 
-  if mapping.findings.is_empty() { return [line] }
+  if mapping.findings.is_empty() { return [line.signed(mapping.approval)] }
   mapping.findings.map(finding => line.with_finding(finding))
 }
 
@@ -143,10 +143,14 @@ fn Line.with_target(self, db: State, target: Field) -> Line {
 }
 
 fn Line.with_finding(self, finding: Finding) -> Line {
-  line = Line { ..self, loss: loss_words.in_full(finding.loss) }
-  remark = finding.acceptance else return line
+  Line { ..self, loss: loss_words.in_full(finding.loss) }.signed(finding.acceptance)
+}
+
+// An approval goes in the same columns as an acceptance.
+fn Line.signed(self, decision: Remark?) -> Line {
+  remark = decision else return copy self
   Line {
-    ..line,
+    ..self,
     accepted_by: remark.author,
     accepted_on: time.date(remark.at),
     reason: remark.words,

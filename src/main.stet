@@ -16,8 +16,9 @@ import ./reviews
 import ./routes
 import ./state { database }
 
-// Only `accept` is proved to take what the curator was shown, so nothing else makes an acceptance.
-claim never uses state.Acceptance.new except [reviews.accept]
+// Only these two are proved to take what the curator was shown, so nothing else makes an acceptance
+// or an approval.
+claim never uses state.Acceptance.new except [reviews.accept, reviews.approve]
 
 fn main() {
   system.private_file_modes()  // so that this machine's other users can't read what it saves

@@ -2,6 +2,7 @@
 // refused if any of that has changed since.
 import calls { Seen }
 import server/backend { Tx }
+import ../share/deed { Deed }
 import ../share/definition { Note }
 import ../share/loss { Loss }
 import ../share/loss_words
@@ -62,6 +63,50 @@ export mutation withdraw(edit db: State, edit tx: Tx, seen: Seen<Mapping>, loss:
 
   db.acceptances.remove((id, loss.category().name))
   history.record_mapping(edit db, edit tx, :withdrew, id, loss_words.in_full(loss))
+}
+
+// A disputed field's mapping needs a curator even if it has no loss to accept.
+export mutation approve(edit db: State, edit tx: Tx, seen: Seen<Mapping>, words: Note) {
+  spec screen = seen.value
+
+  // The curator's screen was up to date, and nothing else is approved or accepted with it.
+  claim if succeeds {
+    screen.shows(old db, screen.id)
+      and terms.needs_approval(old db, screen.id)
+      and terms.is_approved(db, screen.id)
+      and db.acceptances.differs_only_at((old db).acceptances, (screen.id, Text(state.approval)))
+  }
+
+  // A curator whose screen is up to date can approve any mapping that's waiting for that.
+  claim if (old tx).role == Role.curator.rank()
+      and (old db).mappings.row(screen.id) is not none
+      and screen == shown.mapping(old db, screen.id)
+      and screen.status is :awaiting
+      and screen.findings.size == 0 {
+    succeeds
+  }
+
+  access.permit(tx, :decide)
+  id = shown.unchanged_id(db, seen)
+  check_not_sent_back(db, id)
+  if standing.mapping_status(db, id) is not :awaiting or not standing.losses_of(db, id).is_empty() {
+    fail calls.invalid("This mapping isn't waiting for an approval.")
+  }
+
+  basis = db.basis(id) else panic("the mapping has just been shown")
+  db.acceptances.put((id, state.approval), Acceptance(none, basis, Remark(tx, words)))
+  history.record_mapping(edit db, edit tx, :approved, id, words: words)
+}
+
+export mutation withdraw_approval(edit db: State, edit tx: Tx, seen: Seen<Mapping>) {
+  access.permit(tx, :decide)
+  id = shown.unchanged_id(db, seen)
+  if standing.approval_of(db, id) is none {
+    fail calls.invalid("This mapping hasn't been approved.")
+  }
+
+  db.acceptances.remove((id, state.approval))
+  history.record_mapping(edit db, edit tx, :withdrew_approval, id)
 }
 
 // Any mapping can be sent back, since one that loses nothing may still be the wrong home.
@@ -144,7 +189,12 @@ pub fn cancel_lapsed(edit db: State, edit tx: Tx) {
     acceptance = db.acceptances.get(key) else continue
     if standing.still_counts(db, key.0, acceptance) { continue }
     db.acceptances.remove(key)
-    history.record_mapping(edit db, edit tx, :canceled, key.0, loss_words.in_full(acceptance.loss))
+    (deed, detail) = match acceptance.loss {
+      some(loss) => (Deed.canceled, loss_words.in_full(loss))
+      none => (Deed.canceled_approval, Text(""))
+    }
+
+    history.record_mapping(edit db, edit tx, deed, key.0, detail)
   }
 
   proof terms.counting_depends_on_fields_and_mappings(old db, db)

@@ -274,7 +274,7 @@ test "a curator who is made a developer can't accept from a screen that's still 
 
 // ## Sending back
 
-test "a mapping is sent back, mended and resubmitted, and its field is then settled"
+test "a mapping is sent back, mended, resubmitted and approved, and its field is then settled"
     with test_tabs {
   play(() => {
     dev = developer()
@@ -301,7 +301,10 @@ test "a mapping is sent back, mended and resubmitted, and its field is then sett
     tab.click("Resubmit it")
     wait(15s)
     expect desk.is_visible("Artist now repeats.")
-      and desk.texts(css("hgroup .badge")) == ["No loss"]
+      and desk.texts(css("hgroup .badge")) == ["Needs a curator"]
+    desk.click("Approve Makers → Artist")
+    desk.click("Approve it")
+    expect desk.texts(css("hgroup .badge")) == ["No loss"]
   })
 }
 

@@ -55,7 +55,10 @@ pub State is saved_state.Stored {
       if now is some(acceptance) { standing.still_counts(after, key.0, acceptance) } else { true }
     })
 
-    kept_new_ones_count = tx.keeps_rule("only a loss that's flagged is accepted", new_ones_count)
+    kept_new_ones_count = tx.keeps_rule(
+      "only a flagged loss is accepted, and a mapping with none approved",
+      new_ones_count,
+    )
     proved require kept_new_ones_count
 
     // This isn't among the invariants, since a release that flags more has to start on what an

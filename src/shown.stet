@@ -76,6 +76,7 @@ pub data Mapping {
   author: Text,
   revision: Int,
   findings: List<Finding>,
+  approval: Remark?,
   outcome: List<Cut>,
   objection: Remark?,
   reply: Remark?,
@@ -83,8 +84,8 @@ pub data Mapping {
   status: Status,
 }
 
-// It has the saved mapping and fields, its status, and each of its losses with whether it's
-// accepted.
+// It has the saved mapping and fields, its status, whether it's disputed or approved, and each of
+// its losses with whether it's accepted.
 pub spec fn Mapping.shows(self, db: State, id: Str) -> Bool {
   db.mappings.row(id) is some(saved)
     and @id == id
@@ -95,6 +96,7 @@ pub spec fn Mapping.shows(self, db: State, id: Str) -> Bool {
     and (if @target is some(target) { target.shows(db, target.id) })
     and @status == terms.status_of_mapping(db, id)
     and (@dispute is not none) == terms.is_disputed(db, saved.old_id)
+    and (@approval is not none) == terms.is_approved(db, id)
     and @findings.map(it => it.loss) == terms.flagged(db, id)
     and every it in @findings {
       (it.acceptance is not none) == terms.is_accepted(db, id, it.loss)
@@ -115,6 +117,7 @@ pub fn mapping(db: State, id: Str) -> Mapping {
     author: account.name_of(db, saved.author_id),
     revision: saved.revision,
     findings: standing.losses_of(db, id).map(loss => finding(db, id, loss)),
+    approval: standing.approval_of(db, id).map(it => remark(db, it.remark)),
     outcome: if saved.new_id is some(new_id) { outcome(db, new_id) } else { [] },
     objection: objection.map(it => remark(db, it.reason)),
     reply: objection?.reply.map(it => remark(db, it)),

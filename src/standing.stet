@@ -7,6 +7,7 @@ import ../share/status
 import ../share/status { Status }
 import ../share/supply
 import ../share/supply { Supply }
+import ./disputes
 import ./state { Acceptance, Mapping, State }
 import ./terms
 
@@ -38,10 +39,20 @@ pub fn acceptance_of(db: State, mapping_id: Str, flagged: Loss) -> Acceptance? {
   if saved.loss == flagged and db.basis(mapping_id) == saved.basis { saved } else { none }
 }
 
+pub fn approval_of(db: State, mapping_id: Str) -> Acceptance? {
+  claim (result is not none) == terms.is_approved(db, mapping_id)
+  claim result is none or result == db.acceptances.row((mapping_id, state.approval))
+
+  saved = try db.acceptances.get((mapping_id, state.approval))
+  if saved.loss is none and still_counts(db, mapping_id, saved) { saved } else { none }
+}
+
 pub fn still_counts(db: State, mapping_id: Str, acceptance: Acceptance) -> Bool {
   claim result == terms.counts(db, mapping_id, acceptance)
 
-  db.basis(mapping_id) == acceptance.basis and losses_of(db, mapping_id).has(acceptance.loss)
+  if db.basis(mapping_id) != acceptance.basis { return false }
+  flagged = losses_of(db, mapping_id)
+  if acceptance.loss is some(accepted) { flagged.has(accepted) } else { flagged.is_empty() }
 }
 
 pub fn is_sent_back(db: State, mapping_id: Str) -> Bool {
@@ -61,7 +72,11 @@ pub fn mapping_status(db: State, id: Str) -> Status {
 
   if is_sent_back(db, id) { return :sent_back }
   flagged = losses_of(db, id)
-  if flagged.is_empty() { return :lossless }
+  if flagged.is_empty() {
+    is_disputed = disputes.is_disputed(db, db.mapping(id).old_id)
+    return if is_disputed and approval_of(db, id) is none { :awaiting } else { :lossless }
+  }
+
   if flagged.all(it => acceptance_of(db, id, it) is not none) { :accepted } else { :awaiting }
 }
 
@@ -89,8 +104,9 @@ pub fn sources_of(db: State, new_id: Str) -> List<Definition> {
 // A curator has accepted some loss of this kind, for the mapping and its fields as they are now.
 spec fn has_accepted(db: State, mapping_id: Str, category: Category) -> Bool {
   db.acceptances.row((mapping_id, category.name)) is some(accepted)
-    and terms.is_accepted(db, mapping_id, accepted.loss)
-    and accepted.loss.category() == category
+    and accepted.loss is some(agreed)
+    and terms.is_accepted(db, mapping_id, agreed)
+    and agreed.category() == category
 }
 
 // Whatever could happen to a settled field's values, a curator has agreed to. A record has `count`

@@ -35,7 +35,14 @@ fn room_in(field: Definition) -> Int? {
 }
 
 // `accepted` has losses in the words of `Model.losses`.
-data Route { id: Text, from: Int, to: Int?, accepted: List<Text> = [], is_sent_back: Bool = false }
+data Route {
+  id: Text,
+  from: Int,
+  to: Int?,
+  accepted: List<Text> = [],
+  is_approved: Bool = false,
+  is_sent_back: Bool = false,
+}
 
 // A sending back that hasn't been reconsidered.
 data Complaint { from: Int, route_id: Text, reason: Text, reply: Text? = none }
@@ -80,7 +87,10 @@ fn Model.losses(self, route: Route) -> List<Text> {
 
 fn Model.route_status(self, route: Route) -> Status {
   if route.is_sent_back { return :sent_back }
-  if @losses(route).is_empty() { return :lossless }
+  if @losses(route).is_empty() {
+    return if route.is_approved or not @is_disputed(route.from) { :lossless } else { :awaiting }
+  }
+
   if @losses(route).all(it => route.accepted.has(it)) { :accepted } else { :awaiting }
 }
 
@@ -110,12 +120,17 @@ fn Model.may_route(self, id: Str, from: Int, to: Int?) -> Bool {
   siblings.all(route => route.to is not none and to is not none and route.to != to)
 }
 
-// Cancels the acceptances of the routes that were edited, and any whose loss has changed.
+// Cancels the acceptances of the routes that were edited, and any whose loss has changed. An
+// approval goes in the same way.
 fn Model.cancel(edit self, was_edited: fn(Route) -> Bool) {
   for at in 0..@routes.size {
     losses = if was_edited(@routes[at]) { List<Text>() } else { @losses(@routes[at]) }
     for _ in 0..@routes[at].accepted.count(it => not losses.has(it)) { @deeds.push(:canceled) }
     @routes[at].accepted.retain(it => losses.has(it))
+    if @routes[at].is_approved and (was_edited(@routes[at]) or not losses.is_empty()) {
+      @routes[at].is_approved = false
+      @deeds.push(:canceled_approval)
+    }
   }
 }
 
@@ -215,6 +230,7 @@ fn Run.hand_over(edit self, at: Int, is_by_curator: Bool) {
   route.is_sent_back = not route.is_sent_back
   if route.is_sent_back {
     route.accepted.clear()
+    route.is_approved = false
     reason = "No, after {@last_entry}"
     @cora.send(Server.reviews.send_back(seen, Note.of(reason) else never))
     @model.complaints.push(Complaint { from: route.from, route_id: route.id, reason })
@@ -237,15 +253,34 @@ fn Run.hand_over(edit self, at: Int, is_by_curator: Bool) {
 fn Run.accept_one(edit self, at: Int) {
   if @model.routes[at].is_sent_back { return @hand_over(at, false) }
   mapping = @look_at(at)
-  position = mapping.findings.find_where(it => it.acceptance is none) else return
+  position = mapping.findings.find_where(it => it.acceptance is none) else return @approve(at)
   @cora.send(Server.reviews.accept(Seen.of(mapping), mapping.findings[position].loss, ""))
   accepted = copy @model.losses(@model.routes[at])[position]
   @model.routes[at].accepted.push(accepted)
   @model.deeds.push(:accepted)
 }
 
+fn Run.approve(edit self, at: Int) {
+  approving = Server.reviews.approve(Seen.of(@look_at(at)), "")
+  if @model.route_status(@model.routes[at]) is not :awaiting {
+    expect @cora.send(approving) fails e and e.kind is :invalid
+    return
+  }
+
+  @cora.send(approving)
+  @model.routes[at].is_approved = true
+  @model.deeds.push(:approved)
+}
+
 fn Run.withdraw_one(edit self, at: Int) {
   mapping = @look_at(at)
+  if @model.routes[at].is_approved {
+    @cora.send(Server.reviews.withdraw_approval(Seen.of(mapping)))
+    @model.routes[at].is_approved = false
+    @model.deeds.push(:withdrew_approval)
+    return
+  }
+
   position = mapping.findings.find_where(it => it.acceptance is not none) else return
   @cora.send(Server.reviews.withdraw(Seen.of(mapping), mapping.findings[position].loss))
   withdrawn = copy @model.losses(@model.routes[at])[position]
@@ -273,6 +308,7 @@ fn Run.check_mappings(self) {
     expect detail.dispute?.reply.map(it => Text(it.words)) == latest?.reply
     for at, route in routes {
       expect detail.mappings[at].dispute == detail.dispute
+      expect (detail.mappings[at].approval is not none) == route.is_approved
       findings = detail.mappings[at].findings
       expect findings.map(it => (in_models_words(it.loss), it.acceptance is not none))
         == @model.losses(route).map(it => (copy it, route.accepted.has(it)))
@@ -321,8 +357,10 @@ fn Run.check_page(self) {
     tab.visit("/review?tray={tray.name}")
     routes = @model.routes.filter(route => @model.route_status(route) == tray)
     expect tab.texts(css("[role=tab][aria-selected=true]")) == ["{tray.label} ({routes.size})"]
-    expect tab.count(css(".losses li")) == routes.sum(route => @model.losses(route).size)
+    expect tab.count(css(".losses li:not(.approval)"))
+      == routes.sum(route => @model.losses(route).size)
     expect tab.count(css(".losses li.accepted")) == routes.sum(route => route.accepted.size)
+    expect tab.count(css(".approval")) == routes.count(route => @model.losses(route).is_empty())
   }
 
   tab.close()

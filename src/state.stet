@@ -54,18 +54,22 @@ pub fn Remark.new(tx: saved_state.Tx, words: Note) -> Remark {
 // ones that it was given for, so any edit cancels it, even by code that forgets to.
 pub data Basis { mapping: Int, source: Int, target: Int? }
 
-// Its fields are read-only, so that main.stet can say who may make one.
+// One with no `loss` is an approval, of a mapping that has none flagged, so every rule about
+// acceptances covers approvals too. Its fields are read-only, so that main.stet can say who may
+// make one.
 pub type Acceptance {
-  pub readonly loss: Loss,
+  pub readonly loss: Loss?,
   pub readonly basis: Basis,
   pub readonly remark: Remark,
 }
 
 pub Acceptance is store.Row
 
-pub fn Acceptance.new(loss: Loss, basis: Basis, remark: Remark) -> Acceptance {
+pub fn Acceptance.new(loss: Loss?, basis: Basis, remark: Remark) -> Acceptance {
   Acceptance { loss, basis, remark }
 }
+
+pub const approval = "approval"
 
 // Why a curator sent a mapping back. It stays sent back until a developer gives a `reply`.
 pub data Objection { reason: Remark, reply: Remark? = none }
@@ -88,7 +92,7 @@ pub type State {
   pub fields: store.Table<Text, Field, store.InMemory, FieldIndexes> = store.Table(),
   pub mappings: store.Table<Text, Mapping, store.InMemory, MappingIndexes> = store.Table(),
 
-  // By the mapping's id and the name of the loss's category.
+  // By the mapping's id and the name of the loss's category, or else `approval`.
   pub acceptances: store.Table<(Text, Text), Acceptance> = store.Table(),
   pub objections: store.Table<Text, Objection> = store.Table(),  // the latest, by the mapping's id
 

@@ -11,7 +11,7 @@ fn remark(author_id: Str) -> Remark { Remark { author_id, at: Moment.epoch(), wo
 
 const first_revisions = Basis { mapping: 1, source: 1, target: 1 }
 
-fn acceptance(loss: Loss, author_id: Str, basis: Basis = first_revisions) -> Acceptance {
+fn acceptance(loss: Loss?, author_id: Str, basis: Basis = first_revisions) -> Acceptance {
   Acceptance { loss, basis, remark: remark(author_id) }
 }
 
@@ -114,6 +114,18 @@ test "only a loss that's flagged is accepted" {
   loss = each(Loss.squeezed, Loss.mixed(["Town", "Shelf"]))
   key = (Text("from region"), Text(loss.category().name))
   expect not is_allowed(:curator, db => db.acceptances.put(key, acceptance(loss, "ann")))
+}
+
+test "only a curator approves, and only a mapping that has no loss" (role: Role) {
+  var start = starting_state()
+  start.fields.insert("bay", field(:new, "Bay"))
+  start.mappings.insert("from shelf", mapping("shelf", "bay"))
+  id = each("from shelf", "from region")
+  expect is_allowed_after(
+    start,
+    role,
+    db => db.acceptances.put((id, approval), acceptance(none, "ann")),
+  ) == (role is :curator and id == "from shelf")
 }
 
 type Upset =

@@ -69,9 +69,21 @@ pub spec fn is_accepted(db: State, mapping_id: Str, loss: Loss) -> Bool {
     and is_current(db, mapping_id, accepted.basis)
 }
 
-// An acceptance that doesn't count has lapsed.
+// A curator approved the mapping, it has no loss, and neither it nor its fields have changed since.
+pub spec fn is_approved(db: State, mapping_id: Str) -> Bool {
+  db.acceptances.row((mapping_id, "approval")) is some(approval)
+    and approval.loss is none
+    and counts(db, mapping_id, approval)
+}
+
+// An acceptance or an approval that doesn't count has lapsed.
 pub spec fn counts(db: State, mapping_id: Str, acceptance: Acceptance) -> Bool {
-  is_current(db, mapping_id, acceptance.basis) and flagged(db, mapping_id).has(acceptance.loss)
+  is_current(db, mapping_id, acceptance.basis)
+    and if acceptance.loss is some(loss) {
+      flagged(db, mapping_id).has(loss)
+    } else {
+      flagged(db, mapping_id).size == 0
+    }
 }
 
 pub proof fn counting_depends_on_fields_and_mappings(a: State, b: State) {
@@ -135,9 +147,16 @@ pub spec fn is_disputed(db: State, old_id: Str) -> Bool {
   }
 }
 
-// No curator is waiting for a reply, and every loss has been accepted.
+pub spec fn needs_approval(db: State, mapping_id: Str) -> Bool {
+  db.mappings.row(mapping_id) is some(mapping)
+    and is_disputed(db, mapping.old_id)
+    and flagged(db, mapping_id).size == 0
+}
+
+// No curator is waiting for a reply, and it has each acceptance or approval that it needs.
 pub spec fn is_cleared(db: State, mapping_id: Str) -> Bool {
   not awaits_reply(db, mapping_id)
+    and (if needs_approval(db, mapping_id) { is_approved(db, mapping_id) })
     and every loss in flagged(db, mapping_id) { is_accepted(db, mapping_id, loss) }
 }
 

@@ -50,6 +50,46 @@ pub view FindingRow(mapping: Mapping, finding: Finding, may_decide: Bool) {
   </li>
 }
 
+// This takes the place of the losses, on a disputed field's mapping that has none.
+pub view ApprovalRow(mapping: Mapping, may_decide: Bool) {
+  live decision = calls.deciding_on(mapping)
+  var is_asking = false
+
+  <li class="approval" class.accepted={mapping.approval is not none} tabindex="-1">
+    <Icon name={icons.stamp}/>
+    <p>"No loss is flagged, but a disputed field's mappings each take a curator's approval."</p>
+    if mapping.approval is some(approval) {
+      if may_decide {
+        <button
+          class="ghost small"
+          aria-label="Withdraw the approval of {mapping.title}"
+          on.click={await Server.reviews.withdraw_approval(@decision.seen)}
+        >
+          "Withdraw"
+        </button>
+      }
+      <Signed verb="Approved" remark={approval}/>
+    } else if may_decide and mapping.status is :awaiting {
+      <button class="small accept" aria-label="Approve {mapping.title}" on.click={@is_asking = true}>
+        <Icon name={icons.check}/>"Approve"
+      </button>
+    }
+    if @is_asking {
+      <RemarkDialog
+        heading="Approve this mapping?"
+        label="Why it's the right home (optional)"
+        button="Approve it"
+        done="You approved the mapping."
+        on.send={await Server.reviews.approve(@decision.seen, value.words)}
+        on.close={@is_asking = false}
+      >
+        <p><strong>{mapping.title}</strong></p>
+        <Exchange mapping={mapping}/>
+      </RemarkDialog>
+    }
+  </li>
+}
+
 // The latest time that the mapping was sent back, and the reply. The same follows for its old
 // field, if that was about another mapping.
 pub view Exchange(mapping: Mapping) {
@@ -102,6 +142,7 @@ pub view SendBackButton(mapping: Mapping) {
       if parts.count_acceptances(mapping) > 0 {
         <p class="alert warning">"This cancels the acceptances that it has now."</p>
       }
+      if mapping.approval is not none { <p class="alert warning">"This cancels its approval."</p> }
     </RemarkDialog>
   }
 }

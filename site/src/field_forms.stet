@@ -63,7 +63,7 @@ pub view FieldButtons(removal: Removal, mappings: List<Mapping>) {
     detail = if count == 0 {
       ""
     } else {
-      "Its {count.with_noun("mapping", "mappings")} will go too, with what the curators have accepted."
+      "Its {count.with_noun("mapping", "mappings")} will go too, with what the curators have accepted or approved."
     }
 
     if await dialog.confirm(question, detail, accept: "Remove", is_destructive: true) {
@@ -95,7 +95,7 @@ view EditFieldDialog(field: Field, mappings: List<Mapping>, on.close) {
       }
     >
       <DefinitionInputs side={field.side} draft={edit @draft}/>
-      <CancelWarning count={mappings.sum(parts.count_acceptances)}/>
+      <CancelWarning mappings={mappings}/>
       <footer>
         <button type="button" on.click={on.close()}>"Cancel"</button>
         <button class="primary">"Save"</button>

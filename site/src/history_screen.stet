@@ -61,8 +61,8 @@ view DeedIcon(deed: Deed) {
     :listed | :imported | :proposed => <Icon name={icons.plus}/>
     :edited | :revised => <Icon name={icons.pencil}/>
     :removed => <Icon name={icons.x}/>
-    :accepted => <Icon name={icons.check}/>
-    :withdrew | :canceled => <Icon name={icons.ban}/>
+    :accepted | :approved => <Icon name={icons.check}/>
+    :withdrew | :canceled | :withdrew_approval | :canceled_approval => <Icon name={icons.ban}/>
     :sent_back => <Icon name={icons.undo_2}/>
     :reconsidered | :resubmitted => <Icon name={icons.redo_2}/>
   }

@@ -3,7 +3,7 @@ import icons { Icon }
 import ../../share/specimen
 import ../../src/account { Me }
 import ../../src/shown { Mapping }
-import ./decisions { Exchange, FindingRow, ResubmitButton, SendBackButton }
+import ./decisions { ApprovalRow, Exchange, FindingRow, ResubmitButton, SendBackButton }
 import ./mapping_forms { MappingButtons }
 import ./parts { FieldLabel, StatusBadge }
 
@@ -27,6 +27,9 @@ pub view MappingCard(mapping: Mapping, me: Me) {
     <ul class="losses">
       for finding in mapping.findings key finding.loss.category() {
         <FindingRow mapping={mapping} finding={finding} may_decide={me.may_decide}/>
+      }
+      if mapping.approval is not none or (mapping.findings.is_empty() and mapping.dispute is not none) {
+        <ApprovalRow mapping={mapping} may_decide={me.may_decide}/>
       }
     </ul>
     <Exchange mapping={mapping}/>

@@ -111,7 +111,7 @@ pub view MappingButtons(mapping: Mapping) {
     detail = if mapping.dispute is none {
       "What the curators have decided about it will go too."
     } else {
-      "What the curators have accepted will go too, but its old field stays disputed."
+      "What the curators have accepted or approved will go too, but its old field stays disputed."
     }
 
     if await dialog.confirm(
@@ -154,7 +154,7 @@ view ReviseDialog(mapping: Mapping, on.close) {
         saved={mapping.target}
         draft={edit @draft}
       />
-      <CancelWarning count={parts.count_acceptances(mapping)}/>
+      <CancelWarning mappings={[mapping]}/>
       <footer>
         <button type="button" on.click={on.close()}>"Cancel"</button>
         <button class="primary">"Save"</button>

@@ -75,7 +75,7 @@ view Progress(fields: List<OldField>, me: Me) {
     <hgroup>
       <h1>"{@settled} of {fields.size.with_noun("old field", "old fields")} settled"</h1>
       <p>
-        "A field is settled when it moves with no loss, or when a curator has accepted its loss."
+        "A field is settled when it moves with no loss, or when a curator has accepted its loss. One that was sent back always needs a curator."
       </p>
     </hgroup>
     <div class="row">

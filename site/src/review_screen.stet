@@ -24,7 +24,7 @@ view ReviewScreen(edit tray: Tray = :awaiting, edit page: Int = 1) at "/review" 
       <h1>"Review"</h1>
       <p>
         if @me.may_decide {
-          "Read each loss, and accept it or send the mapping back."
+          "Read each loss, and accept it or send the mapping back. A disputed field's mapping with no loss waits here for your approval."
         } else {
           "Only a curator can accept a loss. What they send back waits here for a developer."
         }
