@@ -76,6 +76,12 @@ test "what someone proposes and decides doesn't give away their address" with sc
     _ = leave_behind(admin, shelf)
     send_back(cy, shelf)
     cy.send(Server.reviews.reconsider(Seen.of(mapping_of(cy, shelf))))
+    title = add_text(admin, :old, "Title", 10)
+    _ = map_to(admin, title, add_text(admin, :new, "Name", 10))
+    send_back(cy, title)
+    admin.send(Server.reviews.resubmit(Seen.of(mapping_of(admin, title)), "Done"))
+    cy.send(Server.reviews.approve(Seen.of(mapping_of(cy, title)), ""))
+    cy.send(Server.reviews.withdraw_approval(Seen.of(mapping_of(cy, title))))
     _ = cy.post_call(Server.sample.load())
   })
 }

@@ -154,7 +154,7 @@ view ReviseDialog(mapping: Mapping, on.close) {
         saved={mapping.target}
         draft={edit @draft}
       />
-      <CancelWarning mappings={[mapping]}/>
+      <CancelWarning mappings={[copy mapping]}/>
       <footer>
         <button type="button" on.click={on.close()}>"Cancel"</button>
         <button class="primary">"Save"</button>
