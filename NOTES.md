@@ -50,6 +50,7 @@ The brief is silent on these. Each says what the app does today.
 - If a new release flags a loss differently, its acceptance stops counting at once. The next edit of any field or mapping removes it, and the history puts that down to whoever made the edit.
 - Sending a mapping back takes a reason, and cancels its acceptances. It stays sent back, whatever is edited, until a developer resubmits it with a reply or a curator reconsiders.
 - An old field is disputed once a curator sends back any mapping of it, unless every such sending back was reconsidered. One that has been answered, or whose mapping has gone, can't be reconsidered.
+- A sending back from before there were disputes counts too, even if only the history still has it.
 - Each mapping of a disputed field that has no flagged loss, even one proposed later, is "Needs a curator" until a curator approves it, and then "No loss". It can't be approved while it's sent back. One with flagged losses needs just their acceptances.
 - An approval is also canceled if its mapping gains a loss, as when another field joins its home. It isn't by what's decided about the field's other mappings. The download gives it under "Accepted by".
 - Each mapping of a disputed field shows the latest reason that stands, and any reply to it, even if that mapping is gone.
