@@ -98,7 +98,9 @@ export mutation remove(edit db: State, edit tx: Tx, seen: Seen<Removal>) {
 }
 
 pub fn discard(edit db: State, edit tx: Tx, ids: [Text]) {
-  for id in ids {
+  for count, id in ids {
+    invariant every done in ids[..count] { db.fields.row(done) is none }
+    invariant spares_the_rest(old db, db, ids[..count])
     invariant only_removes(old db, db) and terms.is_recorded(old db, db)
     invariant terms.only_adds_history(old db, db, tx.user_id)
     invariant if terms.is_sound(old db) { terms.is_sound(db) }
@@ -109,6 +111,7 @@ pub fn discard(edit db: State, edit tx: Tx, ids: [Text]) {
       invariant only_removes(old db, db) and only_removes(start, db)
       invariant terms.only_adds_history(old db, db, tx.user_id) and terms.is_recorded(old db, db)
       invariant if terms.is_sound(old db) { terms.is_sound(db) }
+      invariant identical(db.fields, start.fields) and spares_the_rest(start, db, [])
       invariant every done in mapping_ids[..at] { db.mappings.row(done) is none }
 
       reviews.discard_mapping(edit db, edit tx, mapping_id)
@@ -133,6 +136,15 @@ spec fn only_removes(before: State, after: State) -> Bool {
         and (after.objections.row(id) == before.objections.row(id)
           or (after.objections.row(id) is none and after.mappings.row(id) is none))
     }
+}
+
+// A field that isn't among `removed` is still listed, and still disputed if it was.
+spec fn spares_the_rest(before: State, after: State, removed: [Text]) -> Bool {
+  every id: Text {
+    removed.has(id)
+      or (after.fields.row(id) == before.fields.row(id)
+        and if terms.is_disputed(before, id) { terms.is_disputed(after, id) })
+  }
 }
 
 // Returns the definition as it should be saved under `id`, or says what's wrong with it.

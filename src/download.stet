@@ -184,10 +184,17 @@ spec fn Line.is_of_loss(self, db: State, mapping_id: Str, loss: Loss) -> Bool {
     and (@accepted_on is not none) == terms.is_accepted(db, mapping_id, loss)
 }
 
+// A mapping with no loss has a line that's dated just if it's been approved.
+spec fn Line.tells_approval(self, db: State, id: Str) -> Bool {
+  opaque
+  if terms.flagged(db, id).size == 0 { (@accepted_on is not none) == terms.is_approved(db, id) }
+}
+
 spec fn covers_mapping(lines: [Line], db: State, id: Str) -> Bool {
-  (any line in lines { line.is_of_mapping(db, id) }) and every loss in terms.flagged(db, id) {
-    any line in lines { line.is_of_loss(db, id, loss) }
-  }
+  (any line in lines { line.is_of_mapping(db, id) and line.tells_approval(db, id) })
+    and every loss in terms.flagged(db, id) {
+      any line in lines { line.is_of_loss(db, id, loss) }
+    }
 }
 
 spec fn covers_old_field(lines: [Line], db: State, old_id: Str) -> Bool {

@@ -111,6 +111,14 @@ export mutation withdraw_approval(edit db: State, edit tx: Tx, seen: Seen<Mappin
 
 // Any mapping can be sent back, since one that loses nothing may still be the wrong home.
 export mutation send_back(edit db: State, edit tx: Tx, seen: Seen<Mapping>, words: Note) {
+  spec screen = seen.value
+  claim if succeeds { terms.is_disputed(db, screen.source.id) }
+
+  // If it had been sent back before, reconsidering this time won't end the dispute.
+  claim if succeeds and (old db).objections.row(screen.id) is not none {
+    db.past_objections.row(screen.source.id) is not none
+  }
+
   access.permit(tx, :decide)
   id = shown.unchanged_id(db, seen)
   check_not_sent_back(db, id)

@@ -119,6 +119,9 @@ pub State is saved_state.Stored {
       proved require terms.is_recorded(before, after)
       proved require terms.is_no_edit(before, after) or terms.none_has_lapsed(after)
 
+      // Only a curator ends a dispute.
+      proved require is_curator or terms.keeps_disputes(before, after, is_admin)
+
       // No mutation ever trips the invariants' guards, which are below.
       proved require if terms.is_sound(before) { terms.mappings_have_ends(after) }
       proved require if terms.is_sound(before) { terms.mappings_agree(after) }

@@ -87,5 +87,7 @@ fn id_of(db: State, side: Side, name: Str) -> Text {
 }
 
 fn sample_ids(db: State) -> List<Text> {
+  claim every id: Text { result.has(id) == (db.fields.row(id)?.is_sample == true) }
+
   db.fields.all().keys().filter(id => db.field(id).is_sample)
 }

@@ -62,6 +62,8 @@ pub fn is_sent_back(db: State, mapping_id: Str) -> Bool {
 }
 
 pub fn has_accepted_drop(db: State, old_id: Str) -> Bool {
+  claim result == terms.has_accepted_drop(db, old_id)
+
   db.mappings_from(old_id).any(id => {
     db.mapping(id).new_id is none and acceptance_of(db, id, :dropped) is not none
   })
@@ -173,5 +175,16 @@ pub proof fn a_settled_field_is_not_mixed_unaccepted(
     prove terms.mappings_into(db, new_id).has(other_id)
     prove terms.feeder_ids(db, new_id).has(other.old_id)
     prove terms.neighbors(db, mapping.old_id, new_id).size > 0
+  }
+}
+
+// No developer settles a disputed field alone. Each of its mappings has a curator's decision on it,
+// which was given for the revisions that it and its fields have now.
+pub proof fn a_disputed_field_is_only_settled_by_a_curator(db: State, id: Str, mapping: Mapping) {
+  require db.mappings.row(id) == mapping and terms.is_disputed(db, mapping.old_id)
+  require terms.is_settled(db, mapping.old_id)
+
+  claim any name: Text {
+    db.acceptances.row((id, name)) is some(decision) and terms.is_current(db, id, decision.basis)
   }
 }

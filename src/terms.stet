@@ -160,6 +160,33 @@ pub spec fn is_cleared(db: State, mapping_id: Str) -> Bool {
     and every loss in flagged(db, mapping_id) { is_accepted(db, mapping_id, loss) }
 }
 
+pub spec fn has_accepted_drop(db: State, old_id: Str) -> Bool {
+  any id: Text {
+    is_from(db, id, old_id)
+      and db.mappings.row(id)?.new_id is none
+      and is_accepted(db, id, :dropped)
+  }
+}
+
+spec fn goes_with_the_sample(before: State, after: State, id: Str) -> Bool {
+  before.fields.row(id)?.is_sample == true
+    and every other_id: Text { after.fields.row(other_id)?.is_sample != true }
+}
+
+// Each disputed field is still listed and disputed. Or else it has gone, and either its drop was
+// accepted or an admin removed the whole sample.
+pub spec fn keeps_disputes(before: State, after: State, is_admin: Bool) -> Bool {
+  every id: Text {
+    if before.fields.row(id) is not none and is_disputed(before, id) {
+      if after.fields.row(id) is not none {
+        is_disputed(after, id)
+      } else {
+        has_accepted_drop(before, id) or (is_admin and goes_with_the_sample(before, after, id))
+      }
+    }
+  }
+}
+
 pub spec fn status_of_mapping(db: State, id: Str) -> Status {
   if awaits_reply(db, id) { return :sent_back }
   if not is_cleared(db, id) { return :awaiting }

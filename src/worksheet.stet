@@ -133,6 +133,7 @@ export query old_detail(_user: User, db: State, id: Text) -> OldDetail {
   claim if succeeds {
     result.field.shows(db, id)
       and result.status == terms.status_of_field(db, id)
+      and (result.dispute is not none) == terms.is_disputed(db, id)
       and shown.shows_each(result.mappings, db, terms.mappings_from(db, id))
   }
 

@@ -70,7 +70,11 @@ pub view ApprovalRow(mapping: Mapping, may_decide: Bool) {
       }
       <Signed verb="Approved" remark={approval}/>
     } else if may_decide and mapping.status is :awaiting {
-      <button class="small accept" aria-label="Approve {mapping.title}" on.click={@is_asking = true}>
+      <button
+        class="small accept"
+        aria-label="Approve {mapping.title}"
+        on.click={@is_asking = true}
+      >
         <Icon name={icons.check}/>"Approve"
       </button>
     }

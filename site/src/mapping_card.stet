@@ -28,7 +28,8 @@ pub view MappingCard(mapping: Mapping, me: Me) {
       for finding in mapping.findings key finding.loss.category() {
         <FindingRow mapping={mapping} finding={finding} may_decide={me.may_decide}/>
       }
-      if mapping.approval is not none or (mapping.findings.is_empty() and mapping.dispute is not none) {
+      if mapping.approval is not none
+          or (mapping.findings.is_empty() and mapping.dispute is not none) {
         <ApprovalRow mapping={mapping} may_decide={me.may_decide}/>
       }
     </ul>

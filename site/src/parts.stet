@@ -50,7 +50,9 @@ pub view CancelWarning(mappings: List<Mapping>) {
   live canceled = [
     (mappings.sum(count_acceptances), "acceptance"),
     (mappings.count(mapping => mapping.approval is not none), "approval"),
-  ].filter(((count, _)) => count > 0).map(((count, noun)) => count.with_noun(noun, "{noun}s"))
+  ]
+    .filter(((count, _)) => count > 0)
+    .map(((count, noun)) => count.with_noun(noun, "{noun}s"))
 
   if not @canceled.is_empty() {
     <p class="alert warning">
