@@ -149,3 +149,39 @@ test "a required field whose imported default is NULL is still pointed out" with
     expect tab.texts(css(".gaps a")) == ["Rights"]
   })
 }
+
+test "an import takes any default, and only one that suits its type fills its field"
+    with test_tabs {
+  play(() => {
+    rows = [
+      "name\ttype\tlength\tseveral values\trequired\tdefault",
+      "On view\tyes or no\t\tno\tyes\tfalse",
+      "Counted\tdate\t\tno\tyes\t2024-02-29",
+      "Entered\tdate\t\tno\tyes\tcurrent_date",
+      "Offset\tdecimal\t\tno\tyes\t-0,5",
+      "Changed\tdate and time\t\tno\tyes\t2024-01-31T23:59:59",
+      "Made\tdate\t\tno\tyes\tUnknown",
+      "Found\tdate\t\tno\tyes\t2023-02-29",
+      "Given\tdate\t\tno\tyes\t0000-00-00",
+      "Parts\twhole number\t\tno\tyes\t1.5",
+      "Sacred\tyes or no\t\tno\tyes\tn/a",
+    ]
+    tab = developer().open_tab("/import/new")
+    tab.type("Paste rows from a spreadsheet or a CSV file", rows.join("\n"))
+    expect tab.texts(css(".alert")).is_empty()
+    tab.click("Add 10 fields")
+    expect tab.texts(css("tbody .badge"))
+      == List.filled(5, Text("Has a default")) + List.filled(5, Text("Nothing fills it"))
+    tab.visit("/")
+    expect tab.texts(css(".gaps a")) == ["Made", "Found", "Given", "Parts", "Sacred"]
+  })
+}
+
+test "a date whose default is “Unknown” is pointed out" with test_tabs {
+  play(() => {
+    dev = developer()
+    made = Definition { name: "Made", kind: :date, is_required: true, default_value: "Unknown" }
+    tab = dev.open_tab("/new/{dev.send(Server.catalog.add(:new, made))}")
+    expect tab.texts(css("hgroup .badge")) == ["Nothing fills it"]
+  })
+}
