@@ -1,0 +1,91 @@
+// A default is built from its parts here, so which types it suits is known without reading it.
+import ./definition { Kind, Note }
+
+type Year = Int where 0 <= it <= 2400
+type Month = Int where 0 <= it <= 13
+type DayOfMonth = Int where 0 <= it <= 32
+type Hour = Int where 0 <= it <= 24
+type Sixtieth = Int where 0 <= it <= 60
+
+data Day { year: Year, month: Month, day: DayOfMonth }
+
+fn Day.written(self) -> Text {
+  "{@year.zero_pad(4)}-{@month.zero_pad(2)}-{@day.zero_pad(2)}"
+}
+
+fn Day.is_real(self) -> Bool {
+  is_leap = @year % 4 == 0 and (@year % 100 != 0 or @year % 400 == 0)
+  lengths = [0, 31, if is_leap { 29 } else { 28 }, 31, 30, 31, 30, 31, 31, 30, 31, 30, 31, 0]
+  @year >= 1 and 1 <= @day <= lengths[@month]
+}
+
+type Value =
+  | whole(Int)
+  | fraction(whole: Int, has_comma: Bool, part: u32)
+  | day(Day)
+  | instant(day: Day, has_t: Bool, hour: Hour, minute: Sixtieth, second: Sixtieth)
+
+// Gives its text, and the strict types that it suits.
+fn Value.written(self) -> (Text, List<Kind>) {
+  match self {
+    :whole(number) if number is 0 | 1 => ("{number}", [:whole_number, :decimal, :yes_no])
+    :whole(number) => ("{number}", [:whole_number, :decimal])
+    :fraction(whole, has_comma, part) =>
+      ("{whole}{if has_comma { "," } else { "." }}{part}", [:decimal])
+    :day(day) => (day.written(), if day.is_real() { [:date, :date_time] } else { [] })
+    :instant(day, has_t, hour, minute, second) => {
+      clock = "{hour.zero_pad(2)}:{minute.zero_pad(2)}:{second.zero_pad(2)}"
+      is_real = day.is_real() and hour < 24 and minute < 60 and second < 60
+      (
+        "{day.written()}{if has_t { "T" } else { " " }}{clock}",
+        if is_real { [:date_time] } else { [] },
+      )
+    }
+  }
+}
+
+// No default is refused by a field with no limit, and it fills just the types that it suits.
+fn check_default(text: Str, suited: [Kind]) {
+  for kind in Kind.all {
+    for typed in [Text(text), text.lower_ascii(), " {text.upper_ascii()}\u{a0}"] {
+      target = Definition {
+        name: "Field",
+        kind,
+        is_required: true,
+        default_value: Note.of(typed) else never,
+      }
+
+      is_suitable = kind is :text | :bilingual | :term or suited.has(kind)
+      expect supply_of(target, []) == if is_suitable { :defaulted } else { :unfilled }
+      expect target.default_problem() is none
+    }
+  }
+}
+
+test "a required field is filled by just the values of its type" (value: Value) {
+  (text, suited) = value.written()
+  check_default(text, suited)
+  for spoiled in ["+{text}", "c. {text}", "{text}.", "{text}Z", "{text}-", "{text} 1"] {
+    check_default(spoiled, [])
+  }
+}
+
+test "and by just its own words" {
+  for word in ["Yes", "no", "y", "n", "oui", "non", "true", "false"] {
+    check_default(word, [:yes_no])
+  }
+
+  for digit in ["0", "1"] { check_default(digit, [:whole_number, :decimal, :yes_no]) }
+  check_default("-007", [:whole_number, :decimal])
+  check_default("9".repeat(40), [:whole_number, :decimal])
+  check_default("2000-02-29", [:date, :date_time])
+  check_default("Current_Date", [:date])
+  check_default("Current_Timestamp", [:date_time])
+
+  not_numbers = "Unknown|x|-|--1|.5|-.5|1.2.3|1,2.3|1.-2|1e3|٣"
+  not_dates = "1900-02-29|0000-01-01|2024-1-31|now()|CURRENT_DATE 12:00:00"
+  for text in "{not_numbers}|{not_dates}".split('|') { check_default(text, []) }
+  for not_a_time in ["T", " 23:59", "  23:59:59", " 23:59:59.5", " 24:00:00", "é23:59:5"] {
+    check_default("2024-01-31{not_a_time}", [])
+  }
+}
