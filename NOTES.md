@@ -4,7 +4,7 @@
 
 The brief is silent on these. Each says what the app does today.
 
-- **Should a default have to suit its field's type?** It doesn't, so “Unknown” in a required date counts as filling it, while “false” is refused as too long for a yes or no. Checking would need the new system's way of writing each type.
+- **Is a number's default refused if it's both unsuitable and too long,** such as “Unknown” in a whole number of 3? It's saved and counts as no default, like any other that doesn't suit its type. Only one that counts has to fit.
 - **Is a move from one list of terms to another a loss?** Not unless it's shorter, since the app doesn't know the lists. A missing term is lost with no curator asked, as are decimal places and fractions of a second. Every such move could be flagged instead.
 - **Should an example that's longer than its own field's length be flagged?** It isn't, so a length that's typed too small hides a cut.
 - **Should an import update a field that's already listed with another shape?** It doesn't, and its preview doesn't point out the difference. The worksheet goes by the earlier shape until someone edits it.
@@ -30,7 +30,7 @@ The brief is silent on these. Each says what the app does today.
 3. Changing a mapping or either of its fields cancels its acceptances. Changing it back doesn't bring them back, and no acceptance outlives its mapping.
 4. A curator accepts only what they were shown. If the loss, the mapping or a field has changed meanwhile, they're asked to look again.
 5. If a mapping has no flagged loss, whatever its old field can hold fits in its new one.
-6. A required new field that nothing fills is always pointed out.
+6. A required new field with no source and no suitable default is always pointed out.
 7. Only developers and admins change fields and mappings.
 8. A mapping joins an old field that exists to a new field that exists, or else leaves the old one behind. No field is both left behind and mapped.
 9. Every change to a field, a mapping or a decision is put in the history. Nobody can change or erase that, or add to it in someone else's name.
@@ -55,7 +55,7 @@ The brief is silent on these. Each says what the app does today.
 - An approval is also canceled if its mapping gains a loss, as when another field joins its home. It isn't by what's decided about the field's other mappings. The download gives it under "Accepted by".
 - Each mapping of a disputed field shows the latest reason that stands, and any reply to it, even if that mapping is gone.
 - A disputed field can only be removed while a curator's acceptance of leaving it behind stands. Any other old field can be removed with no curator.
-- A default value counts as filling a new field. It has to fit the field's length, but isn't checked against its type. `NULL`, `(NULL)` and `\N`, in any case, count as no default.
+- A default value counts as filling a new field if it suits its type, in the forms that README.md gives. Any other is saved but counts as no default, and the field's screen says why. One that counts has to fit the field's length, in the types whose length is chosen. `NULL`, `(NULL)` and `\N`, in any case, count as no default.
 - A required new field with no default "may be left blank" unless one of its sources is always filled in and converts safely. A mapping counts as a source even while it's waiting or sent back.
 - No two fields of one system have the same name, whatever its case. An import skips the names that are already listed, but is refused whole if the sample has one of its names.
 - An import is refused if a stray quotation mark, such as a ditto mark, would make one cell of several fields' rows.

@@ -12,6 +12,19 @@ Open http://127.0.0.1:8080 and sign in. The overview offers a sample to load. No
 
 Admins can demote or disable each other. An admin can't accept a loss or change their own role, but could invite a second address of their own as a curator, so choose admins whom the curators trust.
 
+## Default values
+
+A new field's default only counts if it suits the field's type. Any other is saved, but fills nothing. These suit, in any case and ignoring outer spaces:
+
+| Type | Default |
+|-|-|
+| Whole number | Digits, with an optional minus, as in `-12` |
+| Decimal number | That, optionally followed by a point or a comma and digits, as in `-0,5` |
+| Date | A real `YYYY-MM-DD`, from the year 0001, or `CURRENT_DATE` |
+| Date and time | Such a `YYYY-MM-DD`, optionally followed by a space or `T` and a real `HH:MM:SS`, or `CURRENT_TIMESTAMP` |
+| Yes or no | `yes`, `no`, `y`, `n`, `oui`, `non`, `true`, `false`, `1` or `0` |
+| Text, bilingual text or a term | Anything but a blank, `NULL`, `(NULL)` or `\N` |
+
 ## What's proved, and what's only tested
 
 `stet prove` shows what follows for every input. It takes the store's word for how tables behave, and says nothing of a call that panics.
@@ -33,7 +46,7 @@ Admins can demote or disable each other. An admin can't accept a loss or change 
 
 **About how fields stand,** starting from the saved rows, so that finding a field's mappings, neighbors and sources is covered (src/standing.stet, with its words defined in src/terms.stet):
 - An old field is settled exactly when it has a mapping, none is waiting for a reply, and each flagged loss has an acceptance of that very loss at the current revisions. If a settled field could be dropped, converted, squeezed, mixed or have a value cut, a curator has accepted that.
-- A required new field with no default is pointed out exactly when no mapping goes into it, or none is sure to bring it a value. A blank is no default. Which other words mean none, such as NULL, is only tested.
+- A required new field with no default is pointed out exactly when no mapping goes into it, or none is sure to bring it a value. A blank is no default. Which other words mean none, such as NULL, and which defaults suit a type, are only tested.
 
 **About what people are sent** (src/worksheet.stet, src/queue.stet and src/download.stet):
 - The tables and the map have each field once, with its true status, and the map has each mapping. A field's own screen has each of its mappings, with each loss and whether it's accepted.

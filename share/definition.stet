@@ -1,5 +1,6 @@
 // What a field of either catalog is: its type, its length, and how many values it holds.
 import unicode
+import ./default_forms
 
 pub type Side = old | new
 
@@ -53,16 +54,24 @@ pub fn Definition.tidied(self, side: Side) -> Definition {
 }
 
 // A database lists a column that has no default as NULL, which fills nothing.
-pub fn Definition.has_default(self) -> Bool {
-  claim if @default_value.is_blank() { not result }
-
+fn Definition.gives_default(self) -> Bool {
   word = @default_value.trim().upper_ascii()
   not @default_value.is_blank() and word[..] is not "NULL" | "(NULL)" | `\N`
 }
 
+// Nor does a default that doesn't suit the field's type.
+pub fn Definition.has_default(self) -> Bool {
+  claim if @default_value.is_blank() { not result }
+
+  @gives_default() and default_forms.suits(@default_value, @kind)
+}
+
+pub fn Definition.has_unsuitable_default(self) -> Bool { @gives_default() and not @has_default() }
+
+// Says why the default can't be saved. A type whose length is fixed goes by its forms alone.
 pub fn Definition.default_problem(self) -> Text? {
-  if not @has_default() { return none }
-  longest = try @longest()
+  if not @has_default() or @kind.fixed_length is not none { return none }
+  longest = try @length
   if @default_value.char_count() <= longest { return none }
   "The default value has to fit in {longest.with_noun("character", "characters")}."
 }

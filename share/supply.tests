@@ -89,3 +89,11 @@ test "and by just its own words" {
     check_default("2024-01-31{not_a_time}", [])
   }
 }
+
+test "a default that suits its type still has to fit a length that's chosen" {
+  count = Definition { name: "Count", kind: each(Kind.whole_number, Kind.decimal), length: 3 }
+  expect Definition { ..count, default_value: "-12" }.default_problem() is none
+  expect Definition { ..count, default_value: "-123" }.default_problem()
+    == "The default value has to fit in 3 characters."
+  expect Definition { ..count, default_value: "Unknown" }.default_problem() is none
+}

@@ -177,11 +177,20 @@ test "an import takes any default, and only one that suits its type fills its fi
   })
 }
 
-test "a date whose default is “Unknown” is pointed out" with test_tabs {
+test "a date whose default is “Unknown” is pointed out, and its screen says why" with test_tabs {
   play(() => {
     dev = developer()
     made = Definition { name: "Made", kind: :date, is_required: true, default_value: "Unknown" }
     tab = dev.open_tab("/new/{dev.send(Server.catalog.add(:new, made))}")
     expect tab.texts(css("hgroup .badge")) == ["Nothing fills it"]
+    expect tab.texts(css(".alert.warning")) == [
+      "The default value “Unknown” doesn't suit the type “Date”, so it counts as no default. That type takes a real date as YYYY-MM-DD, or CURRENT_DATE.",
+    ]
+
+    tab.click("Edit field")
+    expect tab.value("Default value") == "Unknown"
+    tab.type("Default value", "CURRENT_DATE")
+    tab.click("Save")
+    expect tab.texts(css("hgroup .badge")) == ["Has a default"] and tab.count(css(".alert")) == 0
   })
 }

@@ -1,4 +1,5 @@
 // One field, with the mappings that it's part of.
+import ../../share/default_forms
 import ../../src/account { Me }
 import ../../src/history
 import ../../src/shown { Mapping, Removal }
@@ -91,6 +92,11 @@ view FieldHeading(removal: Removal, mappings: List<Mapping>, me: Me, children: v
       <div><dt>"Default value"</dt><dd>{@definition.default_value}</dd></div>
     }
   </dl>
+  if @definition.has_unsuitable_default() {
+    <p class="alert warning prose">
+      "The default value “{@definition.default_value}” doesn't suit the type “{@definition.kind.label}”, so it counts as no default. That type takes {default_forms.described(@definition.kind)}."
+    </p>
+  }
 }
 
 view FieldHistory(id: Text) {
