@@ -194,3 +194,51 @@ test "a date whose default is “Unknown” is pointed out, and its screen says 
     expect tab.texts(css("hgroup .badge")) == ["Has a default"] and tab.count(css(".alert")) == 0
   })
 }
+
+const canoe = "Model of a Haida canoe with two paddles"
+
+test "an old field is refused if its own example doesn't fit its length" with test_tabs {
+  play(() => {
+    dev = developer()
+    tab = dev.open_tab("/old")
+    tab.click("Add a field")
+    tab.type("Name", "Title")
+    tab.type("Length in characters", "20")
+    tab.type("Example", canoe)
+    tab.click("Add")
+    message = "A line of the example has 39 characters, but the length is 20."
+    expect tab.is_visible(message)
+    tab.type("Length in characters", each("39", ""))
+    tab.click("Add")
+    expect tab.texts(css(".row-link")) == ["Title"]
+
+    title = dev.send(Server.catalog.list(:old))[0].id
+    expect edit_field(dev, :old, title, field => { field.length = 20 }) fails e
+      and e.message == message
+    subtitle = Definition { name: "Subtitle", length: 20, example: canoe }
+    expect dev.send(Server.catalog.add_many(:old, [subtitle])) fails e and e.message == message
+
+    tab.click("Import")
+    tab.type(
+      "Paste rows from a spreadsheet or a CSV file",
+      "name,type,length,several values,required,example\nMade,date,,no,no,\nLabel,text,20,no,no,{canoe}",
+    )
+    expect tab.is_visible("Line 3: {message}")
+  })
+}
+
+test "an example is measured a line at a time, in characters, and not against a date" {
+  play(() => {
+    dev = developer()
+    makers = Definition {
+      name: "Makers",
+      length: 6,
+      is_repeating: true,
+      example: " Québec\u{a0}\r\nRoy",
+    }
+
+    made = Definition { name: "Made", kind: :date, length: 4, example: "12 March 1890" }
+    for definition in [makers, made] { _ = dev.send(Server.catalog.add(:old, definition)) }
+    expect dev.send(Server.catalog.list(:old)).size == 2
+  })
+}
