@@ -119,6 +119,9 @@ pub State is saved_state.Stored {
       proved require terms.is_recorded(before, after)
       proved require terms.is_no_edit(before, after) or terms.none_has_lapsed(after)
 
+      // Losses go by a field's length, so one that its own example belies would hide a cut.
+      proved require terms.saves_only_examples_that_fit(before, after)
+
       // Only a curator ends a dispute.
       proved require is_curator or terms.keeps_disputes(before, after, is_admin)
 

@@ -3,6 +3,7 @@
 import ../share/definition { Definition, Side }
 import ../share/loss
 import ../share/loss { Loss }
+import ../share/specimen
 import ../share/status { Status }
 import ../share/supply { Supply }
 import ./state { Acceptance, Basis, Mapping, State }
@@ -240,6 +241,22 @@ pub spec fn supply_of_field(db: State, new_id: Str) -> Supply {
   if may_be_blank(db, new_id) { return :patchy }
   if mappings_into(db, new_id).size > 0 { return :fed }
   if definition_of(db, new_id).has_default() { :defaulted } else { :unused }
+}
+
+// Each value in its example is one that a field of that length could hold.
+spec fn holds_its_example(field: Definition) -> Bool {
+  if field.kind.fixed_length is none and field.length is some(length) {
+    every value in specimen.example_values(field) { value.char_count() <= length }
+  }
+}
+
+// A field that an earlier release saved is left alone until it's edited.
+pub spec fn saves_only_examples_that_fit(before: State, after: State) -> Bool {
+  every id: Text {
+    if after.fields.row(id) is some(field) and before.fields.row(id) != field {
+      holds_its_example(field.definition)
+    }
+  }
 }
 
 // ## The history
