@@ -2,6 +2,7 @@
 import calls { Edit, Seen }
 import server/backend { Tx, User }
 import ../share/definition { Definition, Side }
+import ../share/specimen
 import ./access
 import ./disputes
 import ./history
@@ -163,6 +164,10 @@ fn checked(db: State, id: Str, side: Side, typed: Definition) -> Definition {
 
   if definition.default_problem() is some(message) {
     fail calls.invalid(message, field: "default_value")
+  }
+
+  if specimen.example_problem(definition) is some(message) {
+    fail calls.invalid(message, field: "example")
   }
 
   definition
