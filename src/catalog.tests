@@ -242,3 +242,32 @@ test "an example is measured a line at a time, in characters, and not against a 
     expect dev.send(Server.catalog.list(:old)).size == 2
   })
 }
+
+test "an import points out a listed field that differs, and still leaves it alone" with test_tabs {
+  play(() => {
+    dev = developer()
+    title = add_text(dev, :new, "Title", 255)
+    _ = add_text(dev, :new, "Medium", 80)
+    box = "Paste rows from a spreadsheet or a CSV file"
+    revised = "name,type,length,several values,required\ntitle,text,100,no,no\nMedium,text,80,no,no\nRights,text,,no,no"
+    (differs, same) =
+      ("Differs from the listed field, which is left as it is", "Already listed, so left as it is")
+    tab = dev.open_tab("/import/new")
+    tab.type(box, revised)
+    expect tab.texts(css("td:last-child")) == [differs, same, "Will be added"]
+    expect tab.texts(css(".alert strong")) == ["1 listed field differs."]
+    expect tab.texts(css("tbody .version"))
+      == ["Pasted: Text, up to 100 characters", "Listed: Text, up to 255 characters"]
+
+    tab.click("Add 1 field")
+    expect tab.texts(css(".shape"))
+      == ["Text, up to 255 characters", "Text, up to 80 characters", "Text, any length"]
+    tab.click("Import")
+    tab.type(box, revised)
+    expect tab.texts(css("td:last-child")) == [differs, same, same]
+    expect tab.texts(css(".alert strong")) == ["1 listed field differs."]
+      and tab.is_disabled("Add 0 fields")
+    tab.click("title")
+    expect tab.address() == "/new/{title}"
+  })
+}
