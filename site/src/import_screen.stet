@@ -6,6 +6,7 @@ import extra/data_table
 import widgets/toasts
 import ../../share/definition { Definition, Kind, Side }
 import ../../share/field_sheet { Problem }
+import ../../share/loss
 import ../../src/account
 import ../../src/catalog
 import ../../src/shown { Field }
@@ -96,6 +97,29 @@ table Outcome | label: Str {
 fn outcome_of(definition: Definition, listed: Map<Text, Field>) -> Outcome {
   field = listed.get(unicode.name_key(definition.name)) else return :added
   if field.is_sample { :blocked } else { :skipped }
+}
+
+// If a row is passed over as already listed, going by the listed field hides nothing: it's flagged
+// for each loss that the row would be, at either end of any mapping, and it's required just if the
+// row is.
+pub proof fn a_skipped_row_hides_no_loss(
+  row: Definition,
+  listed: Map<Text, Field>,
+  field: Field,
+  other_end: Definition,
+  neighbors: [Definition],
+) {
+  require listed.get(unicode.name_key(row.name)) == field and outcome_of(row, listed) is :skipped
+
+  spec kept = field.definition
+  claim row.is_required == kept.is_required
+  claim every it in loss.losses(row, other_end, neighbors) {
+    loss.losses(kept, other_end, neighbors).any(found => found.category() == it.category())
+  }
+
+  claim every it in loss.losses(other_end, row, neighbors) {
+    loss.losses(other_end, kept, neighbors).any(found => found.category() == it.category())
+  }
 }
 
 view Preview(definitions: List<Definition>, existing: List<Field>, on.confirm) {
