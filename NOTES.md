@@ -6,7 +6,6 @@ The brief is silent on these. Each says what the app does today.
 
 - **Is a number's default refused if it's both unsuitable and too long,** such as “Unknown” in a whole number of 3? It's saved and counts as no default, like any other that doesn't suit its type. Only one that counts has to fit.
 - **Is a move from one list of terms to another a loss?** Not unless it's shorter, since the app doesn't know the lists. A missing term is lost with no curator asked, as are decimal places and fractions of a second. Every such move could be flagged instead.
-- **Should an import update a field that's already listed with another shape?** It doesn't, and its preview doesn't point out the difference. The worksheet goes by the earlier shape until someone edits it.
 - **May a curator accept a drop that nobody proposed?** No. An old field with no mapping is shown as having no home, and is never settled. A developer proposes to leave it behind, with a reason, and a curator then decides.
 - **An old field feeds two new ones, and only one of them loses something. Is it settled?** Not until that loss is accepted too.
 - **May a mapping with no flagged loss be sent back?** Yes, since a curator may know that it's the wrong home. Its field isn't settled until a developer has answered.
@@ -58,6 +57,7 @@ The brief is silent on these. Each says what the app does today.
 - A required new field with no default "may be left blank" unless one of its sources is always filled in and converts safely. A mapping counts as a source even while it's waiting or sent back.
 - The form and the import refuse an old field if a line of its example, without outer spaces, is longer than its chosen length. One that was saved before this rule is checked at its next edit.
 - No two fields of one system have the same name, whatever its case. An import skips the names that are already listed, but is refused whole if the sample has one of its names.
+- An import changes no listed field. Its preview marks each listed name whose type, length, several values or required differs, shows both versions, links to the field and counts them, even with nothing to add.
 - An import is refused if a stray quotation mark, such as a ditto mark, would make one cell of several fields' rows.
 - A name has up to 120 characters, and a note, a description or an example up to 2,000.
 - Removing a field removes its mappings and their acceptances, but not its history.

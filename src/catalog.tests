@@ -126,7 +126,8 @@ test "an import shows what it will add, and leaves a field that's already listed
     expect tab.is_visible("Line 3: “year” isn't a known type.")
 
     tab.type(box, "{header}\nMAKERS,text,5,no,no\nMade,date,,no,yes")
-    expect tab.texts(css("td:last-child")) == ["Already listed, so left as it is", "Will be added"]
+    expect tab.texts(css("td:last-child"))
+      == ["Differs from the listed field, which is left as it is", "Will be added"]
     tab.set_network(each(:ok, :lost_reply(1)))
     tab.click("Add 1 field")
     wait(3s)
@@ -269,5 +270,30 @@ test "an import points out a listed field that differs, and still leaves it alon
       and tab.is_disabled("Add 0 fields")
     tab.click("title")
     expect tab.address() == "/new/{title}"
+  })
+}
+
+test "a type, a length, several values and required each differ, and nothing else does"
+    with test_tabs {
+  play(() => {
+    dev = developer()
+    for name in ["A", "B", "C", "D", "E"] { _ = add_text(dev, :old, name, 40) }
+    _ = dev.send(Server.catalog.add(:old, Definition { name: "F", kind: :date }))
+    rows = [
+      "name,type,length,several values,required,description",
+      "A,term,40,no,no,",
+      "B,text,,no,no,",
+      "C,text,40,yes,no,",
+      "D,text,40,no,yes,",
+      "E,varchar,40,no,no,Reworded",
+      "F,date,8,no,no,",
+    ]
+    tab = dev.open_tab("/import/old")
+    tab.type("Paste rows from a spreadsheet or a CSV file", rows.join("\n"))
+    expect tab.texts(css(".alert strong")) == ["4 listed fields differ."]
+    expect tab.texts(css("tbody a")) == ["A", "B", "C", "D"]
+    expect tab.texts(css(".version"))[6..] == ["Pasted: Yes", "Listed: No"]
+    tab.click("D")
+    expect tab.texts(css("h1")) == ["D"]
   })
 }

@@ -59,6 +59,7 @@ view ImportScreen(side: Side) at "/import/{side}" in Shell {
       "Line {problem.line}: {problem.message}"
     </p>
     :listed(definitions) => <Preview
+      side={side}
       definitions={definitions}
       existing={@existing}
       on.confirm={save(definitions)}
@@ -83,20 +84,54 @@ view Instructions(side: Side) {
   </div>
 }
 
-data Row { name: Text, shape: Text, required: Text, outcome: Text }
+// The last three are about the listed field, and are blank unless the row differs from it.
+data Row {
+  name: Text,
+  shape: Text,
+  required: Text,
+  outcome: Text,
+  listed_id: Text = "",
+  listed_shape: Text = "",
+  listed_required: Text = "",
+}
 
 Row is fields.Fields
+
+fn Row.new(definition: Definition, listed: Map<Text, Field>) -> Row {
+  outcome = outcome_of(definition, listed)
+  var row = Row {
+    name: definition.name,
+    shape: definition.shape(),
+    required: if definition.is_required { "Yes" } else { "No" },
+    outcome: outcome.label,
+  }
+
+  if outcome is :differs and listed.get(unicode.name_key(definition.name)) is some(field) {
+    row.listed_id = field.id
+    row.listed_shape = field.definition.shape()
+    row.listed_required = if field.definition.is_required { "Yes" } else { "No" }
+  }
+
+  row
+}
 
 table Outcome | label: Str {
   added       | "Will be added"
   skipped     | "Already listed, so left as it is"
+  differs     | "Differs from the listed field, which is left as it is"
   blocked     | "The sample has this name"
 }
 
 // `listed` has the system's fields, by their names' keys.
 fn outcome_of(definition: Definition, listed: Map<Text, Field>) -> Outcome {
   field = listed.get(unicode.name_key(definition.name)) else return :added
-  if field.is_sample { :blocked } else { :skipped }
+  if field.is_sample { return :blocked }
+  saved = field.definition
+  is_same = definition.kind == saved.kind
+    and definition.length == saved.length
+    and definition.is_repeating == saved.is_repeating
+    and definition.is_required == saved.is_required
+  if is_same { :skipped } else { :differs }
 }
 
 // If a row is passed over as already listed, going by the listed field hides nothing: it's flagged
@@ -122,30 +157,44 @@ pub proof fn a_skipped_row_hides_no_loss(
   }
 }
 
-view Preview(definitions: List<Definition>, existing: List<Field>, on.confirm) {
+view Preview(side: Side, definitions: List<Definition>, existing: List<Field>, on.confirm) {
   live listed = Map.of(existing, field => (unicode.name_key(field.definition.name), field))
   live new_count = definitions.count(it => outcome_of(it, @listed) is :added)
   live is_blocked = definitions.any(it => outcome_of(it, @listed) is :blocked)
-  live rows = definitions.map(it => Row {
-    name: it.name,
-    shape: it.shape(),
-    required: if it.is_required { "Yes" } else { "No" },
-    outcome: outcome_of(it, @listed).label,
-  })
-
+  live differing = definitions.count(it => outcome_of(it, @listed) is :differs)
+  live rows = definitions.map(it => Row(it, @listed))
   live columns = [
     data_table.column("name", "Field"),
     data_table.column("shape", "Holds"),
     data_table.column("required", "Required"),
-    data_table.column("outcome", "Outcome"),
+    data_table.column("outcome", "Outcome", cell_class: "wrap"),
   ]
   live table = data_table.table(@rows, row => copy row.name, @columns)
 
+  if @differing > 0 {
+    <p class="alert warning" role="status">
+      <span>
+        <strong>"{@differing.with_noun("listed field differs", "listed fields differ")}."</strong>
+        " An import changes no listed field, so open each one that's marked and edit it."
+      </span>
+    </p>
+  }
   <data_table.Table
     table={@table}
     label="Fields to import"
     empty="There are no rows under the heading."
-  />
+  >
+    view cell(row, column) {
+      is_different = not row.listed_id.is_empty()
+      match column {
+        "name" if is_different => <a href="/{side.name}/{row.listed_id}">{row.name}</a>
+        "shape" if is_different => <Versions pasted={row.shape} listed={row.listed_shape}/>
+        "required" if is_different => <Versions pasted={row.required} listed={row.listed_required}/>
+        "outcome" if is_different => <strong class="warning">{row.outcome}</strong>
+        else => "{@table.cell_text(row, column)}"
+      }
+    }
+  </data_table.Table>
   <data_table.Footer table={@table}/>
   if @is_blocked {
     <p class="alert warning" role="alert">
@@ -157,4 +206,15 @@ view Preview(definitions: List<Definition>, existing: List<Field>, on.confirm) {
       "Add {@new_count.with_noun("field", "fields")}"
     </button>
   </div>
+}
+
+view Versions(pasted: Str, listed: Str) {
+  if pasted == listed {
+    {pasted}
+  } else {
+    <div>
+      <div class="version">"Pasted: {pasted}"</div>
+      <div class="version muted">"Listed: {listed}"</div>
+    </div>
+  }
 }
