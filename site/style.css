@@ -92,8 +92,8 @@ a.field-label:hover strong { text-decoration: underline }
 .losses > li > svg { margin-top: .2rem; color: var(--warning) }
 .losses > li.accepted { background: var(--muted) }
 .losses > li.accepted > svg { color: var(--muted-foreground) }
-.losses .signed { grid-column: 2 / -1 }
-.losses .signed > span { color: var(--primary-text) }
+.losses > li > .signed { grid-column: 2 / -1 }
+.losses > li > .signed > span { color: var(--primary-text) }
 .accept { border: 1px solid var(--warning-mark); background: var(--card) }
 .exchange { display: grid; gap: .5rem; padding: .7rem .9rem; border-radius: var(--radius); background: var(--muted) }
 .exchange.open { background: var(--destructive-soft) }
