@@ -87,6 +87,22 @@ def work_through(admin, curator):
     assert curator.call("queue/counts") == {"awaiting": LUMPED + 1, "sent_back": 0, "accepted": 0}
 
 
+def dispute(admin, curator):
+    """Every field that loses nothing is sent back with the longest reason, answered and approved."""
+    old_ids = [field["id"] for field in admin.call("worksheet/old_fields") if field["status"] == "lossless"]
+    waiting = curator.call("queue/counts")["awaiting"]
+
+    def decide(person, export, words):
+        for old_id in old_ids:
+            person.call(export, seen=person.call("worksheet/old_detail", id=old_id)["mappings"][0], words=words)
+
+    decide(curator, "reviews/send_back", "p" * 2000)
+    decide(admin, "reviews/resubmit", "n" * 2000)
+    assert curator.timed("queue/counts")["awaiting"] == waiting + OLD_FIELDS - LUMPED - 1
+    decide(curator, "reviews/approve", "")
+    assert curator.timed("queue/counts")["awaiting"] == waiting
+
+
 def main():
     with tempfile.TemporaryDirectory() as folder:
         log_path = f"{folder}/log"
@@ -101,7 +117,9 @@ def main():
         try:
             wait_for("the server", lambda: urllib.request.urlopen(f"{URL}/healthz"))
             admin = signed_in("admin@example.com")
-            work_through(admin, invite_curator(admin, log_path))
+            curator = invite_curator(admin, log_path)
+            work_through(admin, curator)
+            dispute(admin, curator)
         finally:
             server.terminate()
             server.wait()
