@@ -6,12 +6,7 @@ The brief is silent on these. Each says what the app does today.
 
 - **Is a number's default refused if it's both unsuitable and too long,** such as “Unknown” in a whole number of 3? It's saved and counts as no default, like any other that doesn't suit its type. Only one that counts has to fit.
 - **Is a move from one list of terms to another a loss?** Not unless it's shorter, since the app doesn't know the lists. A missing term is lost with no curator asked, as are decimal places and fractions of a second. Every such move could be flagged instead.
-- **May a curator accept a drop that nobody proposed?** No. An old field with no mapping is shown as having no home, and is never settled. A developer proposes to leave it behind, with a reason, and a curator then decides.
-- **An old field feeds two new ones, and only one of them loses something. Is it settled?** Not until that loss is accepted too.
-- **May a mapping with no flagged loss be sent back?** Yes, since a curator may know that it's the wrong home. Its field isn't settled until a developer has answered.
-- **Several values are squeezed into one slot, and each fits by itself. Is that also "shortened"?** No, unless another field shares the slot. The squeeze's own words say that the values may be cut off.
-- **Should someone who used to be a developer be able to accept a loss?** They can, once an admin has made them a curator, even on a mapping that they proposed. The role at the time of the decision counts, and an acceptance outlasts its curator's role and account.
-- **Should the app be in French too?** Its own words are in English. Names, notes and examples can be in any language.
+- **Should a dispute follow a field's name?** It belongs to the listed field. Once a disputed field has been renamed, or removed after its drop was accepted, a developer can list another under its name, and that one isn't disputed. The history shows it.
 
 ## Rules that must always hold
 
@@ -42,11 +37,14 @@ The brief is silent on these. Each says what the app does today.
 - A length is the most characters in one value, and a blank one means no limit. Bilingual text counts both languages together. A date takes 10 characters, a date and time 19, and a yes or no 3.
 - No type loses anything by becoming bilingual text, and none but that by becoming text. A whole number can become a decimal, and a date a date and time. Every other change of type is flagged.
 - Old fields that feed the same new one are flagged as mixed, even if it holds several values. If it holds one, they have to fit end to end, with two characters between each two, or each is flagged as shortened too. So two dates never fit in one, and no length is enough if one of the fields holds several values. If that one slot isn't text or bilingual text, each is also flagged as squeezed, since two numbers or terms can't be made one.
-- Each loss is accepted by itself, and any curator can withdraw an acceptance.
+- Several values that are squeezed into one slot aren't also "shortened" if each fits by itself, unless another field shares the slot. The squeeze's own words say that they may be cut off.
+- A curator can't accept a drop that nobody proposed. An old field with no mapping has no home and is never settled. A developer proposes to leave it behind, with a reason, and a curator then decides.
+- Each loss is accepted by itself, and any curator can withdraw an acceptance. An old field with several homes isn't settled until the losses of all of them are accepted.
+- It's the role at the time of a decision that counts. A developer who is made a curator can decide on a mapping that they proposed, and an acceptance outlasts its curator's role and account.
 - Any edit of a field or a mapping cancels its acceptances, even an edit of a note. Saving it unchanged doesn't.
 - A change to another old field or mapping cancels an acceptance only if it changes that loss, as when a third field joins a mix.
 - If a new release flags a loss differently, its acceptance stops counting at once. The next edit of any field or mapping removes it, and the history puts that down to whoever made the edit.
-- Sending a mapping back takes a reason, and cancels its acceptances. It stays sent back, whatever is edited, until a developer resubmits it with a reply or a curator reconsiders.
+- Any mapping can be sent back, even one with no flagged loss. That takes a reason, and cancels its acceptances. It stays sent back, whatever is edited, until a developer resubmits it with a reply or a curator reconsiders.
 - An old field is disputed once a curator sends back any mapping of it, unless every such sending back was reconsidered. One that has been answered, or whose mapping has gone, can't be reconsidered.
 - A sending back from before there were disputes counts too, even if only the history still has it.
 - Each mapping of a disputed field that has no flagged loss, even one proposed later, is "Needs a curator" until a curator approves it, and then "No loss". It can't be approved while it's sent back. One with flagged losses needs just their acceptances.
@@ -62,3 +60,4 @@ The brief is silent on these. Each says what the app does today.
 - A name has up to 120 characters, and a note, a description or an example up to 2,000.
 - Removing a field removes its mappings and their acceptances, but not its history.
 - The sample can only be loaded into an empty worksheet. Removing it removes its fields even if they've been edited or are disputed.
+- The app's own words are in English. Names, notes and examples can be in any language.
