@@ -1,8 +1,8 @@
 # A Home for Every Field
 
-A migration worksheet for a museum's catalog. Developers list the fields of the old and the new system, and propose which feed which. The app flags what could be dropped, shortened, mixed with another field, squeezed into one slot or lost in a change of type, and the required new fields that nothing fills. Curators read each loss, with a real record as an example, and accept it or send the mapping back.
+A migration worksheet for a museum's catalog. Developers list the fields of the old and the new system, and propose which feed which. The app flags what could be dropped, shortened, mixed with another field, squeezed into one slot or lost in a change of type, and the required new fields that nothing fills. Curators read each loss, with a real record as an example, and accept it or send the mapping back. A field that they've sent back is disputed, and from then on even a mapping of it that loses nothing needs their approval.
 
-There's an overview, a table of each system's fields, a map, a review queue and a history. Fields can be pasted in from a spreadsheet, and the worksheet can be downloaded as one. [NOTES.md](NOTES.md) has the roles, the rules and the open questions.
+There's an overview, a table of each system's fields, a map, a review queue and a history. Fields can be pasted in from a spreadsheet, which points out the listed ones that it differs from, and the worksheet can be downloaded as one. [NOTES.md](NOTES.md) has the roles, the rules and the open questions.
 
 ## Starting it
 
@@ -30,13 +30,15 @@ A new field's default only counts if it suits the field's type. Any other is sav
 `stet prove` shows what follows for every input. It takes the store's word for how tables behave, and says nothing of a call that panics.
 
 **For every mutation, including any that's added later** (src/rules.stet):
-- Only a curator accepts a loss or sends a mapping back, and only in their own name. A developer can reply, or remove the mapping, but can't alter what the curator said.
+- Only a curator accepts a loss, approves a mapping or sends one back, and only in their own name. A developer can reply, or remove the mapping, but can't alter what the curator said about a mapping that's still there.
+- Nobody but a curator ends a dispute. A disputed field only goes if its drop is accepted, or if an admin removes it with the whole sample.
 - Only a developer or an admin changes a field or a mapping, and each edit gives it a higher revision.
-- An acceptance is only saved for a loss that's flagged, at the revisions of that moment. After an edit of any field or mapping, every acceptance that's still saved still counts, so changing something back restores none.
-- A mapping joins fields that exist, and no field is mapped twice to one place, or both mapped and left behind. No acceptance or objection outlives its mapping, and a mapping that's sent back has no acceptance. A release also refuses to start on rows that break these.
+- No field is listed or edited with a value in its example that's longer than its chosen length. Splitting an example into values is only tested.
+- An acceptance is only saved for a loss that's flagged, and an approval for a mapping that has none, at the revisions of that moment. After an edit of any field or mapping, each of those that's still saved still counts, so changing something back restores none.
+- A mapping joins fields that exist, and no field is mapped twice to one place, or both mapped and left behind. No acceptance or approval outlives its mapping, and a mapping that's sent back has neither. A release also refuses to start on rows that break these.
 - Each change to a field, a mapping or a decision adds an entry to that field's history, which for the last two means each field that the mapping joins or has just left. No entry is changed or removed, or added in someone else's name. What an entry says is only tested.
 
-**About accepting** (src/reviews.stet): there's one way to make an acceptance. It only succeeds if the mapping, fields and losses that the curator sent are the current ones and include that loss, and it accepts nothing else. A curator who is up to date can accept any open loss, unless the mapping is sent back. That the page sends what it displayed is only tested, as is refusing the other decisions from a screen that's out of date.
+**About deciding** (src/reviews.stet): there's one way to make an acceptance. It only succeeds if the mapping, fields and losses that the curator sent are the current ones and include that loss, and it accepts nothing else. A curator who is up to date can accept any open loss, unless the mapping is sent back. The same goes for an approval, which only succeeds on a disputed field's mapping that has no loss. Sending a mapping back makes its field disputed. That the page sends what it displayed is only tested, as is refusing the other decisions from a screen that's out of date.
 
 **About losses** (share/loss.stet):
 - Each of the five kinds is flagged exactly when NOTES.md says, whatever else is flagged, and with the right types, lengths and names. A field that moves alone to one just like it is never flagged.
@@ -45,19 +47,23 @@ A new field's default only counts if it suits the field's type. Any other is sav
 - Which changes of type are safe is a table that the claims share with the code. It's tested in full. The words that explain a loss are only tested.
 
 **About how fields stand,** starting from the saved rows, so that finding a field's mappings, neighbors and sources is covered (src/standing.stet, with its words defined in src/terms.stet):
-- An old field is settled exactly when it has a mapping, none is waiting for a reply, and each flagged loss has an acceptance of that very loss at the current revisions. If a settled field could be dropped, converted, squeezed, mixed or have a value cut, a curator has accepted that.
+- An old field is settled exactly when it has a mapping, none is waiting for a reply, each flagged loss has an acceptance of that very loss at the current revisions, and, if the field is disputed, each mapping with no loss has an approval at those. So each mapping of a settled, disputed field has a curator's decision on it as it now stands. If a settled field could be dropped, converted, squeezed, mixed or have a value cut, a curator has accepted that.
 - A required new field with no default is pointed out exactly when no mapping goes into it, or none is sure to bring it a value. A blank is no default. Which other words mean none, such as NULL, and which defaults suit a type, are only tested.
 
 **About what people are sent** (src/worksheet.stet, src/queue.stet and src/download.stet):
-- The tables and the map have each field once, with its true status, and the map has each mapping. A field's own screen has each of its mappings, with each loss and whether it's accepted.
+- The tables and the map have each field once, with its true status, and the map has each mapping. A field's own screen has each of its mappings, with each loss and whether it's accepted, and whether the mapping is approved. A mapping comes with a reason just if its field is disputed.
 - The queue's counts are right, and its pages between them have each mapping in a tray once.
-- The download has a line for each old field, each mapping, each loss and each new field that nothing feeds, with the true status, and a loss's line is dated just if it's accepted. Its other columns, that it has no extra lines, and writing it as CSV are only tested.
+- The download has a line for each old field, each mapping, each loss and each new field that nothing feeds, with the true status, and a loss's line is dated just if it's accepted. That of a mapping with no loss is dated just if it's approved. Its other columns, that it has no extra lines, and writing it as CSV are only tested.
 
-**Checked on each save, and not proved:** only an admin sets someone else's name, only a curator removes an acceptance that hasn't lapsed, and no two fields of one system have the same name.
+**About an import's preview** (site/src/import_screen.stet): if a row is just "already listed", the listed field is flagged for each kind of loss that the row would be, at either end of a mapping, and is required just if the row is. That any other difference in type or length is marked, and that a row with none isn't, are only tested.
+
+**Checked on each save, and not proved:** only an admin sets someone else's name, only a curator removes an acceptance or an approval that hasn't lapsed, an objection that outlasts its mapping is word for word one in the history, and no two fields of one system have the same name.
 
 **Only tested,** by `stet test --scripts`:
 - Everything on the page, including that it draws what it's sent, and the forecast of losses in the form for a mapping.
 - That the other mutations save what was asked for. Long runs of every kind of edit and decision are compared with a plain model (src/standing.tests), along with the history and the page's badges and counts.
+- That the reason shown for a dispute is the latest that stands, and that reconsidering ends a dispute just if no other sending back stands.
+- That a start finds the disputes that an earlier release only kept in the history (src/recovery.stet). If two mappings of a field were sent back at once and one was moved meanwhile, it may show the wrong one's words.
 - That only admins can learn an email address, even of someone who has proposed and decided things, and who may call what (src/access.tests).
 - That an import lists every row or is refused, and loses none to the sample.
 - Races, lost replies and crashes, and a catalog of 1,000 fields.
@@ -79,6 +85,8 @@ The page uses Stet's look, data tables, dialogs, toasts, tabs, menus, combobox a
 - The data table's grid, since an edit can cancel acceptances, and the form has room to warn of that.
 
 ## Putting it online
+A release from before there were disputes won't start on data that has an approval, or an objection that has outlasted its mapping. The first start can save one of those, so back up before you upgrade.
+
 For a hosting service, run `stet release --verify --target x86_64-linux-gnu` and then `stet deploy docker`, which adds a Dockerfile and out/backup. Ship everything in out/, and give it these settings. `stet doc DEPLOY BACKUPS` has the rest.
 - HOST=0.0.0.0 serves other machines, and PORT is 8080 by default. HOSTS lists the names that people call it by, separated by commas, such as notes.example.com or a router's nas.lan or nas.fritz.box. The server refuses any other, apart from an address or a local name such as localhost.
 - STET_BEHIND_PROXY=https says that a proxy in front of it handles TLS. With no proxy, as on a local network, set it to `none`. Passwords and cookies then travel unencrypted.
