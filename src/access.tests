@@ -3,7 +3,7 @@ import server/access_test { Customer }
 import server/scenarios { Reply, TestClient, anonymous, checkpoint }
 import server/two_worlds
 import ./account { mailed_code, signed_in }
-import ./helpers { add_text, edit_field, leave_behind, map_to, mapping_of, send_back }
+import ./helpers { add_text, edit_field, map_to, mapping_of, send_back }
 import ./main { play }
 import ./people { invited }
 import ./reset
@@ -73,15 +73,13 @@ test "what someone proposes and decides doesn't give away their address" with sc
 
     // The test can't make up calls of these that work.
     shelf = add_text(admin, :old, "Shelf", 10)
-    _ = leave_behind(admin, shelf)
+    _ = map_to(admin, shelf, add_text(admin, :new, "Bay", 10))
     send_back(cy, shelf)
     cy.send(Server.reviews.reconsider(Seen.of(mapping_of(cy, shelf))))
-    title = add_text(admin, :old, "Title", 10)
-    _ = map_to(admin, title, add_text(admin, :new, "Name", 10))
-    send_back(cy, title)
-    admin.send(Server.reviews.resubmit(Seen.of(mapping_of(admin, title)), "Done"))
-    cy.send(Server.reviews.approve(Seen.of(mapping_of(cy, title)), ""))
-    cy.send(Server.reviews.withdraw_approval(Seen.of(mapping_of(cy, title))))
+    send_back(cy, shelf)
+    admin.send(Server.reviews.resubmit(Seen.of(mapping_of(admin, shelf)), "Done"))
+    cy.send(Server.reviews.approve(Seen.of(mapping_of(cy, shelf)), ""))
+    cy.send(Server.reviews.withdraw_approval(Seen.of(mapping_of(cy, shelf))))
     _ = cy.post_call(Server.sample.load())
   })
 }
