@@ -93,10 +93,12 @@ const all_but_signing_in = """
 const all_but_reading = """
   {all_but_signing_in} /_calls/account/* /_calls/catalog/list /_calls/mappings/foresee
   /_calls/worksheet/* /_calls/history/* /_calls/queue/* /_calls/sample/is_loaded
+  /_calls/lists/whole
   """
 
 const all_but_proposing = """
   {all_but_reading} /_calls/catalog/* /_calls/mappings/* /_calls/reviews/resubmit
+  /_calls/lists/save
   """
 
 const all_but_deciding = """

@@ -3,6 +3,7 @@ import calls { Edit, Seen }
 import server/backend { Tx, User }
 import ../share/definition { Definition, Side }
 import ../share/specimen
+import ../share/term_list { TermList }
 import ./access
 import ./disputes
 import ./history
@@ -58,7 +59,7 @@ pub fn insert(
   is_sample: Bool = false,
 ) -> Text {
   id = tx.new_id()
-  field = state.Field { side, definition: checked(db, id, side, definition), is_sample }
+  field = state.Field { side, definition: checked(db, id, side, definition, TermList {}), is_sample }
   db.fields.insert(id, field)
   id
 }
@@ -72,15 +73,20 @@ export mutation update(
 ) -> Definition {
   access.permit(tx, :propose)
   saved = access.field(db, side, id)
-  definition = checked(db, id, side, change.over(saved.definition))
-  if definition != saved.definition {
-    db.fields.put(id, state.Field { ..saved, definition, revision: saved.revision + 1 })
-    differences = history.differences(saved.definition, definition)
-    history.record_field(edit db, edit tx, :edited, id, differences)
-    reviews.cancel_lapsed(edit db, edit tx)
-  }
-
+  typed = change.over(saved.definition)
+  list = if typed.kind is :term { saved.list } else { TermList {} }
+  definition = checked(db, id, side, typed, list)
+  if definition != saved.definition { save_edit(edit db, edit tx, id, definition, list) }
   definition
+}
+
+// The caller has checked that these go together, and that one of them has changed.
+pub fn save_edit(edit db: State, edit tx: Tx, id: Str, definition: Definition, list: TermList) {
+  saved = db.field(id)
+  edited = state.Field { ..saved, definition, list, revision: saved.revision + 1 }
+  db.fields.put(id, edited)
+  history.record_field(edit db, edit tx, :edited, id, history.differences(saved, edited))
+  reviews.cancel_lapsed(edit db, edit tx)
 }
 
 // Its mappings go with it.
@@ -149,7 +155,7 @@ spec fn spares_the_rest(before: State, after: State, removed: [Text]) -> Bool {
 }
 
 // Returns the definition as it should be saved under `id`, or says what's wrong with it.
-fn checked(db: State, id: Str, side: Side, typed: Definition) -> Definition {
+fn checked(db: State, id: Str, side: Side, typed: Definition, list: TermList) -> Definition {
   definition = typed.tidied(side)
   if db.field_named(side, definition.name) is some(other_id) and other_id != id {
     name = db.field_name(other_id)
@@ -164,6 +170,14 @@ fn checked(db: State, id: Str, side: Side, typed: Definition) -> Definition {
 
   if definition.default_problem() is some(message) {
     fail calls.invalid(message, field: "default_value")
+  }
+
+  if list.length_problem(definition) is some(message) {
+    fail calls.invalid(message, field: "length")
+  }
+
+  if list.example_problem(definition) is some(message) {
+    fail calls.invalid(message, field: "example")
   }
 
   if specimen.example_problem(definition) is some(message) {

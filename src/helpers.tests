@@ -4,6 +4,8 @@ import server/scenarios { TestClient }
 import ../share/definition { Definition, Length, Side }
 import ../share/status { Status }
 import ./catalog
+import ./history
+import ./lists { Pasted }
 import ./mappings { Proposal }
 import ./people { invited }
 import ./reviews
@@ -70,4 +72,33 @@ pub fn squeeze_makers(dev: TestClient) -> Makers {
   old_id = add_text(dev, :old, "Makers", 120, is_repeating: true)
   new_id = add_text(dev, :new, "Artist", 80)
   Makers { old_id, new_id, mapping_id: map_to(dev, old_id, new_id) }
+}
+
+pub fn list_of(someone: TestClient, side: Side, id: Str) -> Text {
+  someone.send(Server.lists.whole(side, id)).terms
+}
+
+pub fn set_list(dev: TestClient, side: Side, id: Str, terms: Str) {
+  change = Edit.of(Pasted { terms: list_of(dev, side, id) }, Pasted { terms })
+  _ = dev.send(Server.lists.save(side, id, change))
+}
+
+// Lists a term field with these terms, and returns its id.
+pub fn add_terms(
+  dev: TestClient,
+  side: Side,
+  name: Str,
+  length: Length?,
+  terms: Str,
+  is_repeating: Bool = false,
+  is_required: Bool = false,
+) -> Text {
+  definition = Definition { name, kind: :term, length, is_repeating, is_required }
+  id = dev.send(Server.catalog.add(side, definition))
+  set_list(dev, side, id, terms)
+  id
+}
+
+pub fn latest_entry(someone: TestClient) -> history.Entry {
+  copy someone.send(Server.history.page(none, none)).entries[0]
 }

@@ -1,10 +1,11 @@
 // Who did what, and when. An event keeps the names that things had then, so it outlasts them.
 import server/backend { Tx, User }
 import ../share/deed { Deed }
-import ../share/definition { Definition, Note }
+import ../share/definition { Note }
+import ../share/term_list { Term, TermList }
 import ./shown
 import ./shown { Remark }
-import ./state { Event, State }
+import ./state { Event, Field, State }
 
 pub fn record_field(edit db: State, edit tx: Tx, deed: Deed, id: Str, detail: Str = "") {
   field = db.field(id)
@@ -39,7 +40,8 @@ pub fn record_batch(edit db: State, edit tx: Tx, deed: Deed, subject: Str, field
 }
 
 // Says what an edit has changed.
-pub fn differences(was: Definition, now: Definition) -> Text {
+pub fn differences(before: Field, after: Field) -> Text {
+  (was, now) = (before.definition, after.definition)
   var sentences = List<Text>()
   if was.name != now.name { sentences.push("It was called {was.name}.") }
   if was.shape() != now.shape() { sentences.push("“{was.shape()}” became “{now.shape()}”.") }
@@ -50,7 +52,27 @@ pub fn differences(was: Definition, now: Definition) -> Text {
   if was.description != now.description { sentences.push("Its description changed.") }
   if was.example != now.example { sentences.push("Its example changed.") }
   if was.default_value != now.default_value { sentences.push("Its default value changed.") }
+  if before.list != after.list { sentences.push(list_differences(before.list, after.list)) }
   sentences.join(" ")
+}
+
+fn list_differences(was: TermList, now: TermList) -> Text {
+  (old_keys, new_keys, old_spellings) = (was.keys(), now.keys(), Set.of(was.spellings()))
+  gained = now.terms.filter(term => not old_keys.has(term.key))
+  lost = was.terms.filter(term => not new_keys.has(term.key))
+  respelled = now.terms.filter(it => old_keys.has(it.key) and not old_spellings.has(it.spelling))
+
+  var sentences = List<Text>()
+  if not gained.is_empty() { sentences.push("Its list gained {counted(gained)}.") }
+  if not lost.is_empty() { sentences.push("Its list lost {counted(lost)}.") }
+  if not respelled.is_empty() { sentences.push("Its list respelled {counted(respelled)}.") }
+  if now.is_empty() { sentences.push("It now has no list.") }
+  sentences.join(" ")
+}
+
+fn counted(terms: [Term]) -> Text {
+  named = term_list.first_few(terms.map(term => term_list.quoted(term.spelling)), terms.size)
+  "{terms.size.with_noun("term", "terms")}: {named}"
 }
 
 // `link` is to the first field that it was about, unless that was one of many or has been removed.

@@ -7,6 +7,7 @@ import ./account_mail
 import ./catalog
 import ./download
 import ./history
+import ./lists
 import ./mappings
 import ./people
 import ./queue
@@ -23,11 +24,15 @@ pub fn config() -> http.Config {
   }
 }
 
+// The longest list takes 9.6 MB, at four bytes a character, and an edit sends two versions of it.
+const long_pastes = http.Options { max_body: 32 << 20 }
+
 // A file's add_routes serves its queries and mutations.
 pub fn add(edit router: backend.Router) {
   account.add_routes(edit router)
   catalog.add_routes(edit router)
   history.add_routes(edit router)
+  router.with(long_pastes, group => lists.add_routes(edit group))
   mappings.add_routes(edit router)
   people.add_routes(edit router)
   queue.add_routes(edit router)

@@ -12,7 +12,7 @@ import ./standing
 import ./state { State }
 import ./terms
 
-pub data Field { key id: Text, side: Side, definition: Definition, revision: Int, is_sample: Bool }
+pub data Field { key id: Text, side: Side, definition: Definition, revision: Int, is_sample: Bool, term_count: Int }
 
 pub spec fn Field.shows(self, db: State, id: Str) -> Bool {
   db.fields.row(id) is some(saved)
@@ -21,13 +21,14 @@ pub spec fn Field.shows(self, db: State, id: Str) -> Bool {
     and @definition == saved.definition
     and @revision == saved.revision
     and @is_sample == saved.is_sample
+    and @term_count == saved.list.terms.size
 }
 
 pub fn field(db: State, id: Str) -> Field {
   claim result.shows(db, id)
 
-  state.Field { side, definition, revision, is_sample } = db.field(id)
-  Field { id, side, definition, revision, is_sample }
+  state.Field { side, definition, revision, is_sample, list } = db.field(id)
+  Field { id, side, definition, revision, is_sample, term_count: list.terms.size }
 }
 
 // Where a field's screen is.

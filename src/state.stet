@@ -9,6 +9,7 @@ import server/store
 import ../share/deed { Deed }
 import ../share/definition { Definition, Note, Side }
 import ../share/loss { Loss }
+import ../share/term_list { TermList }
 import ./disputes
 import ./roles { Role }
 import ./standing
@@ -18,7 +19,7 @@ pub type UserName = Text
   where not it.is_blank() and it.char_count() <= 100, "Enter a name of up to 100 characters."
 
 // `revision` goes up with each edit.
-pub data Field { side: Side, definition: Definition, revision: Int = 1, is_sample: Bool = false }
+pub data Field { side: Side, definition: Definition, revision: Int = 1, is_sample: Bool = false, list: TermList = TermList {} }
 
 pub data FieldIndexes { name: store.Index<(Text, Text)> }
 

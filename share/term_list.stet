@@ -1,0 +1,85 @@
+// The terms that a "Term from a list" field may hold.
+import unicode
+import ./definition { Definition }
+import ./specimen
+
+pub const most_terms = 20_000
+pub const longest_term = 120
+
+// Two terms match if they have the same key. It's saved, since a long list's are slow to work out.
+pub data Term { key: Text, spelling: Text }
+
+pub fn key_of(spelling: Str) -> Text { unicode.name_key(spelling) }
+
+// An empty one is no list. It's frozen so that reading a field doesn't copy its terms.
+pub data TermList { terms: Frozen<List<Term>> = Frozen.of([]) }
+
+pub fn TermList.is_empty(self) -> Bool { @terms.is_empty() }
+
+pub fn TermList.has(self, spelling: Str) -> Bool {
+  key = key_of(spelling)
+  @terms.any(term => term.key == key)
+}
+
+pub fn TermList.keys(self) -> Set<Text> { Set.of(@terms.map(term => copy term.key)) }
+
+pub fn TermList.spellings(self) -> List<Text> { @terms.map(term => copy term.spelling) }
+
+// As it would be pasted.
+pub fn TermList.text(self) -> Text { @spellings().join("\n") }
+
+pub data Refusal { message: Text }
+
+// Reads a term from each line. One that's repeated keeps its first spelling.
+pub fn read(pasted: Str) -> TermList fails Refusal {
+  var terms = List<Term>(), keys = Set<Text>()
+  for line in pasted.split('\n') {
+    spelling = unicode.trim(line)
+    if spelling.is_empty() { continue }
+    key = key_of(spelling)
+    if not keys.add(key) { continue }
+    if spelling.char_count() > longest_term {
+      fail Refusal { message: "{quoted(spelling)} is over {longest_term} characters." }
+    }
+
+    if terms.size == most_terms {
+      fail Refusal {
+        message: "A list takes up to {most_terms.with_commas()} terms, so there's no room for {quoted(spelling)}.",
+      }
+    }
+
+    terms.push(Term { key, spelling })
+  }
+
+  TermList { terms: Frozen.of(terms) }
+}
+
+// Says why a field of this length can't have the list.
+pub fn TermList.length_problem(self, field: Definition) -> Text? {
+  length = try field.length
+  long = (try @terms.first_where(term => term.spelling.char_count() > length)).spelling
+  "The term {quoted(long)} has {long.char_count()} characters, but the length is {length}."
+}
+
+pub fn TermList.example_problem(self, field: Definition) -> Text? {
+  if @is_empty() { return none }
+  values = specimen.example_values(field)
+  missing = try values.first_where(value => not @has(value))
+  "The example has {quoted(missing)}, which isn't on the list."
+}
+
+// Any term is quoted whole, but a pasted line could be of any length.
+pub fn quoted(spelling: Str) -> Text {
+  start = spelling.first_bytes(4 * (longest_term + 1))
+  if start.size < spelling.size { "“{start}…”" } else { "“{spelling}”" }
+}
+
+// The most terms that one sentence names.
+pub const most_named = 10
+
+// Joins the first few of `count` phrases, as in "“wool”, “silk”, and 3 more".
+pub fn first_few(phrases: [Text], count: Int) -> Text {
+  named = phrases[..min(phrases.size, most_named)]
+  rest = if count > named.size { ", and {(count - named.size).with_commas()} more" } else { "" }
+  "{named.join(", ")}{rest}"
+}

@@ -1,0 +1,90 @@
+import tasks
+import server/scenarios
+import ./helpers {
+  accept_all, add_terms, add_text, curator, developer, edit_field, latest_entry, leave_behind,
+  list_of, set_list, status_of,
+}
+import ./main { play }
+
+with scenarios
+
+const four_lines = " wool \n\nWool\nglass beads"
+
+test "every term has to fit its field, whichever of the two is saved last" {
+  play(() => {
+    dev = developer()
+    id = add_terms(dev, :old, "Materials", 40, four_lines)
+    expect list_of(dev, :old, id) == "wool\nglass beads"
+
+    too_long = "The term “glass beads” has 11 characters, but the length is 10."
+    expect edit_field(dev, :old, id, field => { field.length = 10 }) fails e
+      and e.message == too_long
+    expect add_terms(dev, :new, "Medium", 10, four_lines) fails e and e.message == too_long
+    edit_field(dev, :old, id, field => { field.length = 11 })
+    expect list_of(dev, :old, id) == "wool\nglass beads"
+  })
+}
+
+test "each value of an example has to be on the list, whichever is saved last" {
+  play(() => {
+    dev = developer()
+    id = add_terms(dev, :old, "Materials", 40, "")
+    edit_field(dev, :old, id, field => { field.example = "indigo dye" })
+    unlisted = "The example has “indigo dye”, which isn't on the list."
+    expect set_list(dev, :old, id, four_lines) fails e and e.message == unlisted
+
+    edit_field(dev, :old, id, field => { field.example = " WOOL " })
+    set_list(dev, :old, id, four_lines)
+    expect edit_field(dev, :old, id, field => { field.example = "wool\nindigo dye" }) fails e
+      and e.message == unlisted
+    set_list(dev, :old, id, "\n")
+    expect list_of(dev, :old, id) == ""
+  })
+}
+
+test "changing a list is an edit of its field, but reordering it isn't" {
+  play(() => {
+    (dev, cora) = (developer(), curator())
+    id = add_terms(dev, :old, "Materials", 40, "wool\nsilk\nhide")
+    _ = leave_behind(dev, id)
+    accept_all(cora, id)
+    set_list(dev, :old, id, "hide\n silk\nwool\nWOOL")
+    expect status_of(dev, id) is :accepted and latest_entry(dev).deed is :accepted
+
+    set_list(dev, :old, id, "wool\nsilk")
+    expect status_of(dev, id) is :awaiting and latest_entry(dev).deed is :canceled
+    set_list(dev, :old, id, "Wool\nbone\nbark")
+    expect latest_entry(dev).detail
+      == "Its list gained 2 terms: “bone”, “bark”. Its list lost 1 term: “silk”. Its list respelled 1 term: “Wool”."
+  })
+}
+
+test "only a term field has a list, and it doesn't come back with the type" {
+  play(() => {
+    dev = developer()
+    expect set_list(dev, :old, add_text(dev, :old, "Title", 40), "wool") fails e
+      and e.kind is :invalid
+    id = add_terms(dev, :new, "Materials", 40, "wool")
+    edit_field(dev, :new, id, field => { (field.kind, field.length) = (:text, 2) })
+    expect latest_entry(dev).detail.ends_with("Its list lost 1 term: “wool”. It now has no list.")
+    edit_field(dev, :new, id, field => { field.kind = :term })
+    expect list_of(dev, :new, id) == ""
+  })
+}
+
+test "if two developers replace a list at once, just one succeeds" {
+  play(() => {
+    devs = [developer("Dev"), developer("Dana")]
+    id = add_terms(devs[0], :old, "Materials", 40, "wool")
+    simulate(only: [], () => {
+      replies = tasks.map_index(2, i => {
+        change = Edit.of(Pasted { terms: "wool" }, Pasted { terms: "silk {i}" })
+        devs[i].post_call(Server.lists.save(:old, id, change))
+      })
+
+      expect replies.count(reply => reply.status() == 200) == 1
+      winner = replies.find_where(reply => reply.status() == 200) else never
+      expect list_of(devs[0], :old, id) == "silk {winner}"
+    })
+  })
+}
