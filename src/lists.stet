@@ -1,12 +1,42 @@
 // Each term field's list of terms.
 import calls { Edit }
+import fields
+import text_search
+import extra/data_table { Query, ServerPage }
 import server/backend { Tx, User }
 import ../share/definition { Side }
 import ../share/specimen
 import ../share/term_list
 import ./access
 import ./catalog
+import ./shown
 import ./state { State }
+
+// The field that a list belongs to, and the mappings that an edit of it would touch.
+pub data Owner { field: shown.Field, mappings: List<shown.Mapping> }
+
+export query owner(_user: User, db: State, side: Side, id: Text) -> Owner {
+  _ = access.field(db, side, id)
+  mappings = db.mappings_touching(id).map(mapping_id => shown.mapping(db, mapping_id))
+  Owner { field: shown.field(db, id), mappings }
+}
+
+pub data Row { term: Text }
+
+pub Row is fields.Fields
+
+export query page(_user: User, db: State, side: Side, id: Text, query: Query) -> ServerPage<Row> {
+  words = query.search_words()
+  found = access.field(db, side, id).list.spellings().filter(term => has_words(term, words))
+  query.page_of(found.map(term => Row { term }))
+}
+
+// `words` are a query's, which have no capitals or accents.
+pub fn has_words(text: Str, words: [Text]) -> Bool {
+  if words.is_empty() { return true }
+  folded = text_search.fold(text)
+  words.all(word => folded.contains(word))
+}
 
 // A whole list, with a term on each line.
 pub data Pasted { terms: Text }

@@ -1,10 +1,12 @@
 import tasks
+import test_tabs { css, wait }
 import server/scenarios
 import ./helpers {
   accept_all, add_terms, add_text, curator, developer, edit_field, latest_entry, leave_behind,
   list_of, set_list, status_of,
 }
 import ./main { play }
+import ./people { invited }
 
 with scenarios
 
@@ -86,5 +88,50 @@ test "if two developers replace a list at once, just one succeeds" {
       winner = replies.find_where(reply => reply.status() == 200) else never
       expect list_of(devs[0], :old, id) == "silk {winner}"
     })
+  })
+}
+
+test "a developer pastes a list, and is warned before a change of type loses it" with test_tabs {
+  play(() => {
+    dev = developer()
+    id = add_terms(dev, :old, "Materials", 11, "")
+    tab = dev.open_tab("/old/{id}")
+    expect tab.is_visible("None yet")
+    tab.click("Paste its list")
+    tab.type("Terms, one on each line", "porcupine quill")
+    tab.click("Save")
+    expect tab.is_visible("The term “porcupine quill” has 15 characters, but the length is 11.")
+    tab.type("Terms, one on each line", four_lines)
+    tab.click("Save")
+    expect tab.is_visible("2 terms")
+
+    tab.click("Edit field")
+    expect tab.count(css("dialog .alert")) == 0
+    tab.type("Type", "Text")
+    expect tab.texts(css("dialog .alert"))[0].contains("removes its list of 2 terms")
+    tab.click("Cancel")
+
+    tab.click("2 terms")
+    tab.click("Edit list")
+    expect tab.value("Terms, one on each line") == "wool\nglass beads"
+    tab.type("Terms, one on each line", "")
+    tab.click("Save")
+    expect tab.is_visible("This field has no list.")
+  })
+}
+
+test "a curator or a reader can search a list, but not change it" with test_tabs {
+  play(() => {
+    numbered = List.filled_by(60, n => "Nation {n}").join("\n")
+    id = add_terms(developer(), :new, "Cultures", 40, "{numbered}\nMétis\nMetis")
+    (someone, _) = invited("Rae", each(:curator, :reader))
+    tab = someone.open_tab("/new/{id}")
+    expect not tab.is_visible("Edit list")
+    tab.click("62 terms")
+    expect tab.count(css("tbody td")) == 50 and not tab.is_visible("Edit list")
+    tab.type("Search", "METIS")
+    wait(1s)
+    expect tab.texts(css("tbody td")) == ["Métis", "Metis"]
+    expect set_list(someone, :new, id, "Cree") fails e and e.kind is :forbidden
   })
 }

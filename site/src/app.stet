@@ -6,6 +6,7 @@ import ./field_screen
 import ./history_screen
 import ./import_screen
 import ./layout { Entrance, Shell }
+import ./list_screen
 import ./map_screen
 import ./new_fields_screen
 import ./old_fields_screen

@@ -9,6 +9,7 @@ import ../../share/definition { Definition, Kind, Side }
 import ../../src/catalog
 import ../../src/shown { Field, Mapping, Removal }
 import ./layout { Labeled }
+import ./list_form { ListButton }
 import ./parts { CancelWarning }
 
 pub view AddField(side: Side) {
@@ -74,6 +75,7 @@ pub view FieldButtons(removal: Removal, mappings: List<Mapping>) {
 
   <div class="row">
     <button on.click={@is_editing = true}><Icon name={icons.pencil}/>"Edit field"</button>
+    <ListButton field={removal.field} mappings={mappings}/>
     <button class="ghost" on.click={remove()}>"Remove field"</button>
   </div>
   if @is_editing {
@@ -95,6 +97,11 @@ view EditFieldDialog(field: Field, mappings: List<Mapping>, on.close) {
       }
     >
       <DefinitionInputs side={field.side} draft={edit @draft}/>
+      if field.term_count > 0 and @draft.kind.value() is not some(:term) {
+        <p class="alert warning" role="alert">
+          "Changing its type removes its list of {field.term_count.with_noun("term", "terms")}, and any pairs that name them. Changing it back won't restore them."
+        </p>
+      }
       <CancelWarning mappings={mappings}/>
       <footer>
         <button type="button" on.click={on.close()}>"Cancel"</button>

@@ -85,6 +85,17 @@ view FieldHeading(removal: Removal, mappings: List<Mapping>, me: Me, children: v
         if @definition.is_required { "Yes" } else { "No" }
       </dd>
     </div>
+    if @definition.kind is :term {
+      <div>
+        <dt>"List"</dt>
+        <dd>
+          match removal.field.term_count {
+            0 => "None yet"
+            count => <a href="/terms/{@side.name}/{removal.field.id}">{count.with_noun("term", "terms")}</a>
+          }
+        </dd>
+      </div>
+    }
     if not @definition.example.is_blank() {
       <div><dt>"Example"</dt><dd class="prose">{@definition.example}</dd></div>
     }
