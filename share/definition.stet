@@ -1,6 +1,7 @@
 // What a field of either catalog is: its type, its length, and how many values it holds.
 import unicode
 import ./default_forms
+import ./term_list { TermList }
 
 pub type Side = old | new
 
@@ -54,23 +55,23 @@ pub fn Definition.tidied(self, side: Side) -> Definition {
 }
 
 // A database lists a column that has no default as NULL, which fills nothing.
-fn Definition.gives_default(self) -> Bool {
+pub fn Definition.gives_default(self) -> Bool {
   word = @default_value.trim().upper_ascii()
   not @default_value.is_blank() and word[..] is not "NULL" | "(NULL)" | `\N`
 }
 
-// Nor does a default that doesn't suit the field's type.
-pub fn Definition.has_default(self) -> Bool {
+// Nor does a default that doesn't suit the field's type, or isn't on its list.
+pub fn Definition.has_default(self, list: TermList) -> Bool {
   claim if @default_value.is_blank() { not result }
 
-  @gives_default() and default_forms.suits(@default_value, @kind)
+  @gives_default()
+    and default_forms.suits(@default_value, @kind)
+    and (list.is_empty() or list.has(@default_value))
 }
 
-pub fn Definition.has_unsuitable_default(self) -> Bool { @gives_default() and not @has_default() }
-
 // Says why the default can't be saved. A type whose length is fixed goes by its forms alone.
-pub fn Definition.default_problem(self) -> Text? {
-  if not @has_default() or @kind.fixed_length is not none { return none }
+pub fn Definition.default_problem(self, list: TermList) -> Text? {
+  if not @has_default(list) or @kind.fixed_length is not none { return none }
   longest = try @length
   if @default_value.char_count() <= longest { return none }
   "The default value has to fit in {longest.with_noun("character", "characters")}."

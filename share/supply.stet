@@ -1,6 +1,7 @@
 // Whether a new field will have a value. The cases go from the worst to the best.
 import ./definition { Definition }
 import ./loss
+import ./term_list { TermList, no_list }
 
 pub table Supply | label: Str          | is_gap: Bool {
   unfilled       | "Nothing fills it"  | true
@@ -10,9 +11,9 @@ pub table Supply | label: Str          | is_gap: Bool {
   fed            | "Filled"            | false
 }
 
-// `sources` are the old fields that feed the target.
-pub fn supply_of(target: Definition, sources: [Definition]) -> Supply {
-  spec needs_source = target.is_required and not target.has_default()
+// `list` is the target's, and `sources` are the old fields that feed it.
+pub fn supply_of(target: Definition, list: TermList, sources: [Definition]) -> Supply {
+  spec needs_source = target.is_required and not target.has_default(list)
   claim (result is :unfilled) == (needs_source and sources.size == 0)
 
   // The harm is a record that the new system refuses, with no warning here.
@@ -22,7 +23,7 @@ pub fn supply_of(target: Definition, sources: [Definition]) -> Supply {
     }
   }
 
-  has_default = target.has_default()
+  has_default = target.has_default(list)
   if target.is_required and not has_default {
     if sources.is_empty() { return :unfilled }
     if not sources.any(source => always_fills(source, target)) { return :patchy }
@@ -39,14 +40,15 @@ fn always_fills(source: Definition, target: Definition) -> Bool {
 test "a required field is a gap unless something always fills it" {
   optional = Definition { name: "Optional" }
   required = Definition { name: "Required", is_required: true }
-  expect supply_of(required, []) is :unfilled
-  expect supply_of(Definition { ..required, default_value: " " }, []) is :unfilled
-  expect supply_of(required, [optional]) is :patchy
-  expect supply_of(Definition { ..required, kind: :date }, [required]) is :patchy
-  expect supply_of(required, [optional, required]) is :fed
-  expect supply_of(Definition { ..required, default_value: "Unknown" }, []) is :defaulted
-  expect supply_of(Definition { ..required, default_value: "Unknown" }, [optional]) is :fed
-  expect supply_of(optional, []) is :unused and supply_of(optional, [optional]) is :fed
+  expect supply_of(required, no_list, []) is :unfilled
+  expect supply_of(Definition { ..required, default_value: " " }, no_list, []) is :unfilled
+  expect supply_of(required, no_list, [optional]) is :patchy
+  expect supply_of(Definition { ..required, kind: :date }, no_list, [required]) is :patchy
+  expect supply_of(required, no_list, [optional, required]) is :fed
+  expect supply_of(Definition { ..required, default_value: "Unknown" }, no_list, []) is :defaulted
+  expect supply_of(Definition { ..required, default_value: "Unknown" }, no_list, [optional]) is :fed
+  expect supply_of(optional, no_list, []) is :unused
+    and supply_of(optional, no_list, [optional]) is :fed
 }
 
 // These are how databases and their tools list a column that has no default.
@@ -60,8 +62,8 @@ test "saying that there's no default is the same as leaving it blank" (
     default_value: each("NULL", "null", " Null ", "(NULL)", `\N`),
   }
 
-  expect supply_of(spelled_out, sources) == supply_of(blank, sources)
-  expect spelled_out.default_problem() is none
+  expect supply_of(spelled_out, no_list, sources) == supply_of(blank, no_list, sources)
+  expect spelled_out.default_problem(no_list) is none
 }
 
 test "a default that only resembles that still fills its field" {
@@ -71,5 +73,5 @@ test "a default that only resembles that still fills its field" {
     default_value: each("None", "N", "Annulled", "0"),
   }
 
-  expect supply_of(target, []) is :defaulted
+  expect supply_of(target, no_list, []) is :defaulted
 }

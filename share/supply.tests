@@ -56,8 +56,8 @@ fn check_default(text: Str, suited: [Kind]) {
       }
 
       is_suitable = kind is :text | :bilingual | :term or suited.has(kind)
-      expect supply_of(target, []) == if is_suitable { :defaulted } else { :unfilled }
-      expect target.default_problem() is none
+      expect supply_of(target, no_list, []) == if is_suitable { :defaulted } else { :unfilled }
+      expect target.default_problem(no_list) is none
     }
   }
 }
@@ -92,8 +92,8 @@ test "and by just its own words" {
 
 test "a default that suits its type still has to fit a length that's chosen" {
   count = Definition { name: "Count", kind: each(Kind.whole_number, Kind.decimal), length: 3 }
-  expect Definition { ..count, default_value: "-12" }.default_problem() is none
-  expect Definition { ..count, default_value: "-123" }.default_problem()
+  expect Definition { ..count, default_value: "-12" }.default_problem(no_list) is none
+  expect Definition { ..count, default_value: "-123" }.default_problem(no_list)
     == "The default value has to fit in 3 characters."
-  expect Definition { ..count, default_value: "Unknown" }.default_problem() is none
+  expect Definition { ..count, default_value: "Unknown" }.default_problem(no_list) is none
 }

@@ -14,6 +14,8 @@ pub fn key_of(spelling: Str) -> Text { unicode.name_key(spelling) }
 // An empty one is no list. It's frozen so that reading a field doesn't copy its terms.
 pub data TermList { terms: Frozen<List<Term>> = Frozen.of([]) }
 
+pub const no_list = TermList {}
+
 pub fn TermList.is_empty(self) -> Bool { @terms.is_empty() }
 
 pub fn TermList.has(self, spelling: Str) -> Bool {

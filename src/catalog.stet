@@ -3,7 +3,7 @@ import calls { Edit, Seen }
 import server/backend { Tx, User }
 import ../share/definition { Definition, Side }
 import ../share/specimen
-import ../share/term_list { TermList }
+import ../share/term_list { TermList, no_list }
 import ./access
 import ./disputes
 import ./history
@@ -59,7 +59,7 @@ pub fn insert(
   is_sample: Bool = false,
 ) -> Text {
   id = tx.new_id()
-  field = state.Field { side, definition: checked(db, id, side, definition, TermList {}), is_sample }
+  field = state.Field { side, definition: checked(db, id, side, definition, no_list), is_sample }
   db.fields.insert(id, field)
   id
 }
@@ -74,7 +74,7 @@ export mutation update(
   access.permit(tx, :propose)
   saved = access.field(db, side, id)
   typed = change.over(saved.definition)
-  list = if typed.kind is :term { saved.list } else { TermList {} }
+  list = if typed.kind is :term { saved.list } else { no_list }
   definition = checked(db, id, side, typed, list)
   if definition != saved.definition { save_edit(edit db, edit tx, id, definition, list) }
   definition
@@ -168,7 +168,7 @@ fn checked(db: State, id: Str, side: Side, typed: Definition, list: TermList) ->
     fail calls.invalid(message, field: "name")
   }
 
-  if definition.default_problem() is some(message) {
+  if definition.default_problem(list) is some(message) {
     fail calls.invalid(message, field: "default_value")
   }
 

@@ -65,6 +65,9 @@ export mutation save(
 
   if list.length_problem(saved.definition) is some(message) { fail calls.invalid(message) }
   if list.example_problem(saved.definition) is some(message) { fail calls.invalid(message) }
+  if saved.definition.default_problem(list) is some(message) {
+    fail calls.invalid("{message} Change that first, since it would now count.")
+  }
 
   // An earlier release may have saved an example that's too long.
   if specimen.example_problem(saved.definition) is some(message) { fail calls.invalid(message) }

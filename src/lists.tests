@@ -135,3 +135,29 @@ test "a curator or a reader can search a list, but not change it" with test_tabs
     expect set_list(someone, :new, id, "Cree") fails e and e.kind is :forbidden
   })
 }
+
+test "only a default that's on the list fills its field" with test_tabs {
+  play(() => {
+    dev = developer()
+    id = add_terms(dev, :new, "State", 10, "Good\nUnknown", is_required: true)
+    edit_field(dev, :new, id, field => { field.default_value = " unknown" })
+    tab = dev.open_tab("/new/{id}")
+    expect tab.texts(css("hgroup .badge")) == ["Has a default"]
+
+    set_list(dev, :new, id, "Good")
+    tab.reload()
+    expect tab.texts(css("hgroup .badge")) == ["Nothing fills it"]
+    expect tab.screen().contains("isn't on this field's list, so it counts as no default.")
+  })
+}
+
+test "a default that's too long is saved while it's off the list, and never comes to count" {
+  play(() => {
+    dev = developer()
+    id = add_terms(dev, :new, "State", 10, "Good", is_required: true)
+    edit_field(dev, :new, id, field => { field.default_value = "Not yet examined" })
+    expect set_list(dev, :new, id, "") fails e
+      and e.message.starts_with("The default value has to fit in 10 characters.")
+    expect edit_field(dev, :new, id, field => { field.kind = :text }) fails e and e.kind is :invalid
+  })
+}

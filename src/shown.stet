@@ -12,7 +12,15 @@ import ./standing
 import ./state { State }
 import ./terms
 
-pub data Field { key id: Text, side: Side, definition: Definition, revision: Int, is_sample: Bool, term_count: Int }
+pub data Field {
+  key id: Text,
+  side: Side,
+  definition: Definition,
+  revision: Int,
+  is_sample: Bool,
+  term_count: Int,
+  has_default: Bool,
+}
 
 pub spec fn Field.shows(self, db: State, id: Str) -> Bool {
   db.fields.row(id) is some(saved)
@@ -28,7 +36,15 @@ pub fn field(db: State, id: Str) -> Field {
   claim result.shows(db, id)
 
   state.Field { side, definition, revision, is_sample, list } = db.field(id)
-  Field { id, side, definition, revision, is_sample, term_count: list.terms.size }
+  Field {
+    id,
+    side,
+    definition,
+    revision,
+    is_sample,
+    term_count: list.terms.size,
+    has_default: definition.has_default(list),
+  }
 }
 
 // Where a field's screen is.

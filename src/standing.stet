@@ -94,7 +94,8 @@ pub fn field_supply(db: State, new_id: Str) -> Supply {
   claim result.is_gap == terms.may_be_blank(db, new_id)
   claim result == terms.supply_of_field(db, new_id)
 
-  supply.supply_of(db.field(new_id).definition, sources_of(db, new_id))
+  target = db.field(new_id)
+  supply.supply_of(target.definition, target.list, sources_of(db, new_id))
 }
 
 pub fn sources_of(db: State, new_id: Str) -> List<Definition> {

@@ -19,7 +19,13 @@ pub type UserName = Text
   where not it.is_blank() and it.char_count() <= 100, "Enter a name of up to 100 characters."
 
 // `revision` goes up with each edit.
-pub data Field { side: Side, definition: Definition, revision: Int = 1, is_sample: Bool = false, list: TermList = TermList {} }
+pub data Field {
+  side: Side,
+  definition: Definition,
+  revision: Int = 1,
+  is_sample: Bool = false,
+  list: TermList = TermList {},
+}
 
 pub data FieldIndexes { name: store.Index<(Text, Text)> }
 

@@ -6,11 +6,14 @@ import ../share/loss { Loss }
 import ../share/specimen
 import ../share/status { Status }
 import ../share/supply { Supply }
+import ../share/term_list { TermList }
 import ./state { Acceptance, Basis, Mapping, State }
 
 pub spec fn definition_of(db: State, id: Str) -> Definition {
   db.fields.row(id)?.definition else Definition { name: "(removed)" }
 }
+
+pub spec fn list_of(db: State, id: Str) -> TermList { db.fields.row(id)?.list else TermList {} }
 
 // These three lists are in the order of their ids, which is the oldest first.
 pub spec fn field_ids(db: State, side: Side) -> List<Text> {
@@ -217,8 +220,12 @@ pub spec fn status_of_field(db: State, old_id: Str) -> Status {
   if has_mapping_that_is(db, old_id, :lossless) { :lossless } else { :unmapped }
 }
 
+spec fn has_default(db: State, new_id: Str) -> Bool {
+  definition_of(db, new_id).has_default(list_of(db, new_id))
+}
+
 spec fn needs_a_source(db: State, new_id: Str) -> Bool {
-  definition_of(db, new_id).is_required and not definition_of(db, new_id).has_default()
+  definition_of(db, new_id).is_required and not has_default(db, new_id)
 }
 
 // It's required and has no default, and no mapping goes into it.
@@ -240,7 +247,7 @@ pub spec fn supply_of_field(db: State, new_id: Str) -> Supply {
   if is_unfilled(db, new_id) { return :unfilled }
   if may_be_blank(db, new_id) { return :patchy }
   if mappings_into(db, new_id).size > 0 { return :fed }
-  if definition_of(db, new_id).has_default() { :defaulted } else { :unused }
+  if has_default(db, new_id) { :defaulted } else { :unused }
 }
 
 // Each value in its example is one that a field of that length could hold.

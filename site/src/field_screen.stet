@@ -91,7 +91,9 @@ view FieldHeading(removal: Removal, mappings: List<Mapping>, me: Me, children: v
         <dd>
           match removal.field.term_count {
             0 => "None yet"
-            count => <a href="/terms/{@side.name}/{removal.field.id}">{count.with_noun("term", "terms")}</a>
+            count => <a href="/terms/{@side.name}/{removal.field.id}">
+              {count.with_noun("term", "terms")}
+            </a>
           }
         </dd>
       </div>
@@ -99,13 +101,17 @@ view FieldHeading(removal: Removal, mappings: List<Mapping>, me: Me, children: v
     if not @definition.example.is_blank() {
       <div><dt>"Example"</dt><dd class="prose">{@definition.example}</dd></div>
     }
-    if @definition.has_default() {
+    if removal.field.has_default {
       <div><dt>"Default value"</dt><dd>{@definition.default_value}</dd></div>
     }
   </dl>
-  if @definition.has_unsuitable_default() {
+  if @definition.gives_default() and not removal.field.has_default {
     <p class="alert warning prose">
-      "The default value “{@definition.default_value}” doesn't suit the type “{@definition.kind.label}”, so it counts as no default. That type takes {default_forms.described(@definition.kind)}."
+      if removal.field.term_count > 0 {
+        "The default value “{@definition.default_value}” isn't on this field's list, so it counts as no default."
+      } else {
+        "The default value “{@definition.default_value}” doesn't suit the type “{@definition.kind.label}”, so it counts as no default. That type takes {default_forms.described(@definition.kind)}."
+      }
     </p>
   }
 }

@@ -35,7 +35,9 @@ view ListScreen(
       <p class="eyebrow">"A list of the {side.name} system"</p>
       <h1>"Terms of " <a href="/{side.name}/{id}">{@owner.field.definition.name}</a></h1>
     </hgroup>
-    if @me.may_propose { <ListButton field={@owner.field} mappings={@owner.mappings}/> }
+    if @me.may_propose {
+      <ListButton field={@owner.field} mappings={@owner.mappings}/>
+    }
   </header>
   <data_table.Search table={@table}/>
   <data_table.Table table={@table} label="Terms" empty="This field has no list."/>
