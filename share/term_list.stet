@@ -27,6 +27,10 @@ pub fn TermList.keys(self) -> Set<Text> { Set.of(@terms.map(term => copy term.ke
 
 pub fn TermList.spellings(self) -> List<Text> { @terms.map(term => copy term.spelling) }
 
+pub fn TermList.spellings_by_key(self) -> Map<Text, Text> {
+  Map.of(@terms, term => (term.key, term.spelling))
+}
+
 // As it would be pasted.
 pub fn TermList.text(self) -> Text { @spellings().join("\n") }
 

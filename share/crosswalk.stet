@@ -1,0 +1,82 @@
+// Where each of an old field's terms goes, in a mapping between two fields that have lists.
+import ./term_list { Term, TermList }
+
+// What a developer has chosen for an old term. These are keys, and with no `to` it's left behind.
+pub data Pair { from: Text, to: Text? }
+
+// They're sorted by `from`, so the same pairs are always equal.
+pub data Pairs { all: Frozen<List<Pair>> = Frozen.of([]) }
+
+pub data Crosswalk { from: TermList, to: TermList, pairs: Pairs }
+
+pub table Outcome | label: Str {
+  kept            | "Kept"
+  lost            | "Lost"
+  merged          | "Merged"
+  renamed         | "Renamed"
+}
+
+// An old term and the new one that it goes to, as their lists spell them.
+pub data Move { from: Text, to: Text?, outcome: Outcome }
+
+// Gives one for each old term, in its list's order.
+pub fn Crosswalk.moves(self) -> List<Move> {
+  spellings = @to.spellings_by_key()
+  chosen = @pairs.by_old_key()
+  wanted = @from.terms.map(term => wanted_key(term, chosen))
+  demand = count_each(wanted)
+
+  var moves = List<Move>()
+  for at, term in @from.terms {
+    if wanted[at] is some(key) and spellings.get(key) is some(to) {
+      outcome: Outcome = if (demand.get(key) else 0) > 1 {
+        :merged
+      } else if key == term.key {
+        :kept
+      } else {
+        :renamed
+      }
+
+      moves.push(Move { from: term.spelling, to, outcome })
+    } else {
+      moves.push(Move { from: term.spelling, to: none, outcome: :lost })
+    }
+  }
+
+  moves
+}
+
+pub fn Pairs.by_old_key(self) -> Map<Text, Pair> { Map.of(@all, pair => (pair.from, pair)) }
+
+// A term with no pair goes to its match, if the new list has that.
+fn wanted_key(term: Term, chosen: Map<Text, Pair>) -> Text? {
+  if chosen.get(term.key) is some(pair) { pair.to } else { term.key }
+}
+
+fn count_each(keys: [Text?]) -> Map<Text, Int> {
+  var counts = Map<Text, Int>()
+  for wanted in keys {
+    if wanted is some(key) { counts.get_or_insert(key, 0) += 1 }
+  }
+
+  counts
+}
+
+// How many old terms have one outcome, and the first few of them.
+pub data Tally { count: Int, first: List<Move> }
+
+pub data Summary { lost: Tally, merged: Tally, renamed: Tally }
+
+pub fn Crosswalk.summary(self) -> Summary {
+  moves = @moves()
+  Summary {
+    lost: tally(moves, :lost),
+    merged: tally(moves, :merged),
+    renamed: tally(moves, :renamed),
+  }
+}
+
+fn tally(moves: [Move], outcome: Outcome) -> Tally {
+  found = moves.filter(move => move.outcome == outcome)
+  Tally { count: found.size, first: found[..min(found.size, term_list.most_named)] }
+}
