@@ -1,5 +1,6 @@
 // What could be lost when an old field's values move to a new field. This goes by the fields'
-// definitions alone, so a loss is possible and not certain.
+// definitions and lists alone, so a loss is possible and not certain.
+import ./crosswalk { Summary, Tally }
 import ./definition { Definition, Kind }
 
 // A loss holds its particulars, so one that has become worse is a different loss.
@@ -9,6 +10,10 @@ pub type Loss =
   | squeezed  // Several values go into a field that holds one.
   | shortened(Shortfall)
   | mixed(List<Text>)  // It has the names of the other old fields that feed the same new one.
+  | terms_unchecked
+  | terms_lost(Tally)
+  | terms_merged(Tally)
+  | terms_renamed(Tally)
 
 // A mapping has at most one loss in each category.
 pub table Category | title: Str {
@@ -17,14 +22,22 @@ pub table Category | title: Str {
   mixed            | "Mixed"
   squeezed         | "Squeezed"
   converted        | "Converted"
+  terms_unchecked  | "Terms unchecked"
+  terms_lost       | "Terms lost"
+  terms_merged     | "Terms merged"
+  terms_renamed    | "Terms renamed"
 }
 
 pub table Loss.category(self) -> Category {
-  :dropped      => :dropped
-  :converted(_) => :converted
-  :squeezed     => :squeezed
-  :shortened(_) => :shortened
-  :mixed(_)     => :mixed
+  :dropped          => :dropped
+  :converted(_)     => :converted
+  :squeezed         => :squeezed
+  :shortened(_)     => :shortened
+  :mixed(_)         => :mixed
+  :terms_unchecked  => :terms_unchecked
+  :terms_lost(_)    => :terms_lost
+  :terms_merged(_)  => :terms_merged
+  :terms_renamed(_) => :terms_renamed
 }
 
 pub data Conversion { from: Kind, to: Kind }
@@ -56,13 +69,27 @@ claim every a: Kind {
 }
 
 // `target` is none if the source is left behind. `others` are the other old fields that feed it.
-pub fn losses(source: Definition, target: Definition?, others: [Definition]) -> List<Loss> {
+// `terms` is what becomes of the source's, and is none unless both fields have lists.
+pub fn losses(
+  source: Definition,
+  target: Definition?,
+  others: [Definition],
+  terms: Summary? = none,
+) -> List<Loss> {
   claim result.has(:dropped) == (target is none)
   claim if target is some(home) {
     result.has(:squeezed) == is_squeezed(source, home, others)
       and result.any(loss => loss is :mixed(_)) == (others.size > 0)
       and result.any(loss => loss is :converted(_)) != converts_safely(source.kind, home.kind)
-      and result.any(loss => loss is :shortened(_)) == may_not_fit(source, home, others)
+      and result.any(loss => loss is :shortened(_)) == may_not_fit(source, home, others, terms)
+  }
+
+  spec is_of_terms = source.kind is :term and target?.kind == Kind.term
+  claim result.has(:terms_unchecked) == (is_of_terms and terms is none)
+  claim if is_of_terms and terms is some(summary) {
+    (summary.lost.count == 0 or result.has(:terms_lost(summary.lost)))
+      and (summary.merged.count == 0 or result.has(:terms_merged(summary.merged)))
+      and (summary.renamed.count == 0 or result.has(:terms_renamed(summary.renamed)))
   }
 
   // What a curator reads about each is true.
@@ -72,7 +99,10 @@ pub fn losses(source: Definition, target: Definition?, others: [Definition]) -> 
       :shortened(short) => target is some(home) and describes(short, source, home, others)
       :mixed(names) => names.size == others.size
         and every i in 0..names.size { names[i] == others[i].name }
-      :dropped | :squeezed => true
+      :terms_lost(tally) => is_of_terms and terms?.lost == tally and tally.count != 0
+      :terms_merged(tally) => is_of_terms and terms?.merged == tally and tally.count != 0
+      :terms_renamed(tally) => is_of_terms and terms?.renamed == tally and tally.count != 0
+      :dropped | :squeezed | :terms_unchecked => true
     }
   }
 
@@ -87,10 +117,27 @@ pub fn losses(source: Definition, target: Definition?, others: [Definition]) -> 
     found.push(:converted(Conversion { from: source.kind, to: destination.kind }))
   }
 
+  are_terms = source.kind is :term and destination.kind is :term
+  if are_terms {
+    if terms is some(summary) {
+      if summary.lost.count != 0 { found.push(:terms_lost(summary.lost)) }
+      if summary.merged.count != 0 { found.push(:terms_merged(summary.merged)) }
+      if summary.renamed.count != 0 { found.push(:terms_renamed(summary.renamed)) }
+    } else {
+      found.push(:terms_unchecked)
+    }
+  }
+
   // Two fields' text can be run together, but two numbers, terms or dates can't be made one.
   competes = not others.is_empty() and destination.kind is not :text | :bilingual
   if (source.is_repeating or competes) and not destination.is_repeating { found.push(:squeezed) }
-  if shortfall(source, destination, others) is some(short) { found.push(:shortened(short)) }
+
+  // Between two lists, what arrives is one of the new field's own terms, and each of those fits.
+  is_listed = are_terms and terms is not none
+  if shortfall(source, destination, others) is some(short) and (short.is_shared or not is_listed) {
+    found.push(:shortened(short))
+  }
+
   if not others.is_empty() { found.push(:mixed(others.map(other => Text(other.name)))) }
   found
 }
@@ -162,8 +209,18 @@ spec fn most_needed(source: Definition, target: Definition, others: [Definition]
   if shares_a_slot(target, others) { end_to_end(source, others) } else { most_characters(source) }
 }
 
-spec fn may_not_fit(source: Definition, target: Definition, others: [Definition]) -> Bool {
+pub spec fn is_between_lists(source: Definition, target: Definition, terms: Summary?) -> Bool {
+  source.kind is :term and target.kind is :term and terms is not none
+}
+
+spec fn may_not_fit(
+  source: Definition,
+  target: Definition,
+  others: [Definition],
+  terms: Summary?,
+) -> Bool {
   (shares_a_slot(target, others) or target.kind is not :date | :date_time | :yes_no)
+    and (shares_a_slot(target, others) or not is_between_lists(source, target, terms))
     and most_characters(target) is some(room)
     and if most_needed(source, target, others) is some(needed) { needed > room }
 }
@@ -190,16 +247,19 @@ pub spec fn can_hold(field: Definition, count: Int, length: Int) -> Bool {
   }
 }
 
-// A mapping never looks safe if a record's values then don't fit.
+// A mapping never looks safe if a record's values then don't fit. Between two lists a value
+// arrives as a term of the new one, so src/standing.stet has the claim about its length.
 pub proof fn unflagged_values_fit(
   source: Definition,
   target: Definition,
   others: [Definition],
+  terms: Summary?,
   count: Int,
   length: Int,
 ) {
-  claim if losses(source, target, others).is_empty() and can_hold(source, count, length) {
-    can_hold(target, count, length) and others.is_empty()
+  spec carried = if is_between_lists(source, target, terms) { 0 } else { length }
+  claim if losses(source, target, others, terms).is_empty() and can_hold(source, count, length) {
+    can_hold(target, count, carried) and others.is_empty()
   }
 }
 
@@ -209,9 +269,12 @@ pub proof fn no_value_is_cut_unannounced(
   source: Definition,
   target: Definition,
   others: [Definition],
+  terms: Summary?,
   length: Int,
 ) {
-  spec flagged = losses(source, target, others)
+  require not is_between_lists(source, target, terms)
+
+  spec flagged = losses(source, target, others, terms)
   claim if can_hold(source, 1, length) and not can_hold(target, 1, length) {
     flagged.any(loss => loss is :shortened(_))
       or (flagged.any(loss => loss is :converted(_)) and target.kind.fixed_length is not none)
@@ -236,11 +299,12 @@ pub proof fn no_value_is_crowded_out_unannounced(
   own: Filled,
   neighbors: [Filled],
   target: Definition,
+  terms: Summary?,
 ) {
   require neighbors.size > 0 and not target.is_repeating
   require is_possible(own) and every neighbor in neighbors { is_possible(neighbor) }
 
-  spec flagged = losses(own.field, target, neighbors.map(neighbor => neighbor.field))
+  spec flagged = losses(own.field, target, neighbors.map(neighbor => neighbor.field), terms)
   spec together = written_length(own) + neighbors.sum(written_length) - separator.size
   claim flagged.any(loss => loss is :shortened(_)) or can_hold(target, 1, together)
 }
@@ -251,14 +315,21 @@ pub proof fn no_value_is_displaced_unannounced(
   own: Filled,
   neighbors: [Filled],
   target: Definition,
+  terms: Summary?,
 ) {
   require not target.is_repeating and target.kind is not :text | :bilingual
   require is_possible(own) and every neighbor in neighbors { is_possible(neighbor) }
 
   spec count = own.lengths.size + neighbors.sum(neighbor => neighbor.lengths.size)
-  spec flagged = losses(own.field, target, neighbors.map(neighbor => neighbor.field))
+  spec flagged = losses(own.field, target, neighbors.map(neighbor => neighbor.field), terms)
   claim if count > 1 { flagged.has(:squeezed) }
 }
 
-// Nor is everything flagged: a field that moves alone to one just like it loses nothing.
-pub proof fn a_twin_loses_nothing(field: Definition) { claim losses(field, field, []).is_empty() }
+// Nor is everything flagged: a field that moves alone to one just like it loses nothing, so long as
+// any terms are all kept.
+pub proof fn a_twin_loses_nothing(field: Definition, terms: Summary) {
+  claim field.kind is :term or losses(field, field, []).is_empty()
+  claim if terms.lost.count == 0 and terms.merged.count == 0 and terms.renamed.count == 0 {
+    losses(field, field, [], terms).is_empty()
+  }
+}

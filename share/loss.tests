@@ -6,6 +6,9 @@ fn several(length: Length?) -> Definition { Definition { ..text(length), is_repe
 
 fn typed(kind: Kind) -> Definition { Definition { name: "Field", kind } }
 
+const no_terms = Tally { count: 0, first: [] }
+const all_kept = Summary { lost: no_terms, merged: no_terms, renamed: no_terms }
+
 test "a field that's left behind is dropped" { expect losses(text(10), none, []) == [:dropped] }
 
 test "a value is shortened only if the new field has less room" {
@@ -68,8 +71,9 @@ test "two dates don't fit in a slot for one, but do in a list" {
 
 test "two numbers or terms are squeezed into a slot for one, however much room it has" {
   field = typed(each(Kind.whole_number, Kind.decimal, Kind.term))
-  expect losses(field, field, [field]) == [:squeezed, :mixed(["Field"])]
-  expect losses(field, Definition { ..field, is_repeating: true }, [field]) == [:mixed(["Field"])]
+  expect losses(field, field, [field], all_kept) == [:squeezed, :mixed(["Field"])]
+  expect losses(field, Definition { ..field, is_repeating: true }, [field], all_kept)
+    == [:mixed(["Field"])]
 }
 
 test "a value that becomes a date by itself is converted, and not cut" {
@@ -78,7 +82,7 @@ test "a value that becomes a date by itself is converted, and not cut" {
 
 test "these are all the changes of type that lose nothing" {
   from = each(Kind.all)
-  safe = Kind.all.filter(to => losses(typed(from), typed(to), []).is_empty())
+  safe = Kind.all.filter(to => losses(typed(from), typed(to), [], all_kept).is_empty())
   expect safe.map(to => Text(to.name)).join(" ") == match from {
     :text => "text bilingual"
     :bilingual => "bilingual"
@@ -98,4 +102,15 @@ test "one mapping can lose in several ways" {
     :squeezed,
     :shortened(Shortfall { needed: 60, room: 40 }),
   ]
+}
+
+test "between two lists nothing is shortened, unless fields share one slot" {
+  (wide, narrow) = (Definition { ..text(40), kind: :term }, Definition { ..text(10), kind: :term })
+  expect losses(wide, narrow, [])
+    == [:terms_unchecked, :shortened(Shortfall { needed: 40, room: 10 })]
+  expect losses(wide, narrow, [], all_kept).is_empty()
+  expect losses(wide, Definition { ..narrow, is_repeating: true }, [wide], all_kept)
+    == [:mixed(["Title"])]
+  expect losses(wide, narrow, [wide], all_kept)
+    .has(:shortened(Shortfall { needed: 82, room: 10, is_shared: true }))
 }

@@ -1,6 +1,8 @@
 // How a loss is put to a curator.
+import ./crosswalk { Move, Tally }
 import ./definition { Kind }
 import ./loss { Conversion, Loss, Shortfall }
+import ./term_list
 
 pub fn explanation(loss: Loss) -> Text {
   match loss {
@@ -9,10 +11,24 @@ pub fn explanation(loss: Loss) -> Text {
     :squeezed => "Several values go into a slot for one. They'll be run together and may be cut off, or only one will be kept."
     :shortened(shortfall) => shortened(shortfall)
     :mixed(others) => "It shares the new field with {listed(others)}. Nobody will be able to tell which field a value came from."
+    :terms_unchecked =>
+      "One or both fields have no list, so any term could be lost, merged with another or renamed."
+    :terms_lost(tally) => befalls(tally, "go nowhere")
+    :terms_merged(tally) => befalls(tally, "share a new term with another")
+    :terms_renamed(tally) => befalls(tally, "arrive under another name")
   }
 }
 
 pub fn in_full(loss: Loss) -> Text { "{loss.category().title}. {explanation(loss)}" }
+
+fn befalls(tally: Tally, fate: Str) -> Text {
+  named = term_list.first_few(tally.first.map(journey), tally.count)
+  "{tally.count.with_noun("old term", "old terms")} will {fate}: {named}."
+}
+
+fn journey(move: Move) -> Text {
+  if move.to is some(to) { "“{move.from}” → “{to}”" } else { "“{move.from}”" }
+}
 
 fn converted(conversion: Conversion) -> Text {
   Conversion { from, to } = conversion

@@ -1,4 +1,5 @@
 // Whether a new field will have a value. The cases go from the worst to the best.
+import ./crosswalk { Summary }
 import ./definition { Definition }
 import ./loss
 import ./term_list { TermList, no_list }
@@ -11,15 +12,20 @@ pub table Supply | label: Str          | is_gap: Bool {
   fed            | "Filled"            | false
 }
 
+// `terms` is what becomes of its terms, and is none unless it and its target both have lists.
+pub data Source { definition: Definition, terms: Summary? }
+
 // `list` is the target's, and `sources` are the old fields that feed it.
-pub fn supply_of(target: Definition, list: TermList, sources: [Definition]) -> Supply {
+pub fn supply_of(target: Definition, list: TermList, sources: [Source]) -> Supply {
   spec needs_source = target.is_required and not target.has_default(list)
   claim (result is :unfilled) == (needs_source and sources.size == 0)
 
   // The harm is a record that the new system refuses, with no warning here.
   claim if needs_source and not result.is_gap {
     any source in sources {
-      source.is_required and loss.converts_safely(source.kind, target.kind)
+      source.definition.is_required
+        and loss.converts_safely(source.definition.kind, target.kind)
+        and if target.kind is :term { source.terms is some(terms) and terms.lost.count == 0 }
     }
   }
 
@@ -32,29 +38,33 @@ pub fn supply_of(target: Definition, list: TermList, sources: [Definition]) -> S
   if not sources.is_empty() { :fed } else if has_default { :defaulted } else { :unused }
 }
 
-// A value that can't be converted leaves a blank too.
-fn always_fills(source: Definition, target: Definition) -> Bool {
-  source.is_required and loss.converts_safely(source.kind, target.kind)
+// A value that can't be converted leaves a blank too, and so does a term that goes nowhere.
+fn always_fills(source: Source, target: Definition) -> Bool {
+  if target.kind is :term and source.terms?.lost.count != 0 { return false }
+  source.definition.is_required and loss.converts_safely(source.definition.kind, target.kind)
 }
 
 test "a required field is a gap unless something always fills it" {
   optional = Definition { name: "Optional" }
   required = Definition { name: "Required", is_required: true }
+  sometimes = Source { definition: optional, terms: none }
+  always = Source { definition: required, terms: none }
   expect supply_of(required, no_list, []) is :unfilled
   expect supply_of(Definition { ..required, default_value: " " }, no_list, []) is :unfilled
-  expect supply_of(required, no_list, [optional]) is :patchy
-  expect supply_of(Definition { ..required, kind: :date }, no_list, [required]) is :patchy
-  expect supply_of(required, no_list, [optional, required]) is :fed
+  expect supply_of(required, no_list, [sometimes]) is :patchy
+  expect supply_of(Definition { ..required, kind: :date }, no_list, [always]) is :patchy
+  expect supply_of(required, no_list, [sometimes, always]) is :fed
   expect supply_of(Definition { ..required, default_value: "Unknown" }, no_list, []) is :defaulted
-  expect supply_of(Definition { ..required, default_value: "Unknown" }, no_list, [optional]) is :fed
+  expect supply_of(Definition { ..required, default_value: "Unknown" }, no_list, [sometimes])
+    is :fed
   expect supply_of(optional, no_list, []) is :unused
-    and supply_of(optional, no_list, [optional]) is :fed
+    and supply_of(optional, no_list, [sometimes]) is :fed
 }
 
 // These are how databases and their tools list a column that has no default.
 test "saying that there's no default is the same as leaving it blank" (
   target: Definition,
-  sources: List<Definition>,
+  sources: List<Source>,
 ) {
   blank = Definition { ..target, default_value: "" }
   spelled_out = Definition {

@@ -131,7 +131,7 @@ a.field-label:hover strong { text-decoration: underline }
 .tallies a:hover { color: var(--foreground) }
 .tallies strong { color: var(--foreground); font: 600 1.7rem/1.1 var(--font-heading) }
 .loss-summary { padding: 0; list-style: none }
-.loss-summary > li { display: grid; grid-template-columns: auto 8rem 1fr; align-items: baseline; gap: .4rem .6rem; margin: 0; padding-block: .6rem }
+.loss-summary > li { display: grid; grid-template-columns: auto 10.5rem 1fr; align-items: baseline; gap: .4rem .6rem; margin: 0; padding-block: .6rem }
 .loss-summary > li + li { border-top: 1px solid var(--border) }
 .loss-summary > li > svg { align-self: start; margin-top: .2rem; color: var(--muted-foreground) }
 .loss-summary .category { color: inherit; font-weight: 600 }

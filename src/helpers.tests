@@ -2,7 +2,9 @@
 import calls { Edit, Seen }
 import server/scenarios { TestClient }
 import ../share/definition { Definition, Length, Side }
+import ../share/loss_words
 import ../share/status { Status }
+import ../share/supply { Supply }
 import ./catalog
 import ./history
 import ./lists { Pasted }
@@ -101,4 +103,35 @@ pub fn add_terms(
 
 pub fn latest_entry(someone: TestClient) -> history.Entry {
   copy someone.send(Server.history.page(none, none)).entries[0]
+}
+
+// Two term fields, and the mapping between them.
+pub data Crossing { old_id: Text, new_id: Text, mapping_id: Text }
+
+pub const old_cultures = "Métis\nCree\nAnishinaabe\nMontagnais\nInuit"
+pub const new_cultures = "Metis\nFirst Nations\nInnu\nINUIT"
+
+pub fn map_cultures(dev: TestClient, from: Str = old_cultures, to: Str = new_cultures) -> Crossing {
+  old_id = add_terms(dev, :old, "Culture", 80, from, is_repeating: true)
+  edit_field(dev, :old, old_id, field => { field.example = "Métis\nCree" })
+  new_id = add_terms(dev, :new, "Cultures", 120, to, is_repeating: true)
+  Crossing { old_id, new_id, mapping_id: map_to(dev, old_id, new_id) }
+}
+
+pub fn map_conditions(dev: TestClient) -> Crossing {
+  old_id = add_terms(dev, :old, "Condition", 40, "Good\nFair\nPoor", is_required: true)
+  new_id = add_terms(dev, :new, "State", 10, "Good\nFair\nPoor\nUnknown", is_required: true)
+  Crossing { old_id, new_id, mapping_id: map_to(dev, old_id, new_id) }
+}
+
+pub fn titles_of(someone: TestClient, old_id: Str) -> List<Text> {
+  row_of(someone, old_id).losses.map(loss => Text(loss.category().title))
+}
+
+pub fn losses_in_words(someone: TestClient, old_id: Str) -> List<Text> {
+  row_of(someone, old_id).losses.map(loss_words.in_full)
+}
+
+pub fn supply_of(someone: TestClient, new_id: Str) -> Supply {
+  someone.send(Server.worksheet.new_detail(new_id)).supply
 }

@@ -3,7 +3,8 @@ import test_tabs { css, wait }
 import server/scenarios
 import ./helpers {
   accept_all, add_terms, add_text, curator, developer, edit_field, latest_entry, leave_behind,
-  list_of, set_list, status_of,
+  list_of, losses_in_words, map_conditions, map_cultures, map_to, new_cultures, old_cultures,
+  set_list, status_of, supply_of, titles_of,
 }
 import ./main { play }
 import ./people { invited }
@@ -159,5 +160,56 @@ test "a default that's too long is saved while it's off the list, and never come
     expect set_list(dev, :new, id, "") fails e
       and e.message.starts_with("The default value has to fit in 10 characters.")
     expect edit_field(dev, :new, id, field => { field.kind = :text }) fails e and e.kind is :invalid
+  })
+}
+
+test "terms are unchecked until both fields have lists, and then those with no match are lost"
+    with test_tabs {
+  play(() => {
+    (dev, cora) = (developer(), curator())
+    culture = map_cultures(dev, from: "", to: "")
+    id = culture.old_id
+    expect titles_of(dev, id) == ["Terms unchecked"] and status_of(dev, id) is :awaiting
+    set_list(dev, :old, id, old_cultures)
+    expect titles_of(dev, id) == ["Terms unchecked"] and status_of(dev, id) is :awaiting
+    tab = cora.open_tab("/review")
+    tab.click("Accept Terms unchecked: Culture → Cultures")
+    tab.click("Accept the loss")
+    expect status_of(dev, id) is :accepted
+
+    set_list(dev, :new, culture.new_id, new_cultures)
+    lost = "Terms lost. 4 old terms will go nowhere: “Métis”, “Cree”, “Anishinaabe”, “Montagnais”."
+    expect losses_in_words(dev, id) == [lost] and status_of(dev, id) is :awaiting
+    tab.visit("/")
+    expect tab.is_visible("Terms lost (1)") and tab.is_visible("Terms unchecked (0)")
+    accept_all(cora, id)
+    expect latest_entry(dev).detail == lost and cora.get("/worksheet.csv").contains(lost)
+  })
+}
+
+test "a source with lost or unchecked terms may leave a required field blank" {
+  play(() => {
+    (dev, cora) = (developer(), curator())
+    condition = map_conditions(dev)
+    expect status_of(dev, condition.old_id) is :lossless
+    expect supply_of(dev, condition.new_id) is :fed
+    set_list(dev, :new, condition.new_id, each("", "Good\nFair"))
+    accept_all(cora, condition.old_id)
+    expect supply_of(dev, condition.new_id) is :patchy
+  })
+}
+
+test "terms are only judged between two term fields, and within one mapping" {
+  play(() => {
+    dev = developer()
+    materials = add_terms(dev, :new, "Materials", 40, "wool\nsilk", is_repeating: true)
+    threads = ["Warp", "Weft"].map(name => add_terms(dev, :old, name, 40, "wool\nsilk"))
+    for id in threads { _ = map_to(dev, id, materials) }
+    _ = map_to(dev, threads[0], add_text(dev, :new, "Notes", 40))
+    for id in threads { expect titles_of(dev, id) == ["Mixed"] }
+
+    dye = add_text(dev, :old, "Dye", 40)
+    _ = map_to(dev, dye, add_terms(dev, :new, "Colorant", 40, "indigo"))
+    expect titles_of(dev, dye) == ["Converted"]
   })
 }

@@ -1,6 +1,7 @@
 // A developer's proposals for where each old field goes.
 import calls { Edit, Seen }
 import server/backend { Tx, User }
+import ../share/crosswalk { Pairs }
 import ../share/definition { Note }
 import ../share/loss { Loss }
 import ./access
@@ -53,11 +54,13 @@ export mutation remove(edit db: State, edit tx: Tx, seen: Seen<shown.Mapping>) {
   reviews.cancel_lapsed(edit db, edit tx)
 }
 
-// What a mapping between these two would lose.
+// What a mapping between these two would lose, with its pairs if there is one already.
 export query foresee(_user: User, db: State, old_id: Text, new_id: Text) -> List<Loss> {
   _ = access.field(db, :old, old_id)
   _ = access.field(db, :new, new_id)
-  standing.losses_between(db, old_id, new_id)
+  saved = db.mappings_from(old_id).map(id => db.mapping(id))
+  pairs = saved.first_where(it => it.new_id == new_id)?.pairs else Pairs {}
+  standing.losses_between(db, old_id, new_id, pairs)
 }
 
 // Says what's wrong with saving this proposal under `id`, if anything is.

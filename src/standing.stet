@@ -1,12 +1,13 @@
 // Works out what each mapping loses, whether each old field is settled, and whether each new one is
 // filled. None of this is saved, so it can't fall behind the fields and the mappings.
+import ../share/crosswalk { Crosswalk, Pairs }
 import ../share/definition { Definition }
 import ../share/loss
 import ../share/loss { Category, Loss }
 import ../share/status
 import ../share/status { Status }
 import ../share/supply
-import ../share/supply { Supply }
+import ../share/supply { Source, Supply }
 import ./disputes
 import ./state { Acceptance, Mapping, State }
 import ./terms
@@ -15,14 +16,29 @@ pub fn losses_of(db: State, mapping_id: Str) -> List<Loss> {
   claim result == terms.flagged(db, mapping_id)
 
   mapping = db.mapping(mapping_id)
-  losses_between(db, mapping.old_id, mapping.new_id)
+  losses_between(db, mapping.old_id, mapping.new_id, mapping.pairs)
 }
 
 // This doesn't need the mapping to have been proposed yet.
-pub fn losses_between(db: State, old_id: Str, target_id: Text?) -> List<Loss> {
+pub fn losses_between(db: State, old_id: Str, target_id: Text?, pairs: Pairs) -> List<Loss> {
   source = db.field(old_id).definition
   new_id = target_id else return loss.losses(source, none, [])
-  loss.losses(source, db.field(new_id).definition, other_sources(db, new_id, old_id))
+  summary = crosswalk_between(db, old_id, new_id, pairs)?.summary()
+  loss.losses(source, db.field(new_id).definition, other_sources(db, new_id, old_id), summary)
+}
+
+// This is none unless both of the mapping's fields have lists.
+pub fn crosswalk_of(db: State, mapping_id: Str) -> Crosswalk? {
+  claim result == terms.crosswalk_of(db, mapping_id)
+
+  mapping = db.mapping(mapping_id)
+  crosswalk_between(db, mapping.old_id, try mapping.new_id, mapping.pairs)
+}
+
+fn crosswalk_between(db: State, old_id: Str, new_id: Str, pairs: Pairs) -> Crosswalk? {
+  (from, to) = (db.field(old_id).list, db.field(new_id).list)
+  if from.is_empty() or to.is_empty() { return none }
+  Crosswalk { from, to, pairs }
 }
 
 fn other_sources(db: State, new_id: Str, old_id: Str) -> List<Definition> {
@@ -95,7 +111,15 @@ pub fn field_supply(db: State, new_id: Str) -> Supply {
   claim result == terms.supply_of_field(db, new_id)
 
   target = db.field(new_id)
-  supply.supply_of(target.definition, target.list, sources_of(db, new_id))
+  sources = db.mappings_into(new_id).map(id => source_of(db, id))
+  supply.supply_of(target.definition, target.list, sources)
+}
+
+fn source_of(db: State, mapping_id: Str) -> Source {
+  Source {
+    definition: db.field(db.mapping(mapping_id).old_id).definition,
+    terms: crosswalk_of(db, mapping_id)?.summary(),
+  }
 }
 
 pub fn sources_of(db: State, new_id: Str) -> List<Definition> {
@@ -126,6 +150,7 @@ pub proof fn a_settled_field_loses_nothing_unaccepted(
 
   spec source = terms.definition_of(db, mapping.old_id)
   spec target = terms.definition_of(db, mapping.new_id else "")
+  spec is_listed = loss.is_between_lists(source, target, terms.summary_of(db, id))
   spec has_home = mapping.new_id is not none
   claim has_home or has_accepted(db, id, :dropped)
   claim if has_home and not loss.converts_safely(source.kind, target.kind) {
@@ -136,18 +161,22 @@ pub proof fn a_settled_field_loses_nothing_unaccepted(
     has_accepted(db, id, :squeezed)
   }
 
-  claim if has_home and loss.can_hold(source, 1, length) and not loss.can_hold(target, 1, length) {
+  claim if has_home
+      and not is_listed
+      and loss.can_hold(source, 1, length)
+      and not loss.can_hold(target, 1, length) {
     has_accepted(db, id, :shortened)
       or (has_accepted(db, id, :converted) and target.kind.fixed_length is not none)
   }
 
   prove terms.is_from(db, id, mapping.old_id)
   prove every it in terms.flagged(db, id) { has_accepted(db, id, it.category()) }
-  if mapping.new_id is some(new_id) {
+  if mapping.new_id is some(new_id) and not is_listed {
     loss.no_value_is_cut_unannounced(
       source,
       target,
       terms.neighbors(db, mapping.old_id, new_id),
+      terms.summary_of(db, id),
       length,
     )
   }

@@ -408,8 +408,8 @@ test "after any run of edits and decisions, just the right fields are settled"
       if step % 50 == 0 { run.check_page() }
     }
 
-    // The run has reached every status, every loss, and every deed but an import.
-    expect statuses.size == Status.all.size and losses.size == Category.all.size
+    // The run has reached every status, every loss of text and dates, and every deed but an import.
+    expect statuses.size == Status.all.size and losses.size == 5
     expect deeds.size == Deed.all.size - 1
   })
 }

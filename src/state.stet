@@ -6,6 +6,7 @@ import unicode
 import server/members
 import server/saved_state
 import server/store
+import ../share/crosswalk { Pairs }
 import ../share/deed { Deed }
 import ../share/definition { Definition, Note, Side }
 import ../share/loss { Loss }
@@ -39,7 +40,14 @@ pub FieldIndexes is store.Indexes<Text, Field> {
 fn name_key(side: Side, name: Str) -> (Text, Text) { (side.name, unicode.name_key(name)) }
 
 // With no `new_id`, the old field is left behind. `author_id` is who last changed the mapping.
-pub data Mapping { old_id: Text, new_id: Text?, note: Note, author_id: Text, revision: Int = 1 }
+pub data Mapping {
+  old_id: Text,
+  new_id: Text?,
+  note: Note,
+  author_id: Text,
+  revision: Int = 1,
+  pairs: Pairs = Pairs {},
+}
 
 pub data MappingIndexes { source: store.Index<Text>, target: store.Index<Text> }
 

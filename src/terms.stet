@@ -1,5 +1,6 @@
 // What the claims mean by words such as "flagged" and "settled", in terms of the saved rows. None
 // of this runs. It's kept apart from standing.stet, so that one slip can't change both.
+import ../share/crosswalk { Crosswalk, Summary }
 import ../share/definition { Definition, Side }
 import ../share/loss
 import ../share/loss { Loss }
@@ -44,6 +45,19 @@ pub spec fn neighbors(db: State, old_id: Str, new_id: Str) -> List<Definition> {
   feeder_ids(db, new_id).filter(id => id != old_id).map(id => definition_of(db, id))
 }
 
+// A mapping has one if both of its fields have lists.
+pub spec fn crosswalk_of(db: State, mapping_id: Str) -> Crosswalk? {
+  mapping = try db.mappings.row(mapping_id)
+  new_id = try mapping.new_id
+  (from, to) = (list_of(db, mapping.old_id), list_of(db, new_id))
+  if from.terms.size == 0 or to.terms.size == 0 { return none }
+  Crosswalk { from, to, pairs: mapping.pairs }
+}
+
+pub spec fn summary_of(db: State, mapping_id: Str) -> Summary? {
+  crosswalk_of(db, mapping_id)?.summary()
+}
+
 pub spec fn flagged(db: State, mapping_id: Str) -> List<Loss> {
   mapping = db.mappings.row(mapping_id) else return []
   new_id = mapping.new_id else return [:dropped]
@@ -51,7 +65,8 @@ pub spec fn flagged(db: State, mapping_id: Str) -> List<Loss> {
 
   // Only a proof's list could be this long, and `losses` can't be given one.
   if others.size > Size.max_items() { return [:dropped] }
-  loss.losses(definition_of(db, mapping.old_id), definition_of(db, new_id), others)
+  (source, target) = (definition_of(db, mapping.old_id), definition_of(db, new_id))
+  loss.losses(source, target, others, summary_of(db, mapping_id))
 }
 
 // These are the revisions that the mapping and its fields have now.
@@ -237,8 +252,9 @@ pub spec fn is_unfilled(db: State, new_id: Str) -> Bool {
 pub spec fn may_be_blank(db: State, new_id: Str) -> Bool {
   needs_a_source(db, new_id) and every id: Text {
     if db.mappings.row(id) is some(mapping) and mapping.new_id == new_id {
-      source = definition_of(db, mapping.old_id)
-      not (source.is_required and loss.converts_safely(source.kind, definition_of(db, new_id).kind))
+      (source, target) = (definition_of(db, mapping.old_id), definition_of(db, new_id))
+      not (source.is_required and loss.converts_safely(source.kind, target.kind))
+        or (source.kind is :term and target.kind is :term and summary_of(db, id)?.lost.count != 0)
     }
   }
 }

@@ -118,7 +118,7 @@ test "the overview counts old fields by how they stand, and by what they could l
     expect tab.attribute(css(".progress .is-unmapped"), "style") is some(style)
       and style.contains("flex-grow: 3")
     expect tab.texts(css(".loss-summary a")).join(", ")
-      == "Dropped (4), Marks, Notes, Value, Shelf, Shortened (1), Makers, Mixed (2), City, Country, Squeezed (1), Makers, Converted (0)"
+      == "Dropped (4), Marks, Notes, Value, Shelf, Shortened (1), Makers, Mixed (2), City, Country, Squeezed (1), Makers, Converted (0), Terms unchecked (0), Terms lost (0), Terms merged (0), Terms renamed (0)"
     expect tab.texts(css(".gaps a")) == ["Rights"]
 
     tab.click("2 Needs a curator")

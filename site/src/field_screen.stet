@@ -50,7 +50,7 @@ view NewFieldScreen(id: Text) at "/new/{id}" in Shell {
         "This field is required, but nothing fills it. It needs an old field or a default value."
       </p>
       :patchy => <p class="alert warning">
-        "This field is required, but what feeds it may be blank or fail to convert. A default value would cover those records."
+        "This field is required, but what feeds it may be blank, fail to convert or have a term that goes nowhere. A default value would cover those records."
       </p>
       :unused | :defaulted => <p class="muted">"No old field feeds this one."</p>
       :fed => {}

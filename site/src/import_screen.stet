@@ -4,6 +4,7 @@ import router
 import unicode
 import extra/data_table
 import widgets/toasts
+import ../../share/crosswalk { Summary }
 import ../../share/definition { Definition, Kind, Side }
 import ../../share/field_sheet { Problem }
 import ../../share/loss
@@ -143,17 +144,18 @@ pub proof fn a_skipped_row_hides_no_loss(
   field: Field,
   other_end: Definition,
   neighbors: [Definition],
+  terms: Summary?,
 ) {
   require listed.get(unicode.name_key(row.name)) == field and outcome_of(row, listed) is :skipped
 
   spec kept = field.definition
   claim row.is_required == kept.is_required
-  claim every it in loss.losses(row, other_end, neighbors) {
-    loss.losses(kept, other_end, neighbors).any(found => found.category() == it.category())
+  claim every it in loss.losses(row, other_end, neighbors, terms) {
+    loss.losses(kept, other_end, neighbors, terms).any(found => found.category() == it.category())
   }
 
-  claim every it in loss.losses(other_end, row, neighbors) {
-    loss.losses(other_end, kept, neighbors).any(found => found.category() == it.category())
+  claim every it in loss.losses(other_end, row, neighbors, terms) {
+    loss.losses(other_end, kept, neighbors, terms).any(found => found.category() == it.category())
   }
 }
 

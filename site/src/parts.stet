@@ -21,6 +21,10 @@ pub view LossIcon(category: Category) {
     :squeezed => <Icon name={icons.fold_vertical}/>
     :shortened => <Icon name={icons.scissors}/>
     :mixed => <Icon name={icons.merge}/>
+    :terms_unchecked => <Icon name={icons.list_todo}/>
+    :terms_lost => <Icon name={icons.list_x}/>
+    :terms_merged => <Icon name={icons.combine}/>
+    :terms_renamed => <Icon name={icons.tag}/>
   }
 }
 
