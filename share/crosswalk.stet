@@ -9,6 +9,25 @@ pub data Pairs { all: Frozen<List<Pair>> = Frozen.of([]) }
 
 pub data Crosswalk { from: TermList, to: TermList, pairs: Pairs }
 
+// Leaves out each pair that names a term which isn't on its list.
+pub fn Pairs.on_lists(self, from: TermList, to: TermList) -> Pairs {
+  if @all.is_empty() { return copy self }
+  (old_keys, new_keys) = (from.keys(), to.keys())
+  listed = @all.filter(pair => {
+    old_keys.has(pair.from) and if pair.to is some(key) { new_keys.has(key) } else { true }
+  })
+
+  Pairs { all: Frozen.of(listed) }
+}
+
+// Each choice replaces its old term's pair. One that pairs a term with itself just removes that.
+pub fn Crosswalk.pairs_with(self, choices: [Pair]) -> Pairs {
+  var chosen = @pairs.by_old_key()
+  for choice in choices { chosen[choice.from] = choice }
+  all = chosen.values().filter(pair => pair.to != pair.from).sorted_by(pair => pair.from[..])
+  Pairs { all: Frozen.of(all) }.on_lists(@from, @to)
+}
+
 pub table Outcome | label: Str {
   kept            | "Kept"
   lost            | "Lost"

@@ -98,7 +98,7 @@ const all_but_reading = """
 
 const all_but_proposing = """
   {all_but_reading} /_calls/catalog/* /_calls/mappings/* /_calls/reviews/resubmit
-  /_calls/lists/save
+  /_calls/lists/save /_calls/crosswalks/paste /_calls/crosswalks/choose
   """
 
 const all_but_deciding = """

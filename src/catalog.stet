@@ -5,6 +5,7 @@ import ../share/definition { Definition, Side }
 import ../share/specimen
 import ../share/term_list { TermList, no_list }
 import ./access
+import ./crosswalks
 import ./disputes
 import ./history
 import ./reviews
@@ -86,6 +87,7 @@ pub fn save_edit(edit db: State, edit tx: Tx, id: Str, definition: Definition, l
   edited = state.Field { ..saved, definition, list, revision: saved.revision + 1 }
   db.fields.put(id, edited)
   history.record_field(edit db, edit tx, :edited, id, history.differences(saved, edited))
+  crosswalks.forget_unlisted(edit db, edit tx, id)
   reviews.cancel_lapsed(edit db, edit tx)
 }
 

@@ -6,6 +6,7 @@ import ../share/loss_words
 import ../share/status { Status }
 import ../share/supply { Supply }
 import ./catalog
+import ./crosswalks
 import ./history
 import ./lists { Pasted }
 import ./mappings { Proposal }
@@ -116,6 +117,12 @@ pub fn map_cultures(dev: TestClient, from: Str = old_cultures, to: Str = new_cul
   edit_field(dev, :old, old_id, field => { field.example = "Métis\nCree" })
   new_id = add_terms(dev, :new, "Cultures", 120, to, is_repeating: true)
   Crossing { old_id, new_id, mapping_id: map_to(dev, old_id, new_id) }
+}
+
+pub const three_pairs = "Cree\tFirst Nations\nAnishinaabe\tFirst Nations\nMontagnais\tInnu"
+
+pub fn paste_pairs(dev: TestClient, old_id: Str, columns: Str) {
+  dev.send(Server.crosswalks.paste(Seen.of(mapping_of(dev, old_id)), columns))
 }
 
 pub fn map_conditions(dev: TestClient) -> Crossing {

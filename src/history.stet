@@ -1,5 +1,6 @@
 // Who did what, and when. An event keeps the names that things had then, so it outlasts them.
 import server/backend { Tx, User }
+import ../share/crosswalk { Crosswalk, Pairs }
 import ../share/deed { Deed }
 import ../share/definition { Note }
 import ../share/term_list { Term, TermList }
@@ -73,6 +74,20 @@ fn list_differences(was: TermList, now: TermList) -> Text {
 fn counted(terms: [Term]) -> Text {
   named = term_list.first_few(terms.map(term => term_list.quoted(term.spelling)), terms.size)
   "{terms.size.with_noun("term", "terms")}: {named}"
+}
+
+pub fn pair_differences(was: Crosswalk, now: Pairs) -> Text {
+  (before, after) = (was.pairs.by_old_key(), now.by_old_key())
+  spellings = was.to.spellings_by_key()
+  changed = was.from.terms.filter(term => before.get(term.key) != after.get(term.key))
+  phrases = changed.map(term => {
+    pair = after.get(term.key) else return "“{term.spelling}” unpaired"
+    key = pair.to else return "“{term.spelling}” left behind"
+    "“{term.spelling}” → “{spellings.get(key) else panic("a pair's terms are listed")}”"
+  })
+
+  named = term_list.first_few(phrases, phrases.size)
+  "It changed for {phrases.size.with_noun("term", "terms")}: {named}."
 }
 
 // `link` is to the first field that it was about, unless that was one of many or has been removed.

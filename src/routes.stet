@@ -5,6 +5,7 @@ import server/verbs { Verbs }
 import ./account
 import ./account_mail
 import ./catalog
+import ./crosswalks
 import ./download
 import ./history
 import ./lists
@@ -25,12 +26,14 @@ pub fn config() -> http.Config {
 }
 
 // The longest list takes 9.6 MB, at four bytes a character, and an edit sends two versions of it.
+// A paste of pairs is as long as two lists.
 const long_pastes = http.Options { max_body: 32 << 20 }
 
 // A file's add_routes serves its queries and mutations.
 pub fn add(edit router: backend.Router) {
   account.add_routes(edit router)
   catalog.add_routes(edit router)
+  router.with(long_pastes, group => crosswalks.add_routes(edit group))
   history.add_routes(edit router)
   router.with(long_pastes, group => lists.add_routes(edit group))
   mappings.add_routes(edit router)

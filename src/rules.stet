@@ -173,6 +173,13 @@ pub State is saved_state.Stored {
 
     checks.guard_rule("a mapping that's sent back has no acceptance", not_both)
 
+    are_listed = mappings.all_changes(before.mappings, (id, _, _) => after.has_listed_pairs(id))
+      and fields.all_changes(before.fields, (id, _, _) => {
+        after.mappings_touching(id).all(mapping_id => after.has_listed_pairs(mapping_id))
+      })
+
+    checks.guard_rule("no pair names a term that isn't on its list", are_listed)
+
     // Those guards miss nothing, so a release only starts on rows that are sound.
     spec all_hold = have_ends and are_consistent and have_mappings and not_both
     proved require if terms.is_sound(before) and checks.have_passed() and all_hold {
@@ -245,6 +252,11 @@ fn State.has_its_ends(self, mapping_id: Str) -> Bool {
   mapping = @mappings.get(mapping_id) else return true
   if mapping.new_id is some(new_id) and not @has_field(:new, new_id) { return false }
   @has_field(:old, mapping.old_id)
+}
+
+fn State.has_listed_pairs(self, mapping_id: Str) -> Bool {
+  mapping = @mappings.get(mapping_id) else return true
+  @listed_pairs(mapping) == mapping.pairs
 }
 
 fn State.has_only_consistent_mappings(self) -> Bool {

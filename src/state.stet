@@ -161,6 +161,16 @@ pub fn State.basis(self, mapping_id: Str) -> Basis? {
   basis
 }
 
+// Those of a mapping's pairs whose terms are on its fields' lists.
+pub fn State.listed_pairs(self, mapping: Mapping) -> Pairs {
+  mapping.pairs.on_lists(@list_of(mapping.old_id), @list_of(mapping.new_id))
+}
+
+fn State.list_of(self, field_id: Text?) -> TermList {
+  id = field_id else return TermList {}
+  @fields.get(id)?.list else TermList {}
+}
+
 pub fn State.field_ids(self, side: Side) -> List<Text> {
   claim result == terms.field_ids(self, side)
 

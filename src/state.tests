@@ -1,5 +1,6 @@
 // These tests break each rule on purpose. The mutations never do, so nothing else would notice if
 // one were weakened or removed.
+import ../share/crosswalk { Pair }
 
 fn field(side: Side, name: Str) -> Field { Field { side, definition: Definition { name } } }
 
@@ -86,6 +87,34 @@ test "a mapping goes from an old field to a new one" {
 test "no field is mapped twice to one place, or also left behind" {
   expect not is_allowed(:developer, db => db.mappings.put("second", mapping("maker", "artist")))
   expect not is_allowed(:developer, db => db.mappings.put("second", mapping("maker", none)))
+}
+
+test "no pair names a term that isn't on its list" {
+  var start = starting_state()
+  for id in ["maker", "artist"] {
+    start.fields.put(id, Field { ..start.field(id), list: term_list.read("roy\n{id}") })
+  }
+
+  pair = Pair {
+    from: each("maker", "artist"),
+    to: each(none, some(Text("artist")), some(Text("maker"))),
+  }
+
+  paired = Mapping {
+    ..start.mapping("first"),
+    pairs: Pairs { all: Frozen.of([pair]) },
+    revision: 2,
+  }
+
+  is_listed = pair.from == "maker" and pair.to != "maker"
+  expect is_allowed_after(start, :developer, db => db.mappings.put("first", paired)) == is_listed
+  if not is_listed { return }
+
+  start.mappings.put("first", paired)
+  id = each("maker", "artist")
+  shorter = Field { ..start.field(id), list: term_list.read("roy"), revision: 2 }
+  expect is_allowed_after(start, :developer, db => db.fields.put(id, shorter))
+    == (id == "artist" and pair.to is none)
 }
 
 test "each edit of a field or a mapping makes a new revision" {

@@ -1,0 +1,85 @@
+// The terms of a mapping between two lists, and a developer's choices of where they go.
+import calls { Seen }
+import server/backend { Tx }
+import ../share/crosswalk { Crosswalk, Pair }
+import ../share/field_sheet
+import ../share/pair_sheet
+import ../share/term_list { TermList }
+import ./access
+import ./history
+import ./reviews
+import ./shown
+import ./standing
+import ./state { Mapping, State }
+
+// Terms that the paste doesn't name stay as they were.
+export mutation paste(edit db: State, edit tx: Tx, seen: Seen<shown.Mapping>, columns: Text) {
+  access.permit(tx, :propose)
+  id = shown.unchanged_id(db, seen)
+  choices = pair_sheet.read(columns, crosswalk_of(db, id)) catch field_sheet.Problem(problem) {
+    fail calls.invalid("Line {problem.line}: {problem.message}", field: "columns")
+  }
+
+  apply(edit db, edit tx, id, choices)
+}
+
+// A term that's `unpaired` goes to its match, if it has one.
+pub type Choice = paired(Text) | left_behind | unpaired
+
+export mutation choose(
+  edit db: State,
+  edit tx: Tx,
+  seen: Seen<shown.Mapping>,
+  term: Text,
+  choice: Choice,
+) {
+  access.permit(tx, :propose)
+  id = shown.unchanged_id(db, seen)
+  lists = crosswalk_of(db, id)
+  from = key_on(lists.from, term)
+  to: Text? = match choice {
+    :paired(home) => key_on(lists.to, home)
+    :left_behind => none
+    :unpaired => from
+  }
+
+  apply(edit db, edit tx, id, [Pair { from, to }])
+}
+
+fn crosswalk_of(db: State, id: Str) -> Crosswalk {
+  standing.crosswalk_of(db, id) else fail calls.invalid("Both fields need a list first.")
+}
+
+fn key_on(list: TermList, term: Str) -> Text {
+  if not list.has(term) {
+    fail calls.invalid("{term_list.quoted(term)} isn't on its list.")
+  }
+
+  term_list.key_of(term)
+}
+
+fn apply(edit db: State, edit tx: Tx, id: Str, choices: [Pair]) {
+  was = crosswalk_of(db, id)
+  pairs = was.pairs_with(choices)
+  if pairs == was.pairs { return }
+
+  saved = db.mapping(id)
+  revision = saved.revision + 1
+  db.mappings.put(id, Mapping { ..saved, pairs, author_id: tx.user_id, revision })
+  history.record_mapping(edit db, edit tx, :revised, id, history.pair_differences(was, pairs))
+  reviews.cancel_lapsed(edit db, edit tx)
+}
+
+// Call this after changing a field's list, and before `reviews.cancel_lapsed`.
+pub fn forget_unlisted(edit db: State, edit tx: Tx, field_id: Str) {
+  for id in db.mappings_touching(field_id) {
+    saved = db.mapping(id)
+    pairs = db.listed_pairs(saved)
+    if pairs == saved.pairs { continue }
+
+    db.mappings.put(id, Mapping { ..saved, pairs, revision: saved.revision + 1 })
+    count = saved.pairs.all.size - pairs.all.size
+    detail = "A change of list made it forget {count.with_noun("pair", "pairs")}."
+    history.record_mapping(edit db, edit tx, :revised, id, detail)
+  }
+}

@@ -1,0 +1,177 @@
+import calls { Edit }
+import tasks
+import server/scenarios { TestClient }
+import ../share/definition
+import ./helpers {
+  accept_all, add_terms, curator, developer, edit_field, latest_entry, losses_in_words,
+  map_conditions, map_cultures, mapping_of, new_cultures, paste_pairs, row_of, send_back, set_list,
+  status_of, supply_of, three_pairs, titles_of,
+}
+import ./lists { Pasted }
+import ./main { play }
+import ./mappings { Proposal }
+
+with scenarios
+
+fn choose_for(dev: TestClient, old_id: Str, term: Str, choice: Choice) {
+  dev.send(Server.crosswalks.choose(Seen.of(mapping_of(dev, old_id)), term, choice))
+}
+
+const metis_lost = "Terms lost. 1 old term will go nowhere: “Métis”."
+const two_merged = "Terms merged. 2 old terms will share a new term with another: “Cree” → “First Nations”, “Anishinaabe” → “First Nations”."
+
+const one_renamed =
+  "Terms renamed. 1 old term will arrive under another name: “Montagnais” → “Innu”."
+
+test "three pasted pairs leave three losses, and each has to be accepted" {
+  play(() => {
+    (dev, cora) = (developer(), curator())
+    culture = map_cultures(dev)
+    id = culture.old_id
+    paste_pairs(dev, id, three_pairs)
+    expect latest_entry(dev).detail
+      == "It changed for 3 terms: “Cree” → “First Nations”, “Anishinaabe” → “First Nations”, “Montagnais” → “Innu”."
+
+    expect paste_pairs(dev, id, "Métis\tMetis\nCree\tNehiyaw") fails e
+      and e.message == "Line 2: “Nehiyaw” isn't on the new list."
+    expect choose_for(dev, id, "Cree", :paired("Nehiyaw")) fails e and e.kind is :invalid
+    expect choose_for(dev, id, "Metis", :left_behind) fails e and e.kind is :invalid
+    expect losses_in_words(dev, id) == [metis_lost, two_merged, one_renamed]
+    expect dev.send(Server.mappings.foresee(id, culture.new_id)) == row_of(dev, id).losses
+
+    for loss in row_of(cora, id).losses {
+      expect status_of(dev, id) is :awaiting
+      cora.send(Server.reviews.accept(Seen.of(mapping_of(cora, id)), loss, ""))
+    }
+
+    expect status_of(dev, id) is :accepted
+  })
+}
+
+test "the same terms or pairs are no edit, and a pair goes for good with either term" {
+  play(() => {
+    (dev, cora) = (developer(), curator())
+    culture = map_cultures(dev)
+    id = culture.old_id
+    paste_pairs(dev, id, three_pairs)
+    opened = mapping_of(cora, id)
+    accept_all(cora, id)
+    entry = latest_entry(dev)
+    set_list(dev, :new, culture.new_id, "INUIT\nInnu\nFirst Nations\nMetis")
+    paste_pairs(dev, id, "MONTAGNAIS\tinnu\nInuit\tINUIT\nCree\tFirst Nations")
+    expect status_of(dev, id) is :accepted and latest_entry(dev) == entry
+
+    if each(true, false) {
+      set_list(dev, :new, culture.new_id, "Metis\nFirst Nations\nINUIT")
+    } else {
+      set_list(dev, :old, id, "Métis\nCree\nAnishinaabe\nInuit")
+    }
+
+    between = mapping_of(cora, id)
+    expect between.findings.map(it => it.acceptance is none) == [true, true]
+    set_list(dev, :new, culture.new_id, new_cultures)
+    set_list(dev, :old, id, helpers.old_cultures)
+    expect losses_in_words(dev, id)
+      == ["Terms lost. 2 old terms will go nowhere: “Métis”, “Montagnais”.", two_merged]
+
+    // The merge itself reads the same throughout.
+    for stale in [opened, between] {
+      expect cora.send(Server.reviews.accept(Seen.of(stale), stale.findings[1].loss, "")) fails e
+        and e.message.contains("changed")
+    }
+  })
+}
+
+test "a term is merged even with its own match, and two that swap are renamed" {
+  play(() => {
+    dev = developer()
+    id = map_conditions(dev).old_id
+    choose_for(dev, id, "Fair", :paired("Good"))
+    expect losses_in_words(dev, id) == [
+      "Terms merged. 2 old terms will share a new term with another: “Good” → “Good”, “Fair” → “Good”.",
+    ]
+    choose_for(dev, id, "Fair", :unpaired)
+    expect status_of(dev, id) is :lossless
+    expect latest_entry(dev).detail == "It changed for 1 term: “Fair” unpaired."
+
+    paste_pairs(dev, id, "Good\tPoor")
+    paste_pairs(dev, id, "Poor\tGood")
+    expect losses_in_words(dev, id) == [
+      "Terms renamed. 2 old terms will arrive under another name: “Good” → “Poor”, “Poor” → “Good”.",
+    ]
+  })
+}
+
+test "a term that's left behind may leave a blank, until there's a default on the list" {
+  play(() => {
+    (dev, cora) = (developer(), curator())
+    condition = map_conditions(dev)
+    (id, state_id) = (condition.old_id, condition.new_id)
+    choose_for(dev, id, "Poor", :left_behind)
+    expect titles_of(dev, id) == ["Terms lost"] and supply_of(dev, state_id) is :patchy
+    accept_all(cora, id)
+    expect supply_of(dev, state_id) is :patchy
+    edit_field(dev, :new, state_id, field => { field.default_value = "n/a" })
+    expect supply_of(dev, state_id) is :patchy
+    edit_field(dev, :new, state_id, field => { field.default_value = "unknown" })
+    expect supply_of(dev, state_id) is :fed
+  })
+}
+
+fn move_to(dev: TestClient, old_id: Str, proposal: Proposal) {
+  mapping = mapping_of(dev, old_id)
+  was = Proposal { new_id: mapping.target?.id, note: mapping.note }
+  _ = dev.send(Server.mappings.revise(mapping.id, Edit.of(was, proposal)))
+}
+
+test "a list's edit cancels an approval, and a move or a change of type forgets the pairs" {
+  play(() => {
+    (dev, cora) = (developer(), curator())
+    condition = map_conditions(dev)
+    (id, state_id) = (condition.old_id, condition.new_id)
+    send_back(cora, id)
+    dev.send(Server.reviews.resubmit(Seen.of(mapping_of(dev, id)), "It's the right home."))
+    cora.send(Server.reviews.approve(Seen.of(mapping_of(cora, id)), ""))
+    set_list(dev, :new, state_id, "Good\nFair\nPoor\nUnknown\nRuined")
+    expect status_of(dev, id) is :awaiting
+
+    choose_for(dev, id, "Fair", :paired("Good"))
+    move_to(dev, id, Proposal { new_id: state_id, note: "Only reworded" })
+    expect titles_of(dev, id) == ["Terms merged"]
+    move_to(dev, id, Proposal { new_id: add_terms(dev, :new, "Grade", 40, "Good\nFair\nPoor") })
+    expect titles_of(dev, id).is_empty()
+    move_to(dev, id, Proposal { new_id: state_id })
+    expect titles_of(dev, id).is_empty() and status_of(dev, id) is :awaiting
+
+    choose_for(dev, id, "Fair", :paired("Good"))
+    for kind in [definition.Kind.text, :term] {
+      edit_field(dev, :new, state_id, field => { field.kind = kind })
+    }
+
+    expect titles_of(dev, id) == ["Terms unchecked", "Shortened"]
+    expect paste_pairs(dev, id, "Fair") fails e and e.kind is :invalid
+    set_list(dev, :new, state_id, "Good\nFair\nPoor")
+    expect titles_of(dev, id).is_empty()
+  })
+}
+
+test "a pair that's made while its term is being removed never stays" {
+  play(() => {
+    (dev, dana) = (developer("Dev"), developer("Dana"))
+    culture = map_cultures(dev)
+    seen = Seen.of(mapping_of(dev, culture.old_id))
+    shorter = Edit.of(Pasted { terms: new_cultures }, Pasted { terms: "INUIT" })
+    simulate(only: [], () => {
+      replies = tasks.map_index(2, i => if i == 0 {
+        dev.post_call(Server.crosswalks.paste(seen, "Montagnais\tInnu"))
+      } else {
+        dana.post_call(Server.lists.save(:new, culture.new_id, shorter))
+      })
+
+      expect (replies[0].status() == 200 or replies[0].contains("changed"))
+        and replies[1].status() == 200
+      set_list(dev, :new, culture.new_id, new_cultures)
+      expect titles_of(dev, culture.old_id) == ["Terms lost"]
+    })
+  })
+}
