@@ -1,7 +1,9 @@
 // What could become of an old field's example, so that a curator sees a loss in a real record.
 import unicode
+import ./crosswalk { Crosswalk, Move }
 import ./definition { Definition }
 import ./loss
+import ./term_list
 
 // One value in the new field, and the end of it that wouldn't fit.
 pub data Cut { kept: Text, lost: Text }
@@ -29,6 +31,16 @@ pub fn outcome(sources: [Definition], target: Definition) -> List<Cut> {
   if values.is_empty() { return [] }
   if target.is_repeating { return values.map(value => cut(value, target.length)) }
   [cut(values.join(loss.separator), target.length)]
+}
+
+// Where each term of the source's example goes.
+pub fn arrivals(source: Definition, lists: Crosswalk) -> List<Move> {
+  keys = example_values(source).map(value => term_list.key_of(value))
+  if keys.is_empty() { return [] }
+  moves = lists.moves()
+  keys
+    .filter_map(key => lists.from.terms.find_where(term => term.key == key))
+    .map(at => copy moves[at])
 }
 
 fn cut(value: Str, room: Int?) -> Cut {

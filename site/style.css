@@ -92,6 +92,7 @@ a.field-label:hover strong { text-decoration: underline }
 .losses > li > svg { margin-top: .2rem; color: var(--warning) }
 .losses > li.accepted { background: var(--muted) }
 .losses > li.accepted > svg { color: var(--muted-foreground) }
+.losses > li > .all-terms { grid-column: 2; justify-self: start }
 .losses > li > .signed { grid-column: 2 / -1 }
 .losses > li > .signed > span { color: var(--primary-text) }
 .accept { border: 1px solid var(--warning-mark); background: var(--card) }

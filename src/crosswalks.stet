@@ -1,16 +1,46 @@
 // The terms of a mapping between two lists, and a developer's choices of where they go.
 import calls { Seen }
-import server/backend { Tx }
-import ../share/crosswalk { Crosswalk, Pair }
+import fields
+import extra/data_table { Query, ServerPage }
+import server/backend { Tx, User }
+import ../share/crosswalk { Crosswalk, Outcome, Pair }
 import ../share/field_sheet
 import ../share/pair_sheet
 import ../share/term_list { TermList }
 import ./access
 import ./history
+import ./lists
 import ./reviews
 import ./shown
 import ./standing
 import ./state { Mapping, State }
+
+export query mapping(_user: User, db: State, id: Text) -> shown.Mapping {
+  _ = access.mapping(db, id)
+  shown.mapping(db, id)
+}
+
+// `to` is blank if it's lost. It `is_chosen` if a developer has paired it or left it behind.
+pub data Row { from: Text, to: Text, outcome: Outcome, is_chosen: Bool }
+
+pub Row is fields.Fields
+
+export query page(_user: User, db: State, id: Text, query: Query) -> ServerPage<Row> {
+  chosen = access.mapping(db, id).pairs.by_old_key()
+  (words, outcomes) = (query.search_words(), query.filter_values("outcome"))
+  var rows = List<Row>()
+  if standing.crosswalk_of(db, id) is some(whole) {
+    for at, move in whole.moves() {
+      if not outcomes.is_empty() and not outcomes.has(move.outcome.name) { continue }
+      to = move.to else ""
+      if not lists.has_words("{move.from} {to}", words) { continue }
+      is_chosen = chosen.has(whole.from.terms[at].key)
+      rows.push(Row { from: move.from, to, outcome: move.outcome, is_chosen })
+    }
+  }
+
+  query.page_of(rows)
+}
 
 // Terms that the paste doesn't name stay as they were.
 export mutation paste(edit db: State, edit tx: Tx, seen: Seen<shown.Mapping>, columns: Text) {

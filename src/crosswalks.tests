@@ -1,5 +1,6 @@
 import calls { Edit }
 import tasks
+import test_tabs { css, wait }
 import server/scenarios { TestClient }
 import ../share/definition
 import ./helpers {
@@ -10,6 +11,7 @@ import ./helpers {
 import ./lists { Pasted }
 import ./main { play }
 import ./mappings { Proposal }
+import ./people { invited }
 
 with scenarios
 
@@ -173,5 +175,56 @@ test "a pair that's made while its term is being removed never stays" {
       set_list(dev, :new, culture.new_id, new_cultures)
       expect titles_of(dev, culture.old_id) == ["Terms lost"]
     })
+  })
+}
+
+test "a curator or a reader can search and narrow a crosswalk, but not change it" with test_tabs {
+  play(() => {
+    dev = developer()
+    id = map_cultures(dev).old_id
+    paste_pairs(dev, id, three_pairs)
+    (someone, _) = invited("Rae", each(:curator, :reader))
+    tab = someone.open_tab("/review")
+    expect tab.texts(css(".example dd")) == ["Métis", "Cree", "Métis (lost)", "First Nations"]
+    tab.click("Read every merged term")
+    expect tab.texts(css("tbody td")).join("|")
+      == "Cree|First Nations|Merged|Anishinaabe|First Nations|Merged"
+    tab.click("Crosswalk of Culture → Cultures")
+    expect tab.texts(css("tbody .badge")) == ["Lost", "Merged", "Merged", "Renamed", "Kept"]
+    tab.type("Search", "inuit")
+    wait(1s)
+    expect tab.texts(css("tbody td")) == ["Inuit", "INUIT", "Kept"]
+
+    expect not tab.is_visible("Paste pairs")
+    expect paste_pairs(someone, id, "Cree") fails e and e.kind is :forbidden
+    expect choose_for(someone, id, "Cree", :unpaired) fails e and e.kind is :forbidden
+  })
+}
+
+test "a developer pastes pairs, chooses on screen, and undoes each choice" with test_tabs {
+  play(() => {
+    dev = developer()
+    tab = dev.open_tab("/crosswalk/{map_cultures(dev).mapping_id}")
+    tab.click("Paste pairs")
+    tab.type("Two spreadsheet columns, old and new", "Métis\tMetis\nCree\tNehiyaw")
+    tab.click("Save")
+    expect tab.is_visible("Line 2: “Nehiyaw” isn't on the new list.")
+    tab.type("Two spreadsheet columns, old and new", three_pairs)
+    tab.click("Save")
+
+    tab.click("Change Métis")
+    tab.type("Pair it with", "met")
+    tab.click(css("[role=option]", text: "Metis"))
+    tab.click("Pair")
+    tab.click("Change Inuit")
+    tab.click("Leave it behind")
+    homes = css("tbody td:nth-child(2)")
+    expect tab.texts(homes) == ["Metis", "First Nations", "First Nations", "Innu", "Left behind"]
+
+    tab.click("Change Inuit")
+    tab.click("Undo leaving it behind")
+    tab.click("Change Cree")
+    tab.click("Undo its pair")
+    expect tab.texts(homes) == ["Metis", "No match", "First Nations", "Innu", "INUIT"]
   })
 }

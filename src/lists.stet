@@ -31,6 +31,18 @@ export query page(_user: User, db: State, side: Side, id: Text, query: Query) ->
   query.page_of(found.map(term => Row { term }))
 }
 
+const most_suggestions = 100
+
+// The shortest come first, so that an exact match isn't among those that are left out.
+export query suggest(_user: User, db: State, new_id: Text, typed: Text) -> List<Text> {
+  all = access.field(db, :new, new_id).list.spellings()
+  words = [text_search.fold(typed.trim())]
+  var found = all.filter(term => has_words(term, words))
+  if not typed.is_empty() { found.sort_by(term => term.size) }
+  found.truncate(most_suggestions)
+  found
+}
+
 // `words` are a query's, which have no capitals or accents.
 pub fn has_words(text: Str, words: [Text]) -> Bool {
   if words.is_empty() { return true }

@@ -1,5 +1,6 @@
 // Fields and mappings as the page is sent them.
 import calls { Seen }
+import ../share/crosswalk { Move }
 import ../share/definition { Definition, Note, Side }
 import ../share/loss { Loss }
 import ../share/specimen
@@ -95,6 +96,7 @@ pub data Mapping {
   findings: List<Finding>,
   approval: Remark?,
   outcome: List<Cut>,
+  arrivals: List<Move>,
   objection: Remark?,
   reply: Remark?,
   dispute: Dispute?,
@@ -136,6 +138,7 @@ pub fn mapping(db: State, id: Str) -> Mapping {
     findings: standing.losses_of(db, id).map(loss => finding(db, id, loss)),
     approval: standing.approval_of(db, id).map(it => remark(db, it.remark)),
     outcome: if saved.new_id is some(new_id) { outcome(db, new_id) } else { [] },
+    arrivals: arrivals(db, id),
     objection: objection.map(it => remark(db, it.reason)),
     reply: objection?.reply.map(it => remark(db, it)),
     dispute: dispute(db, saved.old_id),
@@ -149,6 +152,11 @@ pub spec fn shows_each(mappings: [Mapping], db: State, ids: [Text]) -> Bool {
 
 fn outcome(db: State, new_id: Str) -> List<Cut> {
   specimen.outcome(standing.sources_of(db, new_id), db.field(new_id).definition)
+}
+
+fn arrivals(db: State, mapping_id: Str) -> List<Move> {
+  lists = standing.crosswalk_of(db, mapping_id) else return []
+  specimen.arrivals(db.field(db.mapping(mapping_id).old_id).definition, lists)
 }
 
 // Returns the mapping's id, or refuses if anything that was shown of it has changed since.

@@ -2,6 +2,7 @@
 import calls { CallError }
 import site
 import ./account_screen
+import ./crosswalk_screen
 import ./field_screen
 import ./history_screen
 import ./import_screen

@@ -4,7 +4,9 @@ import icons { Icon }
 import widgets/dialog
 import widgets/relative_time { RelativeTime }
 import widgets/toasts
+import ../../share/crosswalk { Outcome }
 import ../../share/definition { Note }
+import ../../share/loss { Loss }
 import ../../share/loss_words
 import ../../src/reviews
 import ../../src/shown { Dispute, Finding, Mapping, Remark }
@@ -33,6 +35,11 @@ pub view FindingRow(mapping: Mapping, finding: Finding, may_decide: Bool) {
         <Icon name={icons.check}/>"Accept"
       </button>
     }
+    if outcome_of(finding.loss) is some(outcome) {
+      <a class="all-terms" href="/crosswalk/{mapping.id}?filter=outcome:{outcome.name}">
+        "Read every {outcome.name} term"
+      </a>
+    }
     if @is_asking {
       <RemarkDialog
         heading="Accept this loss?"
@@ -48,6 +55,13 @@ pub view FindingRow(mapping: Mapping, finding: Finding, may_decide: Bool) {
       </RemarkDialog>
     }
   </li>
+}
+
+table outcome_of(loss: Loss) -> Outcome? {
+  :terms_lost(_)    => :lost
+  :terms_merged(_)  => :merged
+  :terms_renamed(_) => :renamed
+  else              => none
 }
 
 // This takes the place of the losses, on a disputed field's mapping that has none.

@@ -35,6 +35,15 @@ pub view MappingCard(mapping: Mapping, me: Me) {
     </ul>
     <Exchange mapping={mapping}/>
     <footer>
+      if parts.has_crosswalk(mapping) {
+        <a
+          class="button ghost small"
+          href="/crosswalk/{mapping.id}"
+          aria-label="Crosswalk of {mapping.title}"
+        >
+          "Crosswalk"
+        </a>
+      }
       if me.may_decide { <SendBackButton mapping={mapping}/> }
       if me.may_propose { <MappingButtons mapping={mapping}/> }
       if me.may_propose and mapping.status is :sent_back { <ResubmitButton mapping={mapping}/> }
@@ -51,6 +60,16 @@ view Example(mapping: Mapping) {
       <dt>"An example today"</dt>
       for i, text in @values key i { <dd>{text}</dd> }
     </div>
+    if not mapping.arrivals.is_empty() {
+      <div>
+        <dt>"How it would arrive"</dt>
+        for i, move in mapping.arrivals key i {
+          <dd>
+            if move.to is some(term) { {term} } else { <del>{move.from}</del> " (lost)" }
+          </dd>
+        }
+      </div>
+    }
     if not mapping.outcome.is_empty() {
       <div>
         <dt>"What it could become"</dt>

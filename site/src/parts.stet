@@ -45,6 +45,10 @@ pub view FieldLabel(field: Field) {
   </a>
 }
 
+pub fn has_crosswalk(mapping: Mapping) -> Bool {
+  mapping.source.term_count > 0 and (mapping.target?.term_count else 0) > 0
+}
+
 pub fn count_acceptances(mapping: Mapping) -> Int {
   mapping.findings.count(finding => finding.acceptance is not none)
 }
