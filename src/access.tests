@@ -124,7 +124,7 @@ fn set_up_users(name: Str) -> Customer {
     staff: [copy admin],
     staff_only: ["/_calls/people/*"],
     refused: [
-      (copy leaver, "/worksheet.csv"),
+      (copy leaver, "/worksheet.csv /crosswalks.csv"),
       (leaver, all_but_signing_in),
       (reader, all_but_reading),
       (curator, all_but_deciding),

@@ -5,6 +5,7 @@ import server/verbs { Verbs }
 import ./account
 import ./account_mail
 import ./catalog
+import ./crosswalk_download
 import ./crosswalks
 import ./download
 import ./history
@@ -44,6 +45,7 @@ pub fn add(edit router: backend.Router) {
   sample.add_routes(edit router)
   worksheet.add_routes(edit router)
   router.read("GET /worksheet.csv", download.send)
+  router.read("GET /crosswalks.csv", crosswalk_download.send)
   backend.add_sign_out(edit router, database)
   router.background(() => account_mail.send_codes(database))
   router.background(() => account_mail.send_links(database))

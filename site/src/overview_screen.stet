@@ -82,6 +82,9 @@ view Progress(fields: List<OldField>, me: Me) {
       <a class="button ghost" href="/worksheet.csv" download="worksheet.csv">
         <Icon name={icons.download}/>"Download"
       </a>
+      <a class="button ghost" href="/crosswalks.csv" download="crosswalks.csv">
+        <Icon name={icons.download}/>"Download crosswalks"
+      </a>
       if me.may_decide and fields.any(field => field.status is :awaiting) {
         <a class="button primary" href="/review">"Review the losses"</a>
       }
