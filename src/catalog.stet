@@ -58,9 +58,10 @@ pub fn insert(
   side: Side,
   definition: Definition,
   is_sample: Bool = false,
+  list: TermList = no_list,
 ) -> Text {
   id = tx.new_id()
-  field = state.Field { side, definition: checked(db, id, side, definition, no_list), is_sample }
+  field = state.Field { side, definition: checked(db, id, side, definition, list), list, is_sample }
   db.fields.insert(id, field)
   id
 }

@@ -20,11 +20,17 @@ export mutation propose(edit db: State, edit tx: Tx, old_id: Text, proposal: Pro
   insert(edit db, edit tx, old_id, proposal)
 }
 
-pub fn insert(edit db: State, edit tx: Tx, old_id: Str, proposal: Proposal) -> Text {
+pub fn insert(
+  edit db: State,
+  edit tx: Tx,
+  old_id: Str,
+  proposal: Proposal,
+  pairs: Pairs = Pairs {},
+) -> Text {
   id = tx.new_id()
   check(db, id, old_id, proposal)
   Proposal { new_id, note } = proposal
-  db.mappings.insert(id, Mapping { old_id, new_id, note, author_id: tx.user_id })
+  db.mappings.insert(id, Mapping { old_id, new_id, note, author_id: tx.user_id, pairs })
   history.record_mapping(edit db, edit tx, :proposed, id, words: note)
   reviews.cancel_lapsed(edit db, edit tx)
   id

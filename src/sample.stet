@@ -2,8 +2,11 @@
 // make those.
 import calls
 import server/backend { Tx, User }
+import ../share/crosswalk { Crosswalk, Pairs }
 import ../share/definition { Note, Side }
 import ../share/field_sheet
+import ../share/pair_sheet
+import ../share/term_list
 import ./access
 import ./catalog
 import ./history
@@ -15,14 +18,18 @@ import ./terms
 const old_sheet: Str = embed "sample/old.csv"
 const new_sheet: Str = embed "sample/new.csv"
 
-data Route { from: Text, to: Text?, note: Note = "" }
+data Route { from: Text, to: Text?, note: Note = "", pairs: Text = "" }
 
 const routes: List<Route> = [
   Route { from: "Accession number", to: "Object number" },
   Route { from: "Object name", to: "Object type" },
   Route { from: "Title", to: "Display title" },
   Route { from: "Makers", to: "Primary maker", note: "The vendor charges extra for a list here." },
-  Route { from: "Culture", to: "Cultures" },
+  Route {
+    from: "Culture",
+    to: "Cultures",
+    pairs: "Cree\tFirst Nations\nAnishinaabe\tFirst Nations\nMontagnais\tInnu",
+  },
   Route { from: "Name in original language", to: "Other names" },
   Route { from: "Date made", to: "Production date", note: "We'd use January 1 of the first year." },
   Route { from: "Town made", to: "Place of origin" },
@@ -39,6 +46,17 @@ const routes: List<Route> = [
   Route { from: "Storage location", to: "Current location" },
   Route { from: "Card drawer", to: none, note: "The card cabinet went to the archives in 2011." },
 ]
+
+// Object type has no list, so the terms of Object name are unchecked.
+table terms_of(side: Side, name: Str) -> Str {
+  :old | "Object name" => "Sash\nSnowshoe\nUlu"
+  :old | "Culture"     => "Métis\nCree\nAnishinaabe\nMontagnais\nInuit"
+  :new | "Cultures"    => "Metis\nFirst Nations\nInnu\nInuit"
+  _    | "Materials"   => "wool\nsilk\nglass beads\nindigo dye\nbirchbark"
+  :old | "Condition"   => "Good\nFair\nPoor"
+  :new | "Condition"   => "Good\nFair\nPoor\nUnknown"
+  _    | _             => ""
+}
 
 export query is_loaded(_user: User, db: State) -> Bool { not sample_ids(db).is_empty() }
 
@@ -57,8 +75,9 @@ export mutation load(edit db: State, edit tx: Tx) {
 
     proposal = Proposal { new_id: route.to.map(name => id_of(db, :new, name)), note: route.note }
     old_id = id_of(db, :old, route.from)
+    pairs = pairs_of(db, old_id, proposal.new_id, route.pairs)
     spec start = db
-    _ = mappings.insert(edit db, edit tx, old_id, proposal)
+    _ = mappings.insert(edit db, edit tx, old_id, proposal, pairs)
     proof terms.two_recorded_steps_are_recorded(old db, start, db, tx.user_id)
   }
 }
@@ -76,10 +95,20 @@ fn list_fields(edit db: State, edit tx: Tx, side: Side, sheet: Str) {
   for definition in definitions {
     invariant every id: Text { db.fields.row(id) == (old db).fields.row(id) or ids.has(id) }
 
-    ids.push(catalog.insert(edit db, edit tx, side, definition, is_sample: true))
+    list = term_list.read(terms_of(side, definition.name)) catch _ {
+      panic("the sample is well formed")
+    }
+
+    ids.push(catalog.insert(edit db, edit tx, side, definition, is_sample: true, list: list))
   }
 
   history.record_batch(edit db, edit tx, :imported, "the sample's {side.name} fields", ids)
+}
+
+fn pairs_of(db: State, old_id: Str, target_id: Text?, columns: Str) -> Pairs {
+  new_id = target_id else return Pairs {}
+  lists = Crosswalk { from: db.field(old_id).list, to: db.field(new_id).list, pairs: Pairs {} }
+  lists.pairs_with(pair_sheet.read(columns, lists) catch _ { panic("the sample is well formed") })
 }
 
 fn id_of(db: State, side: Side, name: Str) -> Text {

@@ -14,7 +14,11 @@ test "an admin loads the sample, and removing it leaves the team's own fields" w
     expect dev.send(Server.sample.load()) fails e and e.message == "Only an admin can do that."
     tab = admin.open_tab("/")
     tab.click("Load the sample")
-    expect tab.texts(css("h1")) == ["9 of 23 old fields settled"]
+    expect tab.texts(css("h1")) == ["11 of 23 old fields settled"]
+    for loss in ["unchecked", "lost", "merged", "renamed"] {
+      expect tab.is_visible("Terms {loss} (1)")
+    }
+
     expect tab.texts(css(".gaps a"))
       == ["Rights statement", "Access level", "Object type", "Display title"]
     expect admin.send(Server.sample.load()) fails e and e.message.contains("empty worksheet")
