@@ -40,32 +40,38 @@ pub data Move { from: Text, to: Text?, outcome: Outcome }
 
 // Gives one for each old term, in its list's order.
 pub fn Crosswalk.moves(self) -> List<Move> {
+  claim result == @from.terms.map(term => @fate_of(term))
+
   spellings = @to.spellings_by_key()
   chosen = @pairs.by_old_key()
   wanted = @from.terms.map(term => wanted_key(term, chosen))
   demand = count_each(wanted)
+  prove wanted == @from.terms.map(term => @aim_of(term))
 
-  var moves = List<Move>()
-  for at, term in @from.terms {
-    if wanted[at] is some(key) and spellings.get(key) is some(to) {
-      outcome: Outcome = if (demand.get(key) else 0) > 1 {
-        :merged
-      } else if key == term.key {
-        :kept
-      } else {
-        :renamed
-      }
-
-      moves.push(Move { from: term.spelling, to, outcome })
-    } else {
-      moves.push(Move { from: term.spelling, to: none, outcome: :lost })
-    }
-  }
-
-  moves
+  @from.terms.map(term => {
+    key = wanted_key(term, chosen) else return lost(term)
+    to = spellings.get(key) else return lost(term)
+    if (demand.get(key) else 0) > 1 { return Move { from: term.spelling, to, outcome: :merged } }
+    Move { from: term.spelling, to, outcome: if key == term.key { :kept } else { :renamed } }
+  })
 }
 
-pub fn Pairs.by_old_key(self) -> Map<Text, Pair> { Map.of(@all, pair => (pair.from, pair)) }
+fn lost(term: Term) -> Move { Move { from: term.spelling, to: none, outcome: :lost } }
+
+pub fn Pairs.by_old_key(self) -> Map<Text, Pair> {
+  claim every key: Text { result.get(key) == @all.last_where(pair => pair.from == key) }
+
+  var found = Map<Text, Pair>()
+  for at, pair in @all {
+    invariant every key: Text {
+      found.get(key) == @all[..at].last_where(it => it.from == key)
+    }
+
+    found[pair.from] = pair
+  }
+
+  found
+}
 
 // A term with no pair goes to its match, if the new list has that.
 fn wanted_key(term: Term, chosen: Map<Text, Pair>) -> Text? {
@@ -73,8 +79,14 @@ fn wanted_key(term: Term, chosen: Map<Text, Pair>) -> Text? {
 }
 
 fn count_each(keys: [Text?]) -> Map<Text, Int> {
+  claim every key: Text { (result.get(key) else 0) == keys.count(it => it == key) }
+
   var counts = Map<Text, Int>()
-  for wanted in keys {
+  for at, wanted in keys {
+    invariant every key: Text {
+      (counts.get(key) else 0) == keys[..at].count(it => it == key)
+    }
+
     if wanted is some(key) { counts.get_or_insert(key, 0) += 1 }
   }
 
@@ -87,6 +99,8 @@ pub data Tally { count: Int, first: List<Move> }
 pub data Summary { lost: Tally, merged: Tally, renamed: Tally }
 
 pub fn Crosswalk.summary(self) -> Summary {
+  claim result == @summed_up()
+
   moves = @moves()
   Summary {
     lost: tally(moves, :lost),
@@ -98,4 +112,42 @@ pub fn Crosswalk.summary(self) -> Summary {
 fn tally(moves: [Move], outcome: Outcome) -> Tally {
   found = moves.filter(move => move.outcome == outcome)
   Tally { count: found.size, first: found[..min(found.size, term_list.most_named)] }
+}
+
+// ## What the claims mean
+
+// The key of the term that it's paired with, or else its own. It's none if it's left behind.
+pub spec fn Crosswalk.aim_of(self, term: Term) -> Text? {
+  if @pairs.all.last_where(pair => pair.from == term.key) is some(chosen) {
+    chosen.to
+  } else {
+    term.key
+  }
+}
+
+pub spec fn Crosswalk.fate_of(self, term: Term) -> Move {
+  if @aim_of(term) is some(key) and @to.terms.last_where(it => it.key == key) is some(home) {
+    is_shared = @from.terms.map(it => @aim_of(it)).count(it => it == key) >= 2
+    outcome: Outcome = if is_shared {
+      :merged
+    } else if home.key == term.key {
+      :kept
+    } else {
+      :renamed
+    }
+
+    return Move { from: term.spelling, to: home.spelling, outcome }
+  }
+
+  Move { from: term.spelling, to: none, outcome: :lost }
+}
+
+spec fn Crosswalk.tally_of(self, outcome: Outcome) -> Tally {
+  found = @from.terms.map(term => @fate_of(term)).filter(move => move.outcome == outcome)
+  Tally { count: found.size, first: found[..min(found.size, 10)] }
+}
+
+pub spec fn Crosswalk.summed_up(self) -> Summary {
+  opaque
+  Summary { lost: @tally_of(:lost), merged: @tally_of(:merged), renamed: @tally_of(:renamed) }
 }

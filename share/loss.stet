@@ -293,6 +293,16 @@ spec fn written_length(filled: Filled) -> Int {
   filled.lengths.sum(length => length + separator.size)
 }
 
+proof fn values_fit_end_to_end(own: Filled, neighbors: [Filled], most: Int) {
+  require is_possible(own) and every neighbor in neighbors { is_possible(neighbor) }
+  require end_to_end(own.field, neighbors.map(neighbor => neighbor.field)) == most
+
+  claim written_length(own) + neighbors.sum(written_length) - separator.size <= most
+
+  prove every it in neighbors { is_bounded(it.field) }
+  prove every it in neighbors { written_length(it) <= (most_characters(it.field) else 0) + 2 }
+}
+
 // Nor is one crowded out: unless a field is flagged as shortened, all that a record has in it and
 // in its neighbors fits in the slot that they share.
 pub proof fn no_value_is_crowded_out_unannounced(
@@ -307,6 +317,10 @@ pub proof fn no_value_is_crowded_out_unannounced(
   spec flagged = losses(own.field, target, neighbors.map(neighbor => neighbor.field), terms)
   spec together = written_length(own) + neighbors.sum(written_length) - separator.size
   claim flagged.any(loss => loss is :shortened(_)) or can_hold(target, 1, together)
+
+  if end_to_end(own.field, neighbors.map(neighbor => neighbor.field)) is some(most) {
+    values_fit_end_to_end(own, neighbors, most)
+  }
 }
 
 // Only text can be run together and still be read. So if a record has several values for a slot

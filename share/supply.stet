@@ -21,8 +21,8 @@ pub fn supply_of(target: Definition, list: TermList, sources: [Source]) -> Suppl
   claim (result is :unfilled) == (needs_source and sources.size == 0)
 
   // The harm is a record that the new system refuses, with no warning here.
-  claim if needs_source and not result.is_gap {
-    any source in sources {
+  claim if needs_source {
+    result.is_gap != any source in sources {
       source.definition.is_required
         and loss.converts_safely(source.definition.kind, target.kind)
         and if target.kind is :term { source.terms is some(terms) and terms.lost.count == 0 }

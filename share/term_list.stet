@@ -28,7 +28,20 @@ pub fn TermList.keys(self) -> Set<Text> { Set.of(@terms.map(term => copy term.ke
 pub fn TermList.spellings(self) -> List<Text> { @terms.map(term => copy term.spelling) }
 
 pub fn TermList.spellings_by_key(self) -> Map<Text, Text> {
-  Map.of(@terms, term => (term.key, term.spelling))
+  claim every key: Text {
+    result.get(key) == @terms.last_where(it => it.key == key)?.spelling
+  }
+
+  var found = Map<Text, Text>()
+  for at, term in @terms {
+    invariant every key: Text {
+      found.get(key) == @terms[..at].last_where(it => it.key == key)?.spelling
+    }
+
+    found[term.key] = term.spelling
+  }
+
+  found
 }
 
 // As it would be pasted.

@@ -14,6 +14,7 @@ import ./reviews
 import ./shown
 import ./standing
 import ./state { Mapping, State }
+import ./terms
 
 export query mapping(_user: User, db: State, id: Text) -> shown.Mapping {
   _ = access.mapping(db, id)
@@ -102,7 +103,13 @@ fn apply(edit db: State, edit tx: Tx, id: Str, choices: [Pair]) {
 
 // Call this after changing a field's list, and before `reviews.cancel_lapsed`.
 pub fn forget_unlisted(edit db: State, edit tx: Tx, field_id: Str) {
+  claim only_pairs_differ(old db, db)
+  claim terms.only_adds_history(old db, db, tx.user_id) and terms.is_recorded(old db, db)
+
   for id in db.mappings_touching(field_id) {
+    invariant only_pairs_differ(old db, db)
+    invariant terms.only_adds_history(old db, db, tx.user_id) and terms.is_recorded(old db, db)
+
     saved = db.mapping(id)
     pairs = db.listed_pairs(saved)
     if pairs == saved.pairs { continue }
@@ -111,5 +118,16 @@ pub fn forget_unlisted(edit db: State, edit tx: Tx, field_id: Str) {
     count = saved.pairs.all.size - pairs.all.size
     detail = "A change of list made it forget {count.with_noun("pair", "pairs")}."
     history.record_mapping(edit db, edit tx, :revised, id, detail)
+  }
+}
+
+spec fn only_pairs_differ(before: State, after: State) -> Bool {
+  every id: Text {
+    after.mappings.row(id) == before.mappings.row(id)
+      or (before.mappings.row(id) is some(was)
+        and after.mappings.row(id) is some(now)
+        and now.old_id == was.old_id
+        and now.new_id == was.new_id
+        and now.revision > was.revision)
   }
 }

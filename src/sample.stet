@@ -71,7 +71,9 @@ export mutation load(edit db: State, edit tx: Tx) {
   for at, route in routes {
     invariant at == 0 or terms.none_has_lapsed(db)
     invariant terms.only_adds_history(old db, db, tx.user_id) and terms.is_recorded(old db, db)
-    invariant if terms.is_sound(old db) { terms.mappings_agree(db) }
+    invariant if terms.is_sound(old db) {
+      terms.mappings_agree(db) and terms.mappings_have_ends(db)
+    }
 
     proposal = Proposal { new_id: route.to.map(name => id_of(db, :new, name)), note: route.note }
     old_id = id_of(db, :old, route.from)

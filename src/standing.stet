@@ -116,6 +116,10 @@ pub fn field_supply(db: State, new_id: Str) -> Supply {
 }
 
 fn source_of(db: State, mapping_id: Str) -> Source {
+  claim result.terms == terms.summary_of(db, mapping_id)
+  claim db.mappings.row(mapping_id) is some(mapping)
+    and result.definition == terms.definition_of(db, mapping.old_id)
+
   Source {
     definition: db.field(db.mapping(mapping_id).old_id).definition,
     terms: crosswalk_of(db, mapping_id)?.summary(),

@@ -55,18 +55,29 @@ pub spec fn crosswalk_of(db: State, mapping_id: Str) -> Crosswalk? {
 }
 
 pub spec fn summary_of(db: State, mapping_id: Str) -> Summary? {
-  crosswalk_of(db, mapping_id)?.summary()
+  crosswalk_of(db, mapping_id)?.summed_up()
+}
+
+// It's opaque, since most proofs only need to know that equal inputs give equal answers.
+spec fn losses_of(
+  source: Definition,
+  target: Definition,
+  others: [Definition],
+  terms: Summary?,
+) -> List<Loss> {
+  opaque
+
+  // Only a proof's list could be this long, and `losses` can't be given one.
+  if others.size > Size.max_items() { return [:dropped] }
+  loss.losses(source, target, others, terms)
 }
 
 pub spec fn flagged(db: State, mapping_id: Str) -> List<Loss> {
   mapping = db.mappings.row(mapping_id) else return []
   new_id = mapping.new_id else return [:dropped]
   others = neighbors(db, mapping.old_id, new_id)
-
-  // Only a proof's list could be this long, and `losses` can't be given one.
-  if others.size > Size.max_items() { return [:dropped] }
   (source, target) = (definition_of(db, mapping.old_id), definition_of(db, new_id))
-  loss.losses(source, target, others, summary_of(db, mapping_id))
+  losses_of(source, target, others, summary_of(db, mapping_id))
 }
 
 // These are the revisions that the mapping and its fields have now.

@@ -56,6 +56,7 @@ pub view ChoiceDialog(mapping: Mapping, row: Row, on.close) {
 
   <dialog.AlertDialog aria-label="Choose where this term goes" class="roomy" on.close={on.close()}>
     <h2>"A home for “{row.from}”"</h2>
+    // allow(unchecked-edit): The field starts empty, and the call takes the mapping as it was seen.
     <form on.submit={await pair(form)}>
       <div class="picker">
         <label>
