@@ -1,8 +1,8 @@
 # A Home for Every Field
 
-A migration worksheet for a museum's catalog. Developers list the fields of the old and the new system, and propose which feed which. The app flags what could be dropped, shortened, mixed with another field, squeezed into one slot or lost in a change of type, and the required new fields that nothing fills. Curators read each loss, with a real record as an example, and accept it or send the mapping back. A field that they've sent back is disputed, and from then on even a mapping of it that loses nothing needs their approval.
+A migration worksheet for a museum's catalog. Developers list the fields of the old and the new system, and propose which feed which. The app flags what could be dropped, shortened, mixed with another field, squeezed into one slot or lost in a change of type, and the required new fields that nothing fills. A term field can be given its list, and a mapping between two lists has a crosswalk, where developers pair terms and the app flags those that are lost, merged or renamed. Curators read each loss, with a real record as an example, and accept it or send the mapping back. A field that they've sent back is disputed, and from then on even a mapping of it that loses nothing needs their approval.
 
-There's an overview, a table of each system's fields, a map, a review queue and a history. Fields can be pasted in from a spreadsheet, which points out the listed ones that it differs from, and the worksheet can be downloaded as one. [NOTES.md](NOTES.md) has the roles, the rules and the open questions.
+There's an overview, a table of each system's fields, a map, a review queue and a history. Fields can be pasted in from a spreadsheet, which points out the listed ones that it differs from, and the worksheet can be downloaded as one, as can the crosswalks. [NOTES.md](NOTES.md) has the roles, the rules and the open questions.
 
 ## Starting it
 
@@ -23,7 +23,7 @@ A new field's default only counts if it suits the field's type. Any other is sav
 | Date | A real `YYYY-MM-DD`, from the year 0001, or `CURRENT_DATE` |
 | Date and time | Such a `YYYY-MM-DD`, optionally followed by a space or `T` and a real `HH:MM:SS`, or `CURRENT_TIMESTAMP` |
 | Yes or no | `yes`, `no`, `y`, `n`, `oui`, `non`, `true`, `false`, `1` or `0` |
-| Text, bilingual text or a term | Anything but a blank, `NULL`, `(NULL)` or `\N` |
+| Text, bilingual text or a term | Anything but a blank, `NULL`, `(NULL)` or `\N`. If the field has a list, it also has to be on that |
 
 ## What's proved, and what's only tested
 
@@ -41,14 +41,16 @@ A new field's default only counts if it suits the field's type. Any other is sav
 **About deciding** (src/reviews.stet): there's one way to make an acceptance. It only succeeds if the mapping, fields and losses that the curator sent are the current ones and include that loss, and it accepts nothing else. A curator who is up to date can accept any open loss, unless the mapping is sent back. The same goes for an approval, which only succeeds on a disputed field's mapping that has no loss. Sending a mapping back makes its field disputed. That the page sends what it displayed is only tested, as is refusing the other decisions from a screen that's out of date.
 
 **About losses** (share/loss.stet):
-- Each of the five kinds is flagged exactly when NOTES.md says, whatever else is flagged, and with the right types, lengths and names. A field that moves alone to one just like it is never flagged.
-- Unless a mapping is flagged as shortened, any one value fits its new field, and so do all the values of fields that share a slot. The exception is a value that has a date, a time or a yes or no to itself, which is flagged as converted if it may not fit. A field that's squeezed by itself is only measured a value at a time.
+- Each of the nine kinds is flagged exactly when NOTES.md says, whatever else is flagged, and with the right types, lengths and names. A field that moves alone to one just like it is never flagged, if any terms are all kept.
+- Unless a mapping is flagged as shortened, any one value fits its new field, and so do all the values of fields that share a slot. The exception is a value that has a date, a time or a yes or no to itself, which is flagged as converted if it may not fit. Nor does this cover one value between two lists, which arrives as a term of the new list. A field that's squeezed by itself is only measured a value at a time.
 - If several values could reach a slot for one number, term, date or yes or no, each field that feeds it is flagged as squeezed.
 - Which changes of type are safe is a table that the claims share with the code. It's tested in full. The words that explain a loss are only tested.
 
+**About terms** (share/crosswalk.stet): each old term goes where NOTES.md says, with the right outcome, and a loss has the right count and first ten terms. Reading a pasted list or pairs, and so which spellings match, is only tested.
+
 **About how fields stand,** starting from the saved rows, so that finding a field's mappings, neighbors and sources is covered (src/standing.stet, with its words defined in src/terms.stet):
 - An old field is settled exactly when it has a mapping, none is waiting for a reply, each flagged loss has an acceptance of that very loss at the current revisions, and, if the field is disputed, each mapping with no loss has an approval at those. So each mapping of a settled, disputed field has a curator's decision on it as it now stands. If a settled field could be dropped, converted, squeezed, mixed or have a value cut, a curator has accepted that.
-- A required new field with no default is pointed out exactly when no mapping goes into it, or none is sure to bring it a value. A blank is no default. Which other words mean none, such as NULL, and which defaults suit a type, are only tested.
+- A required new field with no default is pointed out exactly when no mapping goes into it, or none is sure to bring it a value. A blank is no default. Which other words mean none, such as NULL, and which defaults suit a type or are on a list, are only tested.
 
 **About what people are sent** (src/worksheet.stet, src/queue.stet and src/download.stet):
 - The tables and the map have each field once, with its true status, and the map has each mapping. A field's own screen has each of its mappings, with each loss and whether it's accepted, and whether the mapping is approved. A mapping comes with a reason just if its field is disputed.
@@ -57,7 +59,7 @@ A new field's default only counts if it suits the field's type. Any other is sav
 
 **About an import's preview** (site/src/import_screen.stet): if a row is just "already listed", the listed field is flagged for each kind of loss that the row would be, at either end of a mapping, and is required just if the row is. That any other difference in type or length is marked, and that a row with none isn't, are only tested.
 
-**Checked on each save, and not proved:** only an admin sets someone else's name, only a curator removes an acceptance or an approval that hasn't lapsed, an objection that outlasts its mapping is word for word one in the history, and no two fields of one system have the same name.
+**Checked on each save, and not proved:** no pair names a term that isn't on its list, only an admin sets someone else's name, only a curator removes an acceptance or an approval that hasn't lapsed, an objection that outlasts its mapping is word for word one in the history, and no two fields of one system have the same name.
 
 **Only tested,** by `stet test --scripts`:
 - Everything on the page, including that it draws what it's sent, and the forecast of losses in the form for a mapping.
@@ -65,10 +67,11 @@ A new field's default only counts if it suits the field's type. Any other is sav
 - That the reason shown for a dispute is the latest that stands, and that reconsidering ends a dispute just if no other sending back stands.
 - That a start finds the disputes that an earlier release only kept in the history (src/recovery.stet). If two mappings of a field were sent back at once and one was moved meanwhile, it may show the wrong one's words.
 - That only admins can learn an email address, even of someone who has proposed and decided things, and who may call what (src/access.tests).
+- That an example's values are on its list, that pairs are saved and forgotten when they should be, searching lists and crosswalks, and the crosswalks' download.
 - That an import lists every row or is refused, and loses none to the sample.
 - Races, lost replies and crashes, and a catalog of 1,000 fields.
 
-The app goes by the definitions that developers enter, and never sees the catalog's records. It can't know of a loss that those don't show, such as a term that's missing from the new system's list.
+The app goes by the definitions and lists that developers enter, and never sees the catalog's records. It can't know of a loss that those don't show, such as a record's term that's missing from the old field's list. It doesn't check decimal places or fractions of a second.
 
 Each mapping carries the examples of all the fields that share its home, so a new field's screen grows with the square of its sources. With examples of 300 characters, it's sent 8 MB for 150 sources and 54 MB for 400. With 1,000 sources whose examples are at their longest, that screen and their decisions are refused as too large.
 
@@ -82,10 +85,11 @@ The page uses Stet's look, data tables, dialogs, toasts, tabs, menus, combobox a
 - extra/zoomable, since the map is a tall list of links that scrolls with the page.
 - extra/diff_view, since an example only ever loses its end, which a plain strike-through shows.
 - uploads, since an import is pasted and previewed on the page, and no file is kept.
-- The data table's grid, since an edit can cancel acceptances, and the form has room to warn of that.
+- The data table's grid, since an edit can cancel acceptances, and the form has room to warn of that. The same goes for pairing terms.
+- The combobox's MultiSelect, since a list can have 20,000 terms, and a term can have a comma.
 
 ## Putting it online
-A release from before there were disputes won't start on data that has an approval, or an objection that has outlasted its mapping. The first start can save one of those, so back up before you upgrade.
+A release from before there were lists won't start once this one has saved a field or a mapping. One from before there were disputes won't start on data that has an approval, or an objection that has outlasted its mapping. The first start can save one of those, so back up before you upgrade.
 
 For a hosting service, run `stet release --verify --target x86_64-linux-gnu` and then `stet deploy docker`, which adds a Dockerfile and out/backup. Ship everything in out/, and give it these settings. `stet doc DEPLOY BACKUPS` has the rest.
 - HOST=0.0.0.0 serves other machines, and PORT is 8080 by default. HOSTS lists the names that people call it by, separated by commas, such as notes.example.com or a router's nas.lan or nas.fritz.box. The server refuses any other, apart from an address or a local name such as localhost.
