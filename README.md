@@ -34,6 +34,7 @@ A new field's default only counts if it suits the field's type. Any other is sav
 - Nobody but a curator ends a dispute. A disputed field only goes if its drop is accepted, or if an admin removes it with the whole sample.
 - Only a developer or an admin changes a field or a mapping, and each edit gives it a higher revision.
 - No field is listed or edited with a value in its example that's longer than its chosen length. Splitting an example into values is only tested.
+- No field is saved with a term that's longer than its length.
 - An acceptance is only saved for a loss that's flagged, and an approval for a mapping that has none, at the revisions of that moment. After an edit of any field or mapping, each of those that's still saved still counts, so changing something back restores none.
 - A mapping joins fields that exist, and no field is mapped twice to one place, or both mapped and left behind. No acceptance or approval outlives its mapping, and a mapping that's sent back has neither. A release also refuses to start on rows that break these.
 - Each change to a field, a mapping or a decision adds an entry to that field's history, which for the last two means each field that the mapping joins or has just left. No entry is changed or removed, or added in someone else's name. What an entry says is only tested.
@@ -46,10 +47,11 @@ A new field's default only counts if it suits the field's type. Any other is sav
 - If several values could reach a slot for one number, term, date or yes or no, each field that feeds it is flagged as squeezed.
 - Which changes of type are safe is a table that the claims share with the code. It's tested in full. The words that explain a loss are only tested.
 
-**About terms** (share/crosswalk.stet): each old term goes where NOTES.md says, with the right outcome, and a loss has the right count and first ten terms. Reading a pasted list or pairs, and so which spellings match, is only tested.
+**About terms** (share/crosswalk.stet): each old term goes where NOTES.md says, with the right outcome, and a loss has the right count and first ten terms. Whatever arrives is on the new list. Reading a pasted list or pairs, and so which spellings match, is only tested.
 
 **About how fields stand,** starting from the saved rows, so that finding a field's mappings, neighbors and sources is covered (src/standing.stet, with its words defined in src/terms.stet):
 - An old field is settled exactly when it has a mapping, none is waiting for a reply, each flagged loss has an acceptance of that very loss at the current revisions, and, if the field is disputed, each mapping with no loss has an approval at those. So each mapping of a settled, disputed field has a curator's decision on it as it now stands. If a settled field could be dropped, converted, squeezed, mixed or have a value cut, a curator has accepted that.
+- If a settled term field feeds another, each of its terms arrives as itself and unmerged, or a curator has accepted the loss that it's counted in, at the current revisions of the lists and pairs. If either has no list, a curator has accepted that the terms are unchecked.
 - A required new field with no default is pointed out exactly when no mapping goes into it, or none is sure to bring it a value. A blank is no default. Which other words mean none, such as NULL, and which defaults suit a type or are on a list, are only tested.
 
 **About what people are sent** (src/worksheet.stet, src/queue.stet and src/download.stet):

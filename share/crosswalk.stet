@@ -11,6 +11,9 @@ pub data Crosswalk { from: TermList, to: TermList, pairs: Pairs }
 
 // Leaves out each pair that names a term which isn't on its list.
 pub fn Pairs.on_lists(self, from: TermList, to: TermList) -> Pairs {
+  claim every pair in result.all { pair.is_on(from, to) }
+  claim every pair in @all { result.all.has(pair) == pair.is_on(from, to) }
+
   if @all.is_empty() { return copy self }
   (old_keys, new_keys) = (from.keys(), to.keys())
   listed = @all.filter(pair => {
@@ -116,6 +119,13 @@ fn tally(moves: [Move], outcome: Outcome) -> Tally {
 
 // ## What the claims mean
 
+spec fn Pair.is_on(self, from: TermList, to: TermList) -> Bool {
+  (any term in from.terms { term.key == @from })
+    and if @to is some(key) {
+      any term in to.terms { term.key == key }
+    }
+}
+
 // The key of the term that it's paired with, or else its own. It's none if it's left behind.
 pub spec fn Crosswalk.aim_of(self, term: Term) -> Text? {
   if @pairs.all.last_where(pair => pair.from == term.key) is some(chosen) {
@@ -150,4 +160,50 @@ spec fn Crosswalk.tally_of(self, outcome: Outcome) -> Tally {
 pub spec fn Crosswalk.summed_up(self) -> Summary {
   opaque
   Summary { lost: @tally_of(:lost), merged: @tally_of(:merged), renamed: @tally_of(:renamed) }
+}
+
+// ## The harm to rule out
+
+// The old term at this position goes to a new one that matches it, and no other goes there too.
+pub spec fn Crosswalk.keeps(self, at: Int) -> Bool {
+  @from.terms.get(at) is some(term)
+    and @aim_of(term) == term.key
+    and (any home in @to.terms { home.key == term.key })
+    and every other in 0..@from.terms.size {
+      other == at or @aim_of(@from.terms[other]) != term.key
+    }
+}
+
+pub proof fn a_term_is_kept_or_counted(crosswalk: Crosswalk, at: Int) {
+  require 0 <= at < crosswalk.from.terms.size
+
+  spec fate = crosswalk.fate_of(crosswalk.from.terms[at])
+  claim match fate.outcome {
+    :kept => crosswalk.keeps(at)
+    :lost => crosswalk.summed_up().lost.count > 0
+    :merged => crosswalk.summed_up().merged.count > 0
+    :renamed => crosswalk.summed_up().renamed.count > 0
+  }
+
+  // Whatever arrives is on the new list, whose terms all fit its field.
+  claim if fate.to is some(arrival) {
+    any home in crosswalk.to.terms { home.spelling == arrival }
+  }
+
+  prove crosswalk.from.terms.map(term => crosswalk.fate_of(term))[at] == fate
+  prove crosswalk.tally_of(fate.outcome).count > 0
+  if fate.outcome is :kept {
+    aims = crosswalk.from.terms.map(it => crosswalk.aim_of(it))
+    a_lone_aim_is_at_one_place(aims, crosswalk.from.terms[at].key, at)
+    prove every i in 0..aims.size { aims[i] == crosswalk.aim_of(crosswalk.from.terms[i]) }
+  }
+}
+
+proof fn a_lone_aim_is_at_one_place(aims: [Text?], key: Text, at: Int) {
+  require 0 <= at < aims.size and aims[at] == key and aims.count(it => it == key) < 2
+
+  claim every other in 0..aims.size { other == at or aims[other] != key }
+
+  prove aims == aims[..at] + [aims[at]] + aims[at + 1..]
+  prove aims[..at].count(it => it == key) == 0 and aims[at + 1..].count(it => it == key) == 0
 }

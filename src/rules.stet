@@ -122,6 +122,9 @@ pub State is saved_state.Stored {
       // Losses go by a field's length, so one that its own example belies would hide a cut.
       proved require terms.saves_only_examples_that_fit(before, after)
 
+      // Nothing is flagged as shortened between two lists, so a term that's too long would be cut.
+      proved require terms.saves_only_terms_that_fit(before, after)
+
       // Only a curator ends a dispute.
       proved require is_curator or terms.keeps_disputes(before, after, is_admin)
 

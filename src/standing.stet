@@ -212,6 +212,45 @@ pub proof fn a_settled_field_is_not_mixed_unaccepted(
   }
 }
 
+// Each term of a settled field arrives as itself and unmerged, or a curator has accepted the loss
+// that it's counted in, for the lists and pairs as they are now, or that the terms are unchecked.
+pub proof fn a_settled_field_loses_no_term_unaccepted(
+  db: State,
+  id: Str,
+  mapping: Mapping,
+  new_id: Text,
+  at: Int,
+) {
+  require db.mappings.row(id) == mapping and terms.is_settled(db, mapping.old_id)
+  require db.mappings.entries().size <= Size.max_items()  // as any real table's is
+  require mapping.new_id == new_id and terms.definition_of(db, new_id).kind is :term
+  require terms.definition_of(db, mapping.old_id).kind is :term
+
+  claim if terms.crosswalk_of(db, id) is none { terms.is_accepted(db, id, :terms_unchecked) }
+  claim if terms.crosswalk_of(db, id) is some(lists) and 0 <= at < lists.from.terms.size {
+    match lists.fate_of(lists.from.terms[at]).outcome {
+      :kept => lists.keeps(at)
+      :lost => terms.is_accepted(db, id, :terms_lost(lists.summed_up().lost))
+      :merged => terms.is_accepted(db, id, :terms_merged(lists.summed_up().merged))
+      :renamed => terms.is_accepted(db, id, :terms_renamed(lists.summed_up().renamed))
+    }
+  }
+
+  prove terms.is_from(db, id, mapping.old_id)
+  prove every it in terms.flagged(db, id) { terms.is_accepted(db, id, it) }
+  prove terms.flagged(db, id) == loss.losses(
+    terms.definition_of(db, mapping.old_id),
+    terms.definition_of(db, new_id),
+    terms.neighbors(db, mapping.old_id, new_id),
+    terms.summary_of(db, id),
+  )
+  prove terms.summary_of(db, id) == terms.crosswalk_of(db, id)?.summed_up()
+
+  if terms.crosswalk_of(db, id) is some(lists) and 0 <= at < lists.from.terms.size {
+    crosswalk.a_term_is_kept_or_counted(lists, at)
+  }
+}
+
 // No developer settles a disputed field alone. Each of its mappings has a curator's decision on it,
 // which was given for the revisions that it and its fields have now.
 pub proof fn a_disputed_field_is_only_settled_by_a_curator(db: State, id: Str, mapping: Mapping) {

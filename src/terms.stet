@@ -8,7 +8,7 @@ import ../share/specimen
 import ../share/status { Status }
 import ../share/supply { Supply }
 import ../share/term_list { TermList }
-import ./state { Acceptance, Basis, Mapping, State }
+import ./state { Acceptance, Basis, Field, Mapping, State }
 
 pub spec fn definition_of(db: State, id: Str) -> Definition {
   db.fields.row(id)?.definition else Definition { name: "(removed)" }
@@ -289,6 +289,20 @@ pub spec fn saves_only_examples_that_fit(before: State, after: State) -> Bool {
   every id: Text {
     if after.fields.row(id) is some(field) and before.fields.row(id) != field {
       holds_its_example(field.definition)
+    }
+  }
+}
+
+spec fn holds_its_terms(field: Field) -> Bool {
+  if field.definition.length is some(length) {
+    every term in field.list.terms { term.spelling.char_count() <= length }
+  }
+}
+
+pub spec fn saves_only_terms_that_fit(before: State, after: State) -> Bool {
+  every id: Text {
+    if after.fields.row(id) is some(field) and before.fields.row(id) != field {
+      holds_its_terms(field)
     }
   }
 }
