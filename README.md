@@ -71,7 +71,7 @@ A new field's default only counts if it suits the field's type. Any other is sav
 - That only admins can learn an email address, even of someone who has proposed and decided things, and who may call what (src/access.tests).
 - That an example's values are on its list, that pairs are saved and forgotten when they should be, searching lists and crosswalks, and the crosswalks' download.
 - That an import lists every row or is refused, and loses none to the sample.
-- Races, lost replies and crashes, and a catalog of 1,000 fields.
+- Races, lost replies and crashes, a catalog of 1,000 fields, and lists of 20,000 terms.
 
 The app goes by the definitions and lists that developers enter, and never sees the catalog's records. It can't know of a loss that those don't show, such as a record's term that's missing from the old field's list. It doesn't check decimal places or fractions of a second.
 

@@ -1,8 +1,10 @@
 #!/usr/bin/env python3
 """Runs the built server on a catalog that's larger than a museum's is likely to be.
 
-It has 1,000 old fields, of which 150 go into one new field for notes.
+It has 1,000 old fields, of which 150 go into one new field for notes. Then it gets lists of
+20,000 terms, first of about 20 characters, and then of the most bytes that a term can take.
 """
+import contextlib
 import http.cookiejar
 import json
 import os
@@ -25,7 +27,7 @@ class Person:
 
     def call(self, export, **arguments):
         headers = {"Content-Type": "application/json", "Idempotency-Key": str(uuid.uuid4())}
-        body = json.dumps(arguments).encode()
+        body = json.dumps(arguments, ensure_ascii=False).encode()
         with self.opener.open(urllib.request.Request(f"{URL}/_calls/{export}", body, headers)) as reply:
             return json.loads(reply.read() or "null")
 
@@ -103,26 +105,77 @@ def dispute(admin, curator):
     assert curator.timed("queue/counts")["awaiting"] == waiting
 
 
+def cross(admin, curator, name, padding):
+    """Two full lists have 15,000 terms in common, and the other 5,000 are then paired."""
+    terms = [f"{n:05}{padding}" for n in range(25000)]
+    lists, ids = {"old": terms[:20000], "new": terms[5000:]}, {}
+    for side, listed in lists.items():
+        ids[side] = admin.call("catalog/add", side=side, definition={"name": name, "kind": "term", "length": 120})
+        saved = {"terms": ""}
+        for pasted in listed[1:], listed:
+            change = {"was": saved, "now": {"terms": "\n".join(pasted)}}
+            saved = admin.timed("lists/save", side=side, id=ids[side], change=change)
+
+    id = admin.timed("mappings/propose", old_id=ids["old"], proposal={"new_id": ids["new"]})
+    mapping = check_one_loss(curator, id, "terms_lost")
+    found = curator.timed("crosswalks/page", id=id, query={"search": terms[4321], "filter": "outcome:lost"})
+    assert [row["from"] for row in found["rows"]] == [terms[4321]]
+    assert curator.timed("lists/page", side="new", id=ids["new"], query={"search": terms[-1]})["total"] == 1
+    assert admin.timed("lists/suggest", new_id=ids["new"], typed=terms[-1]) == [terms[-1]]
+    curator.timed("reviews/accept", seen=mapping, loss=mapping["findings"][0]["loss"], words="")
+
+    mapping = admin.call("crosswalks/mapping", id=id)
+    assert mapping["status"] == "accepted"
+    homes = terms[20000:] + terms[5000:20000]
+    admin.timed("crosswalks/paste", seen=mapping, columns="\n".join(map("\t".join, zip(terms, homes))))
+    return id
+
+
+def check_one_loss(person, id, name):
+    mapping = person.timed("crosswalks/mapping", id=id)
+    [finding] = mapping["findings"]
+    loss = json.dumps(finding["loss"])
+    assert name in loss and '"count": 5000,' in loss, loss
+    return mapping
+
+
+def check_crosswalks(person, ids):
+    for id in ids:
+        check_one_loss(person, id, "terms_renamed")
+    person.timed("worksheet/field_map")
+    with person.opener.open(f"{URL}/crosswalks.csv") as reply:
+        assert reply.read().count(b"\n") == 1 + 20000 * len(ids)
+
+
+@contextlib.contextmanager
+def serving(folder):
+    settings = {
+        "DATA": f"{folder}/data",
+        "SMTP": "log",
+        "ADMIN_EMAIL": "admin@example.com",
+        "ADMIN_PASSWORD": PASSWORD,
+    }
+    with open(f"{folder}/log", "w") as log:
+        server = subprocess.Popen([os.environ["PROGRAM"]], env=os.environ | settings, stdout=log, stderr=log)
+    try:
+        wait_for("the server", lambda: urllib.request.urlopen(f"{URL}/healthz"))
+        yield signed_in("admin@example.com")
+    finally:
+        server.terminate()
+        server.wait()
+
+
 def main():
     with tempfile.TemporaryDirectory() as folder:
-        log_path = f"{folder}/log"
-        settings = {
-            "DATA": f"{folder}/data",
-            "SMTP": "log",
-            "ADMIN_EMAIL": "admin@example.com",
-            "ADMIN_PASSWORD": PASSWORD,
-        }
-        with open(log_path, "w") as log:
-            server = subprocess.Popen([os.environ["PROGRAM"]], env=os.environ | settings, stdout=log, stderr=log)
-        try:
-            wait_for("the server", lambda: urllib.request.urlopen(f"{URL}/healthz"))
-            admin = signed_in("admin@example.com")
-            curator = invite_curator(admin, log_path)
+        with serving(folder) as admin:
+            curator = invite_curator(admin, f"{folder}/log")
             work_through(admin, curator)
             dispute(admin, curator)
-        finally:
-            server.terminate()
-            server.wait()
+            ids = [cross(admin, curator, "Usual", " objet façonné"), cross(admin, curator, "Longest", "𐐀" * 115)]
+            check_crosswalks(curator, ids)
+
+        with serving(folder) as admin:
+            check_crosswalks(admin, ids)
 
 
 main()
