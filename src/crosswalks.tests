@@ -141,6 +141,7 @@ test "a list's edit cancels an approval, and a move or a change of type forgets 
     move_to(dev, id, Proposal { new_id: state_id, note: "Only reworded" })
     expect titles_of(dev, id) == ["Terms merged"]
     move_to(dev, id, Proposal { new_id: add_terms(dev, :new, "Grade", 40, "Good\nFair\nPoor") })
+    expect latest_entry(dev).detail == "It was Condition → State. Its pairs were forgotten."
     expect titles_of(dev, id).is_empty()
     move_to(dev, id, Proposal { new_id: state_id })
     expect titles_of(dev, id).is_empty() and status_of(dev, id) is :awaiting

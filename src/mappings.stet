@@ -45,8 +45,9 @@ export mutation revise(edit db: State, edit tx: Tx, id: Text, change: Edit<Propo
 
   check(db, id, saved.old_id, proposal)
   Proposal { new_id, note } = proposal
-  detail = if new_id == saved.new_id { "" } else { "It was {db.mapping_title(id)}." }
+  var detail: Text = if new_id == saved.new_id { "" } else { "It was {db.mapping_title(id)}." }
   pairs = if new_id == saved.new_id { saved.pairs } else { Pairs {} }
+  if pairs != saved.pairs { detail.add(" Its pairs were forgotten.") }
   revision = saved.revision + 1
   db.mappings.put(id, Mapping { ..saved, new_id, note, pairs, author_id: tx.user_id, revision })
   history.record_mapping(edit db, edit tx, :revised, id, detail, note, former_id: saved.new_id)
