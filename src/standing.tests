@@ -8,7 +8,8 @@ import server/scenarios { TestClient }
 import ../share/deed { Deed }
 import ../share/definition { FieldName, Kind, Length, Note, Side }
 import ./catalog
-import ./helpers { curator, developer, edit_field }
+import ./crosswalks
+import ./helpers { curator, developer, edit_field, set_list }
 import ./history
 import ./main { play }
 import ./mappings { Proposal }
@@ -18,7 +19,7 @@ import ./worksheet
 
 // ## The model
 
-// Fields are numbered, with the old ones first. Each is text or a date.
+// Fields are numbered, with the old ones first. Each is text, a date or a term.
 const old_count = 3
 const field_count = 5
 
@@ -42,6 +43,7 @@ data Route {
   accepted: List<Text> = [],
   is_approved: Bool = false,
   is_sent_back: Bool = false,
+  pairs: Map<Text, Text> = Map(),  // A term that's left behind is paired with "".
 }
 
 // A sending back that hasn't been reconsidered.
@@ -50,6 +52,7 @@ data Complaint { from: Int, route_id: Text, reason: Text, reply: Text? = none }
 // `deeds` are those that the latest step should have put in the history.
 type Model {
   fields: List<Definition>,
+  lists: List<List<Text>> = List.filled(field_count, List<Text>()),
   routes: List<Route> = [],
   complaints: List<Complaint> = [],
   deeds: List<Deed> = [],
@@ -57,13 +60,36 @@ type Model {
 
 fn Model.is_disputed(self, from: Int) -> Bool { @complaints.any(it => it.from == from) }
 
+fn Model.has_lists(self, route: Route) -> Bool {
+  route.to is some(to) and not @lists[route.from].is_empty() and not @lists[to].is_empty()
+}
+
+fn Model.term_losses(self, route: Route, to: Int) -> List<Text> {
+  if @fields[route.from].kind is not :term or @fields[to].kind is not :term { return [] }
+  if not @has_lists(route) { return ["terms_unchecked"] }
+  words = @lists[route.from]
+  homes = words.map(word => copy (route.pairs.get(word) else word))
+  var lost = "terms_lost", merged = "terms_merged", renamed = "terms_renamed"
+  for at, home in homes {
+    if not @lists[to].has(home) {
+      lost.add(" {words[at]}>")
+    } else if homes.count(it => it == home) > 1 {
+      merged.add(" {words[at]}>{home}")
+    } else if home != words[at] {
+      renamed.add(" {words[at]}>{home}")
+    }
+  }
+
+  [lost, merged, renamed].filter(it => it.has(' '))
+}
+
 fn Model.losses(self, route: Route) -> List<Text> {
   to = route.to else return ["dropped"]
   (source, target) = (@fields[route.from], @fields[to])
   others = @routes.filter(it => it.to == to and it.id != route.id).map(it => copy @fields[it.from])
-  var losses = List<Text>()
-  if source.kind is :text and target.kind is :date { losses.push("converted") }
-  has_several = source.is_repeating or (others.size > 0 and target.kind is :date)
+  var losses = @term_losses(route, to)
+  if source.kind != target.kind and target.kind is not :text { losses.push("converted") }
+  has_several = source.is_repeating or (others.size > 0 and target.kind is not :text)
   if has_several and not target.is_repeating { losses.push("squeezed") }
 
   var needed = room_in(source)
@@ -74,7 +100,8 @@ fn Model.losses(self, route: Route) -> List<Text> {
     needed = if is_endless { none } else { sharers.sum(it => (room_in(it) else 0) + 2) - 2 }
   }
 
-  if (is_shared or target.kind is :text) and room_in(target) is some(room) {
+  if (is_shared or (target.kind is not :date and not @has_lists(route)))
+      and room_in(target) is some(room) {
     if (needed else room + 1) > room { losses.push("shortened {needed else 0} {is_shared}") }
   }
 
@@ -111,7 +138,13 @@ fn Model.supply(self, to: Int) -> Supply {
   }
 
   if sources.is_empty() { return :unfilled }
-  is_sure = sources.any(it => it.is_required and (target.kind is :text or it.kind is :date))
+  is_sure = @routes.any(route => {
+    route.to == to
+      and @fields[route.from].is_required
+      and not @losses(route)
+        .any(it => it.cut(' ').0 is "converted" | "terms_unchecked" | "terms_lost")
+  })
+
   if is_sure { :fed } else { :patchy }
 }
 
@@ -134,6 +167,19 @@ fn Model.cancel(edit self, was_edited: fn(Route) -> Bool) {
   }
 }
 
+fn Model.note_edit(edit self, field: Int) {
+  @deeds.push(:edited)
+  for edit route in @routes {
+    to = route.to else continue
+    count = route.pairs.size
+    (words, homes) = (copy @lists[route.from], copy @lists[to])
+    route.pairs.retain((word, home) => words.has(word) and (home == "" or homes.has(home)))
+    if route.pairs.size < count { @deeds.push(:revised) }
+  }
+
+  @cancel(route => route.from == field or route.to == field)
+}
+
 // ## Steps, which are taken on the server and in the model
 
 type Run { dev: TestClient, cora: TestClient, ids: List<Text>, model: Model, last_entry: Text = "" }
@@ -145,17 +191,52 @@ fn Run.change_field(edit self, field: Int, choice: Int) {
     1 => changed.is_required = not changed.is_required
     2 | 3 => changed.is_repeating = not changed.is_repeating
     4 | 5 => (changed.kind, changed.length) = (Kind.date, none)
-    else => (changed.kind, changed.length) = (Kind.text, lengths[choice - 6])
+    6..=8 => (changed.kind, changed.length) = (Kind.text, lengths[choice - 6])
+    else => (changed.kind, changed.length) = (Kind.term, lengths[choice % 3])
   }
 
   edit_field(@dev, side_of(field), @ids[field], definition => { definition = copy changed })
   if changed == @model.fields[field] { return }
   @model.fields[field] = changed
-  @model.deeds.push(:edited)
-  @model.cancel(route => route.from == field or route.to == field)
+  if changed.kind is not :term { @model.lists[field].clear() }
+  @model.note_edit(field)
 }
 
-// Removes a field, and lists it again just as it was.
+const vocabulary: List<Text> = ["ash", "elm", "oak"]
+
+// Adds the word to the field's list, or takes it off.
+fn Run.toggle_term(edit self, field: Int, word: Str) {
+  words = vocabulary.filter(it => @model.lists[field].has(it) != (it == word))
+  if @model.fields[field].kind is not :term {
+    expect set_list(@dev, side_of(field), @ids[field], word) fails e and e.kind is :invalid
+    return
+  }
+
+  set_list(@dev, side_of(field), @ids[field], words.join("\n"))
+  @model.lists[field] = words
+  @model.note_edit(field)
+}
+
+fn Run.pair(edit self, at: Int, word: Str, home: Str) {
+  route = copy @model.routes[at]
+  pasting = Server.crosswalks.paste(Seen.of(@look_at(at)), "{word}\t{home}")
+  is_known = @model.has_lists(route)
+    and @model.lists[route.from].has(word)
+    and (home == "" or @model.lists[route.to else never].has(home))
+  if not is_known {
+    expect @dev.send(pasting) fails e and e.kind is :invalid
+    return
+  }
+
+  @dev.send(pasting)
+  if (route.pairs.get(word) else word) == home { return }
+  @model.routes[at].pairs[word] = home
+  @model.routes[at].pairs.retain((from, to) => from != to)
+  @model.deeds.push(:revised)
+  @model.cancel(it => it.id == route.id)
+}
+
+// Removes a field, and lists it again just as it was, but with no list.
 fn Run.relist(edit self, field: Int) {
   removal = if field < old_count {
     @dev.send(Server.worksheet.old_detail(@ids[field])).removal
@@ -170,6 +251,7 @@ fn Run.relist(edit self, field: Int) {
   }
 
   @dev.send(Server.catalog.remove(Seen.of(removal)))
+  @model.lists[field].clear()
   @model.complaints.retain(it => it.from != field)
   @ids[field] = @dev.send(Server.catalog.add(side_of(field), @model.fields[field]))
   count = @model.routes.size
@@ -218,6 +300,7 @@ fn Run.revise(edit self, at: Int, to: Int?) {
   }
 
   _ = @dev.send(revising)
+  if @model.routes[at].to != to { @model.routes[at].pairs = Map() }
   @model.routes[at].to = to
   @model.deeds.push(:revised)
   @model.cancel(route => route.id == mapping.id)
@@ -294,6 +377,10 @@ fn in_models_words(loss: Loss) -> Text {
   match loss {
     :shortened(short) => "shortened {short.needed else 0} {short.is_shared}"
     :mixed(names) => "mixed {names.join(" ")}"
+    :terms_lost(tally) | :terms_merged(tally) | :terms_renamed(tally) => {
+      moves = tally.first.map(it => "{it.from}>{it.to else ""}")
+      "{loss.category().name} {moves.join(" ")}"
+    }
     else => Text(loss.category().name)
   }
 }
@@ -368,7 +455,7 @@ fn Run.check_page(self) {
 
 test "after any run of edits and decisions, just the right fields are settled"
     with scenarios, test_tabs {
-  set_time_limit(3m)
+  set_time_limit(6m)
   play(() => {
     dev = developer()
     fields = List.filled_by(field_count, i => Definition {
@@ -381,19 +468,33 @@ test "after any run of edits and decisions, just the right fields are settled"
     model = Model { fields, deeds: List.filled(field_count, Deed.listed) }
     var run = Run { dev, cora: curator(), ids, model }, dice = random.new(each(1, 2, 3))
     var statuses = Set<Status>(), deeds = Set<Deed>(), losses = Set<Text>()
-    for step in 1..=300 {
+
+    // Terms only come up after the first 300 steps, and then most fields become term fields.
+    for step in 1..=750 {
+      has_terms = step > 300
       count = run.model.routes.size
       at = dice.below(max(count, 1))
       home: Int? = if dice.below(5) == 0 { none } else { old_count + dice.below(2) }
-      match if count == 0 { 0 } else { dice.below(24) } {
+      match if count == 0 {
+        0
+      } else {
+        dice.below(if has_terms { 56 } else { 24 })
+      } {
         0..=2 => run.connect(dice.below(old_count), home)
-        3..=6 => run.change_field(dice.below(field_count), dice.below(9))
+        3..=6 =>
+          run.change_field(dice.below(field_count), dice.below(if has_terms { 60 } else { 9 }))
         7 => run.relist(dice.below(field_count))
         8 => run.disconnect(at)
         9 => run.revise(at, home)
         10 => run.revise(at, run.model.routes[at].to)
         11 | 12 => run.hand_over(at, true)
         13 => run.withdraw_one(at)
+        24..=35 => {
+          field = dice.below(field_count)
+          missing = vocabulary.first_where(it => not run.model.lists[field].has(it))
+          run.toggle_term(field, copy (missing else vocabulary[dice.below(3)]))
+        }
+        36..=47 => run.pair(at, vocabulary[dice.below(3)], vocabulary.get(dice.below(4)) else "")
         else => run.accept_one(at)
       }
 
@@ -408,8 +509,8 @@ test "after any run of edits and decisions, just the right fields are settled"
       if step % 50 == 0 { run.check_page() }
     }
 
-    // The run has reached every status, every loss of text and dates, and every deed but an import.
-    expect statuses.size == Status.all.size and losses.size == 5
+    // The run has reached every status, every loss, and every deed but an import.
+    expect statuses.size == Status.all.size and losses.size == Category.all.size
     expect deeds.size == Deed.all.size - 1
   })
 }
