@@ -2,11 +2,7 @@
 
 ## Open questions
 
-The brief is silent on these. Each says what the app does today.
-
-- **Is respelling a term an edit,** as from “INUIT” to “Inuit”? It is, since the migration writes that spelling, so it cancels acceptances. The term keeps its pairs.
-- **Can a list be emptied if the field's default is off the list and too long?** It's refused until the default is changed, since that would then count, and one that counts has to fit.
-- **Should the crosswalks' download give a term such as “=1” exactly?** Like the worksheet's, it puts a ' before a cell that a spreadsheet would run as a formula. A migration that reads the file has to take that off.
+None.
 
 ## Rules that must always hold
 
@@ -33,6 +29,8 @@ The brief is silent on these. Each says what the app does today.
 13. Every rule of an acceptance holds for an approval too.
 14. If a field that moves between lists is settled, each of its terms arrives as itself and unmerged, or a curator has accepted exactly what happens to it, or that the terms are unchecked.
 15. No pair ever names a term that isn't on its list.
+16. Accepting all of a new field's losses saves all of its acceptances or none.
+17. That never decides anything about a mapping that's sent back, or that goes to another field.
 
 ## Other rules
 
@@ -41,7 +39,7 @@ The brief is silent on these. Each says what the app does today.
 - Old fields that feed the same new one are flagged as mixed, even if it holds several values. If it holds one, they have to fit end to end, with two characters between each two, or each is flagged as shortened too. So two dates never fit in one, and no length is enough if one of the fields holds several values. If that one slot isn't text or bilingual text, each is also flagged as squeezed, since two numbers or terms can't be made one.
 - Several values that are squeezed into one slot aren't also "shortened" if each fits by itself, unless another field shares the slot. The squeeze's own words say that they may be cut off.
 - A curator can't accept a drop that nobody proposed. An old field with no mapping has no home and is never settled. A developer proposes to leave it behind, with a reason, and a curator then decides.
-- Each loss is accepted by itself, and any curator can withdraw an acceptance. An old field with several homes isn't settled until the losses of all of them are accepted.
+- Each loss has its own acceptance, and any curator can withdraw one. An old field with several homes isn't settled until the losses of all of them are accepted.
 - It's the role at the time of a decision that counts. A developer who is made a curator can decide on a mapping that they proposed, and an acceptance outlasts its curator's role and account.
 - Any edit of a field or a mapping cancels its acceptances, even an edit of a note. Saving it unchanged doesn't.
 - A change to another old field or mapping cancels an acceptance only if it changes that loss, as when a third field joins a mix.
@@ -65,16 +63,26 @@ The brief is silent on these. Each says what the app does today.
 - The sample can only be loaded into an empty worksheet. Removing it removes its fields even if they've been edited or are disputed.
 - The app's own words are in English. Names, notes and examples can be in any language.
 
+### Accepting a new field's losses in one go
+
+- A loss is open if it's flagged on a mapping into the new field, isn't accepted, and its mapping isn't sent back. While two or more are, the field's screen offers a curator “Accept all 60 losses”.
+- Its dialog counts the open losses of each kind and the mappings that have any, names those mappings' disputed old fields, and takes one optional reason.
+- Confirming gives each open loss an ordinary acceptance, with its own entry in the history, and says how many. It approves nothing, and leaves earlier acceptances as they were.
+- The curator is asked to look again if the open losses have changed meanwhile, or the new field, any mapping into it, or such a mapping's old field or dispute. That includes a mapping with no open loss, since its field is part of the others' losses.
+- A dialog that's already open stays so if fewer than two losses are left. It can accept a last one, and is refused if there's none.
+
 ### Terms
 
 - A term field can have a list of up to 20,000 terms of 120 characters, pasted a term to a line. An empty list is no list. Outer spaces and blank lines are ignored. Terms match as names do, and a repeated one keeps its first spelling and counts once.
 - Every term has to fit its field's length, and each value in an old field's example has to be on its list. Any save that breaks this is refused, naming the term.
+- Emptying a list is refused if the field's default is off the list and too long, since that would then count.
 - A field that changes type loses its list, and the form warns of that.
 - Between two lists, each old term goes to the new term that matches it, unless it's paired with another or left behind. Pairing a term with its own match just undoes that. One that's left behind stays so if a match is listed later.
 - Pairs are pasted as two columns with a tab between them and no heading. A blank or missing new term means left behind, and terms that aren't named stay as they were. A paste with an unknown term, an old term twice or a third column is refused whole, naming the line. Blank lines count in that number.
 - A pair is forgotten for good when either term leaves its list, or the mapping moves to another field. The history says so.
-- Changing a list is an edit of its field, and changing pairs is an edit of the mapping. Saving the same terms or pairs in another order is no edit, and the list keeps the order that it had.
+- Changing a list is an edit of its field, and changing pairs is an edit of the mapping. Saving the same terms or pairs in another order is no edit, and the list keeps the order that it had. Respelling a term, as from “INUIT” to “Inuit”, is an edit, and the term keeps its pairs.
 - A mapping between two term fields is "Terms unchecked" if either has no list, even one that an earlier release saved. Otherwise each old term is lost if it goes nowhere, merged if another of that mapping's goes to the same new term, renamed if it goes alone to one that doesn't match it, and else kept.
 - "Terms lost", "Terms merged" and "Terms renamed" are each one loss, which counts old terms. Its words give that count and the first ten in the list's order, and the crosswalk has them all.
 - Between two lists nothing is shortened, unless fields share one slot. That goes by their lengths, and not by their terms.
 - A search of a list or a crosswalk ignores accents as well as case.
+- The crosswalks' download puts a ' before what a spreadsheet could run as a formula. README.md says exactly where.
