@@ -105,6 +105,7 @@ const all_but_proposing = """
 const all_but_deciding = """
   {all_but_reading} /_calls/reviews/accept /_calls/reviews/withdraw /_calls/reviews/send_back
   /_calls/reviews/reconsider /_calls/reviews/approve /_calls/reviews/withdraw_approval
+  /_calls/batches/accept
   """
 
 // This is called for each of two teams, on one server.

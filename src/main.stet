@@ -12,15 +12,16 @@ import server/earlier_pages
 import server/http
 import server/rules
 import server/saved_state
+import ./batches
 import ./people
 import ./recovery
 import ./reviews
 import ./routes
 import ./state { database }
 
-// Only these two are proved to take what the curator was shown, so nothing else makes an acceptance
-// or an approval.
-claim never uses state.Acceptance.new except [reviews.accept, reviews.approve]
+// Only these three are proved to take what the curator was shown, so nothing else makes an
+// acceptance or an approval.
+claim never uses state.Acceptance.new except [reviews.accept, reviews.approve, batches.accept]
 
 fn main() {
   system.private_file_modes()  // so that this machine's other users can't read what it saves

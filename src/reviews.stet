@@ -48,6 +48,11 @@ export mutation accept(edit db: State, edit tx: Tx, seen: Seen<Mapping>, loss: L
     fail calls.invalid("That loss has already been accepted.")
   }
 
+  save_acceptance(edit db, edit tx, id, loss, words)
+}
+
+// The caller has checked that the loss is open, and that the curator was shown it.
+pub fn save_acceptance(edit db: State, edit tx: Tx, id: Str, loss: Loss, words: Note) {
   basis = db.basis(id) else panic("the mapping has just been shown")
   db.acceptances.put((id, loss.category().name), Acceptance(loss, basis, Remark(tx, words)))
   history.record_mapping(edit db, edit tx, :accepted, id, loss_words.in_full(loss), words)

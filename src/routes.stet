@@ -4,6 +4,7 @@ import server/http
 import server/verbs { Verbs }
 import ./account
 import ./account_mail
+import ./batches
 import ./catalog
 import ./crosswalk_download
 import ./crosswalks
@@ -27,16 +28,17 @@ pub fn config() -> http.Config {
 }
 
 // The longest list takes 9.6 MB, at four bytes a character, and an edit sends two versions of it.
-// A paste of pairs is as long as two lists.
-const long_pastes = http.Options { max_body: 32 << 20 }
+// A paste of pairs is as long as two lists. A batch has the words of each dispute in it.
+const long_bodies = http.Options { max_body: 32 << 20 }
 
 // A file's add_routes serves its queries and mutations.
 pub fn add(edit router: backend.Router) {
   account.add_routes(edit router)
+  router.with(long_bodies, group => batches.add_routes(edit group))
   catalog.add_routes(edit router)
-  router.with(long_pastes, group => crosswalks.add_routes(edit group))
+  router.with(long_bodies, group => crosswalks.add_routes(edit group))
   history.add_routes(edit router)
-  router.with(long_pastes, group => lists.add_routes(edit group))
+  router.with(long_bodies, group => lists.add_routes(edit group))
   mappings.add_routes(edit router)
   people.add_routes(edit router)
   queue.add_routes(edit router)

@@ -5,6 +5,7 @@ import ../share/loss { Loss }
 import ../share/status { Status }
 import ../share/supply { Supply }
 import ./access
+import ./batches { Batch }
 import ./shown
 import ./shown { Dispute, Field, Mapping, Removal }
 import ./standing
@@ -147,7 +148,13 @@ export query old_detail(_user: User, db: State, id: Text) -> OldDetail {
   }
 }
 
-pub data NewDetail { field: Field, supply: Supply, mappings: List<Mapping>, removal: Removal }
+pub data NewDetail {
+  field: Field,
+  supply: Supply,
+  mappings: List<Mapping>,
+  batch: Batch,
+  removal: Removal,
+}
 
 export query new_detail(_user: User, db: State, id: Text) -> NewDetail {
   claim fails == (db.fields.row(id)?.side != Side.new)
@@ -158,10 +165,14 @@ export query new_detail(_user: User, db: State, id: Text) -> NewDetail {
   }
 
   _ = access.field(db, :new, id)
+  field = shown.field(db, id)
+  mappings = db.mappings_into(id).map(mapping_id => shown.mapping(db, mapping_id))
+  batch = Batch { target: field, feeders: mappings.map(batches.feeder) }
   NewDetail {
-    field: shown.field(db, id),
+    field,
     supply: standing.field_supply(db, id),
-    mappings: db.mappings_into(id).map(mapping_id => shown.mapping(db, mapping_id)),
+    mappings,
+    batch,
     removal: shown.removal(db, id),
   }
 }
