@@ -70,6 +70,7 @@ None.
 - Confirming gives each open loss an ordinary acceptance, with its own entry in the history, and says how many. It approves nothing, and leaves earlier acceptances as they were.
 - The curator is asked to look again if the open losses have changed meanwhile, or the new field, any mapping into it, or such a mapping's old field or dispute. That includes a mapping with no open loss, since its field is part of the others' losses.
 - A dialog that's already open stays so if fewer than two losses are left. It can accept a last one, and is refused if there's none.
+- If the acceptances are more than the store can save in one change, which is 64 MB, none is saved, and the curator is told to accept some by themselves first.
 
 ### Terms
 

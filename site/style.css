@@ -38,6 +38,7 @@ dialog.roomy { width: 36rem; overflow-wrap: anywhere }
 textarea.sheet { min-height: 9rem; max-height: 16rem; font-family: var(--font-mono, monospace); font-size: .85rem; white-space: pre }
 .picker :is(label > *, input) { width: 100% }
 .people .list > li { align-items: center; gap: .5rem }
+.batch > * { margin: 0 }
 .short-form { max-width: 26rem }
 .pair { display: grid; grid-template-columns: repeat(auto-fit, minmax(12rem, 1fr)); gap: .75rem 1rem; align-items: start }
 
@@ -63,6 +64,8 @@ h1 { overflow-wrap: anywhere }
 .facts > div { display: block; max-width: 36rem }
 .facts dt { color: var(--muted-foreground); font-size: .8rem }
 .facts dd { margin: 0 }
+.section-heading { justify-content: space-between }
+.section-heading > h2 { margin: 0 }
 
 /* A mapping */
 .mapping { display: grid; gap: .9rem; border-inline-start: 4px solid var(--mark) }

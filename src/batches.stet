@@ -6,7 +6,7 @@ import ../share/loss { Loss }
 import ./access
 import ./reviews
 import ./shown
-import ./shown { Dispute, Field, Mapping }
+import ./shown { Dispute, Field }
 import ./standing
 import ./state { State }
 
@@ -24,16 +24,23 @@ pub data Feeder {
   open: List<Loss>,
 }
 
-pub fn feeder(mapping: Mapping) -> Feeder {
-  open = mapping.findings.filter(it => it.acceptance is none and mapping.status is not :sent_back)
+// `flagged` is all of the mapping's losses, which a screen has already worked out.
+pub fn feeder(db: State, id: Str, flagged: [Loss]) -> Feeder {
+  mapping = db.mapping(id)
+  source = db.field(mapping.old_id)
   Feeder {
-    id: mapping.id,
+    id,
     revision: mapping.revision,
-    name: mapping.source.definition.name,
-    source_revision: mapping.source.revision,
-    dispute: mapping.dispute,
-    open: open.map(finding => in_brief(finding.loss)),
+    name: source.definition.name,
+    source_revision: source.revision,
+    dispute: shown.dispute(db, mapping.old_id),
+    open: open_among(db, id, flagged).map(in_brief),
   }
+}
+
+fn open_among(db: State, mapping_id: Str, flagged: [Loss]) -> List<Loss> {
+  if standing.is_sent_back(db, mapping_id) { return [] }
+  flagged.filter(loss => standing.acceptance_of(db, mapping_id, loss) is none)
 }
 
 // A mix names all the other feeders. The batch has each name once, and so doesn't grow with the
@@ -43,7 +50,7 @@ fn in_brief(loss: Loss) -> Loss {
 }
 
 fn batch_of(db: State, new_id: Str) -> Batch {
-  feeders = db.mappings_into(new_id).map(id => feeder(shown.mapping(db, id)))
+  feeders = db.mappings_into(new_id).map(id => feeder(db, id, standing.losses_of(db, id)))
   Batch { target: shown.field(db, new_id), feeders }
 }
 
@@ -54,18 +61,17 @@ export mutation accept(edit db: State, edit tx: Tx, seen: Seen<Batch>, words: No
   _ = access.field(db, :new, new_id)
   seen.check_unchanged(batch_of(db, new_id))
 
-  open =
-    db.mappings_into(new_id).flat_map(id => open_losses(db, id).map(loss => (copy id, copy loss)))
-  if open.is_empty() {
+  var count = 0
+  for id in db.mappings_into(new_id) {
+    for loss in open_among(db, id, standing.losses_of(db, id)) {
+      reviews.save_acceptance(edit db, edit tx, id, loss, words)
+      count += 1
+    }
+  }
+
+  if count == 0 {
     fail calls.invalid("None of this field's losses is open any more.")
   }
 
-  for (id, loss) in open { reviews.save_acceptance(edit db, edit tx, id, loss, words) }
-  open.size
-}
-
-fn open_losses(db: State, mapping_id: Str) -> List<Loss> {
-  if standing.is_sent_back(db, mapping_id) { return [] }
-  standing.losses_of(db, mapping_id)
-    .filter(it => standing.acceptance_of(db, mapping_id, it) is none)
+  count
 }

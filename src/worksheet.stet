@@ -167,7 +167,8 @@ export query new_detail(_user: User, db: State, id: Text) -> NewDetail {
   _ = access.field(db, :new, id)
   field = shown.field(db, id)
   mappings = db.mappings_into(id).map(mapping_id => shown.mapping(db, mapping_id))
-  batch = Batch { target: field, feeders: mappings.map(batches.feeder) }
+  feeders = mappings.map(it => batches.feeder(db, it.id, it.findings.map(finding => copy finding.loss)))
+  batch = Batch { target: field, feeders }
   NewDetail {
     field,
     supply: standing.field_supply(db, id),

@@ -2,7 +2,8 @@
 """Runs the built server on a catalog that's larger than a museum's is likely to be.
 
 It has 1,000 old fields, of which 150 go into one new field for notes. Then it gets lists of
-20,000 terms, first of about 20 characters, and then of the most bytes that a term can take.
+20,000 terms, first of about 20 characters, and then of the most bytes that a term can take. Last, a
+curator accepts the 200 losses of 100 fields in one go.
 """
 import contextlib
 import http.cookiejar
@@ -147,6 +148,24 @@ def check_crosswalks(person, ids):
         assert reply.read().count(b"\n") == 1 + 20000 * len(ids)
 
 
+def accept_in_one_go(admin, curator):
+    """The names are at their longest, and their letters and the examples' take four bytes each."""
+    id = admin.call("catalog/add", side="new", definition={"name": "Notes", "length": 4000})
+    for n in range(100):
+        definition = {"name": f"{n:02}" + "𐐀" * 118, "length": 500, "example": "𐐀" * 300}
+        old_id = admin.call("catalog/add", side="old", definition=definition)
+        admin.call("mappings/propose", old_id=old_id, proposal={"new_id": id})
+
+    batch = curator.timed("worksheet/new_detail", id=id)["batch"]
+    assert curator.timed("batches/accept", seen=batch, words="𐐀" * 2000) == 200
+    return id
+
+
+def check_accepted(person, id):
+    mappings = person.timed("worksheet/new_detail", id=id)["mappings"]
+    assert [mapping["status"] for mapping in mappings] == ["accepted"] * 100
+
+
 @contextlib.contextmanager
 def serving(folder):
     settings = {
@@ -173,9 +192,11 @@ def main():
             dispute(admin, curator)
             ids = [cross(admin, curator, "Usual", " objet façonné"), cross(admin, curator, "Longest", "𐐀" * 115)]
             check_crosswalks(curator, ids)
+            notes = accept_in_one_go(admin, curator)
 
         with serving(folder) as admin:
             check_crosswalks(admin, ids)
+            check_accepted(admin, notes)
 
 
 main()

@@ -195,15 +195,15 @@ view Signed(verb: Str, remark: Remark) {
   </p>
 }
 
-data Typed { words: Note }
+pub data Typed { words: Note }
 
 // Asks for a few words to go with a decision, and closes once that's saved. It then says `done`,
-// since the mapping may have moved to another tray.
-view RemarkDialog(
+// if that's given, since the mapping may have moved to another tray.
+pub view RemarkDialog(
   heading: Str,
   label: Str,
   button: Str,
-  done: Str,
+  done: Str = "",
   children: view(),
   on.send: Typed,
   on.close,
@@ -213,7 +213,7 @@ view RemarkDialog(
     <form
       on.submit={
         await on.send(form)
-        toasts.show(done, kind: :success)
+        if not done.is_empty() { toasts.show(done, kind: :success) }
         await on.close()
       }
     >

@@ -4,6 +4,7 @@ import ../../src/account { Me }
 import ../../src/history
 import ../../src/shown { Mapping, Removal }
 import ../../src/worksheet
+import ./batch_button { BatchButton }
 import ./decisions { FieldExchange }
 import ./field_forms { FieldButtons }
 import ./history_screen
@@ -44,7 +45,10 @@ view NewFieldScreen(id: Text) at "/new/{id}" in Shell {
     <SupplyBadge supply={@detail.supply}/>
   </FieldHeading>
   <section class="stack">
-    <h2>"What feeds it"</h2>
+    <div class="row section-heading">
+      <h2>"What feeds it"</h2>
+      if @me.may_decide { <BatchButton batch={@detail.batch}/> }
+    </div>
     match @detail.supply {
       :unfilled => <p class="alert danger">
         "This field is required, but nothing fills it. It needs an old field or a default value."
