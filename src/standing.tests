@@ -7,6 +7,7 @@ import test_tabs { css }
 import server/scenarios { TestClient }
 import ../share/deed { Deed }
 import ../share/definition { FieldName, Kind, Length, Note, Side }
+import ./batches
 import ./catalog
 import ./crosswalks
 import ./helpers { curator, developer, edit_field, set_list }
@@ -110,6 +111,11 @@ fn Model.losses(self, route: Route) -> List<Text> {
   }
 
   losses
+}
+
+fn Model.open_losses(self, route: Route, to: Int) -> List<Text> {
+  @losses(route)
+    .filter(it => route.to == to and not route.is_sent_back and not route.accepted.has(it))
 }
 
 fn Model.route_status(self, route: Route) -> Status {
@@ -343,6 +349,23 @@ fn Run.accept_one(edit self, at: Int) {
   @model.deeds.push(:accepted)
 }
 
+// Accepts every open loss of a new field, and returns how many there were.
+fn Run.accept_open(edit self, to: Int) -> Int {
+  batch = @cora.send(Server.worksheet.new_detail(@ids[to])).batch
+  accepting = Server.batches.accept(Seen.of(batch), "")
+  open = @model.routes.map(route => @model.open_losses(route, to))
+  count = open.sum(losses => losses.size)
+  if count == 0 {
+    expect @cora.send(accepting) fails e and e.kind is :invalid
+    return 0
+  }
+
+  expect @cora.send(accepting) == count
+  for at, losses in open { @model.routes[at].accepted.extend(losses) }
+  @model.deeds.append(List.filled(count, Deed.accepted))
+  count
+}
+
 fn Run.approve(edit self, at: Int) {
   approving = Server.reviews.approve(Seen.of(@look_at(at)), "")
   if @model.route_status(@model.routes[at]) is not :awaiting {
@@ -450,6 +473,13 @@ fn Run.check_page(self) {
     expect tab.count(css(".approval")) == routes.count(route => @model.losses(route).is_empty())
   }
 
+  for to in old_count..field_count {
+    tab.visit("/new/{@ids[to]}")
+    open = @model.routes.sum(route => @model.open_losses(route, to).size)
+    offers: List<Text> = if open >= 2 { ["Accept all {open} losses"] } else { [] }
+    expect tab.texts(css(".section-heading > button")) == offers
+  }
+
   tab.close()
 }
 
@@ -467,7 +497,7 @@ test "after any run of edits and decisions, just the right fields are settled"
     ids = List.filled_by(field_count, i => dev.send(Server.catalog.add(side_of(i), fields[i])))
     model = Model { fields, deeds: List.filled(field_count, Deed.listed) }
     var run = Run { dev, cora: curator(), ids, model }, dice = random.new(each(1, 2, 3))
-    var statuses = Set<Status>(), deeds = Set<Deed>(), losses = Set<Text>()
+    var statuses = Set<Status>(), deeds = Set<Deed>(), losses = Set<Text>(), largest_batch = 0
 
     // Terms only come up after the first 300 steps, and then most fields become term fields.
     for step in 1..=750 {
@@ -507,10 +537,15 @@ test "after any run of edits and decisions, just the right fields are settled"
       run.check_mappings()
       run.check_history()
       if step % 50 == 0 { run.check_page() }
+      if step % 15 == 0 {
+        largest_batch = max(largest_batch, run.accept_open(old_count + step % 2))
+        run.check_mappings()
+        run.check_history()
+      }
     }
 
     // The run has reached every status, every loss, and every deed but an import.
     expect statuses.size == Status.all.size and losses.size == Category.all.size
-    expect deeds.size == Deed.all.size - 1
+    expect deeds.size == Deed.all.size - 1 and largest_batch >= 4
   })
 }
