@@ -1,14 +1,20 @@
-import calls { Seen }
+import calls { Edit, Seen }
 import server/access_test { Customer }
 import server/scenarios { Reply, TestClient, anonymous, checkpoint }
 import server/two_worlds
 import ./account { mailed_code, signed_in }
-import ./helpers { add_text, edit_field, map_to, mapping_of, send_back }
+import ./batches
+import ./crosswalks
+import ./helpers {
+  add_terms, add_text, edit_field, map_to, mapping_of, paste_pairs, send_back, set_list,
+}
+import ./lists { Pasted }
 import ./main { play }
 import ./people { invited }
 import ./reset
 import ./reviews
 import ./sample
+import ./worksheet
 
 // Everyone works on one worksheet, so this tests the roles. It finds each export by itself.
 test "each role can use only its own routes" with scenarios {
@@ -34,12 +40,16 @@ test "only an admin can tell what someone's email address is" with scenarios {
   })
 }
 
-// Ann joins with this address, and leaves her mark wherever a developer or a curator can.
-fn work_as_ann(admin: TestClient, mailbox: Str, old_id: Str, new_id: Str) -> Reply {
+fn join_as_ann(admin: TestClient, mailbox: Str) -> TestClient {
   since = checkpoint()
   admin.send(Server.people.invite("Ann", "{mailbox}@example.com", :developer))
   anonymous().send(Server.reset.set_password(mailed_code(mailbox, since), "a-password"))
-  ann = signed_in(mailbox)
+  signed_in(mailbox)
+}
+
+// Ann joins with this address, and leaves her mark wherever a developer or a curator can.
+fn work_as_ann(admin: TestClient, mailbox: Str, old_id: Str, new_id: Str) -> Reply {
+  ann = join_as_ann(admin, mailbox)
   _ = map_to(ann, old_id, new_id)
   edit_field(ann, :new, new_id, field => { field.length = 90 })
 
@@ -72,6 +82,8 @@ test "what someone proposes and decides doesn't give away their address" with sc
     _ = cy.post_call(Server.account.sign_in("ann@example.com", "a-wrong-password"))
 
     // The test can't make up calls of these that work.
+    batch = cy.send(Server.worksheet.new_detail(new_id)).batch
+    expect cy.send(Server.batches.accept(Seen.of(batch), "")) == 1
     shelf = add_text(admin, :old, "Shelf", 10)
     _ = map_to(admin, shelf, add_text(admin, :new, "Bay", 10))
     send_back(cy, shelf)
@@ -81,6 +93,52 @@ test "what someone proposes and decides doesn't give away their address" with sc
     cy.send(Server.reviews.approve(Seen.of(mapping_of(cy, shelf)), ""))
     cy.send(Server.reviews.withdraw_approval(Seen.of(mapping_of(cy, shelf))))
     _ = cy.post_call(Server.sample.load())
+  })
+}
+
+// Saves a list, pastes a pair and chooses one, each of which changes something.
+fn pair_terms(dev: TestClient, old_id: Str, new_id: Str, home: Str) -> Reply {
+  set_list(dev, :new, new_id, "wool\n{home}")
+  paste_pairs(dev, old_id, "wool\t{home}")
+  reply =
+    dev.post_call(Server.crosswalks.choose(Seen.of(mapping_of(dev, old_id)), "silk", :paired(home)))
+  expect reply.status() == 200
+  reply
+}
+
+// The outsider is a developer here, since a curator would be refused before anything was read.
+test "nor does saving lists and pairs, after someone else has" with scenarios {
+  set_time_limit(5m)
+  two_worlds.run(play, except: ["POST /_calls/account/sign_in"], worlds => {
+    (admin, (bo, _)) = (signed_in("admin"), invited("bo", :developer))
+    old_id = add_terms(admin, :old, "Warp", 40, "wool\nsilk")
+    new_id = add_terms(admin, :new, "Fiber", 40, "wool")
+    _ = map_to(admin, old_id, new_id)
+    (early, earlier_list) = (Seen.of(mapping_of(bo, old_id)), Pasted { terms: "wool" })
+    _ = worlds.secretly_either(
+      owner: admin,
+      outsiders: [copy bo],
+      () => pair_terms(join_as_ann(admin, "ann"), old_id, new_id, "flax"),
+      () => pair_terms(join_as_ann(admin, "amy"), old_id, new_id, "flax"),
+    )
+
+    // Each is first refused because of Ann's changes, and then saved over them.
+    for reply in [
+      bo.post_call(Server.lists.save(:new, new_id, Edit.of(earlier_list, Pasted {
+        terms: "jute",
+      }))),
+      bo.post_call(Server.crosswalks.paste(early, "silk\twool")),
+      bo.post_call(Server.crosswalks.choose(early, "silk", :left_behind)),
+    ] {
+      expect reply.contains("changed_elsewhere")
+    }
+
+    _ = pair_terms(bo, old_id, new_id, "hemp")
+
+    // The test can't make up calls of these that work either.
+    send_back(invited("cy", :curator).0, old_id)
+    bo.send(Server.reviews.resubmit(Seen.of(mapping_of(bo, old_id)), "Done"))
+    _ = bo.post_call(Server.sample.load())
   })
 }
 
