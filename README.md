@@ -25,6 +25,31 @@ A new field's default only counts if it suits the field's type. Any other is sav
 | Yes or no | `yes`, `no`, `y`, `n`, `oui`, `non`, `true`, `false`, `1` or `0` |
 | Text, bilingual text or a term | Anything but a blank, `NULL`, `(NULL)` or `\N`. If the field has a list, it also has to be on that |
 
+## Apostrophes in the crosswalks' download
+
+The download adds a `'` wherever a spreadsheet could run a term as a formula. **A migration mustn't strip every leading apostrophe,** since `'Namgis` begins with its own, and is written just as it is. One is added in exactly these places, in fields' names as well as in terms:
+
+1. **Before a term that looks like a formula.** That's one that begins, after any apostrophes of its own, with:
+   - `=`, `@`, a full-width `＝`, `＠`, `＋` or `－`, or `sep=` in any case.
+   - `+` or `-`, unless from there to its end it's a number or a phone number, as defined below.
+2. **Inside a term,** after a comma, a semicolon, a tab or a carriage return, if the rest looks like a formula in that way. Here and in rule 1, any `"` that come first are skipped, and the `'` goes after them.
+3. **Before a term that begins with its own `'`,** and hasn't been given one by rule 1, if what follows its apostrophes:
+   - has a digit from 0 to 9 anywhere, unless it's just 1 to 11 digits with no leading zero, or `0`.
+   - is `true` or `false`, in any case and after any plain spaces.
+   - begins with a tab or a carriage return.
+
+| Term | Written as | Term | Written as |
+|-|-|-|-|
+| `'Namgis` | `'Namgis` | `=1` | `'=1` |
+| `'Namgis 2` | `''Namgis 2` | `'=1` | `''=1` |
+| `'12` | `'12` | `-ware` | `'-ware` |
+| `007` | `007` | `-5%` | `-5%` |
+| `glaze, -ware` | `glaze, -ware` | `glaze,-ware` | `glaze,'-ware` |
+
+**To get a term back,** apply those rules to the cell as it was downloaded, and take off one `'` wherever they would add one. In Stet, `csv.unescape_formula` does that.
+
+A *number* is the sign and then one or more of: digits, `.`, `,`, `%`, spaces (plain, U+00A0 or U+202F), currency signs (`$¢£¤¥֏؋৳฿៛￥￦` or U+20A0 to U+20CF), and an `e` or `E` right after a digit, which may have a sign of its own. No plain space may follow the first sign, and no space or currency sign but `$` may follow a comma. A *phone number* is `+` and then only digits, plain spaces, `(`, `)`, `.` and `-`. It ends in a digit, and somewhere has a digit, one space, and then a digit or `(`.
+
 ## What's proved, and what's only tested
 
 `stet prove` shows what follows for every input. It takes the store's word for how tables behave, and says nothing of a call that panics.
