@@ -1,14 +1,16 @@
 // Accepting all the open losses of a new field in one go.
 import calls { Seen }
 import server/backend { Tx }
-import ../share/definition { Note }
+import ../share/definition { Note, Side }
 import ../share/loss { Loss }
 import ./access
 import ./reviews
+import ./roles { Role }
 import ./shown
 import ./shown { Dispute, Field }
 import ./standing
-import ./state { State }
+import ./state { Remark, State }
+import ./terms
 
 // What a curator decides on. It stands for the new field's screen, which is too large to send back.
 // It has every mapping into the field, since one with no open loss is still part of the others'.
@@ -24,8 +26,29 @@ pub data Feeder {
   open: List<Loss>,
 }
 
+// It has the field and each mapping into it at their current revisions, with just the open losses.
+pub spec fn Batch.shows(self, db: State, new_id: Str) -> Bool {
+  ids = terms.mappings_into(db, new_id)
+  @target.shows(db, new_id)
+    and @feeders.size == ids.size
+    and every i in 0..ids.size { @feeders[i].shows(db, ids[i]) }
+}
+
+spec fn Feeder.shows(self, db: State, id: Str) -> Bool {
+  db.mappings.row(id) is some(saved)
+    and @id == id
+    and @revision == saved.revision
+    and @name == terms.definition_of(db, saved.old_id).name
+    and @source_revision == db.fields.row(saved.old_id)?.revision
+    and (@dispute is not none) == terms.is_disputed(db, saved.old_id)
+    and @open == terms.open_losses(db, id).map(in_brief)
+}
+
 // `flagged` is all of the mapping's losses, which a screen has already worked out.
 pub fn feeder(db: State, id: Str, flagged: [Loss]) -> Feeder {
+  proved require flagged == terms.flagged(db, id)
+  claim result.shows(db, id)
+
   mapping = db.mapping(id)
   source = db.field(mapping.old_id)
   Feeder {
@@ -39,6 +62,9 @@ pub fn feeder(db: State, id: Str, flagged: [Loss]) -> Feeder {
 }
 
 fn open_among(db: State, mapping_id: Str, flagged: [Loss]) -> List<Loss> {
+  proved require flagged == terms.flagged(db, mapping_id)
+  claim result == terms.open_losses(db, mapping_id)
+
   if standing.is_sent_back(db, mapping_id) { return [] }
   flagged.filter(loss => standing.acceptance_of(db, mapping_id, loss) is none)
 }
@@ -50,28 +76,122 @@ fn in_brief(loss: Loss) -> Loss {
 }
 
 fn batch_of(db: State, new_id: Str) -> Batch {
+  claim result.shows(db, new_id)
+
   feeders = db.mappings_into(new_id).map(id => feeder(db, id, standing.losses_of(db, id)))
   Batch { target: shown.field(db, new_id), feeders }
 }
 
 // Returns how many losses it accepted.
 export mutation accept(edit db: State, edit tx: Tx, seen: Seen<Batch>, words: Note) -> Int {
+  spec screen = seen.value
+  spec ids = terms.mappings_into(old db, screen.target.id)
+  spec remark = Remark { author_id: (old tx).user_id, at: (old tx).now, words }
+
+  // State's rules need these two.
+  claim if succeeds { tx.role == Role.curator.rank() }
+  claim terms.only_adds_history(old db, db, tx.user_id) and terms.is_recorded(old db, db)
+
+  // The curator's screen was up to date. Each open loss is now accepted, and nothing else is.
+  claim if succeeds {
+    screen.shows(old db, screen.target.id)
+      and result == ids.sum(id => terms.open_losses(old db, id).size)
+      and (every id in ids {
+        every loss in terms.open_losses(old db, id) { terms.is_accepted(db, id, loss) }
+      })
+      and only_accepts_open_losses(old db, db, screen.target.id, remark)
+  }
+
+  // Nothing is decided about a mapping that's sent back, or that goes to another field.
+  claim identical(db.objections, (old db).objections) and every key: (Text, Text) {
+    if terms.awaits_reply(old db, key.0)
+        or (old db).mappings.row(key.0)?.new_id != screen.target.id {
+      db.acceptances.row(key) == (old db).acceptances.row(key)
+    }
+  }
+
+  // No approval is given or replaced, and an earlier acceptance keeps its name, date and reason.
+  claim every id: Text {
+    db.acceptances.row((id, "approval")) == (old db).acceptances.row((id, "approval"))
+      and every loss in terms.flagged(old db, id) {
+        key = (id, Text(loss.category().name))
+        if terms.is_accepted(old db, id, loss) {
+          db.acceptances.row(key) == (old db).acceptances.row(key)
+        }
+      }
+  } by {
+    terms.a_mapping_has_one_loss_of_a_kind(old db, id)
+  }
+
+  // A curator whose screen is up to date isn't refused, so long as a loss is open.
+  claim if (old tx).role == Role.curator.rank()
+      and (old db).fields.row(screen.target.id)?.side == Side.new
+      and screen == batch_of(old db, screen.target.id)
+      and any id in ids { terms.open_losses(old db, id).size > 0 } {
+    succeeds
+  }
+
   access.permit(tx, :decide)
   new_id = seen.value.target.id
   _ = access.field(db, :new, new_id)
   seen.check_unchanged(batch_of(db, new_id))
 
-  var count = 0
-  for id in db.mappings_into(new_id) {
-    for loss in open_among(db, id, standing.losses_of(db, id)) {
-      reviews.save_acceptance(edit db, edit tx, id, loss, words)
-      count += 1
-    }
-  }
-
-  if count == 0 {
+  open = open_into(db, new_id)
+  if open.is_empty() {
     fail calls.invalid("None of this field's losses is open any more.")
   }
 
-  count
+  save_each(edit db, edit tx, new_id, open, words)
+  open.size
+}
+
+fn save_each(edit db: State, edit tx: Tx, new_id: Str, open: [(Text, Loss)], words: Note) {
+  spec remark = Remark { author_id: (old tx).user_id, at: (old tx).now, words }
+  proved require every it in open { is_open(db, new_id, it.0, it.1) }
+  claim terms.only_adds_history(old db, db, tx.user_id) and terms.is_recorded(old db, db)
+  claim only_accepts_open_losses(old db, db, new_id, remark)
+  claim every it in open { terms.is_accepted(db, it.0, it.1) }
+
+  for at, (id, loss) in open {
+    invariant terms.only_adds_history(old db, db, tx.user_id) and terms.is_recorded(old db, db)
+    invariant only_accepts_open_losses(old db, db, new_id, remark)
+    invariant every it in open[..at] { terms.is_accepted(db, it.0, it.1) }
+
+    proof terms.a_mapping_has_one_loss_of_a_kind(old db, id)
+    reviews.save_acceptance(edit db, edit tx, id, loss, words)
+  }
+}
+
+// Each open loss of a new field, with its mapping's id.
+fn open_into(db: State, new_id: Str) -> List<(Text, Loss)> {
+  spec ids = terms.mappings_into(db, new_id)
+  claim result.size == ids.sum(id => terms.open_losses(db, id).size)
+  claim every it in result { is_open(db, new_id, it.0, it.1) }
+  claim every id in ids {
+    every loss in terms.open_losses(db, id) { result.has((id, loss)) }
+  }
+
+  db.mappings_into(new_id).flat_map(
+    id => open_among(db, id, standing.losses_of(db, id)).map(loss => (copy id, copy loss))
+  )
+}
+
+// ## What the claims mean
+
+spec fn is_open(db: State, new_id: Str, id: Str, loss: Loss) -> Bool {
+  db.mappings.row(id)?.new_id == new_id and terms.open_losses(db, id).has(loss)
+}
+
+// Each row that differs accepts a loss that was open on this field, with this name, time and
+// reason.
+spec fn only_accepts_open_losses(before: State, after: State, new_id: Str, remark: Remark) -> Bool {
+  every key: (Text, Text) {
+    after.acceptances.row(key) == before.acceptances.row(key)
+      or (after.acceptances.row(key) is some(added)
+        and added.loss is some(loss)
+        and key.1 == loss.category().name
+        and added.remark == remark
+        and terms.is_current(before, key.0, added.basis)
+        and is_open(before, new_id, key.0, loss))
+  }
 }

@@ -80,6 +80,12 @@ pub spec fn flagged(db: State, mapping_id: Str) -> List<Loss> {
   losses_of(source, target, others, summary_of(db, mapping_id))
 }
 
+pub proof fn a_mapping_has_one_loss_of_a_kind(db: State, id: Str) {
+  claim every one in flagged(db, id) {
+    every other in flagged(db, id) { one == other or one.category().name != other.category().name }
+  }
+}
+
 // These are the revisions that the mapping and its fields have now.
 pub spec fn is_current(db: State, mapping_id: Str, basis: Basis) -> Bool {
   db.mappings.row(mapping_id) is some(mapping)
@@ -97,6 +103,12 @@ pub spec fn is_accepted(db: State, mapping_id: Str, loss: Loss) -> Bool {
   db.acceptances.row((mapping_id, loss.category().name)) is some(accepted)
     and accepted.loss == loss
     and is_current(db, mapping_id, accepted.basis)
+}
+
+// Those of a mapping's losses that are open: it isn't sent back, and they aren't accepted.
+pub spec fn open_losses(db: State, mapping_id: Str) -> List<Loss> {
+  flagged(db, mapping_id)
+    .filter(loss => not awaits_reply(db, mapping_id) and not is_accepted(db, mapping_id, loss))
 }
 
 // A curator approved the mapping, it has no loss, and neither it nor its fields have changed since.

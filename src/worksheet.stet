@@ -162,12 +162,14 @@ export query new_detail(_user: User, db: State, id: Text) -> NewDetail {
     result.field.shows(db, id)
       and result.supply == terms.supply_of_field(db, id)
       and shown.shows_each(result.mappings, db, terms.mappings_into(db, id))
+      and result.batch.shows(db, id)
   }
 
   _ = access.field(db, :new, id)
   field = shown.field(db, id)
   mappings = db.mappings_into(id).map(mapping_id => shown.mapping(db, mapping_id))
-  feeders = mappings.map(it => batches.feeder(db, it.id, it.findings.map(finding => copy finding.loss)))
+  feeders =
+    mappings.map(it => batches.feeder(db, it.id, it.findings.map(finding => copy finding.loss)))
   batch = Batch { target: field, feeders }
   NewDetail {
     field,

@@ -6,14 +6,17 @@ import ../../share/loss { Category }
 import ../../src/batches { Batch }
 import ./decisions { RemarkDialog }
 
-const too_large = "That's too much to save at once, so nothing was accepted. Accept some by themselves first."
+const too_large =
+  "That's too much to save at once, so nothing was accepted. Accept some by themselves first."
 
 pub view BatchButton(batch: Batch) {
   live count = batch.feeders.sum(feeder => feeder.open.size)
   var is_asking = false
 
   // An open dialog outlasts its button, so that the curator is told what happened.
-  if @count >= 2 or @is_asking { <Offer batch={batch} count={@count} is_asking={edit @is_asking}/> }
+  if @count >= 2 or @is_asking {
+    <Offer batch={batch} count={@count} is_asking={edit @is_asking}/>
+  }
 }
 
 // The decision starts when the offer appears, so the change that brought it doesn't stop it.
