@@ -1,6 +1,6 @@
 # A Home for Every Field
 
-A migration worksheet for a museum's catalog. Developers list the fields of the old and the new system, and propose which feed which. The app flags what could be dropped, shortened, mixed with another field, squeezed into one slot or lost in a change of type, and the required new fields that nothing fills. A term field can be given its list, and a mapping between two lists has a crosswalk, where developers pair terms and the app flags those that are lost, merged or renamed. Curators read each loss, with a real record as an example, and accept it or send the mapping back. A field that they've sent back is disputed, and from then on even a mapping of it that loses nothing needs their approval.
+A migration worksheet for a museum's catalog. Developers list the fields of the old and the new system, and propose which feed which. The app flags what could be dropped, shortened, mixed with another field, squeezed into one slot or lost in a change of type, and the required new fields that nothing fills. A term field can be given its list, and a mapping between two lists has a crosswalk, where developers pair terms and the app flags those that are lost, merged or renamed. Curators read each loss, with a real record as an example, and accept it or send the mapping back. On a new field's screen they can also accept all of its open losses in one go. A field that they've sent back is disputed, and from then on even a mapping of it that loses nothing needs their approval.
 
 There's an overview, a table of each system's fields, a map, a review queue and a history. Fields can be pasted in from a spreadsheet, which points out the listed ones that it differs from, and the worksheet can be downloaded as one, as can the crosswalks. [NOTES.md](NOTES.md) has the roles, the rules and the open questions.
 
@@ -64,7 +64,13 @@ A *number* is the sign and then one or more of: digits, `.`, `,`, `%`, spaces (p
 - A mapping joins fields that exist, and no field is mapped twice to one place, or both mapped and left behind. No acceptance or approval outlives its mapping, and a mapping that's sent back has neither. A release also refuses to start on rows that break these.
 - Each change to a field, a mapping or a decision adds an entry to that field's history, which for the last two means each field that the mapping joins or has just left. No entry is changed or removed, or added in someone else's name. What an entry says is only tested.
 
-**About deciding** (src/reviews.stet): there's one way to make an acceptance. It only succeeds if the mapping, fields and losses that the curator sent are the current ones and include that loss, and it accepts nothing else. A curator who is up to date can accept any open loss, unless the mapping is sent back. The same goes for an approval, which only succeeds on a disputed field's mapping that has no loss. Sending a mapping back makes its field disputed. That the page sends what it displayed is only tested, as is refusing the other decisions from a screen that's out of date.
+**About deciding** (src/reviews.stet): there are just two ways to accept a loss, by itself or in one go. Accepting it by itself only succeeds if the mapping, fields and losses that the curator sent are the current ones and include that loss, and it accepts nothing else. A curator who is up to date can accept any open loss, unless the mapping is sent back. The same goes for an approval, which only succeeds on a disputed field's mapping that has no loss. Sending a mapping back makes its field disputed. That the page sends what it displayed is only tested, as is refusing the other decisions from a screen that's out of date.
+
+**About accepting a new field's losses in one go** (src/batches.stet):
+- It only succeeds if the curator sent the current revisions of the field, of each mapping into it and of their old fields, and just the losses that are open. A curator who did is never turned down by the app while a loss is open, though the store can refuse a change that's too large.
+- Each of those losses is then accepted, with that curator's name and reason, and the number that it gives is theirs. It accepts nothing else, approves nothing, and alters no acceptance that still counts.
+- It never decides anything about a mapping that's sent back, or that goes to another field.
+- That it saves all or none rests on the store, and is tested with crashes and a failing disk. That each acceptance has its own entry in the history, that a new objection to an already disputed field stops it, and what the button and its dialog say are only tested.
 
 **About losses** (share/loss.stet):
 - Each of the nine kinds is flagged exactly when NOTES.md says, whatever else is flagged, and with the right types, lengths and names. A field that moves alone to one just like it is never flagged, if any terms are all kept.
@@ -80,7 +86,7 @@ A *number* is the sign and then one or more of: digits, `.`, `,`, `%`, spaces (p
 - A required new field with no default is pointed out exactly when no mapping goes into it, or none is sure to bring it a value. A blank is no default. Which other words mean none, such as NULL, and which defaults suit a type or are on a list, are only tested.
 
 **About what people are sent** (src/worksheet.stet, src/queue.stet and src/download.stet):
-- The tables and the map have each field once, with its true status, and the map has each mapping. A field's own screen has each of its mappings, with each loss and whether it's accepted, and whether the mapping is approved. A mapping comes with a reason just if its field is disputed.
+- The tables and the map have each field once, with its true status, and the map has each mapping. A field's own screen has each of its mappings, with each loss and whether it's accepted, and whether the mapping is approved. A new field's also has just its open losses, for accepting in one go. A mapping comes with a reason just if its field is disputed.
 - The queue's counts are right, and its pages between them have each mapping in a tray once.
 - The download has a line for each old field, each mapping, each loss and each new field that nothing feeds, with the true status, and a loss's line is dated just if it's accepted. That of a mapping with no loss is dated just if it's approved. Its other columns, that it has no extra lines, and writing it as CSV are only tested.
 
@@ -93,14 +99,14 @@ A *number* is the sign and then one or more of: digits, `.`, `,`, `%`, spaces (p
 - That the other mutations save what was asked for. Long runs of every kind of edit and decision are compared with a plain model (src/standing.tests), along with the history and the page's badges and counts.
 - That the reason shown for a dispute is the latest that stands, and that reconsidering ends a dispute just if no other sending back stands.
 - That a start finds the disputes that an earlier release only kept in the history (src/recovery.stet). If two mappings of a field were sent back at once and one was moved meanwhile, it may show the wrong one's words.
-- That only admins can learn an email address, even of someone who has proposed and decided things, and who may call what (src/access.tests).
-- That an example's values are on its list, that pairs are saved and forgotten when they should be, searching lists and crosswalks, and the crosswalks' download.
+- That only admins can learn an email address, even of someone who has proposed and decided things or saved lists and pairs, and who may call what (src/access.tests).
+- That an example's values are on its list, that pairs are saved and forgotten when they should be, searching lists and crosswalks, and the crosswalks' download. Its apostrophes are added by Stet's CSV library, and the rules above are compared with it on thousands of generated terms.
 - That an import lists every row or is refused, and loses none to the sample.
 - Races, lost replies and crashes, a catalog of 1,000 fields, and lists of 20,000 terms.
 
 The app goes by the definitions and lists that developers enter, and never sees the catalog's records. It can't know of a loss that those don't show, such as a record's term that's missing from the old field's list. It doesn't check decimal places or fractions of a second.
 
-Each mapping carries the examples of all the fields that share its home, so a new field's screen grows with the square of its sources. With examples of 300 characters, it's sent 8 MB for 150 sources and 54 MB for 400. With 1,000 sources whose examples are at their longest, that screen and their decisions are refused as too large.
+Each mapping carries the examples of all the fields that share its home, so a new field's screen grows with the square of its sources. With examples of 300 characters, it's sent 8 MB for 150 sources and 54 MB for 400. With 1,000 sources whose examples are at their longest, that screen and their decisions are refused as too large. Each accepted mix also saves the other sources' names, and one change can save 64 MB. So accepting in one go works for 1,000 sources with short names, but is refused for 280 whose names are 120 four-byte characters.
 
 ## The code
 
