@@ -67,8 +67,8 @@ A *number* is the sign and then one or more of: digits, `.`, `,`, `%`, spaces (p
 **About deciding** (src/reviews.stet): there are just two ways to accept a loss, by itself or in one go. Accepting it by itself only succeeds if the mapping, fields and losses that the curator sent are the current ones and include that loss, and it accepts nothing else. A curator who is up to date can accept any open loss, unless the mapping is sent back. The same goes for an approval, which only succeeds on a disputed field's mapping that has no loss. Sending a mapping back makes its field disputed. That the page sends what it displayed is only tested, as is refusing the other decisions from a screen that's out of date.
 
 **About accepting a new field's losses in one go** (src/batches.stet):
-- It only succeeds if the curator sent the current revisions of the field, of each mapping into it and of their old fields, and just the losses that are open. A curator who did is never turned down by the app while a loss is open, though the store can refuse a change that's too large.
-- Each of those losses is then accepted, with that curator's name and reason, and the number that it gives is theirs. It accepts nothing else, approves nothing, and alters no acceptance that still counts.
+- It only succeeds if the curator sent the current revisions of the field, of each mapping into it and of their old fields, and just the losses that are open. A curator whose screen is up to date is never turned down by the app while a loss is open, though the store can refuse a change that's too large.
+- Each of those losses is then accepted, with that curator's name and reason, and it counts them rightly. It accepts nothing else, approves nothing, and alters no acceptance that still counts.
 - It never decides anything about a mapping that's sent back, or that goes to another field.
 - That it saves all or none rests on the store, and is tested with crashes and a failing disk. That each acceptance has its own entry in the history, that a new objection to an already disputed field stops it, and what the button and its dialog say are only tested.
 

@@ -72,6 +72,8 @@ fn open_among(db: State, mapping_id: Str, flagged: [Loss]) -> List<Loss> {
 // A mix names all the other feeders. The batch has each name once, and so doesn't grow with the
 // square of their number.
 fn in_brief(loss: Loss) -> Loss {
+  claim result.category() == loss.category() and (result == loss or loss is :mixed(_))
+
   if loss is :mixed(_) { :mixed([]) } else { loss }
 }
 
