@@ -52,59 +52,71 @@ A *number* is the sign and then one or more of: digits, `.`, `,`, `%`, spaces (p
 
 ## What's proved, and what's only tested
 
-`stet prove` shows what follows for every input. It takes the store's word for how tables behave, and says nothing of a call that panics.
+`stet prove` shows what follows for every input. A *revision* is a number that goes up with each edit of a field or a mapping. These gaps apply throughout:
+- The proofs take the store's word for how tables behave, and for who is signed in and with what role.
+- They say nothing of a call that panics, or that's refused as too large. The end of this section gives the sizes.
+- The app goes by the definitions and lists that developers enter, and never sees the catalog's records. It can't know of a loss that those don't show, such as a record's term that's missing from the old field's list. It doesn't check decimal places or fractions of a second.
 
-**For every mutation, including any that's added later** (src/rules.stet):
-- Only a curator accepts a loss, approves a mapping or sends one back, and only in their own name. A developer can reply, or remove the mapping, but can't alter what the curator said about a mapping that's still there.
+**For every change that's saved, even by code that's added later** (src/rules.stet):
+- Only a curator accepts a loss, approves a mapping or sends one back, and only in their own name. A developer can reply, or remove the mapping, but can't alter the curator's reason for sending back a mapping that's still there.
 - Nobody but a curator ends a dispute. A disputed field only goes if its drop is accepted, or if an admin removes it with the whole sample.
 - Only a developer or an admin changes a field or a mapping, and each edit gives it a higher revision.
 - No field is listed or edited with a value in its example that's longer than its chosen length. Splitting an example into values is only tested.
 - No field is saved with a term that's longer than its length.
-- An acceptance is only saved for a loss that's flagged, and an approval for a mapping that has none, at the revisions of that moment. After an edit of any field or mapping, each of those that's still saved still counts, so changing something back restores none.
+- Only a loss that's flagged now can be accepted, and only a mapping with none can be approved. An edit removes every acceptance and approval that it cancels, so changing something back restores none.
 - A mapping joins fields that exist, and no field is mapped twice to one place, or both mapped and left behind. No acceptance or approval outlives its mapping, and a mapping that's sent back has neither. A release also refuses to start on rows that break these.
-- Each change to a field, a mapping or a decision adds an entry to that field's history, which for the last two means each field that the mapping joins or has just left. No entry is changed or removed, or added in someone else's name. What an entry says is only tested.
+- Each change to a field, a mapping or a decision is put in the history of each field that it touches, including one that a mapping has just left. No entry is changed or removed, or added in someone else's name. What an entry says is only tested.
 
-**About deciding** (src/reviews.stet): there are just two ways to accept a loss, by itself or in one go. Accepting it by itself only succeeds if the mapping, fields and losses that the curator sent are the current ones and include that loss, and it accepts nothing else. A curator who is up to date can accept any open loss, unless the mapping is sent back. The same goes for an approval, which only succeeds on a disputed field's mapping that has no loss. Sending a mapping back makes its field disputed. That the page sends what it displayed is only tested, as is refusing the other decisions from a screen that's out of date.
+**About deciding** (src/reviews.stet):
+- There are just two ways to accept a loss: by itself, or in one go.
+- Accepting one by itself only succeeds if the curator's screen had that loss, and the mapping, its fields and its losses haven't changed since. It accepts nothing else.
+- A curator whose screen is up to date can accept any loss that's still waiting, unless its mapping is sent back.
+- Those two rules hold for an approval too, which is only given to a disputed field's mapping that has no loss.
+- Sending a mapping back makes its field disputed.
+- That the page sends what it displayed is only tested. So is refusing any other decision from a screen that's out of date.
 
 **About accepting a new field's losses in one go** (src/batches.stet):
-- It only succeeds if the curator sent the current revisions of the field, of each mapping into it and of their old fields, and just the losses that are open. A curator whose screen is up to date is never turned down by the app while a loss is open, though the store can refuse a change that's too large.
-- Each of those losses is then accepted, with that curator's name and reason, and it counts them rightly. It accepts nothing else, approves nothing, and alters no acceptance that still counts.
+- It only succeeds if the curator's screen had just the losses that are open, and the field, the mappings into it and their old fields haven't changed since. A curator whose screen is up to date isn't refused while a loss is open.
+- Each of those losses is then accepted, with that curator's name and reason, and the count that they're given is right. It accepts nothing else, approves nothing, and alters no acceptance that still counts.
 - It never decides anything about a mapping that's sent back, or that goes to another field.
-- That it saves all or none rests on the store, and is tested with crashes and a failing disk. That each acceptance has its own entry in the history, that a new objection to an already disputed field stops it, and what the button and its dialog say are only tested.
+- That it saves all or none rests on the store, and is tested with crashes and a failing disk. Also only tested: that each acceptance has its own entry in the history, that a new objection to a field that's already disputed stops it, and what the button and its dialog say.
 
 **About losses** (share/loss.stet):
-- Each of the nine kinds is flagged exactly when NOTES.md says, whatever else is flagged, and with the right types, lengths and names. A field that moves alone to one just like it is never flagged, if any terms are all kept.
-- Unless a mapping is flagged as shortened, any one value fits its new field, and so do all the values of fields that share a slot. The exception is a value that has a date, a time or a yes or no to itself, which is flagged as converted if it may not fit. Nor does this cover one value between two lists, which arrives as a term of the new list. A field that's squeezed by itself is only measured a value at a time.
+- Each of the nine kinds is flagged exactly when NOTES.md says, whatever else is flagged. Any type, number or name that it gives is right. A field that moves alone to one just like it is never flagged, if any terms are all kept.
+- Unless a mapping is flagged as shortened, any one value fits its new field, and so do all the values of fields that share a slot. There are three exceptions:
+  - If one field alone feeds a date, a date and time, or a yes or no, it's flagged as converted if it may not fit.
+  - Between two lists, a value arrives as a term of the new list, so its old length only matters if fields share the slot.
+  - If one field alone squeezes several values into a slot, each is measured, but not their total. They could be cut off with just "Squeezed" flagged.
 - If several values could reach a slot for one number, term, date or yes or no, each field that feeds it is flagged as squeezed.
-- Which changes of type are safe is a table that the claims share with the code. It's tested in full. The words that explain a loss are only tested.
+- Only tested: which changes of type count as safe (every pair is tried), the words that explain a loss, and that those say "any length" only if there's no limit.
 
-**About terms** (share/crosswalk.stet): each old term goes where NOTES.md says, with the right outcome, and a loss has the right count and first ten terms. Whatever arrives is on the new list. Reading a pasted list or pairs, and so which spellings match, is only tested.
+**About terms** (share/crosswalk.stet): each old term goes where NOTES.md says, with the right outcome, and a loss has the right count and first ten terms. Whatever arrives is on the new list. Reading a pasted list or pairs, and so which spellings match, is only tested. Spellings that differ only in case are one term by then, so no loss is flagged for joining them.
 
-**About how fields stand,** starting from the saved rows, so that finding a field's mappings, neighbors and sources is covered (src/standing.stet, with its words defined in src/terms.stet):
-- An old field is settled exactly when it has a mapping, none is waiting for a reply, each flagged loss has an acceptance of that very loss at the current revisions, and, if the field is disputed, each mapping with no loss has an approval at those. So each mapping of a settled, disputed field has a curator's decision on it as it now stands. If a settled field could be dropped, converted, squeezed, mixed or have a value cut, a curator has accepted that.
-- If a settled term field feeds another, each of its terms arrives as itself and unmerged, or a curator has accepted the loss that it's counted in, at the current revisions of the lists and pairs. If either has no list, a curator has accepted that the terms are unchecked.
+**About how fields stand,** including finding each field's mappings and what else feeds its homes (src/standing.stet, with its words defined in src/terms.stet):
+- An old field is settled exactly when it has a mapping, none of its mappings is sent back, and a curator has accepted each flagged loss. If it's disputed, each mapping with no loss also needs an approval. An acceptance or an approval only counts if the mapping and its fields haven't been edited since, and the loss is still the same.
+- If a settled field could be dropped, converted, squeezed, mixed or have a value cut, a curator has accepted that, with the three exceptions above.
+- If a settled term field feeds another, each of its terms arrives as itself and isn't merged with another of that field's. Or else a curator has accepted the loss that it's counted in, for the lists and pairs as they are now. If either field has no list, a curator has accepted that the terms are unchecked.
 - A required new field with no default is pointed out exactly when no mapping goes into it, or none is sure to bring it a value. A blank is no default. Which other words mean none, such as NULL, and which defaults suit a type or are on a list, are only tested.
 
 **About what people are sent** (src/worksheet.stet, src/queue.stet and src/download.stet):
-- The tables and the map have each field once, with its true status, and the map has each mapping. A field's own screen has each of its mappings, with each loss and whether it's accepted, and whether the mapping is approved. A new field's also has just its open losses, for accepting in one go. A mapping comes with a reason just if its field is disputed.
-- The queue's counts are right, and its pages between them have each mapping in a tray once.
-- The download has a line for each old field, each mapping, each loss and each new field that nothing feeds, with the true status, and a loss's line is dated just if it's accepted. That of a mapping with no loss is dated just if it's approved. Its other columns, that it has no extra lines, and writing it as CSV are only tested.
+- The tables and the map have each field once, with its true status, and the map has each mapping. A field's own screen has each of its mappings, with each loss and whether it's accepted, and whether the mapping is approved. A new field's also has just its open losses, for accepting in one go. A mapping shows a dispute just if its old field is disputed.
+- The review screen's counts are right, and each of its tabs lists each mapping with that status once.
+- The worksheet's download has a line for each old field, each mapping, each loss and each new field that nothing feeds, with the true status. A loss's line has a date just if it's accepted, and that of a mapping with no loss just if it's approved. Its other columns, that it has no extra lines, and writing it as CSV are only tested.
+- On the screens and in the download, which name, date and reason are shown for a decision is only tested.
 
-**About an import's preview** (site/src/import_screen.stet): if a row is just "already listed", the listed field is flagged for each kind of loss that the row would be, at either end of a mapping, and is required just if the row is. That any other difference in type or length is marked, and that a row with none isn't, are only tested.
+**About an import's preview** (site/src/import_screen.stet): if it calls a row "already listed", keeping the listed field hides no kind of loss that the row would be flagged for, and the field is required just if the row is. Defaults aren't compared, so it can hide a required field that has lost its default. That every difference in type or length is marked, and that a row with none isn't, are only tested.
 
-**Checked on each save, and not proved:** no pair names a term that isn't on its list, only an admin sets someone else's name, only a curator removes an acceptance or an approval that hasn't lapsed, an objection that outlasts its mapping is word for word one in the history, and no two fields of one system have the same name.
+**Checked on each save, and not proved:** no pair names a term that isn't on its list, only an admin sets someone else's name, only a curator removes an acceptance or an approval that still counts, an objection that outlasts its mapping is word for word one in the history, and no two fields of one system have the same name.
 
 **Only tested,** by `stet test --scripts`:
 - Everything on the page, including that it draws what it's sent, and the forecast of losses in the form for a mapping.
-- That the other mutations save what was asked for. Long runs of every kind of edit and decision are compared with a plain model (src/standing.tests), along with the history and the page's badges and counts.
+- That the other changes save what was asked for. Long runs of every kind of edit and decision are compared with a plain model (src/standing.tests), along with the history and the page's badges and counts.
 - That the reason shown for a dispute is the latest that stands, and that reconsidering ends a dispute just if no other sending back stands.
 - That a start finds the disputes that an earlier release only kept in the history (src/recovery.stet). If two mappings of a field were sent back at once and one was moved meanwhile, it may show the wrong one's words.
 - That only admins can learn an email address, even of someone who has proposed and decided things or saved lists and pairs, and who may call what (src/access.tests).
 - That an example's values are on its list, that pairs are saved and forgotten when they should be, searching lists and crosswalks, and the crosswalks' download. Its apostrophes are added by Stet's CSV library, and the rules above are compared with it on thousands of generated terms.
-- That an import lists every row or is refused, and loses none to the sample.
+- That an import lists every row or is refused, and loses none to the sample. [REVIEWS.md](REVIEWS.md) has a case with ditto marks where it does lose one.
 - Races, lost replies and crashes, a catalog of 1,000 fields, and lists of 20,000 terms.
-
-The app goes by the definitions and lists that developers enter, and never sees the catalog's records. It can't know of a loss that those don't show, such as a record's term that's missing from the old field's list. It doesn't check decimal places or fractions of a second.
 
 Each mapping carries the examples of all the fields that share its home, so a new field's screen grows with the square of its sources. With examples of 300 characters, it's sent 8 MB for 150 sources and 54 MB for 400. With 1,000 sources whose examples are at their longest, that screen and their decisions are refused as too large. Each accepted mix also saves the other sources' names, and one change can save 64 MB. So accepting in one go works for 1,000 sources with short names, but is refused for 280 whose names are 120 four-byte characters.
 
