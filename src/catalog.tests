@@ -297,3 +297,68 @@ test "a type, a length, several values and required each differ, and nothing els
     expect tab.texts(css("h1")) == ["D"]
   })
 }
+
+const towns = """
+  Name,Type,Length,Several values,Required,Description,Example
+  Town made,text,60,no,no,,Québec
+  Town found,text,60,no,no,"Where it was found.
+  Blank if unknown.","
+  Town used,text,60,no,no,,"
+  Title,text,80,no,no,,
+  """
+
+const owners = """
+  Name,Type,Length,Several values,Required,Description,Example,Owner
+  Maker,text,80,yes,no,",Roy,Luc
+  Owners,text,80,yes,no,","Roy
+  Côté",Luc
+  """
+
+const sizes = """
+  Name,Type,Length,Several values,Required,Description
+  Height,decimal,8,no,no,"
+  Width,float,8,no,no,"
+  Title,text,80,no,no,
+  """
+
+test "an import with a ditto mark is refused whole, at the line where its row begins"
+    with test_tabs {
+  play(() => {
+    tab = developer().open_tab("/import/old")
+    sheets: List<(Text, Int)> = [
+      (towns, 3),
+      (owners, 2),
+      (sizes, 2),
+      (sizes.replace("float", "decimal\u{a0}"), 2),
+      (sizes.replace(`"`, `" `), 2),
+    ]
+    for (sheet, line) in sheets {
+      for separator in [",", "\t"] {
+        tab.type("Paste rows from a spreadsheet or a CSV file", sheet.replace(",", separator))
+        expect tab.texts(css(".alert"))
+          == ["Line {line}: This row has a ditto mark (\"). Write out what it stands for."]
+        expect tab.count(css("main button")) == 0
+      }
+    }
+  })
+}
+
+test "other quotation marks are imported as a spreadsheet means them" with test_tabs {
+  play(() => {
+    rows = [
+      "Name,Type,Length,Several values,Required,Description,Example",
+      `Town found,text,60,no,no,"Where it was found.`,
+      `",Québec`,
+      `Owners,text,80,yes,no,,"Roy, Luc`,
+      `Côté, Anne"`,
+      `Size,text,20,no,no,"""",12" record`,
+      `Title,text,80,no,no,"",""`,
+    ]
+    dev = developer()
+    tab = dev.open_tab("/import/old")
+    tab.type("Paste rows from a spreadsheet or a CSV file", rows.join("\n"))
+    tab.click("Add 4 fields")
+    size = dev.send(Server.catalog.list(:old))[2].definition
+    expect size.description == `"` and size.example == `12" record`
+  })
+}
