@@ -90,3 +90,44 @@ test "a list is read whole or refused, and isn't refused if its cells are proper
 
   expect definitions.map(it => Text(it.name)) == ["F0", "F1", "F2", "F3"]
 }
+
+// A cell just as it's pasted, with a comma for the separator. Each one ends where it seems to.
+table Written | text: Str            | is_ditto: Bool {
+  empty       | ""                   | false
+  known_type  | "text"               | false
+  other_type  | "float"              | false
+  inch_mark   | `12"`                | false
+  quoted_none | `""`                 | false
+  quoted_mark | `""""`               | false
+  quoted_gap  | `" "`                | false
+  marks_apart | `"a,"",b"`           | false
+  two_lines   | "\"Roy, Luc\nCôté\"" | false
+  ends_a_line | "\"Found.\n\n\""     | false
+  ends_a_list | `"Roy,"`             | false
+  ditto       | `"`                  | true
+  spaced      | `"  `                | true
+  no_break    | "\"\u{a0}"           | true
+}
+
+test "the first ditto mark is pointed out whatever else the rows hold, and nothing else is" (
+  rows: [[Written; 3]; 4],
+  has_gaps: Bool,
+) {
+  var pasted = "Owner,{header},Example", first_line: Int? = none
+  for i, cells in rows {
+    pasted.add(if has_gaps { "\n\n" } else { "\n" })
+    if first_line is none and cells.any(it => it.is_ditto) {
+      first_line = pasted.split('\n').list().size
+    }
+
+    pasted.add("{cells[0].text},F{i},{cells[1].text},80,no,no,{cells[2].text}")
+  }
+
+  pasted = pasted.replace(",", each(",", "\t", ";", "|")).replace("\n", each("\n", "\r\n"))
+  definitions = read(pasted, :old) catch found {
+    expect (if found.message.contains("ditto") { some(found.line) } else { none }) == first_line
+    return
+  }
+
+  expect first_line is none and definitions.size == rows.size
+}
