@@ -31,6 +31,7 @@ None.
 15. No pair ever names a term that isn't on its list.
 16. Accepting all of a new field's losses saves all of its acceptances or none.
 17. That never decides anything about a mapping that's sent back, or that goes to another field.
+18. An import with a ditto mark adds nothing. README.md says what one is.
 
 ## Other rules
 
@@ -57,7 +58,7 @@ None.
 - The form and the import refuse an old field if a line of its example, without outer spaces, is longer than its chosen length. One that was saved before this rule is checked at its next edit.
 - No two fields of one system have the same name, whatever its case. An import skips the names that are already listed, but is refused whole if the sample has one of its names.
 - An import changes no listed field. Its preview marks each listed name whose type, length, several values or required differs, shows both versions, links to the field and counts them, even with nothing to add.
-- An import is refused if a stray quotation mark, such as a ditto mark, would make one cell of several fields' rows.
+- An import's first ditto mark is pointed out before any other mistake, even in the heading or in a column that's ignored. Any other stray quotation mark is refused if it makes one cell of several lines that each look like a field.
 - A name has up to 120 characters, and a note, a description or an example up to 2,000.
 - Removing a field removes its mappings and their acceptances, but not its history.
 - The sample can only be loaded into an empty worksheet. Removing it removes its fields even if they've been edited or are disputed.

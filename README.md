@@ -12,6 +12,12 @@ Open http://127.0.0.1:8080 and sign in. The overview offers a sample to load. No
 
 Admins can demote or disable each other. An admin can't accept a loss or change their own role, but could invite a second address of their own as a curator, so choose admins whom the curators trust.
 
+## Ditto marks in an import
+
+A quotation mark that begins a cell, with only spaces between it and the next separator or the end of its line, is a ditto mark. The import is then refused whole, and names the line where that row begins. To import a quotation mark by itself, write `""""`. The rule has two limits:
+- It also refuses a properly quoted value that begins with a separator or a line break, such as `", and others"`.
+- Other stray quotation marks can still join two rows, as when one cell is `"Ice Bridge` and a later one is `12"`. That's only refused if the joined lines look like fields, so compare the preview's count with the sheet's.
+
 ## Default values
 
 A new field's default only counts if it suits the field's type. Any other is saved, but fills nothing. These suit, in any case and ignoring outer spaces:
@@ -115,7 +121,7 @@ A *number* is the sign and then one or more of: digits, `.`, `,`, `%`, spaces (p
 - That a start finds the disputes that an earlier release only kept in the history (src/recovery.stet). If two mappings of a field were sent back at once and one was moved meanwhile, it may show the wrong one's words.
 - That only admins can learn an email address, even of someone who has proposed and decided things or saved lists and pairs, and who may call what (src/access.tests).
 - That an example's values are on its list, that pairs are saved and forgotten when they should be, searching lists and crosswalks, and the crosswalks' download. Its apostrophes are added by Stet's CSV library, and the rules above are compared with it on thousands of generated terms.
-- That an import lists every row or is refused, and loses none to the sample. [REVIEWS.md](REVIEWS.md) has a case with ditto marks where it does lose one.
+- That an import with a ditto mark is refused, that one whose cells are properly quoted lists every row or is refused, and that none is lost to the sample.
 - Races, lost replies and crashes, a catalog of 1,000 fields, and lists of 20,000 terms.
 
 Each mapping carries the examples of all the fields that share its home, so a new field's screen grows with the square of its sources. With examples of 300 characters, it's sent 8 MB for 150 sources and 54 MB for 400. With 1,000 sources whose examples are at their longest, that screen and their decisions are refused as too large. Each accepted mix also saves the other sources' names, and one change can save 64 MB. So accepting in one go works for 1,000 sources with short names, but is refused for 280 whose names are 120 four-byte characters.

@@ -18,6 +18,14 @@ pub fn read(text: Str, side: Side) -> List<Definition> fails Problem {
 
 fn read_rows(text: Str, side: Side) -> List<Definition> {
   separator = csv.guess_separator(text)
+
+  // An old Mac's lines end in a lone CR, which `repair` allows too.
+  lines = if text.has('\n') { text.lines() } else { text.split('\r').list() }
+  if first_ditto_row(lines, separator_in_heading(lines) else separator) is some(line) {
+    message = "This row has a lone quotation mark, or ditto mark. Write out what it stands for."
+    fail Problem { line, message }
+  }
+
   repaired = csv.repair(text, separator, csv.Leniency { quotes: :allow_bare })
   var rows = csv.named_reader(repaired, separator)
   rows.rename_columns(name => unicode.name_key(name))
@@ -47,9 +55,39 @@ fn read_rows(text: Str, side: Side) -> List<Definition> {
   definitions
 }
 
-// A cell that starts with a stray quote, such as a ditto mark, takes in every line up to the next
-// quote. So this counts the row's lines that look like fields by themselves. Prose has no tabs, but
-// can have just enough commas, so there a line also has to name a type.
+// Gives the line where the first row with a ditto mark begins. That's a quote that begins a cell,
+// with only spaces before the next separator or the end of its line.
+fn first_ditto_row(lines: [Str], separator: csv.Separator) -> Int? {
+  var row_line = 1, is_in_quotes = false
+  for index, line in lines {
+    if not is_in_quotes { row_line = index + 1 }
+    for piece in line.split(separator) {
+      if not is_in_quotes {
+        rest = piece.strip_prefix(`"`) else continue
+        if rest.is_blank() { return row_line }
+      }
+
+      if piece.bytes.count(byte => byte == '"') % 2 == 1 { is_in_quotes = not is_in_quotes }
+    }
+  }
+
+  none
+}
+
+const separators: List<csv.Separator> = [',', ';', '\t', '|']
+
+// A ditto mark hides the rows below it, which can mislead a guess from the whole text.
+fn separator_in_heading(lines: [Str]) -> csv.Separator? {
+  heading = (try lines.first_where(line => not line.is_empty())).replace(`"`, "")
+  separators.first_where(separator => {
+    names = heading.split(separator).list().map(name => unicode.name_key(name))
+    needed_columns.all(column => names.has(column))
+  })
+}
+
+// A cell that starts with any other stray quote takes in every line up to the next quote. So this
+// counts the row's lines that look like fields by themselves. Prose has no tabs, but can have just
+// enough commas, so there a line also has to name a type.
 fn count_fields_in_row(rows: csv.Reader, separator: csv.Separator) -> Int {
   type_column = rows.names.find("type") else panic("it's a needed column")
   mark = "{Char(separator)}"
@@ -57,7 +95,8 @@ fn count_fields_in_row(rows: csv.Reader, separator: csv.Separator) -> Int {
   cells.join(mark).lines().count(line => {
     parts = line.split(separator).list()
     parts.size == cells.size
-      and (separator == '\t' or kind_named(parts[type_column].trim().lower_ascii()) is not none)
+      and (separator == '\t'
+        or kind_named(unicode.trim(parts[type_column]).lower_ascii()) is not none)
   })
 }
 

@@ -49,6 +49,17 @@ test "two ditto marks don't swallow the field between them" {
     and found.message.contains("quotation mark")
 }
 
+test "a ditto mark is pointed out though the rows below it all have commas" {
+  below = "\nB\ttext\t\t\t\tRoy, Luc\nC\ttext\t\t\t\tRoy, Anne\nD\ttext\t\t\t\tCôté, Luc"
+  copied = "{header.replace(",", "\t")}\tExample\nA\ttext\t\t\t\t\"{below}"
+  expect read(copied, :old) fails found and found.line == 2 and found.message.contains("ditto")
+}
+
+test "a quotation mark that's left open swallows no field, whatever spaces are around a type" {
+  rows = "A,text,,,,\"Ice Bridge\nB,{each("text", " text", "text\u{a0}")},,,,Up to 12\""
+  expect problem_in(rows) == "2: A quotation mark here runs on into the rows below. Remove it."
+}
+
 // What people write in a description.
 table Wording | text: Str {
   blank       | ""
@@ -91,11 +102,13 @@ test "a list is read whole or refused, and isn't refused if its cells are proper
   expect definitions.map(it => Text(it.name)) == ["F0", "F1", "F2", "F3"]
 }
 
-// A cell just as it's pasted, with a comma for the separator. Each one ends where it seems to.
+// A cell just as it's pasted, with a comma for the separator and a slash for some other
+// separator. Each one ends where it seems to.
 table Written | text: Str            | is_ditto: Bool {
   empty       | ""                   | false
   known_type  | "text"               | false
   other_type  | "float"              | false
+  prose       | "Roy/ Luc"           | false
   inch_mark   | `12"`                | false
   quoted_none | `""`                 | false
   quoted_mark | `""""`               | false
@@ -104,6 +117,8 @@ table Written | text: Str            | is_ditto: Bool {
   two_lines   | "\"Roy, Luc\nCôté\"" | false
   ends_a_line | "\"Found.\n\n\""     | false
   ends_a_list | `"Roy,"`             | false
+  runs_on     | `"Chef" knife`       | false
+  indented    | ` "Ice"`             | false
   ditto       | `"`                  | true
   spaced      | `"  `                | true
   no_break    | "\"\u{a0}"           | true
@@ -123,7 +138,9 @@ test "the first ditto mark is pointed out whatever else the rows hold, and nothi
     pasted.add("{cells[0].text},F{i},{cells[1].text},80,no,no,{cells[2].text}")
   }
 
-  pasted = pasted.replace(",", each(",", "\t", ";", "|")).replace("\n", each("\n", "\r\n"))
+  (separator, other) = each((",", ";"), ("\t", ","), (";", ","), ("|", ","))
+  pasted = pasted.replace(",", separator).replace("/", other)
+  pasted = pasted.replace("\n", each("\n", "\r\n", "\r"))
   definitions = read(pasted, :old) catch found {
     expect (if found.message.contains("ditto") { some(found.line) } else { none }) == first_line
     return

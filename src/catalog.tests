@@ -335,8 +335,9 @@ test "an import with a ditto mark is refused whole, at the line where its row be
     for (sheet, line) in sheets {
       for separator in [",", "\t"] {
         tab.type("Paste rows from a spreadsheet or a CSV file", sheet.replace(",", separator))
-        expect tab.texts(css(".alert"))
-          == ["Line {line}: This row has a ditto mark (\"). Write out what it stands for."]
+        expect tab.texts(css(".alert")) == [
+          "Line {line}: This row has a lone quotation mark, or ditto mark. Write out what it stands for.",
+        ]
         expect tab.count(css("main button")) == 0
       }
     }
