@@ -5,8 +5,8 @@ import server/scenarios { TestClient }
 import ../share/definition
 import ./helpers {
   accept_all, add_terms, curator, developer, edit_field, latest_entry, losses_in_words,
-  map_conditions, map_cultures, mapping_of, new_cultures, paste_pairs, row_of, send_back, set_list,
-  status_of, supply_of, three_pairs, titles_of,
+  map_conditions, map_cultures, map_to, mapping_of, new_cultures, paste_pairs, pick, row_of,
+  send_back, set_list, status_of, supply_of, three_pairs, titles_of,
 }
 import ./lists { Pasted }
 import ./main { play }
@@ -227,5 +227,41 @@ test "a developer pastes pairs, chooses on screen, and undoes each choice" with 
     tab.click("Change Cree")
     tab.click("Undo its pair")
     expect tab.texts(homes) == ["Metis", "No match", "First Nations", "Innu", "INUIT"]
+  })
+}
+
+// Culture feeds Cultures, and Peoples is another field that it could feed.
+fn map_peoples(dev: TestClient) -> Text {
+  _ = add_terms(dev, :new, "Peoples", 120, "First Nations\nInnu")
+  old_id = add_terms(dev, :old, "Culture", 80, "Cree\nAnishinaabe\nMontagnais\nUnknown")
+  _ = map_to(dev, old_id, add_terms(dev, :new, "Cultures", 120, "First Nations\nInnu"))
+  old_id
+}
+
+fn count_chosen(dev: TestClient, old_id: Str) -> Int {
+  page = dev.send(Server.crosswalks.page(mapping_of(dev, old_id).id, Query {}))
+  page.rows.count(row => row.is_chosen)
+}
+
+test "a mapping's form warns that its pairs will go, just while another field is chosen"
+    with test_tabs {
+  play(() => {
+    dev = developer()
+    id = map_peoples(dev)
+    paste_pairs(dev, id, "{three_pairs}\nUnknown")
+    tab = dev.open_tab("/old/{id}")
+    tab.click("Change Culture → Cultures")
+    tab.type("Note for the curators", "Reworded")
+    expect tab.count(css("dialog .alert")) == 0
+
+    pick(tab, "New field", "Peoples")
+    expect tab.texts(css("dialog .alert")) == [
+      "Moving it forgets its 4 pairs, counting any terms left behind. Moving it back won't restore them.",
+    ]
+
+    pick(tab, "New field", "Cultures")
+    expect tab.count(css("dialog .alert")) == 0
+    tab.click("Save")
+    expect mapping_of(dev, id).note == "Reworded" and count_chosen(dev, id) == 4
   })
 }

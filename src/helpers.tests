@@ -1,5 +1,6 @@
 // What most scenes start from.
 import calls { Edit, Seen }
+import test_tabs { BrowserTab, css }
 import server/scenarios { TestClient }
 import ../share/definition { Definition, Length, Side }
 import ../share/loss_words
@@ -141,4 +142,10 @@ pub fn losses_in_words(someone: TestClient, old_id: Str) -> List<Text> {
 
 pub fn supply_of(someone: TestClient, new_id: Str) -> Supply {
   someone.send(Server.worksheet.new_detail(new_id)).supply
+}
+
+// Chooses a field in a form's picker.
+pub fn pick(tab: BrowserTab, picker: Str, name: Str) {
+  tab.type(picker, name)
+  tab.click(css("[role=option]", text: name))
 }
