@@ -5,8 +5,8 @@ import server/scenarios { TestClient }
 import ../share/definition
 import ./helpers {
   accept_all, add_terms, curator, developer, edit_field, latest_entry, losses_in_words,
-  map_conditions, map_cultures, map_to, mapping_of, new_cultures, paste_pairs, pick, row_of,
-  send_back, set_list, status_of, supply_of, three_pairs, titles_of,
+  map_conditions, map_cultures, map_to, mapping_of, new_cultures, number_before, paste_pairs, pick,
+  row_of, send_back, set_list, status_of, supply_of, three_pairs, titles_of,
 }
 import ./lists { Pasted }
 import ./main { play }
@@ -263,5 +263,38 @@ test "a mapping's form warns that its pairs will go, just while another field is
     expect tab.count(css("dialog .alert")) == 0
     tab.click("Save")
     expect mapping_of(dev, id).note == "Reworded" and count_chosen(dev, id) == 4
+  })
+}
+
+type Pairing = untouched | paired | left_behind
+
+test "saving a mapping's form forgets just as many pairs as it warned of" (
+  pairings: [Pairing; 3],
+  moves: [Bool; 2],
+) with test_tabs {
+  play(() => {
+    dev = developer()
+    id = map_peoples(dev)
+    for at, term in ["Cree", "Montagnais", "Unknown"] {
+      match pairings[at] {
+        :untouched => {}
+        :paired => choose_for(dev, id, term, :paired("Innu"))
+        :left_behind => choose_for(dev, id, term, :left_behind)
+      }
+    }
+
+    before = count_chosen(dev, id)
+    tab = dev.open_tab("/old/{id}")
+    tab.click("Change Culture → Cultures")
+    tab.type("Note for the curators", "Reworded")
+    for is_away in moves {
+      pick(tab, "New field", if is_away { "Peoples" } else { "Cultures" })
+    }
+
+    warned = tab.texts(css("dialog .alert")).map(alert => number_before(alert, "pair"))
+    tab.click("Save")
+    forgotten = before - count_chosen(dev, id)
+    expect mapping_of(dev, id).note == "Reworded"
+    expect warned == [forgotten].filter(count => count > 0)
   })
 }

@@ -149,3 +149,9 @@ pub fn pick(tab: BrowserTab, picker: Str, name: Str) {
   tab.type(picker, name)
   tab.click(css("[role=option]", text: name))
 }
+
+// The number that a warning gives for a noun, or 0 if it gives none.
+pub fn number_before(warning: Str, noun: Str) -> Int {
+  (start, some(_)) = warning.cut_text(" {noun}") else return 0
+  start.words().list().last()?.to_int() else 0
+}
