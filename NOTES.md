@@ -81,7 +81,7 @@ None.
 - A field that changes type loses its list, and the form warns of that.
 - Between two lists, each old term goes to the new term that matches it, unless it's paired with another or left behind. Pairing a term with its own match just undoes that. One that's left behind stays so if a match is listed later.
 - Pairs are pasted as two columns with a tab between them and no heading. A blank or missing new term means left behind, and terms that aren't named stay as they were. A paste with an unknown term, an old term twice or a third column is refused whole, naming the line. Blank lines count in that number.
-- A pair is forgotten for good when either term leaves its list, or the mapping moves to another field. The history says so.
+- A pair is forgotten for good when either term leaves its list, or the mapping moves to another field. The history says so. While another field is chosen, a mapping's form says how many pairs will go, counting terms left behind, and that moving back won't restore them.
 - Changing a list is an edit of its field, and changing pairs is an edit of the mapping. Saving the same terms or pairs in another order is no edit, and the list keeps the order that it had. Respelling a term, as from “INUIT” to “Inuit”, is an edit, and the term keeps its pairs.
 - A mapping between two term fields is "Terms unchecked" if either has no list, even one that an earlier release saved. Otherwise each old term is lost if it goes nowhere, merged if another of that mapping's goes to the same new term, renamed if it goes alone to one that doesn't match it, and else kept.
 - "Terms lost", "Terms merged" and "Terms renamed" are each one loss, which counts old terms. Its words give that count and the first ten in the list's order, and the crosswalk has them all.

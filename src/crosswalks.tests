@@ -259,6 +259,12 @@ test "a mapping's form warns that its pairs will go, just while another field is
       "Moving it forgets its 4 pairs, counting any terms left behind. Moving it back won't restore them.",
     ]
 
+    // An empty picker has no warning, so it mustn't be taken for leaving the field behind.
+    tab.type("New field", "")
+    tab.press("tab")
+    tab.click("Save")
+    expect count_chosen(dev, id) == 4
+
     pick(tab, "New field", "Cultures")
     expect tab.count(css("dialog .alert")) == 0
     tab.click("Save")

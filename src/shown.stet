@@ -84,7 +84,7 @@ fn finding(db: State, mapping_id: Str, loss: Loss) -> Finding {
   Finding { loss, acceptance: acceptance.map(it => remark(db, it.remark)) }
 }
 
-// It has no `target` if the source is left behind.
+// It has no `target` if the source is left behind. A term that's left behind counts as a pair.
 pub data Mapping {
   key id: Text,
   title: Text,
@@ -93,6 +93,7 @@ pub data Mapping {
   note: Note,
   author: Text,
   revision: Int,
+  pair_count: Int,
   findings: List<Finding>,
   approval: Remark?,
   outcome: List<Cut>,
@@ -110,6 +111,7 @@ pub spec fn Mapping.shows(self, db: State, id: Str) -> Bool {
     and @id == id
     and @revision == saved.revision
     and @note == saved.note
+    and @pair_count == saved.pairs.all.size
     and @source.shows(db, saved.old_id)
     and @target?.id == saved.new_id
     and (if @target is some(target) { target.shows(db, target.id) })
@@ -135,6 +137,7 @@ pub fn mapping(db: State, id: Str) -> Mapping {
     note: saved.note,
     author: account.name_of(db, saved.author_id),
     revision: saved.revision,
+    pair_count: saved.pairs.all.size,
     findings: standing.losses_of(db, id).map(loss => finding(db, id, loss)),
     approval: standing.approval_of(db, id).map(it => remark(db, it.remark)),
     outcome: if saved.new_id is some(new_id) { outcome(db, new_id) } else { [] },

@@ -137,6 +137,7 @@ pub view MappingButtons(mapping: Mapping) {
 
 view ReviseDialog(mapping: Mapping, on.close) {
   var draft = Draft.of(Proposal { new_id: mapping.target?.id, note: mapping.note })
+  live is_moving = @draft.new_id.value() is some(new_id) and new_id != mapping.target?.id
 
   <dialog.AlertDialog aria-label="Change this mapping" class="roomy" on.close={on.close()}>
     <h2>"Change {mapping.title}"</h2>
@@ -154,6 +155,11 @@ view ReviseDialog(mapping: Mapping, on.close) {
         saved={mapping.target}
         draft={edit @draft}
       />
+      if @is_moving and mapping.pair_count > 0 {
+        <p class="alert warning" role="alert">
+          "Moving it forgets its {mapping.pair_count.with_noun("pair", "pairs")}, counting any terms left behind. Moving it back won't restore them."
+        </p>
+      }
       <CancelWarning mappings={[copy mapping]}/>
       <footer>
         <button type="button" on.click={on.close()}>"Cancel"</button>
