@@ -61,6 +61,14 @@ pub fn send_back(cora: TestClient, old_id: Str) {
   cora.send(Server.reviews.send_back(Seen.of(mapping_of(cora, old_id)), "Keep every maker."))
 }
 
+// Gives an old field its first mapping, which loses nothing, and has that disputed and approved.
+pub fn map_approved(dev: TestClient, cora: TestClient, old_id: Str, new_id: Str) {
+  _ = map_to(dev, old_id, new_id)
+  send_back(cora, old_id)
+  dev.send(Server.reviews.resubmit(Seen.of(mapping_of(dev, old_id)), "It's the right home."))
+  cora.send(Server.reviews.approve(Seen.of(mapping_of(cora, old_id)), ""))
+}
+
 pub fn edit_field(dev: TestClient, side: Side, id: Str, change: fn(edit Definition)) {
   listed = dev.send(Server.catalog.list(side))
   saved = (listed.first_where(field => field.id == id) else panic("it isn't listed")).definition

@@ -1,8 +1,9 @@
 import calls { Edit, Seen }
 import test_tabs { css }
-import server/scenarios
+import server/scenarios { TestClient }
 import ./helpers {
-  accept_all, add_text, curator, developer, edit_field, mapping_of, send_back, squeeze_makers,
+  accept_all, add_text, curator, developer, edit_field, leave_behind, map_approved, map_to,
+  mapping_of, send_back, squeeze_makers,
 }
 import ./main { play }
 import ./mappings { Proposal }
@@ -70,6 +71,66 @@ test "a new field's history says who moved its source elsewhere" with test_tabs 
       expect tab.texts(css(".deed"))[0] == "Dana changed Makers → Agents"
       expect tab.is_visible("It was Makers → Artist.")
     }
+  })
+}
+
+fn move_to(dev: TestClient, old_id: Str, new_id: Str) {
+  mapping = mapping_of(dev, old_id)
+  was = Proposal { new_id: mapping.target?.id, note: mapping.note }
+  _ = dev.send(Server.mappings.revise(mapping.id, Edit.of(was, Proposal { new_id })))
+}
+
+fn deeds_of(someone: TestClient, field_id: Str) -> List<Text> {
+  someone.open_tab("/history?field={field_id}").texts(css(".deed"))
+}
+
+test "an acceptance that a move cancels stays with the field that it was given for" with test_tabs {
+  play(() => {
+    dev = developer()
+    makers = add_text(dev, :old, "Makers", 120)
+    (artist, creator) = (add_text(dev, :new, "Artist", 80), add_text(dev, :new, "Creator", 200))
+    _ = map_to(dev, makers, artist)
+    accept_all(curator(), makers)
+    move_to(dev, makers, creator)
+    for id in [makers, artist] {
+      expect deeds_of(dev, id)[..3] == [
+        "Dev made a change that canceled an acceptance on Makers → Artist",
+        "Dev changed Makers → Creator",
+        "Cora accepted a loss on Makers → Artist",
+      ]
+    }
+
+    expect deeds_of(dev, creator)
+      == ["Dev changed Makers → Creator", "Dev listed the new field Creator"]
+  })
+}
+
+test "so does an approval" with test_tabs {
+  play(() => {
+    dev = developer()
+    title = add_text(dev, :old, "Title", 20)
+    (label, caption) = (add_text(dev, :new, "Label", 80), add_text(dev, :new, "Caption", 80))
+    map_approved(dev, curator(), title, label)
+    move_to(dev, title, caption)
+    for id in [title, label] {
+      expect deeds_of(dev, id)[0] == "Dev made a change that canceled an approval of Title → Label"
+    }
+
+    expect deeds_of(dev, caption)
+      == ["Dev changed Title → Caption", "Dev listed the new field Caption"]
+  })
+}
+
+test "and an accepted drop stays with its old field alone" with test_tabs {
+  play(() => {
+    dev = developer()
+    (shelf, bay) = (add_text(dev, :old, "Shelf", 10), add_text(dev, :new, "Bay", 10))
+    _ = leave_behind(dev, shelf)
+    accept_all(curator(), shelf)
+    move_to(dev, shelf, bay)
+    expect deeds_of(dev, shelf)[0]
+      == "Dev made a change that canceled an acceptance on Shelf → (left behind)"
+    expect deeds_of(dev, bay) == ["Dev changed Shelf → Bay", "Dev listed the new field Bay"]
   })
 }
 
