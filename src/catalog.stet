@@ -112,7 +112,7 @@ pub fn discard(edit db: State, edit tx: Tx, ids: [Text]) {
     invariant every done in ids[..count] { db.fields.row(done) is none }
     invariant spares_the_rest(old db, db, ids[..count])
     invariant only_removes(old db, db) and terms.is_recorded(old db, db)
-    invariant terms.only_adds_history(old db, db, tx.user_id)
+    invariant terms.only_adds_history(old db, db, tx.user_id) and terms.cancels_nothing(old db, db)
     invariant if terms.is_sound(old db) { terms.is_sound(db) }
 
     mapping_ids = db.mappings_touching(id)
@@ -120,6 +120,7 @@ pub fn discard(edit db: State, edit tx: Tx, ids: [Text]) {
     for at, mapping_id in mapping_ids {
       invariant only_removes(old db, db) and only_removes(start, db)
       invariant terms.only_adds_history(old db, db, tx.user_id) and terms.is_recorded(old db, db)
+      invariant terms.cancels_nothing(old db, db)
       invariant if terms.is_sound(old db) { terms.is_sound(db) }
       invariant identical(db.fields, start.fields) and spares_the_rest(start, db, [])
       invariant every done in mapping_ids[..at] { db.mappings.row(done) is none }
@@ -138,7 +139,8 @@ pub fn discard(edit db: State, edit tx: Tx, ids: [Text]) {
 // Rows have gone and none has been added or edited, which is what State's rules need to know.
 spec fn only_removes(before: State, after: State) -> Bool {
   (every key: (Text, Text) {
-    after.acceptances.row(key) is none or after.acceptances.row(key) == before.acceptances.row(key)
+    after.acceptances.row(key) == before.acceptances.row(key)
+      or (after.acceptances.row(key) is none and after.mappings.row(key.0) is none)
   })
     and every id: Text {
       (after.fields.row(id) is none or after.fields.row(id) == before.fields.row(id))

@@ -103,11 +103,11 @@ fn apply(edit db: State, edit tx: Tx, id: Str, choices: [Pair]) {
 
 // Call this after changing a field's list, and before `reviews.cancel_lapsed`.
 pub fn forget_unlisted(edit db: State, edit tx: Tx, field_id: Str) {
-  claim only_pairs_differ(old db, db)
+  claim only_pairs_differ(old db, db) and terms.cancels_nothing(old db, db)
   claim terms.only_adds_history(old db, db, tx.user_id) and terms.is_recorded(old db, db)
 
   for id in db.mappings_touching(field_id) {
-    invariant only_pairs_differ(old db, db)
+    invariant only_pairs_differ(old db, db) and terms.cancels_nothing(old db, db)
     invariant terms.only_adds_history(old db, db, tx.user_id) and terms.is_recorded(old db, db)
 
     saved = db.mapping(id)

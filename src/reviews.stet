@@ -177,6 +177,7 @@ fn open_objection(db: State, id: Str) -> Objection {
 pub fn cancel_lapsed(edit db: State, edit tx: Tx) {
   claim terms.none_has_lapsed(db)
   claim terms.only_adds_history(old db, db, tx.user_id) and terms.is_recorded(old db, db)
+  claim terms.has_only_true_cancellations(old db, db) and terms.has_every_cancellation(old db, db)
   claim every key: (Text, Text) {
     if (old db).acceptances.row(key) is some(was) and terms.counts(old db, key.0, was) {
       db.acceptances.row(key) == was
@@ -189,6 +190,8 @@ pub fn cancel_lapsed(edit db: State, edit tx: Tx) {
   for at, key in keys {
     invariant identical(db.fields, (old db).fields) and identical(db.mappings, (old db).mappings)
     invariant terms.only_adds_history(old db, db, tx.user_id) and terms.is_recorded(old db, db)
+    invariant terms.has_only_true_cancellations(old db, db)
+      and terms.has_every_cancellation(old db, db)
     invariant every other: (Text, Text) {
       if (old db).acceptances.row(other) is some(was)
           and (terms.counts(old db, other.0, was) or not keys[..at].has(other)) {

@@ -119,6 +119,12 @@ pub State is saved_state.Stored {
       proved require terms.is_recorded(before, after)
       proved require terms.is_no_edit(before, after) or terms.none_has_lapsed(after)
 
+      // The history puts a canceled decision under the mapping that it was made on.
+      proved require if terms.is_sound(before) { terms.has_only_true_cancellations(before, after) }
+      proved require if terms.is_sound(before) and not is_curator {
+        terms.has_every_cancellation(before, after)
+      }
+
       // Losses go by a field's length, so one that its own example belies would hide a cut.
       proved require terms.saves_only_examples_that_fit(before, after)
 

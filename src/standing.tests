@@ -36,13 +36,15 @@ fn room_in(field: Definition) -> Int? {
   try field.length
 }
 
-// `accepted` has losses in the words of `Model.losses`.
+// `accepted` has losses in the words of `Model.losses`. `decided_to` is where it went when a
+// curator last accepted or approved anything on it.
 data Route {
   id: Text,
   from: Int,
   to: Int?,
   accepted: List<Text> = [],
   is_approved: Bool = false,
+  decided_to: Int? = none,
   is_sent_back: Bool = false,
   pairs: Map<Text, Text> = Map(),  // A term that's left behind is paired with "".
 }
@@ -50,13 +52,15 @@ data Route {
 // A sending back that hasn't been reconsidered.
 data Complaint { from: Int, route_id: Text, reason: Text, reply: Text? = none }
 
-// `deeds` are those that the latest step should have put in the history.
+// `deeds` are those that the latest step should have put in the history, and `canceled` has the
+// ends that each decision which it canceled was made on.
 type Model {
   fields: List<Definition>,
   lists: List<List<Text>> = List.filled(field_count, List<Text>()),
   routes: List<Route> = [],
   complaints: List<Complaint> = [],
   deeds: List<Deed> = [],
+  canceled: List<(Int, Int?)> = [],
 }
 
 fn Model.is_disputed(self, from: Int) -> Bool { @complaints.any(it => it.from == from) }
@@ -164,11 +168,17 @@ fn Model.may_route(self, id: Str, from: Int, to: Int?) -> Bool {
 fn Model.cancel(edit self, was_edited: fn(Route) -> Bool) {
   for at in 0..@routes.size {
     losses = if was_edited(@routes[at]) { List<Text>() } else { @losses(@routes[at]) }
-    for _ in 0..@routes[at].accepted.count(it => not losses.has(it)) { @deeds.push(:canceled) }
+    ends = (@routes[at].from, @routes[at].decided_to)
+    for _ in 0..@routes[at].accepted.count(it => not losses.has(it)) {
+      @deeds.push(:canceled)
+      @canceled.push(ends)
+    }
+
     @routes[at].accepted.retain(it => losses.has(it))
     if @routes[at].is_approved and (was_edited(@routes[at]) or not losses.is_empty()) {
       @routes[at].is_approved = false
       @deeds.push(:canceled_approval)
+      @canceled.push(ends)
     }
   }
 }
@@ -346,6 +356,7 @@ fn Run.accept_one(edit self, at: Int) {
   @cora.send(Server.reviews.accept(Seen.of(mapping), mapping.findings[position].loss, ""))
   accepted = copy @model.losses(@model.routes[at])[position]
   @model.routes[at].accepted.push(accepted)
+  @model.routes[at].decided_to = @model.routes[at].to
   @model.deeds.push(:accepted)
 }
 
@@ -361,7 +372,11 @@ fn Run.accept_open(edit self, to: Int) -> Int {
   }
 
   expect @cora.send(accepting) == count
-  for at, losses in open { @model.routes[at].accepted.extend(losses) }
+  for at, losses in open {
+    @model.routes[at].accepted.extend(losses)
+    if not losses.is_empty() { @model.routes[at].decided_to = to }
+  }
+
   @model.deeds.append(List.filled(count, Deed.accepted))
   count
 }
@@ -375,6 +390,7 @@ fn Run.approve(edit self, at: Int) {
 
   @cora.send(approving)
   @model.routes[at].is_approved = true
+  @model.routes[at].decided_to = @model.routes[at].to
   @model.deeds.push(:approved)
 }
 
@@ -432,12 +448,33 @@ fn Run.check_mappings(self) {
   }
 }
 
+// The subjects of the latest step's cancellations, in one field's history or in the whole.
+fn Run.cancellations(self, field_id: Text?) -> List<Text> {
+  entries = @cora.send(Server.history.page(field_id, none)).entries.reversed()
+  added = entries.filter(it => it.id > @last_entry and it.deed is :canceled | :canceled_approval)
+  added.map(it => copy it.subject)
+}
+
+fn Model.title(self, ends: (Int, Int?)) -> Text {
+  "{@fields[ends.0].name} → {ends.1.map(to => Text(@fields[to].name)) else "(left behind)"}"
+}
+
+fn Run.check_cancellations(self) {
+  expect @cancellations(none) == @model.canceled.map(ends => @model.title(ends))
+  for field, id in @ids {
+    own = @model.canceled.filter(((from, to)) => from == field or to == field)
+    expect @cancellations(id) == own.map(ends => @model.title(ends))
+  }
+}
+
 fn Run.check_history(edit self) {
+  if not @model.canceled.is_empty() { @check_cancellations() }
   entries = @cora.send(Server.history.page(none, none)).entries
   added = entries.filter(entry => entry.id > @last_entry).reversed()
   expect added.map(entry => entry.deed) == @model.deeds
   @last_entry = copy entries[0].id
   @model.deeds.clear()
+  @model.canceled.clear()
 }
 
 // No proof covers the page, so this reads the badges off it. Its tables are in the order of ids.

@@ -372,6 +372,55 @@ pub proof fn two_recorded_steps_are_recorded(a: State, b: State, c: State, user_
   claim is_recorded(a, c)
 }
 
+spec fn ends_of(mapping: Mapping) -> List<Text> {
+  if mapping.new_id is some(new_id) { [mapping.old_id, new_id] } else { [mapping.old_id] }
+}
+
+// This entry is new, and says that an acceptance or an approval was canceled.
+pub spec fn is_new_cancellation(before: State, after: State, id: Str) -> Bool {
+  before.events.row(id) is none
+    and after.events.row(id) is some(event)
+    and event.deed is :canceled | :canceled_approval
+}
+
+pub spec fn cancels_nothing(before: State, after: State) -> Bool {
+  every id: Text { not is_new_cancellation(before, after, id) }
+}
+
+// This entry is in the histories of just the fields that the mapping joins.
+pub spec fn is_under(db: State, id: Str, mapping: Mapping) -> Bool {
+  db.events.row(id)?.field_ids == ends_of(mapping)
+}
+
+pub spec fn has_gone(before: State, after: State, key: (Text, Text)) -> Bool {
+  before.acceptances.row(key) is not none and after.acceptances.row(key) is none
+}
+
+// This entry is the cancellation of a decision that has gone, under its mapping as that was.
+spec fn cancels(before: State, after: State, id: Str, key: (Text, Text)) -> Bool {
+  is_new_cancellation(before, after, id)
+    and has_gone(before, after, key)
+    and before.mappings.row(key.0) is some(was)
+    and is_under(after, id, was)
+}
+
+pub spec fn has_only_true_cancellations(before: State, after: State) -> Bool {
+  every id: Text {
+    if is_new_cancellation(before, after, id) {
+      any key: (Text, Text) { cancels(before, after, id, key) }
+    }
+  }
+}
+
+// A decision that goes with its mapping is covered by that mapping's own entry.
+pub spec fn has_every_cancellation(before: State, after: State) -> Bool {
+  every key: (Text, Text) {
+    if has_gone(before, after, key) and after.mappings.row(key.0) is not none {
+      any id: Text { cancels(before, after, id, key) }
+    }
+  }
+}
+
 // ## Sound rows
 
 pub spec fn is_sound(db: State) -> Bool {
