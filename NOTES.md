@@ -32,6 +32,7 @@ None.
 16. Accepting all of a new field's losses saves all of its acceptances or none.
 17. That never decides anything about a mapping that's sent back, or that goes to another field.
 18. An import with a ditto mark adds nothing. README.md says what one is.
+19. The history puts a canceled decision under the mapping that it was made on.
 
 ## Other rules
 
@@ -44,6 +45,7 @@ None.
 - It's the role at the time of a decision that counts. A developer who is made a curator can decide on a mapping that they proposed, and an acceptance outlasts its curator's role and account.
 - Any edit of a field or a mapping cancels its acceptances, even an edit of a note. Saving it unchanged doesn't.
 - A change to another old field or mapping cancels an acceptance only if it changes that loss, as when a third field joins a mix.
+- If a move cancels a decision, that entry names the mapping as it was, and isn't in the history of the field that it moved to. If a field's rename does, the entry has the new name, as the rename's own does. Earlier entries aren't corrected.
 - If a new release flags a loss differently, its acceptance stops counting at once. The next edit of any field or mapping removes it, and the history puts that down to whoever made the edit.
 - Any mapping can be sent back, even one with no flagged loss. That takes a reason, and cancels its acceptances. It stays sent back, whatever is edited, until a developer resubmits it with a reply or a curator reconsiders.
 - An old field is disputed once a curator sends back any mapping of it, unless every such sending back was reconsidered. One that has been answered, or whose mapping has gone, can't be reconsidered.

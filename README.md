@@ -71,7 +71,8 @@ A *number* is the sign and then one or more of: digits, `.`, `,`, `%`, spaces (p
 - No field is saved with a term that's longer than its length.
 - Only a loss that's flagged now can be accepted, and only a mapping with none can be approved. An edit removes every acceptance and approval that it cancels, so changing something back restores none.
 - A mapping joins fields that exist, and no field is mapped twice to one place, or both mapped and left behind. No acceptance or approval outlives its mapping, and a mapping that's sent back has neither. A release also refuses to start on rows that break these.
-- Each change to a field, a mapping or a decision is put in the history of each field that it touches, including one that a mapping has just left. No entry is changed or removed, or added in someone else's name. What an entry says is only tested.
+- Each change to a field, a mapping or a decision is put in the history of each field that it touches, including one that a mapping has just left. No entry is changed or removed, or added in someone else's name.
+- If an edit cancels a decision on a mapping that stays, there's a cancellation in the histories of just the fields that the mapping joined until then, and there's none anywhere else. What an entry says, and that each decision has its own, are only tested.
 
 **About deciding** (src/reviews.stet):
 - There are just two ways to accept a loss: by itself, or in one go.

@@ -3,10 +3,12 @@ import server/backend { Tx, User }
 import ../share/crosswalk { Crosswalk, Pairs }
 import ../share/deed { Deed }
 import ../share/definition { Note }
+import ../share/loss { Loss }
+import ../share/loss_words
 import ../share/term_list { Term, TermList }
 import ./shown
 import ./shown { Remark }
-import ./state { Event, Field, State }
+import ./state { Event, Field, Mapping, State }
 
 pub fn record_field(edit db: State, edit tx: Tx, deed: Deed, id: Str, detail: Str = "") {
   field = db.field(id)
@@ -27,12 +29,31 @@ pub fn record_mapping(
   former_id: Text? = none,
 ) {
   mapping = db.mapping(id)
-  var field_ids: List<Text> = [mapping.old_id]
-  if mapping.new_id is some(new_id) { field_ids.push(new_id) }
+  var field_ids = ends(mapping)
   if former_id != mapping.new_id and former_id is some(left) { field_ids.push(left) }
-  subject = db.mapping_title(id)
+  subject = db.mapping_title(mapping)
   event = Event { deed, subject, detail, field_ids, remark: state.Remark(tx, words) }
   db.events.insert(tx.new_id(), event)
+}
+
+// `mapping` is the one that the curator decided on, which may have been moved since. With no
+// `loss`, the decision was an approval.
+pub fn record_cancellation(edit db: State, edit tx: Tx, mapping: Mapping, loss: Loss?) {
+  event = Event {
+    deed: if loss is none { :canceled_approval } else { :canceled },
+    subject: db.mapping_title(mapping),
+    detail: loss.map(loss_words.in_full) else "",
+    field_ids: ends(mapping),
+    remark: state.Remark(tx, ""),
+  }
+
+  db.events.insert(tx.new_id(), event)
+}
+
+fn ends(mapping: Mapping) -> List<Text> {
+  var field_ids: List<Text> = [mapping.old_id]
+  if mapping.new_id is some(new_id) { field_ids.push(new_id) }
+  field_ids
 }
 
 pub fn record_batch(edit db: State, edit tx: Tx, deed: Deed, subject: Str, field_ids: [Text]) {

@@ -7,6 +7,7 @@ import ../share/loss { Loss }
 import ./access
 import ./history
 import ./reviews
+import ./reviews { Revised }
 import ./shown
 import ./standing
 import ./state { Mapping, State }
@@ -45,13 +46,13 @@ export mutation revise(edit db: State, edit tx: Tx, id: Text, change: Edit<Propo
 
   check(db, id, saved.old_id, proposal)
   Proposal { new_id, note } = proposal
-  var detail: Text = if new_id == saved.new_id { "" } else { "It was {db.mapping_title(id)}." }
+  var detail: Text = if new_id == saved.new_id { "" } else { "It was {db.mapping_title(saved)}." }
   pairs = if new_id == saved.new_id { saved.pairs } else { Pairs {} }
   if pairs != saved.pairs { detail.add(" Its pairs were forgotten.") }
   revision = saved.revision + 1
   db.mappings.put(id, Mapping { ..saved, new_id, note, pairs, author_id: tx.user_id, revision })
   history.record_mapping(edit db, edit tx, :revised, id, detail, note, former_id: saved.new_id)
-  reviews.cancel_lapsed(edit db, edit tx)
+  reviews.cancel_lapsed(edit db, edit tx, revised: Revised { id, was: saved })
   proposal
 }
 

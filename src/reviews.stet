@@ -2,7 +2,6 @@
 // refused if any of that has changed since.
 import calls { Seen }
 import server/backend { Tx }
-import ../share/deed { Deed }
 import ../share/definition { Note }
 import ../share/loss { Loss }
 import ../share/loss_words
@@ -171,13 +170,17 @@ fn open_objection(db: State, id: Str) -> Objection {
 
 // ## When fields and mappings change
 
+// A mapping that may have just been moved, as it was before that.
+pub data Revised { id: Text, was: state.Mapping }
+
 // Call this after changing a field or a mapping. A lapsed acceptance has already stopped counting,
 // but one that lapsed because of a neighbor would count again if the neighbor changed back. So
 // State's rules refuse an edit that leaves one behind.
-pub fn cancel_lapsed(edit db: State, edit tx: Tx) {
+pub fn cancel_lapsed(edit db: State, edit tx: Tx, revised: Revised? = none) {
   claim terms.none_has_lapsed(db)
-  claim terms.only_adds_history(old db, db, tx.user_id) and terms.is_recorded(old db, db)
-  claim terms.has_only_true_cancellations(old db, db) and terms.has_every_cancellation(old db, db)
+  claim terms.only_adds_history(old db, db, tx.user_id)
+  claim if revised is none { terms.is_recorded(old db, db) }
+  claim records_each_that_goes(old db, db, revised)
   claim every key: (Text, Text) {
     if (old db).acceptances.row(key) is some(was) and terms.counts(old db, key.0, was) {
       db.acceptances.row(key) == was
@@ -189,9 +192,8 @@ pub fn cancel_lapsed(edit db: State, edit tx: Tx) {
   keys = db.acceptances.all().keys()
   for at, key in keys {
     invariant identical(db.fields, (old db).fields) and identical(db.mappings, (old db).mappings)
-    invariant terms.only_adds_history(old db, db, tx.user_id) and terms.is_recorded(old db, db)
-    invariant terms.has_only_true_cancellations(old db, db)
-      and terms.has_every_cancellation(old db, db)
+    invariant terms.only_adds_history(old db, db, tx.user_id)
+    invariant records_each_that_goes(old db, db, revised)
     invariant every other: (Text, Text) {
       if (old db).acceptances.row(other) is some(was)
           and (terms.counts(old db, other.0, was) or not keys[..at].has(other)) {
@@ -205,15 +207,44 @@ pub fn cancel_lapsed(edit db: State, edit tx: Tx) {
     acceptance = db.acceptances.get(key) else continue
     if standing.still_counts(db, key.0, acceptance) { continue }
     db.acceptances.remove(key)
-    (deed, detail) = match acceptance.loss {
-      some(loss) => (Deed.canceled, loss_words.in_full(loss))
-      none => (Deed.canceled_approval, Text(""))
-    }
-
-    history.record_mapping(edit db, edit tx, deed, key.0, detail)
+    decided_on = if revised is some(it) and it.id == key.0 { it.was } else { db.mapping(key.0) }
+    history.record_cancellation(edit db, edit tx, decided_on, acceptance.loss)
   }
 
   proof terms.counting_depends_on_fields_and_mappings(old db, db)
+}
+
+// Each decision that has gone has a cancellation under its mapping, and there are no others.
+spec fn records_each_that_goes(before: State, after: State, revised: Revised?) -> Bool {
+  (every key: (Text, Text) {
+    if terms.has_gone(before, after, key) {
+      any id: Text { is_record_of(before, after, revised, id, key) }
+    }
+  })
+    and every id: Text {
+      if terms.is_new_cancellation(before, after, id) {
+        any key: (Text, Text) { is_record_of(before, after, revised, id, key) }
+      }
+    }
+}
+
+spec fn is_record_of(
+  before: State,
+  after: State,
+  revised: Revised?,
+  id: Str,
+  key: (Text, Text),
+) -> Bool {
+  decided_on = if revised is some(it) and it.id == key.0 {
+    some(it.was)
+  } else {
+    before.mappings.row(key.0)
+  }
+
+  terms.is_new_cancellation(before, after, id)
+    and terms.has_gone(before, after, key)
+    and decided_on is some(mapping)
+    and terms.is_under(after, id, mapping)
 }
 
 // Removes a mapping and its acceptances. An objection to it stays with its old field.

@@ -131,7 +131,7 @@ pub fn mapping(db: State, id: Str) -> Mapping {
   objection = db.objections.get(id)
   Mapping {
     id,
-    title: db.mapping_title(id),
+    title: db.mapping_title(saved),
     source: field(db, saved.old_id),
     target: saved.new_id.map(new_id => field(db, new_id)),
     note: saved.note,

@@ -148,8 +148,8 @@ pub fn State.field_named(self, side: Side, name: Str) -> Text? {
 }
 
 // As in "Makers → Artist".
-pub fn State.mapping_title(self, id: Str) -> Text {
-  Mapping { old_id, new_id, .. } = @mapping(id)
+pub fn State.mapping_title(self, mapping: Mapping) -> Text {
+  Mapping { old_id, new_id, .. } = mapping
   "{@field_name(old_id)} → {new_id.map(it => @field_name(it)) else "(left behind)"}"
 }
 
