@@ -97,3 +97,16 @@ test "a default that suits its type still has to fit a length that's chosen" {
     == "The default value has to fit in 3 characters."
   expect Definition { ..count, default_value: "Unknown" }.default_problem(no_list) is none
 }
+
+test "NULL is no default among any spaces that are ignored around other defaults" {
+  spaces =
+    " \t\n\r\u{b}\u{c}\u{85}\u{a0}\u{1680}\u{2003}\u{2009}\u{2028}\u{202f}\u{205f}\u{3000}\u{feff}"
+  for space in spaces.chars {
+    check_default("{space}7{space}", [:whole_number, :decimal])
+    for word in ["NULL", "(null)", `\N`] {
+      default_value = Note.of("{space}{word}{space}") else never
+      target = Definition { name: "Field", is_required: true, default_value }
+      expect supply_of(target, no_list, []) is :unfilled
+    }
+  }
+}

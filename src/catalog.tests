@@ -1,5 +1,6 @@
 import test_tabs { css, wait }
 import server/scenarios
+import ../share/definition { FieldName, Note }
 import ./helpers { add_text, developer, edit_field, map_to, squeeze_makers, status_of }
 import ./main { play }
 import ./people { invited }
@@ -148,6 +149,24 @@ test "a required field whose imported default is NULL is still pointed out" with
     tab.click("Add 1 field")
     tab.visit("/")
     expect tab.texts(css(".gaps a")) == ["Rights"]
+  })
+}
+
+test "so is one whose NULL has a no-break space beside it" with test_tabs {
+  play(() => {
+    dev = developer()
+    typed: List<Note> = ["NULL\u{a0}", "\u{a0}(null)", "\\N\u{202f}", "Null island"]
+    for at, default_value in typed {
+      name = FieldName.of("F{at}") else never
+      field = Definition { name, length: 80, is_required: true, default_value }
+      _ = dev.send(Server.catalog.add(:new, field))
+    }
+
+    tab = dev.open_tab("/new")
+    expect tab.texts(css("tbody .badge"))
+      == ["Nothing fills it", "Nothing fills it", "Nothing fills it", "Has a default"]
+    tab.visit("/")
+    expect tab.texts(css(".gaps a")) == ["F0", "F1", "F2"]
   })
 }
 
