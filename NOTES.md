@@ -55,7 +55,7 @@ None.
 - An approval is also canceled if its mapping gains a loss, as when another field joins its home. It isn't by what's decided about the field's other mappings. The download gives it under "Accepted by".
 - Each mapping of a disputed field shows the latest reason that stands, and any reply to it, even if that mapping is gone.
 - A disputed field can only be removed while a curator's acceptance of leaving it behind stands. Any other old field can be removed with no curator.
-- A default value counts as filling a new field if it suits its type, in the forms that README.md gives, and is on the field's list if it has one. Any other is saved, however long it is, but counts as no default, and the field's screen says why. One that counts has to fit the field's length, in the types whose length is chosen. `NULL`, `(NULL)` and `\N`, in any case, count as no default.
+- A default value counts as filling a new field if it suits its type, in the forms that README.md gives, and is on the field's list if it has one. Any other is saved, however long it is, but counts as no default, and the field's screen says why. One that counts has to fit the field's length, in the types whose length is chosen. `NULL`, `(NULL)` and `\N`, in any case and with any outer spaces, such as no-break ones, count as no default.
 - A required new field with no default "may be left blank" unless one of its sources is always filled in, converts safely, and has no lost or unchecked terms, even accepted ones. A mapping counts as a source even while it's waiting or sent back.
 - The form and the import refuse an old field if a line of its example, without outer spaces, is longer than its chosen length. One that was saved before this rule is checked at its next edit.
 - No two fields of one system have the same name, whatever its case. An import skips the names that are already listed, but is refused whole if the sample has one of its names.

@@ -56,7 +56,7 @@ pub fn Definition.tidied(self, side: Side) -> Definition {
 
 // A database lists a column that has no default as NULL, which fills nothing.
 pub fn Definition.gives_default(self) -> Bool {
-  word = @default_value.trim().upper_ascii()
+  word = unicode.trim(@default_value).upper_ascii()
   not @default_value.is_blank() and word[..] is not "NULL" | "(NULL)" | `\N`
 }
 
