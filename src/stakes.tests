@@ -1,11 +1,17 @@
 import calls { Seen }
 import test_tabs { BrowserTab, css }
 import server/scenarios { TestClient }
-import ../share/definition { FieldName }
+import ./account { signed_in }
 import ./batches
-import ./helpers { add_text, curator, developer, map_approved, map_to, pick }
+import ./catalog
+import ./helpers {
+  add_terms, add_text, curator, developer, map_approved, map_to, number_before, pick,
+}
 import ./main { play }
+import ./reviews
+import ./sample
 import ./worksheet
+import ./crosswalks
 
 with scenarios, test_tabs
 
@@ -87,5 +93,121 @@ test "a proposal warns of another field's approval, and of nothing if its home h
     expect warnings(tab) == [of_others("1 approval")]
     pick(tab, "New field", "Caption")
     expect tab.count(css("dialog .alert")) == 0
+  })
+}
+
+test "removing the sample warns of the team's own fields that share a home with it" {
+  play(() => {
+    admin = signed_in("admin")
+    admin.send(Server.sample.load())
+    notes = add_text(admin, :new, "Team notes", none)
+    _ = map_to(admin, admin.send(Server.catalog.list(:old))[0].id, notes)
+    _ = map_to(admin, add_text(admin, :old, "Remarks", 20), notes)
+    accept_open(curator(), notes)
+    tab = admin.open_tab("/")
+    tab.click("Remove the sample")
+    expect warnings(tab) == [of_others("1 acceptance")]
+    tab.click("Remove")
+    expect decisions_into(admin, notes) == [("Remarks", 0, 0)]
+  })
+}
+
+// The old field A feeds X, and these are the forms that change either, or that give A another home.
+table Form   | opens: Str                  | saves: Str {
+  edit_field | "Edit field"                | "Save"
+  edit_list  | "Edit list"                 | "Save"
+  remove     | "Remove field"              | "Remove"
+  propose    | "Add another home"          | "Propose"
+  feed       | "Feed it from an old field" | "Propose"
+  move       | "Change A → X"              | "Save"
+  reword     | "Change A → X"              | "Save"
+  disconnect | "Remove A → X"              | "Remove"
+  edit_home  | "Edit field"                | "Save"
+}
+
+// Accepts every loss, and has each mapping with none disputed and approved, apart from A's.
+fn decide_everything(dev: TestClient, cora: TestClient, new_id: Str) {
+  accept_open(cora, new_id)
+  [only] = cora.send(Server.worksheet.new_detail(new_id)).mappings else return
+  if not only.findings.is_empty() or only.source.definition.name == "A" { return }
+  cora.send(Server.reviews.send_back(Seen.of(only), "Why?"))
+  dev.send(Server.reviews.resubmit(Seen.of(dev.send(Server.crosswalks.mapping(only.id))), "So."))
+  cora.send(Server.reviews.approve(Seen.of(cora.send(Server.crosswalks.mapping(only.id))), ""))
+}
+
+// The acceptances and the approvals on mappings into these fields, either A's or the others'.
+fn count_decisions(someone: TestClient, new_ids: [Text], are_own: Bool) -> (Int, Int) {
+  found = new_ids.flat_map(id => decisions_into(someone, id)).filter(it => (it.0 == "A") == are_own)
+  (found.sum(it => it.1), found.sum(it => it.2))
+}
+
+fn count_warned(sentences: [Text]) -> (Int, Int) {
+  (
+    sentences.sum(it => number_before(it, "acceptance")),
+    sentences.sum(it => number_before(it, "approval")),
+  )
+}
+
+// `wires` says which of X, Y and Z are fed by B, and which by C.
+test "no form cancels more than it warned of, and each counts just the homes that it touches" (
+  wires: [[Bool; 3]; 2],
+  also_feeds_z: Bool,
+) {
+  set_time_limit(5m)
+  play(() => {
+    (dev, cora, form) = (developer(), curator(), each(Form.all))
+    homes = [
+      add_text(dev, :new, "X", 15),
+      add_text(dev, :new, "Y", none),
+      add_text(dev, :new, "Z", 25),
+    ]
+    a = add_terms(dev, :old, "A", 10, "ash")
+    homes_of_a = if also_feeds_z { [copy homes[0], copy homes[2]].list() } else { [copy homes[0]] }
+    for home in homes_of_a { _ = map_to(dev, a, home) }
+    for at, name in ["B", "C"] {
+      id = add_text(dev, :old, name, 10)
+      for i, home in homes {
+        if wires[at][i] { _ = map_to(dev, id, home) }
+      }
+    }
+
+    for home in homes { decide_everything(dev, cora, home) }
+
+    tab = dev.open_tab("/old/{a}")
+    if form is :feed { tab.visit("/new/{homes[1]}") }
+    if form is :edit_home { tab.visit("/new/{homes[0]}") }
+    tab.click(form.opens)
+    match form {
+      :edit_field | :edit_home => tab.type("Length in characters", "12")
+      :edit_list => tab.type("Terms, one on each line", "elm")
+      :propose | :move => pick(tab, "New field", "Y")
+      :feed => pick(tab, "Old field", "A")
+      :reword => tab.type("Note for the curators", "Reworded")
+      :remove | :disconnect => {}
+    }
+
+    touched: List<Text> = match form {
+      :edit_field | :edit_list | :remove => homes_of_a
+      :propose | :feed => [homes[1]]
+      :move => [homes[0], homes[1]]
+      :disconnect => [homes[0]]
+      :reword | :edit_home => []
+    }
+
+    sure = count_warned(warnings(tab).filter(it => it.starts_with("Any change")))
+    maybe = count_warned(warnings(tab).filter(it => it.contains("may be canceled")))
+    expect maybe == count_decisions(dev, touched, false)
+    expect tab.has_text(css("dialog"), "may be canceled") == (maybe != (0, 0))
+
+    (own, others) = (count_decisions(dev, homes, true), count_decisions(dev, homes, false))
+    tab.click(css("dialog button", text: form.saves))
+    expect tab.count(css("dialog")) == 0
+    (own_left, others_left) =
+      (count_decisions(dev, homes, true), count_decisions(dev, homes, false))
+
+    // A removal's warning says that all of its own decisions go, and gives no number for them.
+    own_gone = if form is :remove | :disconnect { 0 } else { own.0 - own_left.0 }
+    expect own_gone + others.0 - others_left.0 <= sure.0 + maybe.0
+    expect others.1 - others_left.1 <= sure.1 + maybe.1
   })
 }
