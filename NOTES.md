@@ -33,6 +33,7 @@ None.
 17. That never decides anything about a mapping that's sent back, or that goes to another field.
 18. An import with a ditto mark adds nothing. README.md says what one is.
 19. The history puts a canceled decision under the mapping that it was made on.
+20. No change to a field or a mapping cancels more decisions than its form warned of, unless someone else has changed things meanwhile.
 
 ## Other rules
 
@@ -45,8 +46,9 @@ None.
 - It's the role at the time of a decision that counts. A developer who is made a curator can decide on a mapping that they proposed, and an acceptance outlasts its curator's role and account.
 - Any edit of a field or a mapping cancels its acceptances, even an edit of a note. Saving it unchanged doesn't.
 - A change to another old field or mapping cancels an acceptance only if it changes that loss, as when a third field joins a mix.
+- Before an old field or its list is edited, an old field or the sample is removed, or a mapping is proposed, moved or removed, the form counts the acceptances and approvals that other old fields have on their mappings into the new fields concerned, and says that those may be canceled too. For a move, that's the field it leaves and the one it joins. With none, nothing is added. The form can't be sent until that count has come.
 - If a move cancels a decision, that entry names the mapping as it was, and isn't in the history of the field that it moved to. If a field's rename does, the entry has the new name, as the rename's own does. Earlier entries aren't corrected.
-- If a new release flags a loss differently, its acceptance stops counting at once. The next edit of any field or mapping removes it, and the history puts that down to whoever made the edit.
+- If a new release flags a loss differently, its acceptance stops counting at once, so no form warns of it. The next edit of any field or mapping removes it, and the history puts that down to whoever made the edit.
 - Any mapping can be sent back, even one with no flagged loss. That takes a reason, and cancels its acceptances. It stays sent back, whatever is edited, until a developer resubmits it with a reply or a curator reconsiders.
 - An old field is disputed once a curator sends back any mapping of it, unless every such sending back was reconsidered. One that has been answered, or whose mapping has gone, can't be reconsidered.
 - A dispute belongs to the listed field, and not to its name. Once that has been renamed or removed, another that's listed under the name isn't disputed.

@@ -152,7 +152,7 @@ const all_but_reading = """
   {all_but_signing_in} /_calls/account/* /_calls/catalog/list /_calls/mappings/foresee
   /_calls/worksheet/* /_calls/history/* /_calls/queue/* /_calls/sample/is_loaded
   /_calls/lists/owner /_calls/lists/page /_calls/lists/whole /_calls/lists/suggest
-  /_calls/crosswalks/mapping /_calls/crosswalks/page
+  /_calls/crosswalks/mapping /_calls/crosswalks/page /_calls/stakes/* /_calls/sample/at_stake
   """
 
 const all_but_proposing = """

@@ -17,6 +17,7 @@ import ./queue
 import ./reset
 import ./reviews
 import ./sample
+import ./stakes
 import ./state { database }
 import ./worksheet
 
@@ -45,6 +46,7 @@ pub fn add(edit router: backend.Router) {
   reset.add_routes(edit router)
   reviews.add_routes(edit router)
   sample.add_routes(edit router)
+  stakes.add_routes(edit router)
   worksheet.add_routes(edit router)
   router.read("GET /worksheet.csv", download.send)
   router.read("GET /crosswalks.csv", crosswalk_download.send)

@@ -12,6 +12,8 @@ import ./catalog
 import ./history
 import ./mappings
 import ./mappings { Proposal }
+import ./stakes
+import ./stakes { Stake }
 import ./state { State }
 import ./terms
 
@@ -87,6 +89,13 @@ export mutation load(edit db: State, edit tx: Tx) {
     _ = mappings.insert(edit db, edit tx, old_id, proposal, pairs)
     proof terms.two_recorded_steps_are_recorded(old db, start, db, tx.user_id)
   }
+}
+
+// What removing it may cancel, on the mappings that would stay.
+export query at_stake(user: User, db: State) -> Stake {
+  ids = sample_ids(db)
+  homes = ids.flat_map(id => db.mappings_from(id)).filter_map(id => copy db.mapping(id).new_id)
+  stakes.of_others(user, db, ids, homes.filter(id => not db.field(id).is_sample))
 }
 
 // Fields that people have listed themselves stay.

@@ -1,5 +1,5 @@
 import calls { Seen }
-import test_tabs { BrowserTab, css }
+import test_tabs { BrowserTab, css, wait }
 import server/scenarios { TestClient }
 import ./account { signed_in }
 import ./batches
@@ -22,7 +22,7 @@ fn warnings(tab: BrowserTab) -> List<Text> {
   sentences.filter(it => it.contains(" cancel"))
 }
 
-fn of_others(counted: Str) -> Text {
+fn about_others(counted: Str) -> Text {
   "{counted} on other old fields' mappings may be canceled too."
 }
 
@@ -56,12 +56,12 @@ test "each form warns of the acceptances of the other fields that feed Notes" {
     tab.click("Edit field")
     expect warnings(tab) == [
       "Any change here cancels 2 acceptances, and a curator will have to look again.",
-      of_others("58 acceptances"),
+      about_others("58 acceptances"),
     ]
     tab.click("Cancel")
     for button in ["Remove field", "Remove F0 → Notes"] {
       tab.click(button)
-      expect warnings(tab) == [of_others("58 acceptances")]
+      expect warnings(tab) == [about_others("58 acceptances")]
       expect tab.has_text(css("dialog"), "will go too")
       tab.click("Cancel")
     }
@@ -69,14 +69,14 @@ test "each form warns of the acceptances of the other fields that feed Notes" {
     tab.visit("/old/{ids[30]}")
     tab.click("Choose a home")
     pick(tab, "New field", "Notes")
-    expect warnings(tab) == [of_others("60 acceptances")]
+    expect warnings(tab) == [about_others("60 acceptances")]
     tab.click("Cancel")
 
     tab.visit("/new/{notes}")
     tab.click("Feed it from an old field")
-    expect warnings(tab) == [of_others("60 acceptances")]
+    expect warnings(tab) == [about_others("60 acceptances")]
     pick(tab, "Old field", "F30")
-    expect warnings(tab) == [of_others("60 acceptances")]
+    expect warnings(tab) == [about_others("60 acceptances")]
     tab.click("Propose")
     expect decisions_into(dev, notes).map(it => it.1) == List.filled(31, 0)
   })
@@ -90,9 +90,27 @@ test "a proposal warns of another field's approval, and of nothing if its home h
     tab = dev.open_tab("/old/{add_text(dev, :old, "Subtitle", 20)}")
     tab.click("Choose a home")
     pick(tab, "New field", "Label")
-    expect warnings(tab) == [of_others("1 approval")]
+    expect warnings(tab) == [about_others("1 approval")]
     pick(tab, "New field", "Caption")
     expect tab.count(css("dialog .alert")) == 0
+  })
+}
+
+test "a form can't be sent before its warning has come" {
+  play(() => {
+    dev = developer()
+    label = add_text(dev, :new, "Label", 80)
+    map_approved(dev, curator(), add_text(dev, :old, "Title", 20), label)
+    tab = dev.open_tab("/old/{add_text(dev, :old, "Subtitle", 20)}")
+    tab.click("Choose a home")
+    tab.set_network(:offline)
+    pick(tab, "New field", "Label")
+    wait(each(1s, 2m))
+    expect tab.is_disabled("Propose")
+
+    tab.set_network(:ok)
+    wait(1m)
+    expect warnings(tab) == [about_others("1 approval")] and not tab.is_disabled("Propose")
   })
 }
 
@@ -106,7 +124,7 @@ test "removing the sample warns of the team's own fields that share a home with 
     accept_open(curator(), notes)
     tab = admin.open_tab("/")
     tab.click("Remove the sample")
-    expect warnings(tab) == [of_others("1 acceptance")]
+    expect warnings(tab) == [about_others("1 acceptance")]
     tab.click("Remove")
     expect decisions_into(admin, notes) == [("Remarks", 0, 0)]
   })

@@ -10,7 +10,8 @@ import ../../src/catalog
 import ../../src/shown { Field, Mapping, Removal }
 import ./layout { Labeled }
 import ./list_form { ListButton }
-import ./parts { CancelWarning }
+import ./warnings { CancelWarning, WarningFooter }
+import ../../src/stakes
 
 pub view AddField(side: Side) {
   var is_open = false
@@ -67,7 +68,14 @@ pub view FieldButtons(removal: Removal, mappings: List<Mapping>) {
       "Its {count.with_noun("mapping", "mappings")} will go too, with what the curators have accepted or approved."
     }
 
-    if await dialog.confirm(question, detail, accept: "Remove", is_destructive: true) {
+    homes = warnings.homes_of(removal.field, mappings)
+    stake = await Server.stakes.of_others([copy removal.field.id], homes)
+    if await dialog.confirm(
+      question,
+      warnings.with_others(detail, stake),
+      accept: "Remove",
+      is_destructive: true,
+    ) {
       await Server.catalog.remove(@decision.seen)
       router.replace("/{side.name}")
     }
@@ -103,10 +111,12 @@ view EditFieldDialog(field: Field, mappings: List<Mapping>, on.close) {
         </p>
       }
       <CancelWarning mappings={mappings}/>
-      <footer>
-        <button type="button" on.click={on.close()}>"Cancel"</button>
-        <button class="primary">"Save"</button>
-      </footer>
+      <WarningFooter
+        old_ids={[copy field.id]}
+        new_ids={warnings.homes_of(field, mappings)}
+        label="Save"
+        on.cancel={on.close()}
+      />
     </form>
   </dialog.AlertDialog>
 }

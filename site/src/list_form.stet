@@ -5,7 +5,7 @@ import widgets/dialog
 import ../../share/term_list
 import ../../src/lists { Pasted }
 import ../../src/shown { Field, Mapping }
-import ./parts { CancelWarning }
+import ./warnings { CancelWarning, WarningFooter }
 
 pub view ListButton(field: Field, mappings: List<Mapping>) {
   var is_open = false
@@ -26,14 +26,12 @@ view ListDialog(field: Field, mappings: List<Mapping>, on.close) {
   if @loaded is some(saved) {
     <dialog.AlertDialog aria-label="Edit this list" class="roomy" on.close={on.close()}>
       <h2>"The list for “{field.definition.name}”"</h2>
-      <ListForm field={field} saved={saved} on.close={on.close()}>
-        <CancelWarning mappings={mappings}/>
-      </ListForm>
+      <ListForm field={field} saved={saved} mappings={mappings} on.close={on.close()}/>
     </dialog.AlertDialog>
   }
 }
 
-view ListForm(field: Field, saved: Pasted, children: view(), on.close) {
+view ListForm(field: Field, saved: Pasted, mappings: List<Mapping>, on.close) {
   var draft = Draft.of(saved)
 
   <form
@@ -53,10 +51,12 @@ view ListForm(field: Field, saved: Pasted, children: view(), on.close) {
     <p class="muted">
       "It takes up to {term_list.most_terms.with_commas()} terms of {term_list.longest_term} characters. Leave it empty for no list."
     </p>
-    children()
-    <footer>
-      <button type="button" on.click={on.close()}>"Cancel"</button>
-      <button class="primary">"Save"</button>
-    </footer>
+    <CancelWarning mappings={mappings}/>
+    <WarningFooter
+      old_ids={[copy field.id]}
+      new_ids={warnings.homes_of(field, mappings)}
+      label="Save"
+      on.cancel={on.close()}
+    />
   </form>
 }

@@ -7,9 +7,15 @@ import ../../share/definition { Note }
 import ../../src/mappings { Proposal }
 import ../../src/shown { Field, Mapping }
 import ./field_picker { FieldPicker }
-import ./parts { CancelWarning, LossText }
+import ./parts { LossText }
+import ./warnings { CancelWarning, WarningFooter }
+import ../../src/stakes
 
 type Intent = map | leave_behind
+
+fn as_list(id: Text?) -> List<Text> {
+  if id is some(it) { [it] } else { [] }
+}
 
 // A field that has a home can be given another, but can't be left behind.
 pub view ProposeButtons(source: Field, has_home: Bool) {
@@ -48,10 +54,12 @@ view ProposeDialog(source: Field, intent: Intent, on.close) {
       }
     >
       <ProposalInputs source={source} intent={intent} draft={edit @draft}/>
-      <footer>
-        <button type="button" on.click={on.close()}>"Cancel"</button>
-        <button class="primary">"Propose"</button>
-      </footer>
+      <WarningFooter
+        old_ids={[copy source.id]}
+        new_ids={as_list(@draft.new_id.value())}
+        label="Propose"
+        on.cancel={on.close()}
+      />
     </form>
   </dialog.AlertDialog>
 }
@@ -93,10 +101,12 @@ view FeedDialog(target: Field, on.close) {
       <div>
         <label>"Note for the curators" <textarea value={edit @draft.note}></textarea></label>
       </div>
-      <footer>
-        <button type="button" on.click={on.close()}>"Cancel"</button>
-        <button class="primary">"Propose"</button>
-      </footer>
+      <WarningFooter
+        old_ids={[]}
+        new_ids={[copy target.id]}
+        label="Propose"
+        on.cancel={on.close()}
+      />
     </form>
   </dialog.AlertDialog>
 }
@@ -114,9 +124,10 @@ pub view MappingButtons(mapping: Mapping) {
       "What the curators have accepted or approved will go too, but its old field stays disputed."
     }
 
+    stake = await Server.stakes.of_others([copy mapping.source.id], as_list(mapping.target?.id))
     if await dialog.confirm(
       "Remove {mapping.title}?",
-      detail,
+      warnings.with_others(detail, stake),
       accept: "Remove",
       is_destructive: true,
     ) {
@@ -161,10 +172,14 @@ view ReviseDialog(mapping: Mapping, on.close) {
         </p>
       }
       <CancelWarning mappings={[copy mapping]}/>
-      <footer>
-        <button type="button" on.click={on.close()}>"Cancel"</button>
-        <button class="primary">"Save"</button>
-      </footer>
+      <WarningFooter
+        old_ids={[copy mapping.source.id]}
+        new_ids={
+          if @is_moving { as_list(mapping.target?.id) + as_list(@draft.new_id.value()) } else { [] }
+        }
+        label="Save"
+        on.cancel={on.close()}
+      />
     </form>
   </dialog.AlertDialog>
 }

@@ -6,7 +6,7 @@ import widgets/dialog
 import ../../src/crosswalks { Choice, Row }
 import ../../src/lists
 import ../../src/shown { Mapping }
-import ./parts { CancelWarning }
+import ./warnings { CancelWarning }
 
 pub view PasteButton(mapping: Mapping) {
   live decision = calls.deciding_on(mapping)

@@ -52,19 +52,3 @@ pub fn has_crosswalk(mapping: Mapping) -> Bool {
 pub fn count_acceptances(mapping: Mapping) -> Int {
   mapping.findings.count(finding => finding.acceptance is not none)
 }
-
-// For a form whose change would cancel what's been accepted or approved on these mappings.
-pub view CancelWarning(mappings: List<Mapping>) {
-  live canceled = [
-    (mappings.sum(count_acceptances), "acceptance"),
-    (mappings.count(mapping => mapping.approval is not none), "approval"),
-  ]
-    .filter(((count, _)) => count > 0)
-    .map(((count, noun)) => count.with_noun(noun, "{noun}s"))
-
-  if not @canceled.is_empty() {
-    <p class="alert warning">
-      "Any change here cancels {@canceled.join(" and ")}, and a curator will have to look again."
-    </p>
-  }
-}

@@ -1,6 +1,7 @@
 // Offers the sample to an admin, and tells everyone when it's what they're looking at.
 import widgets/dialog
 import ../../src/sample
+import ./warnings
 
 pub view SampleOffer() {
   <div class="alert notice">
@@ -16,7 +17,13 @@ pub view SampleNotice(may_remove: Bool) {
     skip if running
 
     detail = "Its fields will go, even those that have been edited, with their mappings and decisions. Fields that your team has added will stay."
-    if await dialog.confirm("Remove the sample?", detail, accept: "Remove", is_destructive: true) {
+    stake = await Server.sample.at_stake()
+    if await dialog.confirm(
+      "Remove the sample?",
+      warnings.with_others(detail, stake),
+      accept: "Remove",
+      is_destructive: true,
+    ) {
       await Server.sample.remove()
     }
   }
