@@ -111,6 +111,8 @@ A *number* is the sign and then one or more of: digits, `.`, `,`, `%`, spaces (p
 - The worksheet's download has a line for each old field, each mapping, each loss and each new field that nothing feeds, with the true status. A loss's line has a date just if it's accepted, and that of a mapping with no loss just if it's approved. Its other columns, that it has no extra lines, and writing it as CSV are only tested.
 - On the screens and in the download, which name, date and reason are shown for a decision is only tested.
 
+**About a form's warning** (src/stakes.stet): given the old and new fields that a change concerns, the server rightly counts the acceptances and approvals that other old fields have on their mappings into those new ones. A change to one old field or its mappings cancels no decision of another old field's outside the new fields concerned. The count of a mapping's pairs is right too. Only tested: that each form asks about the right fields and shows the answer, its count of its own mappings' decisions, and the warning for removing the sample.
+
 **About an import's preview** (site/src/import_screen.stet): if it calls a row "already listed", keeping the listed field hides no kind of loss that the row would be flagged for, and the field is required just if the row is. Defaults aren't compared, so it can hide a required field that has lost its default. That every difference in type or length is marked, and that a row with none isn't, are only tested.
 
 **Checked on each save, and not proved:** no pair names a term that isn't on its list, only an admin sets someone else's name, only a curator removes an acceptance or an approval that still counts, an objection that outlasts its mapping is word for word one in the history, and no two fields of one system have the same name.

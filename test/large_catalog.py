@@ -86,6 +86,8 @@ def work_through(admin, curator):
     assert len(curator.timed("worksheet/new_detail", id=notes)["mappings"]) == LUMPED
 
     # One more source changes what every lumped field loses.
+    stake = admin.timed("stakes/of_others", old_ids=old_ids[-1:], new_ids=[notes, *homes])
+    assert stake == {"acceptances": 2 * LUMPED, "approvals": 0}
     admin.timed("mappings/propose", old_id=old_ids[-1], proposal={"new_id": notes})
     assert curator.call("queue/counts") == {"awaiting": LUMPED + 1, "sent_back": 0, "accepted": 0}
 
@@ -142,7 +144,7 @@ def check_one_loss(person, id, name):
 
 def check_crosswalks(person, ids):
     for id in ids:
-        check_one_loss(person, id, "terms_renamed")
+        assert check_one_loss(person, id, "terms_renamed")["pair_count"] == 5000
     person.timed("worksheet/field_map")
     with person.opener.open(f"{URL}/crosswalks.csv") as reply:
         assert reply.read().count(b"\n") == 1 + 20000 * len(ids)
