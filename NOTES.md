@@ -2,7 +2,7 @@
 
 ## Open questions
 
-None.
+- Should a decision that's canceled by renaming one of its fields be listed under the old name? For now it has the new one, as it always has. Only a move's entry names the mapping as it was.
 
 ## Rules that must always hold
 
@@ -47,7 +47,7 @@ None.
 - Any edit of a field or a mapping cancels its acceptances, even an edit of a note. Saving it unchanged doesn't.
 - A change to another old field or mapping cancels an acceptance only if it changes that loss, as when a third field joins a mix.
 - Before an old field or its list is edited, an old field or the sample is removed, or a mapping is proposed, moved or removed, the form counts the acceptances and approvals that other old fields have on their mappings into the new fields concerned, and says that those may be canceled too. For a move, that's the field it leaves and the one it joins. With none, nothing is added. The form can't be sent until that count has come.
-- If a move cancels a decision, that entry names the mapping as it was, and isn't in the history of the field that it moved to. If a field's rename does, the entry has the new name, as the rename's own does. Earlier entries aren't corrected.
+- If a move cancels a decision, that entry names the mapping as it was, and isn't in the history of the field that it moved to. Earlier entries aren't corrected.
 - If a new release flags a loss differently, its acceptance stops counting at once, so no form warns of it. The next edit of any field or mapping removes it, and the history puts that down to whoever made the edit.
 - Any mapping can be sent back, even one with no flagged loss. That takes a reason, and cancels its acceptances. It stays sent back, whatever is edited, until a developer resubmits it with a reply or a curator reconsiders.
 - An old field is disputed once a curator sends back any mapping of it, unless every such sending back was reconsidered. One that has been answered, or whose mapping has gone, can't be reconsidered.

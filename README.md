@@ -12,6 +12,17 @@ Open http://127.0.0.1:8080 and sign in. The overview offers a sample to load. No
 
 Admins can demote or disable each other. An admin can't accept a loss or change their own role, but could invite a second address of their own as a curator, so choose admins whom the curators trust.
 
+## Limits to know
+
+- **The worksheet's download adds apostrophes of its own,** more than the crosswalks' does. Any text that a spreadsheet would run or change gets one, so the defaults `-12`, `1.5`, `007`, `true` and `2024-01-01` are written as `'-12`, `'1.5`, `'007`, `'true` and `'2024-01-01`. A migration mustn't take those as they stand. In Stet, `csv.unescape_formula` gives them back.
+- **Two accounts can have one name,** and only admins can tell them apart. So an admin's second account could accept a loss under a real curator's name.
+- A developer can remove an old field that's waiting for a curator, unless it's disputed. Only the history then has it.
+- An example needn't suit its field's type, so a date whose example is `c. 1885–1890` is still taken to be a date.
+- An import ignores any column that it doesn't know, without saying so. It reads `Default`, but not `Default value`.
+- A pasted list keeps any quotation marks that a spreadsheet put around a term, as in `"12"" record"`. Of terms that differ only in case, it keeps the first and says nothing.
+- "Proposed by" names whoever last changed a mapping or its pairs, who may not have written its note. The history can quote that note under their name too.
+- A dialog on the review screen closes if someone else's change takes its card off that page, and what was being typed isn't sent.
+
 ## Ditto marks in an import
 
 A quotation mark that begins a cell, with only spaces between it and the next separator or the end of its line, is a ditto mark. The import is then refused whole, and names the line where that row begins. To import a quotation mark by itself, write `""""`. The rule has two limits:
@@ -127,7 +138,7 @@ A *number* is the sign and then one or more of: digits, `.`, `,`, `%`, spaces (p
 - That an import with a ditto mark is refused, that one whose cells are properly quoted lists every row or is refused, and that none is lost to the sample.
 - Races, lost replies and crashes, a catalog of 1,000 fields, and lists of 20,000 terms.
 
-Each mapping carries the examples of all the fields that share its home, so a new field's screen grows with the square of its sources. With examples of 300 characters, it's sent 8 MB for 150 sources and 54 MB for 400. With 1,000 sources whose examples are at their longest, that screen and their decisions are refused as too large. Each accepted mix also saves the other sources' names, and one change can save 64 MB. So accepting in one go works for 1,000 sources with short names, but is refused for 280 whose names are 120 four-byte characters.
+Each mapping carries the examples of all the fields that share its home, so a new field's screen grows with the square of its sources. With examples of 300 characters, it's sent 8 MB for 150 sources and 54 MB for 400. With 1,000 sources whose examples are at their longest, that screen and their decisions are refused as too large. Each accepted mix also saves the other sources' names, and one change can save 64 MB. So accepting in one go works for 1,000 sources with short names, but is refused for 280 whose names are 120 four-byte characters. That limit can block developers too. With 400 such sources whose mixes were accepted one by one, editing the new field, adding a source and removing a mapping are all refused.
 
 ## The code
 

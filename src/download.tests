@@ -1,6 +1,6 @@
 import calls { Seen }
 import server/scenarios { anonymous }
-import ../share/definition { Definition }
+import ../share/definition { Definition, FieldName, Note }
 import ./catalog
 import ./helpers { add_text, curator, developer, map_to, mapping_of, send_back, squeeze_makers }
 import ./main { play }
@@ -32,5 +32,21 @@ test "the spreadsheet has every loss, decision and gap, and a visitor can't get 
     ]
     expect rows[0].accepted_on == time.Date.parse("2027-03-01") and rows[0].reason == "It's rare."
     expect anonymous().get("/worksheet.csv").status() == 401
+  })
+}
+
+test "a default that a spreadsheet would change gets an apostrophe, as README.md says"
+    with scenarios {
+  play(() => {
+    dev = developer()
+    defaults: List<Note> = ["-12", "1.5", "007", "true", "2024-01-01"]
+    for default_value in defaults {
+      name = FieldName.of("F{default_value}") else never
+      _ = dev.send(Server.catalog.add(:new, Definition { name, default_value }))
+    }
+
+    written = csv.decode<Line>(dev.get("/worksheet.csv").body, ',').map(it => copy it.default_value)
+    expect written == defaults.map(it => "'{it}")
+    expect written.map(it => csv.unescape_formula(it)) == defaults.map(it => Text(it))
   })
 }
