@@ -8,10 +8,10 @@ import widgets/toasts
 import ../../share/definition { Definition, Kind, Side }
 import ../../src/catalog
 import ../../src/shown { Field, Mapping, Removal }
+import ../../src/stakes
 import ./layout { Labeled }
 import ./list_form { ListButton }
 import ./warnings { CancelWarning, WarningFooter }
-import ../../src/stakes
 
 pub view AddField(side: Side) {
   var is_open = false

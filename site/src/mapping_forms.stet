@@ -6,10 +6,10 @@ import widgets/dialog
 import ../../share/definition { Note }
 import ../../src/mappings { Proposal }
 import ../../src/shown { Field, Mapping }
+import ../../src/stakes
 import ./field_picker { FieldPicker }
 import ./parts { LossText }
 import ./warnings { CancelWarning, WarningFooter }
-import ../../src/stakes
 
 type Intent = map | leave_behind
 
