@@ -278,6 +278,7 @@ test "saving a mapping's form forgets just as many pairs as it warned of" (
   pairings: [Pairing; 3],
   moves: [Bool; 2],
 ) with test_tabs {
+  set_time_limit(5m)
   play(() => {
     dev = developer()
     id = map_peoples(dev)

@@ -168,12 +168,13 @@ fn count_warned(sentences: [Text]) -> (Int, Int) {
 
 // `wires` says which of X, Y and Z are fed by B, and which by C.
 test "no form cancels more than it warned of, and each counts just the homes that it touches" (
+  form: Form,
   wires: [[Bool; 3]; 2],
   also_feeds_z: Bool,
 ) {
   set_time_limit(5m)
   play(() => {
-    (dev, cora, form) = (developer(), curator(), each(Form.all))
+    (dev, cora) = (developer(), curator())
     homes = [
       add_text(dev, :new, "X", 15),
       add_text(dev, :new, "Y", none),
