@@ -55,6 +55,19 @@ test "a ditto mark is pointed out though the rows below it all have commas" {
   expect read(copied, :old) fails found and found.line == 2 and found.message.contains("ditto")
 }
 
+test "a ditto mark is pointed out in the heading, before a comma, and ahead of other mistakes" {
+  sheets: List<(Text, Int)> = [
+    ("{header},\"\nTitle,text,80,no,no,", 1),
+    ("{header},Description\nMaker,text,80,no,no,\", and others\"", 2),
+    ("Name,Type,Length,Required,Description\nMade,year,,no,\nTitle,text,80,no,\"", 3),
+  ]
+  for (pasted, line) in sheets {
+    expect read(pasted, :old) fails found
+      and found.line == line
+      and found.message.contains("ditto mark")
+  }
+}
+
 test "a quotation mark that's left open swallows no field, whatever spaces are around a type" {
   rows = "A,text,,,,\"Ice Bridge\nB,{each("text", " text", "text\u{a0}")},,,,Up to 12\""
   expect problem_in(rows) == "2: A quotation mark here runs on into the rows below. Remove it."

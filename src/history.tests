@@ -1,9 +1,10 @@
 import calls { Edit, Seen }
 import test_tabs { css }
 import server/scenarios { TestClient }
+import ../share/definition { Definition }
 import ./helpers {
   accept_all, add_text, curator, developer, edit_field, leave_behind, map_approved, map_to,
-  mapping_of, send_back, squeeze_makers,
+  mapping_of, send_back, squeeze_makers, add_terms, paste_pairs, set_list, latest_entry,
 }
 import ./main { play }
 import ./mappings { Proposal }
@@ -131,6 +132,49 @@ test "and an accepted drop stays with its old field alone" with test_tabs {
     expect deeds_of(dev, shelf)[0]
       == "Dev made a change that canceled an acceptance on Shelf → (left behind)"
     expect deeds_of(dev, bay) == ["Dev changed Shelf → Bay", "Dev listed the new field Bay"]
+  })
+}
+
+test "taking a paired term off its list records the edit, the forgotten pair and the cancellation"
+    with test_tabs {
+  play(() => {
+    dev = developer()
+    culture = add_terms(dev, :old, "Culture", none, "Montagnais\nInuit")
+    cultures = add_terms(dev, :new, "Cultures", none, "Innu\nInuit")
+    _ = map_to(dev, culture, cultures)
+    paste_pairs(developer("Eve"), culture, "Montagnais\tInnu")
+    accept_all(curator(), culture)
+    set_list(developer("Dana"), :new, cultures, "Inuit")
+
+    tab = dev.open_tab("/new/{cultures}")
+    expect tab.texts(css(".deed"))[..4] == [
+      "Dana made a change that canceled an acceptance on Culture → Cultures",
+      "Dana changed Culture → Cultures",
+      "Dana edited the new field Cultures",
+      "Cora accepted a loss on Culture → Cultures",
+    ]
+    expect tab.is_visible("A change of list made it forget 1 pair.")
+    expect latest_entry(dev).detail.starts_with("Terms renamed. ")
+    expect tab.is_visible("Proposed by Eve")
+  })
+}
+
+test "an edit's entry says each thing that it changed" {
+  play(() => {
+    dev = developer()
+    edit_field(dev, :old, add_text(dev, :old, "Title", none), field => {
+      (field.is_required, field.description, field.example) = (true, "What it's called", "Sash")
+    })
+
+    expect latest_entry(dev).detail
+      == "It's now never blank. Its description changed. Its example changed."
+
+    rights = dev.send(Server.catalog.add(:new, Definition { name: "Rights", is_required: true }))
+    edit_field(dev, :new, rights, field => {
+      (field.is_required, field.default_value) = (false, "Unknown")
+    })
+
+    expect latest_entry(dev).detail == "It may now be blank. Its default value changed."
   })
 }
 

@@ -158,8 +158,27 @@ test "a default that's too long is saved while it's off the list, and never come
     id = add_terms(dev, :new, "State", 10, "Good", is_required: true)
     edit_field(dev, :new, id, field => { field.default_value = "Not yet examined" })
     expect set_list(dev, :new, id, "") fails e
-      and e.message.starts_with("The default value has to fit in 10 characters.")
+      and e.message
+        == "The default value has to fit in 10 characters. Change that first, since it would now count."
+    expect set_list(dev, :new, id, "Not yet examined") fails e
+      and e.message == "The term “Not yet examined” has 16 characters, but the length is 10."
     expect edit_field(dev, :new, id, field => { field.kind = :text }) fails e and e.kind is :invalid
+  })
+}
+
+test "an edit that leaves no room for the default or a term is refused under the default first" {
+  play(() => {
+    dev = developer()
+    id = add_terms(dev, :new, "State", 10, "Good\nUnknown")
+    edit_field(dev, :new, id, field => { field.default_value = "Unknown" })
+    expect edit_field(dev, :new, id, field => { field.length = 5 }) fails e
+      and e.field == "default_value"
+      and e.message == "The default value has to fit in 5 characters."
+    expect edit_field(dev, :new, id, field => {
+      (field.length, field.default_value) = (5, "")
+    }) fails e
+      and e.field == "length"
+      and e.message == "The term “Unknown” has 7 characters, but the length is 5."
   })
 }
 

@@ -5,8 +5,9 @@ import ./account { signed_in }
 import ./batches
 import ./catalog
 import ./helpers {
-  add_terms, add_text, curator, developer, map_approved, map_to, number_before, pick,
+  add_terms, add_text, curator, developer, map_approved, map_to, number_before, pick, status_of,
 }
+import ./history
 import ./main { play }
 import ./reviews
 import ./sample
@@ -127,6 +128,116 @@ test "removing the sample warns of the team's own fields that share a home with 
     expect warnings(tab) == [about_others("1 acceptance")]
     tab.click("Remove")
     expect decisions_into(admin, notes) == [("Remarks", 0, 0)]
+  })
+}
+
+data Places { town: Text, province: Text, title: Text, place: Text, label: Text }
+
+// Town and Province feed Place, and both mixes are accepted. Title is approved into Label.
+fn decide_places(dev: TestClient, cora: TestClient) -> Places {
+  [town, province, title] =
+    ["Town", "Province", "Title"].map(name => add_text(dev, :old, name, 20)) else never
+  (place, label) = (add_text(dev, :new, "Place", none), add_text(dev, :new, "Label", 80))
+  for id in [town, province] { _ = map_to(dev, id, place) }
+  accept_open(cora, place)
+  map_approved(dev, cora, title, label)
+  Places { town, province, title, place, label }
+}
+
+// The cancellations in a field's history, oldest first.
+fn cancellations_of(someone: TestClient, field_id: Text) -> List<Text> {
+  entries = someone.send(Server.history.page(field_id, none)).entries.reversed()
+  entries
+    .filter(it => it.deed is :canceled | :canceled_approval)
+    .map(it => "{it.deed.name}: {it.subject}")
+}
+
+test "a move warns of the decisions in both homes, and each home's history gets its own" {
+  play(() => {
+    dev = developer()
+    ids = decide_places(dev, curator())
+    tab = dev.open_tab("/old/{ids.town}")
+    tab.click("Change Town → Place")
+    pick(tab, "New field", "Label")
+    expect warnings(tab) == [
+      "Any change here cancels 1 acceptance, and a curator will have to look again.",
+      about_others("1 acceptance and 1 approval"),
+    ]
+
+    tab.click("Save")
+    expect cancellations_of(dev, ids.place)
+      == ["canceled: Town → Place", "canceled: Province → Place"]
+    expect cancellations_of(dev, ids.label) == ["canceled_approval: Title → Label"]
+    expect status_of(dev, ids.province) is :lossless and status_of(dev, ids.title) is :awaiting
+  })
+}
+
+test "a form that reaches no other old field warns just of its own mappings' decisions" {
+  play(() => {
+    dev = developer()
+    ids = decide_places(dev, curator())
+    tab = dev.open_tab("/new/{ids.place}")
+    tab.click("Edit field")
+    expect warnings(tab)
+      == ["Any change here cancels 2 acceptances, and a curator will have to look again."]
+    tab.click("Cancel")
+    tab.click("Remove field")
+    expect tab.texts(css("dialog p"))
+      == ["Its 2 mappings will go too, with what the curators have accepted or approved."]
+    tab.click("Cancel")
+
+    tab.visit("/old/{ids.title}")
+    tab.click("Remove Title → Label")
+    expect tab.texts(css("dialog p")) == [
+      "What the curators have accepted or approved will go too, but its old field stays disputed.",
+    ]
+  })
+}
+
+test "a curator is told what sending a mapping back cancels" {
+  play(() => {
+    cora = curator()
+    ids = decide_places(developer(), cora)
+    tab = cora.open_tab("/old/{ids.town}")
+    tab.click("Send back Town → Place")
+    expect warnings(tab) == ["This cancels the acceptances that it has now."]
+    tab.click("Cancel")
+
+    tab.visit("/old/{ids.title}")
+    tab.click("Send back Title → Label")
+    expect warnings(tab) == ["This cancels its approval."]
+  })
+}
+
+test "pairs put only their own mapping's decisions at stake, and an old field's list its neighbors' too" {
+  play(() => {
+    dev = developer()
+    materials = add_terms(dev, :new, "Materials", none, "wool\nsilk", is_repeating: true)
+    [warp, weft] =
+      ["Warp", "Weft"].map(name => add_terms(dev, :old, name, none, "wool\nsilk")) else never
+    mapping_id = map_to(dev, warp, materials)
+    _ = map_to(dev, weft, materials)
+    accept_open(curator(), materials)
+    own = "Any change here cancels 1 acceptance, and a curator will have to look again."
+
+    tab = dev.open_tab("/old/{warp}")
+    tab.click("Edit list")
+    expect warnings(tab) == [own, about_others("1 acceptance")]
+    tab.click("Cancel")
+    tab.visit("/new/{materials}")
+    tab.click("Edit list")
+    expect warnings(tab)
+      == ["Any change here cancels 2 acceptances, and a curator will have to look again."]
+    tab.click("Cancel")
+
+    tab.visit("/crosswalk/{mapping_id}")
+    tab.click("Paste pairs")
+    expect warnings(tab) == [own]
+    tab.click("Cancel")
+    tab.click("Change wool")
+    expect warnings(tab) == [own]
+    tab.click("Leave it behind")
+    expect status_of(dev, warp) is :awaiting and status_of(dev, weft) is :accepted
   })
 }
 
