@@ -5,10 +5,11 @@ import ../share/definition { Definition, Side }
 import ../share/specimen
 import ../share/term_list { TermList, no_list }
 import ./access
+import ./cancellations
 import ./crosswalks
 import ./disputes
 import ./history
-import ./reviews
+import ./mappings
 import ./shown
 import ./shown { Field, Removal }
 import ./standing
@@ -89,7 +90,7 @@ pub fn save_edit(edit db: State, edit tx: Tx, id: Str, definition: Definition, l
   db.fields.put(id, edited)
   history.record_field(edit db, edit tx, :edited, id, history.differences(saved, edited))
   crosswalks.forget_unlisted(edit db, edit tx, id)
-  reviews.cancel_lapsed(edit db, edit tx)
+  cancellations.cancel_lapsed(edit db, edit tx)
 }
 
 // Its mappings go with it.
@@ -125,7 +126,7 @@ pub fn discard(edit db: State, edit tx: Tx, ids: [Text]) {
       invariant identical(db.fields, start.fields) and spares_the_rest(start, db, [])
       invariant every done in mapping_ids[..at] { db.mappings.row(done) is none }
 
-      reviews.discard_mapping(edit db, edit tx, mapping_id)
+      mappings.discard(edit db, edit tx, mapping_id)
     }
 
     history.record_field(edit db, edit tx, :removed, id)
@@ -133,7 +134,7 @@ pub fn discard(edit db: State, edit tx: Tx, ids: [Text]) {
     db.fields.remove(id)
   }
 
-  reviews.cancel_lapsed(edit db, edit tx)
+  cancellations.cancel_lapsed(edit db, edit tx)
 }
 
 // Rows have gone and none has been added or edited, which is what State's rules need to know.

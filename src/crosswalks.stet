@@ -8,9 +8,9 @@ import ../share/field_sheet
 import ../share/pair_sheet
 import ../share/term_list { TermList }
 import ./access
+import ./cancellations
 import ./history
 import ./lists
-import ./reviews
 import ./shown
 import ./standing
 import ./state { Mapping, State }
@@ -98,10 +98,10 @@ fn apply(edit db: State, edit tx: Tx, id: Str, choices: [Pair]) {
   revision = saved.revision + 1
   db.mappings.put(id, Mapping { ..saved, pairs, author_id: tx.user_id, revision })
   history.record_mapping(edit db, edit tx, :revised, id, history.pair_differences(was, pairs))
-  reviews.cancel_lapsed(edit db, edit tx)
+  cancellations.cancel_lapsed(edit db, edit tx)
 }
 
-// Call this after changing a field's list, and before `reviews.cancel_lapsed`.
+// Call this after changing a field's list, and before `cancellations.cancel_lapsed`.
 pub fn forget_unlisted(edit db: State, edit tx: Tx, field_id: Str) {
   claim only_pairs_differ(old db, db) and terms.cancels_nothing(old db, db)
   claim terms.only_adds_history(old db, db, tx.user_id) and terms.is_recorded(old db, db)

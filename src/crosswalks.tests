@@ -12,6 +12,7 @@ import ./lists { Pasted }
 import ./main { play }
 import ./mappings { Proposal }
 import ./people { invited }
+import ./reviews
 
 with scenarios
 

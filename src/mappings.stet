@@ -5,9 +5,9 @@ import ../share/crosswalk { Pairs }
 import ../share/definition { Note }
 import ../share/loss { Loss }
 import ./access
+import ./cancellations { Revised }
+import ./disputes
 import ./history
-import ./reviews
-import ./reviews { Revised }
 import ./shown
 import ./standing
 import ./state { Mapping, State }
@@ -33,7 +33,7 @@ pub fn insert(
   Proposal { new_id, note } = proposal
   db.mappings.insert(id, Mapping { old_id, new_id, note, author_id: tx.user_id, pairs })
   history.record_mapping(edit db, edit tx, :proposed, id, words: note)
-  reviews.cancel_lapsed(edit db, edit tx)
+  cancellations.cancel_lapsed(edit db, edit tx)
   id
 }
 
@@ -52,15 +52,24 @@ export mutation revise(edit db: State, edit tx: Tx, id: Text, change: Edit<Propo
   revision = saved.revision + 1
   db.mappings.put(id, Mapping { ..saved, new_id, note, pairs, author_id: tx.user_id, revision })
   history.record_mapping(edit db, edit tx, :revised, id, detail, note, former_id: saved.new_id)
-  reviews.cancel_lapsed(edit db, edit tx, revised: Revised { id, was: saved })
+  cancellations.cancel_lapsed(edit db, edit tx, revised: Revised { id, was: saved })
   proposal
 }
 
 export mutation remove(edit db: State, edit tx: Tx, seen: Seen<shown.Mapping>) {
   access.permit(tx, :propose)
   id = shown.unchanged_id(db, seen)
-  reviews.discard_mapping(edit db, edit tx, id)
-  reviews.cancel_lapsed(edit db, edit tx)
+  discard(edit db, edit tx, id)
+  cancellations.cancel_lapsed(edit db, edit tx)
+}
+
+// Removes a mapping and its decisions. An objection to it stays with its old field.
+pub fn discard(edit db: State, edit tx: Tx, id: Str) {
+  history.record_mapping(edit db, edit tx, :removed, id)
+  cancellations.remove_decisions(edit db, id)
+  disputes.keep_objection(edit db, id)
+  db.objections.remove(id)
+  db.mappings.remove(id)
 }
 
 // What a mapping between these two would lose, with its pairs if there is one already.
