@@ -2,15 +2,13 @@
 import server/backend { Tx }
 import ./history
 import ./standing
-import ./state { State }
+import ./state { Revised, State }
 import ./terms
-
-// A mapping that may have just been moved, as it was before that.
-pub data Revised { id: Text, was: state.Mapping }
 
 // Call this after changing a field or a mapping. A lapsed acceptance has already stopped counting,
 // but one that lapsed because of a neighbor would count again if the neighbor changed back. So
-// State's rules refuse an edit that leaves one behind.
+// State's rules refuse an edit that leaves one behind. Each cancellation is recorded under the
+// mapping that the curator decided on, which for a `revised` one is the mapping as it was.
 pub fn cancel_lapsed(edit db: State, edit tx: Tx, revised: Revised? = none) {
   claim terms.none_has_lapsed(db)
   claim terms.only_adds_history(old db, db, tx.user_id)

@@ -46,10 +46,7 @@ export mutation add_many(
   }
 
   subject = ids.size.with_noun("{side.name} field", "{side.name} fields")
-  if not ids.is_empty() {
-    history.record_batch(edit db, edit tx, :imported, subject, ids)
-  }
-
+  if not ids.is_empty() { history.record_import(edit db, edit tx, subject, ids) }
   ids.size
 }
 

@@ -8,9 +8,9 @@ import ../share/field_sheet
 import ../share/pair_sheet
 import ../share/term_list { TermList }
 import ./access
-import ./cancellations
 import ./history
 import ./lists
+import ./mappings
 import ./shown
 import ./standing
 import ./state { Mapping, State }
@@ -94,11 +94,8 @@ fn apply(edit db: State, edit tx: Tx, id: Str, choices: [Pair]) {
   pairs = was.pairs_with(choices)
   if pairs == was.pairs { return }
 
-  saved = db.mapping(id)
-  revision = saved.revision + 1
-  db.mappings.put(id, Mapping { ..saved, pairs, author_id: tx.user_id, revision })
-  history.record_mapping(edit db, edit tx, :revised, id, history.pair_differences(was, pairs))
-  cancellations.cancel_lapsed(edit db, edit tx)
+  edited = Mapping { ..db.mapping(id), pairs }
+  mappings.save_edit(edit db, edit tx, id, edited, history.pair_differences(was, pairs))
 }
 
 // Call this after changing a field's list, and before `cancellations.cancel_lapsed`.

@@ -8,17 +8,32 @@ import ../share/loss_words
 import ../share/term_list { Term, TermList }
 import ./shown
 import ./shown { Remark }
-import ./state { Event, Field, Mapping, State }
+import ./state { Event, Field, Mapping, Revised, State }
+
+// The entry is in the history of each of these fields.
+fn record(
+  edit db: State,
+  edit tx: Tx,
+  deed: Deed,
+  subject: Str,
+  field_ids: [Text],
+  detail: Str = "",
+  words: Note = "",
+) {
+  event = Event { deed, subject, detail, field_ids, remark: state.Remark(tx, words) }
+  db.events.insert(tx.new_id(), event)
+}
 
 pub fn record_field(edit db: State, edit tx: Tx, deed: Deed, id: Str, detail: Str = "") {
   field = db.field(id)
   subject = "the {field.side.name} field {field.definition.name}"
-  event = Event { deed, subject, detail, field_ids: [id], remark: state.Remark(tx, "") }
-  db.events.insert(tx.new_id(), event)
+  record(edit db, edit tx, deed, subject, [id], detail)
 }
 
-// `former_id` is the new field that the mapping went to before this change, which gets the entry
-// too.
+pub fn record_import(edit db: State, edit tx: Tx, subject: Str, field_ids: [Text]) {
+  record(edit db, edit tx, :imported, subject, field_ids)
+}
+
 pub fn record_mapping(
   edit db: State,
   edit tx: Tx,
@@ -26,39 +41,30 @@ pub fn record_mapping(
   id: Str,
   detail: Str = "",
   words: Note = "",
-  former_id: Text? = none,
 ) {
   mapping = db.mapping(id)
-  var field_ids = ends(mapping)
-  if former_id != mapping.new_id and former_id is some(left) { field_ids.push(left) }
-  subject = db.mapping_title(mapping)
-  event = Event { deed, subject, detail, field_ids, remark: state.Remark(tx, words) }
-  db.events.insert(tx.new_id(), event)
+  record(edit db, edit tx, deed, db.mapping_title(mapping), ends(mapping), detail, words)
 }
 
-// `mapping` is the one that the curator decided on, which may have been moved since. With no
-// `loss`, the decision was an approval.
-pub fn record_cancellation(edit db: State, edit tx: Tx, mapping: Mapping, loss: Loss?) {
-  event = Event {
-    deed: if loss is none { :canceled_approval } else { :canceled },
-    subject: db.mapping_title(mapping),
-    detail: loss.map(loss_words.in_full) else "",
-    field_ids: ends(mapping),
-    remark: state.Remark(tx, ""),
-  }
+// This is in the history of each field that the mapping joins, or joined until now.
+pub fn record_revision(edit db: State, edit tx: Tx, revised: Revised, detail: Str, words: Note) {
+  mapping = db.mapping(revised.id)
+  var field_ids = ends(mapping)
+  if revised.was.new_id is some(id) and id != mapping.new_id { field_ids.push(id) }
+  record(edit db, edit tx, :revised, db.mapping_title(mapping), field_ids, detail, words)
+}
 
-  db.events.insert(tx.new_id(), event)
+// With no `loss`, the decision was an approval.
+pub fn record_cancellation(edit db: State, edit tx: Tx, decided_on: Mapping, loss: Loss?) {
+  deed: Deed = if loss is none { :canceled_approval } else { :canceled }
+  detail = loss.map(loss_words.in_full) else ""
+  record(edit db, edit tx, deed, db.mapping_title(decided_on), ends(decided_on), detail)
 }
 
 fn ends(mapping: Mapping) -> List<Text> {
   var field_ids: List<Text> = [mapping.old_id]
   if mapping.new_id is some(new_id) { field_ids.push(new_id) }
   field_ids
-}
-
-pub fn record_batch(edit db: State, edit tx: Tx, deed: Deed, subject: Str, field_ids: [Text]) {
-  event = Event { deed, subject, detail: "", field_ids, remark: state.Remark(tx, "") }
-  db.events.insert(tx.new_id(), event)
 }
 
 // Says what an edit has changed.

@@ -5,12 +5,12 @@ import ../share/crosswalk { Pairs }
 import ../share/definition { Note }
 import ../share/loss { Loss }
 import ./access
-import ./cancellations { Revised }
+import ./cancellations
 import ./disputes
 import ./history
 import ./shown
 import ./standing
-import ./state { Mapping, State }
+import ./state { Mapping, Revised, State }
 
 // With no `new_id`, the old field is left behind, and `note` has to say why.
 pub data Proposal { new_id: Text?, note: Note = "" }
@@ -49,11 +49,25 @@ export mutation revise(edit db: State, edit tx: Tx, id: Text, change: Edit<Propo
   var detail: Text = if new_id == saved.new_id { "" } else { "It was {db.mapping_title(saved)}." }
   pairs = if new_id == saved.new_id { saved.pairs } else { Pairs {} }
   if pairs != saved.pairs { detail.add(" Its pairs were forgotten.") }
-  revision = saved.revision + 1
-  db.mappings.put(id, Mapping { ..saved, new_id, note, pairs, author_id: tx.user_id, revision })
-  history.record_mapping(edit db, edit tx, :revised, id, detail, note, former_id: saved.new_id)
-  cancellations.cancel_lapsed(edit db, edit tx, revised: Revised { id, was: saved })
+  save_edit(edit db, edit tx, id, Mapping { ..saved, new_id, note, pairs }, detail, note)
   proposal
+}
+
+// Saves a developer's edit in their name. The caller has checked it, and that something has
+// changed. `detail` and `words` are for the history.
+pub fn save_edit(
+  edit db: State,
+  edit tx: Tx,
+  id: Str,
+  edited: Mapping,
+  detail: Str,
+  words: Note = "",
+) {
+  revised = Revised { id, was: db.mapping(id) }
+  revision = revised.was.revision + 1
+  db.mappings.put(id, Mapping { ..edited, author_id: tx.user_id, revision })
+  history.record_revision(edit db, edit tx, revised, detail, words)
+  cancellations.cancel_lapsed(edit db, edit tx, revised)
 }
 
 export mutation remove(edit db: State, edit tx: Tx, seen: Seen<shown.Mapping>) {

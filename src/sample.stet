@@ -118,7 +118,7 @@ fn list_fields(edit db: State, edit tx: Tx, side: Side, sheet: Str) {
     ids.push(catalog.insert(edit db, edit tx, side, definition, is_sample: true, list: list))
   }
 
-  history.record_batch(edit db, edit tx, :imported, "the sample's {side.name} fields", ids)
+  history.record_import(edit db, edit tx, "the sample's {side.name} fields", ids)
 }
 
 fn pairs_of(db: State, old_id: Str, target_id: Text?, columns: Str) -> Pairs {

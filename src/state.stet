@@ -49,6 +49,9 @@ pub data Mapping {
   pairs: Pairs = Pairs {},
 }
 
+// A mapping that has just been edited, as it was until then. The edit may have moved it.
+pub data Revised { id: Text, was: Mapping }
+
 pub data MappingIndexes { source: store.Index<Text>, target: store.Index<Text> }
 
 pub MappingIndexes is store.Indexes<Text, Mapping> {
