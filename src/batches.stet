@@ -90,10 +90,9 @@ export mutation accept(edit db: State, edit tx: Tx, seen: Seen<Batch>, words: No
   spec ids = terms.mappings_into(old db, screen.target.id)
   spec remark = Remark { author_id: (old tx).user_id, at: (old tx).now, words }
 
-  // State's rules need these three.
+  // State's rules need these two.
   claim if succeeds { tx.role == Role.curator.rank() }
-  claim terms.cancels_nothing(old db, db)
-  claim terms.only_adds_history(old db, db, tx.user_id) and terms.is_recorded(old db, db)
+  claim terms.is_recorded_without_canceling(old db, db, tx.user_id)
 
   // The curator's screen was up to date. Each open loss is now accepted, and nothing else is.
   claim if succeeds {
@@ -151,13 +150,12 @@ export mutation accept(edit db: State, edit tx: Tx, seen: Seen<Batch>, words: No
 fn save_each(edit db: State, edit tx: Tx, new_id: Str, open: [(Text, Loss)], words: Note) {
   spec remark = Remark { author_id: (old tx).user_id, at: (old tx).now, words }
   proved require every it in open { is_open(db, new_id, it.0, it.1) }
-  claim terms.only_adds_history(old db, db, tx.user_id) and terms.is_recorded(old db, db)
-  claim only_accepts_open_losses(old db, db, new_id, remark) and terms.cancels_nothing(old db, db)
+  claim terms.is_recorded_without_canceling(old db, db, tx.user_id)
+  claim only_accepts_open_losses(old db, db, new_id, remark)
   claim every it in open { terms.is_accepted(db, it.0, it.1) }
 
   for at, (id, loss) in open {
-    invariant terms.only_adds_history(old db, db, tx.user_id) and terms.is_recorded(old db, db)
-    invariant terms.cancels_nothing(old db, db)
+    invariant terms.is_recorded_without_canceling(old db, db, tx.user_id)
     invariant only_accepts_open_losses(old db, db, new_id, remark)
     invariant every it in open[..at] { terms.is_accepted(db, it.0, it.1) }
 

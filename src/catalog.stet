@@ -109,16 +109,15 @@ pub fn discard(edit db: State, edit tx: Tx, ids: [Text]) {
   for count, id in ids {
     invariant every done in ids[..count] { db.fields.row(done) is none }
     invariant spares_the_rest(old db, db, ids[..count])
-    invariant only_removes(old db, db) and terms.is_recorded(old db, db)
-    invariant terms.only_adds_history(old db, db, tx.user_id) and terms.cancels_nothing(old db, db)
+    invariant only_removes(old db, db)
+    invariant terms.is_recorded_without_canceling(old db, db, tx.user_id)
     invariant if terms.is_sound(old db) { terms.is_sound(db) }
 
     mapping_ids = db.mappings_touching(id)
     spec start = db
     for at, mapping_id in mapping_ids {
       invariant only_removes(old db, db) and only_removes(start, db)
-      invariant terms.only_adds_history(old db, db, tx.user_id) and terms.is_recorded(old db, db)
-      invariant terms.cancels_nothing(old db, db)
+      invariant terms.is_recorded_without_canceling(old db, db, tx.user_id)
       invariant if terms.is_sound(old db) { terms.is_sound(db) }
       invariant identical(db.fields, start.fields) and spares_the_rest(start, db, [])
       invariant every done in mapping_ids[..at] { db.mappings.row(done) is none }

@@ -100,12 +100,12 @@ fn apply(edit db: State, edit tx: Tx, id: Str, choices: [Pair]) {
 
 // Call this after changing a field's list, and before `cancellations.cancel_lapsed`.
 pub fn forget_unlisted(edit db: State, edit tx: Tx, field_id: Str) {
-  claim only_pairs_differ(old db, db) and terms.cancels_nothing(old db, db)
-  claim terms.only_adds_history(old db, db, tx.user_id) and terms.is_recorded(old db, db)
+  claim only_pairs_differ(old db, db)
+  claim terms.is_recorded_without_canceling(old db, db, tx.user_id)
 
   for id in db.mappings_touching(field_id) {
-    invariant only_pairs_differ(old db, db) and terms.cancels_nothing(old db, db)
-    invariant terms.only_adds_history(old db, db, tx.user_id) and terms.is_recorded(old db, db)
+    invariant only_pairs_differ(old db, db)
+    invariant terms.is_recorded_without_canceling(old db, db, tx.user_id)
 
     saved = db.mapping(id)
     pairs = db.listed_pairs(saved)

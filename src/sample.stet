@@ -72,12 +72,14 @@ export mutation load(edit db: State, edit tx: Tx) {
   list_fields(edit db, edit tx, :new, new_sheet)
   for at, route in routes {
     invariant at == 0 or terms.none_has_lapsed(db)
+    invariant terms.is_recorded_by(old db, db, tx.user_id)
+
+    // A sound worksheet with no fields has no decisions, so there's none to cancel.
     invariant if terms.is_sound(old db) {
       terms.cancels_nothing(old db, db)
         and every key: (Text, Text) { db.acceptances.row(key) is none }
     }
 
-    invariant terms.only_adds_history(old db, db, tx.user_id) and terms.is_recorded(old db, db)
     invariant if terms.is_sound(old db) {
       terms.mappings_agree(db) and terms.mappings_have_ends(db)
     }

@@ -365,9 +365,18 @@ pub spec fn is_recorded(before: State, after: State) -> Bool {
     }
 }
 
+// This person's step has put all of its changes in the history, and left the rest of that alone.
+pub spec fn is_recorded_by(before: State, after: State, user_id: Str) -> Bool {
+  only_adds_history(before, after, user_id) and is_recorded(before, after)
+}
+
+// What a step has to keep true, if it leaves any canceling to `cancellations.cancel_lapsed`.
+pub spec fn is_recorded_without_canceling(before: State, after: State, user_id: Str) -> Bool {
+  is_recorded_by(before, after, user_id) and cancels_nothing(before, after)
+}
+
 pub proof fn two_recorded_steps_are_recorded(a: State, b: State, c: State, user_id: Str) {
-  require only_adds_history(a, b, user_id) and is_recorded(a, b)
-  require only_adds_history(b, c, user_id) and is_recorded(b, c)
+  require is_recorded_by(a, b, user_id) and is_recorded_by(b, c, user_id)
 
   claim is_recorded(a, c)
 }
