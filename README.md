@@ -110,7 +110,7 @@ A *number* is the sign and then one or more of: digits, `.`, `,`, `%`, spaces (p
 
 **About terms** (share/crosswalk.stet): each old term goes where NOTES.md says, with the right outcome, and a loss has the right count and first ten terms. Whatever arrives is on the new list. Reading a pasted list or pairs, and so which spellings match, is only tested. Spellings that differ only in case are one term by then, so no loss is flagged for joining them.
 
-**About how fields stand,** including finding each field's mappings and what else feeds its homes (src/standing.stet, with its words defined in src/terms.stet):
+**About how fields stand,** including finding each field's mappings and what else feeds its homes (src/standing.stet, with its words defined in src/meaning.stet):
 - An old field is settled exactly when it has a mapping, none of its mappings is sent back, and a curator has accepted each flagged loss. If it's disputed, each mapping with no loss also needs an approval. An acceptance or an approval only counts if the mapping and its fields haven't been edited since, and the loss is still the same.
 - If a settled field could be dropped, converted, squeezed, mixed or have a value cut, a curator has accepted that, with the three exceptions above.
 - If a settled term field feeds another, each of its terms arrives as itself and isn't merged with another of that field's. Or else a curator has accepted the loss that it's counted in, for the lists and pairs as they are now. If either field has no list, a curator has accepted that the terms are unchecked.
@@ -143,7 +143,7 @@ Each mapping carries the examples of all the fields that share its home, so a ne
 ## The code
 
 - share/ has the rules that need no saved data, such as what a mapping loses. Anyone can read this folder.
-- src/ is the server. Start at state.stet, rules.stet, standing.stet and access.stet. terms.stet says what the claims' words mean, and never runs. Every account may see the whole worksheet, so no table of it is private.
+- src/ is the server. Start at state.stet, rules.stet, standing.stet and access.stet. meaning.stet says what the claims' words mean, and never runs. Every account may see the whole worksheet, so no table of it is private.
 - site/ is the page, which starts in site/src/app.stet.
 
 The page uses Stet's look, data tables, dialogs, toasts, tabs, menus, combobox and icons. It leaves out these parts:

@@ -4,13 +4,13 @@ import server/backend { Tx }
 import ../share/definition { Note, Side }
 import ../share/loss { Loss }
 import ./access
+import ./meaning
 import ./reviews
 import ./roles { Role }
 import ./shown
 import ./shown { Dispute, Field }
 import ./standing
 import ./state { Remark, State }
-import ./terms
 
 // What a curator decides on. It stands for the new field's screen, which is too large to send back.
 // It has every mapping into the field, since one with no open loss is still part of the others'.
@@ -28,7 +28,7 @@ pub data Feeder {
 
 // It has the field and each mapping into it at their current revisions, with just the open losses.
 pub spec fn Batch.shows(self, db: State, new_id: Str) -> Bool {
-  ids = terms.mappings_into(db, new_id)
+  ids = meaning.mappings_into(db, new_id)
   @target.shows(db, new_id)
     and @feeders.size == ids.size
     and every i in 0..ids.size { @feeders[i].shows(db, ids[i]) }
@@ -38,15 +38,15 @@ spec fn Feeder.shows(self, db: State, id: Str) -> Bool {
   db.mappings.row(id) is some(saved)
     and @id == id
     and @revision == saved.revision
-    and @name == terms.definition_of(db, saved.old_id).name
+    and @name == meaning.definition_of(db, saved.old_id).name
     and @source_revision == db.fields.row(saved.old_id)?.revision
-    and (@dispute is not none) == terms.is_disputed(db, saved.old_id)
-    and @open == terms.open_losses(db, id).map(in_brief)
+    and (@dispute is not none) == meaning.is_disputed(db, saved.old_id)
+    and @open == meaning.open_losses(db, id).map(in_brief)
 }
 
 // `flagged` is all of the mapping's losses, which a screen has already worked out.
 pub fn feeder(db: State, id: Str, flagged: [Loss]) -> Feeder {
-  proved require flagged == terms.flagged(db, id)
+  proved require flagged == meaning.flagged(db, id)
   claim result.shows(db, id)
 
   mapping = db.mapping(id)
@@ -62,8 +62,8 @@ pub fn feeder(db: State, id: Str, flagged: [Loss]) -> Feeder {
 }
 
 fn open_among(db: State, mapping_id: Str, flagged: [Loss]) -> List<Loss> {
-  proved require flagged == terms.flagged(db, mapping_id)
-  claim result == terms.open_losses(db, mapping_id)
+  proved require flagged == meaning.flagged(db, mapping_id)
+  claim result == meaning.open_losses(db, mapping_id)
 
   if standing.is_sent_back(db, mapping_id) { return [] }
   flagged.filter(loss => standing.acceptance_of(db, mapping_id, loss) is none)
@@ -87,26 +87,26 @@ fn batch_of(db: State, new_id: Str) -> Batch {
 // Returns how many losses it accepted.
 export mutation accept(edit db: State, edit tx: Tx, seen: Seen<Batch>, words: Note) -> Int {
   spec screen = seen.value
-  spec ids = terms.mappings_into(old db, screen.target.id)
+  spec ids = meaning.mappings_into(old db, screen.target.id)
   spec remark = Remark { author_id: (old tx).user_id, at: (old tx).now, words }
 
   // State's rules need these two.
   claim if succeeds { tx.role == Role.curator.rank() }
-  claim terms.is_recorded_without_canceling(old db, db, tx.user_id)
+  claim meaning.is_recorded_without_canceling(old db, db, tx.user_id)
 
   // The curator's screen was up to date. Each open loss is now accepted, and nothing else is.
   claim if succeeds {
     screen.shows(old db, screen.target.id)
-      and result == ids.sum(id => terms.open_losses(old db, id).size)
+      and result == ids.sum(id => meaning.open_losses(old db, id).size)
       and (every id in ids {
-        every loss in terms.open_losses(old db, id) { terms.is_accepted(db, id, loss) }
+        every loss in meaning.open_losses(old db, id) { meaning.is_accepted(db, id, loss) }
       })
       and only_accepts_open_losses(old db, db, screen.target.id, remark)
   }
 
   // Nothing is decided about a mapping that's sent back, or that goes to another field.
   claim identical(db.objections, (old db).objections) and every key: (Text, Text) {
-    if terms.awaits_reply(old db, key.0)
+    if meaning.awaits_reply(old db, key.0)
         or (old db).mappings.row(key.0)?.new_id != screen.target.id {
       db.acceptances.row(key) == (old db).acceptances.row(key)
     }
@@ -115,21 +115,21 @@ export mutation accept(edit db: State, edit tx: Tx, seen: Seen<Batch>, words: No
   // No approval is given or replaced, and an earlier acceptance keeps its name, date and reason.
   claim every id: Text {
     db.acceptances.row((id, "approval")) == (old db).acceptances.row((id, "approval"))
-      and every loss in terms.flagged(old db, id) {
+      and every loss in meaning.flagged(old db, id) {
         key = (id, Text(loss.category().name))
-        if terms.is_accepted(old db, id, loss) {
+        if meaning.is_accepted(old db, id, loss) {
           db.acceptances.row(key) == (old db).acceptances.row(key)
         }
       }
   } by {
-    terms.a_mapping_has_one_loss_of_a_kind(old db, id)
+    meaning.a_mapping_has_one_loss_of_a_kind(old db, id)
   }
 
   // A curator whose screen is up to date isn't refused, so long as a loss is open.
   claim if (old tx).role == Role.curator.rank()
       and (old db).fields.row(screen.target.id)?.side == Side.new
       and screen == batch_of(old db, screen.target.id)
-      and any id in ids { terms.open_losses(old db, id).size > 0 } {
+      and any id in ids { meaning.open_losses(old db, id).size > 0 } {
     succeeds
   }
 
@@ -150,27 +150,27 @@ export mutation accept(edit db: State, edit tx: Tx, seen: Seen<Batch>, words: No
 fn save_each(edit db: State, edit tx: Tx, new_id: Str, open: [(Text, Loss)], words: Note) {
   spec remark = Remark { author_id: (old tx).user_id, at: (old tx).now, words }
   proved require every it in open { is_open(db, new_id, it.0, it.1) }
-  claim terms.is_recorded_without_canceling(old db, db, tx.user_id)
+  claim meaning.is_recorded_without_canceling(old db, db, tx.user_id)
   claim only_accepts_open_losses(old db, db, new_id, remark)
-  claim every it in open { terms.is_accepted(db, it.0, it.1) }
+  claim every it in open { meaning.is_accepted(db, it.0, it.1) }
 
   for at, (id, loss) in open {
-    invariant terms.is_recorded_without_canceling(old db, db, tx.user_id)
+    invariant meaning.is_recorded_without_canceling(old db, db, tx.user_id)
     invariant only_accepts_open_losses(old db, db, new_id, remark)
-    invariant every it in open[..at] { terms.is_accepted(db, it.0, it.1) }
+    invariant every it in open[..at] { meaning.is_accepted(db, it.0, it.1) }
 
-    proof terms.a_mapping_has_one_loss_of_a_kind(old db, id)
+    proof meaning.a_mapping_has_one_loss_of_a_kind(old db, id)
     reviews.save_acceptance(edit db, edit tx, id, loss, words)
   }
 }
 
 // Each open loss of a new field, with its mapping's id.
 fn open_into(db: State, new_id: Str) -> List<(Text, Loss)> {
-  spec ids = terms.mappings_into(db, new_id)
-  claim result.size == ids.sum(id => terms.open_losses(db, id).size)
+  spec ids = meaning.mappings_into(db, new_id)
+  claim result.size == ids.sum(id => meaning.open_losses(db, id).size)
   claim every it in result { is_open(db, new_id, it.0, it.1) }
   claim every id in ids {
-    every loss in terms.open_losses(db, id) { result.has((id, loss)) }
+    every loss in meaning.open_losses(db, id) { result.has((id, loss)) }
   }
 
   db.mappings_into(new_id).flat_map(
@@ -181,7 +181,7 @@ fn open_into(db: State, new_id: Str) -> List<(Text, Loss)> {
 // ## What the claims mean
 
 spec fn is_open(db: State, new_id: Str, id: Str, loss: Loss) -> Bool {
-  db.mappings.row(id)?.new_id == new_id and terms.open_losses(db, id).has(loss)
+  db.mappings.row(id)?.new_id == new_id and meaning.open_losses(db, id).has(loss)
 }
 
 // Each row that differs accepts a loss that was open on this field, with this name, time and
@@ -193,7 +193,7 @@ spec fn only_accepts_open_losses(before: State, after: State, new_id: Str, remar
         and added.loss is some(loss)
         and key.1 == loss.category().name
         and added.remark == remark
-        and terms.is_current(before, key.0, added.basis)
+        and meaning.is_current(before, key.0, added.basis)
         and is_open(before, new_id, key.0, loss))
   }
 }

@@ -10,11 +10,11 @@ import ./crosswalks
 import ./disputes
 import ./history
 import ./mappings
+import ./meaning
 import ./shown
 import ./shown { Field, Removal }
 import ./standing
 import ./state { State }
-import ./terms
 
 export query list(_user: User, db: State, side: Side) -> List<Field> {
   db.field_ids(side).map(id => shown.field(db, id))
@@ -110,15 +110,15 @@ pub fn discard(edit db: State, edit tx: Tx, ids: [Text]) {
     invariant every done in ids[..count] { db.fields.row(done) is none }
     invariant spares_the_rest(old db, db, ids[..count])
     invariant only_removes(old db, db)
-    invariant terms.is_recorded_without_canceling(old db, db, tx.user_id)
-    invariant if terms.is_sound(old db) { terms.is_sound(db) }
+    invariant meaning.is_recorded_without_canceling(old db, db, tx.user_id)
+    invariant if meaning.is_sound(old db) { meaning.is_sound(db) }
 
     mapping_ids = db.mappings_touching(id)
     spec start = db
     for at, mapping_id in mapping_ids {
       invariant only_removes(old db, db) and only_removes(start, db)
-      invariant terms.is_recorded_without_canceling(old db, db, tx.user_id)
-      invariant if terms.is_sound(old db) { terms.is_sound(db) }
+      invariant meaning.is_recorded_without_canceling(old db, db, tx.user_id)
+      invariant if meaning.is_sound(old db) { meaning.is_sound(db) }
       invariant identical(db.fields, start.fields) and spares_the_rest(start, db, [])
       invariant every done in mapping_ids[..at] { db.mappings.row(done) is none }
 
@@ -152,7 +152,7 @@ spec fn spares_the_rest(before: State, after: State, removed: [Text]) -> Bool {
   every id: Text {
     removed.has(id)
       or (after.fields.row(id) == before.fields.row(id)
-        and if terms.is_disputed(before, id) { terms.is_disputed(after, id) })
+        and if meaning.is_disputed(before, id) { meaning.is_disputed(after, id) })
   }
 }
 

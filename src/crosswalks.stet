@@ -11,10 +11,10 @@ import ./access
 import ./history
 import ./lists
 import ./mappings
+import ./meaning
 import ./shown
 import ./standing
 import ./state { Mapping, State }
-import ./terms
 
 export query mapping(_user: User, db: State, id: Text) -> shown.Mapping {
   _ = access.mapping(db, id)
@@ -101,11 +101,11 @@ fn apply(edit db: State, edit tx: Tx, id: Str, choices: [Pair]) {
 // Call this after changing a field's list, and before `cancellations.cancel_lapsed`.
 pub fn forget_unlisted(edit db: State, edit tx: Tx, field_id: Str) {
   claim only_pairs_differ(old db, db)
-  claim terms.is_recorded_without_canceling(old db, db, tx.user_id)
+  claim meaning.is_recorded_without_canceling(old db, db, tx.user_id)
 
   for id in db.mappings_touching(field_id) {
     invariant only_pairs_differ(old db, db)
-    invariant terms.is_recorded_without_canceling(old db, db, tx.user_id)
+    invariant meaning.is_recorded_without_canceling(old db, db, tx.user_id)
 
     saved = db.mapping(id)
     pairs = db.listed_pairs(saved)

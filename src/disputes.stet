@@ -1,17 +1,17 @@
 // An old field is disputed while a curator's objection to any mapping of it stands. Only a curator
 // who reconsiders takes one back, so an objection outlasts its reply and its mapping.
+import ./meaning
 import ./state { Objection, State }
-import ./terms
 
 pub fn is_disputed(db: State, old_id: Str) -> Bool {
-  claim result == terms.is_disputed(db, old_id)
+  claim result == meaning.is_disputed(db, old_id)
 
   db.past_objections.has(old_id) or db.mappings_from(old_id).any(id => db.objections.has(id))
 }
 
 // The latest objection that stands, whichever mapping it was to.
 pub fn latest(db: State, old_id: Str) -> Objection? {
-  claim (result is not none) == terms.is_disputed(db, old_id)
+  claim (result is not none) == meaning.is_disputed(db, old_id)
 
   var standing = db.mappings_from(old_id).filter_map(id => db.objections.get(id))
   if db.past_objections.get(old_id) is some(past) { standing.push(past) }

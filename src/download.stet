@@ -6,11 +6,11 @@ import server/http
 import server/sheets
 import ../share/loss { Loss }
 import ../share/loss_words
+import ./meaning
 import ./shown
 import ./shown { Field, Finding, Mapping, Remark }
 import ./standing
 import ./state { database, State }
-import ./terms
 
 data Line {
   old_field: Text = "",
@@ -59,9 +59,9 @@ pub fn send(_caller: http.SignedIn<Text>, request: Request) -> http.Response {
 // There's a line for each loss. A mapping with no loss gets one too, as does a field with no
 // mapping.
 fn lines(db: State) -> List<Line> {
-  claim every id in terms.field_ids(db, :old) { covers_old_field(result, db, id) }
-  claim every id in terms.field_ids(db, :new) {
-    terms.mappings_into(db, id).size > 0 or any line in result { line.is_of_new(db, id) }
+  claim every id in meaning.field_ids(db, :old) { covers_old_field(result, db, id) }
+  claim every id in meaning.field_ids(db, :new) {
+    meaning.mappings_into(db, id).size > 0 or any line in result { line.is_of_new(db, id) }
   }
 
   claim every line in result { line.has_a_true_status(db) }
@@ -80,8 +80,8 @@ fn lines(db: State) -> List<Line> {
 
 fn unfed_lines(db: State) -> List<Line> {
   claim every line in result { line.old_field == "" }
-  claim every id in terms.field_ids(db, :new) {
-    terms.mappings_into(db, id).size > 0 or any line in result { line.is_of_new(db, id) }
+  claim every id in meaning.field_ids(db, :new) {
+    meaning.mappings_into(db, id).size > 0 or any line in result { line.is_of_new(db, id) }
   }
 
   db.field_ids(:new).filter(id => db.source_ids(id).is_empty()).map(id => unfed_line(db, id))
@@ -161,12 +161,14 @@ fn Line.signed(self, decision: Remark?) -> Line {
 
 spec fn Line.is_of_old(self, db: State, id: Str) -> Bool {
   opaque
-  @old_field == terms.definition_of(db, id).name and @status == terms.status_of_field(db, id).label
+  @old_field == meaning.definition_of(db, id).name
+    and @status == meaning.status_of_field(db, id).label
 }
 
 spec fn Line.is_of_new(self, db: State, id: Str) -> Bool {
   opaque
-  @new_field == terms.definition_of(db, id).name and @supply == terms.supply_of_field(db, id).label
+  @new_field == meaning.definition_of(db, id).name
+    and @supply == meaning.supply_of_field(db, id).label
 }
 
 spec fn Line.is_of_mapping(self, db: State, id: Str) -> Bool {
@@ -181,27 +183,27 @@ spec fn Line.is_of_loss(self, db: State, mapping_id: Str, loss: Loss) -> Bool {
   opaque
   @is_of_mapping(db, mapping_id)
     and @loss == loss_words.in_full(loss)
-    and (@accepted_on is not none) == terms.is_accepted(db, mapping_id, loss)
+    and (@accepted_on is not none) == meaning.is_accepted(db, mapping_id, loss)
 }
 
 // A mapping with no loss has a line that's dated just if it's been approved.
 spec fn Line.tells_approval(self, db: State, id: Str) -> Bool {
   opaque
-  if terms.flagged(db, id).size == 0 { (@accepted_on is not none) == terms.is_approved(db, id) }
+  if meaning.flagged(db, id).size == 0 { (@accepted_on is not none) == meaning.is_approved(db, id) }
 }
 
 spec fn covers_mapping(lines: [Line], db: State, id: Str) -> Bool {
   (any line in lines { line.is_of_mapping(db, id) and line.tells_approval(db, id) })
-    and every loss in terms.flagged(db, id) {
+    and every loss in meaning.flagged(db, id) {
       any line in lines { line.is_of_loss(db, id, loss) }
     }
 }
 
 spec fn covers_old_field(lines: [Line], db: State, old_id: Str) -> Bool {
   (any line in lines { line.is_of_old(db, old_id) })
-    and every id in terms.mappings_from(db, old_id) { covers_mapping(lines, db, id) }
+    and every id in meaning.mappings_from(db, old_id) { covers_mapping(lines, db, id) }
 }
 
 spec fn Line.has_a_true_status(self, db: State) -> Bool {
-  @old_field == "" or any id in terms.field_ids(db, :old) { @is_of_old(db, id) }
+  @old_field == "" or any id in meaning.field_ids(db, :old) { @is_of_old(db, id) }
 }

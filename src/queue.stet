@@ -1,15 +1,17 @@
 // The mappings that are waiting for someone.
 import server/backend { User }
 import ../share/status { Status }
+import ./meaning
 import ./shown
 import ./shown { Mapping }
 import ./standing
 import ./state { State }
-import ./terms
 
 // The ids of all the mappings that have this status, oldest first.
 spec fn tray(db: State, status: Status) -> List<Text> {
-  db.mappings.entries().map(((id, _)) => id).filter(id => terms.status_of_mapping(db, id) == status)
+  db.mappings.entries()
+    .map(((id, _)) => id)
+    .filter(id => meaning.status_of_mapping(db, id) == status)
 }
 
 pub data Counts { awaiting: Int, sent_back: Int, accepted: Int }
@@ -21,7 +23,7 @@ export query counts(_user: User, db: State) -> Counts {
 
   statuses = db.mappings.all().keys().map(id => standing.mapping_status(db, id))
   prove db.mappings.all().keys() == db.mappings.entries().map(((id, _)) => id)
-  prove statuses == db.mappings.all().keys().map(id => terms.status_of_mapping(db, id))
+  prove statuses == db.mappings.all().keys().map(id => meaning.status_of_mapping(db, id))
   Counts {
     awaiting: statuses.count(status => status is :awaiting),
     sent_back: statuses.count(status => status is :sent_back),
@@ -48,7 +50,7 @@ export query page(_user: User, db: State, status: Status, wanted: Int) -> QueueP
   ids = db.mappings.all().keys().filter(id => standing.mapping_status(db, id) == status)
   prove db.mappings.all().keys() == db.mappings.entries().map(((id, _)) => id)
   prove every id in db.mappings.all().keys() {
-    standing.mapping_status(db, id) == terms.status_of_mapping(db, id)
+    standing.mapping_status(db, id) == meaning.status_of_mapping(db, id)
   }
 
   prove ids == all

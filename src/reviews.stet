@@ -9,12 +9,12 @@ import ./access
 import ./cancellations
 import ./disputes
 import ./history
+import ./meaning
 import ./roles { Role }
 import ./shown
 import ./shown { Mapping }
 import ./standing
 import ./state { Acceptance, Objection, Remark, State }
-import ./terms
 
 export mutation accept(edit db: State, edit tx: Tx, seen: Seen<Mapping>, loss: Loss, words: Note) {
   spec screen = seen.value
@@ -24,7 +24,7 @@ export mutation accept(edit db: State, edit tx: Tx, seen: Seen<Mapping>, loss: L
   claim if succeeds {
     screen.shows(old db, screen.id)
       and screen.findings.any(finding => finding.loss == loss)
-      and terms.is_accepted(db, screen.id, loss)
+      and meaning.is_accepted(db, screen.id, loss)
       and db.acceptances.differs_only_at((old db).acceptances, key)
   }
 
@@ -77,8 +77,8 @@ export mutation approve(edit db: State, edit tx: Tx, seen: Seen<Mapping>, words:
   // The curator's screen was up to date, and nothing else is approved or accepted with it.
   claim if succeeds {
     screen.shows(old db, screen.id)
-      and terms.needs_approval(old db, screen.id)
-      and terms.is_approved(db, screen.id)
+      and meaning.needs_approval(old db, screen.id)
+      and meaning.is_approved(db, screen.id)
       and db.acceptances.differs_only_at((old db).acceptances, (screen.id, Text(state.approval)))
   }
 
@@ -117,7 +117,7 @@ export mutation withdraw_approval(edit db: State, edit tx: Tx, seen: Seen<Mappin
 // Any mapping can be sent back, since one that loses nothing may still be the wrong home.
 export mutation send_back(edit db: State, edit tx: Tx, seen: Seen<Mapping>, words: Note) {
   spec screen = seen.value
-  claim if succeeds { terms.is_disputed(db, screen.source.id) }
+  claim if succeeds { meaning.is_disputed(db, screen.source.id) }
 
   // If it had been sent back before, reconsidering this time won't end the dispute.
   claim if succeeds and (old db).objections.row(screen.id) is not none {

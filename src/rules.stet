@@ -116,28 +116,31 @@ pub State is saved_state.Stored {
     // Only a test skips these proofs, since package.stet lets no other code do that.
     if not tx.skips_proof {
       // Every change is put in the history, and no edit leaves a lapsed acceptance anywhere.
-      proved require terms.is_recorded(before, after)
-      proved require terms.is_no_edit(before, after) or terms.none_has_lapsed(after)
+      proved require meaning.is_recorded(before, after)
+      proved require meaning.is_no_edit(before, after) or meaning.none_has_lapsed(after)
 
       // The history puts a canceled decision under the mapping that it was made on.
-      proved require if terms.is_sound(before) { terms.has_only_true_cancellations(before, after) }
-      proved require if terms.is_sound(before) and not is_curator {
-        terms.has_every_cancellation(before, after)
+      proved require if meaning.is_sound(before) {
+        meaning.has_only_true_cancellations(before, after)
+      }
+
+      proved require if meaning.is_sound(before) and not is_curator {
+        meaning.has_every_cancellation(before, after)
       }
 
       // Losses go by a field's length, so one that its own example belies would hide a cut.
-      proved require terms.saves_only_examples_that_fit(before, after)
+      proved require meaning.saves_only_examples_that_fit(before, after)
 
       // Nothing is flagged as shortened between two lists, so a term that's too long would be cut.
-      proved require terms.saves_only_terms_that_fit(before, after)
+      proved require meaning.saves_only_terms_that_fit(before, after)
 
       // Only a curator ends a dispute.
-      proved require is_curator or terms.keeps_disputes(before, after, is_admin)
+      proved require is_curator or meaning.keeps_disputes(before, after, is_admin)
 
       // No mutation ever trips the invariants' guards, which are below.
-      proved require if terms.is_sound(before) { terms.mappings_have_ends(after) }
-      proved require if terms.is_sound(before) { terms.mappings_agree(after) }
-      proved require if terms.is_sound(before) { terms.decisions_have_mappings(after) }
+      proved require if meaning.is_sound(before) { meaning.mappings_have_ends(after) }
+      proved require if meaning.is_sound(before) { meaning.mappings_agree(after) }
+      proved require if meaning.is_sound(before) { meaning.decisions_have_mappings(after) }
     }
   }
 
@@ -191,8 +194,8 @@ pub State is saved_state.Stored {
 
     // Those guards miss nothing, so a release only starts on rows that are sound.
     spec all_hold = have_ends and are_consistent and have_mappings and not_both
-    proved require if terms.is_sound(before) and checks.have_passed() and all_hold {
-      terms.is_sound(after)
+    proved require if meaning.is_sound(before) and checks.have_passed() and all_hold {
+      meaning.is_sound(after)
     }
   }
 }
@@ -256,7 +259,7 @@ fn State.has_acceptances(self, mapping_id: Str) -> Bool {
 }
 
 fn State.has_its_ends(self, mapping_id: Str) -> Bool {
-  claim result == terms.has_ends(self, mapping_id)
+  claim result == meaning.has_ends(self, mapping_id)
 
   mapping = @mappings.get(mapping_id) else return true
   if mapping.new_id is some(new_id) and not @has_field(:new, new_id) { return false }
@@ -269,7 +272,7 @@ fn State.has_listed_pairs(self, mapping_id: Str) -> Bool {
 }
 
 fn State.has_only_consistent_mappings(self) -> Bool {
-  claim if result { terms.mappings_agree(self) }
+  claim if result { meaning.mappings_agree(self) }
 
   for id in @mappings.all().keys() {
     if not @is_consistent(id) { return false }
@@ -280,7 +283,7 @@ fn State.has_only_consistent_mappings(self) -> Bool {
 
 // Compares a mapping with the others from its old field.
 fn State.is_consistent(self, mapping_id: Str) -> Bool {
-  claim if result { terms.agrees_with_all(self, mapping_id) }
+  claim if result { meaning.agrees_with_all(self, mapping_id) }
 
   mapping = @mappings.get(mapping_id) else return true
   targets = @mappings_from(mapping.old_id).map(id => copy @mapping(id).new_id)

@@ -12,10 +12,10 @@ import ./catalog
 import ./history
 import ./mappings
 import ./mappings { Proposal }
+import ./meaning
 import ./stakes
 import ./stakes { Stake }
 import ./state { State }
-import ./terms
 
 const old_sheet: Str = embed "sample/old.csv"
 const new_sheet: Str = embed "sample/new.csv"
@@ -71,17 +71,17 @@ export mutation load(edit db: State, edit tx: Tx) {
   list_fields(edit db, edit tx, :old, old_sheet)
   list_fields(edit db, edit tx, :new, new_sheet)
   for at, route in routes {
-    invariant at == 0 or terms.none_has_lapsed(db)
-    invariant terms.is_recorded_by(old db, db, tx.user_id)
+    invariant at == 0 or meaning.none_has_lapsed(db)
+    invariant meaning.is_recorded_by(old db, db, tx.user_id)
 
     // A sound worksheet with no fields has no decisions, so there's none to cancel.
-    invariant if terms.is_sound(old db) {
-      terms.cancels_nothing(old db, db)
+    invariant if meaning.is_sound(old db) {
+      meaning.cancels_nothing(old db, db)
         and every key: (Text, Text) { db.acceptances.row(key) is none }
     }
 
-    invariant if terms.is_sound(old db) {
-      terms.mappings_agree(db) and terms.mappings_have_ends(db)
+    invariant if meaning.is_sound(old db) {
+      meaning.mappings_agree(db) and meaning.mappings_have_ends(db)
     }
 
     proposal = Proposal { new_id: route.to.map(name => id_of(db, :new, name)), note: route.note }
@@ -89,7 +89,7 @@ export mutation load(edit db: State, edit tx: Tx) {
     pairs = pairs_of(db, old_id, proposal.new_id, route.pairs)
     spec start = db
     _ = mappings.insert(edit db, edit tx, old_id, proposal, pairs)
-    proof terms.two_recorded_steps_are_recorded(old db, start, db, tx.user_id)
+    proof meaning.two_recorded_steps_are_recorded(old db, start, db, tx.user_id)
   }
 }
 

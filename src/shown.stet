@@ -9,9 +9,9 @@ import ../share/status { Status }
 import ./access
 import ./account
 import ./disputes
+import ./meaning
 import ./standing
 import ./state { State }
-import ./terms
 
 pub data Field {
   key id: Text,
@@ -68,7 +68,7 @@ pub fn remark(db: State, saved: state.Remark) -> Remark {
 pub data Dispute { reason: Remark, reply: Remark? }
 
 pub fn dispute(db: State, old_id: Str) -> Dispute? {
-  claim (result is not none) == terms.is_disputed(db, old_id)
+  claim (result is not none) == meaning.is_disputed(db, old_id)
 
   latest = try disputes.latest(db, old_id)
   Dispute { reason: remark(db, latest.reason), reply: latest.reply.map(it => remark(db, it)) }
@@ -78,7 +78,7 @@ pub data Finding { loss: Loss, acceptance: Remark? }
 
 fn finding(db: State, mapping_id: Str, loss: Loss) -> Finding {
   claim result.loss == loss
-  claim (result.acceptance is not none) == terms.is_accepted(db, mapping_id, loss)
+  claim (result.acceptance is not none) == meaning.is_accepted(db, mapping_id, loss)
 
   acceptance = standing.acceptance_of(db, mapping_id, loss)
   Finding { loss, acceptance: acceptance.map(it => remark(db, it.remark)) }
@@ -115,12 +115,12 @@ pub spec fn Mapping.shows(self, db: State, id: Str) -> Bool {
     and @source.shows(db, saved.old_id)
     and @target?.id == saved.new_id
     and (if @target is some(target) { target.shows(db, target.id) })
-    and @status == terms.status_of_mapping(db, id)
-    and (@dispute is not none) == terms.is_disputed(db, saved.old_id)
-    and (@approval is not none) == terms.is_approved(db, id)
-    and @findings.map(it => it.loss) == terms.flagged(db, id)
+    and @status == meaning.status_of_mapping(db, id)
+    and (@dispute is not none) == meaning.is_disputed(db, saved.old_id)
+    and (@approval is not none) == meaning.is_approved(db, id)
+    and @findings.map(it => it.loss) == meaning.flagged(db, id)
     and every it in @findings {
-      (it.acceptance is not none) == terms.is_accepted(db, id, it.loss)
+      (it.acceptance is not none) == meaning.is_accepted(db, id, it.loss)
     }
 }
 

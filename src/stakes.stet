@@ -2,19 +2,19 @@
 // mappings can cancel decisions about other old fields, which its form warns of.
 import server/backend { User }
 import ../share/definition { Side }
+import ./meaning
 import ./standing
 import ./state { Acceptance, Mapping, State }
-import ./terms
 
 pub data Stake { acceptances: Int, approvals: Int }
 
 // Counts the decisions on mappings into these new fields, from any old field but these.
 export query of_others(_user: User, db: State, old_ids: List<Text>, new_ids: List<Text>) -> Stake {
   spec others = at_stake(db, old_ids, new_ids)
-  claim succeeds and result.approvals == others.count(id => terms.is_approved(db, id))
+  claim succeeds and result.approvals == others.count(id => meaning.is_approved(db, id))
   claim succeeds
     and result.acceptances == others.sum(id => {
-      terms.flagged(db, id).count(loss => terms.is_accepted(db, id, loss))
+      meaning.flagged(db, id).count(loss => meaning.is_accepted(db, id, loss))
     })
 
   ids = mapping_ids(db, old_ids, new_ids)
@@ -40,7 +40,7 @@ fn is_neighbor(db: State, id: Str, old_ids: [Text], new_ids: [Text]) -> Bool {
 }
 
 fn count_acceptances(db: State, id: Str) -> Int {
-  claim result == terms.flagged(db, id).count(loss => terms.is_accepted(db, id, loss))
+  claim result == meaning.flagged(db, id).count(loss => meaning.is_accepted(db, id, loss))
 
   standing.losses_of(db, id).count(loss => standing.acceptance_of(db, id, loss) is not none)
 }
@@ -87,31 +87,31 @@ pub proof fn a_change_spares_what_is_not_at_stake(
   id: Str,
   decision: Acceptance,
 ) {
-  require terms.mappings_have_ends(before) and before.fields.row(old_id)?.side == Side.old
+  require meaning.mappings_have_ends(before) and before.fields.row(old_id)?.side == Side.old
   require only_touches(before, after, old_id, new_ids)
-  require not terms.is_from(before, id, old_id) and not is_at_stake(before, id, [old_id], new_ids)
+  require not meaning.is_from(before, id, old_id) and not is_at_stake(before, id, [old_id], new_ids)
 
-  claim if terms.counts(before, id, decision) { terms.counts(after, id, decision) }
+  claim if meaning.counts(before, id, decision) { meaning.counts(after, id, decision) }
 
-  prove terms.has_ends(before, id)
+  prove meaning.has_ends(before, id)
 
   if before.mappings.row(id) is some(mapping) and mapping.new_id is some(new_id) {
     prove not new_ids.has(new_id)
     same_members_sorted(
-      terms.mappings_into(after, new_id),
-      terms.mappings_into(before, new_id),
+      meaning.mappings_into(after, new_id),
+      meaning.mappings_into(before, new_id),
       (a, b) => a < b,
     )
-    prove every other_id in terms.mappings_into(before, new_id) {
+    prove every other_id in meaning.mappings_into(before, new_id) {
       after.mappings.row(other_id) == before.mappings.row(other_id)
     }
 
-    prove terms.feeder_ids(after, new_id) == terms.feeder_ids(before, new_id)
-    prove every feeder_id in terms.feeder_ids(before, new_id) {
-      terms.definition_of(after, feeder_id) == terms.definition_of(before, feeder_id)
+    prove meaning.feeder_ids(after, new_id) == meaning.feeder_ids(before, new_id)
+    prove every feeder_id in meaning.feeder_ids(before, new_id) {
+      meaning.definition_of(after, feeder_id) == meaning.definition_of(before, feeder_id)
     }
 
-    prove terms.neighbors(after, mapping.old_id, new_id)
-      == terms.neighbors(before, mapping.old_id, new_id)
+    prove meaning.neighbors(after, mapping.old_id, new_id)
+      == meaning.neighbors(before, mapping.old_id, new_id)
   }
 }

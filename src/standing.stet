@@ -9,11 +9,11 @@ import ../share/status { Status }
 import ../share/supply
 import ../share/supply { Source, Supply }
 import ./disputes
+import ./meaning
 import ./state { Acceptance, Mapping, State }
-import ./terms
 
 pub fn losses_of(db: State, mapping_id: Str) -> List<Loss> {
-  claim result == terms.flagged(db, mapping_id)
+  claim result == meaning.flagged(db, mapping_id)
 
   mapping = db.mapping(mapping_id)
   losses_between(db, mapping.old_id, mapping.new_id, mapping.pairs)
@@ -29,7 +29,7 @@ pub fn losses_between(db: State, old_id: Str, target_id: Text?, pairs: Pairs) ->
 
 // This is none unless both of the mapping's fields have lists.
 pub fn crosswalk_of(db: State, mapping_id: Str) -> Crosswalk? {
-  claim result == terms.crosswalk_of(db, mapping_id)
+  claim result == meaning.crosswalk_of(db, mapping_id)
 
   mapping = db.mapping(mapping_id)
   crosswalk_between(db, mapping.old_id, try mapping.new_id, mapping.pairs)
@@ -42,13 +42,13 @@ fn crosswalk_between(db: State, old_id: Str, new_id: Str, pairs: Pairs) -> Cross
 }
 
 fn other_sources(db: State, new_id: Str, old_id: Str) -> List<Definition> {
-  claim result == terms.neighbors(db, old_id, new_id)
+  claim result == meaning.neighbors(db, old_id, new_id)
 
   db.source_ids(new_id).filter(id => id != old_id).map(id => copy db.field(id).definition)
 }
 
 pub fn acceptance_of(db: State, mapping_id: Str, flagged: Loss) -> Acceptance? {
-  claim (result is not none) == terms.is_accepted(db, mapping_id, flagged)
+  claim (result is not none) == meaning.is_accepted(db, mapping_id, flagged)
   claim result is none or result == db.acceptances.row((mapping_id, flagged.category().name))
 
   saved = try db.acceptances.get((mapping_id, flagged.category().name))
@@ -56,7 +56,7 @@ pub fn acceptance_of(db: State, mapping_id: Str, flagged: Loss) -> Acceptance? {
 }
 
 pub fn approval_of(db: State, mapping_id: Str) -> Acceptance? {
-  claim (result is not none) == terms.is_approved(db, mapping_id)
+  claim (result is not none) == meaning.is_approved(db, mapping_id)
   claim result is none or result == db.acceptances.row((mapping_id, state.approval))
 
   saved = try db.acceptances.get((mapping_id, state.approval))
@@ -64,7 +64,7 @@ pub fn approval_of(db: State, mapping_id: Str) -> Acceptance? {
 }
 
 pub fn still_counts(db: State, mapping_id: Str, acceptance: Acceptance) -> Bool {
-  claim result == terms.counts(db, mapping_id, acceptance)
+  claim result == meaning.counts(db, mapping_id, acceptance)
 
   if db.basis(mapping_id) != acceptance.basis { return false }
   flagged = losses_of(db, mapping_id)
@@ -72,13 +72,13 @@ pub fn still_counts(db: State, mapping_id: Str, acceptance: Acceptance) -> Bool 
 }
 
 pub fn is_sent_back(db: State, mapping_id: Str) -> Bool {
-  claim result == terms.awaits_reply(db, mapping_id)
+  claim result == meaning.awaits_reply(db, mapping_id)
 
   db.objections.get(mapping_id) is some(objection) and objection.reply is none
 }
 
 pub fn has_accepted_drop(db: State, old_id: Str) -> Bool {
-  claim result == terms.has_accepted_drop(db, old_id)
+  claim result == meaning.has_accepted_drop(db, old_id)
 
   db.mappings_from(old_id).any(id => {
     db.mapping(id).new_id is none and acceptance_of(db, id, :dropped) is not none
@@ -86,7 +86,7 @@ pub fn has_accepted_drop(db: State, old_id: Str) -> Bool {
 }
 
 pub fn mapping_status(db: State, id: Str) -> Status {
-  claim result == terms.status_of_mapping(db, id)
+  claim result == meaning.status_of_mapping(db, id)
 
   if is_sent_back(db, id) { return :sent_back }
   flagged = losses_of(db, id)
@@ -99,16 +99,16 @@ pub fn mapping_status(db: State, id: Str) -> Status {
 }
 
 pub fn field_status(db: State, old_id: Str) -> Status {
-  claim result == terms.status_of_field(db, old_id)
-  claim result.is_settled == terms.is_settled(db, old_id)
+  claim result == meaning.status_of_field(db, old_id)
+  claim result.is_settled == meaning.is_settled(db, old_id)
 
   status.overall(db.mappings_from(old_id).map(id => mapping_status(db, id)))
 }
 
 pub fn field_supply(db: State, new_id: Str) -> Supply {
-  claim (result is :unfilled) == terms.is_unfilled(db, new_id)
-  claim result.is_gap == terms.may_be_blank(db, new_id)
-  claim result == terms.supply_of_field(db, new_id)
+  claim (result is :unfilled) == meaning.is_unfilled(db, new_id)
+  claim result.is_gap == meaning.may_be_blank(db, new_id)
+  claim result == meaning.supply_of_field(db, new_id)
 
   target = db.field(new_id)
   sources = db.mappings_into(new_id).map(id => source_of(db, id))
@@ -116,9 +116,9 @@ pub fn field_supply(db: State, new_id: Str) -> Supply {
 }
 
 fn source_of(db: State, mapping_id: Str) -> Source {
-  claim result.terms == terms.summary_of(db, mapping_id)
+  claim result.terms == meaning.summary_of(db, mapping_id)
   claim db.mappings.row(mapping_id) is some(mapping)
-    and result.definition == terms.definition_of(db, mapping.old_id)
+    and result.definition == meaning.definition_of(db, mapping.old_id)
 
   Source {
     definition: db.field(db.mapping(mapping_id).old_id).definition,
@@ -136,7 +136,7 @@ pub fn sources_of(db: State, new_id: Str) -> List<Definition> {
 spec fn has_accepted(db: State, mapping_id: Str, category: Category) -> Bool {
   db.acceptances.row((mapping_id, category.name)) is some(accepted)
     and accepted.loss is some(agreed)
-    and terms.is_accepted(db, mapping_id, agreed)
+    and meaning.is_accepted(db, mapping_id, agreed)
     and agreed.category() == category
 }
 
@@ -149,12 +149,12 @@ pub proof fn a_settled_field_loses_nothing_unaccepted(
   count: Int,
   length: Int,
 ) {
-  require db.mappings.row(id) == mapping and terms.is_settled(db, mapping.old_id)
+  require db.mappings.row(id) == mapping and meaning.is_settled(db, mapping.old_id)
   require db.mappings.entries().size <= Size.max_items()  // as any real table's is
 
-  spec source = terms.definition_of(db, mapping.old_id)
-  spec target = terms.definition_of(db, mapping.new_id else "")
-  spec is_listed = loss.is_between_lists(source, target, terms.summary_of(db, id))
+  spec source = meaning.definition_of(db, mapping.old_id)
+  spec target = meaning.definition_of(db, mapping.new_id else "")
+  spec is_listed = loss.is_between_lists(source, target, meaning.summary_of(db, id))
   spec has_home = mapping.new_id is not none
   claim has_home or has_accepted(db, id, :dropped)
   claim if has_home and not loss.converts_safely(source.kind, target.kind) {
@@ -173,14 +173,14 @@ pub proof fn a_settled_field_loses_nothing_unaccepted(
       or (has_accepted(db, id, :converted) and target.kind.fixed_length is not none)
   }
 
-  prove terms.is_from(db, id, mapping.old_id)
-  prove every it in terms.flagged(db, id) { has_accepted(db, id, it.category()) }
+  prove meaning.is_from(db, id, mapping.old_id)
+  prove every it in meaning.flagged(db, id) { has_accepted(db, id, it.category()) }
   if mapping.new_id is some(new_id) and not is_listed {
     loss.no_value_is_cut_unannounced(
       source,
       target,
-      terms.neighbors(db, mapping.old_id, new_id),
-      terms.summary_of(db, id),
+      meaning.neighbors(db, mapping.old_id, new_id),
+      meaning.summary_of(db, id),
       length,
     )
   }
@@ -194,7 +194,7 @@ pub proof fn a_settled_field_is_not_mixed_unaccepted(
   other_id: Str,
   other: Mapping,
 ) {
-  require db.mappings.row(id) == mapping and terms.is_settled(db, mapping.old_id)
+  require db.mappings.row(id) == mapping and meaning.is_settled(db, mapping.old_id)
   require db.mappings.entries().size <= Size.max_items()  // as any real table's is
   require db.mappings.row(other_id) == other and other.old_id != mapping.old_id
 
@@ -202,13 +202,13 @@ pub proof fn a_settled_field_is_not_mixed_unaccepted(
     has_accepted(db, id, :mixed)
   }
 
-  prove terms.is_from(db, id, mapping.old_id)
-  prove every it in terms.flagged(db, id) { has_accepted(db, id, it.category()) }
+  prove meaning.is_from(db, id, mapping.old_id)
+  prove every it in meaning.flagged(db, id) { has_accepted(db, id, it.category()) }
 
   if mapping.new_id is some(new_id) and other.new_id == new_id {
-    prove terms.mappings_into(db, new_id).has(other_id)
-    prove terms.feeder_ids(db, new_id).has(other.old_id)
-    prove terms.neighbors(db, mapping.old_id, new_id).size > 0
+    prove meaning.mappings_into(db, new_id).has(other_id)
+    prove meaning.feeder_ids(db, new_id).has(other.old_id)
+    prove meaning.neighbors(db, mapping.old_id, new_id).size > 0
   }
 }
 
@@ -221,32 +221,32 @@ pub proof fn a_settled_field_loses_no_term_unaccepted(
   new_id: Text,
   at: Int,
 ) {
-  require db.mappings.row(id) == mapping and terms.is_settled(db, mapping.old_id)
+  require db.mappings.row(id) == mapping and meaning.is_settled(db, mapping.old_id)
   require db.mappings.entries().size <= Size.max_items()  // as any real table's is
-  require mapping.new_id == new_id and terms.definition_of(db, new_id).kind is :term
-  require terms.definition_of(db, mapping.old_id).kind is :term
+  require mapping.new_id == new_id and meaning.definition_of(db, new_id).kind is :term
+  require meaning.definition_of(db, mapping.old_id).kind is :term
 
-  claim if terms.crosswalk_of(db, id) is none { terms.is_accepted(db, id, :terms_unchecked) }
-  claim if terms.crosswalk_of(db, id) is some(lists) and 0 <= at < lists.from.terms.size {
+  claim if meaning.crosswalk_of(db, id) is none { meaning.is_accepted(db, id, :terms_unchecked) }
+  claim if meaning.crosswalk_of(db, id) is some(lists) and 0 <= at < lists.from.terms.size {
     match lists.fate_of(lists.from.terms[at]).outcome {
       :kept => lists.keeps(at)
-      :lost => terms.is_accepted(db, id, :terms_lost(lists.summed_up().lost))
-      :merged => terms.is_accepted(db, id, :terms_merged(lists.summed_up().merged))
-      :renamed => terms.is_accepted(db, id, :terms_renamed(lists.summed_up().renamed))
+      :lost => meaning.is_accepted(db, id, :terms_lost(lists.summed_up().lost))
+      :merged => meaning.is_accepted(db, id, :terms_merged(lists.summed_up().merged))
+      :renamed => meaning.is_accepted(db, id, :terms_renamed(lists.summed_up().renamed))
     }
   }
 
-  prove terms.is_from(db, id, mapping.old_id)
-  prove every it in terms.flagged(db, id) { terms.is_accepted(db, id, it) }
-  prove terms.flagged(db, id) == loss.losses(
-    terms.definition_of(db, mapping.old_id),
-    terms.definition_of(db, new_id),
-    terms.neighbors(db, mapping.old_id, new_id),
-    terms.summary_of(db, id),
+  prove meaning.is_from(db, id, mapping.old_id)
+  prove every it in meaning.flagged(db, id) { meaning.is_accepted(db, id, it) }
+  prove meaning.flagged(db, id) == loss.losses(
+    meaning.definition_of(db, mapping.old_id),
+    meaning.definition_of(db, new_id),
+    meaning.neighbors(db, mapping.old_id, new_id),
+    meaning.summary_of(db, id),
   )
-  prove terms.summary_of(db, id) == terms.crosswalk_of(db, id)?.summed_up()
+  prove meaning.summary_of(db, id) == meaning.crosswalk_of(db, id)?.summed_up()
 
-  if terms.crosswalk_of(db, id) is some(lists) and 0 <= at < lists.from.terms.size {
+  if meaning.crosswalk_of(db, id) is some(lists) and 0 <= at < lists.from.terms.size {
     crosswalk.a_term_is_kept_or_counted(lists, at)
   }
 }
@@ -254,10 +254,10 @@ pub proof fn a_settled_field_loses_no_term_unaccepted(
 // No developer settles a disputed field alone. Each of its mappings has a curator's decision on it,
 // which was given for the revisions that it and its fields have now.
 pub proof fn a_disputed_field_is_only_settled_by_a_curator(db: State, id: Str, mapping: Mapping) {
-  require db.mappings.row(id) == mapping and terms.is_disputed(db, mapping.old_id)
-  require terms.is_settled(db, mapping.old_id)
+  require db.mappings.row(id) == mapping and meaning.is_disputed(db, mapping.old_id)
+  require meaning.is_settled(db, mapping.old_id)
 
   claim any name: Text {
-    db.acceptances.row((id, name)) is some(decision) and terms.is_current(db, id, decision.basis)
+    db.acceptances.row((id, name)) is some(decision) and meaning.is_current(db, id, decision.basis)
   }
 }

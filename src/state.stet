@@ -12,9 +12,9 @@ import ../share/definition { Definition, Note, Side }
 import ../share/loss { Loss }
 import ../share/term_list { TermList }
 import ./disputes
+import ./meaning
 import ./roles { Role }
 import ./standing
-import ./terms
 
 pub type UserName = Text
   where not it.is_blank() and it.char_count() <= 100, "Enter a name of up to 100 characters."
@@ -175,23 +175,23 @@ fn State.list_of(self, field_id: Text?) -> TermList {
 }
 
 pub fn State.field_ids(self, side: Side) -> List<Text> {
-  claim result == terms.field_ids(self, side)
+  claim result == meaning.field_ids(self, side)
 
   @fields.all().keys().filter(id => @has_field(side, id))
 }
 
 // The ids of an old field's mappings, oldest first.
 pub fn State.mappings_from(self, old_id: Str) -> List<Text> {
-  claim result == terms.mappings_from(self, old_id) by {
-    same_members_sorted(result, terms.mappings_from(self, old_id), (a, b) => a < b)
+  claim result == meaning.mappings_from(self, old_id) by {
+    same_members_sorted(result, meaning.mappings_from(self, old_id), (a, b) => a < b)
   }
 
   @mappings.all_with_key(it => it.source, old_id).keys()
 }
 
 pub fn State.mappings_into(self, new_id: Str) -> List<Text> {
-  claim result == terms.mappings_into(self, new_id) by {
-    same_members_sorted(result, terms.mappings_into(self, new_id), (a, b) => a < b)
+  claim result == meaning.mappings_into(self, new_id) by {
+    same_members_sorted(result, meaning.mappings_into(self, new_id), (a, b) => a < b)
   }
 
   @mappings.all_with_key(it => it.target, new_id).keys()
@@ -203,7 +203,7 @@ pub fn State.mappings_touching(self, field_id: Str) -> List<Text> {
 
 // The ids of the old fields that feed a new one.
 pub fn State.source_ids(self, new_id: Str) -> List<Text> {
-  claim result == terms.feeder_ids(self, new_id)
+  claim result == meaning.feeder_ids(self, new_id)
 
   @mappings_into(new_id).map(id => copy @mapping(id).old_id)
 }

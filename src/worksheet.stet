@@ -6,11 +6,11 @@ import ../share/status { Status }
 import ../share/supply { Supply }
 import ./access
 import ./batches { Batch }
+import ./meaning
 import ./shown
 import ./shown { Dispute, Field, Mapping, Removal }
 import ./standing
 import ./state { State }
-import ./terms
 
 // `homes` has the names of the new fields that it feeds. One with no mapping would be dropped.
 pub data OldField {
@@ -22,21 +22,21 @@ pub data OldField {
 }
 
 spec fn OldField.shows(self, db: State, id: Str) -> Bool {
-  mapping_ids = terms.mappings_from(db, id)
+  mapping_ids = meaning.mappings_from(db, id)
   home_ids = mapping_ids.filter_map(mapping_id => db.mappings.row(mapping_id)?.new_id)
   @id == id
-    and @definition == terms.definition_of(db, id)
-    and @status == terms.status_of_field(db, id)
-    and @homes == home_ids.map(new_id => Text(terms.definition_of(db, new_id).name))
+    and @definition == meaning.definition_of(db, id)
+    and @status == meaning.status_of_field(db, id)
+    and @homes == home_ids.map(new_id => Text(meaning.definition_of(db, new_id).name))
     and if mapping_ids.size == 0 {
       @losses == [:dropped]
     } else {
-      @losses == mapping_ids.flat_map(mapping_id => terms.flagged(db, mapping_id))
+      @losses == mapping_ids.flat_map(mapping_id => meaning.flagged(db, mapping_id))
     }
 }
 
 spec fn shows_old_fields(rows: [OldField], db: State) -> Bool {
-  ids = terms.field_ids(db, :old)
+  ids = meaning.field_ids(db, :old)
   rows.size == ids.size and every i in 0..ids.size { rows[i].shows(db, ids[i]) }
 }
 
@@ -52,7 +52,7 @@ fn old_field(db: State, id: Str) -> OldField {
   mapping_ids = db.mappings_from(id)
   new_ids = mapping_ids.filter_map(mapping_id => copy db.mapping(mapping_id).new_id)
   prove new_ids
-    == terms.mappings_from(db, id).filter_map(mapping_id => db.mappings.row(mapping_id)?.new_id)
+    == meaning.mappings_from(db, id).filter_map(mapping_id => db.mappings.row(mapping_id)?.new_id)
   flagged = mapping_ids.flat_map(mapping_id => standing.losses_of(db, mapping_id))
   OldField {
     id,
@@ -68,14 +68,14 @@ pub data NewField { key id: Text, definition: Definition, sources: List<Text>, s
 
 spec fn NewField.shows(self, db: State, id: Str) -> Bool {
   @id == id
-    and @definition == terms.definition_of(db, id)
+    and @definition == meaning.definition_of(db, id)
     and @sources
-      == terms.feeder_ids(db, id).map(old_id => Text(terms.definition_of(db, old_id).name))
-    and @supply == terms.supply_of_field(db, id)
+      == meaning.feeder_ids(db, id).map(old_id => Text(meaning.definition_of(db, old_id).name))
+    and @supply == meaning.supply_of_field(db, id)
 }
 
 spec fn shows_new_fields(rows: [NewField], db: State) -> Bool {
-  ids = terms.field_ids(db, :new)
+  ids = meaning.field_ids(db, :new)
   rows.size == ids.size and every i in 0..ids.size { rows[i].shows(db, ids[i]) }
 }
 
@@ -109,7 +109,7 @@ export query field_map(user: User, db: State) -> FieldMap {
       id,
       old_id: saved.old_id,
       new_id: saved.new_id,
-      status: terms.status_of_mapping(db, id),
+      status: meaning.status_of_mapping(db, id),
     })
 
   wires = db.mappings.all().keys().map(id => wire(db, id))
@@ -133,9 +133,9 @@ export query old_detail(_user: User, db: State, id: Text) -> OldDetail {
   claim fails == (db.fields.row(id)?.side != Side.old)
   claim if succeeds {
     result.field.shows(db, id)
-      and result.status == terms.status_of_field(db, id)
-      and (result.dispute is not none) == terms.is_disputed(db, id)
-      and shown.shows_each(result.mappings, db, terms.mappings_from(db, id))
+      and result.status == meaning.status_of_field(db, id)
+      and (result.dispute is not none) == meaning.is_disputed(db, id)
+      and shown.shows_each(result.mappings, db, meaning.mappings_from(db, id))
   }
 
   _ = access.field(db, :old, id)
@@ -160,8 +160,8 @@ export query new_detail(_user: User, db: State, id: Text) -> NewDetail {
   claim fails == (db.fields.row(id)?.side != Side.new)
   claim if succeeds {
     result.field.shows(db, id)
-      and result.supply == terms.supply_of_field(db, id)
-      and shown.shows_each(result.mappings, db, terms.mappings_into(db, id))
+      and result.supply == meaning.supply_of_field(db, id)
+      and shown.shows_each(result.mappings, db, meaning.mappings_into(db, id))
       and result.batch.shows(db, id)
   }
 
