@@ -31,6 +31,7 @@ pub fn Crosswalk.pairs_with(self, choices: [Pair]) -> Pairs {
   Pairs { all: Frozen.of(all) }.on_lists(@from, @to)
 }
 
+// What becomes of one old term.
 pub table Outcome | label: Str {
   kept            | "Kept"
   lost            | "Lost"

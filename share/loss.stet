@@ -69,24 +69,25 @@ claim every a: Kind {
 }
 
 // `target` is none if the source is left behind. `others` are the other old fields that feed it.
-// `terms` is what becomes of the source's, and is none unless both fields have lists.
+// `term_summary` is what becomes of the source's terms, and is none unless both fields have lists.
 pub fn losses(
   source: Definition,
   target: Definition?,
   others: [Definition],
-  terms: Summary? = none,
+  term_summary: Summary? = none,
 ) -> List<Loss> {
   claim result.has(:dropped) == (target is none)
   claim if target is some(home) {
     result.has(:squeezed) == is_squeezed(source, home, others)
       and result.any(loss => loss is :mixed(_)) == (others.size > 0)
       and result.any(loss => loss is :converted(_)) != converts_safely(source.kind, home.kind)
-      and result.any(loss => loss is :shortened(_)) == may_not_fit(source, home, others, terms)
+      and result.any(loss => loss is :shortened(_))
+        == may_not_fit(source, home, others, term_summary)
   }
 
   spec is_of_terms = source.kind is :term and target?.kind == Kind.term
-  claim result.has(:terms_unchecked) == (is_of_terms and terms is none)
-  claim if is_of_terms and terms is some(summary) {
+  claim result.has(:terms_unchecked) == (is_of_terms and term_summary is none)
+  claim if is_of_terms and term_summary is some(summary) {
     (summary.lost.count == 0 or result.has(:terms_lost(summary.lost)))
       and (summary.merged.count == 0 or result.has(:terms_merged(summary.merged)))
       and (summary.renamed.count == 0 or result.has(:terms_renamed(summary.renamed)))
@@ -99,9 +100,9 @@ pub fn losses(
       :shortened(short) => target is some(home) and describes(short, source, home, others)
       :mixed(names) => names.size == others.size
         and every i in 0..names.size { names[i] == others[i].name }
-      :terms_lost(tally) => is_of_terms and terms?.lost == tally and tally.count != 0
-      :terms_merged(tally) => is_of_terms and terms?.merged == tally and tally.count != 0
-      :terms_renamed(tally) => is_of_terms and terms?.renamed == tally and tally.count != 0
+      :terms_lost(tally) => is_of_terms and term_summary?.lost == tally and tally.count != 0
+      :terms_merged(tally) => is_of_terms and term_summary?.merged == tally and tally.count != 0
+      :terms_renamed(tally) => is_of_terms and term_summary?.renamed == tally and tally.count != 0
       :dropped | :squeezed | :terms_unchecked => true
     }
   }
@@ -119,7 +120,7 @@ pub fn losses(
 
   are_terms = source.kind is :term and destination.kind is :term
   if are_terms {
-    if terms is some(summary) {
+    if term_summary is some(summary) {
       if summary.lost.count != 0 { found.push(:terms_lost(summary.lost)) }
       if summary.merged.count != 0 { found.push(:terms_merged(summary.merged)) }
       if summary.renamed.count != 0 { found.push(:terms_renamed(summary.renamed)) }
@@ -133,7 +134,7 @@ pub fn losses(
   if (source.is_repeating or competes) and not destination.is_repeating { found.push(:squeezed) }
 
   // Between two lists, what arrives is one of the new field's own terms, and each of those fits.
-  is_listed = are_terms and terms is not none
+  is_listed = are_terms and term_summary is not none
   if shortfall(source, destination, others) is some(short) and (short.is_shared or not is_listed) {
     found.push(:shortened(short))
   }
@@ -209,18 +210,22 @@ spec fn most_needed(source: Definition, target: Definition, others: [Definition]
   if shares_a_slot(target, others) { end_to_end(source, others) } else { most_characters(source) }
 }
 
-pub spec fn is_between_lists(source: Definition, target: Definition, terms: Summary?) -> Bool {
-  source.kind is :term and target.kind is :term and terms is not none
+pub spec fn is_between_lists(
+  source: Definition,
+  target: Definition,
+  term_summary: Summary?,
+) -> Bool {
+  source.kind is :term and target.kind is :term and term_summary is not none
 }
 
 spec fn may_not_fit(
   source: Definition,
   target: Definition,
   others: [Definition],
-  terms: Summary?,
+  term_summary: Summary?,
 ) -> Bool {
   (shares_a_slot(target, others) or target.kind is not :date | :date_time | :yes_no)
-    and (shares_a_slot(target, others) or not is_between_lists(source, target, terms))
+    and (shares_a_slot(target, others) or not is_between_lists(source, target, term_summary))
     and most_characters(target) is some(room)
     and if most_needed(source, target, others) is some(needed) { needed > room }
 }
@@ -253,12 +258,13 @@ pub proof fn unflagged_values_fit(
   source: Definition,
   target: Definition,
   others: [Definition],
-  terms: Summary?,
+  term_summary: Summary?,
   count: Int,
   length: Int,
 ) {
-  spec carried = if is_between_lists(source, target, terms) { 0 } else { length }
-  claim if losses(source, target, others, terms).is_empty() and can_hold(source, count, length) {
+  spec carried = if is_between_lists(source, target, term_summary) { 0 } else { length }
+  claim if losses(source, target, others, term_summary).is_empty()
+      and can_hold(source, count, length) {
     can_hold(target, count, carried) and others.is_empty()
   }
 }
@@ -269,12 +275,12 @@ pub proof fn no_value_is_cut_unannounced(
   source: Definition,
   target: Definition,
   others: [Definition],
-  terms: Summary?,
+  term_summary: Summary?,
   length: Int,
 ) {
-  require not is_between_lists(source, target, terms)
+  require not is_between_lists(source, target, term_summary)
 
-  spec flagged = losses(source, target, others, terms)
+  spec flagged = losses(source, target, others, term_summary)
   claim if can_hold(source, 1, length) and not can_hold(target, 1, length) {
     flagged.any(loss => loss is :shortened(_))
       or (flagged.any(loss => loss is :converted(_)) and target.kind.fixed_length is not none)
@@ -309,12 +315,12 @@ pub proof fn no_value_is_crowded_out_unannounced(
   own: Filled,
   neighbors: [Filled],
   target: Definition,
-  terms: Summary?,
+  term_summary: Summary?,
 ) {
   require neighbors.size > 0 and not target.is_repeating
   require is_possible(own) and every neighbor in neighbors { is_possible(neighbor) }
 
-  spec flagged = losses(own.field, target, neighbors.map(neighbor => neighbor.field), terms)
+  spec flagged = losses(own.field, target, neighbors.map(neighbor => neighbor.field), term_summary)
   spec together = written_length(own) + neighbors.sum(written_length) - separator.size
   claim flagged.any(loss => loss is :shortened(_)) or can_hold(target, 1, together)
 
@@ -329,21 +335,23 @@ pub proof fn no_value_is_displaced_unannounced(
   own: Filled,
   neighbors: [Filled],
   target: Definition,
-  terms: Summary?,
+  term_summary: Summary?,
 ) {
   require not target.is_repeating and target.kind is not :text | :bilingual
   require is_possible(own) and every neighbor in neighbors { is_possible(neighbor) }
 
   spec count = own.lengths.size + neighbors.sum(neighbor => neighbor.lengths.size)
-  spec flagged = losses(own.field, target, neighbors.map(neighbor => neighbor.field), terms)
+  spec flagged = losses(own.field, target, neighbors.map(neighbor => neighbor.field), term_summary)
   claim if count > 1 { flagged.has(:squeezed) }
 }
 
 // Nor is everything flagged: a field that moves alone to one just like it loses nothing, so long as
 // any terms are all kept.
-pub proof fn a_twin_loses_nothing(field: Definition, terms: Summary) {
+pub proof fn a_twin_loses_nothing(field: Definition, term_summary: Summary) {
   claim field.kind is :term or losses(field, field, []).is_empty()
-  claim if terms.lost.count == 0 and terms.merged.count == 0 and terms.renamed.count == 0 {
-    losses(field, field, [], terms).is_empty()
+  claim if term_summary.lost.count == 0
+      and term_summary.merged.count == 0
+      and term_summary.renamed.count == 0 {
+    losses(field, field, [], term_summary).is_empty()
   }
 }

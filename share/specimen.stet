@@ -21,9 +21,9 @@ pub fn example_problem(field: Definition) -> Text? {
   "A line of the example has {longest.with_commas()} characters, but the length is {length.with_commas()}."
 }
 
-// `sources` are all the old fields that feed the target. The answer is empty unless the target
-// holds words, since only the migration's own code knows what a conversion would give.
-pub fn outcome(sources: [Definition], target: Definition) -> List<Cut> {
+// What the examples become in the target, which `sources` all feed. The answer is empty unless the
+// target holds words, since only the migration's own code knows what a conversion would give.
+pub fn cuts(sources: [Definition], target: Definition) -> List<Cut> {
   if not sources.all(source => loss.converts_safely(source.kind, target.kind)) { return [] }
   if target.kind is not :text | :bilingual { return [] }
 
@@ -70,8 +70,8 @@ test "values are run together in a field for one, and kept apart in a field for 
   makers = Definition { name: "Makers", example: "Roy\n\n Tremblay " }
   school = Definition { name: "School", example: "Québec" }
   artist = Definition { name: "Artist", length: 7 }
-  expect outcome([makers, school], artist) == [Cut { kept: "Roy; Tr", lost: "emblay; Québec" }]
-  expect outcome([makers], Definition { ..artist, is_repeating: true })
+  expect cuts([makers, school], artist) == [Cut { kept: "Roy; Tr", lost: "emblay; Québec" }]
+  expect cuts([makers], Definition { ..artist, is_repeating: true })
     == [Cut { kept: "Roy", lost: "" }, Cut { kept: "Trembla", lost: "y" }]
-  expect outcome([makers], Definition { ..artist, kind: :date }).is_empty()
+  expect cuts([makers], Definition { ..artist, kind: :date }).is_empty()
 }

@@ -12,8 +12,9 @@ pub table Supply | label: Str          | is_gap: Bool {
   fed            | "Filled"            | false
 }
 
-// `terms` is what becomes of its terms, and is none unless it and its target both have lists.
-pub data Source { definition: Definition, terms: Summary? }
+// `term_summary` is what becomes of its terms, and is none unless it and its target both have
+// lists.
+pub data Source { definition: Definition, term_summary: Summary? }
 
 // `list` is the target's, and `sources` are the old fields that feed it.
 pub fn supply_of(target: Definition, list: TermList, sources: [Source]) -> Supply {
@@ -25,7 +26,7 @@ pub fn supply_of(target: Definition, list: TermList, sources: [Source]) -> Suppl
     result.is_gap != any source in sources {
       source.definition.is_required
         and loss.converts_safely(source.definition.kind, target.kind)
-        and if target.kind is :term { source.terms is some(terms) and terms.lost.count == 0 }
+        and if target.kind is :term { source.term_summary is some(it) and it.lost.count == 0 }
     }
   }
 
@@ -40,15 +41,15 @@ pub fn supply_of(target: Definition, list: TermList, sources: [Source]) -> Suppl
 
 // A value that can't be converted leaves a blank too, and so does a term that goes nowhere.
 fn always_fills(source: Source, target: Definition) -> Bool {
-  if target.kind is :term and source.terms?.lost.count != 0 { return false }
+  if target.kind is :term and source.term_summary?.lost.count != 0 { return false }
   source.definition.is_required and loss.converts_safely(source.definition.kind, target.kind)
 }
 
 test "a required field is a gap unless something always fills it" {
   optional = Definition { name: "Optional" }
   required = Definition { name: "Required", is_required: true }
-  sometimes = Source { definition: optional, terms: none }
-  always = Source { definition: required, terms: none }
+  sometimes = Source { definition: optional, term_summary: none }
+  always = Source { definition: required, term_summary: none }
   expect supply_of(required, no_list, []) is :unfilled
   expect supply_of(Definition { ..required, default_value: " " }, no_list, []) is :unfilled
   expect supply_of(required, no_list, [sometimes]) is :patchy

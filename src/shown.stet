@@ -1,5 +1,6 @@
 // Fields and mappings as the page is sent them.
 import calls { Seen }
+import json { Json }
 import ../share/crosswalk { Move }
 import ../share/definition { Definition, Note, Side }
 import ../share/loss { Loss }
@@ -96,13 +97,16 @@ pub data Mapping {
   pair_count: Int,
   findings: List<Finding>,
   approval: Remark?,
-  outcome: List<Cut>,
+  cuts: List<Cut>,
   arrivals: List<Move>,
   objection: Remark?,
   reply: Remark?,
   dispute: Dispute?,
   status: Status,
 }
+
+// A page that's already open reads `cuts` by this name, and sends it back with each decision.
+pub Mapping is Json { cuts as "outcome" }
 
 // It has the saved mapping and fields, its status, whether it's disputed or approved, and each of
 // its losses with whether it's accepted.
@@ -140,7 +144,7 @@ pub fn mapping(db: State, id: Str) -> Mapping {
     pair_count: saved.pairs.all.size,
     findings: standing.losses_of(db, id).map(loss => finding(db, id, loss)),
     approval: standing.approval_of(db, id).map(it => remark(db, it.remark)),
-    outcome: if saved.new_id is some(new_id) { outcome(db, new_id) } else { [] },
+    cuts: if saved.new_id is some(new_id) { cuts(db, new_id) } else { [] },
     arrivals: arrivals(db, id),
     objection: objection.map(it => remark(db, it.reason)),
     reply: objection?.reply.map(it => remark(db, it)),
@@ -153,8 +157,8 @@ pub spec fn shows_each(mappings: [Mapping], db: State, ids: [Text]) -> Bool {
   mappings.size == ids.size and every i in 0..ids.size { mappings[i].shows(db, ids[i]) }
 }
 
-fn outcome(db: State, new_id: Str) -> List<Cut> {
-  specimen.outcome(standing.sources_of(db, new_id), db.field(new_id).definition)
+fn cuts(db: State, new_id: Str) -> List<Cut> {
+  specimen.cuts(standing.sources_of(db, new_id), db.field(new_id).definition)
 }
 
 fn arrivals(db: State, mapping_id: Str) -> List<Move> {

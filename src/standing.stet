@@ -116,13 +116,13 @@ pub fn field_supply(db: State, new_id: Str) -> Supply {
 }
 
 fn source_of(db: State, mapping_id: Str) -> Source {
-  claim result.terms == meaning.summary_of(db, mapping_id)
+  claim result.term_summary == meaning.summary_of(db, mapping_id)
   claim db.mappings.row(mapping_id) is some(mapping)
     and result.definition == meaning.definition_of(db, mapping.old_id)
 
   Source {
     definition: db.field(db.mapping(mapping_id).old_id).definition,
-    terms: crosswalk_of(db, mapping_id)?.summary(),
+    term_summary: crosswalk_of(db, mapping_id)?.summary(),
   }
 }
 

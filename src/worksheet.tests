@@ -135,6 +135,9 @@ test "a curator sees what would be cut from a real record" with test_tabs {
     tab = curator().open_tab("/review")
     expect tab.texts(css(".example dd")) == ["Anne Roy", "Luc Côté", "Anne Roy; Luc Côté"]
     expect tab.texts(css(".example del")) == ["Côté"]
+
+    // A page from an earlier release may still be open.
+    expect dev.post_call(Server.worksheet.old_detail(makers.old_id)).contains(`"outcome":[{"kept":`)
   })
 }
 

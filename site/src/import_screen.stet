@@ -90,7 +90,7 @@ data Row {
   name: Text,
   shape: Text,
   required: Text,
-  outcome: Text,
+  verdict: Text,
   listed_id: Text = "",
   listed_shape: Text = "",
   listed_required: Text = "",
@@ -99,15 +99,15 @@ data Row {
 Row is fields.Fields
 
 fn Row.new(definition: Definition, listed: Map<Text, Field>) -> Row {
-  outcome = outcome_of(definition, listed)
+  verdict = verdict_on(definition, listed)
   var row = Row {
     name: definition.name,
     shape: definition.shape(),
     required: if definition.is_required { "Yes" } else { "No" },
-    outcome: outcome.label,
+    verdict: verdict.label,
   }
 
-  if outcome is :differs and listed.get(unicode.name_key(definition.name)) is some(field) {
+  if verdict is :differs and listed.get(unicode.name_key(definition.name)) is some(field) {
     row.listed_id = field.id
     row.listed_shape = field.definition.shape()
     row.listed_required = if field.definition.is_required { "Yes" } else { "No" }
@@ -116,7 +116,8 @@ fn Row.new(definition: Definition, listed: Map<Text, Field>) -> Row {
   row
 }
 
-table Outcome | label: Str {
+// What an import does with one row.
+table Verdict | label: Str {
   added       | "Will be added"
   skipped     | "Already listed, so left as it is"
   differs     | "Differs from the listed field, which is left as it is"
@@ -124,7 +125,7 @@ table Outcome | label: Str {
 }
 
 // `listed` has the system's fields, by their names' keys.
-fn outcome_of(definition: Definition, listed: Map<Text, Field>) -> Outcome {
+fn verdict_on(definition: Definition, listed: Map<Text, Field>) -> Verdict {
   field = listed.get(unicode.name_key(definition.name)) else return :added
   if field.is_sample { return :blocked }
   saved = field.definition
@@ -144,32 +145,34 @@ pub proof fn a_skipped_row_hides_no_loss(
   field: Field,
   other_end: Definition,
   neighbors: [Definition],
-  terms: Summary?,
+  term_summary: Summary?,
 ) {
-  require listed.get(unicode.name_key(row.name)) == field and outcome_of(row, listed) is :skipped
+  require listed.get(unicode.name_key(row.name)) == field and verdict_on(row, listed) is :skipped
 
   spec kept = field.definition
   claim row.is_required == kept.is_required
-  claim every it in loss.losses(row, other_end, neighbors, terms) {
-    loss.losses(kept, other_end, neighbors, terms).any(found => found.category() == it.category())
+  claim every it in loss.losses(row, other_end, neighbors, term_summary) {
+    loss.losses(kept, other_end, neighbors, term_summary)
+      .any(found => found.category() == it.category())
   }
 
-  claim every it in loss.losses(other_end, row, neighbors, terms) {
-    loss.losses(other_end, kept, neighbors, terms).any(found => found.category() == it.category())
+  claim every it in loss.losses(other_end, row, neighbors, term_summary) {
+    loss.losses(other_end, kept, neighbors, term_summary)
+      .any(found => found.category() == it.category())
   }
 }
 
 view Preview(side: Side, definitions: List<Definition>, existing: List<Field>, on.confirm) {
   live listed = Map.of(existing, field => (unicode.name_key(field.definition.name), field))
-  live new_count = definitions.count(it => outcome_of(it, @listed) is :added)
-  live is_blocked = definitions.any(it => outcome_of(it, @listed) is :blocked)
-  live differing = definitions.count(it => outcome_of(it, @listed) is :differs)
+  live new_count = definitions.count(it => verdict_on(it, @listed) is :added)
+  live is_blocked = definitions.any(it => verdict_on(it, @listed) is :blocked)
+  live differing = definitions.count(it => verdict_on(it, @listed) is :differs)
   live rows = definitions.map(it => Row(it, @listed))
   live columns = [
     data_table.column("name", "Field"),
     data_table.column("shape", "Holds"),
     data_table.column("required", "Required"),
-    data_table.column("outcome", "Outcome", cell_class: "wrap"),
+    data_table.column("verdict", "Outcome", cell_class: "wrap"),
   ]
   live table = data_table.table(@rows, row => copy row.name, @columns)
 
@@ -192,7 +195,7 @@ view Preview(side: Side, definitions: List<Definition>, existing: List<Field>, o
         "name" if is_different => <a href="/{side.name}/{row.listed_id}">{row.name}</a>
         "shape" if is_different => <Versions pasted={row.shape} listed={row.listed_shape}/>
         "required" if is_different => <Versions pasted={row.required} listed={row.listed_required}/>
-        "outcome" if is_different => <strong class="warning">{row.outcome}</strong>
+        "verdict" if is_different => <strong class="warning">{row.verdict}</strong>
         else => "{@table.cell_text(row, column)}"
       }
     }

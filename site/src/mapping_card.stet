@@ -70,10 +70,10 @@ view Example(mapping: Mapping) {
         }
       </div>
     }
-    if not mapping.outcome.is_empty() {
+    if not mapping.cuts.is_empty() {
       <div>
         <dt>"What it could become"</dt>
-        for i, cut in mapping.outcome key i {
+        for i, cut in mapping.cuts key i {
           <dd>
             {cut.kept} if not cut.lost.is_empty() { <del title="Cut off">{cut.lost}</del> }
           </dd>

@@ -23,13 +23,13 @@ spec fn losses_of(
   source: Definition,
   target: Definition,
   others: [Definition],
-  terms: Summary?,
+  term_summary: Summary?,
 ) -> List<Loss> {
   opaque
 
   // Only a proof's list could be this long, and `losses` can't be given one.
   if others.size > Size.max_items() { return [:dropped] }
-  loss.losses(source, target, others, terms)
+  loss.losses(source, target, others, term_summary)
 }
 
 pub spec fn flagged(db: State, mapping_id: Str) -> List<Loss> {
