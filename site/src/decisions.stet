@@ -10,7 +10,7 @@ import ../../share/loss { Loss }
 import ../../share/loss_words
 import ../../src/reviews
 import ../../src/shown { Dispute, Finding, Mapping, Remark }
-import ./parts { LossText }
+import ./parts { FormButtons, LossText }
 
 pub view FindingRow(mapping: Mapping, finding: Finding, may_decide: Bool) {
   live decision = calls.deciding_on(mapping)
@@ -219,10 +219,7 @@ pub view RemarkDialog(
     >
       children()
       <div><label>{label} <textarea name="words" autofocus></textarea></label></div>
-      <footer>
-        <button type="button" on.click={on.close()}>"Cancel"</button>
-        <button class="primary">{button}</button>
-      </footer>
+      <FormButtons label={button} on.cancel={on.close()}/>
     </form>
   </dialog.AlertDialog>
 }

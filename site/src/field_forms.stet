@@ -8,10 +8,10 @@ import widgets/toasts
 import ../../share/definition { Definition, Kind, Side }
 import ../../src/catalog
 import ../../src/shown { Field, Mapping, Removal }
-import ../../src/stakes
 import ./layout { Labeled }
 import ./list_form { ListButton }
-import ./warnings { CancelWarning, WarningFooter }
+import ./parts { FormButtons }
+import ./warnings { CancelWarning }
 
 pub view AddField(side: Side) {
   var is_open = false
@@ -44,38 +44,28 @@ view NewFieldDialog(side: Side, on.close) {
       }
     >
       <DefinitionInputs side={side} draft={edit @draft}/>
-      <footer>
-        <button type="button" on.click={on.close()}>"Cancel"</button>
-        <button class="primary">"Add"</button>
-      </footer>
+      <FormButtons label="Add" on.cancel={on.close()}/>
     </form>
   </dialog.AlertDialog>
 }
 
-pub view FieldButtons(removal: Removal, mappings: List<Mapping>) {
+pub view FieldButtons(field: Field, mappings: List<Mapping>, removal: Removal) {
   live decision = calls.deciding_on(removal)
   var is_editing = false
 
   action remove() {
     skip if running
 
-    side = removal.field.side
-    count = removal.mapping_ids.size
-    question = "Remove “{removal.field.definition.name}” from the list?"
-    detail = if count == 0 {
+    side = field.side
+    question = "Remove “{field.definition.name}” from the list?"
+    detail = if mappings.is_empty() {
       ""
     } else {
-      "Its {count.with_noun("mapping", "mappings")} will go too, with what the curators have accepted or approved."
+      "Its {mappings.size.with_noun("mapping", "mappings")} will go too, with what the curators have accepted or approved."
     }
 
-    homes = warnings.homes_of(removal.field, mappings)
-    stake = await Server.stakes.of_others([copy removal.field.id], homes)
-    if await dialog.confirm(
-      question,
-      warnings.with_others(detail, stake),
-      accept: "Remove",
-      is_destructive: true,
-    ) {
+    stake = await warnings.of_field(field, mappings).stake()
+    if await warnings.confirm_removal(question, detail, stake) {
       await Server.catalog.remove(@decision.seen)
       router.replace("/{side.name}")
     }
@@ -83,11 +73,11 @@ pub view FieldButtons(removal: Removal, mappings: List<Mapping>) {
 
   <div class="row">
     <button on.click={@is_editing = true}><Icon name={icons.pencil}/>"Edit field"</button>
-    <ListButton field={removal.field} mappings={mappings}/>
+    <ListButton field={field} mappings={mappings}/>
     <button class="ghost" on.click={remove()}>"Remove field"</button>
   </div>
   if @is_editing {
-    <EditFieldDialog field={removal.field} mappings={mappings} on.close={@is_editing = false}/>
+    <EditFieldDialog field={field} mappings={mappings} on.close={@is_editing = false}/>
   }
 }
 
@@ -110,13 +100,11 @@ view EditFieldDialog(field: Field, mappings: List<Mapping>, on.close) {
           "Changing its type removes its list of {field.term_count.with_noun("term", "terms")}, and any pairs that name them. Changing it back won't restore them."
         </p>
       }
-      <CancelWarning mappings={mappings}/>
-      <WarningFooter
-        old_ids={[copy field.id]}
-        new_ids={warnings.homes_of(field, mappings)}
-        label="Save"
-        on.cancel={on.close()}
-      />
+      <CancelWarning reach={warnings.of_field(field, mappings)}>
+        view buttons(is_waiting) {
+          <FormButtons label="Save" is_waiting={is_waiting} on.cancel={on.close()}/>
+        }
+      </CancelWarning>
     </form>
   </dialog.AlertDialog>
 }

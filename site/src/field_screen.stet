@@ -2,7 +2,7 @@
 import ../../share/default_forms
 import ../../src/account { Me }
 import ../../src/history
-import ../../src/shown { Mapping, Removal }
+import ../../src/shown { Field, Mapping, Removal }
 import ../../src/worksheet
 import ./batch_button { BatchButton }
 import ./decisions { FieldExchange }
@@ -18,7 +18,12 @@ view OldFieldScreen(id: Text) at "/old/{id}" in Shell {
   live me = await Server.account.me()
   live detail = await Server.worksheet.old_detail(id)
 
-  <FieldHeading removal={@detail.removal} mappings={@detail.mappings} me={@me}>
+  <FieldHeading
+    field={@detail.field}
+    mappings={@detail.mappings}
+    removal={@detail.removal}
+    me={@me}
+  >
     <StatusBadge status={@detail.status}/>
   </FieldHeading>
   <section class="stack">
@@ -41,7 +46,12 @@ view NewFieldScreen(id: Text) at "/new/{id}" in Shell {
   live me = await Server.account.me()
   live detail = await Server.worksheet.new_detail(id)
 
-  <FieldHeading removal={@detail.removal} mappings={@detail.mappings} me={@me}>
+  <FieldHeading
+    field={@detail.field}
+    mappings={@detail.mappings}
+    removal={@detail.removal}
+    me={@me}
+  >
     <SupplyBadge supply={@detail.supply}/>
   </FieldHeading>
   <section class="stack">
@@ -66,9 +76,15 @@ view NewFieldScreen(id: Text) at "/new/{id}" in Shell {
 }
 
 // `children` is a badge, which goes beside the name.
-view FieldHeading(removal: Removal, mappings: List<Mapping>, me: Me, children: view()) {
-  live side = removal.field.side
-  live definition = removal.field.definition
+view FieldHeading(
+  field: Field,
+  mappings: List<Mapping>,
+  removal: Removal,
+  me: Me,
+  children: view(),
+) {
+  live side = field.side
+  live definition = field.definition
 
   <title>{@definition.name}</title>
   <header>
@@ -77,7 +93,9 @@ view FieldHeading(removal: Removal, mappings: List<Mapping>, me: Me, children: v
       <div class="row"><h1>{@definition.name}</h1>children()</div>
       if not @definition.description.is_blank() { <p class="prose">{@definition.description}</p> }
     </hgroup>
-    if me.may_propose { <FieldButtons removal={removal} mappings={mappings}/> }
+    if me.may_propose {
+      <FieldButtons field={field} mappings={mappings} removal={removal}/>
+    }
   </header>
   <dl class="facts">
     <div><dt>"Holds"</dt><dd>{@definition.shape()}</dd></div>
@@ -93,11 +111,9 @@ view FieldHeading(removal: Removal, mappings: List<Mapping>, me: Me, children: v
       <div>
         <dt>"List"</dt>
         <dd>
-          match removal.field.term_count {
+          match field.term_count {
             0 => "None yet"
-            count => <a href="/terms/{@side.name}/{removal.field.id}">
-              {count.with_noun("term", "terms")}
-            </a>
+            count => <a href="/terms/{@side.name}/{field.id}">{count.with_noun("term", "terms")}</a>
           }
         </dd>
       </div>
@@ -105,13 +121,13 @@ view FieldHeading(removal: Removal, mappings: List<Mapping>, me: Me, children: v
     if not @definition.example.is_blank() {
       <div><dt>"Example"</dt><dd class="prose">{@definition.example}</dd></div>
     }
-    if removal.field.has_default {
+    if field.has_default {
       <div><dt>"Default value"</dt><dd>{@definition.default_value}</dd></div>
     }
   </dl>
-  if @definition.gives_default() and not removal.field.has_default {
+  if @definition.gives_default() and not field.has_default {
     <p class="alert warning prose">
-      if removal.field.term_count > 0 {
+      if field.term_count > 0 {
         "The default value “{@definition.default_value}” isn't on this field's list, so it counts as no default."
       } else {
         "The default value “{@definition.default_value}” doesn't suit the type “{@definition.kind.label}”, so it counts as no default. That type takes {default_forms.described(@definition.kind)}."

@@ -5,7 +5,8 @@ import widgets/dialog
 import ../../share/term_list
 import ../../src/lists { Pasted }
 import ../../src/shown { Field, Mapping }
-import ./warnings { CancelWarning, WarningFooter }
+import ./parts { FormButtons }
+import ./warnings { CancelWarning }
 
 pub view ListButton(field: Field, mappings: List<Mapping>) {
   var is_open = false
@@ -51,12 +52,10 @@ view ListForm(field: Field, saved: Pasted, mappings: List<Mapping>, on.close) {
     <p class="muted">
       "It takes up to {term_list.most_terms.with_commas()} terms of {term_list.longest_term} characters. Leave it empty for no list."
     </p>
-    <CancelWarning mappings={mappings}/>
-    <WarningFooter
-      old_ids={[copy field.id]}
-      new_ids={warnings.homes_of(field, mappings)}
-      label="Save"
-      on.cancel={on.close()}
-    />
+    <CancelWarning reach={warnings.of_field(field, mappings)}>
+      view buttons(is_waiting) {
+        <FormButtons label="Save" is_waiting={is_waiting} on.cancel={on.close()}/>
+      }
+    </CancelWarning>
   </form>
 }

@@ -6,16 +6,11 @@ import widgets/dialog
 import ../../share/definition { Note }
 import ../../src/mappings { Proposal }
 import ../../src/shown { Field, Mapping }
-import ../../src/stakes
 import ./field_picker { FieldPicker }
-import ./parts { LossText }
-import ./warnings { CancelWarning, WarningFooter }
+import ./parts { FormButtons, LossText }
+import ./warnings { CancelWarning }
 
 type Intent = map | leave_behind
-
-fn as_list(id: Text?) -> List<Text> {
-  if id is some(it) { [it] } else { [] }
-}
 
 // A field that has a home can be given another, but can't be left behind.
 pub view ProposeButtons(source: Field, has_home: Bool) {
@@ -54,12 +49,11 @@ view ProposeDialog(source: Field, intent: Intent, on.close) {
       }
     >
       <ProposalInputs source={source} intent={intent} draft={edit @draft}/>
-      <WarningFooter
-        old_ids={[copy source.id]}
-        new_ids={as_list(@draft.new_id.value())}
-        label="Propose"
-        on.cancel={on.close()}
-      />
+      <CancelWarning reach={warnings.of_home(source, @draft.new_id.value())}>
+        view buttons(is_waiting) {
+          <FormButtons label="Propose" is_waiting={is_waiting} on.cancel={on.close()}/>
+        }
+      </CancelWarning>
     </form>
   </dialog.AlertDialog>
 }
@@ -101,12 +95,11 @@ view FeedDialog(target: Field, on.close) {
       <div>
         <label>"Note for the curators" <textarea value={edit @draft.note}></textarea></label>
       </div>
-      <WarningFooter
-        old_ids={[]}
-        new_ids={[copy target.id]}
-        label="Propose"
-        on.cancel={on.close()}
-      />
+      <CancelWarning reach={warnings.of_source(target)}>
+        view buttons(is_waiting) {
+          <FormButtons label="Propose" is_waiting={is_waiting} on.cancel={on.close()}/>
+        }
+      </CancelWarning>
     </form>
   </dialog.AlertDialog>
 }
@@ -124,13 +117,8 @@ pub view MappingButtons(mapping: Mapping) {
       "What the curators have accepted or approved will go too, but its old field stays disputed."
     }
 
-    stake = await Server.stakes.of_others([copy mapping.source.id], as_list(mapping.target?.id))
-    if await dialog.confirm(
-      "Remove {mapping.title}?",
-      warnings.with_others(detail, stake),
-      accept: "Remove",
-      is_destructive: true,
-    ) {
+    stake = await warnings.of_removal(mapping).stake()
+    if await warnings.confirm_removal("Remove {mapping.title}?", detail, stake) {
       await Server.mappings.remove(@decision.seen)
     }
   }
@@ -148,7 +136,11 @@ pub view MappingButtons(mapping: Mapping) {
 
 view ReviseDialog(mapping: Mapping, on.close) {
   var draft = Draft.of(Proposal { new_id: mapping.target?.id, note: mapping.note })
-  live is_moving = @draft.new_id.value() is some(new_id) and new_id != mapping.target?.id
+  live moved_to = if @draft.new_id.value() != mapping.target?.id {
+    @draft.new_id.value()
+  } else {
+    none
+  }
 
   <dialog.AlertDialog aria-label="Change this mapping" class="roomy" on.close={on.close()}>
     <h2>"Change {mapping.title}"</h2>
@@ -166,20 +158,16 @@ view ReviseDialog(mapping: Mapping, on.close) {
         saved={mapping.target}
         draft={edit @draft}
       />
-      if @is_moving and mapping.pair_count > 0 {
+      if @moved_to is not none and mapping.pair_count > 0 {
         <p class="alert warning" role="alert">
           "Moving it forgets its {mapping.pair_count.with_noun("pair", "pairs")}, counting any terms left behind. Moving it back won't restore them."
         </p>
       }
-      <CancelWarning mappings={[copy mapping]}/>
-      <WarningFooter
-        old_ids={[copy mapping.source.id]}
-        new_ids={
-          if @is_moving { as_list(mapping.target?.id) + as_list(@draft.new_id.value()) } else { [] }
+      <CancelWarning reach={warnings.of_revision(mapping, @moved_to)}>
+        view buttons(is_waiting) {
+          <FormButtons label="Save" is_waiting={is_waiting} on.cancel={on.close()}/>
         }
-        label="Save"
-        on.cancel={on.close()}
-      />
+      </CancelWarning>
     </form>
   </dialog.AlertDialog>
 }

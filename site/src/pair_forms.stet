@@ -6,6 +6,7 @@ import widgets/dialog
 import ../../src/crosswalks { Choice, Row }
 import ../../src/lists
 import ../../src/shown { Mapping }
+import ./parts { FormButtons }
 import ./warnings { CancelWarning }
 
 pub view PasteButton(mapping: Mapping) {
@@ -31,11 +32,11 @@ pub view PasteButton(mapping: Mapping) {
         <p class="muted">
           "Leave out the heading. A tab goes between the columns, and a blank new term means left behind. Terms that you don't name stay as they are."
         </p>
-        <CancelWarning mappings={[copy mapping]}/>
-        <footer>
-          <button type="button" on.click={@is_open = false}>"Cancel"</button>
-          <button class="primary">"Save"</button>
-        </footer>
+        <CancelWarning reach={warnings.of_pairs(mapping)}>
+          view buttons(is_waiting) {
+            <FormButtons label="Save" is_waiting={is_waiting} on.cancel={@is_open = false}/>
+          }
+        </CancelWarning>
       </form>
     </dialog.AlertDialog>
   }
@@ -78,11 +79,11 @@ pub view ChoiceDialog(mapping: Mapping, row: Row, on.close) {
           </button>
         }
       </div>
-      <CancelWarning mappings={[copy mapping]}/>
-      <footer>
-        <button type="button" on.click={on.close()}>"Cancel"</button>
-        <button class="primary">"Pair"</button>
-      </footer>
+      <CancelWarning reach={warnings.of_pairs(mapping)}>
+        view buttons(is_waiting) {
+          <FormButtons label="Pair" is_waiting={is_waiting} on.cancel={on.close()}/>
+        }
+      </CancelWarning>
     </form>
   </dialog.AlertDialog>
 }

@@ -45,6 +45,14 @@ pub view FieldLabel(field: Field) {
   </a>
 }
 
+// Ends a dialog's form. `label` is on the button that sends it.
+pub view FormButtons(label: Str, is_waiting: Bool = false, on.cancel) {
+  <footer>
+    <button type="button" on.click={on.cancel()}>"Cancel"</button>
+    <button class="primary" disabled={is_waiting}>{label}</button>
+  </footer>
+}
+
 pub fn has_crosswalk(mapping: Mapping) -> Bool {
   mapping.source.term_count > 0 and (mapping.target?.term_count else 0) > 0
 }

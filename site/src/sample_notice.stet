@@ -1,5 +1,4 @@
 // Offers the sample to an admin, and tells everyone when it's what they're looking at.
-import widgets/dialog
 import ../../src/sample
 import ./warnings
 
@@ -18,12 +17,7 @@ pub view SampleNotice(may_remove: Bool) {
 
     detail = "Its fields will go, even those that have been edited, with their mappings and decisions. Fields that your team has added will stay."
     stake = await Server.sample.at_stake()
-    if await dialog.confirm(
-      "Remove the sample?",
-      warnings.with_others(detail, stake),
-      accept: "Remove",
-      is_destructive: true,
-    ) {
+    if await warnings.confirm_removal("Remove the sample?", detail, stake) {
       await Server.sample.remove()
     }
   }
