@@ -69,14 +69,6 @@ pub fn Definition.has_default(self, list: TermList) -> Bool {
     and (list.is_empty() or list.has(@default_value))
 }
 
-// Says why the default can't be saved. A type whose length is fixed goes by its forms alone.
-pub fn Definition.default_problem(self, list: TermList) -> Text? {
-  if not @has_default(list) or @kind.fixed_length is not none { return none }
-  longest = try @length
-  if @default_value.char_count() <= longest { return none }
-  "The default value has to fit in {longest.with_noun("character", "characters")}."
-}
-
 // As in "Text, up to 80 characters, several values".
 pub fn Definition.shape(self) -> Text {
   var shape = Text(@kind.label)

@@ -2,7 +2,7 @@
 import csv
 import unicode
 import ./definition { Definition, FieldName, Kind, Length, Note, Side }
-import ./specimen
+import ./misfits
 import ./term_list { no_list }
 
 pub data Problem { line: Int, message: Text }
@@ -43,8 +43,10 @@ fn read_rows(text: Str, side: Side) -> List<Definition> {
     }
 
     definition = read_row(rows).tidied(side)
-    if definition.default_problem(no_list) is some(message) { fail problem(rows, message) }
-    if specimen.example_problem(definition) is some(message) { fail problem(rows, message) }
+    if misfits.find(definition, no_list).first() is some(misfit) {
+      fail problem(rows, misfit.message)
+    }
+
     if not names.add(unicode.name_key(definition.name)) {
       fail problem(rows, "“{definition.name}” is in this list twice.")
     }

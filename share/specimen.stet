@@ -12,15 +12,6 @@ pub fn example_values(field: Definition) -> List<Text> {
   field.example.lines().map(line => Text(unicode.trim(line))).filter(line => not line.is_empty())
 }
 
-// Says why the field can't be saved, if its own example shows that its length is too small.
-pub fn example_problem(field: Definition) -> Text? {
-  if field.kind.fixed_length is not none { return none }
-  length = try field.length
-  longest = try example_values(field).map(value => value.char_count()).max()
-  if longest <= length { return none }
-  "A line of the example has {longest.with_commas()} characters, but the length is {length.with_commas()}."
-}
-
 // What the examples become in the target, which `sources` all feed. The answer is empty unless the
 // target holds words, since only the migration's own code knows what a conversion would give.
 pub fn cuts(sources: [Definition], target: Definition) -> List<Cut> {
@@ -60,11 +51,6 @@ fn cut(value: Str, room: Int?) -> Cut {
 
 expect cut("Québec", 3) == Cut { kept: "Qué", lost: "bec" }
 expect cut("ᐃᓄᒃ", 3) == Cut { kept: "ᐃᓄᒃ", lost: "" }
-
-test "it's the longest line that's reported, wherever it is" {
-  makers = Definition { name: "Makers", length: 6, example: "Roy\nGauthier\nTremblay-Roy\nCôté" }
-  expect example_problem(makers) == "A line of the example has 12 characters, but the length is 6."
-}
 
 test "values are run together in a field for one, and kept apart in a field for several" {
   makers = Definition { name: "Makers", example: "Roy\n\n Tremblay " }

@@ -61,28 +61,3 @@ test "a required field is a gap unless something always fills it" {
   expect supply_of(optional, no_list, []) is :unused
     and supply_of(optional, no_list, [sometimes]) is :fed
 }
-
-// These are how databases and their tools list a column that has no default.
-test "saying that there's no default is the same as leaving it blank" (
-  target: Definition,
-  sources: List<Source>,
-) {
-  blank = Definition { ..target, default_value: "" }
-  spelled_out = Definition {
-    ..target,
-    default_value: each("NULL", "null", " Null ", "(NULL)", `\N`),
-  }
-
-  expect supply_of(spelled_out, no_list, sources) == supply_of(blank, no_list, sources)
-  expect spelled_out.default_problem(no_list) is none
-}
-
-test "a default that only resembles that still fills its field" {
-  target = Definition {
-    name: "Status",
-    is_required: true,
-    default_value: each("None", "N", "Annulled", "0"),
-  }
-
-  expect supply_of(target, no_list, []) is :defaulted
-}

@@ -1,5 +1,6 @@
 // A default is built from its parts here, so which types it suits is known without reading it.
 import ./definition { Kind, Note }
+import ./misfits
 
 type Year = Int where 0 <= it <= 2400
 type Month = Int where 0 <= it <= 13
@@ -57,7 +58,7 @@ fn check_default(text: Str, suited: [Kind]) {
 
       is_suitable = kind is :text | :bilingual | :term or suited.has(kind)
       expect supply_of(target, no_list, []) == if is_suitable { :defaulted } else { :unfilled }
-      expect target.default_problem(no_list) is none
+      expect misfits.find(target, no_list).is_empty()
     }
   }
 }
@@ -92,10 +93,11 @@ test "and by just its own words" {
 
 test "a default that suits its type still has to fit a length that's chosen" {
   count = Definition { name: "Count", kind: each(Kind.whole_number, Kind.decimal), length: 3 }
-  expect Definition { ..count, default_value: "-12" }.default_problem(no_list) is none
-  expect Definition { ..count, default_value: "-123" }.default_problem(no_list)
-    == "The default value has to fit in 3 characters."
-  expect Definition { ..count, default_value: "Unknown" }.default_problem(no_list) is none
+  expect misfits.find(Definition { ..count, default_value: "-12" }, no_list).is_empty()
+  expect misfits.find(Definition { ..count, default_value: "-123" }, no_list)
+      .map(it => copy it.message)
+    == ["The default value has to fit in 3 characters."]
+  expect misfits.find(Definition { ..count, default_value: "Unknown" }, no_list).is_empty()
 }
 
 test "NULL is no default among any spaces that are ignored around other defaults" {
@@ -109,4 +111,29 @@ test "NULL is no default among any spaces that are ignored around other defaults
       expect supply_of(target, no_list, []) is :unfilled
     }
   }
+}
+
+// These are how databases and their tools list a column that has no default.
+test "saying that there's no default is the same as leaving it blank" (
+  target: Definition,
+  sources: List<Source>,
+) {
+  blank = Definition { ..target, default_value: "" }
+  spelled_out = Definition {
+    ..target,
+    default_value: each("NULL", "null", " Null ", "(NULL)", `\N`),
+  }
+
+  expect supply_of(spelled_out, no_list, sources) == supply_of(blank, no_list, sources)
+  expect not misfits.find(spelled_out, no_list).any(it => it.check is :default_length)
+}
+
+test "a default that only resembles that still fills its field" {
+  target = Definition {
+    name: "Status",
+    is_required: true,
+    default_value: each("None", "N", "Annulled", "0"),
+  }
+
+  expect supply_of(target, no_list, []) is :defaulted
 }

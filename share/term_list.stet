@@ -1,7 +1,5 @@
 // The terms that a "Term from a list" field may hold.
 import unicode
-import ./definition { Definition }
-import ./specimen
 
 pub const most_terms = 20_000
 pub const longest_term = 120
@@ -71,20 +69,6 @@ pub fn read(pasted: Str) -> TermList fails Refusal {
   }
 
   TermList { terms: Frozen.of(terms) }
-}
-
-// Says why a field of this length can't have the list.
-pub fn TermList.length_problem(self, field: Definition) -> Text? {
-  length = try field.length
-  long = (try @terms.first_where(term => term.spelling.char_count() > length)).spelling
-  "The term {quoted(long)} has {long.char_count()} characters, but the length is {length}."
-}
-
-pub fn TermList.example_problem(self, field: Definition) -> Text? {
-  if @is_empty() { return none }
-  values = specimen.example_values(field)
-  missing = try values.first_where(value => not @has(value))
-  "The example has {quoted(missing)}, which isn't on the list."
 }
 
 // Any term is quoted whole, but a pasted line could be of any length.

@@ -2,7 +2,7 @@
 import calls { Edit, Seen }
 import server/backend { Tx, User }
 import ../share/definition { Definition, Side }
-import ../share/specimen
+import ../share/misfits
 import ../share/term_list { TermList, no_list }
 import ./access
 import ./cancellations
@@ -170,20 +170,8 @@ fn checked(db: State, id: Str, side: Side, typed: Definition, list: TermList) ->
     fail calls.invalid(message, field: "name")
   }
 
-  if definition.default_problem(list) is some(message) {
-    fail calls.invalid(message, field: "default_value")
-  }
-
-  if list.length_problem(definition) is some(message) {
-    fail calls.invalid(message, field: "length")
-  }
-
-  if list.example_problem(definition) is some(message) {
-    fail calls.invalid(message, field: "example")
-  }
-
-  if specimen.example_problem(definition) is some(message) {
-    fail calls.invalid(message, field: "example")
+  if misfits.find(definition, list).first() is some(misfit) {
+    fail calls.invalid(misfit.message, field: misfit.check.input)
   }
 
   definition

@@ -4,9 +4,9 @@ import fields
 import text_search
 import extra/data_table { Query, ServerPage }
 import server/backend { Tx, User }
-import ../share/definition { Side }
-import ../share/specimen
-import ../share/term_list
+import ../share/definition { Definition, Side }
+import ../share/misfits
+import ../share/term_list { TermList }
 import ./access
 import ./catalog
 import ./shown
@@ -75,14 +75,20 @@ export mutation save(
   list = term_list.read(pasted.terms) catch refusal { fail calls.invalid(refusal.message) }
   if list.spellings().sorted() == saved.list.spellings().sorted() { return previous }
 
-  if list.length_problem(saved.definition) is some(message) { fail calls.invalid(message) }
-  if list.example_problem(saved.definition) is some(message) { fail calls.invalid(message) }
-  if saved.definition.default_problem(list) is some(message) {
-    fail calls.invalid("{message} Change that first, since it would now count.")
-  }
-
-  // An earlier release may have saved an example that's too long.
-  if specimen.example_problem(saved.definition) is some(message) { fail calls.invalid(message) }
+  check_fit(saved.definition, list)
   catalog.save_edit(edit db, edit tx, id, saved.definition, list)
   Pasted { terms: list.text() }
+}
+
+// What's wrong with the terms comes first, since this form can mend that. The rest of the field is
+// checked too, since its default may come to count, or an earlier release may have saved an example
+// that's too long.
+fn check_fit(field: Definition, list: TermList) {
+  found = misfits.find(field, list)
+  misfit = found.first_where(it => it.check.is_about_terms) else found.first() else return
+  if misfit.check is :default_length {
+    fail calls.invalid("{misfit.message} Change that first, since it would now count.")
+  }
+
+  fail calls.invalid(misfit.message)
 }
