@@ -3,6 +3,7 @@ import csv
 import unicode
 import ./definition { Definition, FieldName, Kind, Length, Note, Side }
 import ./misfits
+import ./stray_quotes
 import ./term_list { no_list }
 
 pub data Problem { line: Int, message: Text }
@@ -18,13 +19,7 @@ pub fn read(text: Str, side: Side) -> List<Definition> fails Problem {
 
 fn read_rows(text: Str, side: Side) -> List<Definition> {
   separator = csv.guess_separator(text)
-
-  // An old Mac's lines end in a lone CR, which `repair` allows too.
-  lines = if text.has('\n') { text.lines() } else { text.split('\r').list() }
-  if first_ditto_row(lines, separator_in_heading(lines) else separator) is some(line) {
-    message = "This row has a lone quotation mark, or ditto mark. Write out what it stands for."
-    fail Problem { line, message }
-  }
+  stray_quotes.refuse_ditto_marks(text, separator)
 
   repaired = csv.repair(text, separator, csv.Leniency { quotes: :allow_bare })
   var rows = csv.named_reader(repaired, separator)
@@ -38,9 +33,7 @@ fn read_rows(text: Str, side: Side) -> List<Definition> {
   var definitions = List<Definition>(), names = Set<Text>()
   while rows.next() {
     if rows.row.all(cell => cell.is_blank()) { continue }
-    if count_fields_in_row(rows, separator) > 1 {
-      fail problem(rows, "A quotation mark here runs on into the rows below. Remove it.")
-    }
+    stray_quotes.refuse_joined_rows(rows, separator)
 
     definition = read_row(rows).tidied(side)
     if misfits.find(definition, no_list).first() is some(misfit) {
@@ -55,51 +48,6 @@ fn read_rows(text: Str, side: Side) -> List<Definition> {
   }
 
   definitions
-}
-
-// Gives the line where the first row with a ditto mark begins. That's a quote that begins a cell,
-// with only spaces before the next separator or the end of its line.
-fn first_ditto_row(lines: [Str], separator: csv.Separator) -> Int? {
-  var row_line = 1, is_in_quotes = false
-  for index, line in lines {
-    if not is_in_quotes { row_line = index + 1 }
-    for piece in line.split(separator) {
-      if not is_in_quotes {
-        rest = piece.strip_prefix(`"`) else continue
-        if rest.is_blank() { return row_line }
-      }
-
-      if piece.bytes.count(byte => byte == '"') % 2 == 1 { is_in_quotes = not is_in_quotes }
-    }
-  }
-
-  none
-}
-
-const separators: List<csv.Separator> = [',', ';', '\t', '|']
-
-// A ditto mark hides the rows below it, which can mislead a guess from the whole text.
-fn separator_in_heading(lines: [Str]) -> csv.Separator? {
-  heading = (try lines.first_where(line => not line.is_empty())).replace(`"`, "")
-  separators.first_where(separator => {
-    names = heading.split(separator).list().map(name => unicode.name_key(name))
-    needed_columns.all(column => names.has(column))
-  })
-}
-
-// A cell that starts with any other stray quote takes in every line up to the next quote. So this
-// counts the row's lines that look like fields by themselves. Prose has no tabs, but can have just
-// enough commas, so there a line also has to name a type.
-fn count_fields_in_row(rows: csv.Reader, separator: csv.Separator) -> Int {
-  type_column = rows.names.find("type") else panic("it's a needed column")
-  mark = "{Char(separator)}"
-  cells = rows.row.map(it => if it.has('\n') { copy it } else { it.replace(mark, " ") })
-  cells.join(mark).lines().count(line => {
-    parts = line.split(separator).list()
-    parts.size == cells.size
-      and (separator == '\t'
-        or kind_named(unicode.trim(parts[type_column]).lower_ascii()) is not none)
-  })
 }
 
 fn read_row(rows: csv.Reader) -> Definition {
@@ -121,7 +69,7 @@ fn read_row(rows: csv.Reader) -> Definition {
   }
 }
 
-table kind_named(name: Str) -> Kind? {
+pub table kind_named(name: Str) -> Kind? {
   "text" or "string" or "varchar" or "char" or "memo" => :text
   "bilingual text" or "bilingual"              => :bilingual
   "term from a list" or "term" or "list"       => :term
