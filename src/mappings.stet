@@ -2,12 +2,13 @@
 import calls { Edit, Seen }
 import server/backend { Tx, User }
 import ../share/crosswalk { Pairs }
-import ../share/definition { Note }
+import ../share/definition { Note, Side }
 import ../share/loss { Loss }
 import ./access
 import ./cancellations
 import ./disputes
 import ./history
+import ./meaning
 import ./shown
 import ./standing
 import ./state { Mapping, Revised, State }
@@ -33,7 +34,9 @@ pub fn insert(
   Proposal { new_id, note } = proposal
   db.mappings.insert(id, Mapping { old_id, new_id, note, author_id: tx.user_id, pairs })
   history.record_mapping(edit db, edit tx, :proposed, id, words: note)
+  spec proposed = db
   cancellations.cancel_lapsed(edit db, edit tx)
+  proof meaning.two_recorded_steps_are_recorded(old db, proposed, db, tx.user_id)
   id
 }
 
@@ -97,6 +100,11 @@ export query foresee(_user: User, db: State, old_id: Text, new_id: Text) -> List
 
 // Says what's wrong with saving this proposal under `id`, if anything is.
 fn check(db: State, id: Str, old_id: Str, proposal: Proposal) {
+  claim if succeeds {
+    db.fields.row(old_id)?.side == Side.old
+      and if proposal.new_id is some(new_id) { db.fields.row(new_id)?.side == Side.new }
+  }
+
   claim if succeeds {
     every other_id: Text {
       if other_id != id and db.mappings.row(other_id) is some(other) and other.old_id == old_id {
