@@ -6,7 +6,8 @@ import ./account { mailed_code, signed_in }
 import ./batches
 import ./crosswalks
 import ./helpers {
-  add_terms, add_text, edit_field, map_to, mapping_of, paste_pairs, send_back, set_list,
+  add_terms, add_text, approve, edit_field, map_to, mapping_of, paste_pairs, reconsider, resubmit,
+  send_back, set_list,
 }
 import ./lists { Pasted }
 import ./main { play }
@@ -57,7 +58,7 @@ fn work_as_ann(admin: TestClient, mailbox: Str, old_id: Str, new_id: Str) -> Rep
   ann_id = (everyone.first_where(it => it.name == "Ann") else never).id
   admin.send(Server.people.set_role(ann_id, :curator))
   send_back(ann, old_id)
-  admin.send(Server.reviews.resubmit(Seen.of(mapping_of(admin, old_id)), "Done"))
+  resubmit(admin, old_id)
   ann.post_call(Server.reviews.accept(Seen.of(mapping_of(ann, old_id)), :squeezed, "Rare"))
 }
 
@@ -87,10 +88,10 @@ test "what someone proposes and decides doesn't give away their address" with sc
     shelf = add_text(admin, :old, "Shelf", 10)
     _ = map_to(admin, shelf, add_text(admin, :new, "Bay", 10))
     send_back(cy, shelf)
-    cy.send(Server.reviews.reconsider(Seen.of(mapping_of(cy, shelf))))
+    reconsider(cy, shelf)
     send_back(cy, shelf)
-    admin.send(Server.reviews.resubmit(Seen.of(mapping_of(admin, shelf)), "Done"))
-    cy.send(Server.reviews.approve(Seen.of(mapping_of(cy, shelf)), ""))
+    resubmit(admin, shelf)
+    approve(cy, shelf)
     cy.send(Server.reviews.withdraw_approval(Seen.of(mapping_of(cy, shelf))))
     _ = cy.post_call(Server.sample.load())
   })
@@ -137,7 +138,7 @@ test "nor does saving lists and pairs, after someone else has" with scenarios {
 
     // The test can't make up calls of these that work either.
     send_back(invited("cy", :curator).0, old_id)
-    bo.send(Server.reviews.resubmit(Seen.of(mapping_of(bo, old_id)), "Done"))
+    resubmit(bo, old_id)
     _ = bo.post_call(Server.sample.load())
   })
 }

@@ -6,11 +6,11 @@ import ../share/definition { Definition, FieldName }
 import ./account { signed_in }
 import ./catalog
 import ./helpers {
-  accept_all, add_text, curator, developer, edit_field, map_to, mapping_of, send_back, status_of,
+  accept_all, add_text, curator, developer, edit_field, map_to, mapping_of, move_to, remove_field,
+  resubmit, send_back, status_of, unmap,
 }
 import ./history
 import ./main { play }
-import ./mappings { Proposal }
 import ./people { invited }
 import ./roles { Role }
 import ./sample
@@ -48,10 +48,6 @@ fn count_accepted_entries(someone: TestClient) -> Int {
   }
 }
 
-fn resubmit(dev: TestClient, old_id: Str) {
-  dev.send(Server.reviews.resubmit(Seen.of(mapping_of(dev, old_id)), "It can't be helped."))
-}
-
 test "a batch leaves alone a mapping that's sent back, and approves none that goes elsewhere" {
   play(() => {
     (dev, cora) = (developer(), curator())
@@ -84,13 +80,9 @@ test "a batch is refused whole if anything that it rests on has changed" {
       0 => edit_field(dev, :new, place.new_id, field => { field.description = "Where" })
       1 => edit_field(dev, :old, town, field => { field.description = "Where" })
       2 => edit_field(dev, :old, country, field => { field.length = 600 })
-      3 => {
-        was = Proposal { new_id: place.new_id }
-        change = calls.Edit.of(was, Proposal { ..was, note: "Why" })
-        _ = dev.send(Server.mappings.revise(mapping_of(dev, town).id, change))
-      }
+      3 => move_to(dev, town, place.new_id, note: "Why")
       4 => _ = map_to(dev, add_text(dev, :old, "Street", 60), place.new_id)
-      5 => dev.send(Server.mappings.remove(Seen.of(mapping_of(dev, country))))
+      5 => unmap(dev, country)
       6 => accept_all(cal, town)
       7 => {
         shown = mapping_of(cal, province)
@@ -113,8 +105,7 @@ test "a batch for a field that has gone is refused" {
     (dev, cora) = (developer(), curator())
     place = feed_place(dev)
     seen = place.seen_by(cora)
-    removal = dev.send(Server.worksheet.new_detail(place.new_id)).removal
-    dev.send(Server.catalog.remove(Seen.of(removal)))
+    remove_field(dev, :new, place.new_id)
     expect cora.send(Server.batches.accept(seen, "")) fails e
       and e.message == "That new field has been removed."
   })

@@ -1,10 +1,9 @@
 import test_tabs { css, wait }
 import server/scenarios
 import ../share/definition { FieldName, Note }
-import ./helpers { add_text, developer, edit_field, map_to, squeeze_makers, status_of }
+import ./helpers { add_text, developer, edit_field, map_to, removal_of, squeeze_makers, status_of }
 import ./main { play }
 import ./people { invited }
-import ./worksheet
 
 with scenarios
 
@@ -108,7 +107,7 @@ test "a field isn't removed if it has gained a mapping since it was shown" {
   play(() => {
     dev = developer()
     artist = squeeze_makers(dev).new_id
-    seen = Seen.of(dev.send(Server.worksheet.new_detail(artist)).removal)
+    seen = Seen.of(removal_of(dev, :new, artist))
     _ = map_to(developer("Dana"), add_text(dev, :old, "School", 40), artist)
     expect dev.send(Server.catalog.remove(seen)) fails e and e.code == "changed_elsewhere"
   })

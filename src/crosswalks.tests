@@ -4,9 +4,10 @@ import test_tabs { css, wait }
 import server/scenarios { TestClient }
 import ../share/definition
 import ./helpers {
-  accept_all, add_terms, curator, developer, edit_field, latest_entry, losses_in_words,
-  map_conditions, map_cultures, map_to, mapping_of, new_cultures, number_before, paste_pairs, pick,
-  row_of, send_back, set_list, status_of, supply_of, three_pairs, titles_of,
+  accept_all, accept_loss, add_terms, approve, curator, developer, edit_field, latest_entry,
+  losses_in_words, map_conditions, map_cultures, map_to, mapping_of, move_to, new_cultures,
+  number_before, paste_pairs, pick, resubmit, row_of, send_back, set_list, status_of, supply_of,
+  three_pairs, titles_of,
 }
 import ./lists { Pasted }
 import ./main { play }
@@ -44,7 +45,7 @@ test "three pasted pairs leave three losses, and each has to be accepted" {
 
     for loss in row_of(cora, id).losses {
       expect status_of(dev, id) is :awaiting
-      cora.send(Server.reviews.accept(Seen.of(mapping_of(cora, id)), loss, ""))
+      accept_loss(cora, id, loss)
     }
 
     expect status_of(dev, id) is :accepted
@@ -121,30 +122,24 @@ test "a term that's left behind may leave a blank, until there's a default on th
   })
 }
 
-fn move_to(dev: TestClient, old_id: Str, proposal: Proposal) {
-  mapping = mapping_of(dev, old_id)
-  was = Proposal { new_id: mapping.target?.id, note: mapping.note }
-  _ = dev.send(Server.mappings.revise(mapping.id, Edit.of(was, proposal)))
-}
-
 test "a list's edit cancels an approval, and a move or a change of type forgets the pairs" {
   play(() => {
     (dev, cora) = (developer(), curator())
     condition = map_conditions(dev)
     (id, state_id) = (condition.old_id, condition.new_id)
     send_back(cora, id)
-    dev.send(Server.reviews.resubmit(Seen.of(mapping_of(dev, id)), "It's the right home."))
-    cora.send(Server.reviews.approve(Seen.of(mapping_of(cora, id)), ""))
+    resubmit(dev, id)
+    approve(cora, id)
     set_list(dev, :new, state_id, "Good\nFair\nPoor\nUnknown\nRuined")
     expect status_of(dev, id) is :awaiting
 
     choose_for(dev, id, "Fair", :paired("Good"))
-    move_to(dev, id, Proposal { new_id: state_id, note: "Only reworded" })
+    move_to(dev, id, state_id, note: "Only reworded")
     expect titles_of(dev, id) == ["Terms merged"]
-    move_to(dev, id, Proposal { new_id: add_terms(dev, :new, "Grade", 40, "Good\nFair\nPoor") })
+    move_to(dev, id, add_terms(dev, :new, "Grade", 40, "Good\nFair\nPoor"))
     expect latest_entry(dev).detail == "It was Condition → State. Its pairs were forgotten."
     expect titles_of(dev, id).is_empty()
-    move_to(dev, id, Proposal { new_id: state_id })
+    move_to(dev, id, state_id)
     expect titles_of(dev, id).is_empty() and status_of(dev, id) is :awaiting
 
     choose_for(dev, id, "Fair", :paired("Good"))

@@ -6,47 +6,29 @@ import ../share/definition { Definition, Note }
 import ./account { signed_in }
 import ./catalog
 import ./helpers {
-  accept_all, add_text, curator, developer, edit_field, leave_behind, map_to, mapping_of, status_of,
+  Mapped, accept_all, add_text, approve, curator, developer, edit_field, leave_behind, map_to,
+  mapping_of, move_to, reconsider, removal_of, remove_field, resubmit, send_back, status_of, unmap,
 }
 import ./main { play }
 import ./mappings { Proposal }
 import ./people { invited }
 import ./reviews
-import ./worksheet
 import ./sample
+import ./worksheet
 
 with scenarios
 
-data Donor { old_id: Text, new_id: Text, mapping_id: Text }
-
 // Donor → Public credit loses nothing, and is sent back with "Private".
-fn dispute_donor(dev: TestClient, cora: TestClient) -> Donor {
+fn dispute_donor(dev: TestClient, cora: TestClient) -> Mapped {
   (old_id, new_id) = (add_text(dev, :old, "Donor", 40), add_text(dev, :new, "Public credit", 40))
   mapping_id = map_to(dev, old_id, new_id)
-  object(cora, old_id, "Private")
-  Donor { old_id, new_id, mapping_id }
-}
-
-// These three are about an old field's first mapping.
-fn object(cora: TestClient, old_id: Str, words: Note) {
-  cora.send(Server.reviews.send_back(Seen.of(mapping_of(cora, old_id)), words))
-}
-
-fn reply(dev: TestClient, old_id: Str, words: Note) {
-  dev.send(Server.reviews.resubmit(Seen.of(mapping_of(dev, old_id)), words))
-}
-
-fn unmap(dev: TestClient, old_id: Str) {
-  dev.send(Server.mappings.remove(Seen.of(mapping_of(dev, old_id))))
-}
-
-fn remove_old(dev: TestClient, id: Str) {
-  dev.send(Server.catalog.remove(Seen.of(dev.send(Server.worksheet.old_detail(id)).removal)))
+  send_back(cora, old_id, "Private")
+  Mapped { old_id, new_id, mapping_id }
 }
 
 // Removes a new field, and returns the id of another that's just like it.
 fn relist(dev: TestClient, new_id: Str) -> Text {
-  removal = dev.send(Server.worksheet.new_detail(new_id)).removal
+  removal = removal_of(dev, :new, new_id)
   dev.send(Server.catalog.remove(Seen.of(removal)))
   dev.send(Server.catalog.add(:new, removal.field.definition))
 }
@@ -57,7 +39,7 @@ test "a reply doesn't settle a field that was sent back" {
   play(() => {
     dev = developer()
     donor = dispute_donor(dev, curator()).old_id
-    reply(dev, donor, "No")
+    resubmit(dev, donor, "No")
     expect status_of(dev, donor) == :awaiting
   })
 }
@@ -85,16 +67,12 @@ test "nor does proposing its mapping again" with test_tabs {
   })
 }
 
-fn approve(cora: TestClient, old_id: Str) {
-  cora.send(Server.reviews.approve(Seen.of(mapping_of(cora, old_id)), ""))
-}
-
 test "only a curator can approve it, and the history and the download name them" with test_tabs {
   play(() => {
     (dev, cora) = (developer(), curator())
     donor = dispute_donor(dev, cora).old_id
     expect approve(cora, donor) fails e and e.message.contains("waiting for a developer")
-    reply(dev, donor, "No")
+    resubmit(dev, donor, "No")
     for other in [copy dev, signed_in("admin"), invited("Rae", :reader).0] {
       expect approve(other, donor) fails e and e.kind is :forbidden
       expect other.open_tab("/review").count(css(".losses button")) == 0
@@ -119,9 +97,9 @@ test "only a curator can approve it, and the history and the download name them"
 }
 
 // Donor has been sent back, answered and approved.
-fn approved_donor(dev: TestClient, cora: TestClient) -> Donor {
+fn approved_donor(dev: TestClient, cora: TestClient) -> Mapped {
   donor = dispute_donor(dev, cora)
-  reply(dev, donor.old_id, "No")
+  resubmit(dev, donor.old_id, "No")
   approve(cora, donor.old_id)
   donor
 }
@@ -143,7 +121,7 @@ test "any curator can withdraw an approval, and nobody else" with test_tabs {
 type Detour = home_is_edited | source_is_edited | is_moved | is_joined
 
 // Makes a change, and then undoes it.
-fn take_detour(dev: TestClient, donor: Donor, detour: Detour) {
+fn take_detour(dev: TestClient, donor: Mapped, detour: Detour) {
   match detour {
     :home_is_edited => {
       edit_field(dev, :new, donor.new_id, field => { field.description = "On the label" })
@@ -154,10 +132,8 @@ fn take_detour(dev: TestClient, donor: Donor, detour: Detour) {
       edit_field(dev, :old, donor.old_id, field => { field.length = 40 })
     }
     :is_moved => {
-      here = Proposal { new_id: donor.new_id }
-      there = Proposal { new_id: add_text(dev, :new, "Staff notes", 40) }
-      _ = dev.send(Server.mappings.revise(donor.mapping_id, Edit.of(here, there)))
-      _ = dev.send(Server.mappings.revise(donor.mapping_id, Edit.of(there, here)))
+      move_to(dev, donor.old_id, add_text(dev, :new, "Staff notes", 40))
+      move_to(dev, donor.old_id, donor.new_id)
     }
     :is_joined => {
       lender = add_text(dev, :old, "Lender", 40)
@@ -188,7 +164,7 @@ test "a curator who opened a mapping before an edit is asked to look again" with
   play(() => {
     dev = developer()
     donor = dispute_donor(dev, curator())
-    reply(dev, donor.old_id, "No")
+    resubmit(dev, donor.old_id, "No")
     tab = curator("Cal").open_tab("/review")
     tab.click("Approve Donor → Public credit")
     take_detour(dev, donor, each(Detour.home_is_edited, Detour.is_moved))
@@ -205,7 +181,7 @@ test "an approval that races with an edit doesn't count, whichever comes first" 
   play(() => {
     (dev, cora) = (developer(), curator())
     donor = dispute_donor(dev, cora)
-    reply(dev, donor.old_id, "No")
+    resubmit(dev, donor.old_id, "No")
     seen = mapping_of(cora, donor.old_id)
     home = (seen.target else never).definition
     widening = Edit.of(home, Definition { ..home, length: 80 })
@@ -234,21 +210,17 @@ test "a later mapping that has a loss needs just its acceptance" {
   })
 }
 
-fn reconsider(cora: TestClient, old_id: Str) {
-  cora.send(Server.reviews.reconsider(Seen.of(mapping_of(cora, old_id))))
-}
-
 test "a dispute ends only if every sending back is reconsidered" {
   play(() => {
     (dev, cora) = (developer(), curator())
     donor = dispute_donor(dev, cora).old_id
     reconsider(cora, donor)
     expect status_of(dev, donor) is :lossless and mapping_of(dev, donor).approval is none
-    if each(true, false) { return remove_old(dev, donor) }
+    if each(true, false) { return remove_field(dev, :old, donor) }
 
-    object(cora, donor, "Still private")
-    reply(dev, donor, "No")
-    object(cora, donor, "Ask the registrar")
+    send_back(cora, donor, "Still private")
+    resubmit(dev, donor, "No")
+    send_back(cora, donor, "Ask the registrar")
     reconsider(cora, donor)
     expect status_of(dev, donor) is :awaiting
     expect mapping_of(cora, donor).dispute?.reason.words == "Still private"
@@ -259,7 +231,7 @@ test "a field that was sent back can't just be removed" with test_tabs {
   play(() => {
     dev = developer()
     donor = dispute_donor(dev, curator()).old_id
-    expect remove_old(dev, donor) fails e and e.kind is :invalid
+    expect remove_field(dev, :old, donor) fails e and e.kind is :invalid
 
     unmap(dev, donor)
     tab = dev.open_tab("/old/{donor}")
@@ -276,24 +248,24 @@ test "a disputed field can be removed only while its drop is accepted" {
     (dev, admin, cora) = (developer(), signed_in("admin"), curator())
     notes = add_text(dev, :old, "Care notes", none)
     _ = leave_behind(dev, notes)
-    object(cora, notes, "We promised to keep these.")
+    send_back(cora, notes, "We promised to keep these.")
     for someone in [copy dev, copy admin] {
-      expect remove_old(someone, notes) fails e and e.kind is :invalid
+      expect remove_field(someone, :old, notes) fails e and e.kind is :invalid
     }
 
-    reply(dev, notes, "They're on paper too.")
+    resubmit(dev, notes, "They're on paper too.")
     for someone in [copy dev, copy admin] {
-      expect remove_old(someone, notes) fails e and e.kind is :invalid
+      expect remove_field(someone, :old, notes) fails e and e.kind is :invalid
     }
 
     accept_all(cora, notes)
     if each(true, false) {
       edit_field(dev, :old, notes, field => { field.length = 90 })
-      expect remove_old(dev, notes) fails e and e.kind is :invalid
+      expect remove_field(dev, :old, notes) fails e and e.kind is :invalid
       accept_all(cora, notes)
     }
 
-    remove_old(dev, notes)
+    remove_field(dev, :old, notes)
     expect dev.send(Server.catalog.list(:old)).is_empty()
   })
 }
@@ -305,12 +277,12 @@ test "a disputed field of the sample goes with the sample, and one of the team's
     theirs = admin.send(Server.catalog.list(:old))[0].id
     ours = add_text(admin, :old, "Ours", 5)
     _ = map_to(admin, ours, admin.send(Server.catalog.list(:new))[0].id)
-    for id in [copy theirs, copy ours] { object(cora, id, "Private") }
-    expect remove_old(admin, theirs) fails e and e.kind is :invalid
+    for id in [copy theirs, copy ours] { send_back(cora, id, "Private") }
+    expect remove_field(admin, :old, theirs) fails e and e.kind is :invalid
 
     admin.send(Server.sample.remove())
     expect admin.send(Server.catalog.list(:old)).map(field => field.id) == [ours]
-    expect remove_old(admin, ours) fails e and e.kind is :invalid
+    expect remove_field(admin, :old, ours) fails e and e.kind is :invalid
   })
 }
 

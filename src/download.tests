@@ -2,9 +2,8 @@ import calls { Seen }
 import server/scenarios { anonymous }
 import ../share/definition { Definition, FieldName, Note }
 import ./catalog
-import ./helpers { add_text, curator, developer, map_to, mapping_of, send_back, squeeze_makers }
+import ./helpers { accept_loss, add_text, curator, developer, map_to, send_back, squeeze_makers }
 import ./main { play }
-import ./reviews
 
 fn gist(row: Line) -> Text {
   loss = row.loss.cut('.').0
@@ -15,7 +14,7 @@ test "the spreadsheet has every loss, decision and gap, and a visitor can't get 
   play(() => {
     (dev, cora) = (developer(), curator())
     makers = squeeze_makers(dev).old_id
-    cora.send(Server.reviews.accept(Seen.of(mapping_of(cora, makers)), :squeezed, "It's rare."))
+    accept_loss(cora, makers, :squeezed, "It's rare.")
     title = add_text(dev, :old, "Title", none)
     _ = map_to(dev, title, add_text(dev, :new, "Name", none))
     send_back(cora, title)

@@ -2,15 +2,13 @@ import calls { Edit, Seen }
 import test_tabs { css }
 import server/scenarios { TestClient }
 import ../share/definition { Definition }
+import ./catalog
 import ./helpers {
-  accept_all, add_text, curator, developer, edit_field, leave_behind, map_approved, map_to,
-  mapping_of, send_back, squeeze_makers, add_terms, paste_pairs, set_list, latest_entry,
+  accept_all, accept_loss, add_terms, add_text, curator, developer, edit_field, latest_entry,
+  leave_behind, map_approved, map_to, move_to, paste_pairs, reconsider, remove_field, send_back,
+  set_list, squeeze_makers,
 }
 import ./main { play }
-import ./mappings { Proposal }
-import ./reviews
-import ./catalog
-import ./worksheet
 
 with scenarios
 
@@ -19,9 +17,7 @@ test "the history says who accepted a loss, and whose change canceled that" with
     (dev, cora) = (developer(), curator())
     makers = squeeze_makers(dev)
     _ = add_text(dev, :old, "Shelf", 10)
-    cora.send(
-      Server.reviews.accept(Seen.of(mapping_of(cora, makers.old_id)), :squeezed, "It's rare.")
-    )
+    accept_loss(cora, makers.old_id, :squeezed, "It's rare.")
     edit_field(developer("Dana"), :new, makers.new_id, field => {
       field.name = "Creator"
       field.length = 90
@@ -47,8 +43,8 @@ test "what was decided about a field stays in the history after it's removed" wi
     (dev, cora) = (developer(), curator())
     makers = squeeze_makers(dev).old_id
     send_back(cora, makers)
-    cora.send(Server.reviews.reconsider(Seen.of(mapping_of(cora, makers))))
-    dev.send(Server.catalog.remove(Seen.of(dev.send(Server.worksheet.old_detail(makers)).removal)))
+    reconsider(cora, makers)
+    remove_field(dev, :old, makers)
     tab = cora.open_tab("/history")
     expect tab.texts(css(".deed"))[..4] == [
       "Dev removed the old field Makers",
@@ -65,20 +61,13 @@ test "a new field's history says who moved its source elsewhere" with test_tabs 
     makers = squeeze_makers(developer())
     dana = developer("Dana")
     agents = add_text(dana, :new, "Agents", none)
-    moving = Edit.of(Proposal { new_id: makers.new_id }, Proposal { new_id: agents })
-    _ = dana.send(Server.mappings.revise(makers.mapping_id, moving))
+    move_to(dana, makers.old_id, agents)
     for id in [copy makers.new_id, agents] {
       tab = dana.open_tab("/new/{id}")
       expect tab.texts(css(".deed"))[0] == "Dana changed Makers → Agents"
       expect tab.is_visible("It was Makers → Artist.")
     }
   })
-}
-
-fn move_to(dev: TestClient, old_id: Str, new_id: Str) {
-  mapping = mapping_of(dev, old_id)
-  was = Proposal { new_id: mapping.target?.id, note: mapping.note }
-  _ = dev.send(Server.mappings.revise(mapping.id, Edit.of(was, Proposal { new_id })))
 }
 
 fn deeds_of(someone: TestClient, field_id: Str) -> List<Text> {

@@ -3,17 +3,16 @@ import tasks
 import test_tabs { css, wait }
 import server/scenarios { kill, start }
 import ../share/definition { Definition, Side }
+import ./account { signed_in }
+import ./catalog
 import ./helpers {
-  accept_all, add_text, curator, developer, edit_field, leave_behind, map_to, mapping_of, send_back,
-  squeeze_makers, status_of,
+  accept_all, add_text, curator, developer, edit_field, leave_behind, map_to, mapping_of, move_to,
+  remove_field, resubmit, send_back, squeeze_makers, status_of, unmap,
 }
 import ./main { play }
 import ./mappings { Proposal }
 import ./people { invited }
 import ./roles { Role }
-import ./account { signed_in }
-import ./catalog
-import ./worksheet
 
 with scenarios
 
@@ -76,12 +75,10 @@ test "changing the mapping cancels the acceptance, but saving it as it was doesn
     dev = developer()
     makers = squeeze_makers(dev)
     accept_all(curator(), makers.old_id)
-    proposal = Proposal { new_id: makers.new_id }
-    _ = dev.send(Server.mappings.revise(makers.mapping_id, Edit.of(proposal, proposal)))
+    move_to(dev, makers.old_id, makers.new_id)
     expect status_of(dev, makers.old_id) is :accepted
 
-    noted = Proposal { ..proposal, note: "Only the first is kept." }
-    _ = dev.send(Server.mappings.revise(makers.mapping_id, Edit.of(proposal, noted)))
+    move_to(dev, makers.old_id, makers.new_id, note: "Only the first is kept.")
     expect status_of(dev, makers.old_id) is :awaiting
   })
 }
@@ -97,7 +94,7 @@ test "accepting a mix of two fields doesn't cover a third, even once that has go
 
     _ = map_to(dev, sources[2], place)
     expect status_of(dev, sources[0]) is :awaiting
-    dev.send(Server.mappings.remove(Seen.of(mapping_of(dev, sources[2]))))
+    unmap(dev, sources[2])
     expect status_of(dev, sources[0]) is :awaiting
   })
 }
@@ -109,7 +106,7 @@ test "an accepted mix isn't restored by removing the other field and listing it 
     (city, country) = (add_text(dev, :old, "City", 40), add_text(dev, :old, "Country", 40))
     for source in [copy city, copy country] { _ = map_to(dev, source, place) }
     accept_all(curator(), city)
-    dev.send(Server.catalog.remove(Seen.of(dev.send(Server.worksheet.old_detail(country)).removal)))
+    remove_field(dev, :old, country)
     expect status_of(dev, city) is :lossless
     _ = map_to(dev, add_text(dev, :old, "Country", 40), place)
     expect status_of(dev, city) is :awaiting
@@ -151,7 +148,7 @@ test "an acceptance outlasts other fields' changes and a restart, but not its ma
     start([])
     expect status_of(dev, shelf) is :accepted
 
-    dev.send(Server.mappings.remove(Seen.of(mapping_of(dev, shelf))))
+    unmap(dev, shelf)
     _ = leave_behind(dev, shelf)
     expect status_of(dev, shelf) is :awaiting
   })
@@ -239,7 +236,7 @@ test "a mix that's accepted while a third field joins is refused or canceled, an
         expect replies[0].contains("changed_elsewhere") and deeds == [:proposed, :listed]
       }
 
-      dev.send(Server.mappings.remove(Seen.of(mapping_of(dev, sources[2]))))
+      unmap(dev, sources[2])
       expect status_of(dev, sources[0]) is :awaiting
     })
   })
@@ -315,7 +312,7 @@ test "sending back cancels acceptances, and resubmitting doesn't accept anything
     accept_all(cora, makers)
     send_back(curator("Cal"), makers)
     expect accept_all(cora, makers) fails e and e.message.contains("waiting for a developer")
-    dev.send(Server.reviews.resubmit(Seen.of(mapping_of(dev, makers)), "It can't be helped."))
+    resubmit(dev, makers)
     expect status_of(dev, makers) is :awaiting
     accept_all(cora, makers)
     expect status_of(dev, makers) is :accepted

@@ -10,7 +10,7 @@ import ../share/definition { FieldName, Kind, Length, Note, Side }
 import ./batches
 import ./catalog
 import ./crosswalks
-import ./helpers { curator, developer, edit_field, set_list }
+import ./helpers { approve, curator, developer, edit_field, remove_field, set_list }
 import ./history
 import ./main { play }
 import ./mappings { Proposal }
@@ -254,19 +254,13 @@ fn Run.pair(edit self, at: Int, word: Str, home: Str) {
 
 // Removes a field, and lists it again just as it was, but with no list.
 fn Run.relist(edit self, field: Int) {
-  removal = if field < old_count {
-    @dev.send(Server.worksheet.old_detail(@ids[field])).removal
-  } else {
-    @dev.send(Server.worksheet.new_detail(@ids[field])).removal
-  }
-
   is_dropped = @model.routes.any(route => route.from == field and route.accepted.has("dropped"))
   if @model.is_disputed(field) and not is_dropped {
-    expect @dev.send(Server.catalog.remove(Seen.of(removal))) fails e and e.kind is :invalid
+    expect remove_field(@dev, side_of(field), @ids[field]) fails e and e.kind is :invalid
     return
   }
 
-  @dev.send(Server.catalog.remove(Seen.of(removal)))
+  remove_field(@dev, side_of(field), @ids[field])
   @model.lists[field].clear()
   @model.complaints.retain(it => it.from != field)
   @ids[field] = @dev.send(Server.catalog.add(side_of(field), @model.fields[field]))
