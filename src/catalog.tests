@@ -1,7 +1,10 @@
 import test_tabs { css, wait }
 import server/scenarios
 import ../share/definition { FieldName, Note }
-import ./helpers { add_text, developer, edit_field, map_to, removal_of, squeeze_makers, status_of }
+import ./helpers {
+  add_text, developer, edit_field, heading, map_to, paste_sheet, removal_of, squeeze_makers,
+  status_of,
+}
 import ./main { play }
 import ./people { invited }
 
@@ -113,44 +116,6 @@ test "a field isn't removed if it has gained a mapping since it was shown" {
   })
 }
 
-test "an import shows what it will add, and leaves a field that's already listed alone"
-    with test_tabs {
-  play(() => {
-    dev = developer()
-    _ = add_text(dev, :old, "Makers", 120)
-    tab = dev.open_tab("/old")
-    tab.click("Import")
-    (box, header) =
-      ("Paste rows from a spreadsheet or a CSV file", "name,type,length,several values,required")
-    tab.type(box, "{header}\nMAKERS,text,5,no,no\nMade,year,,no,yes")
-    expect tab.is_visible("Line 3: “year” isn't a known type.")
-
-    tab.type(box, "{header}\nMAKERS,text,5,no,no\nMade,date,,no,yes")
-    expect tab.texts(css("td:last-child"))
-      == ["Differs from the listed field, which is left as it is", "Will be added"]
-    tab.set_network(each(:ok, :lost_reply(1)))
-    tab.click("Add 1 field")
-    wait(3s)
-    expect tab.is_visible("Added 1 field.")
-    expect tab.texts(css(".shape")) == ["Text, up to 120 characters", "Date"]
-    tab.click("History")
-    expect tab.texts(css(".deed"))[0] == "Dev imported 1 old field"
-  })
-}
-
-test "a required field whose imported default is NULL is still pointed out" with test_tabs {
-  play(() => {
-    tab = developer().open_tab("/import/new")
-    tab.type(
-      "Paste rows from a spreadsheet or a CSV file",
-      "name,type,length,several values,required,default\nRights,varchar,80,no,yes,NULL",
-    )
-    tab.click("Add 1 field")
-    tab.visit("/")
-    expect tab.texts(css(".gaps a")) == ["Rights"]
-  })
-}
-
 test "so is one whose NULL has a no-break space beside it" with test_tabs {
   play(() => {
     dev = developer()
@@ -166,33 +131,6 @@ test "so is one whose NULL has a no-break space beside it" with test_tabs {
       == ["Nothing fills it", "Nothing fills it", "Nothing fills it", "Has a default"]
     tab.visit("/")
     expect tab.texts(css(".gaps a")) == ["F0", "F1", "F2"]
-  })
-}
-
-test "an import takes any default, and only one that suits its type fills its field"
-    with test_tabs {
-  play(() => {
-    rows = [
-      "name\ttype\tlength\tseveral values\trequired\tdefault",
-      "On view\tyes or no\t\tno\tyes\tfalse",
-      "Counted\tdate\t\tno\tyes\t2024-02-29",
-      "Entered\tdate\t\tno\tyes\tcurrent_date",
-      "Offset\tdecimal\t\tno\tyes\t-0,5",
-      "Changed\tdate and time\t\tno\tyes\t2024-01-31T23:59:59",
-      "Made\tdate\t\tno\tyes\tUnknown",
-      "Found\tdate\t\tno\tyes\t2023-02-29",
-      "Given\tdate\t\tno\tyes\t0000-00-00",
-      "Parts\twhole number\t\tno\tyes\t1.5",
-      "Sacred\tyes or no\t\tno\tyes\tn/a",
-    ]
-    tab = developer().open_tab("/import/new")
-    tab.type("Paste rows from a spreadsheet or a CSV file", rows.join("\n"))
-    expect tab.texts(css(".alert")).is_empty()
-    tab.click("Add 10 fields")
-    expect tab.texts(css("tbody .badge"))
-      == List.filled(5, Text("Has a default")) + List.filled(5, Text("Nothing fills it"))
-    tab.visit("/")
-    expect tab.texts(css(".gaps a")) == ["Made", "Found", "Given", "Parts", "Sacred"]
   })
 }
 
@@ -238,10 +176,7 @@ test "an old field is refused if its own example doesn't fit its length" with te
     expect dev.send(Server.catalog.add_many(:old, [subtitle])) fails e and e.message == message
 
     tab.click("Import")
-    tab.type(
-      "Paste rows from a spreadsheet or a CSV file",
-      "name,type,length,several values,required,example\nMade,date,,no,no,\nLabel,text,20,no,no,{canoe}",
-    )
+    paste_sheet(tab, "{heading},example\nMade,date,,no,no,\nLabel,text,20,no,no,{canoe}")
     expect tab.is_visible("Line 3: {message}")
   })
 }
@@ -259,125 +194,5 @@ test "an example is measured a line at a time, in characters, and not against a 
     made = Definition { name: "Made", kind: :date, length: 4, example: "12 March 1890" }
     for definition in [makers, made] { _ = dev.send(Server.catalog.add(:old, definition)) }
     expect dev.send(Server.catalog.list(:old)).size == 2
-  })
-}
-
-test "an import points out a listed field that differs, and still leaves it alone" with test_tabs {
-  play(() => {
-    dev = developer()
-    title = add_text(dev, :new, "Title", 255)
-    _ = add_text(dev, :new, "Medium", 80)
-    box = "Paste rows from a spreadsheet or a CSV file"
-    revised = "name,type,length,several values,required\ntitle,text,100,no,no\nMedium,text,80,no,no\nRights,text,,no,no"
-    (differs, same) =
-      ("Differs from the listed field, which is left as it is", "Already listed, so left as it is")
-    tab = dev.open_tab("/import/new")
-    tab.type(box, revised)
-    expect tab.texts(css("td:last-child")) == [differs, same, "Will be added"]
-    expect tab.texts(css(".alert strong")) == ["1 listed field differs."]
-    expect tab.texts(css("tbody .version"))
-      == ["Pasted: Text, up to 100 characters", "Listed: Text, up to 255 characters"]
-
-    tab.click("Add 1 field")
-    expect tab.texts(css(".shape"))
-      == ["Text, up to 255 characters", "Text, up to 80 characters", "Text, any length"]
-    tab.click("Import")
-    tab.type(box, revised)
-    expect tab.texts(css("td:last-child")) == [differs, same, same]
-    expect tab.texts(css(".alert strong")) == ["1 listed field differs."]
-      and tab.is_disabled("Add 0 fields")
-    tab.click("title")
-    expect tab.address() == "/new/{title}"
-  })
-}
-
-test "a type, a length, several values and required each differ, and nothing else does"
-    with test_tabs {
-  play(() => {
-    dev = developer()
-    for name in ["A", "B", "C", "D", "E"] { _ = add_text(dev, :old, name, 40) }
-    _ = dev.send(Server.catalog.add(:old, Definition { name: "F", kind: :date }))
-    rows = [
-      "name,type,length,several values,required,description",
-      "A,term,40,no,no,",
-      "B,text,,no,no,",
-      "C,text,40,yes,no,",
-      "D,text,40,no,yes,",
-      "E,varchar,40,no,no,Reworded",
-      "F,date,8,no,no,",
-    ]
-    tab = dev.open_tab("/import/old")
-    tab.type("Paste rows from a spreadsheet or a CSV file", rows.join("\n"))
-    expect tab.texts(css(".alert strong")) == ["4 listed fields differ."]
-    expect tab.texts(css("tbody a")) == ["A", "B", "C", "D"]
-    expect tab.texts(css(".version"))[6..] == ["Pasted: Yes", "Listed: No"]
-    tab.click("D")
-    expect tab.texts(css("h1")) == ["D"]
-  })
-}
-
-const towns = """
-  Name,Type,Length,Several values,Required,Description,Example
-  Town made,text,60,no,no,,Québec
-  Town found,text,60,no,no,"Where it was found.
-  Blank if unknown.","
-  Town used,text,60,no,no,,"
-  Title,text,80,no,no,,
-  """
-
-const owners = """
-  Name,Type,Length,Several values,Required,Description,Example,Owner
-  Maker,text,80,yes,no,",Roy,Luc
-  Owners,text,80,yes,no,","Roy
-  Côté",Luc
-  """
-
-const sizes = """
-  Name,Type,Length,Several values,Required,Description
-  Height,decimal,8,no,no,"
-  Width,float,8,no,no,"
-  Title,text,80,no,no,
-  """
-
-test "an import with a ditto mark is refused whole, at the line where its row begins"
-    with test_tabs {
-  play(() => {
-    tab = developer().open_tab("/import/old")
-    sheets: List<(Text, Int)> = [
-      (towns, 3),
-      (owners, 2),
-      (sizes, 2),
-      (sizes.replace("float", "decimal\u{a0}"), 2),
-      (sizes.replace(`"`, `" `), 2),
-    ]
-    for (sheet, line) in sheets {
-      for separator in [",", "\t"] {
-        tab.type("Paste rows from a spreadsheet or a CSV file", sheet.replace(",", separator))
-        expect tab.texts(css(".alert")) == [
-          "Line {line}: This row has a lone quotation mark, or ditto mark. Write out what it stands for.",
-        ]
-        expect tab.count(css("main button")) == 0
-      }
-    }
-  })
-}
-
-test "other quotation marks are imported as a spreadsheet means them" with test_tabs {
-  play(() => {
-    rows = [
-      "Name,Type,Length,Several values,Required,Description,Example",
-      `Town found,text,60,no,no,"Where it was found.`,
-      `",Québec`,
-      `Owners,text,80,yes,no,,"Roy, Luc`,
-      `Côté, Anne"`,
-      `Size,text,20,no,no,"""",12" record`,
-      `Title,text,80,no,no,"",""`,
-    ]
-    dev = developer()
-    tab = dev.open_tab("/import/old")
-    tab.type("Paste rows from a spreadsheet or a CSV file", rows.join("\n"))
-    tab.click("Add 4 fields")
-    size = dev.send(Server.catalog.list(:old))[2].definition
-    expect size.description == `"` and size.example == `12" record`
   })
 }

@@ -203,3 +203,11 @@ pub fn number_before(warning: Str, noun: Str) -> Int {
   (start, some(_)) = warning.cut_text(" {noun}") else return 0
   start.words().list().last()?.to_int() else 0
 }
+
+// The columns that every import needs.
+pub const heading = "name,type,length,several values,required"
+
+// The tab is at an import's screen.
+pub fn paste_sheet(tab: BrowserTab, sheet: Str) {
+  tab.type("Paste rows from a spreadsheet or a CSV file", sheet)
+}

@@ -2,7 +2,7 @@ import test_tabs { css, wait }
 import server/scenarios { TestClient }
 import ../share/definition { Definition, FieldName }
 import ./account { signed_in }
-import ./helpers { add_text, developer, map_to, status_of }
+import ./helpers { add_text, developer, heading, map_to, paste_sheet, status_of }
 import ./main { play }
 
 with scenarios
@@ -39,10 +39,7 @@ test "an import that shares a name with the sample waits until that's removed" w
     (admin, dev) = (signed_in("admin"), developer())
     admin.send(Server.sample.load())
     tab = dev.open_tab("/import/old")
-    tab.type(
-      "Paste rows from a spreadsheet or a CSV file",
-      "name,type,length,several values,required\nTITLE,text,900,no,no\nDonor,text,80,no,no",
-    )
+    paste_sheet(tab, "{heading}\nTITLE,text,900,no,no\nDonor,text,80,no,no")
     expect tab.texts(css("td:last-child")) == ["The sample has this name", "Will be added"]
     expect tab.is_disabled("Add 1 field")
 

@@ -10,7 +10,7 @@ import ../share/definition { FieldName, Kind, Length, Note, Side }
 import ./batches
 import ./catalog
 import ./crosswalks
-import ./helpers { approve, curator, developer, edit_field, remove_field, set_list }
+import ./helpers { curator, developer, edit_field, remove_field, set_list }
 import ./history
 import ./main { play }
 import ./mappings { Proposal }
