@@ -71,7 +71,7 @@ test "a required field is filled by just the values of its type" (value: Value) 
   }
 }
 
-test "and by just its own words" {
+test "a required field is filled by its type's own words, and not by near misses" {
   for word in ["Yes", "no", "y", "n", "oui", "non", "true", "false"] {
     check_default(word, [:yes_no])
   }
@@ -128,7 +128,7 @@ test "saying that there's no default is the same as leaving it blank" (
   expect not misfits.find(spelled_out, no_list).any(it => it.check is :default_length)
 }
 
-test "a default that only resembles that still fills its field" {
+test "a default that only resembles NULL still fills its field" {
   target = Definition {
     name: "Status",
     is_required: true,

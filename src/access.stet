@@ -7,8 +7,9 @@ import ./roles
 import ./roles { Role }
 import ./state { Field, Mapping, State }
 
-// To `propose` is to change fields and mappings, and to `decide` is to accept a loss or send a
-// mapping back.
+// To `propose` is to change fields and mappings, or to answer a curator. To `decide` is to accept a
+// loss, approve a mapping or send one back, or to undo any of those. To `administer` is to manage
+// people and the sample.
 pub type Action = propose | decide | administer
 
 pub table may(role: Role, action: Action) -> Bool {

@@ -108,7 +108,7 @@ fn pair_terms(dev: TestClient, old_id: Str, new_id: Str, home: Str) -> Reply {
 }
 
 // The outsider is a developer here, since a curator would be refused before anything was read.
-test "nor does saving lists and pairs, after someone else has" with scenarios {
+test "saving lists and pairs after someone else doesn't give away their address" with scenarios {
   set_time_limit(5m)
   two_worlds.run(play, except: ["POST /_calls/account/sign_in"], worlds => {
     (admin, (bo, _)) = (signed_in("admin"), invited("bo", :developer))

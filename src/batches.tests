@@ -321,7 +321,8 @@ test "a curator is stopped once if a field joins while they're deciding" with te
   })
 }
 
-test "so is one whose screen changed before they opened the dialog" with test_tabs {
+test "a curator is stopped if the screen changed before they opened the batch's dialog"
+    with test_tabs {
   play(() => {
     (dev, cora) = (developer(), curator())
     place = feed_place(dev)

@@ -116,7 +116,8 @@ test "a field isn't removed if it has gained a mapping since it was shown" {
   })
 }
 
-test "so is one whose NULL has a no-break space beside it" with test_tabs {
+test "a required field whose default is NULL beside a no-break space is still pointed out"
+    with test_tabs {
   play(() => {
     dev = developer()
     typed: List<Note> = ["NULL\u{a0}", "\u{a0}(null)", "\\N\u{202f}", "Null island"]

@@ -44,7 +44,7 @@ test "a reply doesn't settle a field that was sent back" {
   })
 }
 
-test "nor does proposing its mapping again" with test_tabs {
+test "proposing its mapping again doesn't settle a field that was sent back" with test_tabs {
   play(() => {
     dev = developer()
     donor = dispute_donor(dev, curator())
@@ -67,7 +67,8 @@ test "nor does proposing its mapping again" with test_tabs {
   })
 }
 
-test "only a curator can approve it, and the history and the download name them" with test_tabs {
+test "only a curator can approve a mapping, and the history and the download name them"
+    with test_tabs {
   play(() => {
     (dev, cora) = (developer(), curator())
     donor = dispute_donor(dev, cora).old_id

@@ -95,7 +95,7 @@ test "an acceptance that a move cancels stays with the field that it was given f
   })
 }
 
-test "so does an approval" with test_tabs {
+test "an approval that a move cancels stays with the field that it was given for" with test_tabs {
   play(() => {
     dev = developer()
     title = add_text(dev, :old, "Title", 20)
@@ -111,7 +111,7 @@ test "so does an approval" with test_tabs {
   })
 }
 
-test "and an accepted drop stays with its old field alone" with test_tabs {
+test "an accepted drop that a move cancels stays in its old field's history alone" with test_tabs {
   play(() => {
     dev = developer()
     (shelf, bay) = (add_text(dev, :old, "Shelf", 10), add_text(dev, :new, "Bay", 10))

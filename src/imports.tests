@@ -167,7 +167,8 @@ test "an import with a ditto mark is refused whole, at the line where its row be
   })
 }
 
-test "other quotation marks are imported as a spreadsheet means them" with test_tabs {
+test "quotation marks that aren't ditto marks are imported as a spreadsheet means them"
+    with test_tabs {
   play(() => {
     rows = [
       "{heading},Description,Example",

@@ -12,8 +12,9 @@ import ./state { Event, Field, Mapping, Remark, database }
 // What could be done to one of Donor's two mappings. `remove` also proposes it again.
 type Step = send_back | reply | reconsider | remove | move
 
-// Saves these steps as the last release did. It also returns every objection that stands.
-fn as_last_release(steps: [(Bool, Step)]) -> (State, List<Objection>) {
+// Saves these steps as the app did before there were disputes. It also returns every objection that
+// stands.
+fn as_before_disputes(steps: [(Bool, Step)]) -> (State, List<Objection>) {
   var db = State {}, standing = List<Objection>()
   db.fields.insert("donor", Field { side: :old, definition: Definition { name: "Donor" } })
   for id in ["true", "false"] {
@@ -63,10 +64,10 @@ fn as_last_release(steps: [(Bool, Step)]) -> (State, List<Objection>) {
   (db, standing)
 }
 
-test "whatever the last release saved, a field is disputed just if a sending back stands" (
+test "whatever was saved before disputes, a field is disputed just if a sending back stands" (
   steps: [(Bool, Step); 12],
 ) {
-  (saved, standing) = as_last_release(steps)
+  (saved, standing) = as_before_disputes(steps)
   var db = copy saved
   restore_objections(edit db)
   expect disputes.is_disputed(db, "donor") == (standing.size > 0)
@@ -75,17 +76,17 @@ test "whatever the last release saved, a field is disputed just if a sending bac
   expect db.past_objections.has("donor") == (standing.size > saved.objections.size())
 }
 
-test "and the latest reason has its own reply, if its mapping stayed in one place" (
+test "the latest restored objection has its own reply, if its mapping stayed in one place" (
   steps: [(Bool, Step); 12],
 ) {
-  (saved, standing) = as_last_release(steps.filter(it => it.1 is not :move))
+  (saved, standing) = as_before_disputes(steps.filter(it => it.1 is not :move))
   var db = copy saved
   restore_objections(edit db)
   expect disputes.latest(db, "donor") == standing.last()
 }
 
-// Gives each old field the entry that's all the last release kept of an objection to a removed
-// mapping.
+// Gives each old field an entry for an objection to a removed mapping. Before there were disputes,
+// that's all that was kept of one.
 fn add_old_history() {
   with saved_state.Store = database.open(state.store_options) {
     database.change(rules.no_caller(), (db, tx) => {
@@ -111,7 +112,8 @@ fn start_on_old_history() -> u8 {
   main.main()
 }
 
-test "a field that was overruled before this release needs a curator after it" with scenarios {
+test "a field that was overruled before there were disputes needs a curator after the upgrade"
+    with scenarios {
   settings: [Str] = ["ADMIN_EMAIL=admin@example.com", "ADMIN_PASSWORD=a-password"]
   scenarios.run(start_on_old_history, settings: settings, () => {
     admin = signed_in("admin")

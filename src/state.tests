@@ -245,7 +245,7 @@ test "a dispute outlasts its mapping" (role: Role) {
   expect not is_allowed_after(after_discarding(), role, db => db.past_objections.remove("maker"))
 }
 
-test "a disputed field only goes if its drop is accepted" {
+test "a disputed field of the team's own only goes if its drop is accepted" {
   is_accepted = each(true, false)
   var start = after_discarding()
   start.mappings.insert("drop", mapping("maker", none))
@@ -261,7 +261,7 @@ test "a disputed field only goes if its drop is accepted" {
   })
 }
 
-test "or if an admin removes it with the whole sample" (
+test "a disputed field with no accepted drop only goes if an admin removes the whole sample" (
   role: Role,
   is_sample: Bool,
   is_whole: Bool,
