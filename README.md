@@ -1,21 +1,105 @@
 # A Home for Every Field
 
-A migration worksheet for a museum's catalog. Developers list the fields of the old and the new system, and propose which feed which. The app flags what could be dropped, shortened, mixed with another field, squeezed into one slot or lost in a change of type, and the required new fields that nothing fills. A term field can be given its list, and a mapping between two lists has a crosswalk, where developers pair terms and the app flags those that are lost, merged or renamed. Curators read each loss, with a real record as an example, and accept it or send the mapping back. On a new field's screen they can also accept all of its open losses in one go. A field that they've sent back is disputed, and from then on even a mapping of it that loses nothing needs their approval.
+This is a worksheet for a museum that's moving its catalog to a new system. It shows what the move could lose, so that the curators can decide before anything is lost. It's a web app that several people sign in to.
 
-There's an overview, a table of each system's fields, a map, a review queue and a history. Fields can be pasted in from a spreadsheet, which points out the listed ones that it differs from, and the worksheet can be downloaded as one, as can the crosswalks. [NOTES.md](NOTES.md) has the roles, the rules and the open questions.
+Developers list the fields of the old and the new system, and propose which old field feeds which new one. Each such proposal is a *mapping*. The app flags any value that could be dropped, shortened, mixed with another field, squeezed into one slot or lost in a change of type. It also points out the required new fields that nothing fills.
 
-## Starting it
+Curators read each loss, with a real record as an example, and either accept it or send the mapping back. An old field is *settled* once it moves with no loss, or a curator has accepted each of its losses. Developers can't accept a loss, and changing a mapping or either of its fields cancels an acceptance.
+
+## A worked example
+
+This takes about five minutes. You need Stet, and Node 22.15 or later.
+
+**1. Start the server** in this folder. The two settings create the first account, which is an admin's, and without them nobody can sign in.
 
     ADMIN_EMAIL=you@example.com ADMIN_PASSWORD=a-long-password stet run
 
-Open http://127.0.0.1:8080 and sign in. The overview offers a sample to load. Nobody can join by themselves, so invite a curator under People, and open the link that `stet run` prints in place of mailing it. This needs Node 22.15 or later. With no settings the server starts too, but has no accounts.
+Once it prints `ready 8080`, open http://127.0.0.1:8080 and sign in with that address and password. The overview says "No old fields have been listed yet". It offers a sample too, but leave that for now. An admin can do all that a developer can, so you'll play the developer.
 
-Admins can demote or disable each other. An admin can't accept a loss or change their own role, but could invite a second address of their own as a curator, so choose admins whom the curators trust.
+**2. Invite a curator,** since nobody can join by themselves. Go to People, enter the name `Cora` and the address `cora@example.com`, leave the role as curator, and press Invite. The page says "The invitation is on its way."
+
+No mail is set up, so the server prints the invitation in your terminal, with a link that begins `http://127.0.0.1:8080/reset#`. Open that link in a private window, so that your first window stays signed in as the admin. Choose a password, such as `another-long-password`, press "Sign in with it", and sign in as Cora.
+
+**3. Import the fields.** Back in the admin's window, go to Old fields, press Import, and paste this:
+
+```
+Name,Type,Length,Several values,Required,Example
+Title,text,80,no,yes,Arrow sash
+Maker,text,120,no,no,Marie Gauthier and her daughters
+```
+
+The preview marks both rows "Will be added". Press "Add 2 fields", and the table shows each as "No home yet". Then go to New fields, press Import, and paste this:
+
+```
+Name,Type,Length,Several values,Required
+Display title,text,200,no,yes
+Artist,text,20,no,no
+Rights,text,80,no,yes
+```
+
+Press "Add 3 fields". Display title and Rights are required, so each is marked "Nothing fills it".
+
+**4. Propose two mappings.** Under Old fields, open Title, press "Choose a home", and pick Display title. The form says "Nothing would be lost." Press Propose, and Title is marked "No loss".
+
+Do the same for Maker, and pick Artist. This time the form says:
+
+> Shortened. A value can run to 120 characters, but the new field has room for 20. The rest will be cut off.
+
+Press Propose, and Maker is marked "Needs a curator". You have no button to accept that.
+
+**5. Accept the loss.** In Cora's window, the overview soon says "1 of 2 old fields settled". Press "Review the losses". The card for Maker shows its example as "Marie Gauthier and h~~er daughters~~", with the end that wouldn't fit struck out. Press Accept, give the reason `The full name is on file.`, and press "Accept the loss".
+
+The overview then says "2 of 2 old fields settled". It still lists Rights under "Required new fields at risk", since nothing fills it.
+
+**6. Download the worksheet.** Press Download on the overview to get worksheet.csv. These are seven of its columns:
+
+| Old field | Old field's status | New field | New field's status | Loss | Accepted by | Curator's reason |
+|-|-|-|-|-|-|-|
+| Title | No loss | Display title | Filled | | | |
+| Maker | Loss accepted | Artist | Filled | Shortened. A value can run to… | Cora | The full name is on file. |
+| | | Rights | Nothing fills it | | | |
+
+Press Ctrl+C to stop the server. Your work is saved in data/, so delete that folder if you want to start afresh.
+
+## What else it does
+
+- A field that a curator has sent back is *disputed*. From then on, even a mapping of it that loses nothing needs a curator's approval.
+- A field of terms can be given its list. A mapping between two lists has a *crosswalk*, where developers pair old terms with new ones, and the app flags the terms that are lost, merged or renamed. The crosswalks can be downloaded too.
+- On a new field's screen, a curator can accept all of its open losses in one go.
+- An import points out the listed fields that its rows differ from.
+- A map draws every mapping, and a history says who did what.
+- An admin can load an invented museum's fields into an empty worksheet, and remove them afterward.
+
+[NOTES.md](NOTES.md) has the roles and the rules.
+
+## What's proved, and what's only tested
+
+`stet prove` shows that these hold for every input:
+- Only a curator can accept a loss, approve a mapping or send one back. Only a developer or an admin can change a field or a mapping.
+- Each loss is flagged just when the rules say. They go by what developers have entered, since the app never sees the catalog's records.
+- An old field is settled just when it has a mapping, none is sent back, and each has every acceptance or approval that it needs.
+- An acceptance or an approval is refused if the mapping or its fields have changed since the screen that it came from. Any later edit of those cancels it for good.
+- A required new field with no mapping and no default is pointed out.
+- Every change to a field, a mapping or a decision is put in the history, and no entry is ever changed or removed.
+- The tables, the map and the worksheet's download are given each field with its true status.
+
+`stet test --scripts` tests the rest, which isn't proved:
+- The page draws what it's sent, and sends back what it showed. One test follows the example above.
+- Pasted fields, lists and pairs are read correctly, and both downloads are written correctly as CSV.
+- The right changes of type count as safe, and the right defaults count as filling a field.
+- Losses, warnings and the history are worded correctly.
+- Only admins can learn an email address.
+- The app copes with races, crashes, lost replies and a large catalog.
+
+[The proofs in detail](#the-proofs-in-detail) has the exact statements, with their exceptions and what they take on trust.
 
 ## Limits to know
 
 - **The worksheet's download adds apostrophes of its own,** more than the crosswalks' does. Any text that a spreadsheet would run or change gets one, so the defaults `-12`, `1.5`, `007`, `true` and `2024-01-01` are written as `'-12`, `'1.5`, `'007`, `'true` and `'2024-01-01`. A migration mustn't take those as they stand. In Stet, `csv.unescape_formula` gives them back.
+- **The crosswalks' download adds some too,** but a term can also begin with its own. Read [the exact rules](#apostrophes-in-the-crosswalks-download) before a migration strips any.
+- **An admin could get around the curators.** Admins can demote or disable each other. An admin can't accept a loss or change their own role, but could invite a second address of their own as a curator, so choose admins whom the curators trust.
 - **Two accounts can have one name,** and only admins can tell them apart. So an admin's second account could accept a loss under a real curator's name.
+- Taking a term off a list forgets the pairs that name it, and removing a mapping forgets all of its own. No form mentions the pairs that go with a removed term or mapping.
 - A developer can remove an old field that's waiting for a curator, unless it's disputed. Only the history then has it.
 - An example needn't suit its field's type, so a date whose example is `c. 1885–1890` is still taken to be a date.
 - An import ignores any column that it doesn't know, without saying so. It reads `Default`, but not `Default value`.
@@ -23,15 +107,46 @@ Admins can demote or disable each other. An admin can't accept a loss or change 
 - "Proposed by" names whoever last changed a mapping or its pairs, who may not have written its note. The history can quote that note under their name too.
 - A dialog on the review screen closes if someone else's change takes its card off that page, and what was being typed isn't sent.
 
-## Ditto marks in an import
+## Putting it online
+
+A release from before there were lists won't start once this one has saved a field or a mapping. One from before there were disputes won't start on data that has an approval, or an objection that has outlasted its mapping. The first start can save one of those, so back up before you upgrade.
+
+For a hosting service, run `stet release --verify --target x86_64-linux-gnu` and then `stet deploy docker`, which adds a Dockerfile and out/backup. Ship everything in out/, and give it these settings. `stet doc DEPLOY BACKUPS` has the rest.
+- HOST=0.0.0.0 serves other machines, and PORT is 8080 by default. HOSTS lists the names that people call it by, separated by commas, such as notes.example.com or a router's nas.lan or nas.fritz.box. The server refuses any other, apart from an address or a local name such as localhost.
+- STET_BEHIND_PROXY=https says that a proxy in front of it handles TLS. With no proxy, as on a local network, set it to `none`. Passwords and cookies then travel unencrypted.
+- DATA is the folder that it saves in, which has to be on a disk that lasts. After the first start, set DATA_THERE=1, so that it won't start empty if that disk is missing. Back it up with `out/backup --from FOLDER --to NEW_FOLDER`, and never with cp.
+- ADMIN_EMAIL and ADMIN_PASSWORD add an admin. Use an address that's yours, since its mail can reset the password. If no admin can sign in, a new address adds another.
+- SMTP is the mail relay's HOST:PORT, and SMTP_LOGIN is user:password@HOST if it needs a login. MAIL_FROM is the sender's address, and SITE_URL is where a mail's links lead.
+
+## The code
+
+- share/ has the rules that need no saved data, such as what a mapping loses and what makes a field fit to save. Anyone can read this folder.
+- src/ is the server. Start at state.stet, rules.stet, standing.stet and access.stet. Every account may see the whole worksheet, so no table of it is private.
+- src/meaning.stet and its parts in src/meaning/ say what the claims' words mean, and never run.
+- site/ is the page, which starts in site/src/app.stet.
+
+[AGENTS.md](AGENTS.md) lists what to keep in mind when you change it.
+
+The page uses Stet's look, data tables, dialogs, toasts, tabs, menus, combobox and icons. It leaves out these parts:
+- extra/zoomable, since the map is a tall list of links that scrolls with the page.
+- extra/diff_view, since an example only ever loses its end, which a plain strike-through shows.
+- uploads, since an import is pasted and previewed on the page, and no file is kept.
+- The data table's grid, since an edit can cancel acceptances, and the form has room to warn of that. The same goes for pairing terms.
+- The combobox's MultiSelect, since a list can have 20,000 terms, and a term can have a comma.
+
+## Reference
+
+The rest of this page is for looking things up.
+
+### Ditto marks in an import
 
 A quotation mark that begins a cell, with only spaces between it and the next separator or the end of its line, is a ditto mark. The import is then refused whole, and names the line where that row begins. To import a quotation mark by itself, write `""""`. The rule has two limits:
 - It also refuses a properly quoted value that begins with a separator or a line break, such as `", and others"`.
 - Other stray quotation marks can still join two rows, as when one cell is `"Ice Bridge` and a later one is `12"`. That's only refused if the joined lines look like fields, so compare the preview's count with the sheet's.
 
-## Default values
+### Default values
 
-A new field's default only counts if it suits the field's type. Any other is saved, but fills nothing. These suit, in any case and ignoring outer spaces:
+A new field's default only counts if it suits the field's type. Any other is saved, but fills nothing. These suit, in any case and ignoring outer spaces, even no-break ones:
 
 | Type | Default |
 |-|-|
@@ -42,7 +157,7 @@ A new field's default only counts if it suits the field's type. Any other is sav
 | Yes or no | `yes`, `no`, `y`, `n`, `oui`, `non`, `true`, `false`, `1` or `0` |
 | Text, bilingual text or a term | Anything but a blank, `NULL`, `(NULL)` or `\N`. If the field has a list, it also has to be on that |
 
-## Apostrophes in the crosswalks' download
+### Apostrophes in the crosswalks' download
 
 The download adds a `'` wherever a spreadsheet could run a term as a formula. **A migration mustn't strip every leading apostrophe,** since `'Namgis` begins with its own, and is written just as it is. One is added in exactly these places, in fields' names as well as in terms:
 
@@ -67,11 +182,15 @@ The download adds a `'` wherever a spreadsheet could run a term as a formula. **
 
 A *number* is the sign and then one or more of: digits, `.`, `,`, `%`, spaces (plain, U+00A0 or U+202F), currency signs (`$¢£¤¥֏؋৳฿៛￥￦` or U+20A0 to U+20CF), and an `e` or `E` right after a digit, which may have a sign of its own. No plain space may follow the first sign, and no space or currency sign but `$` may follow a comma. A *phone number* is `+` and then only digits, plain spaces, `(`, `)`, `.` and `-`. It ends in a digit, and somewhere has a digit, one space, and then a digit or `(`.
 
-## What's proved, and what's only tested
+### Sizes
+
+Each mapping carries the examples of all the fields that share its home, so a new field's screen grows with the square of its sources. With examples of 300 characters, it's sent 8 MB for 150 sources and 54 MB for 400. With 1,000 sources whose examples are at their longest, that screen and their decisions are refused as too large. Each accepted mix also saves the other sources' names, and one change can save 64 MB. So accepting in one go works for 1,000 sources with short names, but is refused for 280 whose names are 120 four-byte characters. That limit can block developers too. With 400 such sources whose mixes were accepted one by one, editing the new field, adding a source and removing a mapping are all refused.
+
+### The proofs in detail
 
 `stet prove` shows what follows for every input. A *revision* is a number that goes up with each edit of a field or a mapping. These gaps apply throughout:
 - The proofs take the store's word for how tables behave, and for who is signed in and with what role.
-- They say nothing of a call that panics, or that's refused as too large. The end of this section gives the sizes.
+- They say nothing of a call that panics, or that's refused as too large. [Sizes](#sizes) says when that happens.
 - The app goes by the definitions and lists that developers enter, and never sees the catalog's records. It can't know of a loss that those don't show, such as a record's term that's missing from the old field's list. It doesn't check decimal places or fractions of a second.
 
 **For every change that's saved, even by code that's added later** (src/rules.stet):
@@ -110,7 +229,7 @@ A *number* is the sign and then one or more of: digits, `.`, `,`, `%`, spaces (p
 
 **About terms** (share/crosswalk.stet): each old term goes where NOTES.md says, with the right outcome, and a loss has the right count and first ten terms. Whatever arrives is on the new list. Reading a pasted list or pairs, and so which spellings match, is only tested. Spellings that differ only in case are one term by then, so no loss is flagged for joining them.
 
-**About how fields stand,** including finding each field's mappings and what else feeds its homes (src/standing.stet, with its words defined in src/meaning.stet):
+**About how fields stand,** including finding each field's mappings and what else feeds its homes (src/standing.stet, with its words defined in src/meaning.stet and its parts):
 - An old field is settled exactly when it has a mapping, none of its mappings is sent back, and a curator has accepted each flagged loss. If it's disputed, each mapping with no loss also needs an approval. An acceptance or an approval only counts if the mapping and its fields haven't been edited since, and the loss is still the same.
 - If a settled field could be dropped, converted, squeezed, mixed or have a value cut, a curator has accepted that, with the three exceptions above.
 - If a settled term field feeds another, each of its terms arrives as itself and isn't merged with another of that field's. Or else a curator has accepted the loss that it's counted in, for the lists and pairs as they are now. If either field has no list, a curator has accepted that the terms are unchecked.
@@ -137,28 +256,3 @@ A *number* is the sign and then one or more of: digits, `.`, `,`, `%`, spaces (p
 - That an example's values are on its list, that pairs are saved and forgotten when they should be, searching lists and crosswalks, and the crosswalks' download. Its apostrophes are added by Stet's CSV library, and the rules above are compared with it on thousands of generated terms.
 - That an import with a ditto mark is refused, that one whose cells are properly quoted lists every row or is refused, and that none is lost to the sample.
 - Races, lost replies and crashes, a catalog of 1,000 fields, and lists of 20,000 terms.
-
-Each mapping carries the examples of all the fields that share its home, so a new field's screen grows with the square of its sources. With examples of 300 characters, it's sent 8 MB for 150 sources and 54 MB for 400. With 1,000 sources whose examples are at their longest, that screen and their decisions are refused as too large. Each accepted mix also saves the other sources' names, and one change can save 64 MB. So accepting in one go works for 1,000 sources with short names, but is refused for 280 whose names are 120 four-byte characters. That limit can block developers too. With 400 such sources whose mixes were accepted one by one, editing the new field, adding a source and removing a mapping are all refused.
-
-## The code
-
-- share/ has the rules that need no saved data, such as what a mapping loses. Anyone can read this folder.
-- src/ is the server. Start at state.stet, rules.stet, standing.stet and access.stet. meaning.stet says what the claims' words mean, and never runs. Every account may see the whole worksheet, so no table of it is private.
-- site/ is the page, which starts in site/src/app.stet.
-
-The page uses Stet's look, data tables, dialogs, toasts, tabs, menus, combobox and icons. It leaves out these parts:
-- extra/zoomable, since the map is a tall list of links that scrolls with the page.
-- extra/diff_view, since an example only ever loses its end, which a plain strike-through shows.
-- uploads, since an import is pasted and previewed on the page, and no file is kept.
-- The data table's grid, since an edit can cancel acceptances, and the form has room to warn of that. The same goes for pairing terms.
-- The combobox's MultiSelect, since a list can have 20,000 terms, and a term can have a comma.
-
-## Putting it online
-A release from before there were lists won't start once this one has saved a field or a mapping. One from before there were disputes won't start on data that has an approval, or an objection that has outlasted its mapping. The first start can save one of those, so back up before you upgrade.
-
-For a hosting service, run `stet release --verify --target x86_64-linux-gnu` and then `stet deploy docker`, which adds a Dockerfile and out/backup. Ship everything in out/, and give it these settings. `stet doc DEPLOY BACKUPS` has the rest.
-- HOST=0.0.0.0 serves other machines, and PORT is 8080 by default. HOSTS lists the names that people call it by, separated by commas, such as notes.example.com or a router's nas.lan or nas.fritz.box. The server refuses any other, apart from an address or a local name such as localhost.
-- STET_BEHIND_PROXY=https says that a proxy in front of it handles TLS. With no proxy, as on a local network, set it to `none`. Passwords and cookies then travel unencrypted.
-- DATA is the folder that it saves in, which has to be on a disk that lasts. After the first start, set DATA_THERE=1, so that it won't start empty if that disk is missing. Back it up with `out/backup --from FOLDER --to NEW_FOLDER`, and never with cp.
-- ADMIN_EMAIL and ADMIN_PASSWORD add an admin. Use an address that's yours, since its mail can reset the password. If no admin can sign in, a new address adds another.
-- SMTP is the mail relay's HOST:PORT, and SMTP_LOGIN is user:password@HOST if it needs a login. MAIL_FROM is the sender's address, and SITE_URL is where a mail's links lead.
