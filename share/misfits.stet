@@ -16,8 +16,10 @@ pub data Misfit { check: Check, message: Text }
 
 // Gives one for each check that fails, in the table's order.
 pub fn find(field: Definition, list: TermList) -> List<Misfit> {
-  Check.all.filter_map(check => check.complaint(field, list)
-    .map(message => Misfit { check, message }))
+  Check.all.filter_map(check => {
+    message = try check.complaint(field, list)
+    Misfit { check, message }
+  })
 }
 
 fn Check.complaint(self, field: Definition, list: TermList) -> Text? {

@@ -86,12 +86,14 @@ pub fn save_edit(edit db: State, edit tx: Tx, id: Str, definition: Definition, l
   edited = state.Field { ..saved, definition, list, revision: saved.revision + 1 }
   db.fields.put(id, edited)
   history.record_field(edit db, edit tx, :edited, id, history.differences(saved, edited))
-  spec start = db
+
+  spec after_edit = db
   crosswalks.forget_unlisted(edit db, edit tx, id)
-  proof meaning.two_recorded_steps_are_recorded(old db, start, db, tx.user_id)
-  spec middle = db
+  proof meaning.two_recorded_steps_are_recorded(old db, after_edit, db, tx.user_id)
+
+  spec after_pairs = db
   cancellations.cancel_lapsed(edit db, edit tx)
-  proof meaning.two_recorded_steps_are_recorded(old db, middle, db, tx.user_id)
+  proof meaning.two_recorded_steps_are_recorded(old db, after_pairs, db, tx.user_id)
 }
 
 // Its mappings go with it.
